@@ -9,3 +9,11 @@ pub type Shape =
 
 // The record with no fields, which has just one value.
 pub fn Shape.unit() -> Shape { :record(Map()) }
+
+// The names of the fields and cases that lead from the top of a type to one of its parts. An
+// optional has two cases, which are called none and some.
+pub type Place = List<Text>
+
+pub fn place_text(place: [Text]) -> Text {
+  if place.is_empty() { "(top)" } else { place.join(".") }
+}

@@ -1,0 +1,123 @@
+// Takes a value apart into its choices and its basic values, and puts one together from those.
+import ./shape { Place, Shape, place_text }
+import ./value { Value }
+
+// Both lists are in the order that the type's description is written. A choice is a case's position
+// in its variant, or for an optional, 0 for none and 1 for some.
+pub data Flat { choices: List<Size> = [], basics: List<Text> = [] }
+
+// Says where a value doesn't fit its type, and how.
+pub data Misfit { place: Place, problem: Problem }
+
+pub table Problem | description: Str {
+  not_basic       | "should be a basic value"
+  not_record      | "should be a record"
+  not_case        | "should be a case of a variant"
+  not_optional    | "should be an optional"
+  missing_field   | "is missing"
+  unknown_field   | "isn't a field of the type"
+  unknown_case    | "isn't a case of the type"
+}
+
+pub Misfit is Shown {
+  fn text(self) -> Text { "{place_text(@place)} {@problem.description}" }
+}
+
+fn Misfit.inside(self, name: Text) -> Misfit {
+  var place: Place = [name]
+  place.extend(@place)
+  Misfit { place, problem: @problem }
+}
+
+pub fn take_apart(shape: Shape, value: Value) -> Flat fails Misfit {
+  var flat = Flat {}
+  write(shape, value, edit flat)
+  flat
+}
+
+fn write(shape: Shape, value: Value, edit flat: Flat) fails Misfit {
+  match shape {
+    :basic(_) => {
+      :basic(text) = value else fail Misfit { place: [], problem: :not_basic }
+      flat.basics.push(text)
+    }
+    :record(fields) => {
+      :record(members) = value else fail Misfit { place: [], problem: :not_record }
+      write_fields(fields, members, edit flat)
+    }
+    :variant(cases) => {
+      :case(name, content) = value else fail Misfit { place: [], problem: :not_case }
+      choice = cases.position(name) else fail Misfit { place: [name], problem: :unknown_case }
+      flat.choices.push(choice)
+      write(cases.value_at(choice), content, edit flat) catch misfit { fail misfit.inside(name) }
+    }
+    :optional(inner) => {
+      :optional(maybe) = value else fail Misfit { place: [], problem: :not_optional }
+      content = maybe else return flat.choices.push(0)
+      flat.choices.push(1)
+      write(inner, content, edit flat) catch misfit { fail misfit.inside("some") }
+    }
+  }
+}
+
+fn write_fields(fields: Map<Text, Shape>, members: Map<Text, Value>, edit flat: Flat) fails Misfit {
+  // A field that was let through would be lost in the conversion.
+  for name, _ in members {
+    if not fields.has(name) { fail Misfit { place: [name], problem: :unknown_field } }
+  }
+
+  for at in 0..fields.size {
+    name = fields.key_at(at)
+    member = members.get(name) else fail Misfit { place: [name], problem: :missing_field }
+    write(fields.value_at(at), member, edit flat) catch misfit { fail misfit.inside(name) }
+  }
+}
+
+// How many choices and basic values have been read.
+data Progress { choices: Size = 0, basics: Size = 0 }
+
+// Panics unless `flat` is what some value of the type is taken apart into.
+pub fn put_together(shape: Shape, flat: Flat) -> Value {
+  var done = Progress {}
+  value = read_value(shape, flat, edit done)
+  if done.choices != flat.choices.size or done.basics != flat.basics.size {
+    panic("the type has no room for some of the value's parts")
+  }
+
+  value
+}
+
+fn read_value(shape: Shape, flat: Flat, edit done: Progress) -> Value {
+  match shape {
+    :basic(_) => {
+      text = flat.basics[done.basics]
+      done.basics += 1
+      :basic(text)
+    }
+    :record(fields) => :record(read_fields(fields, flat, edit done))
+    :variant(cases) => {
+      choice = read_choice(flat, cases.size, edit done)
+      :case(cases.key_at(choice), read_value(cases.value_at(choice), flat, edit done))
+    }
+    :optional(inner) => {
+      if read_choice(flat, 2, edit done) == 0 { return :optional(none) }
+      :optional(read_value(inner, flat, edit done))
+    }
+  }
+}
+
+fn read_fields(fields: Map<Text, Shape>, flat: Flat, edit done: Progress) -> Map<Text, Value> {
+  var members = Map<Text, Value>()
+  for at in 0..fields.size {
+    members[fields.key_at(at)] = read_value(fields.value_at(at), flat, edit done)
+  }
+
+  members
+}
+
+fn read_choice(flat: Flat, case_count: Size, edit done: Progress) -> Size {
+  choice = flat.choices[done.choices]
+  if choice >= case_count { panic("the variant has no such case") }
+  done.choices += 1
+  choice
+}
