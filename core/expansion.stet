@@ -1,0 +1,38 @@
+// A type together with its list of cases, and how one of those is shown to a caller.
+import ./outline { Outline, PartId, Row }
+import ./shape { Place, Shape, place_text }
+
+pub data Expansion { shape: Shape, outline: Outline, rows: List<Row> }
+
+pub fn Expansion.new(shape: Shape) -> Expansion {
+  outline = Outline(shape)
+  Expansion { shape, rows: outline.expand(), outline }
+}
+
+// One case of an expanded type: the choices that lead to it, and the basic values that it holds.
+pub data Case { choices: List<Place>, fields: List<Field> }
+
+pub data Field { place: Place, basic_type: Text }
+
+pub Case is Shown {
+  fn text(self) -> Text {
+    choices = @choices.map(choice => place_text(choice))
+    fields = @fields.map(field => "{place_text(field.place)}: {field.basic_type}")
+    "[{(choices + fields).join(", ")}]"
+  }
+}
+
+pub fn Expansion.case(self, row: Size) -> Case {
+  var case = Case { choices: [], fields: [] }
+  for id in @rows[row] {
+    part = @outline.parts[id]
+    if part.is_choice() { case.choices.push(@outline.place(id)) }
+    if part.basic_type() is some(basic_type) {
+      case.fields.push(Field { place: @outline.place(id), basic_type })
+    }
+  }
+
+  case
+}
+
+pub fn Expansion.basics(self, row: Size) -> List<PartId> { @outline.basics(@rows[row]) }

@@ -1,0 +1,113 @@
+// Conversion plans, which have a rule for each case of the source type.
+import ./expansion { Case, Expansion }
+import ./flat { Flat, Misfit, put_together, take_apart }
+import ./shape { Place, place_text }
+import ./value { Value }
+
+// A left row and the right row that it's paired with. `sources` has an item for each basic value on
+// the right, which is the position of its counterpart among those on the left.
+pub data RowPair { left: Size, right: Size, sources: List<Size> }
+
+// What becomes of the values in one row of the source type.
+data Route { from_row: Size, to_row: Size, choices: List<Size>, sources: List<Size> }
+
+// Converts the values of one type to another.
+pub type Plan {
+  source: Frozen<Expansion>,
+  target: Frozen<Expansion>,
+  routes: Map<List<Size>, Route>,  // The key is the choices that the source value makes.
+}
+
+// `forward` converts from the left type to the right, and `backward` undoes it.
+pub type Plans { pub readonly forward: Plan, pub readonly backward: Plan }
+
+// The pairs have to use every row of each side once.
+pub fn plans_for(take left: Expansion, take right: Expansion, pairs: [RowPair]) -> Plans {
+  var there = Map<List<Size>, Route>(), back = Map<List<Size>, Route>()
+  for pair in pairs {
+    left_choices = left.outline.choices(left.rows[pair.left])
+    right_choices = right.outline.choices(right.rows[pair.right])
+    there[left_choices] = Route {
+      from_row: pair.left,
+      to_row: pair.right,
+      choices: right_choices,
+      sources: pair.sources,
+    }
+
+    back[right_choices] = Route {
+      from_row: pair.right,
+      to_row: pair.left,
+      choices: left_choices,
+      sources: inverse(pair.sources),
+    }
+  }
+
+  if there.size != left.rows.size or back.size != right.rows.size { panic("a case has no rule") }
+  if not undoes(back, there) or not undoes(there, back) { panic("the plans aren't inverses") }
+
+  (source, target) = (Frozen.of(left), Frozen.of(right))
+  Plans {
+    forward: Plan { source, target, routes: there },
+    backward: Plan { source: target, target: source, routes: back },
+  }
+}
+
+fn inverse(permutation: [Size]) -> List<Size> {
+  var inverted = List.filled(permutation.size, Size(0))
+  for to, from in permutation { inverted[from] = to }
+  inverted
+}
+
+// Whether each route there has a route back, which restores its choices and every basic value.
+fn undoes(back: Map<List<Size>, Route>, there: Map<List<Size>, Route>) -> Bool {
+  every choices, route in there {
+    back.get(route.choices) is some(way_back)
+      and way_back.choices == choices
+      and way_back.sources.size == route.sources.size
+      and every at, source in way_back.sources { route.sources.get(source) == at }
+  }
+}
+
+// Converts a value, or fails if it isn't a value of the source type.
+pub fn Plan.convert(self, value: Value) -> Value fails Misfit {
+  put_together(@target.shape, reroute(@routes, take_apart(@source.shape, value)))
+}
+
+fn reroute(routes: Map<List<Size>, Route>, flat: Flat) -> Flat {
+  route = routes.get(flat.choices) else panic("every case has a route")
+  if route.sources.size != flat.basics.size { panic("a route moves every basic value") }
+  Flat { choices: route.choices, basics: route.sources.map(source => copy flat.basics[source]) }
+}
+
+// A value in the case `from` becomes one in the case `to`, whose fields `moves` fills.
+pub data Rule { from: Case, to: Case, moves: List<Move> }
+
+pub data Move { from: Place, to: Place }
+
+pub Rule is Shown {
+  fn text(self) -> Text {
+    var text = "{choices_text(@from)} => {choices_text(@to)}"
+    for move in @moves {
+      text.add("\n  {place_text(move.from)} -> {place_text(move.to)}")
+    }
+
+    text
+  }
+}
+
+fn choices_text(case: Case) -> Text {
+  "[{case.choices.map(choice => place_text(choice)).join(", ")}]"
+}
+
+// The plan as data, to review or to generate code from. Each value meets exactly one rule.
+pub fn Plan.rules(self) -> List<Rule> {
+  @routes.map((_, route) => {
+    (from, to) = (@source.case(route.from_row), @target.case(route.to_row))
+    var moves = List<Move>()
+    for at, source in route.sources {
+      moves.push(Move { from: from.fields[source].place, to: to.fields[at].place })
+    }
+
+    Rule { from, to, moves }
+  })
+}
