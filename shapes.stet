@@ -4,16 +4,48 @@
 pub module
 
 import scan
+import ./core/expansion { Expansion }
 import ./core/flat
+import ./core/groups { Both }
+import ./core/matching
 import ./core/notation
+import ./core/plan
 import ./core/shape
+import ./core/size { expanded_size }
 import ./core/value
+import ./core/verdict
 
+// What goes in.
 pub type Shape = shape.Shape
 pub type Place = shape.Place
 pub type Value = value.Value
+
+// What a comparison finds.
+pub type Verdict = verdict.Verdict
+pub type Tie = verdict.Tie
+pub type Mismatch = verdict.Mismatch
+pub type Sizes = verdict.Sizes
+pub type Case = expansion.Case
+pub type Field = expansion.Field
+
+// Converting.
+pub type Plans = plan.Plans
+pub type Plan = plan.Plan
+pub type Rule = plan.Rule
+pub type Move = plan.Move
 pub type Misfit = flat.Misfit
 pub type Problem = flat.Problem
 
+// Enough for a record of 14 optional fields. Each further one doubles the size.
+pub const default_size_limit: Size = 1_000_000
+
 // Reads a description such as `{ id: Id, note: Text?, paid: <card: Number | cash> }`.
 pub fn parse(text: Str) -> Shape fails scan.ParseError { notation.parse(text) }
+
+// Compares two types. `size_limit` is the most parts that all of one type's cases may have
+// together, where a part is the type itself, a field or a chosen case.
+pub fn compare(left: Shape, right: Shape, size_limit: Size = default_size_limit) -> Verdict {
+  sizes = Sizes { limit: size_limit, left: expanded_size(left), right: expanded_size(right) }
+  if sizes.left > size_limit or sizes.right > size_limit { return :too_large(sizes) }
+  matching.match_up(Both { left: Expansion(left), right: Expansion(right) })
+}

@@ -30,8 +30,8 @@ pub type Marker { marks: Map<List<Text>, Mark> = Map() }
 
 pub fn Marker.new() -> Marker { Marker {} }
 
-pub fn Marker.mark(edit self, words: List<Text>) -> Mark {
-  @marks.get_or_insert(words, @marks.size)
+pub fn Marker.mark_all(edit self, facts: [List<Text>]) -> List<Mark> {
+  facts.map(words => @marks.get_or_insert(words, @marks.size))
 }
 
 // Puts together the things that have the same marks, each as many times, in any order.

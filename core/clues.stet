@@ -1,0 +1,32 @@
+// The facts about a type's parts that pairings are decided by.
+import ./groups { Both, Mark, Marker, Side, Unshared }
+import ./outline { Outline, PartId }
+
+// One kind of fact, as the marks that it gives to each part of both types.
+pub data Clue { marks: Both<List<List<Mark>>>, unshared: Unshared }
+
+// `facts_of` lists a part's facts, each as some words. The same words get the same mark.
+pub fn Clue.new(
+  outlines: Both<Outline>,
+  unshared: Unshared,
+  facts_of: fn(Side, PartId) -> List<List<Text>>,
+) -> Clue {
+  var marker = Marker(), left = List<List<Mark>>(), right = List<List<Mark>>()
+  for id in 0..outlines.left.parts.size { left.push(marker.mark_all(facts_of(:left, id))) }
+  for id in 0..outlines.right.parts.size { right.push(marker.mark_all(facts_of(:right, id))) }
+  Clue { marks: Both { left, right }, unshared }
+}
+
+pub fn Clue.marks_of(self, side: Side, parts: [PartId]) -> List<Mark> {
+  marks = @marks.on(side)
+  var all = List<Mark>()
+  for id in parts { all.extend(marks[id]) }
+  all
+}
+
+// This one isn't a matter of preference: only things with the same basic types can be paired.
+pub fn basic_types(outlines: Both<Outline>) -> Clue {
+  Clue(outlines, :ignore, (side, id) => {
+    if outlines.on(side).parts[id].basic_type() is some(name) { [[name]] } else { [] }
+  })
+}

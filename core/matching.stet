@@ -1,0 +1,72 @@
+// Pairs the rows of two expanded types, and then the basic values of each pair of rows.
+import ./clues { Clue }
+import ./expansion { Case, Expansion }
+import ./groups { Both, Group, Side }
+import ./plan { RowPair, plans_for }
+import ./verdict { Mismatch, Tie, Verdict }
+
+type Matcher { sides: Both<Expansion>, basic_types: Clue }
+
+pub fn match_up(take sides: Both<Expansion>) -> Verdict {
+  outlines = Both { left: sides.left.outline, right: sides.right.outline }
+  matcher = Matcher { sides, basic_types: clues.basic_types(outlines) }
+  row_groups = matcher.group_rows()
+
+  // Only basic types can leave a group unbalanced, since a clue splits off only balanced ones.
+  mismatches = row_groups.filter(group => not group.is_balanced()).map(group => {
+    Mismatch { left: matcher.cases(:left, group.left), right: matcher.cases(:right, group.right) }
+  })
+
+  if not mismatches.is_empty() { return :different(mismatches) }
+
+  var ties = List<Tie>(), field_ties = Set<Group>(), pairs = List<RowPair>()
+  for rows in row_groups {
+    if not rows.is_pair() {
+      ties.push(:cases(matcher.cases(:left, rows.left), matcher.cases(:right, rows.right)))
+      continue
+    }
+
+    field_groups = matcher.group_fields(rows.left[0], rows.right[0])
+    if field_groups.all(group => group.is_pair()) {
+      pairs.push(matcher.row_pair(rows.left[0], rows.right[0], field_groups))
+    } else {
+      // A shared field has the same tie in many rows, which is reported once.
+      field_ties.extend(field_groups.filter(group => not group.is_pair()))
+    }
+  }
+
+  for fields in field_ties {
+    left = fields.left.map(id => outlines.left.place(id))
+    ties.push(:fields(left, fields.right.map(id => outlines.right.place(id))))
+  }
+
+  if not ties.is_empty() { return :ambiguous(ties) }
+  :same(plans_for(take matcher.sides.left, take matcher.sides.right, pairs))
+}
+
+// Returns groups of row numbers.
+fn Matcher.group_rows(self) -> List<Group> {
+  all = Group {
+    left: List.filled_by(@sides.left.rows.size, row => Size(row)),
+    right: List.filled_by(@sides.right.rows.size, row => Size(row)),
+  }
+
+  all.partition((side, row) => @basic_types.marks_of(side, @sides.on(side).rows[row]))
+}
+
+// Returns groups of the two rows' basic parts.
+fn Matcher.group_fields(self, left_row: Size, right_row: Size) -> List<Group> {
+  all = Group { left: @sides.left.basics(left_row), right: @sides.right.basics(right_row) }
+  all.partition((side, id) => @basic_types.marks_of(side, [id]))
+}
+
+fn Matcher.row_pair(self, left: Size, right: Size, field_pairs: [Group]) -> RowPair {
+  left_basics = @sides.left.basics(left)
+  in_order = field_pairs.sorted_by(pair => pair.right[0])
+  sources = in_order.map(pair => Size(left_basics.partition_point(id => id < pair.left[0])))
+  RowPair { left, right, sources }
+}
+
+fn Matcher.cases(self, side: Side, rows: [Size]) -> List<Case> {
+  rows.map(row => @sides.on(side).case(row))
+}

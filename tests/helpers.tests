@@ -1,0 +1,16 @@
+import shapes { Verdict, compare, parse }
+
+// A verdict on one line. For types that are the same, that's the rules of the forward plan.
+pub fn summary(verdict: Verdict) -> Text {
+  :same(plans) = verdict else return "{verdict}".replace("\n  ", " ")
+  plans.forward.rules().map(rule => "{rule}".replace("\n  ", ", ")).sorted().join("; ")
+}
+
+pub fn outcome(left: Str, right: Str) -> Text { summary(compare(parse(left), parse(right))) }
+
+// A record of fields f0, f1 and so on, which all have one type.
+pub fn wide(count: Int, field_type: Str) -> Text {
+  var fields = ""
+  for n in 0..count { fields.add("f{n}: {field_type}, ") }
+  "\{ {fields}}"
+}
