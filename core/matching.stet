@@ -1,15 +1,27 @@
 // Pairs the rows of two expanded types, and then the basic values of each pair of rows.
 import ./clues { Clue }
 import ./expansion { Case, Expansion }
-import ./groups { Both, Group, Side }
+import ./groups { Both, Group, Mark, Side, narrow }
+import ./names
 import ./plan { RowPair, plans_for }
 import ./verdict { Mismatch, Tie, Verdict }
 
-type Matcher { sides: Both<Expansion>, basic_types: Clue }
+type Matcher {
+  sides: Both<Expansion>,
+  basic_types: Clue,
+  row_clues: List<Clue>,
+  field_clues: List<Clue>,
+}
 
 pub fn match_up(take sides: Both<Expansion>) -> Verdict {
   outlines = Both { left: sides.left.outline, right: sides.right.outline }
-  matcher = Matcher { sides, basic_types: clues.basic_types(outlines) }
+  matcher = Matcher {
+    sides,
+    basic_types: clues.basic_types(outlines),
+    row_clues: names.row_clues(outlines),
+    field_clues: names.field_clues(outlines),
+  }
+
   row_groups = matcher.group_rows()
 
   // Only basic types can leave a group unbalanced, since a clue splits off only balanced ones.
@@ -51,13 +63,27 @@ fn Matcher.group_rows(self) -> List<Group> {
     right: List.filled_by(@sides.right.rows.size, row => Size(row)),
   }
 
-  all.partition((side, row) => @basic_types.marks_of(side, @sides.on(side).rows[row]))
+  var groups = all.partition((side, row) => @row_marks(@basic_types, side, row))
+  for clue in @row_clues {
+    groups = narrow(groups, clue.unshared, (side, row) => @row_marks(clue, side, row))
+  }
+
+  groups
+}
+
+fn Matcher.row_marks(self, clue: Clue, side: Side, row: Size) -> List<Mark> {
+  clue.marks_of(side, @sides.on(side).rows[row])
 }
 
 // Returns groups of the two rows' basic parts.
 fn Matcher.group_fields(self, left_row: Size, right_row: Size) -> List<Group> {
   all = Group { left: @sides.left.basics(left_row), right: @sides.right.basics(right_row) }
-  all.partition((side, id) => @basic_types.marks_of(side, [id]))
+  var groups = all.partition((side, id) => @basic_types.marks_of(side, [id]))
+  for clue in @field_clues {
+    groups = narrow(groups, clue.unshared, (side, id) => clue.marks_of(side, [id]))
+  }
+
+  groups
 }
 
 fn Matcher.row_pair(self, left: Size, right: Size, field_pairs: [Group]) -> RowPair {

@@ -1,0 +1,73 @@
+// The clues that names give, each list with the strongest first. A clue only works on the ties that
+// those before it have left.
+import ./clues { Clue }
+import ./groups { Both, Unshared }
+import ./outline { Outline, PartId }
+
+// Clues to which basic value is which, within a pair of rows.
+pub fn field_clues(outlines: Both<Outline>) -> List<Clue> {
+  [
+    Clue(outlines, :ignore, (side, id) => [outlines.on(side).place(id)]),
+    Clue(outlines, :ignore, (side, id) => each_name(outlines.on(side), id)),
+    // Here a field's own name overrules the names of its groups. If some own names have no match,
+    // it's as likely that the groups were kept and the fields renamed, so that's left as a tie.
+    Clue(outlines, :give_up, (side, id) => [own_name(outlines.on(side), id)]),
+  ]
+}
+
+// Clues to which row is which. The first four are about the rows' choices. A choice's name always
+// stays joined to its field's, or `a.yes, b.no` would look like `a.no, b.yes`.
+pub fn row_clues(outlines: Both<Outline>) -> List<Clue> {
+  shared = all_field_names(outlines.left).intersection(all_field_names(outlines.right))
+  [
+    choice_clue(outlines, :ignore, (outline, variant) => outline.place(variant)),
+    choice_clue(outlines, :ignore, (outline, variant) => field_names(outline, variant, shared)),
+    choice_clue(outlines, :give_up, (outline, variant) => own_name(outline, variant)),
+    choice_clue(outlines, :ignore, (_, _) => []),
+    Clue(outlines, :ignore, (side, id) => {
+      outline = outlines.on(side)
+      if outline.parts[id].kind is :basic(_) { each_name(outline, id) } else { [] }
+    }),
+  ]
+}
+
+// Marks each choice with its name, and with what `describe` says of the variant that it's from.
+fn choice_clue(
+  outlines: Both<Outline>,
+  unshared: Unshared,
+  describe: fn(Outline, PartId) -> List<Text>,
+) -> Clue {
+  Clue(outlines, unshared, (side, id) => {
+    outline = outlines.on(side)
+    part = outline.parts[id]
+    if not part.is_choice() { return [] }
+    var words = describe(outline, part.parent)
+    words.push(part.name)
+    [words]
+  })
+}
+
+// A part's place, without the "some" of an optional, which isn't a name that anyone chose.
+fn given_names(outline: Outline, id: PartId) -> List<Text> {
+  steps =
+    outline.route(id).filter(step => outline.parts[outline.parts[step].parent].kind != :optional)
+  steps.map(step => copy outline.parts[step].name)
+}
+
+fn own_name(outline: Outline, id: PartId) -> List<Text> {
+  copy given_names(outline, id).last_items(1)
+}
+
+fn each_name(outline: Outline, id: PartId) -> List<List<Text>> {
+  Set.of(given_names(outline, id)).map(name => [copy name])
+}
+
+// The names of the fields on the way to a part that are among `known`, in alphabetical order.
+fn field_names(outline: Outline, id: PartId, known: Set<Text>) -> List<Text> {
+  fields = outline.route(id).filter(step => outline.parts[step].role is :field)
+  fields.map(step => copy outline.parts[step].name).filter(name => known.has(name)).sorted()
+}
+
+fn all_field_names(outline: Outline) -> Set<Text> {
+  Set.of(outline.parts.filter_map(part => if part.role is :field { copy part.name } else { none }))
+}

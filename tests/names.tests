@@ -1,0 +1,90 @@
+import shapes { compare, parse }
+import ./helpers { outcome }
+
+fn has_rule(left: Str, right: Str, rule: Str) -> Bool {
+  outcome(left, right).split_text("; ").any(each => each == rule)
+}
+
+test "fields are paired by name, and not by position" {
+  expect outcome(`{ a: T, b: T }`, `{ b: T, a: T }`) == "[] => [], b -> b, a -> a"
+}
+
+test "one renamed field leaves no choice, but two do" {
+  expect outcome(`{ a: T, b: T }`, `{ y: T, a: T }`) == "[] => [], b -> y, a -> a"
+  expect outcome(`{ a: T, b: T, c: T }`, `{ a: T, y: T, z: T }`)
+    == "ambiguous: fields b, c could each be any of y, z"
+}
+
+test "a field keeps its name when it moves to another group" {
+  expect outcome(`{ g: { x: T }, z: T }`, `{ x: T, g: { z: T } }`) == "[] => [], g.x -> x, z -> g.z"
+}
+
+test "groups tell apart fields of the same name" {
+  expect outcome(`{ from: { x: T }, to: { x: T } }`, `{ trip: { to: { x: T }, from: { x: T } } }`)
+    == "[] => [], to.x -> trip.to.x, from.x -> trip.from.x"
+
+  by_place = `{ p: { x: T, y: T }, q: { x: T, y: T } }`
+  expect outcome(by_place, `{ x: { p: T, q: T }, y: { p: T, q: T } }`)
+    == "[] => [], p.x -> x.p, q.x -> x.q, p.y -> y.p, q.y -> y.q"
+}
+
+test "names that contradict each other are a tie" {
+  field_type = each("T", "T?", "<yes | no>")
+  left = `{ home: { phone: X }, work: { number: X } }`.replace("X", field_type)
+  right = `{ home: { number: X }, work: { tel: X } }`.replace("X", field_type)
+  expect compare(parse(left), parse(right)) is :ambiguous(_)
+}
+
+test "two renamed fields are a tie, whatever their type" {
+  field_type = each("T", "T?", `{}?`, "<yes | no>", `{ x: T, y: U }`, "<p: T | q: U>")
+  left = `{ a: X, b: X }`.replace("X", field_type)
+  expect compare(parse(left), parse(`{ c: X, d: X }`.replace("X", field_type))) is :ambiguous(_)
+}
+
+test "being optional isn't a name" {
+  expect outcome(`{ a: T?, b: T }`, `{ x: T?, y: T }`)
+    == "ambiguous: fields a.some, b could each be any of x.some, y"
+}
+
+test "cases are paired by name, in preference to the names of their fields" {
+  expect outcome(`{ k: <a: { x: T } | b: { y: T }> }`, `<b: { x: T } | a: { y: T }>`)
+    == "[k.a] => [a], k.a.x -> a.y; [k.b] => [b], k.b.y -> b.x"
+}
+
+test "renamed cases are paired by the names of their fields" {
+  contact = `<neither | one: { work: T } | other: { home: T } | both: { work: T, home: T }>`
+  expect has_rule(
+    `{ home: T?, work: T? }`,
+    contact,
+    "[home.some, work.none] => [other], home.some -> other.home",
+  )
+}
+
+test "flags keep their own values when they're regrouped" {
+  expect has_rule(
+    `{ g: { a: <y | n> }, b: <y | n> }`,
+    `{ g: { b: <n | y> }, a: <n | y> }`,
+    "[g.a.y, b.n] => [g.b.n, a.y]",
+  )
+
+  grid = `{ p: { a: <y | n>, b: <y | n> }, q: { a: <y | n>, b: <y | n> } }`
+  expect has_rule(
+    grid,
+    "\{ w: {grid} }",
+    "[p.a.y, p.b.n, q.a.n, q.b.y] => [w.p.a.y, w.p.b.n, w.q.a.n, w.q.b.y]",
+  )
+}
+
+test "a variant can be factored out of another, either way round" {
+  expect has_rule(
+    `{ a: <y | n>, b: <y | n> }`,
+    `<y: { b: <y | n> } | n: { b: <y | n> }>`,
+    "[a.y, b.n] => [y, y.b.n]",
+  )
+
+  expect has_rule("<a: <p | q> | b: <p | q>>", "<p: <a | b> | q: <a | b>>", "[a, a.q] => [q, q.a]")
+}
+
+test "names single out the case that has no counterpart" {
+  expect outcome("<red | green>", "<green | blue | red>") == "different: only on the right: [blue]"
+}
