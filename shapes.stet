@@ -7,6 +7,7 @@ import scan
 import ./core/expansion { Expansion }
 import ./core/flat
 import ./core/groups { Both }
+import ./core/hint
 import ./core/matching
 import ./core/notation
 import ./core/plan
@@ -19,6 +20,7 @@ import ./core/verdict
 pub type Shape = shape.Shape
 pub type Place = shape.Place
 pub type Value = value.Value
+pub type Hint = hint.Hint
 
 // What a comparison finds.
 pub type Verdict = verdict.Verdict
@@ -27,6 +29,9 @@ pub type Mismatch = verdict.Mismatch
 pub type Sizes = verdict.Sizes
 pub type Case = expansion.Case
 pub type Field = expansion.Field
+pub type BadHint = hint.BadHint
+pub type HintProblem = hint.HintProblem
+pub type Side = groups.Side
 
 // Converting.
 pub type Plans = plan.Plans
@@ -42,10 +47,23 @@ pub const default_size_limit: Size = 1_000_000
 // Reads a description such as `{ id: Id, note: Text?, paid: <card: Number | cash> }`.
 pub fn parse(text: Str) -> Shape fails scan.ParseError { notation.parse(text) }
 
+// Says which cases go together, as in `same_case("paid.card", "credit")`. To name a combination of
+// choices, put spaces between them.
+pub fn same_case(left: Str, right: Str) -> Hint {
+  :case(left.words().map(dotted), right.words().map(dotted))
+}
+
+fn dotted(place: Str) -> Place { place.split('.').map(name => copy name) }
+
 // Compares two types. `size_limit` is the most parts that all of one type's cases may have
 // together, where a part is the type itself, a field or a chosen case.
-pub fn compare(left: Shape, right: Shape, size_limit: Size = default_size_limit) -> Verdict {
+pub fn compare(
+  left: Shape,
+  right: Shape,
+  hints: [Hint] = [],
+  size_limit: Size = default_size_limit,
+) -> Verdict fails BadHint {
   sizes = Sizes { limit: size_limit, left: expanded_size(left), right: expanded_size(right) }
   if sizes.left > size_limit or sizes.right > size_limit { return :too_large(sizes) }
-  matching.match_up(Both { left: Expansion(left), right: Expansion(right) })
+  matching.match_up(Both { left: Expansion(left), right: Expansion(right) }, hints)
 }

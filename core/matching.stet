@@ -1,7 +1,9 @@
 // Pairs the rows of two expanded types, and then the basic values of each pair of rows.
+import ./case_hints { CaseHints }
 import ./clues { Clue }
 import ./expansion { Case, Expansion }
 import ./groups { Both, Group, Mark, Side, narrow }
+import ./hint { BadHint, Hint, partition_by_hints }
 import ./names
 import ./plan { RowPair, plans_for }
 import ./verdict { Mismatch, Tie, Verdict }
@@ -11,15 +13,19 @@ type Matcher {
   basic_types: Clue,
   row_clues: List<Clue>,
   field_clues: List<Clue>,
+  hint_count: Size,
+  case_hints: CaseHints,
 }
 
-pub fn match_up(take sides: Both<Expansion>) -> Verdict {
+pub fn match_up(take sides: Both<Expansion>, hints: [Hint]) -> Verdict fails BadHint {
   outlines = Both { left: sides.left.outline, right: sides.right.outline }
   matcher = Matcher {
     sides,
     basic_types: clues.basic_types(outlines),
     row_clues: names.row_clues(outlines),
     field_clues: names.field_clues(outlines),
+    hint_count: hints.size,
+    case_hints: CaseHints(outlines, hints),
   }
 
   row_groups = matcher.group_rows()
@@ -63,12 +69,25 @@ fn Matcher.group_rows(self) -> List<Group> {
     right: List.filled_by(@sides.right.rows.size, row => Size(row)),
   }
 
-  var groups = all.partition((side, row) => @row_marks(@basic_types, side, row))
+  var groups = @follow_case_hints(all.partition((side, row) => @row_marks(@basic_types, side, row)))
   for clue in @row_clues {
     groups = narrow(groups, clue.unshared, (side, row) => @row_marks(clue, side, row))
   }
 
   groups
+}
+
+fn Matcher.follow_case_hints(self, take groups: List<Group>) -> List<Group> fails BadHint {
+  if groups.all(group => group.is_balanced()) {
+    return partition_by_hints(groups, @hint_count, (side, row) => @case_hints_of(side, row))
+  }
+
+  // The types differ whatever the hints say, so they only help to find the cases that are extra.
+  narrow(groups, :ignore, (side, row) => @case_hints_of(side, row))
+}
+
+fn Matcher.case_hints_of(self, side: Side, row: Size) -> List<Mark> {
+  @case_hints.met_by(side, @sides.on(side).rows[row])
 }
 
 fn Matcher.row_marks(self, clue: Clue, side: Side, row: Size) -> List<Mark> {

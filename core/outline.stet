@@ -82,8 +82,18 @@ pub fn Outline.route(self, id: PartId) -> List<PartId> {
 
 pub fn Outline.place(self, id: PartId) -> Place { @route(id).map(step => copy @parts[step].name) }
 
+pub fn Outline.find(self, place: [Text]) -> PartId? {
+  var id: PartId = 0
+  for name in place { id = try @parts[id].children.get(name) }
+  id
+}
+
 // One case of the expanded type: the parts that a value has once every choice is made, in order.
 pub type Row = List<PartId>
+
+pub fn row_has(row: [PartId], id: PartId) -> Bool {
+  row.get(row.partition_point(each => each < id)) == id
+}
 
 // Lists the type's cases. Their total size is `expanded_size`, so check that first.
 pub fn Outline.expand(self) -> List<Row> {

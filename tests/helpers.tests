@@ -1,4 +1,4 @@
-import shapes { Verdict, compare, parse }
+import shapes { Hint, Verdict, compare, parse }
 
 // A verdict on one line. For types that are the same, that's the rules of the forward plan.
 pub fn summary(verdict: Verdict) -> Text {
@@ -6,7 +6,11 @@ pub fn summary(verdict: Verdict) -> Text {
   plans.forward.rules().map(rule => "{rule}".replace("\n  ", ", ")).sorted().join("; ")
 }
 
-pub fn outcome(left: Str, right: Str) -> Text { summary(compare(parse(left), parse(right))) }
+pub fn outcome(left: Str, right: Str, hints: [Hint] = []) -> Text {
+  (left_shape, right_shape) = (parse(left), parse(right))
+  verdict = compare(left_shape, right_shape, hints) catch bad { return "{bad}" }
+  summary(verdict)
+}
 
 // A record of fields f0, f1 and so on, which all have one type.
 pub fn wide(count: Int, field_type: Str) -> Text {

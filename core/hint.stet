@@ -1,0 +1,53 @@
+// What a caller can say about how two types correspond.
+import ./groups { Both, Group, Mark, Side }
+import ./outline { Outline, PartId }
+import ./shape { Place, place_text }
+
+// Each hint names parts of the left type, and then parts of the right.
+pub type Hint =
+  // A value has all these parts on the left exactly when it has all those on the right.
+  | case(List<Place>, List<Place>)
+
+// `index` is the hint's position in the list that was given.
+pub data BadHint { index: Size, problem: HintProblem }
+
+pub type HintProblem =
+  | no_such_part(Side, Place)
+  // It contradicts the basic types, or the hints before it.
+  | impossible
+
+pub BadHint is Shown {
+  fn text(self) -> Text {
+    reason = match @problem {
+      :no_such_part(side, place) => "the {side} type has no {place_text(place)}"
+      :impossible => "it contradicts the basic types or an earlier hint"
+    }
+
+    "hints[{@index}] can't be followed: {reason}"
+  }
+}
+
+// Looks up a place that the hint at `index` names.
+pub fn find_part(outlines: Both<Outline>, index: Size, side: Side, place: Place) -> PartId {
+  outlines.on(side).find(place) else fail BadHint { index, problem: :no_such_part(side, place) }
+}
+
+// Parts balanced groups by which hints their things come under. `hints_of` returns those hints'
+// indexes. If that leaves something without a partner, it blames the first hint that does so.
+pub fn partition_by_hints(
+  groups: [Group],
+  hint_count: Size,
+  hints_of: fn(Side, Size) -> List<Mark>,
+) -> List<Group> fails BadHint {
+  parted = groups.flat_map(group => group.partition(hints_of))
+  if parted.all(group => group.is_balanced()) { return parted }
+
+  index = List.filled_by(hint_count, index => index).partition_point(last => {
+    groups.all(group => {
+      so_far = group.partition((side, thing) => hints_of(side, thing).filter(hint => hint <= last))
+      so_far.all(part => part.is_balanced())
+    })
+  })
+
+  fail BadHint { index, problem: :impossible }
+}

@@ -1,0 +1,44 @@
+import shapes { same_case }
+import ./helpers { outcome }
+
+test "a hint settles a tie between cases" {
+  expect outcome("<yes | no>", "<on | off>", [same_case("yes", "on")])
+    == "[no] => [off]; [yes] => [on]"
+}
+
+test "a hint overrules names" {
+  expect outcome("<a | b>", "<a | b>", [same_case("a", "b")]) == "[a] => [b]; [b] => [a]"
+}
+
+test "one hint covers every row that makes the choice" {
+  left = `{ k: <yes | no>, c: <r | g> }`
+  expect outcome(left, "<on: <r | g> | off: <r | g>>", [same_case("k.no", "off")])
+    .starts_with("[k.no, c.g] => [off, off.g]; [k.no, c.r] => [off, off.r]; [k.yes, c.g] => [on,")
+}
+
+test "a hint can name a combination of choices" {
+  flags = `{ a: <y | n>, b: <y | n> }`
+  hints = [same_case("a.y b.y", "p"), same_case("a.y b.n", "q"), same_case("a.n b.y", "r")]
+  expect outcome(flags, "<p | q | r | s>", hints)
+    == "[a.n, b.n] => [s]; [a.n, b.y] => [r]; [a.y, b.n] => [q]; [a.y, b.y] => [p]"
+
+  expect outcome(flags, "<p | q | r | s>", hints[..2])
+    == "ambiguous: cases [a.n, b.y] [a.n, b.n] could each be any of [r] [s]"
+}
+
+test "a hint that names no part is refused" {
+  expect outcome("<a | b>", "<x | y>", [same_case("a", "x"), same_case("b", "y.z")])
+    == "hints[1] can't be followed: the right type has no y.z"
+}
+
+test "the first hint that can't hold is the one that's blamed" {
+  refusal = "hints[1] can't be followed: it contradicts the basic types or an earlier hint"
+  second = each(same_case("a", "y"), same_case("b", "z"), same_case("b", ""))
+  hints = [same_case("a", "x"), second, same_case("c", "z")]
+  expect outcome("<a | b | c: T>", "<x | y | z: T>", hints) == refusal
+}
+
+test "hints single out the case that has no counterpart" {
+  expect outcome("<a | b>", "<x | y | z>", [same_case("a", "z"), same_case("b", "x")])
+    == "different: only on the right: [y]"
+}
