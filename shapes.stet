@@ -47,6 +47,9 @@ pub const default_size_limit: Size = 1_000_000
 // Reads a description such as `{ id: Id, note: Text?, paid: <card: Number | cash> }`.
 pub fn parse(text: Str) -> Shape fails scan.ParseError { notation.parse(text) }
 
+// Says that two fields or groups are the same, as in `same_field("billing.zip", "postcode")`.
+pub fn same_field(left: Str, right: Str) -> Hint { :field(dotted(left), dotted(right)) }
+
 // Says which cases go together, as in `same_case("paid.card", "credit")`. To name a combination of
 // choices, put spaces between them.
 pub fn same_case(left: Str, right: Str) -> Hint {

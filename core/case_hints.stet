@@ -13,7 +13,7 @@ pub type CaseHints { conditions: Both<Map<PartId, List<Condition>>> }
 pub fn CaseHints.new(outlines: Both<Outline>, hints: [Hint]) -> CaseHints fails BadHint {
   var left = Map<PartId, List<Condition>>(), right = Map<PartId, List<Condition>>()
   for index, hint in hints {
-    :case(left_places, right_places) = hint
+    :case(left_places, right_places) = hint else continue
     file(edit left, condition(outlines, index, :left, left_places))
     file(edit right, condition(outlines, index, :right, right_places))
   }

@@ -5,6 +5,8 @@ import ./shape { Place, place_text }
 
 // Each hint names parts of the left type, and then parts of the right.
 pub type Hint =
+  // Wherever two paired cases have both parts, all that's in one goes to the other.
+  | field(Place, Place)
   // A value has all these parts on the left exactly when it has all those on the right.
   | case(List<Place>, List<Place>)
 
@@ -15,12 +17,15 @@ pub type HintProblem =
   | no_such_part(Side, Place)
   // It contradicts the basic types, or the hints before it.
   | impossible
+  // The cases were paired in a way that keeps a field hint's parts apart.
+  | cases_disagree
 
 pub BadHint is Shown {
   fn text(self) -> Text {
     reason = match @problem {
       :no_such_part(side, place) => "the {side} type has no {place_text(place)}"
       :impossible => "it contradicts the basic types or an earlier hint"
+      :cases_disagree => "the cases aren't paired to suit it, which a case hint may mend"
     }
 
     "hints[{@index}] can't be followed: {reason}"

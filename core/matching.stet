@@ -2,9 +2,11 @@
 import ./case_hints { CaseHints }
 import ./clues { Clue }
 import ./expansion { Case, Expansion }
+import ./field_hints { Audit, FieldHints }
 import ./groups { Both, Group, Mark, Side, narrow }
 import ./hint { BadHint, Hint, partition_by_hints }
 import ./names
+import ./outline { PartId }
 import ./plan { RowPair, plans_for }
 import ./verdict { Mismatch, Tie, Verdict }
 
@@ -15,6 +17,7 @@ type Matcher {
   field_clues: List<Clue>,
   hint_count: Size,
   case_hints: CaseHints,
+  field_hints: FieldHints,
 }
 
 pub fn match_up(take sides: Both<Expansion>, hints: [Hint]) -> Verdict fails BadHint {
@@ -26,6 +29,7 @@ pub fn match_up(take sides: Both<Expansion>, hints: [Hint]) -> Verdict fails Bad
     field_clues: names.field_clues(outlines),
     hint_count: hints.size,
     case_hints: CaseHints(outlines, hints),
+    field_hints: FieldHints(outlines, hints),
   }
 
   row_groups = matcher.group_rows()
@@ -37,14 +41,14 @@ pub fn match_up(take sides: Both<Expansion>, hints: [Hint]) -> Verdict fails Bad
 
   if not mismatches.is_empty() { return :different(mismatches) }
 
-  var ties = List<Tie>(), field_ties = Set<Group>(), pairs = List<RowPair>()
+  var ties = List<Tie>(), field_ties = Set<Group>(), pairs = List<RowPair>(), audit = Audit()
   for rows in row_groups {
     if not rows.is_pair() {
       ties.push(:cases(matcher.cases(:left, rows.left), matcher.cases(:right, rows.right)))
       continue
     }
 
-    field_groups = matcher.group_fields(rows.left[0], rows.right[0])
+    field_groups = matcher.group_fields(rows, edit audit)
     if field_groups.all(group => group.is_pair()) {
       pairs.push(matcher.row_pair(rows.left[0], rows.right[0], field_groups))
     } else {
@@ -52,6 +56,8 @@ pub fn match_up(take sides: Both<Expansion>, hints: [Hint]) -> Verdict fails Bad
       field_ties.extend(field_groups.filter(group => not group.is_pair()))
     }
   }
+
+  if row_groups.all(rows => rows.is_pair()) { audit.check_all_applied(matcher.field_hints) }
 
   for fields in field_ties {
     left = fields.left.map(id => outlines.left.place(id))
@@ -71,10 +77,36 @@ fn Matcher.group_rows(self) -> List<Group> {
 
   var groups = @follow_case_hints(all.partition((side, row) => @row_marks(@basic_types, side, row)))
   for clue in @row_clues {
+    // Field hints go before each name, since more of them apply as the groups get smaller.
+    groups = @follow_field_hints(groups)
     groups = narrow(groups, clue.unshared, (side, row) => @row_marks(clue, side, row))
   }
 
-  groups
+  // That two rows have a hint's parts is the weakest clue. If it came before names, a hint that was
+  // meant for one pair of cases would change which of the others are paired.
+  groups = narrow(@follow_field_hints(groups), :ignore, (side, row) => {
+    @field_hints.present_in(side, @row(side, row)).map(index => Mark(index))
+  })
+
+  @follow_field_hints(groups)
+}
+
+// Puts together the rows that hold the same in the parts that field hints name.
+fn Matcher.follow_field_hints(self, take groups: List<Group>) -> List<Group> {
+  if @field_hints.is_empty() { return groups }
+  groups.flat_map(rows => {
+    hints = @field_hints_throughout(rows)
+    narrow([rows], :ignore, (side, row) => @field_hints.contents(hints, side, @row(side, row)))
+  })
+}
+
+// The field hints whose parts are in every one of these rows.
+fn Matcher.field_hints_throughout(self, rows: Group) -> List<Size> {
+  first = rows.left.first() else return []
+  @field_hints.present_in(:left, @row(:left, first)).filter(hint => {
+    rows.left.all(row => @field_hints.is_in(hint, :left, @row(:left, row)))
+      and rows.right.all(row => @field_hints.is_in(hint, :right, @row(:right, row)))
+  })
 }
 
 fn Matcher.follow_case_hints(self, take groups: List<Group>) -> List<Group> fails BadHint {
@@ -87,17 +119,29 @@ fn Matcher.follow_case_hints(self, take groups: List<Group>) -> List<Group> fail
 }
 
 fn Matcher.case_hints_of(self, side: Side, row: Size) -> List<Mark> {
-  @case_hints.met_by(side, @sides.on(side).rows[row])
+  @case_hints.met_by(side, @row(side, row))
 }
 
 fn Matcher.row_marks(self, clue: Clue, side: Side, row: Size) -> List<Mark> {
-  clue.marks_of(side, @sides.on(side).rows[row])
+  clue.marks_of(side, @row(side, row))
 }
 
-// Returns groups of the two rows' basic parts.
-fn Matcher.group_fields(self, left_row: Size, right_row: Size) -> List<Group> {
-  all = Group { left: @sides.left.basics(left_row), right: @sides.right.basics(right_row) }
-  var groups = all.partition((side, id) => @basic_types.marks_of(side, [id]))
+// Returns groups of the basic parts of a pair of rows.
+fn Matcher.group_fields(self, rows: Group, edit audit: Audit) -> List<Group> fails BadHint {
+  var left_hints = Map<PartId, List<Mark>>(), right_hints = Map<PartId, List<Mark>>()
+  for hint in @field_hints_throughout(rows) {
+    left = @field_hints.stretch(hint, :left, @row(:left, rows.left[0]))
+    right = @field_hints.stretch(hint, :right, @row(:right, rows.right[0]))
+    for id in left { left_hints.get_or_insert(id, []).push(hint) }
+    for id in right { right_hints.get_or_insert(id, []).push(hint) }
+    audit.note(hint, Both { left, right })
+  }
+
+  hints = Both { left: left_hints, right: right_hints }
+  all = Group { left: @sides.left.basics(rows.left[0]), right: @sides.right.basics(rows.right[0]) }
+  by_type = all.partition((side, id) => @basic_types.marks_of(side, [id]))
+  var groups =
+    partition_by_hints(by_type, @hint_count, (side, id) => copy hints.on(side).get(id) else [])
   for clue in @field_clues {
     groups = narrow(groups, clue.unshared, (side, id) => clue.marks_of(side, [id]))
   }
@@ -111,6 +155,8 @@ fn Matcher.row_pair(self, left: Size, right: Size, field_pairs: [Group]) -> RowP
   sources = in_order.map(pair => Size(left_basics.partition_point(id => id < pair.left[0])))
   RowPair { left, right, sources }
 }
+
+fn Matcher.row(self, side: Side, row: Size) -> [PartId] { @sides.on(side).rows[row] }
 
 fn Matcher.cases(self, side: Side, rows: [Size]) -> List<Case> {
   rows.map(row => @sides.on(side).case(row))

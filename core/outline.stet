@@ -17,6 +17,7 @@ pub data Part {
   kind: Kind,
   children: Map<Text, PartId> = Map(),
   has_values: Bool = true,
+  end: PartId = 0,  // One past the last part that's inside this one.
 }
 
 pub fn Part.is_choice(self) -> Bool { @role is :case(_) }
@@ -56,6 +57,7 @@ fn Outline.add(edit self, shape: Shape, name: Str, role: Role, parent: PartId) -
   }
 
   @parts[id].children = children
+  @parts[id].end = @parts.size
   id
 }
 
@@ -81,6 +83,11 @@ pub fn Outline.route(self, id: PartId) -> List<PartId> {
 }
 
 pub fn Outline.place(self, id: PartId) -> Place { @route(id).map(step => copy @parts[step].name) }
+
+// Whether a part is the content of an optional.
+pub fn Outline.is_some(self, id: PartId) -> Bool {
+  @parts[id].role is :case(1) and @parts[@parts[id].parent].kind is :optional
+}
 
 pub fn Outline.find(self, place: [Text]) -> PartId? {
   var id: PartId = 0

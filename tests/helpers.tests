@@ -12,6 +12,10 @@ pub fn outcome(left: Str, right: Str, hints: [Hint] = []) -> Text {
   summary(verdict)
 }
 
+pub fn has_rule(left: Str, right: Str, rule: Str, hints: [Hint] = []) -> Bool {
+  outcome(left, right, hints).split_text("; ").any(each => each == rule)
+}
+
 // A record of fields f0, f1 and so on, which all have one type.
 pub fn wide(count: Int, field_type: Str) -> Text {
   var fields = ""

@@ -1,9 +1,5 @@
 import shapes { compare, parse }
-import ./helpers { outcome }
-
-fn has_rule(left: Str, right: Str, rule: Str) -> Bool {
-  outcome(left, right).split_text("; ").any(each => each == rule)
-}
+import ./helpers { has_rule, outcome }
 
 test "fields are paired by name, and not by position" {
   expect outcome(`{ a: T, b: T }`, `{ b: T, a: T }`) == "[] => [], b -> b, a -> a"

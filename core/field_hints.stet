@@ -1,0 +1,116 @@
+// Applies field hints, and checks that the result follows them.
+//
+// A field hint only speaks of a pair of rows that has both of its parts. It can't ask for more,
+// because a field that one type shares may be a different part in each case of the other.
+import ./groups { Both, Mark, Marker, Side }
+import ./hint { BadHint, Hint, find_part }
+import ./outline { Outline, PartId, row_has }
+
+// A part that a hint names. `marks` has an item for it and for each part inside it, which say what
+// those are without mentioning where the hinted part is.
+data Hinted { id: PartId, marks: List<List<Mark>> }
+
+pub type FieldHints {
+  hinted: Map<Size, Both<Hinted>>,  // The key is the hint's index.
+  by_part: Both<Map<PartId, List<Size>>>,
+}
+
+pub fn FieldHints.new(outlines: Both<Outline>, hints: [Hint]) -> FieldHints fails BadHint {
+  var all = FieldHints { hinted: Map(), by_part: Both { left: Map(), right: Map() } }
+  var marker = Marker()
+  for index, hint in hints {
+    :field(left_place, right_place) = hint else continue
+    var left = find_part(outlines, index, :left, left_place)
+    var right = find_part(outlines, index, :right, right_place)
+
+    // A tie lists an optional field as `note.some`, so a hint that copies that means the field.
+    if outlines.left.is_some(left) and outlines.right.is_some(right) {
+      (left, right) = (outlines.left.parts[left].parent, outlines.right.parts[right].parent)
+    }
+
+    all.by_part.left.get_or_insert(left, []).push(index)
+    all.by_part.right.get_or_insert(right, []).push(index)
+    all.hinted[index] = Both {
+      left: describe(outlines.left, left, index, edit marker),
+      right: describe(outlines.right, right, index, edit marker),
+    }
+  }
+
+  all
+}
+
+fn describe(outline: Outline, top: PartId, index: Size, edit marker: Marker) -> Hinted {
+  depth = outline.route(top).size
+  var marks = List<List<Mark>>()
+  for id in top..outline.parts[top].end {
+    part = outline.parts[id]
+    var facts = List<List<Text>>()
+    if part.basic_type() is some(name) { facts.push(["type {index}", name]) }
+    if part.is_choice() and id != top {
+      var words: List<Text> = ["choice {index}"]
+      words.extend(outline.place(id)[depth..])
+      facts.push(words)
+    }
+
+    marks.push(marker.mark_all(facts))
+  }
+
+  Hinted { id: top, marks }
+}
+
+pub fn FieldHints.is_empty(self) -> Bool { @hinted.is_empty() }
+
+// The indexes of the hints whose part on this side is in the row.
+pub fn FieldHints.present_in(self, side: Side, row: [PartId]) -> List<Size> {
+  var present = List<Size>()
+  for id in row {
+    if @by_part.on(side).get(id) is some(indexes) { present.extend(indexes) }
+  }
+
+  present
+}
+
+pub fn FieldHints.is_in(self, index: Size, side: Side, row: [PartId]) -> Bool {
+  row_has(row, @hinted[index].on(side).id)
+}
+
+// The stretch of a row that is a hint's part and all that's inside it.
+pub fn FieldHints.stretch(self, index: Size, side: Side, row: [PartId]) -> List<PartId> {
+  part = @hinted[index].on(side)
+  start = row.partition_point(id => id < part.id)
+  copy row[start..row.partition_point(id => id < part.id + part.marks.size)]
+}
+
+// What a row holds in the parts that these hints name.
+pub fn FieldHints.contents(self, indexes: [Size], side: Side, row: [PartId]) -> List<Mark> {
+  var marks = List<Mark>()
+  for index in indexes {
+    part = @hinted[index].on(side)
+    for id in @stretch(index, side, row) { marks.extend(part.marks[id - part.id]) }
+  }
+
+  marks
+}
+
+// Remembers, for each hint, which case of its left part has gone with which case of its right.
+pub type Audit { partners: Map<(Size, Side, List<PartId>), List<PartId>>, applied: Set<Size> }
+
+pub fn Audit.new() -> Audit { Audit { partners: Map(), applied: Set() } }
+
+// Notes a pair of rows that has both of a hint's parts. It fails if the same case of either part
+// has had another partner, since then the choice in one part doesn't go to the other.
+pub fn Audit.note(edit self, index: Size, stretches: Both<List<PartId>>) fails BadHint {
+  @applied.add(index)
+  (left, right) = (stretches.left, stretches.right)
+  if @partners.get_or_insert((index, :left, left), right) != right
+      or @partners.get_or_insert((index, :right, right), left) != left {
+    fail BadHint { index, problem: :cases_disagree }
+  }
+}
+
+// Call this once every row has been paired.
+pub fn Audit.check_all_applied(self, hints: FieldHints) fails BadHint {
+  for index, _ in hints.hinted {
+    if not @applied.has(index) { fail BadHint { index, problem: :cases_disagree } }
+  }
+}
