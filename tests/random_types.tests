@@ -1,0 +1,137 @@
+import shapes { Plan, Shape, Verdict, compare }
+import ./model { Maker, choices, contents, is_of, polynomial, renamed, samples }
+
+// Two types that hold the same information, whose names agree only by chance.
+fn related_pair(edit maker: Maker) -> (Shape, Shape) {
+  left = maker.shape(3)
+  shift = maker.below(3)
+  right = renamed(maker.reshaped(left), name => if name.size == 1 and name[0] <= 'b' + shift {
+    "{Char(u8('a' + (name[0] - 'a' + 1) % (2 + shift)))}"
+  } else {
+    name
+  })
+
+  (left, right)
+}
+
+fn is_small(shape: Shape) -> Bool { compare(shape, shape, size_limit: 600) is not :too_large(_) }
+
+fn expect_round_trip(there: Plan, back: Plan, from: Shape, to: Shape) {
+  for value in samples(from) {
+    converted = there.convert(value)
+    expect is_of(to, converted)
+    expect back.convert(converted) == value
+  }
+}
+
+// What a verdict says, in a form that doesn't depend on the order of anything.
+fn meaning(verdict: Verdict, left: Shape) -> List<Text> {
+  match verdict {
+    :same(plans) => samples(left)
+      .map(value => {
+        converted = plans.forward.convert(value) catch misfit { panic("{misfit}") }
+        "{choices(value).sorted()} {choices(converted).sorted()} {contents(converted).sorted()}"
+      })
+      .sorted()
+    :ambiguous(ties) => ties.map(tie => sorted_words("{tie}")).sorted()
+    :different(mismatches) => mismatches.map(mismatch => sorted_words("{mismatch}")).sorted()
+    :too_large(_) => ["too large"]
+  }
+}
+
+fn sorted_words(text: Str) -> Text { text.split_in(ascii_set(" ,[]")).list().sorted().join(" ") }
+
+test "types are called different exactly when the model says so" (seed: u64) {
+  var maker = Maker(seed)
+  for _ in 0..10 {
+    (left, right) = (maker.shape(1 + maker.below(2)), maker.shape(1 + maker.below(2)))
+    (left_terms, right_terms) = (polynomial(left), polynomial(right))
+    verdict = compare(left, right)
+    expect (verdict is :different(_)) == (left_terms != right_terms)
+
+    // Each mismatch has the whole surplus of one kind of case, and none is left out.
+    :different(mismatches) = verdict else continue
+    var surplus = Map<List<Text>, Int>()
+    for term in left_terms { surplus.get_or_insert(term, 0) += 1 }
+    for term in right_terms { surplus.get_or_insert(term, 0) -= 1 }
+    for mismatch in mismatches {
+      for case in mismatch.left { surplus[types_of(case)] -= 1 }
+      for case in mismatch.right { surplus[types_of(case)] += 1 }
+    }
+
+    expect surplus.all((_, count) => count == 0)
+  }
+}
+
+fn types_of(case: shapes.Case) -> List<Text> {
+  case.fields.map(field => copy field.basic_type).sorted()
+}
+
+test "a reshaped type is never different, and its plans convert there and back" (seed: u64) {
+  var maker = Maker(seed)
+  (left, right) = related_pair(edit maker)
+  if not is_small(left) { return }
+  verdict = compare(left, right)
+  expect verdict is :same(_) | :ambiguous(_)
+  :same(plans) = verdict else return
+  expect_round_trip(plans.forward, plans.backward, left, right)
+  expect_round_trip(plans.backward, plans.forward, right, left)
+}
+
+test "a type is the same as itself in any order, and converting changes nothing" (seed: u64) {
+  var maker = Maker(seed)
+  shape = maker.shape(3)
+  if not is_small(shape) { return }
+  :same(plans) = compare(shape, maker.shuffled(shape)) else panic("it should be the same")
+  for value in samples(shape) { expect plans.forward.convert(value) == value }
+}
+
+test "with unique names, reshaping needs no hints, and each value keeps its names" (seed: u64) {
+  var maker = Maker(seed, has_unique_names: true)
+  left = maker.shape(3)
+  if not is_small(left) { return }
+  :same(plans) = compare(left, maker.reshaped(left)) else panic("it should be the same")
+  for value in samples(left) {
+    converted = plans.forward.convert(value)
+    for (text, place) in contents(converted) {
+      expect Set.of(place.split('.').list())
+        .has_all(Set.of(text.cut('@').1?.split('.').list() else []))
+    }
+
+    chosen = choices(converted).map(place => copy place.cut_last('.').1 else "")
+    expect choices(value).all(place => chosen.has(place.cut_last('.').1 else ""))
+  }
+}
+
+test "the order of fields and cases has no effect on the verdict" (seed: u64) {
+  var maker = Maker(seed)
+  (left, related) = related_pair(edit maker)
+  right = if maker.below(4) == 0 { maker.shape() } else { related }
+  if not is_small(left) { return }
+  shuffled = compare(maker.shuffled(left), maker.shuffled(right))
+  expect meaning(shuffled, left) == meaning(compare(left, right), left)
+}
+
+test "swapping the two types swaps the plans" (seed: u64) {
+  var maker = Maker(seed)
+  (left, right) = related_pair(edit maker)
+  if not is_small(left) { return }
+  swapped = compare(right, left)
+  :same(plans) = compare(left, right) else {
+    expect swapped is :ambiguous(_)
+    return
+  }
+
+  :same(others) = swapped else panic("it should be the same")
+  expect_round_trip(plans.forward, others.forward, left, right)
+}
+
+test "twin fields with new names are a tie, unless they hold nothing" (seed: u64) {
+  var maker = Maker(seed)
+  (twin, other) = (maker.shape(), maker.shape(1))
+  left = Shape.record(Map.of_pairs([("v", twin), ("w", twin), ("a", other)]))
+  right = Shape.record(Map.of_pairs([("x", twin), ("y", twin), ("a", other)]))
+  if not is_small(left) { return }
+  holds_nothing = polynomial(left).is_empty() or polynomial(twin) == [[]]
+  expect (compare(left, maker.reshaped(right)) is :ambiguous(_)) == not holds_nothing
+}
