@@ -2,7 +2,8 @@
 //
 // A field hint only speaks of a pair of rows that has both of its parts. It can't ask for more,
 // because a field that one type shares may be a different part in each case of the other.
-import ./groups { Both, Mark, Marker, Side }
+import ./expansion { Expansion }
+import ./groups { Both, Group, Mark, Marker, Side }
 import ./hint { BadHint, Hint, find_part }
 import ./outline { Outline, PartId, row_has }
 
@@ -15,16 +16,21 @@ pub type FieldHints {
   by_part: Both<Map<PartId, List<Size>>>,
 }
 
-pub fn FieldHints.new(outlines: Both<Outline>, hints: [Hint]) -> FieldHints fails BadHint {
+// A tie lists an optional field as `note.some`, and a hint that copies that is likely to be about
+// the whole field. That's a good clue to which rows go together, but isn't what the hint requires.
+pub type Reading = exact | whole_optionals
+
+pub fn FieldHints.new(outlines: Both<Outline>, hints: [Hint], reading: Reading) -> FieldHints
+    fails BadHint {
   var all = FieldHints { hinted: Map(), by_part: Both { left: Map(), right: Map() } }
   var marker = Marker()
   for index, hint in hints {
     :field(left_place, right_place) = hint else continue
     var left = find_part(outlines, index, :left, left_place)
     var right = find_part(outlines, index, :right, right_place)
-
-    // A tie lists an optional field as `note.some`, so a hint that copies that means the field.
-    if outlines.left.is_some(left) and outlines.right.is_some(right) {
+    if reading is :whole_optionals
+        and outlines.left.is_some(left)
+        and outlines.right.is_some(right) {
       (left, right) = (outlines.left.parts[left].parent, outlines.right.parts[right].parent)
     }
 
@@ -70,8 +76,14 @@ pub fn FieldHints.present_in(self, side: Side, row: [PartId]) -> List<Size> {
   present
 }
 
-pub fn FieldHints.is_in(self, index: Size, side: Side, row: [PartId]) -> Bool {
-  row_has(row, @hinted[index].on(side).id)
+// The indexes of the hints whose parts are in every one of these rows.
+pub fn FieldHints.throughout(self, sides: Both<Expansion>, rows: Group) -> List<Size> {
+  first = rows.left.first() else return []
+  @present_in(:left, sides.left.rows[first]).filter(index => {
+    parts = @hinted[index]
+    rows.left.all(row => row_has(sides.left.rows[row], parts.left.id))
+      and rows.right.all(row => row_has(sides.right.rows[row], parts.right.id))
+  })
 }
 
 // The stretch of a row that is a hint's part and all that's inside it.

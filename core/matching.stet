@@ -18,6 +18,7 @@ type Matcher {
   hint_count: Size,
   case_hints: CaseHints,
   field_hints: FieldHints,
+  widened_hints: FieldHints,
 }
 
 pub fn match_up(take sides: Both<Expansion>, hints: [Hint]) -> Verdict fails BadHint {
@@ -29,7 +30,8 @@ pub fn match_up(take sides: Both<Expansion>, hints: [Hint]) -> Verdict fails Bad
     field_clues: names.field_clues(outlines),
     hint_count: hints.size,
     case_hints: CaseHints(outlines, hints),
-    field_hints: FieldHints(outlines, hints),
+    field_hints: FieldHints(outlines, hints, :exact),
+    widened_hints: FieldHints(outlines, hints, :whole_optionals),
   }
 
   row_groups = matcher.group_rows()
@@ -93,19 +95,10 @@ fn Matcher.group_rows(self) -> List<Group> {
 
 // Puts together the rows that hold the same in the parts that field hints name.
 fn Matcher.follow_field_hints(self, take groups: List<Group>) -> List<Group> {
-  if @field_hints.is_empty() { return groups }
+  if @widened_hints.is_empty() { return groups }
   groups.flat_map(rows => {
-    hints = @field_hints_throughout(rows)
-    narrow([rows], :ignore, (side, row) => @field_hints.contents(hints, side, @row(side, row)))
-  })
-}
-
-// The field hints whose parts are in every one of these rows.
-fn Matcher.field_hints_throughout(self, rows: Group) -> List<Size> {
-  first = rows.left.first() else return []
-  @field_hints.present_in(:left, @row(:left, first)).filter(hint => {
-    rows.left.all(row => @field_hints.is_in(hint, :left, @row(:left, row)))
-      and rows.right.all(row => @field_hints.is_in(hint, :right, @row(:right, row)))
+    hints = @widened_hints.throughout(@sides, rows)
+    narrow([rows], :ignore, (side, row) => @widened_hints.contents(hints, side, @row(side, row)))
   })
 }
 
@@ -129,7 +122,7 @@ fn Matcher.row_marks(self, clue: Clue, side: Side, row: Size) -> List<Mark> {
 // Returns groups of the basic parts of a pair of rows.
 fn Matcher.group_fields(self, rows: Group, edit audit: Audit) -> List<Group> fails BadHint {
   var left_hints = Map<PartId, List<Mark>>(), right_hints = Map<PartId, List<Mark>>()
-  for hint in @field_hints_throughout(rows) {
+  for hint in @field_hints.throughout(@sides, rows) {
     left = @field_hints.stretch(hint, :left, @row(:left, rows.left[0]))
     right = @field_hints.stretch(hint, :right, @row(:right, rows.right[0]))
     for id in left { left_hints.get_or_insert(id, []).push(hint) }

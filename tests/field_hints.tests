@@ -80,6 +80,12 @@ test "a hint whose parts never meet is refused, until a case hint brings them to
     == "[a] => [b], a.x -> b.x; [b] => [a], b.x -> a.x"
 }
 
+test "a hint about two optionals' contents is refused if those never meet" {
+  expect outcome("<>?", "<>?", [same_field("some", "some")]) == "hints[0] {disagree}"
+  expect outcome(`{}?`, `{}?`, [same_field("some", "some"), same_case("some", "none")])
+    == "hints[0] {disagree}"
+}
+
 test "a hint is refused if the choice in one part doesn't go to the other" {
   both = `{ two: <y | n>, three: <r | g | b> }`
   expect outcome(both, both, [same_field("two", "three")]) == "hints[0] {disagree}"

@@ -61,6 +61,17 @@ pub fn choices(value: Value, place: Str = "") -> List<Text> {
   }
 }
 
+pub fn part_at(value: Value, place: [Text]) -> Value? {
+  [name, ..] = place else return value
+  match value {
+    :record(fields) => part_at(try fields.get(name), place[1..])
+    :case(chosen, inner) if chosen == name => part_at(inner, place[1..])
+    :optional(some(inner)) if name == "some" => part_at(inner, place[1..])
+    :optional(none) if name == "none" => Value.unit()
+    else => none
+  }
+}
+
 // The basic types of each case. Two types hold the same information when these are equal.
 pub fn polynomial(shape: Shape) -> List<List<Text>> {
   terms = samples(shape).map(value => contents(value).map(((text, _)) => copy text.cut('@').0))

@@ -1,5 +1,5 @@
-import shapes { Plan, Shape, Verdict, compare }
-import ./model { Maker, choices, contents, is_of, polynomial, renamed, samples }
+import shapes { Case, Hint, Place, Plan, Shape, Tie, Value, Verdict, compare }
+import ./model { Maker, choices, contents, is_of, part_at, polynomial, renamed, samples }
 
 // Two types that hold the same information, whose names agree only by chance.
 fn related_pair(edit maker: Maker) -> (Shape, Shape) {
@@ -63,9 +63,7 @@ test "types are called different exactly when the model says so" (seed: u64) {
   }
 }
 
-fn types_of(case: shapes.Case) -> List<Text> {
-  case.fields.map(field => copy field.basic_type).sorted()
-}
+fn types_of(case: Case) -> List<Text> { case.fields.map(field => copy field.basic_type).sorted() }
 
 test "a reshaped type is never different, and its plans convert there and back" (seed: u64) {
   var maker = Maker(seed)
@@ -135,3 +133,104 @@ test "twin fields with new names are a tie, unless they hold nothing" (seed: u64
   holds_nothing = polynomial(left).is_empty() or polynomial(twin) == [[]]
   expect (compare(left, maker.reshaped(right)) is :ambiguous(_)) == not holds_nothing
 }
+
+fn any_of<T: Copy + Owned>(edit maker: Maker, items: [T]) -> T { items[maker.below(items.size)] }
+
+// All the hints that would answer a tie.
+fn answers(tie: Tie) -> List<Hint> {
+  match tie {
+    :fields(left, right) => left.flat_map(from => right.map(to => Hint.field(from, to)))
+    :cases(left, right) => right.map(to => Hint.case(left[0].choices, to.choices))
+  }
+}
+
+// Adds a random answer, out of those that agree with the hints so far.
+fn add_answer(edit maker: Maker, left: Shape, right: Shape, tie: Tie, edit hints: List<Hint>) {
+  var untried = answers(tie)
+  while not untried.is_empty() {
+    hints.push(untried.swap_remove(maker.below(untried.size)))
+    _ = compare(left, right, hints) catch _ {
+      _ = hints.pop()
+      continue
+    }
+
+    return
+  }
+
+  // A field hint holds in every pair of cases, so random ones can rule out each answer to a later
+  // tie. Nothing else may, and the way out is to take them back.
+  expect hints.any(hint => hint is :field(_, _))
+  hints.clear()
+}
+
+test "answering ties ends in plans that follow the answers" (seed: u64) {
+  var maker = Maker(seed), hints = List<Hint>()
+  (left, related) = related_pair(edit maker)
+  right = renamed(related, name => if name.size == 1 and name != "a" { "{name}_" } else { name })
+  if compare(left, right, size_limit: 200) is :too_large(_) { return }
+  for _ in 0..1_000 {
+    match compare(left, right, hints) {
+      :ambiguous(ties) => add_answer(edit maker, left, right, any_of(edit maker, ties), edit hints)
+      :same(plans) => {
+        expect_round_trip(plans.forward, plans.backward, left, right)
+        for hint in hints { expect_followed(hint, plans.forward, left) }
+        return
+      }
+      else => panic("hints changed whether the types are the same")
+    }
+  }
+
+  panic("the ties never ran out")
+}
+
+test "a random hint is followed or refused" (seed: u64) {
+  var maker = Maker(seed)
+  (left, right) = related_pair(edit maker)
+  if not is_small(left) { return }
+  (from, to) = (random_place(edit maker, left), random_place(edit maker, right))
+  hint = if maker.below(2) == 0 { Hint.field(from, to) } else { Hint.case([from], [to]) }
+  verdict = compare(left, right, [hint]) catch bad {
+    expect bad.problem is :impossible | :cases_disagree
+    return
+  }
+
+  expect verdict is :same(_) | :ambiguous(_)
+  if verdict is :same(plans) { expect_followed(hint, plans.forward, left) }
+}
+
+fn random_place(edit maker: Maker, shape: Shape) -> Place {
+  (name, inner) = match shape {
+    :record(members) | :variant(members) if not members.is_empty() => {
+      any_of(edit maker, members.into_list())
+    }
+    :optional(content) => (Text("some"), copy content)
+    else => return []
+  }
+
+  var place: Place = [name]
+  if maker.below(3) > 0 { place.append(random_place(edit maker, inner)) }
+  place
+}
+
+fn expect_followed(hint: Hint, plan: Plan, left: Shape) {
+  var pairs = List<(Value, Value)>()
+  for value in samples(left) {
+    converted = plan.convert(value)
+    match hint {
+      :case(from, to) => expect from.all(place => part_at(value, place) is not none)
+        == to.all(place => part_at(converted, place) is not none)
+      :field(from, to) => if (part_at(value, from), part_at(converted, to)) is (some(a), some(b)) {
+        expect texts_in(a) == texts_in(b)
+        for (earlier_a, earlier_b) in pairs {
+          expect (choices(a) == choices(earlier_a)) == (choices(b) == choices(earlier_b))
+        }
+
+        pairs.push((a, b))
+      }
+    }
+  }
+
+  expect hint is :case(_, _) or not pairs.is_empty()
+}
+
+fn texts_in(value: Value) -> List<Text> { contents(value).map(((text, _)) => copy text).sorted() }
