@@ -58,8 +58,15 @@ fn own_name(outline: Outline, id: PartId) -> List<Text> {
   copy given_names(outline, id).last_items(1)
 }
 
+// A name that's repeated is a new fact each time, which tells `next.x` from `next.next.x`.
 fn each_name(outline: Outline, id: PartId) -> List<List<Text>> {
-  Set.of(given_names(outline, id)).map(name => [copy name])
+  var seen = Map<Text, Int>(), facts = List<List<Text>>()
+  for name in given_names(outline, id) {
+    seen.increment(name)
+    facts.push([name, "{seen[name]}"])
+  }
+
+  facts
 }
 
 // The names of the fields on the way to a part that are among `known`, in alphabetical order.

@@ -120,7 +120,7 @@ fn Outline.extend(self, take rows: List<Row>, id: PartId) -> List<Row> {
   var cases = part.children.values().filter(child => @parts[child].has_values)
   last = cases.pop() else panic("a variant with no values was entered")
   var extended = List<Row>()
-  for child in cases { extended.append(@extend(rows, child)) }
+  for child in cases { extended.append(@extend(copy rows, child)) }
   extended.append(@extend(rows, last))  // The last case gets the rows themselves, and not a copy.
   extended
 }

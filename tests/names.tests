@@ -24,6 +24,11 @@ test "groups tell apart fields of the same name" {
     == "[] => [], p.x -> x.p, q.x -> x.q, p.y -> y.p, q.y -> y.q"
 }
 
+test "how often a group's name is repeated tells fields apart" {
+  chain = `{ up: { x: T, up: { x: T } } }`
+  expect outcome(chain, "\{ g: {chain} }") == "[] => [], up.x -> g.up.x, up.up.x -> g.up.up.x"
+}
+
 test "names that contradict each other are a tie" {
   field_type = each("T", "T?", "<yes | no>")
   left = `{ home: { phone: X }, work: { number: X } }`.replace("X", field_type)

@@ -1,0 +1,62 @@
+// Runs types near the default size limit through the package, in each way that they can be large.
+import shapes { Hint, Shape, Value, Verdict, compare, parse, same_case, same_field }
+
+// Joins copies of a pattern, with a different number for each #.
+fn numbered(count: Int, pattern: Str, separator: Str) -> Text {
+  List.filled_by(count, n => pattern.replace("#", "{n}")).join(separator)
+}
+
+fn record(count: Int, field: Str) -> Text { "\{ {numbered(count, field, ",")} }" }
+
+fn variant(count: Int, case: Str) -> Text { "<{numbered(count, case, "|")}>" }
+
+// A value that takes the last case of every variant.
+fn sample(shape: Shape, name: Str = "") -> Value {
+  match shape {
+    :basic(_) => :basic(name)
+    :record(fields) => Value.of_fields(fields.map((key, field) => (copy key, sample(field, key))))
+    :variant(cases) => :case(cases.key_at(cases.size - 1), sample(cases.value_at(cases.size - 1)))
+    :optional(inner) => :optional(sample(inner, name))
+  }
+}
+
+fn timed(title: Str, left: Shape, right: Shape, hints: [Hint] = []) -> Verdict {
+  start = Clock.monotonic()
+  verdict = compare(left, right, hints) catch bad { panic("{title}: {bad}") }
+  Console.print("{title}: {(Clock.monotonic() - start).ms()} ms")
+  verdict
+}
+
+fn expect_same(title: Str, left_text: Str, right_text: Str, hints: [Hint] = []) {
+  left = parse(left_text)
+  :same(plans) = timed(title, left, parse(right_text), hints) else panic("{title}: not the same")
+  value = sample(left)
+  if plans.backward.convert(plans.forward.convert(value)) != value { panic("{title}: changed") }
+  if plans.forward.rules().is_empty() { panic("{title}: no rules") }
+}
+
+fn main() {
+  optionals = record(14, "f#: T?")
+  expect_same("14 optionals", optionals, "\{ group: {optionals} }")
+  flags = record(14, "f#: <y | n>")
+  flag_hints = List.filled_by(14, n => same_field("f{n}", "g{n}"))
+  expect_same("14 renamed flags", flags, record(14, "g#: <y | n>"), flag_hints)
+
+  fields = record(999_000, "f#: T")
+  expect_same("999,000 fields", fields, "\{ group: {fields} }")
+  cases = variant(330_000, "c#: T")
+  expect_same("330,000 cases", cases, "\{ kind: {cases} }")
+
+  field_hints = List.filled_by(50_000, n => same_field("f{n}", "g{n}"))
+  expect_same("50,000 field hints", record(50_000, "f#: T"), record(50_000, "g#: T"), field_hints)
+  case_hints = List.filled_by(50_000, n => same_case("c{n}", "d{n}"))
+  expect_same("50,000 case hints", variant(50_000, "c#"), variant(50_000, "d#"), case_hints)
+
+  deep = "\{ x: T, next: ".repeat(990) + "T" + "}".repeat(990)
+  expect_same("990 levels", deep, "\{ group: {deep} }")
+
+  tied = timed("a tie of 16,384 cases", parse(flags), parse(record(14, "g#: <on | off>")))
+  if tied is not :ambiguous(_) { panic("it should be a tie") }
+  unlike = timed("16,383 mismatches", parse(optionals), parse(record(14, "f#: U?")))
+  if unlike is not :different(_) { panic("they should differ") }
+}
