@@ -12,7 +12,7 @@ import ./core/matching
 import ./core/notation
 import ./core/plan
 import ./core/shape
-import ./core/size { expanded_size }
+import ./core/size { exact_extent, expanded_size }
 import ./core/value
 import ./core/verdict
 
@@ -66,6 +66,11 @@ pub fn compare(
   hints: [Hint] = [],
   size_limit: Size = default_size_limit,
 ) -> Verdict fails BadHint {
+  // Over the limit, nothing is decided and nothing else is said. Within it, something always is.
+  spec is_over = exact_extent(left).parts > size_limit or exact_extent(right).parts > size_limit
+
+  claim is_over == (succeeds and result is :too_large(_))
+
   sizes = Sizes { limit: size_limit, left: expanded_size(left), right: expanded_size(right) }
   if sizes.left > size_limit or sizes.right > size_limit { return :too_large(sizes) }
   matching.match_up(Both { left: Expansion(left), right: Expansion(right) }, hints)

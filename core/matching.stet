@@ -22,6 +22,8 @@ type Matcher {
 }
 
 pub fn match_up(take sides: Both<Expansion>, hints: [Hint]) -> Verdict fails BadHint {
+  claim if succeeds { result is not :too_large(_) }
+
   outlines = Both { left: sides.left.outline, right: sides.right.outline }
   matcher = Matcher {
     sides,

@@ -55,6 +55,7 @@ fn read_members(
     }
 
     if input.eat_token(":") {
+      // allow(may-not-terminate): each level has less room, and `read_shape` stops at none.
       (member, depth) = read_shape(edit input, room - 1)
       levels = max(levels, depth + 1)
       members[name] = member

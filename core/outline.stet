@@ -34,6 +34,7 @@ pub fn Outline.new(shape: Shape) -> Outline {
   outline
 }
 
+// allow(may-not-terminate): it goes only as deep as the type does.
 fn Outline.add(edit self, shape: Shape, name: Str, role: Role, parent: PartId) -> PartId {
   id = @parts.size
   @parts.push(Part { name, role, parent, kind: kind_of(shape) })
@@ -109,6 +110,7 @@ pub fn Outline.expand(self) -> List<Row> {
 
 // Continues each row in every way that this part allows. Parts with no values are never entered,
 // so no row is made only to be thrown away, and nothing on the way is larger than the result.
+// allow(may-not-terminate): it goes only as deep as the type does.
 fn Outline.extend(self, take rows: List<Row>, id: PartId) -> List<Row> {
   for edit row in rows { row.push(id) }
   part = @parts[id]
