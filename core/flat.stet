@@ -1,10 +1,15 @@
 // Takes a value apart into its choices and its basic values, and puts one together from those.
+import ./flat_spec {
+  Pieces, fewer_fields_fit, field_pieces, fields_fit, fits, joined, others_are_ignored, pieces,
+}
 import ./shape { Place, Shape, place_text }
 import ./value { Value }
 
 // Both lists are in the order that the type's description is written. A choice is a case's position
 // in its variant, or for an optional, 0 for none and 1 for some.
 pub data Flat { choices: List<Size> = [], basics: List<Text> = [] }
+
+pub spec fn Flat.pieces(self) -> Pieces { Pieces { choices: @choices, basics: @basics } }
 
 // Says where a value doesn't fit its type, and how.
 pub data Misfit { place: Place, problem: Problem }
@@ -30,12 +35,20 @@ fn Misfit.inside(self, name: Text) -> Misfit {
 }
 
 pub fn take_apart(shape: Shape, value: Value) -> Flat fails Misfit {
+  claim succeeds == fits(shape, value)
+  claim if succeeds { result.pieces() == pieces(shape, value) }
+
   var flat = Flat {}
   write(shape, value, edit flat)
   flat
 }
 
 fn write(shape: Shape, value: Value, edit flat: Flat) fails Misfit {
+  claim succeeds == fits(shape, value)
+  claim if succeeds {
+    flat.pieces() == joined((old flat).pieces(), pieces(shape, value))
+  }
+
   match shape {
     :basic(_) => {
       :basic(text) = value else fail Misfit { place: [], problem: :not_basic }
@@ -61,12 +74,23 @@ fn write(shape: Shape, value: Value, edit flat: Flat) fails Misfit {
 }
 
 fn write_fields(fields: Map<Text, Shape>, members: Map<Text, Value>, edit flat: Flat) fails Misfit {
+  claim succeeds
+    == ((every name, _ in members { fields.has(name) })
+      and fields_fit(fields, members, fields.size))
+  claim if succeeds {
+    flat.pieces() == joined((old flat).pieces(), field_pieces(fields, members, fields.size))
+  }
+
   // A field that was let through would be lost in the conversion.
   for name, _ in members {
     if not fields.has(name) { fail Misfit { place: [name], problem: :unknown_field } }
   }
 
   for at in 0..fields.size {
+    invariant fields_fit(fields, members, at)
+    invariant flat.pieces() == joined((old flat).pieces(), field_pieces(fields, members, at))
+
+    proof fewer_fields_fit(fields, members, at + 1)
     name = fields.key_at(at)
     member = members.get(name) else fail Misfit { place: [name], problem: :missing_field }
     write(fields.value_at(at), member, edit flat) catch misfit { fail misfit.inside(name) }
@@ -76,8 +100,22 @@ fn write_fields(fields: Map<Text, Shape>, members: Map<Text, Value>, edit flat: 
 // How many choices and basic values have been read.
 data Progress { choices: Size = 0, basics: Size = 0 }
 
+spec fn Progress.is_within(self, flat: Flat) -> Bool {
+  @choices <= flat.choices.size and @basics <= flat.basics.size
+}
+
+// Whether reading from `self` to `end` passed over exactly these pieces.
+spec fn Progress.has_read(self, end: Progress, flat: Flat, passed: Pieces) -> Bool {
+  end.is_within(flat)
+    and @is_within(flat)
+    and flat.choices[..end.choices] == flat.choices[..@choices] + passed.choices
+    and flat.basics[..end.basics] == flat.basics[..@basics] + passed.basics
+}
+
 // Panics unless `flat` is what some value of the type is taken apart into.
 pub fn put_together(shape: Shape, flat: Flat) -> Value {
+  claim fits(shape, result) and pieces(shape, result) == flat.pieces()
+
   var done = Progress {}
   value = read_value(shape, flat, edit done)
   if done.choices != flat.choices.size or done.basics != flat.basics.size {
@@ -88,6 +126,9 @@ pub fn put_together(shape: Shape, flat: Flat) -> Value {
 }
 
 fn read_value(shape: Shape, flat: Flat, edit done: Progress) -> Value {
+  proved require done.is_within(flat)
+  claim fits(shape, result) and (old done).has_read(done, flat, pieces(shape, result))
+
   match shape {
     :basic(_) => {
       text = flat.basics[done.basics]
@@ -107,9 +148,20 @@ fn read_value(shape: Shape, flat: Flat, edit done: Progress) -> Value {
 }
 
 fn read_fields(fields: Map<Text, Shape>, flat: Flat, edit done: Progress) -> Map<Text, Value> {
+  proved require done.is_within(flat)
+  claim every name, _ in result { fields.has(name) }
+  claim fields_fit(fields, result, fields.size)
+  claim (old done).has_read(done, flat, field_pieces(fields, result, fields.size))
+
   var members = Map<Text, Value>()
   for at in 0..fields.size {
+    invariant every name, _ in members { fields.has(name) }
+    invariant fields_fit(fields, members, at)
+    invariant (old done).has_read(done, flat, field_pieces(fields, members, at))
+
+    spec before = members
     members[fields.key_at(at)] = read_value(fields.value_at(at), flat, edit done)
+    proof others_are_ignored(fields, before, members, at)
   }
 
   members
