@@ -71,6 +71,11 @@ pub fn compare(
 
   claim is_over == (succeeds and result is :too_large(_))
 
+  // The plans are between these two types. core/plan.stet has the claims about converting.
+  claim if succeeds and result is :same(plans) {
+    plans.forward.goes(left, right) and plans.backward.goes(right, left)
+  }
+
   sizes = Sizes { limit: size_limit, left: expanded_size(left), right: expanded_size(right) }
   if sizes.left > size_limit or sizes.right > size_limit { return :too_large(sizes) }
   matching.match_up(Both { left: Expansion(left), right: Expansion(right) }, hints)

@@ -23,6 +23,9 @@ type Matcher {
 
 pub fn match_up(take sides: Both<Expansion>, hints: [Hint]) -> Verdict fails BadHint {
   claim if succeeds { result is not :too_large(_) }
+  claim if succeeds and result is :same(plans) {
+    plans.forward.goes(old sides.left.shape, old sides.right.shape)
+  }
 
   outlines = Both { left: sides.left.outline, right: sides.right.outline }
   matcher = Matcher {

@@ -1,7 +1,9 @@
 // Conversion plans, which have a rule for each case of the source type.
 import ./expansion { Case, Expansion }
 import ./flat { Flat, Misfit, put_together, take_apart }
-import ./shape { Place, place_text }
+import ./flat_spec { Pieces, fits, is_same, no_pieces, pieces, pieces_decide }
+import ./groups { Side }
+import ./shape { Place, Shape, place_text }
 import ./value { Value }
 
 // A left row and the right row that it's paired with. `sources` has an item for each basic value on
@@ -20,9 +22,25 @@ pub type Plan {
 
 // `forward` converts from the left type to the right, and `backward` undoes it.
 pub type Plans { pub readonly forward: Plan, pub readonly backward: Plan }
+  claim @backward.reverses(@forward) and @forward.reverses(@backward)
+
+spec fn Plan.reverses(self, other: Plan) -> Bool {
+  identical(@source.shape, other.target.shape)
+    and identical(@target.shape, other.source.shape)
+    and undoes(@routes, other.routes)
+}
+
+pub spec fn Plan.goes(self, from: Shape, to: Shape) -> Bool {
+  identical(@source.shape, from) and identical(@target.shape, to)
+}
+
+// Whether a value is of the type that the plan converts from.
+pub spec fn Plan.accepts(self, value: Value) -> Bool { fits(@source.shape, value) }
 
 // The pairs have to use every row of each side once.
 pub fn plans_for(take left: Expansion, take right: Expansion, pairs: [RowPair]) -> Plans {
+  claim result.forward.goes(old left.shape, old right.shape)
+
   var there = Map<List<Size>, Route>(), back = Map<List<Size>, Route>()
   for pair in pairs {
     left_choices = left.outline.choices(left.rows[pair.left])
@@ -70,13 +88,72 @@ fn undoes(back: Map<List<Size>, Route>, there: Map<List<Size>, Route>) -> Bool {
 
 // Converts a value, or fails if it isn't a value of the source type.
 pub fn Plan.convert(self, value: Value) -> Value fails Misfit {
+  claim succeeds == @accepts(value)
+  claim if succeeds { fits(@target.shape, result) }
+  claim if succeeds {
+    is_rerouted(@routes, pieces(@source.shape, value), pieces(@target.shape, result))
+  }
+
   put_together(@target.shape, reroute(@routes, take_apart(@source.shape, value)))
 }
 
 fn reroute(routes: Map<List<Size>, Route>, flat: Flat) -> Flat {
+  claim is_rerouted(routes, flat.pieces(), result.pieces())
+
   route = routes.get(flat.choices) else panic("every case has a route")
   if route.sources.size != flat.basics.size { panic("a route moves every basic value") }
   Flat { choices: route.choices, basics: route.sources.map(source => copy flat.basics[source]) }
+}
+
+spec fn is_rerouted(routes: Map<List<Size>, Route>, before: Pieces, after: Pieces) -> Bool {
+  routes.get(before.choices) is some(route)
+    and after.choices == route.choices
+    and before.basics.size == route.sources.size
+    and after.basics.size == route.sources.size
+    and every at, source in route.sources { before.basics.get(source) == after.basics[at] }
+}
+
+// Converting there and back gives the original value, starting from either side. This function is
+// only here to be proved.
+pub fn there_and_back(plans: Plans, start: Side, value: Value) -> Value fails Misfit {
+  claim succeeds == match start {
+    :left => plans.forward.accepts(value)
+    :right => plans.backward.accepts(value)
+  }
+
+  claim if succeeds { is_same(result, value) }
+
+  (there, back) = match start {
+    :left => (plans.forward, plans.backward)
+    :right => (plans.backward, plans.forward)
+  }
+
+  converted = there.convert(value)
+  restored = back.convert(converted)
+  spec shape = there.source.shape
+  proof rerouted_back(
+    there.routes,
+    back.routes,
+    pieces(shape, value),
+    pieces(there.target.shape, converted),
+    pieces(shape, restored),
+  )
+  proof pieces_decide(shape, restored, value, no_pieces(), no_pieces())
+  restored
+}
+
+proof fn rerouted_back(
+  there: Map<List<Size>, Route>,
+  back: Map<List<Size>, Route>,
+  first: Pieces,
+  middle: Pieces,
+  last: Pieces,
+) {
+  require undoes(back, there)
+    and is_rerouted(there, first, middle)
+    and is_rerouted(back, middle, last)
+
+  claim last == first
 }
 
 // A value in the case `from` becomes one in the case `to`, whose fields `moves` fills.
