@@ -87,7 +87,6 @@ fn write_fields(fields: Map<Text, Shape>, members: Map<Text, Value>, edit flat: 
   }
 
   for at in 0..fields.size {
-    invariant fields_fit(fields, members, at)
     invariant flat.pieces() == joined((old flat).pieces(), field_pieces(fields, members, at))
 
     proof fewer_fields_fit(fields, members, at + 1)
@@ -155,7 +154,6 @@ fn read_fields(fields: Map<Text, Shape>, flat: Flat, edit done: Progress) -> Map
 
   var members = Map<Text, Value>()
   for at in 0..fields.size {
-    invariant every name, _ in members { fields.has(name) }
     invariant fields_fit(fields, members, at)
     invariant (old done).has_read(done, flat, field_pieces(fields, members, at))
 

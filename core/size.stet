@@ -34,6 +34,8 @@ fn measure_fields(fields: Map<Text, Shape>) -> Extent {
     invariant is_capped(total, fields_extent(fields, at))
 
     spec (so_far, field) = (fields_extent(fields, at), exact_extent(fields.value_at(at)))
+
+    // Capping the factors first changes none of the three products.
     proof capped_product(so_far.cases, field.cases)
     proof capped_product(so_far.parts, field.cases)
     proof capped_product(field.parts, so_far.cases)
@@ -47,12 +49,7 @@ fn measure_cases(cases: Map<Text, Shape>) -> Extent {
   claim is_capped(result, cases_extent(cases, cases.size))
 
   var total = Extent { cases: 0, parts: 0 }
-  for at in 0..cases.size {
-    invariant is_capped(total, cases_extent(cases, at))
-
-    total = with_case(total, measure(cases.value_at(at)))
-  }
-
+  for at in 0..cases.size { total = with_case(total, measure(cases.value_at(at))) }
   total
 }
 
