@@ -16,3 +16,22 @@
    or factoring.
 5. A plan accepts exactly the values of its source type, and gives a value of its target type.
 6. A hint is followed or refused. It's never ignored.
+
+## Other rules
+- Over the size limit, the hints aren't looked at, and even types that plainly differ are undecided.
+- Hints never change whether two types are the same. If they differ, a hint is refused only for
+  naming no part, and otherwise just helps to single out the extra cases.
+- While cases are still tied, a field hint that hasn't applied yet isn't refused. So rule 6 is about
+  a result that has plans.
+- A field hint holds in every pair of cases that has both its parts, and can't be limited to one
+  pair. So hints that answer different ties may contradict each other, and the later one is refused.
+- A field hint has to apply in at least one pair of cases. It doesn't overrule the names of the cases
+  that its parts are in, which takes a case hint.
+- The two parts of a field hint have to hold the same information. To pair two cases when shared
+  fields move into one of them, use a case hint.
+- Names are compared exactly, with their capitals.
+- A value with a field that its type lacks is refused, since converting would lose that field.
+- In text, a name is ASCII letters, digits and underscores, `//` starts a comment, a last `,` or `|`
+  is allowed, and a name that's used twice in one record or variant is refused.
+- `parse` refuses a type that's nested more than 1,000 levels deep. A Shape that's built directly is
+  limited only by the stack and memory.

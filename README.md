@@ -1,4 +1,104 @@
 # shapes
 
-Decides whether two nonrecursive types hold the same information, and builds converters in both
-directions. SPEC.md says what it has to do.
+Decides whether two nonrecursive types hold the same information under regrouping, reordering and
+factoring of variants, and builds converters in both directions.
+
+Add it to a program with `stet add DIR team/shapes`, where DIR is this folder.
+
+```stet
+import team/shapes { Value, compare, parse }
+
+fn main() {
+  beside = parse(`{ id: Id, paid: <card: { number: Text } | cash> }`)
+  inside = parse(`<card: { id: Id, number: Text } | cash: { id: Id }>`)
+
+  match compare(beside, inside) {
+    :same(plans) => {
+      order = Value.of_fields([("id", :basic("7")), ("paid", :case("cash", Value.unit()))])
+      converted = plans.forward.convert(order)
+      Console.print("{converted}")  // cash({ id: "7" })
+      Console.print("{plans.backward.convert(converted)}")  // { id: "7", paid: cash }
+    }
+    :ambiguous(ties) => Console.print("The same, but hints are needed: {ties}")
+    :different(mismatches) => Console.print("These cases have no counterpart: {mismatches}")
+    :too_large(sizes) => Console.print("Nothing was decided within a size of {sizes.limit}")
+  }
+}
+```
+
+demo/main.stet goes on to use hints and print a plan.
+
+## Types and values
+
+Write a type as text for `parse`, or build a `Shape` yourself, which allows any text as a name.
+
+| Text | Shape | Its Value |
+|-|-|-|
+| `Email` | `:basic(name)` | `:basic(text)`, which is moved and never looked into |
+| `{ a: T, b: U }` | `:record(fields)` | `:record(fields)`, or `Value.of_fields([…])` |
+| `<a: T \| b>` | `:variant(cases)` | `:case(name, content)`. A bare case holds `Value.unit()` |
+| `T?` | `:optional(inner)` | `:optional(none)` or `:optional(content)` |
+
+Basic types match only by name, so write a Boolean as `<true | false>` if it should match other
+variants. `{}` has one value and `<>` has none.
+
+## What `compare(left, right, hints, size_limit)` returns
+
+| Verdict | Meaning |
+|-|-|
+| `:same(plans)` | `plans.forward` and `plans.backward` each have `convert(value)`, which fails with a `Misfit` if the value is of another type, and `rules()`, which is the plan as data. |
+| `:ambiguous(ties)` | The types hold the same information, but names and hints leave a choice among these cases or fields. Settling a tie between cases may bring up ties between their fields. |
+| `:different(mismatches)` | These cases have no counterpart. If names can't say which of several is the extra one, they're all listed. |
+| `:too_large(sizes)` | Nothing was decided. `sizes` has the limit that each type needs. |
+
+A type's size is the number of parts in all its expanded cases, where a part is the type itself, a
+field or a chosen case. It's worked out before anything is expanded. The default limit is 1,000,000,
+which allows a record of 14 optional fields. That takes 0.1 s, and the slowest that was measured, a
+record of 999,000 fields, takes 5 s and 2 GB. Time and memory grow with depth as well as size.
+
+## How ties are settled
+
+Only cases and fields with the same basic types can be paired. Among those, hints come first, and
+then names. If one candidate is left on each side, they're paired. Order never counts.
+
+- **Fields** go by their whole place, such as `billing.city`, then by the names in it that both
+  sides use, and then by their own name alone, if every field that's left has a namesake.
+- **Cases** go by the names of their choices and of the fields that those are made in, and then by
+  the names of the fields that they hold.
+
+A hint names places, with the left type's first. An optional's cases are `none` and `some`.
+
+- `same_field("billing", "payer")` says that wherever two paired cases have both parts, all that's
+  in one goes to the other. A part may be a basic field, a group, a variant or an optional. A shared
+  field takes a hint for each case that repeats it, as in the demo.
+- `same_case("paid.card", "credit")` says that a value makes the first choice exactly when its
+  counterpart makes the second. `same_case("a.yes b.no", "north")` names a combination.
+
+`Hint.field` and `Hint.case` take places as lists of names, which is how a tie gives them. If a hint
+names no part or can't be followed, `compare` fails with a `BadHint` that says which.
+
+## What's proved
+
+These hold for every call that returns or fails.
+
+- Converting there and back returns the original value, in either direction. That the two plans'
+  tables are each other's inverse is checked whenever they're built, and the rest is proved from it.
+- A plan refuses exactly the values that aren't of its source type, and gives a value of its target
+  type. Those are the two types that were compared.
+- The verdict is `:too_large` exactly when a type's size is over the limit, so reaching the limit is
+  never reported as a difference. That this size is the size of the expanded list is only tested.
+
+## What's only tested
+
+With examples, and with random types against a plain model:
+
+- Types are called different exactly when they are, and the mismatches account for the difference.
+- No pairing is arbitrary: the order of fields and cases has no effect, and twin fields with new
+  names are always a tie.
+- Each value lands in a field of its own basic type, and in the one that names and hints point to.
+- Every hint is followed or refused.
+- Nothing panics, apart from `Value.of_fields` when it's given a name twice, and a Shape built by
+  hand that's too deep for the stack.
+
+`rules()`, `parse` and the messages are tested with examples, and test/large.stet runs the largest
+types.

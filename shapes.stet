@@ -66,7 +66,7 @@ pub fn compare(
   hints: [Hint] = [],
   size_limit: Size = default_size_limit,
 ) -> Verdict fails BadHint {
-  // Over the limit, nothing is decided and nothing else is said. Within it, something always is.
+  // Over the limit, the verdict is always that nothing was decided. Within it, it never is.
   spec is_over = exact_extent(left).parts > size_limit or exact_extent(right).parts > size_limit
 
   claim is_over == (succeeds and result is :too_large(_))
