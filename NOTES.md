@@ -25,6 +25,8 @@
   a result that has plans.
 - A field hint holds in every pair of cases that has both its parts, and can't be limited to one
   pair. So hints that answer different ties may contradict each other, and the later one is refused.
+- If several hints are wrong, one that names no part is blamed first, then a case hint, and then the
+  earliest field hint. One that's impossible in any pair of cases is given that reason.
 - A field hint has to apply in at least one pair of cases. It doesn't overrule the names of the cases
   that its parts are in, which takes a case hint.
 - The two parts of a field hint have to hold the same information. To pair two cases when shared

@@ -104,25 +104,39 @@ pub fn FieldHints.contents(self, indexes: [Size], side: Side, row: [PartId]) -> 
   marks
 }
 
-// Remembers, for each hint, which case of its left part has gone with which case of its right.
-pub type Audit { partners: Map<(Size, Side, List<PartId>), List<PartId>>, applied: Set<Size> }
+// Finds the field hints that aren't followed. It looks at every pair of rows before it blames one,
+// since the first that it meets depends on the order that the types are written in.
+pub type Audit {
+  // For each hint, which case of its left part has gone with which case of its right.
+  partners: Map<(Size, Side, List<PartId>), List<PartId>> = Map(),
+  applied: Set<Size> = Set(),
+  refusals: Set<BadHint> = Set(),
+}
 
-pub fn Audit.new() -> Audit { Audit { partners: Map(), applied: Set() } }
+pub fn Audit.new() -> Audit { Audit {} }
 
-// Notes a pair of rows that has both of a hint's parts. It fails if the same case of either part
-// has had another partner, since then the choice in one part doesn't go to the other.
-pub fn Audit.note(edit self, index: Size, stretches: Both<List<PartId>>) fails BadHint {
+pub fn Audit.refuse(edit self, take bad: BadHint) { @refusals.add(bad) }
+
+// Notes a pair of rows that has both of a hint's parts. The hint is refused if the same case of
+// either part has had another partner, since then the choice in one part doesn't go to the other.
+pub fn Audit.note(edit self, index: Size, stretches: Both<List<PartId>>) {
   @applied.add(index)
   (left, right) = (stretches.left, stretches.right)
   if @partners.get_or_insert((index, :left, left), right) != right
       or @partners.get_or_insert((index, :right, right), left) != left {
-    fail BadHint { index, problem: :cases_disagree }
+    @refuse(BadHint { index, problem: :cases_disagree })
   }
 }
 
 // Call this once every row has been paired.
-pub fn Audit.check_all_applied(self, hints: FieldHints) fails BadHint {
+pub fn Audit.refuse_unapplied(edit self, hints: FieldHints) {
   for index, _ in hints.hinted {
-    if not @applied.has(index) { fail BadHint { index, problem: :cases_disagree } }
+    if not @applied.has(index) { @refuse(BadHint { index, problem: :cases_disagree }) }
   }
+}
+
+// Blames the earliest hint that was refused, and calls it impossible if it was anywhere.
+pub fn Audit.check(self) fails BadHint {
+  refusals = @refusals.keys()
+  if refusals.min_by(bad => (bad.index, bad.problem is :cases_disagree)) is some(bad) { fail bad }
 }

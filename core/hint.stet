@@ -39,20 +39,24 @@ pub fn find_part(outlines: Both<Outline>, index: Size, side: Side, place: Place)
 
 // Parts balanced groups by which hints their things come under. `hints_of` returns those hints'
 // indexes. If that leaves something without a partner, it blames the first hint that does so.
-pub fn partition_by_hints(
-  groups: [Group],
-  hint_count: Size,
-  hints_of: fn(Side, Size) -> List<Mark>,
-) -> List<Group> fails BadHint {
+pub fn partition_by_hints(groups: [Group], hints_of: fn(Side, Size) -> List<Mark>) -> List<Group>
+    fails BadHint {
   parted = groups.flat_map(group => group.partition(hints_of))
   if parted.all(group => group.is_balanced()) { return parted }
 
-  index = List.filled_by(hint_count, index => index).partition_point(last => {
+  var involved = Set<Mark>()
+  for group in groups {
+    for thing in group.left { involved.extend(hints_of(:left, thing)) }
+    for thing in group.right { involved.extend(hints_of(:right, thing)) }
+  }
+
+  suspects = involved.keys().sorted()
+  first_bad = suspects.partition_point(last => {
     groups.all(group => {
       so_far = group.partition((side, thing) => hints_of(side, thing).filter(hint => hint <= last))
       so_far.all(part => part.is_balanced())
     })
   })
 
-  fail BadHint { index, problem: :impossible }
+  fail BadHint { index: suspects[first_bad], problem: :impossible }
 }

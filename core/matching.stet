@@ -15,7 +15,6 @@ type Matcher {
   basic_types: Clue,
   row_clues: List<Clue>,
   field_clues: List<Clue>,
-  hint_count: Size,
   case_hints: CaseHints,
   field_hints: FieldHints,
   widened_hints: FieldHints,
@@ -33,7 +32,6 @@ pub fn match_up(take sides: Both<Expansion>, hints: [Hint]) -> Verdict fails Bad
     basic_types: clues.basic_types(outlines),
     row_clues: names.row_clues(outlines),
     field_clues: names.field_clues(outlines),
-    hint_count: hints.size,
     case_hints: CaseHints(outlines, hints),
     field_hints: FieldHints(outlines, hints, :exact),
     widened_hints: FieldHints(outlines, hints, :whole_optionals),
@@ -55,7 +53,11 @@ pub fn match_up(take sides: Both<Expansion>, hints: [Hint]) -> Verdict fails Bad
       continue
     }
 
-    field_groups = matcher.group_fields(rows, edit audit)
+    field_groups = matcher.group_fields(rows, edit audit) catch bad {
+      audit.refuse(bad)
+      continue
+    }
+
     if field_groups.all(group => group.is_pair()) {
       pairs.push(matcher.row_pair(rows.left[0], rows.right[0], field_groups))
     } else {
@@ -64,7 +66,8 @@ pub fn match_up(take sides: Both<Expansion>, hints: [Hint]) -> Verdict fails Bad
     }
   }
 
-  if row_groups.all(rows => rows.is_pair()) { audit.check_all_applied(matcher.field_hints) }
+  if row_groups.all(rows => rows.is_pair()) { audit.refuse_unapplied(matcher.field_hints) }
+  audit.check()
 
   for fields in field_ties {
     left = fields.left.map(id => outlines.left.place(id))
@@ -109,7 +112,7 @@ fn Matcher.follow_field_hints(self, take groups: List<Group>) -> List<Group> {
 
 fn Matcher.follow_case_hints(self, take groups: List<Group>) -> List<Group> fails BadHint {
   if groups.all(group => group.is_balanced()) {
-    return partition_by_hints(groups, @hint_count, (side, row) => @case_hints_of(side, row))
+    return partition_by_hints(groups, (side, row) => @case_hints_of(side, row))
   }
 
   // The types differ whatever the hints say, so they only help to find the cases that are extra.
@@ -138,8 +141,7 @@ fn Matcher.group_fields(self, rows: Group, edit audit: Audit) -> List<Group> fai
   hints = Both { left: left_hints, right: right_hints }
   all = Group { left: @sides.left.basics(rows.left[0]), right: @sides.right.basics(rows.right[0]) }
   by_type = all.partition((side, id) => @basic_types.marks_of(side, [id]))
-  var groups =
-    partition_by_hints(by_type, @hint_count, (side, id) => copy hints.on(side).get(id) else [])
+  var groups = partition_by_hints(by_type, (side, id) => copy hints.on(side).get(id) else [])
   for clue in @field_clues {
     groups = narrow(groups, clue.unshared, (side, id) => clue.marks_of(side, [id]))
   }

@@ -52,6 +52,12 @@ fn main() {
   case_hints = List.filled_by(50_000, n => same_case("c{n}", "d{n}"))
   expect_same("50,000 case hints", variant(50_000, "c#"), variant(50_000, "d#"), case_hints)
 
+  // Every pair of cases has a hint that's refused, and each is looked at before one is blamed.
+  bad_hints = List.filled_by(50_000, n => same_field("c{n}.a", "c{n}.b"))
+  unequal = parse(variant(50_000, `c#: { a: T, b: U }`))
+  refusal = "{compare(unequal, unequal, bad_hints)}" catch bad { "{bad}" }
+  if not refusal.starts_with("hints[0] can't") { panic("the first hint should be blamed") }
+
   deep = "\{ x: T, next: ".repeat(990) + "T" + "}".repeat(990)
   expect_same("990 levels", deep, "\{ group: {deep} }")
 

@@ -91,6 +91,21 @@ test "a hint is refused if the choice in one part doesn't go to the other" {
   expect outcome(both, both, [same_field("two", "three")]) == "hints[0] {disagree}"
 }
 
+test "the first hint that can't be followed is blamed, whatever the order of the cases" {
+  left = `{ a: T, k: X }`.replace("X", each("<p | q>", "<q | p>"))
+  right = each(`<p: { x: T } | q: { x: T }>`, `<q: { x: T } | p: { x: T }>`)
+  expect outcome(left, right, [same_field("k.p", "p"), same_field("k.q", "q")])
+    == "hints[0] {impossible}"
+
+  expect outcome(left, right, [same_field("k.p", "q"), same_field("k.q", "q")])
+    == "hints[0] {disagree}"
+}
+
+test "a hint that's wrong in two ways gets the same reason, whatever the order of the cases" {
+  both = `{ one: X, k: <y | n> }`.replace("X", each("<a | b | c: T>", "<c: T | a | b>"))
+  expect outcome(both, both, [same_field("one", "k")]) == "hints[0] {impossible}"
+}
+
 test "a name with a dot in it can be given as a place" {
   left = Shape.record(Map.of_pairs([("a.b", Shape.basic("T")), ("c", :basic("T"))]))
   hint = Hint.field(["a.b"], ["y"])

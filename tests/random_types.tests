@@ -1,20 +1,6 @@
-import shapes { Case, Hint, Place, Plan, Shape, Tie, Value, Verdict, compare }
+import shapes { Case, Hint, Plan, Shape, Tie, Value, compare }
 import ./model { Maker, choices, contents, is_of, part_at, polynomial, renamed, samples }
-
-// Two types that hold the same information, whose names agree only by chance.
-fn related_pair(edit maker: Maker) -> (Shape, Shape) {
-  left = maker.shape(3)
-  shift = maker.below(3)
-  right = renamed(maker.reshaped(left), name => if name.size == 1 and name[0] <= 'b' + shift {
-    "{Char(u8('a' + (name[0] - 'a' + 1) % (2 + shift)))}"
-  } else {
-    name
-  })
-
-  (left, right)
-}
-
-fn is_small(shape: Shape) -> Bool { compare(shape, shape, size_limit: 600) is not :too_large(_) }
+import ./trials { answers, any_of, is_small, random_hint, related_pair }
 
 fn expect_round_trip(there: Plan, back: Plan, from: Shape, to: Shape) {
   for value in samples(from) {
@@ -23,23 +9,6 @@ fn expect_round_trip(there: Plan, back: Plan, from: Shape, to: Shape) {
     expect back.convert(converted) == value
   }
 }
-
-// What a verdict says, in a form that doesn't depend on the order of anything.
-fn meaning(verdict: Verdict, left: Shape) -> List<Text> {
-  match verdict {
-    :same(plans) => samples(left)
-      .map(value => {
-        converted = plans.forward.convert(value) catch misfit { panic("{misfit}") }
-        "{choices(value).sorted()} {choices(converted).sorted()} {contents(converted).sorted()}"
-      })
-      .sorted()
-    :ambiguous(ties) => ties.map(tie => sorted_words("{tie}")).sorted()
-    :different(mismatches) => mismatches.map(mismatch => sorted_words("{mismatch}")).sorted()
-    :too_large(_) => ["too large"]
-  }
-}
-
-fn sorted_words(text: Str) -> Text { text.split_in(ascii_set(" ,[]")).list().sorted().join(" ") }
 
 test "types are called different exactly when the model says so" (seed: u64) {
   var maker = Maker(seed)
@@ -101,15 +70,6 @@ test "with unique names, reshaping needs no hints, and each value keeps its name
   }
 }
 
-test "the order of fields and cases has no effect on the verdict" (seed: u64) {
-  var maker = Maker(seed)
-  (left, related) = related_pair(edit maker)
-  right = if maker.below(4) == 0 { maker.shape() } else { related }
-  if not is_small(left) { return }
-  shuffled = compare(maker.shuffled(left), maker.shuffled(right))
-  expect meaning(shuffled, left) == meaning(compare(left, right), left)
-}
-
 test "swapping the two types swaps the plans" (seed: u64) {
   var maker = Maker(seed)
   (left, right) = related_pair(edit maker)
@@ -132,16 +92,6 @@ test "twin fields with new names are a tie, unless they hold nothing" (seed: u64
   if not is_small(left) { return }
   holds_nothing = polynomial(left).is_empty() or polynomial(twin) == [[]]
   expect (compare(left, maker.reshaped(right)) is :ambiguous(_)) == not holds_nothing
-}
-
-fn any_of<T: Copy + Owned>(edit maker: Maker, items: [T]) -> T { items[maker.below(items.size)] }
-
-// All the hints that would answer a tie.
-fn answers(tie: Tie) -> List<Hint> {
-  match tie {
-    :fields(left, right) => left.flat_map(from => right.map(to => Hint.field(from, to)))
-    :cases(left, right) => right.map(to => Hint.case(left[0].choices, to.choices))
-  }
 }
 
 // Adds a random answer, out of those that agree with the hints so far.
@@ -187,8 +137,7 @@ test "a random hint is followed or refused" (seed: u64) {
   var maker = Maker(seed)
   (left, right) = related_pair(edit maker)
   if not is_small(left) { return }
-  (from, to) = (random_place(edit maker, left), random_place(edit maker, right))
-  hint = if maker.below(2) == 0 { Hint.field(from, to) } else { Hint.case([from], [to]) }
+  hint = random_hint(edit maker, left, right)
   verdict = compare(left, right, [hint]) catch bad {
     expect bad.problem is :impossible | :cases_disagree
     return
@@ -196,20 +145,6 @@ test "a random hint is followed or refused" (seed: u64) {
 
   expect verdict is :same(_) | :ambiguous(_)
   if verdict is :same(plans) { expect_followed(hint, plans.forward, left) }
-}
-
-fn random_place(edit maker: Maker, shape: Shape) -> Place {
-  (name, inner) = match shape {
-    :record(members) | :variant(members) if not members.is_empty() => {
-      any_of(edit maker, members.into_list())
-    }
-    :optional(content) => (Text("some"), copy content)
-    else => return []
-  }
-
-  var place: Place = [name]
-  if maker.below(3) > 0 { place.append(random_place(edit maker, inner)) }
-  place
 }
 
 fn expect_followed(hint: Hint, plan: Plan, left: Shape) {
