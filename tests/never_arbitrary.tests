@@ -1,8 +1,8 @@
 // A pairing is arbitrary if it depends on something that means nothing, such as the order that
 // fields are written in. So each test changes such a thing, and expects the same outcome.
-import shapes { Case, Hint, Place, Shape, Tie, compare }
-import ./model { Maker, choices, contents, samples }
-import ./trials { is_small, random_hints, related_pair }
+import shapes { Case, Hint, Place, Shape, Tie, Value, compare }
+import ./model { Maker, choices, contents, renamed, samples }
+import ./trials { any_of, is_small, random_hints, related_pair }
 
 // Two types, which mostly hold the same information.
 fn random_pair(edit maker: Maker) -> (Shape, Shape) {
@@ -10,13 +10,15 @@ fn random_pair(edit maker: Maker) -> (Shape, Shape) {
   (left, if maker.below(4) == 0 { maker.shape() } else { related })
 }
 
-// All that a comparison says, in a form that doesn't depend on the order of anything.
+// All that a comparison says, in a form that doesn't depend on the order of anything. Respelled
+// names are given as they were.
 fn meaning(left: Shape, right: Shape, hints: [Hint]) -> List<Text> {
   verdict = compare(left, right, hints) catch bad { return ["{bad}"] }
   lines: List<Text> = match verdict {
     :same(plans) => samples(left).map(value => {
       converted = plans.forward.convert(value) catch misfit { panic("{misfit}") }
-      "{choices(value).sorted()} {choices(converted).sorted()} {contents(converted).sorted()}"
+      moves = contents(converted).map(((text, place)) => "{text} -> {place}")
+      "{as_set(choices(value))} => {as_set(choices(converted))} {as_set(moves)}"
     })
     :ambiguous(ties) => ties.map(tie => tie_text(tie))
     :different(mismatches) =>
@@ -39,10 +41,45 @@ fn cases_text(cases: [Case]) -> Text {
     "{places_text(case.choices)} {places_text(case.fields.map(field => copy field.place))}"
   })
 
-  "{texts.sorted()}"
+  as_set(texts)
 }
 
-fn places_text(places: [Place]) -> Text { "{places.map(place => place.join(".")).sorted()}" }
+fn places_text(places: [Place]) -> Text { as_set(places.map(place => place.join("."))) }
+
+fn as_set(texts: [Text]) -> Text { "{texts.map(text => as_it_was(text)).sorted()}" }
+
+// Gives each name a random prefix of capitals, which changes their alphabetical order, their order
+// by length and their hashes. The model's own names have no capitals, and its basic types are T and
+// U.
+fn respelled(name: Str, seed: u64) -> Text {
+  var mixed = seed
+  for byte in name.bytes { mixed = mixed *% 257 +% u64(byte) }
+  var maker = Maker(mixed), prefix = ""
+  for _ in 0..1 + maker.below(3) { prefix.push(u8('A' + maker.below(16))) }
+  prefix + name
+}
+
+fn as_it_was(text: Str) -> Text {
+  text.bytes.filter(byte => byte is not 'A'..='P').utf8_lossy()
+}
+
+fn respelled_hint(hint: Hint, seed: u64) -> Hint {
+  match hint {
+    :field(left, right) => :field(respelled_place(left, seed), respelled_place(right, seed))
+    :case(left, right) => :case(
+      left.map(place => respelled_place(place, seed)),
+      right.map(place => respelled_place(place, seed)),
+    )
+  }
+}
+
+fn respelled_place(place: Place, seed: u64) -> Place {
+  place.map(name => if name == "none" or name == "some" {
+    copy name
+  } else {
+    respelled(name, seed)
+  })
+}
 
 test "the order of fields and cases has no effect on the verdict, or on a refusal" (seed: u64) {
   var maker = Maker(seed)
@@ -53,5 +90,86 @@ test "the order of fields and cases has no effect on the verdict, or on a refusa
   for _ in 0..3 {
     hints = random_hints(edit maker, left, right)
     expect meaning(other_left, other_right, hints) == meaning(left, right, hints)
+  }
+}
+
+test "respelling every name on both sides has no effect" (seed: u64) {
+  var maker = Maker(seed)
+  (left, right) = random_pair(edit maker)
+  if not is_small(left) { return }
+  other_left = renamed(left, name => respelled(name, seed))
+  other_right = renamed(right, name => respelled(name, seed))
+  expect meaning(other_left, other_right, []) == meaning(left, right, [])
+  for _ in 0..3 {
+    hints = random_hints(edit maker, left, right)
+    other_hints = hints.map(hint => respelled_hint(hint, seed))
+    expect meaning(other_left, other_right, other_hints) == meaning(left, right, hints)
+  }
+}
+
+test "the order of the hints only affects which is blamed" (seed: u64) {
+  var maker = Maker(seed)
+  (left, right) = random_pair(edit maker)
+  if not is_small(left) { return }
+  hints = random_hints(edit maker, left, right)
+  if is_refused(left, right, hints) {
+    expect is_refused(left, right, hints.reversed())
+  } else {
+    expect meaning(left, right, hints.reversed()) == meaning(left, right, hints)
+  }
+}
+
+fn is_refused(left: Shape, right: Shape, hints: [Hint]) -> Bool {
+  _ = compare(left, right, hints) catch _ { return true }
+  false
+}
+
+// The same type, with two more members called v and w, somewhere at any depth.
+fn with_twins(edit maker: Maker, shape: Shape, twin: Shape) -> Shape {
+  match shape {
+    :optional(inner) => :optional(with_twins(edit maker, inner, twin))
+    :record(fields) => :record(with_twin_members(edit maker, fields, twin))
+    :variant(cases) => :variant(with_twin_members(edit maker, cases, twin))
+    :basic(_) => with_twins(edit maker, :record(Map.of_pairs([("a", shape)])), twin)
+  }
+}
+
+fn with_twin_members(
+  edit maker: Maker,
+  take members: Map<Text, Shape>,
+  twin: Shape,
+) -> Map<Text, Shape> {
+  if members.is_empty() or maker.below(3) == 0 {
+    members["v"] = twin
+    members["w"] = twin
+  } else {
+    name = any_of(edit maker, members.keys())
+    members[name] = with_twins(edit maker, members[name], twin)
+  }
+
+  members
+}
+
+// Whether exchanging the twins would change a value, so that there's a choice to make.
+fn is_changed_by_exchange(value: Value) -> Bool {
+  chosen = choices(value)
+  contents(value).any(((_, place)) => place.contains(".v"))
+    or chosen.any(place => place.contains(".v") and not chosen.has(place.replace(".v", ".w")))
+}
+
+test "twin fields or cases at any depth are a tie, if the other type lacks their names" (
+  seed: u64,
+) {
+  var maker = Maker(seed)
+  (base, twin) = (maker.shape(), maker.shape(1))
+  left = with_twins(edit maker, base, twin)
+  if not is_small(left) { return }
+
+  right =
+    maker.reshaped(renamed(left, name => if name == "v" or name == "w" { "{name}_" } else { name }))
+
+  if samples(left).any(value => is_changed_by_exchange(value)) {
+    expect compare(left, right) is :ambiguous(_)
+    expect compare(right, left) is :ambiguous(_)
   }
 }
