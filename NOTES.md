@@ -1,9 +1,12 @@
 # Notes
 
 ## Open questions
-- **How far do names go in settling a tie?** The spec doesn't say. Names are compared exactly, and
-  where they contradict each other the package asks for a hint and doesn't guess. One pairing is
-  made without a name: if just one candidate is left on each side, there's no choice to make.
+- **How far do names go in settling a tie?** The spec doesn't say. Names are compared exactly, in
+  the order that README.md gives, and a weaker clue never undoes a stronger one. So a case's name
+  wins over the names of its fields, and a field's own name can move it into a group or out of one.
+  Where it would do both, as from `home.phone` to `work.phone`, the names contradict each other, and
+  the package asks for a hint. One pairing is made without a name: if just one candidate is left on
+  each side, there's no choice to make.
 - **What does the size limit count?** The parts of all of a type's cases, since that is what takes
   time and memory. A limit on the number of cases alone would let a wide record use any amount.
 

@@ -65,6 +65,9 @@ then names. If one candidate is left on each side, they're paired. Order never c
   sides use, and then by their own name alone, if every field that's left has a namesake.
 - **Cases** go by the names of their choices and of the fields that those are made in, and then by
   the names of the fields that they hold.
+- **A field's own name** can move it into a group or out of one. But if it would do both, and both
+  types name both groups, the names contradict each other and it's a tie. So `home.phone` doesn't go
+  to `work.phone` when it could go to `home.fax`.
 
 A hint names places, with the left type's first. An optional's cases are `none` and `some`.
 

@@ -5,6 +5,9 @@ import ./outline { Outline, PartId }
 // One kind of fact, as the marks that it gives to each part of both types.
 pub data Clue { marks: Both<List<List<Mark>>>, unshared: Unshared }
 
+// Only the clues that go by a field's own name alone have to account for every name.
+pub fn Clue.ignores_groups(self) -> Bool { @unshared is :give_up }
+
 // `facts_of` lists a part's facts, each as some words. The same words get the same mark.
 pub fn Clue.new(
   outlines: Both<Outline>,

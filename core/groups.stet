@@ -69,12 +69,28 @@ pub fn narrow(
   unshared: Unshared,
   marks_of: fn(Side, Size) -> List<Mark>,
 ) -> List<Group> {
+  narrow_unless(groups, unshared, marks_of, _ => false)
+}
+
+// The same, but a group stays whole if any of the parts that it would be split into `is_doubtful`.
+pub fn narrow_unless(
+  take groups: List<Group>,
+  unshared: Unshared,
+  marks_of: fn(Side, Size) -> List<Mark>,
+  is_doubtful: fn(Group) -> Bool,
+) -> List<Group> {
   var narrowed = List<Group>()
   for group in take groups {
     if group.is_pair() or group.left.is_empty() or group.right.is_empty() {
       narrowed.push(group)
+      continue
+    }
+
+    parts = group.split(unshared, group.marks(marks_of))
+    if parts.size > 1 and parts.any(is_doubtful) {
+      narrowed.push(group)
     } else {
-      narrowed.append(group.split(unshared, group.marks(marks_of)))
+      narrowed.append(parts)
     }
   }
 

@@ -3,7 +3,7 @@ import ./case_hints { CaseHints }
 import ./clues { Clue }
 import ./expansion { Case, Expansion }
 import ./field_hints { Audit, FieldHints }
-import ./groups { Both, Group, Mark, Side, narrow }
+import ./groups { Both, Group, Mark, Side, narrow, narrow_unless }
 import ./hint { BadHint, Hint, partition_by_hints }
 import ./names
 import ./outline { PartId }
@@ -13,6 +13,7 @@ import ./verdict { Mismatch, Tie, Verdict }
 type Matcher {
   sides: Both<Expansion>,
   basic_types: Clue,
+  shared_names: Set<Text>,
   row_clues: List<Clue>,
   field_clues: List<Clue>,
   case_hints: CaseHints,
@@ -27,10 +28,12 @@ pub fn match_up(take sides: Both<Expansion>, hints: [Hint]) -> Verdict fails Bad
   }
 
   outlines = Both { left: sides.left.outline, right: sides.right.outline }
+  shared_names = names.shared_names(outlines)
   matcher = Matcher {
     sides,
     basic_types: clues.basic_types(outlines),
-    row_clues: names.row_clues(outlines),
+    row_clues: names.row_clues(outlines, shared_names),
+    shared_names,
     field_clues: names.field_clues(outlines),
     case_hints: CaseHints(outlines, hints),
     field_hints: FieldHints(outlines, hints, :exact),
@@ -89,7 +92,15 @@ fn Matcher.group_rows(self) -> List<Group> {
   for clue in @row_clues {
     // Field hints go before each name, since more of them apply as the groups get smaller.
     groups = @follow_field_hints(groups)
-    groups = narrow(groups, clue.unshared, (side, row) => @row_marks(clue, side, row))
+    groups = narrow_unless(
+      groups,
+      clue.unshared,
+      (side, row) => @row_marks(clue, side, row),
+      rows => {
+        clue.ignores_groups()
+          and @changes_groups(@variants(:left, rows.left), @variants(:right, rows.right))
+      },
+    )
   }
 
   // That two rows have a hint's parts is the weakest clue. If it came before names, a hint that was
@@ -143,10 +154,30 @@ fn Matcher.group_fields(self, rows: Group, edit audit: Audit) -> List<Group> fai
   by_type = all.partition((side, id) => @basic_types.marks_of(side, [id]))
   var groups = partition_by_hints(by_type, (side, id) => copy hints.on(side).get(id) else [])
   for clue in @field_clues {
-    groups = narrow(groups, clue.unshared, (side, id) => clue.marks_of(side, [id]))
+    groups = narrow_unless(
+      groups,
+      clue.unshared,
+      (side, id) => clue.marks_of(side, [id]),
+      fields => {
+        clue.ignores_groups() and @changes_groups(fields.left, fields.right)
+      },
+    )
   }
 
   groups
+}
+
+fn Matcher.changes_groups(self, left: [PartId], right: [PartId]) -> Bool {
+  names.changes_groups(
+    names.memberships(@sides.left.outline, left, @shared_names),
+    names.memberships(@sides.right.outline, right, @shared_names),
+  )
+}
+
+// The variants and optionals that these rows make a choice in.
+fn Matcher.variants(self, side: Side, rows: [Size]) -> List<PartId> {
+  parts = @sides.on(side).outline.parts
+  rows.flat_map(row => @row(side, row).filter(id => parts[id].kind is :variant | :optional))
 }
 
 fn Matcher.row_pair(self, left: Size, right: Size, field_pairs: [Group]) -> RowPair {

@@ -11,14 +11,14 @@ pub fn field_clues(outlines: Both<Outline>) -> List<Clue> {
     Clue(outlines, :ignore, (side, id) => each_name(outlines.on(side), id)),
     // Here a field's own name overrules the names of its groups. If some own names have no match,
     // it's as likely that the groups were kept and the fields renamed, so that's left as a tie.
+    // So is a pairing that `changes_groups`.
     Clue(outlines, :give_up, (side, id) => [own_name(outlines.on(side), id)]),
   ]
 }
 
 // Clues to which row is which. The first four are about the rows' choices. A choice's name always
 // stays joined to its field's, or `a.yes, b.no` would look like `a.no, b.yes`.
-pub fn row_clues(outlines: Both<Outline>) -> List<Clue> {
-  shared = all_field_names(outlines.left).intersection(all_field_names(outlines.right))
+pub fn row_clues(outlines: Both<Outline>, shared: Set<Text>) -> List<Clue> {
   [
     choice_clue(outlines, :ignore, (outline, variant) => outline.place(variant)),
     choice_clue(outlines, :ignore, (outline, variant) => field_names(outline, variant, shared)),
@@ -29,6 +29,35 @@ pub fn row_clues(outlines: Both<Outline>) -> List<Clue> {
       if outline.parts[id].kind is :basic(_) { each_name(outline, id) } else { [] }
     }),
   ]
+}
+
+// The names that both types give to a field.
+pub fn shared_names(outlines: Both<Outline>) -> Set<Text> {
+  all_field_names(outlines.left).intersection(all_field_names(outlines.right))
+}
+
+// A part's own name, with the name of one group that it's in.
+pub data Membership { name: List<Text>, group: Text }
+
+// Which of the groups that both types name these parts are in.
+pub fn memberships(outline: Outline, parts: [PartId], shared: Set<Text>) -> Set<Membership> {
+  var all = Set<Membership>()
+  for id in parts {
+    name = own_name(outline, id)
+    for group in field_names(outline, id, shared) {
+      if not name.has(group) { all.add(Membership { name, group }) }
+    }
+  }
+
+  all
+}
+
+// Whether pairing some parts by their own names would take one out of a group and put it in
+// another, as from `home.phone` to `work.phone`. Its name and its group's then contradict each
+// other.
+pub fn changes_groups(left: Set<Membership>, right: Set<Membership>) -> Bool {
+  leavers = Set.of(left.difference(right).map(each => copy each.name))
+  right.difference(left).any(each => leavers.has(each.name))
 }
 
 // Marks each choice with its name, and with what `describe` says of the variant that it's from.

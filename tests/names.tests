@@ -1,4 +1,4 @@
-import shapes { compare, parse }
+import shapes { compare, parse, same_field }
 import ./helpers { has_rule, outcome }
 
 test "fields are paired by name, and not by position" {
@@ -34,6 +34,30 @@ test "names that contradict each other are a tie" {
   left = `{ home: { phone: X }, work: { number: X } }`.replace("X", field_type)
   right = `{ home: { number: X }, work: { tel: X } }`.replace("X", field_type)
   expect compare(parse(left), parse(right)) is :ambiguous(_)
+}
+
+test "a field's own name doesn't take it out of one group and into another" {
+  field_type = each("T", "T?", `{}?`, "<yes | no>")
+  left = `{ home: { phone: X }, work: { fax: X } }`.replace("X", field_type)
+  right = `{ home: { fax: X }, work: { phone: X } }`.replace("X", field_type)
+  expect compare(parse(left), parse(right)) is :ambiguous(_)
+  hint = same_field("home.phone", each("home.fax", "work.phone"))
+  expect compare(parse(left), parse(right), [hint]) is :same(_)
+}
+
+test "that contradiction leaves a tie among just the fields that it's about" {
+  left = `{ id: T, home: { phone: T }, work: { fax: T } }`
+  right = `{ id: T, home: { fax: T }, work: { phone: T } }`
+  expect outcome(left, right)
+    == "ambiguous: fields home.phone, work.fax could each be any of home.fax, work.phone"
+
+  expect outcome(left, right, [same_field("home.phone", "home.fax")])
+    == "[] => [], id -> id, home.phone -> home.fax, work.fax -> work.phone"
+}
+
+test "a field keeps its name when its group gets a new one" {
+  expect outcome(`{ p: { x: T }, q: { y: T } }`, `{ r: { y: T }, s: { x: T } }`)
+    == "[] => [], q.y -> r.y, p.x -> s.x"
 }
 
 test "two renamed fields are a tie, whatever their type" {
