@@ -6,6 +6,7 @@ import shapes { Shape, Value }
 // One value for each case of a type. Each basic value is "TYPE@its.place".
 pub fn samples(shape: Shape, place: Str = "") -> List<Value> {
   var values = List<Value>()
+  if not has_values(shape) { return values }  // Its other fields could have any number of cases.
   match shape {
     :basic(name) => values.push(:basic("{name}@{place}"))
     :optional(inner) => {
@@ -35,6 +36,14 @@ pub fn samples(shape: Shape, place: Str = "") -> List<Value> {
   }
 
   values
+}
+
+fn has_values(shape: Shape) -> Bool {
+  match shape {
+    :basic(_) | :optional(_) => true
+    :record(fields) => fields.all((_, field) => has_values(field))
+    :variant(cases) => cases.any((_, content) => has_values(content))
+  }
 }
 
 // Each basic value, with the place where it is now.

@@ -169,3 +169,19 @@ fn expect_followed(hint: Hint, plan: Plan, left: Shape) {
 }
 
 fn texts_in(value: Value) -> List<Text> { contents(value).map(((text, _)) => copy text).sorted() }
+
+// These are Stet's own generated values, so the names are any text, and the hints mostly nonsense.
+test "no names or hints make it panic, or spoil the round trip" (
+  left: Shape,
+  right: Shape,
+  hints: List<Hint>,
+) {
+  if not is_small(left) or not is_small(right) { return }
+  for other in [left, right] {
+    verdict = compare(left, other, hints) catch _ { compare(left, other) }
+    :same(plans) = verdict else continue
+    for value in samples(left) {
+      expect plans.backward.convert(plans.forward.convert(value)) == value
+    }
+  }
+}
