@@ -12,7 +12,8 @@ import ./core/matching
 import ./core/notation
 import ./core/plan
 import ./core/shape
-import ./core/size { exact_extent, expanded_size }
+import ./core/size { capped, expanded_size }
+import ./core/terms { list_size }
 import ./core/value
 import ./core/verdict
 
@@ -67,9 +68,15 @@ pub fn compare(
   size_limit: Size = default_size_limit,
 ) -> Verdict fails BadHint {
   // Over the limit, the verdict is always that nothing was decided. Within it, it never is.
-  spec is_over = exact_extent(left).parts > size_limit or exact_extent(right).parts > size_limit
+  spec is_over = list_size(left) > size_limit or list_size(right) > size_limit
 
   claim is_over == (succeeds and result is :too_large(_))
+  claim if succeeds and result is :too_large(sizes) {
+    sizes.left == capped(list_size(left)) and sizes.right == capped(list_size(right))
+  }
+
+  // No list of cases that's made is over the limit.
+  claim every Expansion.new(_) returned expanded { expanded.size() <= size_limit }
 
   // The plans are between these two types. core/plan.stet has the claims about converting.
   claim if succeeds and result is :same(plans) {

@@ -1,13 +1,25 @@
 // A type together with its list of cases, and how one of those is shown to a caller.
-import ./outline { Outline, PartId, Row }
+import ./outline { Outline, PartId, Row, are_in_order }
 import ./shape { Place, Shape, place_text }
+import ./terms { list_size, terms_of }
 
-pub data Expansion { shape: Shape, outline: Outline, rows: List<Row> }
+pub type Expansion {
+  pub readonly shape: Shape,
+  pub readonly outline: Outline,
+  pub readonly rows: List<Row>,
+}
+  // The rows are the type's standard list of cases.
+  claim @outline.terms(@rows) == terms_of(@shape) and are_in_order(@rows, @outline.parts.size)
 
 pub fn Expansion.new(shape: Shape) -> Expansion {
+  claim identical(result.shape, shape)
+  claim result.size() == list_size(shape)
+
   outline = Outline(shape)
   Expansion { shape, rows: outline.expand(), outline }
 }
+
+pub spec fn Expansion.size(self) -> Int { @rows.sum(row => row.size) }
 
 // One case of an expanded type: the choices that lead to it, and the basic values that it holds.
 pub data Case { choices: List<Place>, fields: List<Field> }

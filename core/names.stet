@@ -45,7 +45,7 @@ pub fn memberships(outline: Outline, parts: [PartId], shared: Set<Text>) -> Set<
   for id in parts {
     name = own_name(outline, id)
     for group in field_names(outline, id, shared) {
-      if not name.has(group) { all.add(Membership { name, group }) }
+      if not name.has(group) { all.add(Membership { name: copy name, group }) }
     }
   }
 

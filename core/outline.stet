@@ -1,5 +1,11 @@
 // Numbers the parts of a type, and expands it into a standard list of cases.
+part outline_proof
+
 import ./shape { Place, Shape }
+import ./size { cases_extent, exact_extent, fields_extent }
+import ./terms {
+  Term, continued, continued_size, empty_term, entered, terms_of, through_cases, through_fields,
+}
 
 // A part's position in its Outline. The type itself is 0, and all that's inside a part comes
 // straight after it.
@@ -15,6 +21,7 @@ pub data Part {
   role: Role,
   parent: PartId,
   kind: Kind,
+  shape: ProofOnly<Shape>,
   children: Map<Text, PartId> = Map(),
   has_values: Bool = true,
   end: PartId = 0,  // One past the last part that's inside this one.
@@ -27,39 +34,91 @@ pub fn Part.basic_type(self) -> Str? {
 }
 
 pub type Outline { pub readonly parts: List<Part> }
+  claim @parts.size > 0 and @parts[0].role is :top and are_sound(@parts, 0)
+
+// The type that this is an outline of.
+pub spec fn Outline.shape(self) -> Shape { @parts[0].shape }
 
 pub fn Outline.new(shape: Shape) -> Outline {
-  var outline = Outline { parts: [] }
-  _ = outline.add(shape, "", :top, 0)
-  outline
+  claim identical(result.shape(), shape)
+
+  var parts = List<Part>()
+  _ = add(edit parts, shape, "", :top, 0)
+  Outline { parts }
 }
 
+// Adds a part and all that's inside it.
 // allow(may-not-terminate): it goes only as deep as the type does.
-fn Outline.add(edit self, shape: Shape, name: Str, role: Role, parent: PartId) -> PartId {
-  id = @parts.size
-  @parts.push(Part { name, role, parent, kind: kind_of(shape) })
+fn add(edit parts: List<Part>, shape: Shape, name: Str, role: Role, parent: PartId) -> PartId {
+  claim result == old parts.size and result < parts.size and parts[result].end == parts.size
+  claim identical(parts[result].shape, shape) and parts[result].role == role
+  claim every i in 0..result { identical(parts[i], (old parts)[i]) }
+  claim are_sound(parts, result)
+
+  id = parts.size
+  parts.push(Part { name, role, parent, kind: kind_of(shape), shape: proof_only(shape) })
 
   var children = Map<Text, PartId>()
   match shape {
     :basic(_) => {}
-    :record(fields) => for key, field in fields { children[key] = @add(field, key, :field, id) }
-    :variant(cases) => for key, content in cases {
-      children[key] = @add(content, key, :case(children.size), id)
+    :record(members) | :variant(members) => for at in 0..members.size {
+      invariant id < parts.size and children.size == at
+      invariant every i in 0..at { children.key_at(i) == members.key_at(i) }
+      invariant every i in 0..id { identical(parts[i], (old parts)[i]) }
+      invariant identical(parts[id].shape, shape)
+        and parts[id].role == role
+        and parts[id].kind == kind_of(shape)
+      invariant are_sound(parts, id + 1) and are_members(parts, id, children, parts.size)
+
+      proof key_is_new(members, children)
+      inner_role: Role = if shape is :record(_) { :field } else { :case(at) }
+      add_member(
+        edit parts,
+        id,
+        edit children,
+        members.key_at(at),
+        members.value_at(at),
+        inner_role,
+      )
     }
     :optional(content) => {
-      children["none"] = @add(Shape.unit(), "none", :case(0), id)
-      children["some"] = @add(content, "some", :case(1), id)
+      add_member(edit parts, id, edit children, "none", Shape.unit(), :case(0))
+      add_member(edit parts, id, edit children, "some", content, :case(1))
     }
   }
 
-  @parts[id].has_values = match shape {
-    :basic(_) | :record(_) => children.all((_, child) => @parts[child].has_values)
-    :variant(_) | :optional(_) => children.any((_, child) => @parts[child].has_values)
+  spec before = parts
+  parts[id].has_values = match shape {
+    :basic(_) | :record(_) => children.all((_, child) => parts[child].has_values)
+    :variant(_) | :optional(_) => children.any((_, child) => parts[child].has_values)
   }
 
-  @parts[id].children = children
-  @parts[id].end = @parts.size
+  parts[id].children = children
+  parts[id].end = parts.size
+  proof finished(before, parts, id)
   id
+}
+
+// allow(may-not-terminate): it goes only as deep as the type does.
+fn add_member(
+  edit parts: List<Part>,
+  id: PartId,
+  edit children: Map<Text, PartId>,
+  name: Text,
+  shape: Shape,
+  role: Role,
+) {
+  proved require id < parts.size and not children.has(name)
+  proved require is_member(parts[id].shape, children.size, shape, role)
+  proved require are_sound(parts, id + 1) and are_members(parts, id, children, parts.size)
+  claim parts.size > old parts.size
+    and every i in 0..old parts.size { identical(parts[i], (old parts)[i]) }
+  claim children.size == old children.size + 1 and children.key_at(old children.size) == name
+  claim every i in 0..old children.size { children.key_at(i) == (old children).key_at(i) }
+  claim are_sound(parts, id + 1) and are_members(parts, id, children, parts.size)
+
+  children[name] = add(edit parts, shape, name, role, id)
+  proof still_sound(old parts, parts, id + 1)
 }
 
 fn kind_of(shape: Shape) -> Kind {
@@ -103,27 +162,133 @@ pub fn row_has(row: [PartId], id: PartId) -> Bool {
   row.get(row.partition_point(each => each < id)) == id
 }
 
+// The case of the type that a row stands for.
+pub spec fn Outline.term(self, row: [PartId]) -> Term {
+  claim result.parts == row.size
+
+  Term {
+    choices: row.flat_map(id => @choice_at(id)),
+    types: row.flat_map(id => @type_at(id)),
+    parts: row.size,
+  }
+}
+
+spec fn Outline.choice_at(self, id: PartId) -> List<Size> {
+  if id < @parts.size { choice_of(@parts[id].role) } else { [] }
+}
+
+pub spec fn Outline.type_at(self, id: PartId) -> List<Text> {
+  if id < @parts.size { type_of(@parts[id].kind) } else { [] }
+}
+
+pub spec fn Outline.terms(self, rows: [Row]) -> List<Term> { rows.map(row => @term(row)) }
+
+spec fn choice_of(role: Role) -> List<Size> {
+  if role is :case(position) { [position] } else { [] }
+}
+
+spec fn type_of(kind: Kind) -> List<Text> {
+  if kind is :basic(name) { [name] } else { [] }
+}
+
+// Whether each row's parts are in order, and come before `end`.
+pub spec fn are_in_order(rows: [Row], end: Int) -> Bool {
+  every row in rows { is_in_order(row, end) }
+}
+
+pub spec fn is_in_order(row: [PartId], end: Int) -> Bool {
+  every j in 0..row.size {
+    row[j] < end and every i in 0..j { row[i] < row[j] }
+  }
+}
+
 // Lists the type's cases. Their total size is `expanded_size`, so check that first.
 pub fn Outline.expand(self) -> List<Row> {
-  if @parts[0].has_values { @extend([[]], 0) } else { [] }
+  claim @terms(result) == terms_of(@shape()) and are_in_order(result, @parts.size)
+
+  proof continued_size([empty_term()], [], @shape())
+  prove is_sound(@parts, 0)
+  start: List<Row> = [[]]
+  prove @terms(start) == [empty_term()]
+  if @parts[0].has_values { @extend(start, 0) } else { [] }
 }
 
 // Continues each row in every way that this part allows. Parts with no values are never entered,
 // so no row is made only to be thrown away, and nothing on the way is larger than the result.
 // allow(may-not-terminate): it goes only as deep as the type does.
 fn Outline.extend(self, take rows: List<Row>, id: PartId) -> List<Row> {
-  for edit row in rows { row.push(id) }
+  proved require id < @parts.size and @parts[id].has_values and are_in_order(rows, id)
+  claim @terms(result) == continued(@terms(old rows), choice_of(@parts[id].role), @parts[id].shape)
+  claim are_in_order(result, @parts[id].end)
+
+  prove is_sound(@parts, id)
   part = @parts[id]
+  inside = @enter(rows, id)
   if part.kind is :basic(_) | :record {
-    for _, field in part.children { rows = @extend(rows, field) }
-    return rows
+    @extend_by_fields(inside, id)
+  } else {
+    @extend_by_cases(inside, id)
+  }
+}
+
+fn Outline.enter(self, take rows: List<Row>, id: PartId) -> List<Row> {
+  proved require id < @parts.size and are_in_order(rows, id)
+  claim @terms(result)
+    == entered(@terms(old rows), choice_of(@parts[id].role), type_of(@parts[id].kind))
+  claim are_in_order(result, id + 1)
+
+  for edit row in rows { row.push(id) }
+  prove rows.size == old rows.size and every i in 0..rows.size { rows[i] == (old rows)[i] + [id] }
+  proof pushed(self, old rows, rows, id)
+  rows
+}
+
+// allow(may-not-terminate): it goes only as deep as the type does.
+fn Outline.extend_by_fields(self, take rows: List<Row>, id: PartId) -> List<Row> {
+  proved require id < @parts.size and @parts[id].has_values and are_in_order(rows, id + 1)
+  proved require @parts[id].kind is :basic(_) | :record
+  claim @terms(result)
+    == through_members(@terms(old rows), @parts[id].shape, @parts[id].children.size)
+  claim are_in_order(result, @parts[id].end)
+
+  prove is_sound(@parts, id)
+  fields = @parts[id].children
+  for at in 0..fields.size {
+    invariant @terms(rows) == through_members(@terms(old rows), @parts[id].shape, at)
+    invariant are_in_order(rows, member_start(@parts, id, fields, at))
+
+    proof member_is_sound(@parts, id, at)
+    rows = @extend(rows, fields.value_at(at))
   }
 
-  var cases = part.children.values().filter(child => @parts[child].has_values)
-  last = cases.pop() else panic("a variant with no values was entered")
+  rows
+}
+
+// allow(may-not-terminate): it goes only as deep as the type does.
+fn Outline.extend_by_cases(self, take rows: List<Row>, id: PartId) -> List<Row> {
+  proved require id < @parts.size and @parts[id].has_values and are_in_order(rows, id + 1)
+  proved require @parts[id].kind is :variant | :optional
+  claim @terms(result)
+    == through_members(@terms(old rows), @parts[id].shape, @parts[id].children.size)
+  claim are_in_order(result, @parts[id].end)
+
+  prove is_sound(@parts, id)
+  cases = @parts[id].children.values()
+  last = cases.find_last_where(child => @parts[child].has_values)
+    else panic("a variant with no values was entered")
+
   var extended = List<Row>()
-  for child in cases { extended.append(@extend(copy rows, child)) }
-  extended.append(@extend(rows, last))  // The last case gets the rows themselves, and not a copy.
+  for at in 0..last {
+    invariant @terms(extended) == through_members(@terms(rows), @parts[id].shape, at)
+    invariant are_in_order(extended, @parts[id].end)
+
+    proof next_case(self, @terms(rows), id, at)
+    if @parts[cases[at]].has_values { extended.append(@extend(copy rows, cases[at])) }
+  }
+
+  proof next_case(self, @terms(rows), id, last)
+  proof last_case(self, @terms(rows), id, last, cases.size)
+  extended.append(@extend(rows, cases[last]))  // The last case gets the rows themselves.
   extended
 }
 

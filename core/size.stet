@@ -89,7 +89,7 @@ pub spec fn exact_extent(shape: Shape) -> ExactExtent {
 }
 
 // The extent of a record of the first `count` fields.
-spec fn fields_extent(fields: Map<Text, Shape>, count: Int) -> ExactExtent {
+pub spec fn fields_extent(fields: Map<Text, Shape>, count: Int) -> ExactExtent {
   claim result.cases >= 0 and result.parts >= 0
 
   if not (0 < count <= fields.size) { return ExactExtent { cases: 1, parts: 1 } }
@@ -101,7 +101,7 @@ spec fn fields_extent(fields: Map<Text, Shape>, count: Int) -> ExactExtent {
 }
 
 // The extent of a variant of the first `count` cases.
-spec fn cases_extent(cases: Map<Text, Shape>, count: Int) -> ExactExtent {
+pub spec fn cases_extent(cases: Map<Text, Shape>, count: Int) -> ExactExtent {
   claim result.cases >= 0 and result.parts >= 0
 
   if not (0 < count <= cases.size) { return ExactExtent { cases: 0, parts: 0 } }
