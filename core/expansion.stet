@@ -1,7 +1,7 @@
 // A type together with its list of cases, and how one of those is shown to a caller.
 import ./outline { Outline, PartId, Row, are_in_order }
 import ./shape { Place, Shape, place_text }
-import ./terms { list_size, terms_of }
+import ./terms { Term, empty_term, list_size, terms_of }
 
 pub type Expansion {
   pub readonly shape: Shape,
@@ -20,6 +20,19 @@ pub fn Expansion.new(shape: Shape) -> Expansion {
 }
 
 pub spec fn Expansion.size(self) -> Int { @rows.sum(row => row.size) }
+
+// The case that a row stands for.
+pub spec fn Expansion.term(self, row: Int) -> Term {
+  if 0 <= row < terms_of(@shape).size { terms_of(@shape)[row] } else { empty_term() }
+}
+
+// The choices that a value in this row makes.
+pub fn Expansion.choices(self, row: Size) -> List<Size> {
+  proved require row < @rows.size
+  claim result == @term(row).choices
+
+  @outline.choices(@rows[row])
+}
 
 // One case of an expanded type: the choices that lead to it, and the basic values that it holds.
 pub data Case { choices: List<Place>, fields: List<Field> }

@@ -1,4 +1,5 @@
 // Takes a value apart into its choices and its basic values, and puts one together from those.
+import ./choices_spec { Reading, fewer_fields_followed, follow, follow_fields }
 import ./flat_spec {
   Pieces, fewer_fields_fit, field_pieces, fields_fit, fits, joined, others_are_ignored, pieces,
 }
@@ -111,8 +112,23 @@ spec fn Progress.has_read(self, end: Progress, flat: Flat, passed: Pieces) -> Bo
     and flat.basics[..end.basics] == flat.basics[..@basics] + passed.basics
 }
 
-// Panics unless `flat` is what some value of the type is taken apart into.
+// Whether a Flat has the choices and the basic values for this reading, after those that are done.
+spec fn Progress.can_read(self, flat: Flat, found: Reading?) -> Bool {
+  @is_within(flat) and found is some(reading) and @basics + reading.types.size <= flat.basics.size
+}
+
+spec fn Progress.is_after(self, start: Progress, found: Reading?) -> Bool {
+  found is some(reading)
+    and @choices == reading.end
+    and @basics == start.basics + reading.types.size
+}
+
+// The Flat has to make the choices of one of the type's cases, and have a value for each field.
 pub fn put_together(shape: Shape, flat: Flat) -> Value {
+  proved require follow(shape, flat.choices, 0) is some(reading)
+    and reading.end == flat.choices.size
+    and reading.types.size == flat.basics.size
+  claim never panics except ["deep recursion"]
   claim fits(shape, result) and pieces(shape, result) == flat.pieces()
 
   var done = Progress {}
@@ -125,7 +141,10 @@ pub fn put_together(shape: Shape, flat: Flat) -> Value {
 }
 
 fn read_value(shape: Shape, flat: Flat, edit done: Progress) -> Value {
-  proved require done.is_within(flat)
+  spec found = follow(shape, flat.choices, old done.choices)
+
+  proved require done.can_read(flat, follow(shape, flat.choices, done.choices))
+  claim done.is_after(old done, found)
   claim fits(shape, result) and (old done).has_read(done, flat, pieces(shape, result))
 
   match shape {
@@ -147,7 +166,10 @@ fn read_value(shape: Shape, flat: Flat, edit done: Progress) -> Value {
 }
 
 fn read_fields(fields: Map<Text, Shape>, flat: Flat, edit done: Progress) -> Map<Text, Value> {
-  proved require done.is_within(flat)
+  spec start = old done.choices
+
+  proved require done.can_read(flat, follow_fields(fields, fields.size, flat.choices, done.choices))
+  claim done.is_after(old done, follow_fields(fields, fields.size, flat.choices, start))
   claim every name, _ in result { fields.has(name) }
   claim fields_fit(fields, result, fields.size)
   claim (old done).has_read(done, flat, field_pieces(fields, result, fields.size))
@@ -156,7 +178,9 @@ fn read_fields(fields: Map<Text, Shape>, flat: Flat, edit done: Progress) -> Map
   for at in 0..fields.size {
     invariant fields_fit(fields, members, at)
     invariant (old done).has_read(done, flat, field_pieces(fields, members, at))
+    invariant done.is_after(old done, follow_fields(fields, at, flat.choices, start))
 
+    proof fewer_fields_followed(fields, at + 1, flat.choices, start)
     spec before = members
     members[fields.key_at(at)] = read_value(fields.value_at(at), flat, edit done)
     proof others_are_ignored(fields, before, members, at)

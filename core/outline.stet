@@ -299,5 +299,8 @@ pub fn Outline.basics(self, row: [PartId]) -> List<PartId> {
 
 // The choices that a value in this row makes, as a Flat has them.
 pub fn Outline.choices(self, row: [PartId]) -> List<Size> {
+  proved require every id in row { id < @parts.size }
+  claim result == @term(row).choices
+
   row.filter_map(id => if @parts[id].role is :case(position) { position } else { none })
 }

@@ -1,9 +1,13 @@
 // Conversion plans, which have a rule for each case of the source type.
+part plan_proof
+
+import ./choices_spec { is_case, term_is_case, terms_differ, value_has_term }
 import ./expansion { Case, Expansion }
 import ./flat { Flat, Misfit, put_together, take_apart }
 import ./flat_spec { Pieces, fits, is_same, no_pieces, pieces, pieces_decide }
 import ./groups { Side }
 import ./shape { Place, Shape, place_text }
+import ./terms { terms_of }
 import ./value { Value }
 
 // A left row and the right row that it's paired with. `sources` has an item for each basic value on
@@ -18,6 +22,57 @@ pub type Plan {
   source: Frozen<Expansion>,
   target: Frozen<Expansion>,
   routes: Map<List<Size>, Route>,  // The key is the choices that the source value makes.
+}
+  // Every case has a route, which ends in a case and keeps each value's basic type.
+  claim are_routes(@routes, @source, @target) and is_complete(@routes, @source)
+
+spec fn are_routes(routes: Map<List<Size>, Route>, source: Expansion, target: Expansion) -> Bool {
+  every choices, route in routes {
+    route.from_row < source.rows.size
+      and route.to_row < target.rows.size
+      and choices == source.term(route.from_row).choices
+      and route.choices == target.term(route.to_row).choices
+      and keeps_types(
+        route.sources,
+        source.term(route.from_row).types,
+        target.term(route.to_row).types,
+      )
+  }
+}
+
+spec fn is_complete(routes: Map<List<Size>, Route>, source: Expansion) -> Bool {
+  every row in 0..source.rows.size { routes.has(source.term(row).choices) }
+}
+
+// Whether each field is filled from one of its own type, and there are as many on each side.
+pub spec fn keeps_types(sources: [Size], from: [Text], to: [Text]) -> Bool {
+  sources.size == from.size
+    and sources.size == to.size
+    and every at, source in sources { source < from.size and from[source] == to[at] }
+}
+
+// Whether a list has each number below `count` once, and nothing else.
+pub spec fn is_shuffle(numbers: [Size], count: Int) -> Bool {
+  numbers.size == count
+    and (every j, number in numbers {
+      number < count and every i in 0..j { numbers[i] != number }
+    })
+    and every number in 0..count {
+      any each in numbers { each == number }
+    }
+}
+
+// Whether a pair uses each basic value of its two rows once.
+pub spec fn RowPair.is_sound(self, left: Expansion, right: Expansion) -> Bool {
+  is_shuffle(@sources, @sources.size)
+    and keeps_types(@sources, left.term(@left).types, right.term(@right).types)
+}
+
+// Whether the pairs use every row of each side once.
+pub spec fn is_pairing(left: Expansion, right: Expansion, pairs: [RowPair]) -> Bool {
+  is_shuffle(pairs.map(pair => pair.left), left.rows.size)
+    and is_shuffle(pairs.map(pair => pair.right), right.rows.size)
+    and every pair in pairs { pair.is_sound(left, right) }
 }
 
 // `forward` converts from the left type to the right, and `backward` undoes it.
@@ -37,29 +92,16 @@ pub spec fn Plan.goes(self, from: Shape, to: Shape) -> Bool {
 // Whether a value is of the type that the plan converts from.
 pub spec fn Plan.accepts(self, value: Value) -> Bool { fits(@source.shape, value) }
 
-// The pairs have to use every row of each side once.
 pub fn plans_for(take left: Expansion, take right: Expansion, pairs: [RowPair]) -> Plans {
+  proved require is_pairing(left, right, pairs)
   claim result.forward.goes(old left.shape, old right.shape)
+  claim never panics
 
-  var there = Map<List<Size>, Route>(), back = Map<List<Size>, Route>()
-  for pair in pairs {
-    left_choices = left.outline.choices(left.rows[pair.left])
-    right_choices = right.outline.choices(right.rows[pair.right])
-    there[left_choices] = Route {
-      from_row: pair.left,
-      to_row: pair.right,
-      choices: right_choices,
-      sources: pair.sources,
-    }
-
-    back[right_choices] = Route {
-      from_row: pair.right,
-      to_row: pair.left,
-      choices: left_choices,
-      sources: inverse(pair.sources),
-    }
-  }
-
+  reversed = pairs.map(pair => pair.reversed())
+  proof reversed_pairing(left, right, pairs, reversed)
+  (there, back) = (routes_for(left, right, pairs), routes_for(right, left, reversed))
+  proof routes_undo(left, right, pairs, reversed, there, back)
+  proof routes_undo(right, left, reversed, pairs, back, there)
   if there.size != left.rows.size or back.size != right.rows.size { panic("a case has no rule") }
   if not undoes(back, there) or not undoes(there, back) { panic("the plans aren't inverses") }
 
@@ -70,10 +112,40 @@ pub fn plans_for(take left: Expansion, take right: Expansion, pairs: [RowPair]) 
   }
 }
 
-fn inverse(permutation: [Size]) -> List<Size> {
-  var inverted = List.filled(permutation.size, Size(0))
-  for to, from in permutation { inverted[from] = to }
-  inverted
+fn routes_for(source: Expansion, target: Expansion, pairs: [RowPair]) -> Map<List<Size>, Route> {
+  proved require is_pairing(source, target, pairs)
+  claim has_routes(result, source, target, pairs, pairs.size)
+  claim are_routes(result, source, target) and is_complete(result, source)
+
+  var routes = Map<List<Size>, Route>()
+  for at, pair in pairs {
+    invariant has_routes(routes, source, target, pairs, at)
+
+    proof route_is_new(routes, source, target, pairs, at)
+    routes[source.choices(pair.left)] = Route {
+      from_row: pair.left,
+      to_row: pair.right,
+      choices: target.choices(pair.right),
+      sources: pair.sources,
+    }
+  }
+
+  proof routes_are_complete(routes, source, target, pairs)
+  routes
+}
+
+fn RowPair.reversed(self) -> RowPair {
+  proved require is_shuffle(@sources, @sources.size)
+  claim result.reverses(self) and @reverses(result)
+
+  var sources = List.filled(@sources.size, Size(0))
+  for to, from in @sources {
+    invariant sources.size == @sources.size and every i in 0..to { sources[@sources[i]] == i }
+
+    sources[from] = to
+  }
+
+  RowPair { left: @right, right: @left, sources }
 }
 
 // Whether each route there has a route back, which restores its choices and every basic value.
@@ -94,7 +166,12 @@ pub fn Plan.convert(self, value: Value) -> Value fails Misfit {
     is_rerouted(@routes, pieces(@source.shape, value), pieces(@target.shape, result))
   }
 
-  put_together(@target.shape, reroute(@routes, take_apart(@source.shape, value)))
+  // So it finds a route for every value that fits.
+  claim never panics except ["deep recursion"]
+
+  flat = take_apart(@source.shape, value)
+  proof value_has_route(self, value)
+  put_together(@target.shape, reroute(@routes, flat))
 }
 
 fn reroute(routes: Map<List<Size>, Route>, flat: Flat) -> Flat {
@@ -122,6 +199,7 @@ pub fn there_and_back(plans: Plans, start: Side, value: Value) -> Value fails Mi
   }
 
   claim if succeeds { is_same(result, value) }
+  claim never panics except ["deep recursion"]
 
   (there, back) = match start {
     :left => (plans.forward, plans.backward)

@@ -1,0 +1,144 @@
+// Why a pairing of rows gives tables that are complete, and each other's inverse. None of this is
+// compiled.
+part of plan
+
+spec fn RowPair.reverses(self, other: RowPair) -> Bool {
+  @left == other.right
+    and @right == other.left
+    and @sources.size == other.sources.size
+    and every at, source in @sources { source < other.sources.size and other.sources[source] == at }
+}
+
+spec fn are_reversed(back: [RowPair], there: [RowPair]) -> Bool {
+  back.size == there.size and every at in 0..there.size {
+    back[at].reverses(there[at]) and there[at].reverses(back[at])
+  }
+}
+
+proof fn reversed_pairing(left: Expansion, right: Expansion, there: [RowPair], back: [RowPair]) {
+  require is_pairing(left, right, there) and are_reversed(back, there)
+
+  claim is_pairing(right, left, back)
+
+  prove back.map(pair => pair.left) == there.map(pair => pair.right)
+  prove back.map(pair => pair.right) == there.map(pair => pair.left)
+  prove every at in 0..back.size { back[at].is_sound(right, left) } by {
+    reversed_is_sound(left, right, there[at], back[at])
+  }
+}
+
+proof fn reversed_is_sound(left: Expansion, right: Expansion, there: RowPair, back: RowPair) {
+  require there.is_sound(left, right) and back.reverses(there) and there.reverses(back)
+
+  claim back.is_sound(right, left)
+
+  prove every number in 0..back.sources.size { back.sources[there.sources[number]] == number }
+}
+
+// Whether the table has a route for each of the first `count` pairs, in order, and no others.
+spec fn has_routes(
+  routes: Map<List<Size>, Route>,
+  source: Expansion,
+  target: Expansion,
+  pairs: [RowPair],
+  count: Int,
+) -> Bool {
+  routes.size == count and count <= pairs.size and every at in 0..count {
+    (pair, route) = (pairs[at], routes.value_at(at))
+    routes.key_at(at) == source.term(pair.left).choices
+      and route.from_row == pair.left
+      and route.to_row == pair.right
+      and route.choices == target.term(pair.right).choices
+      and route.sources == pair.sources
+  }
+}
+
+proof fn route_is_new(
+  routes: Map<List<Size>, Route>,
+  source: Expansion,
+  target: Expansion,
+  pairs: [RowPair],
+  at: Int,
+) {
+  require is_pairing(source, target, pairs) and 0 <= at < pairs.size
+  require has_routes(routes, source, target, pairs, at)
+
+  claim pairs[at].left < source.rows.size and pairs[at].right < target.rows.size
+  claim not routes.has(source.term(pairs[at].left).choices)
+
+  lefts = pairs.map(pair => pair.left)
+  prove pairs.map(pair => pair.right)[at] < target.rows.size
+  prove every i in 0..at { routes.key_at(i) != source.term(pairs[at].left).choices } by {
+    prove lefts[i] != lefts[at]
+    terms_differ(source.shape, min(lefts[i], lefts[at]), max(lefts[i], lefts[at]))
+  }
+}
+
+proof fn routes_are_complete(
+  routes: Map<List<Size>, Route>,
+  source: Expansion,
+  target: Expansion,
+  pairs: [RowPair],
+) {
+  require is_pairing(source, target, pairs)
+    and has_routes(routes, source, target, pairs, pairs.size)
+
+  claim are_routes(routes, source, target) and is_complete(routes, source)
+
+  (lefts, rights) = (pairs.map(pair => pair.left), pairs.map(pair => pair.right))
+  prove every at in 0..pairs.size {
+    lefts[at] < source.rows.size
+      and rights[at] < target.rows.size
+      and pairs[at].is_sound(source, target)
+  }
+
+  prove every row in 0..source.rows.size { routes.has(source.term(row).choices) } by {
+    if lefts.find_where(each => each == row) is some(at) {
+      prove routes.key_at(at) == source.term(row).choices
+    }
+  }
+}
+
+proof fn routes_undo(
+  left: Expansion,
+  right: Expansion,
+  pairs: [RowPair],
+  reversed: [RowPair],
+  there: Map<List<Size>, Route>,
+  back: Map<List<Size>, Route>,
+) {
+  require are_reversed(reversed, pairs)
+  require has_routes(there, left, right, pairs, pairs.size)
+    and has_routes(back, right, left, reversed, pairs.size)
+
+  claim undoes(back, there)
+
+  prove every at in 0..pairs.size { back.position(there.value_at(at).choices) == at } by {
+    prove back.key_at(at) == there.value_at(at).choices
+  }
+}
+
+proof fn value_has_route(plan: Plan, value: Value) {
+  require plan.accepts(value)
+
+  spec parts = pieces(plan.source.shape, value)
+
+  claim plan.routes.get(parts.choices) is some(route)
+    and route.sources.size == parts.basics.size
+    and (every source in route.sources { source < parts.basics.size })
+    and plan.target.term(route.to_row).types.size == parts.basics.size
+    and is_case(plan.target.shape, route.choices, plan.target.term(route.to_row).types)
+
+  value_has_term(plan.source.shape, value)
+  terms = terms_of(plan.source.shape)
+  if terms.find_where(
+    term => term.choices == parts.choices and term.types.size == parts.basics.size
+  ) is some(row) {
+    prove plan.routes.has(plan.source.term(row).choices)
+    if plan.routes.get(parts.choices) is some(route) {
+      term_is_case(plan.source.shape, row)
+      term_is_case(plan.source.shape, route.from_row)
+      term_is_case(plan.target.shape, route.to_row)
+    }
+  }
+}
