@@ -4,6 +4,11 @@
 // Nothing here goes by a thing's number or position. Two things on one side are only ever parted
 // because their marks differ, which is why no pairing is arbitrary.
 
+import ./groups_spec {
+  all_balanced, divides, has_same_things, is_apart, joined_refines, picked, refines, part_of_whole,
+  surplus, whole_is_refined,
+}
+
 pub type Side = left | right
 
 pub data Both<T: Owned> { left: T, right: T }
@@ -17,6 +22,10 @@ pub fn Both.on(self, side: Side) -> read T {
 
 // Things that nothing has told apart so far. Each one's counterpart is on the group's other side.
 pub data Group { left: List<Size> = [], right: List<Size> = [] }
+
+pub spec fn Group.on(self, side: Side) -> List<Size> {
+  if side is :left { @left } else { @right }
+}
 
 pub fn Group.is_balanced(self) -> Bool { @left.size == @right.size }
 
@@ -34,29 +43,114 @@ pub fn Marker.mark_all(edit self, facts: [List<Text>]) -> List<Mark> {
   facts.map(words => @marks.get_or_insert(words, @marks.size))
 }
 
-// Puts together the things that have the same marks, each as many times, in any order.
-pub fn Group.partition(self, marks_of: fn(Side, Size) -> List<Mark>) -> List<Group> {
-  @by_marks(@marks(marks_of)).values()
+// The marks of each thing in a group.
+pub type Marks = Both<List<List<Mark>>>
+
+pub spec fn Group.is_marked_by(self, marks: Marks) -> Bool {
+  marks.left.size == @left.size and marks.right.size == @right.size
 }
 
-fn Group.marks(self, marks_of: fn(Side, Size) -> List<Mark>) -> Both<List<List<Mark>>> {
+// Each thing's marks are sorted, so that their order doesn't count.
+pub fn Group.marks(self, marks_of: fn(Side, Size) -> List<Mark>) -> Marks {
+  claim @is_marked_by(result)
+
   Both {
     left: @left.map(thing => marks_of(:left, thing).sorted()),
     right: @right.map(thing => marks_of(:right, thing).sorted()),
   }
 }
 
-fn Group.by_marks(self, marks: Both<List<List<Mark>>>) -> Map<List<Mark>, Group> {
+// Puts together the things that have the same marks.
+pub fn Group.partition(self, marks: Marks) -> List<Group> {
+  proved require @is_marked_by(marks)
+  claim divides(result, self)
+  claim all_balanced(result) == is_permutation(marks.left, marks.right)
+  claim every group in result { group.has_one_key(self, marks) }
+
+  groups = @by_marks(marks)
+  proof keyed_balance(groups, self, marks)
+  groups.values()
+}
+
+// Whether each thing on the left has the same marks as each on the right, as things of `whole`.
+pub spec fn Group.has_one_key(self, whole: Group, marks: Marks) -> Bool {
+  whole.is_marked_by(marks) and every left in @left {
+    every right in @right {
+      any i in 0..whole.left.size {
+        any j in 0..whole.right.size {
+          whole.left[i] == left and whole.right[j] == right and marks.left[i] == marks.right[j]
+        }
+      }
+    }
+  }
+}
+
+fn Group.by_marks(self, marks: Marks) -> Map<List<Mark>, Group> {
+  proved require @is_marked_by(marks)
+  claim divides(result.values(), self) and surplus(result.values()) == surplus([self])
+  claim is_keyed(result, self, marks, @left.size, @right.size)
+
   var groups = Map<List<Mark>, Group>()
   for at, thing in @left {
+    invariant divides(groups.values(), Group { left: @left[..at] })
+      and surplus(groups.values()) == at
+    invariant is_keyed(groups, self, marks, at, 0)
+
     groups.get_or_insert(marks.left[at], Group {}).left.push(thing)
   }
 
   for at, thing in @right {
+    invariant divides(groups.values(), Group { left: @left, right: @right[..at] })
+    invariant surplus(groups.values()) == @left.size - at
+    invariant is_keyed(groups, self, marks, @left.size, at)
+
     groups.get_or_insert(marks.right[at], Group {}).right.push(thing)
   }
 
   groups
+}
+
+// Whether each key's group has just the things with those marks, out of the first few on each side.
+spec fn is_keyed(
+  groups: Map<List<Mark>, Group>,
+  whole: Group,
+  marks: Marks,
+  lefts: Int,
+  rights: Int,
+) -> Bool {
+  every key: List<Mark> {
+    (left, right) =
+      (picked(whole.left, marks.left, key, lefts), picked(whole.right, marks.right, key, rights))
+    if groups.get(key) is some(group) {
+      group.left == left and group.right == right
+    } else {
+      left.size == 0 and right.size == 0
+    }
+  }
+}
+
+proof fn keyed_balance(groups: Map<List<Mark>, Group>, whole: Group, marks: Marks) {
+  require whole.is_marked_by(marks)
+    and is_keyed(groups, whole, marks, whole.left.size, whole.right.size)
+
+  claim (every _, group in groups { group.left.size == group.right.size })
+    == is_permutation(marks.left, marks.right)
+  claim every _, group in groups { group.has_one_key(whole, marks) }
+
+  prove every key, group in groups {
+    group.left == picked(whole.left, marks.left, key, whole.left.size)
+      and group.right == picked(whole.right, marks.right, key, whole.right.size)
+  }
+
+  prove every key, group in groups {
+    group.left.size == marks.left.count_of(key) and group.right.size == marks.right.count_of(key)
+  }
+
+  if is_permutation(marks.left, marks.right) {
+    prove every key, group in groups { group.left.size == group.right.size } by {
+      permutation_count_of(marks.left, marks.right, key)
+    }
+  }
 }
 
 // What to do about a mark that only one side of a group has.
@@ -69,6 +163,8 @@ pub fn narrow(
   unshared: Unshared,
   marks_of: fn(Side, Size) -> List<Mark>,
 ) -> List<Group> {
+  claim refines(result, old groups)
+
   narrow_unless(groups, unshared, marks_of, _ => false)
 }
 
@@ -79,25 +175,40 @@ pub fn narrow_unless(
   marks_of: fn(Side, Size) -> List<Mark>,
   is_doubtful: fn(Group) -> Bool,
 ) -> List<Group> {
+  claim refines(result, old groups)
+
   var narrowed = List<Group>()
-  for group in take groups {
-    if group.is_pair() or group.left.is_empty() or group.right.is_empty() {
-      narrowed.push(group)
-      continue
+  for at, group in take groups {
+    invariant refines(narrowed, (old groups)[..at])
+
+    var parts: List<Group> = [group]
+    if not (parts[0].is_pair() or parts[0].left.is_empty() or parts[0].right.is_empty()) {
+      split = parts[0].split(unshared, parts[0].marks(marks_of))
+      if split.size == 1 or not split.any(is_doubtful) { parts = split }
     }
 
-    parts = group.split(unshared, group.marks(marks_of))
-    if parts.size > 1 and parts.any(is_doubtful) {
-      narrowed.push(group)
-    } else {
-      narrowed.append(parts)
-    }
+    proof joined_refines(narrowed, (old groups)[..at], parts, [(old groups)[at]])
+    prove (old groups)[..at + 1] == (old groups)[..at] + [(old groups)[at]]
+    narrowed.append(parts)
   }
 
   narrowed
 }
 
-fn Group.split(self, unshared: Unshared, take marks: Both<List<List<Mark>>>) -> List<Group> {
+fn Group.split(self, unshared: Unshared, take marks: Marks) -> List<Group> {
+  proved require @is_marked_by(marks)
+  claim refines(result, [self])
+
+  telling = @telling(unshared, marks) else return [self]
+  for edit held in marks.left { held.retain(mark => telling.has(mark)) }
+  for edit held in marks.right { held.retain(mark => telling.has(mark)) }
+  parts = gather(@by_marks(marks).into_list())
+  proof whole_is_refined(parts, self)
+  parts
+}
+
+// The marks that can tell this group's things apart, or none if the clue gives up.
+fn Group.telling(self, unshared: Unshared, marks: Marks) -> Set<Mark>? {
   holders = Both { left: count_holders(marks.left), right: count_holders(marks.right) }
   var telling = Set<Mark>()
   for mark in holders.left.keys() + holders.right.keys() {
@@ -105,14 +216,25 @@ fn Group.split(self, unshared: Unshared, take marks: Both<List<List<Mark>>>) -> 
 
     // If every thing needs a partner, a mark that a whole side has can't say which gets which.
     if @is_balanced() and (left == @left.size or right == @right.size) { continue }
-    if left > 0 and right > 0 { telling.add(mark) } else if unshared is :give_up { return [self] }
+    if left > 0 and right > 0 { telling.add(mark) } else if unshared is :give_up { return none }
   }
 
-  for edit held in marks.left { held.retain(mark => telling.has(mark)) }
-  for edit held in marks.right { held.retain(mark => telling.has(mark)) }
+  telling
+}
+
+// Keeps the groups that are balanced and have marks in common, and joins all the others.
+fn gather(take keyed: List<(List<Mark>, Group)>) -> List<Group> {
+  spec before = (old keyed).map(entry => entry.1)
+
+  claim has_same_things(result, before)
+  claim all_balanced(result) == (surplus(before) == 0)
 
   var groups = List<Group>(), rest = Group {}
-  for (shared, group) in take @by_marks(marks).into_list() {
+  for at, (shared, group) in take keyed {
+    invariant has_same_things(groups + [rest], before[..at])
+    invariant all_balanced(groups) and rest.left.size - rest.right.size == surplus(before[..at])
+
+    prove before[..at + 1] == before[..at] + [group]
     if group.is_balanced() and not shared.is_empty() {
       groups.push(group)
     } else {

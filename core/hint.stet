@@ -41,7 +41,7 @@ pub fn find_part(outlines: Both<Outline>, index: Size, side: Side, place: Place)
 // indexes. If that leaves something without a partner, it blames the first hint that does so.
 pub fn partition_by_hints(groups: [Group], hints_of: fn(Side, Size) -> List<Mark>) -> List<Group>
     fails BadHint {
-  parted = groups.flat_map(group => group.partition(hints_of))
+  parted = groups.flat_map(group => group.partition(group.marks(hints_of)))
   if parted.all(group => group.is_balanced()) { return parted }
 
   var involved = Set<Mark>()
@@ -53,7 +53,9 @@ pub fn partition_by_hints(groups: [Group], hints_of: fn(Side, Size) -> List<Mark
   suspects = involved.keys().sorted()
   first_bad = suspects.partition_point(last => {
     groups.all(group => {
-      so_far = group.partition((side, thing) => hints_of(side, thing).filter(hint => hint <= last))
+      so_far = group.partition(
+        group.marks((side, thing) => hints_of(side, thing).filter(hint => hint <= last))
+      )
       so_far.all(part => part.is_balanced())
     })
   })

@@ -88,7 +88,8 @@ fn Matcher.group_rows(self) -> List<Group> {
     right: List.filled_by(@sides.right.rows.size, row => Size(row)),
   }
 
-  var groups = @follow_case_hints(all.partition((side, row) => @row_marks(@basic_types, side, row)))
+  var groups =
+    @follow_case_hints(all.partition(all.marks((side, row) => @row_marks(@basic_types, side, row))))
   for clue in @row_clues {
     // Field hints go before each name, since more of them apply as the groups get smaller.
     groups = @follow_field_hints(groups)
@@ -151,7 +152,7 @@ fn Matcher.group_fields(self, rows: Group, edit audit: Audit) -> List<Group> fai
 
   hints = Both { left: left_hints, right: right_hints }
   all = Group { left: @sides.left.basics(rows.left[0]), right: @sides.right.basics(rows.right[0]) }
-  by_type = all.partition((side, id) => @basic_types.marks_of(side, [id]))
+  by_type = all.partition(all.marks((side, id) => @basic_types.marks_of(side, [id])))
   var groups = partition_by_hints(by_type, (side, id) => copy hints.on(side).get(id) else [])
   for clue in @field_clues {
     groups = narrow_unless(
