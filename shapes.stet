@@ -13,7 +13,7 @@ import ./core/notation
 import ./core/plan
 import ./core/shape
 import ./core/size { capped, expanded_size }
-import ./core/terms { list_size }
+import ./core/terms { hold_the_same, list_size }
 import ./core/value
 import ./core/verdict
 
@@ -77,6 +77,9 @@ pub fn compare(
 
   // No list of cases that's made is over the limit.
   claim every Expansion.new(_) returned expanded { expanded.size() <= size_limit }
+
+  // Within it, types are called different exactly when they are, whatever the hints say.
+  claim if succeeds and not is_over { (result is :different(_)) == not hold_the_same(left, right) }
 
   // The plans are between these two types. core/plan.stet has the claims about converting.
   claim if succeeds and result is :same(plans) {

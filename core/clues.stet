@@ -26,10 +26,3 @@ pub fn Clue.marks_of(self, side: Side, parts: [PartId]) -> List<Mark> {
   for id in parts { all.extend(marks[id]) }
   all
 }
-
-// This one isn't a matter of preference: only things with the same basic types can be paired.
-pub fn basic_types(outlines: Both<Outline>) -> Clue {
-  Clue(outlines, :ignore, (side, id) => {
-    if outlines.on(side).parts[id].basic_type() is some(name) { [[name]] } else { [] }
-  })
-}

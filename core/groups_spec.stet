@@ -25,6 +25,11 @@ pub spec fn divides(parts: [Group], whole: Group) -> Bool {
   }
 }
 
+// Whether one side has each number below `count` once, and nothing else.
+pub spec fn has_each_row(groups: [Group], side: Side, count: Int) -> Bool {
+  every row: Size { times_in(groups, side, row) == Int(row < count) }
+}
+
 pub spec fn all_balanced(groups: [Group]) -> Bool {
   every group in groups { group.left.size == group.right.size }
 }

@@ -1,5 +1,6 @@
 // What a caller can say about how two types correspond.
 import ./groups { Both, Group, Mark, Side }
+import ./groups_spec { all_balanced, has_same_things, joined_splits, keeps_apart, whole_is_refined }
 import ./outline { Outline, PartId }
 import ./shape { Place, place_text }
 
@@ -41,7 +42,21 @@ pub fn find_part(outlines: Both<Outline>, index: Size, side: Side, place: Place)
 // indexes. If that leaves something without a partner, it blames the first hint that does so.
 pub fn partition_by_hints(groups: [Group], hints_of: fn(Side, Size) -> List<Mark>) -> List<Group>
     fails BadHint {
-  parted = groups.flat_map(group => group.partition(group.marks(hints_of)))
+  claim if succeeds {
+    has_same_things(result, groups) and keeps_apart(result, groups) and all_balanced(result)
+  }
+
+  var parted = List<Group>()
+  for at, group in groups {
+    invariant has_same_things(parted, groups[..at]) and keeps_apart(parted, groups[..at])
+
+    parts = group.partition(group.marks(hints_of))
+    proof whole_is_refined(parts, group)
+    proof joined_splits(parted, groups[..at], parts, [group])
+    prove groups[..at + 1] == groups[..at] + [group]
+    parted.append(parts)
+  }
+
   if parted.all(group => group.is_balanced()) { return parted }
 
   var involved = Set<Mark>()

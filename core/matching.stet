@@ -1,18 +1,21 @@
 // Pairs the rows of two expanded types, and then the basic values of each pair of rows.
+import ./basic_types { BasicTypes }
 import ./case_hints { CaseHints }
 import ./clues { Clue }
 import ./expansion { Case, Expansion }
 import ./field_hints { Audit, FieldHints }
 import ./groups { Both, Group, Mark, Side, narrow, narrow_unless }
+import ./groups_spec { all_balanced, has_each_row, joined_refines, refines }
 import ./hint { BadHint, Hint, partition_by_hints }
 import ./names
 import ./outline { PartId }
 import ./plan { RowPair, plans_for }
+import ./terms { hold_the_same }
 import ./verdict { Mismatch, Tie, Verdict }
 
 type Matcher {
   sides: Both<Expansion>,
-  basic_types: Clue,
+  basic_types: BasicTypes,
   shared_names: Set<Text>,
   row_clues: List<Clue>,
   field_clues: List<Clue>,
@@ -20,18 +23,16 @@ type Matcher {
   field_hints: FieldHints,
   widened_hints: FieldHints,
 }
+  claim @basic_types.is_for(@sides)
 
-pub fn match_up(take sides: Both<Expansion>, hints: [Hint]) -> Verdict fails BadHint {
-  claim if succeeds { result is not :too_large(_) }
-  claim if succeeds and result is :same(plans) {
-    plans.forward.goes(old sides.left.shape, old sides.right.shape)
-  }
+fn Matcher.new(take sides: Both<Expansion>, hints: [Hint]) -> Matcher fails BadHint {
+  claim if succeeds { identical(result.sides, old sides) }
 
   outlines = Both { left: sides.left.outline, right: sides.right.outline }
   shared_names = names.shared_names(outlines)
-  matcher = Matcher {
+  Matcher {
+    basic_types: BasicTypes(sides),
     sides,
-    basic_types: clues.basic_types(outlines),
     row_clues: names.row_clues(outlines, shared_names),
     shared_names,
     field_clues: names.field_clues(outlines),
@@ -39,7 +40,20 @@ pub fn match_up(take sides: Both<Expansion>, hints: [Hint]) -> Verdict fails Bad
     field_hints: FieldHints(outlines, hints, :exact),
     widened_hints: FieldHints(outlines, hints, :whole_optionals),
   }
+}
 
+pub fn match_up(take sides: Both<Expansion>, hints: [Hint]) -> Verdict fails BadHint {
+  spec left_shape = old sides.left.shape
+  spec right_shape = old sides.right.shape
+
+  claim if succeeds { result is not :too_large(_) }
+  claim if succeeds {
+    (result is :different(_)) == not hold_the_same(left_shape, right_shape)
+  }
+
+  claim if succeeds and result is :same(plans) { plans.forward.goes(left_shape, right_shape) }
+
+  matcher = Matcher(sides, hints)
   row_groups = matcher.group_rows()
 
   // Only basic types can leave a group unbalanced, since a clue splits off only balanced ones.
@@ -73,8 +87,8 @@ pub fn match_up(take sides: Both<Expansion>, hints: [Hint]) -> Verdict fails Bad
   audit.check()
 
   for fields in field_ties {
-    left = fields.left.map(id => outlines.left.place(id))
-    ties.push(:fields(left, fields.right.map(id => outlines.right.place(id))))
+    left = fields.left.map(id => matcher.sides.left.outline.place(id))
+    ties.push(:fields(left, fields.right.map(id => matcher.sides.right.outline.place(id))))
   }
 
   if not ties.is_empty() { return :ambiguous(ties) }
@@ -83,14 +97,21 @@ pub fn match_up(take sides: Both<Expansion>, hints: [Hint]) -> Verdict fails Bad
 
 // Returns groups of row numbers.
 fn Matcher.group_rows(self) -> List<Group> {
-  all = Group {
-    left: List.filled_by(@sides.left.rows.size, row => Size(row)),
-    right: List.filled_by(@sides.right.rows.size, row => Size(row)),
+  claim if succeeds {
+    has_each_row(result, :left, @sides.left.rows.size)
+      and has_each_row(result, :right, @sides.right.rows.size)
   }
 
-  var groups =
-    @follow_case_hints(all.partition(all.marks((side, row) => @row_marks(@basic_types, side, row))))
+  claim if succeeds {
+    all_balanced(result) == hold_the_same(@sides.left.shape, @sides.right.shape)
+  }
+
+  var groups = @basic_types.group_rows(@sides)
+  spec by_type = groups
+  groups = @follow_case_hints(groups)
   for clue in @row_clues {
+    invariant refines(groups, by_type)
+
     // Field hints go before each name, since more of them apply as the groups get smaller.
     groups = @follow_field_hints(groups)
     groups = narrow_unless(
@@ -115,14 +136,27 @@ fn Matcher.group_rows(self) -> List<Group> {
 
 // Puts together the rows that hold the same in the parts that field hints name.
 fn Matcher.follow_field_hints(self, take groups: List<Group>) -> List<Group> {
+  claim refines(result, old groups)
+
   if @widened_hints.is_empty() { return groups }
-  groups.flat_map(rows => {
+  var narrowed = List<Group>()
+  for at, rows in groups {
+    invariant refines(narrowed, groups[..at])
+
     hints = @widened_hints.throughout(@sides, rows)
-    narrow([rows], :ignore, (side, row) => @widened_hints.contents(hints, side, @row(side, row)))
-  })
+    parts =
+      narrow([rows], :ignore, (side, row) => @widened_hints.contents(hints, side, @row(side, row)))
+    proof joined_refines(narrowed, groups[..at], parts, [rows])
+    prove groups[..at + 1] == groups[..at] + [rows]
+    narrowed.append(parts)
+  }
+
+  narrowed
 }
 
 fn Matcher.follow_case_hints(self, take groups: List<Group>) -> List<Group> fails BadHint {
+  claim if succeeds { refines(result, old groups) }
+
   if groups.all(group => group.is_balanced()) {
     return partition_by_hints(groups, (side, row) => @case_hints_of(side, row))
   }
@@ -152,7 +186,7 @@ fn Matcher.group_fields(self, rows: Group, edit audit: Audit) -> List<Group> fai
 
   hints = Both { left: left_hints, right: right_hints }
   all = Group { left: @sides.left.basics(rows.left[0]), right: @sides.right.basics(rows.right[0]) }
-  by_type = all.partition(all.marks((side, id) => @basic_types.marks_of(side, [id])))
+  by_type = @basic_types.group_fields(@sides, all)
   var groups = partition_by_hints(by_type, (side, id) => copy hints.on(side).get(id) else [])
   for clue in @field_clues {
     groups = narrow_unless(

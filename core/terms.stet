@@ -45,6 +45,17 @@ pub spec fn through_cases(terms: [Term], cases: Map<Text, Shape>, count: Int) ->
     + continued(terms, [Size(count - 1)], cases.value_at(count - 1))
 }
 
+// Two types hold the same information if, for any basic types, they have as many cases that hold
+// just those. Names, order and grouping play no part in that.
+pub spec fn hold_the_same(left: Shape, right: Shape) -> Bool {
+  (a, b) = (terms_of(left), terms_of(right))
+  every term in a + b { count_like(a, term.types) == count_like(b, term.types) }
+}
+
+pub spec fn count_like(terms: [Term], types: [Text]) -> Int {
+  terms.count(term => is_permutation(term.types, types))
+}
+
 // The number of parts in the whole list, which is what the size limit is about.
 pub spec fn list_size(shape: Shape) -> Int {
   claim result == exact_extent(shape).parts
