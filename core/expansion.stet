@@ -1,5 +1,5 @@
 // A type together with its list of cases, and how one of those is shown to a caller.
-import ./outline { Outline, PartId, Row, are_in_order }
+import ./outline { Outline, PartId, Row, are_in_order, fields_of_row, is_in_order }
 import ./shape { Place, Shape, place_text }
 import ./terms { Term, empty_term, list_size, terms_of }
 
@@ -60,4 +60,18 @@ pub fn Expansion.case(self, row: Size) -> Case {
   case
 }
 
-pub fn Expansion.basics(self, row: Size) -> List<PartId> { @outline.basics(@rows[row]) }
+// The parts of a row that hold a basic value.
+pub spec fn Expansion.fields(self, row: Int) -> List<PartId> {
+  claim is_in_order(result, @outline.parts.size) and @outline.have_types(result, @term(row).types)
+
+  if not (0 <= row < @rows.size) { return [] }
+  proof fields_of_row(@outline, @rows[row], @outline.parts.size)
+  @outline.fields(@rows[row])
+}
+
+pub fn Expansion.basics(self, row: Size) -> List<PartId> {
+  proved require row < @rows.size
+  claim result == @fields(row)
+
+  @outline.basics(@rows[row])
+}

@@ -115,6 +115,8 @@ pub type Audit {
 
 pub fn Audit.new() -> Audit { Audit {} }
 
+pub spec fn Audit.has_refusal(self) -> Bool { @refusals.size > 0 }
+
 pub fn Audit.refuse(edit self, take bad: BadHint) { @refusals.add(bad) }
 
 // Notes a pair of rows that has both of a hint's parts. The hint is refused if the same case of
@@ -130,6 +132,8 @@ pub fn Audit.note(edit self, index: Size, stretches: Both<List<PartId>>) {
 
 // Call this once every row has been paired.
 pub fn Audit.refuse_unapplied(edit self, hints: FieldHints) {
+  claim if (old self).has_refusal() { @has_refusal() }
+
   for index, _ in hints.hinted {
     if not @applied.has(index) { @refuse(BadHint { index, problem: :cases_disagree }) }
   }
@@ -137,6 +141,8 @@ pub fn Audit.refuse_unapplied(edit self, hints: FieldHints) {
 
 // Blames the earliest hint that was refused, and calls it impossible if it was anywhere.
 pub fn Audit.check(self) fails BadHint {
+  claim fails == @has_refusal()
+
   refusals = @refusals.keys()
   if refusals.min_by(bad => (bad.index, bad.problem is :cases_disagree)) is some(bad) { fail bad }
 }

@@ -1,15 +1,20 @@
 // Pairs the rows of two expanded types, and then the basic values of each pair of rows.
+part matching_proof
+
 import ./basic_types { BasicTypes }
 import ./case_hints { CaseHints }
 import ./clues { Clue }
 import ./expansion { Case, Expansion }
 import ./field_hints { Audit, FieldHints }
 import ./groups { Both, Group, Mark, Side, narrow, narrow_unless }
-import ./groups_spec { all_balanced, has_each_row, joined_refines, refines }
+import ./groups_spec {
+  all_balanced, divides, has_each_row, has_same_things, is_apart, joined_refines, keeps_apart,
+  part_of_whole, refines, times_in,
+}
 import ./hint { BadHint, Hint, partition_by_hints }
 import ./names
-import ./outline { PartId }
-import ./plan { RowPair, plans_for }
+import ./outline { PartId, is_in_order }
+import ./plan { RowPair, is_pairing, is_shuffle, keeps_types, plans_for }
 import ./terms { hold_the_same }
 import ./verdict { Mismatch, Tie, Verdict }
 
@@ -64,12 +69,19 @@ pub fn match_up(take sides: Both<Expansion>, hints: [Hint]) -> Verdict fails Bad
   if not mismatches.is_empty() { return :different(mismatches) }
 
   var ties = List<Tie>(), field_ties = Set<Group>(), pairs = List<RowPair>(), audit = Audit()
-  for rows in row_groups {
+  for at, rows in row_groups {
+    invariant ties.size > 0
+      or field_ties.size > 0
+      or audit.has_refusal()
+      or are_paired(matcher.sides, row_groups[..at], pairs)
+
     if not rows.is_pair() {
       ties.push(:cases(matcher.cases(:left, rows.left), matcher.cases(:right, rows.right)))
       continue
     }
 
+    proof part_of_whole(row_groups, :left, rows.left[0])
+    proof part_of_whole(row_groups, :right, rows.right[0])
     field_groups = matcher.group_fields(rows, edit audit) catch bad {
       audit.refuse(bad)
       continue
@@ -85,13 +97,17 @@ pub fn match_up(take sides: Both<Expansion>, hints: [Hint]) -> Verdict fails Bad
 
   if row_groups.all(rows => rows.is_pair()) { audit.refuse_unapplied(matcher.field_hints) }
   audit.check()
+  prove ties.size > 0 or field_ties.size > 0 or are_paired(matcher.sides, row_groups, pairs)
+  spec has_ties = ties.size > 0 or field_ties.size > 0
 
   for fields in field_ties {
     left = fields.left.map(id => matcher.sides.left.outline.place(id))
     ties.push(:fields(left, fields.right.map(id => matcher.sides.right.outline.place(id))))
   }
 
+  prove if has_ties { ties.size > 0 }
   if not ties.is_empty() { return :ambiguous(ties) }
+  proof all_rows_are_paired(matcher.sides, row_groups, pairs)
   :same(plans_for(take matcher.sides.left, take matcher.sides.right, pairs))
 }
 
@@ -175,6 +191,14 @@ fn Matcher.row_marks(self, clue: Clue, side: Side, row: Size) -> List<Mark> {
 
 // Returns groups of the basic parts of a pair of rows.
 fn Matcher.group_fields(self, rows: Group, edit audit: Audit) -> List<Group> fails BadHint {
+  proved require rows.is_pair()
+    and rows.left[0] < @sides.left.rows.size
+    and rows.right[0] < @sides.right.rows.size
+  claim if (old audit).has_refusal() { audit.has_refusal() }
+  claim if succeeds {
+    are_field_groups(@sides, result, rows.left[0], rows.right[0])
+  }
+
   var left_hints = Map<PartId, List<Mark>>(), right_hints = Map<PartId, List<Mark>>()
   for hint in @field_hints.throughout(@sides, rows) {
     left = @field_hints.stretch(hint, :left, @row(:left, rows.left[0]))
@@ -189,6 +213,8 @@ fn Matcher.group_fields(self, rows: Group, edit audit: Audit) -> List<Group> fai
   by_type = @basic_types.group_fields(@sides, all)
   var groups = partition_by_hints(by_type, (side, id) => copy hints.on(side).get(id) else [])
   for clue in @field_clues {
+    invariant has_same_things(groups, by_type) and keeps_apart(groups, by_type)
+
     groups = narrow_unless(
       groups,
       clue.unshared,
@@ -216,10 +242,24 @@ fn Matcher.variants(self, side: Side, rows: [Size]) -> List<PartId> {
 }
 
 fn Matcher.row_pair(self, left: Size, right: Size, field_pairs: [Group]) -> RowPair {
+  proved require left < @sides.left.rows.size and right < @sides.right.rows.size
+  proved require are_field_groups(@sides, field_pairs, left, right) and are_pairs(field_pairs)
+  claim result.left == left and result.right == right and result.is_sound(@sides.left, @sides.right)
+
   left_basics = @sides.left.basics(left)
   in_order = field_pairs.sorted_by(pair => pair.right[0])
-  sources = in_order.map(pair => Size(left_basics.partition_point(id => id < pair.left[0])))
+  sources = in_order.map(pair => position(left_basics, pair.left[0]))
+  proof sorted_pairs(@sides, field_pairs, in_order, left, right)
+  proof sources_are_sound(@sides, in_order, left, right, sources)
   RowPair { left, right, sources }
+}
+
+fn position(ids: [PartId], wanted: PartId) -> Size {
+  claim every at, id in ids {
+    if id == wanted and is_in_order(ids, Int.max_value()) { result == at }
+  }
+
+  ids.partition_point(id => id < wanted)
 }
 
 fn Matcher.row(self, side: Side, row: Size) -> [PartId] { @sides.on(side).rows[row] }

@@ -294,7 +294,34 @@ fn Outline.extend_by_cases(self, take rows: List<Row>, id: PartId) -> List<Row> 
 
 // The parts of a row that hold a basic value.
 pub fn Outline.basics(self, row: [PartId]) -> List<PartId> {
+  proved require is_in_order(row, @parts.size)
+  claim result == @fields(row)
+
   row.filter(id => @parts[id].kind is :basic(_))
+}
+
+pub spec fn Outline.fields(self, row: [PartId]) -> List<PartId> {
+  row.filter(id => @type_at(id).size == 1)
+}
+
+// A row's basic parts are in order, and have the types of its term.
+pub proof fn fields_of_row(outline: Outline, row: [PartId], end: Int) {
+  require is_in_order(row, end)
+
+  claim is_in_order(outline.fields(row), end)
+    and outline.have_types(outline.fields(row), outline.term(row).types)
+
+  if row.size > 0 {
+    (rest, last) = (row[..row.size - 1], row[row.size - 1])
+    fields_of_row(outline, rest, last)
+    prove row == rest + [last]
+    prove outline.term(row).types == outline.term(rest).types + outline.type_at(last)
+    prove outline.fields(row) == outline.fields(rest) + outline.fields([last])
+  }
+}
+
+pub spec fn Outline.have_types(self, ids: [PartId], types: [Text]) -> Bool {
+  ids.size == types.size and every at, id in ids { @type_at(id) == [types[at]] }
 }
 
 // The choices that a value in this row makes, as a Flat has them.
