@@ -78,7 +78,10 @@ pub fn compare(
   // No list of cases that's made is over the limit.
   claim every Expansion.new(_) returned expanded { expanded.size() <= size_limit }
 
-  // Within it, types are called different exactly when they are, whatever the hints say.
+  // Only a hint can make it fail.
+  claim if hints.is_empty() { succeeds }
+
+  // Within the limit, types are called different exactly when they are, whatever the hints say.
   claim if succeeds and not is_over { (result is :different(_)) == not hold_the_same(left, right) }
 
   // The plans are between these two types. core/plan.stet has the claims about converting.

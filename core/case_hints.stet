@@ -11,6 +11,8 @@ data Condition { hint: Size, parts: List<PartId> }
 pub type CaseHints { conditions: Both<Map<PartId, List<Condition>>> }
 
 pub fn CaseHints.new(outlines: Both<Outline>, hints: [Hint]) -> CaseHints fails BadHint {
+  claim if hints.is_empty() { succeeds and result.is_empty() }
+
   var left = Map<PartId, List<Condition>>(), right = Map<PartId, List<Condition>>()
   for index, hint in hints {
     :case(left_places, right_places) = hint else continue
@@ -20,6 +22,8 @@ pub fn CaseHints.new(outlines: Both<Outline>, hints: [Hint]) -> CaseHints fails 
 
   CaseHints { conditions: Both { left, right } }
 }
+
+pub fn CaseHints.is_empty(self) -> Bool { @conditions.left.is_empty() }
 
 fn condition(outlines: Both<Outline>, hint: Size, side: Side, places: [Place]) -> Condition {
   Condition { hint, parts: places.map(place => find_part(outlines, hint, side, place)) }

@@ -22,6 +22,8 @@ pub type Reading = exact | whole_optionals
 
 pub fn FieldHints.new(outlines: Both<Outline>, hints: [Hint], reading: Reading) -> FieldHints
     fails BadHint {
+  claim if hints.is_empty() { succeeds and result.is_empty() }
+
   var all = FieldHints { hinted: Map(), by_part: Both { left: Map(), right: Map() } }
   var marker = Marker()
   for index, hint in hints {
@@ -133,6 +135,7 @@ pub fn Audit.note(edit self, index: Size, stretches: Both<List<PartId>>) {
 // Call this once every row has been paired.
 pub fn Audit.refuse_unapplied(edit self, hints: FieldHints) {
   claim if (old self).has_refusal() { @has_refusal() }
+  claim if hints.is_empty() { @has_refusal() == (old self).has_refusal() }
 
   for index, _ in hints.hinted {
     if not @applied.has(index) { @refuse(BadHint { index, problem: :cases_disagree }) }

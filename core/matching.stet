@@ -30,8 +30,13 @@ type Matcher {
 }
   claim @basic_types.is_for(@sides)
 
+spec fn Matcher.has_no_hints(self) -> Bool {
+  @case_hints.is_empty() and @field_hints.is_empty() and @widened_hints.is_empty()
+}
+
 fn Matcher.new(take sides: Both<Expansion>, hints: [Hint]) -> Matcher fails BadHint {
   claim if succeeds { identical(result.sides, old sides) }
+  claim if hints.is_empty() { succeeds and result.has_no_hints() }
 
   outlines = Both { left: sides.left.outline, right: sides.right.outline }
   shared_names = names.shared_names(outlines)
@@ -51,6 +56,7 @@ pub fn match_up(take sides: Both<Expansion>, hints: [Hint]) -> Verdict fails Bad
   spec left_shape = old sides.left.shape
   spec right_shape = old sides.right.shape
 
+  claim if hints.is_empty() { succeeds }
   claim if succeeds { result is not :too_large(_) }
   claim if succeeds {
     (result is :different(_)) == not hold_the_same(left_shape, right_shape)
@@ -68,51 +74,63 @@ pub fn match_up(take sides: Both<Expansion>, hints: [Hint]) -> Verdict fails Bad
 
   if not mismatches.is_empty() { return :different(mismatches) }
 
+  pairing = matcher.pair_up(row_groups)
+  if not pairing.ties.is_empty() { return :ambiguous(pairing.ties) }
+  proof all_rows_are_paired(matcher.sides, row_groups, pairing.pairs)
+  :same(plans_for(take matcher.sides.left, take matcher.sides.right, pairing.pairs))
+}
+
+// The pairs of rows whose fields are all settled, and the ties that are left.
+data Pairing { pairs: List<RowPair>, ties: List<Tie> }
+
+fn Matcher.pair_up(self, row_groups: [Group]) -> Pairing fails BadHint {
+  proved require has_each_row(row_groups, :left, @sides.left.rows.size)
+  proved require has_each_row(row_groups, :right, @sides.right.rows.size)
+  claim if @has_no_hints() { succeeds }
+  claim if succeeds and result.ties.is_empty() { are_paired(@sides, row_groups, result.pairs) }
+
   var ties = List<Tie>(), field_ties = Set<Group>(), pairs = List<RowPair>(), audit = Audit()
   for at, rows in row_groups {
+    invariant if @has_no_hints() { not audit.has_refusal() }
     invariant ties.size > 0
       or field_ties.size > 0
       or audit.has_refusal()
-      or are_paired(matcher.sides, row_groups[..at], pairs)
+      or are_paired(@sides, row_groups[..at], pairs)
 
     if not rows.is_pair() {
-      ties.push(:cases(matcher.cases(:left, rows.left), matcher.cases(:right, rows.right)))
+      ties.push(:cases(@cases(:left, rows.left), @cases(:right, rows.right)))
       continue
     }
 
     proof part_of_whole(row_groups, :left, rows.left[0])
     proof part_of_whole(row_groups, :right, rows.right[0])
-    field_groups = matcher.group_fields(rows, edit audit) catch bad {
+    field_groups = @group_fields(rows, edit audit) catch bad {
       audit.refuse(bad)
       continue
     }
 
     if field_groups.all(group => group.is_pair()) {
-      pairs.push(matcher.row_pair(rows.left[0], rows.right[0], field_groups))
+      pairs.push(@row_pair(rows.left[0], rows.right[0], field_groups))
     } else {
       // A shared field has the same tie in many rows, which is reported once.
       field_ties.extend(field_groups.filter(group => not group.is_pair()))
     }
   }
 
-  if row_groups.all(rows => rows.is_pair()) { audit.refuse_unapplied(matcher.field_hints) }
+  if row_groups.all(rows => rows.is_pair()) { audit.refuse_unapplied(@field_hints) }
   audit.check()
-  prove ties.size > 0 or field_ties.size > 0 or are_paired(matcher.sides, row_groups, pairs)
-  spec has_ties = ties.size > 0 or field_ties.size > 0
+  ties.append(field_ties.keys().map(fields => @field_tie(fields)))
+  Pairing { pairs, ties }
+}
 
-  for fields in field_ties {
-    left = fields.left.map(id => matcher.sides.left.outline.place(id))
-    ties.push(:fields(left, fields.right.map(id => matcher.sides.right.outline.place(id))))
-  }
-
-  prove if has_ties { ties.size > 0 }
-  if not ties.is_empty() { return :ambiguous(ties) }
-  proof all_rows_are_paired(matcher.sides, row_groups, pairs)
-  :same(plans_for(take matcher.sides.left, take matcher.sides.right, pairs))
+fn Matcher.field_tie(self, fields: Group) -> Tie {
+  left = fields.left.map(id => @sides.left.outline.place(id))
+  :fields(left, fields.right.map(id => @sides.right.outline.place(id)))
 }
 
 // Returns groups of row numbers.
 fn Matcher.group_rows(self) -> List<Group> {
+  claim if @has_no_hints() { succeeds }
   claim if succeeds {
     has_each_row(result, :left, @sides.left.rows.size)
       and has_each_row(result, :right, @sides.right.rows.size)
@@ -130,24 +148,31 @@ fn Matcher.group_rows(self) -> List<Group> {
 
     // Field hints go before each name, since more of them apply as the groups get smaller.
     groups = @follow_field_hints(groups)
-    groups = narrow_unless(
-      groups,
-      clue.unshared,
-      (side, row) => @row_marks(clue, side, row),
-      rows => {
-        clue.ignores_groups()
-          and @changes_groups(@variants(:left, rows.left), @variants(:right, rows.right))
-      },
-    )
+    groups = @follow_row_clue(clue, groups)
   }
 
   // That two rows have a hint's parts is the weakest clue. If it came before names, a hint that was
   // meant for one pair of cases would change which of the others are paired.
+  if @field_hints.is_empty() { return groups }
   groups = narrow(@follow_field_hints(groups), :ignore, (side, row) => {
     @field_hints.present_in(side, @row(side, row)).map(index => Mark(index))
   })
 
   @follow_field_hints(groups)
+}
+
+fn Matcher.follow_row_clue(self, clue: Clue, take groups: List<Group>) -> List<Group> {
+  claim refines(result, old groups)
+
+  narrow_unless(
+    groups,
+    clue.unshared,
+    (side, row) => clue.marks_of(side, @row(side, row)),
+    rows => {
+      clue.ignores_groups()
+        and @changes_groups(@variants(:left, rows.left), @variants(:right, rows.right))
+    },
+  )
 }
 
 // Puts together the rows that hold the same in the parts that field hints name.
@@ -173,6 +198,7 @@ fn Matcher.follow_field_hints(self, take groups: List<Group>) -> List<Group> {
 fn Matcher.follow_case_hints(self, take groups: List<Group>) -> List<Group> fails BadHint {
   claim if succeeds { refines(result, old groups) }
 
+  if @case_hints.is_empty() { return groups }
   if groups.all(group => group.is_balanced()) {
     return partition_by_hints(groups, (side, row) => @case_hints_of(side, row))
   }
@@ -185,18 +211,39 @@ fn Matcher.case_hints_of(self, side: Side, row: Size) -> List<Mark> {
   @case_hints.met_by(side, @row(side, row))
 }
 
-fn Matcher.row_marks(self, clue: Clue, side: Side, row: Size) -> List<Mark> {
-  clue.marks_of(side, @row(side, row))
-}
-
 // Returns groups of the basic parts of a pair of rows.
 fn Matcher.group_fields(self, rows: Group, edit audit: Audit) -> List<Group> fails BadHint {
   proved require rows.is_pair()
     and rows.left[0] < @sides.left.rows.size
     and rows.right[0] < @sides.right.rows.size
   claim if (old audit).has_refusal() { audit.has_refusal() }
+  claim if @has_no_hints() {
+    succeeds and audit.has_refusal() == (old audit).has_refusal()
+  }
+
   claim if succeeds {
     are_field_groups(@sides, result, rows.left[0], rows.right[0])
+  }
+
+  all = Group { left: @sides.left.basics(rows.left[0]), right: @sides.right.basics(rows.right[0]) }
+  var groups = @basic_types.group_fields(@sides, all)
+  spec by_type = groups
+  if not @field_hints.is_empty() { groups = @follow_hints_within(rows, groups, edit audit) }
+  for clue in @field_clues {
+    invariant has_same_things(groups, by_type) and keeps_apart(groups, by_type)
+
+    groups = @follow_field_clue(clue, groups)
+  }
+
+  groups
+}
+
+// Parts the basic parts of a pair of rows by the field hints that they come under.
+fn Matcher.follow_hints_within(self, rows: Group, groups: [Group], edit audit: Audit) -> List<Group>
+    fails BadHint {
+  claim if (old audit).has_refusal() { audit.has_refusal() }
+  claim if succeeds {
+    has_same_things(result, groups) and keeps_apart(result, groups)
   }
 
   var left_hints = Map<PartId, List<Mark>>(), right_hints = Map<PartId, List<Mark>>()
@@ -209,23 +256,20 @@ fn Matcher.group_fields(self, rows: Group, edit audit: Audit) -> List<Group> fai
   }
 
   hints = Both { left: left_hints, right: right_hints }
-  all = Group { left: @sides.left.basics(rows.left[0]), right: @sides.right.basics(rows.right[0]) }
-  by_type = @basic_types.group_fields(@sides, all)
-  var groups = partition_by_hints(by_type, (side, id) => copy hints.on(side).get(id) else [])
-  for clue in @field_clues {
-    invariant has_same_things(groups, by_type) and keeps_apart(groups, by_type)
+  partition_by_hints(groups, (side, id) => copy hints.on(side).get(id) else [])
+}
 
-    groups = narrow_unless(
-      groups,
-      clue.unshared,
-      (side, id) => clue.marks_of(side, [id]),
-      fields => {
-        clue.ignores_groups() and @changes_groups(fields.left, fields.right)
-      },
-    )
-  }
+fn Matcher.follow_field_clue(self, clue: Clue, take groups: List<Group>) -> List<Group> {
+  claim refines(result, old groups)
 
-  groups
+  narrow_unless(
+    groups,
+    clue.unshared,
+    (side, id) => clue.marks_of(side, [id]),
+    fields => {
+      clue.ignores_groups() and @changes_groups(fields.left, fields.right)
+    },
+  )
 }
 
 fn Matcher.changes_groups(self, left: [PartId], right: [PartId]) -> Bool {
