@@ -5,11 +5,15 @@
 // because their marks differ, which is why no pairing is arbitrary.
 
 import ./groups_spec {
-  all_balanced, divides, has_same_things, is_apart, joined_refines, picked, refines, part_of_whole,
-  surplus, whole_is_refined,
+  Two, is_together, is_ascending, same_marks_kept, all_balanced, divides, has_same_things, is_apart,
+  next_refined, picked, refines, part_of_whole, surplus, whole_is_refined,
 }
 
 pub type Side = left | right
+
+pub spec fn Side.other(self) -> Side {
+  if self is :left { :right } else { :left }
+}
 
 pub data Both<T: Owned> { left: T, right: T }
 
@@ -30,6 +34,8 @@ pub spec fn Group.on(self, side: Side) -> List<Size> {
 pub fn Group.is_balanced(self) -> Bool { @left.size == @right.size }
 
 pub fn Group.is_pair(self) -> Bool { @left.size == 1 and @right.size == 1 }
+
+pub fn Group.has_choice(self) -> Bool { not (@is_pair() or @left.is_empty() or @right.is_empty()) }
 
 // Stands for a fact about a thing, such as a name that it has.
 pub type Mark = Int
@@ -53,11 +59,51 @@ pub spec fn Group.is_marked_by(self, marks: Marks) -> Bool {
 // Each thing's marks are sorted, so that their order doesn't count.
 pub fn Group.marks(self, marks_of: fn(Side, Size) -> List<Mark>) -> Marks {
   claim @is_marked_by(result)
+  claim every at, thing in @left { is_sorted_copy(result.left[at], marks_of(:left, thing)) }
+  claim every at, thing in @right { is_sorted_copy(result.right[at], marks_of(:right, thing)) }
 
   Both {
     left: @left.map(thing => marks_of(:left, thing).sorted()),
     right: @right.map(thing => marks_of(:right, thing).sorted()),
   }
+}
+
+pub spec fn is_sorted_copy(sorted: [Mark], marks: [Mark]) -> Bool {
+  is_ascending(sorted) and every mark: Mark { sorted.count_of(mark) == marks.count_of(mark) }
+}
+
+// Whether two things have the same marks, wherever they are in this group.
+pub spec fn Group.marks_equally(self, marks: Marks, two: Two) -> Bool {
+  (things, held) = (@on(two.side), marks_on(marks, two.side))
+  held.size == things.size and every i in 0..things.size {
+    every j in 0..things.size {
+      if things[i] == two.a and things[j] == two.b { held[i] == held[j] }
+    }
+  }
+}
+
+pub spec fn marks_on(marks: Marks, side: Side) -> List<List<Mark>> {
+  if side is :left { marks.left } else { marks.right }
+}
+
+// The same, but only counting the marks that something on the other side has.
+pub spec fn Group.marks_alike(self, marks: Marks, two: Two) -> Bool {
+  (things, held) = (@on(two.side), marks_on(marks, two.side))
+  held.size == things.size and every i in 0..things.size {
+    every j in 0..things.size {
+      if things[i] == two.a and things[j] == two.b {
+        is_ascending(held[i])
+          and is_ascending(held[j])
+          and every others in marks_on(marks, two.side.other()) {
+            agree_on(others, held[i], held[j])
+          }
+      }
+    }
+  }
+}
+
+pub spec fn agree_on(known: [Mark], a: [Mark], b: [Mark]) -> Bool {
+  every mark in known { a.count_of(mark) == b.count_of(mark) }
 }
 
 // Puts together the things that have the same marks.
@@ -66,9 +112,13 @@ pub fn Group.partition(self, marks: Marks) -> List<Group> {
   claim divides(result, self)
   claim all_balanced(result) == is_permutation(marks.left, marks.right)
   claim every group in result { group.has_one_key(self, marks) }
+  claim every two: Two {
+    if is_together([self], two) and @marks_equally(marks, two) { is_together(result, two) }
+  }
 
   groups = @by_marks(marks)
   proof keyed_balance(groups, self, marks)
+  proof keyed_together(groups, self, marks)
   groups.values()
 }
 
@@ -153,6 +203,27 @@ proof fn keyed_balance(groups: Map<List<Mark>, Group>, whole: Group, marks: Mark
   }
 }
 
+proof fn keyed_together(groups: Map<List<Mark>, Group>, whole: Group, marks: Marks) {
+  require whole.is_marked_by(marks)
+    and is_keyed(groups, whole, marks, whole.left.size, whole.right.size)
+
+  claim every two: Two {
+    if is_together([whole], two) and whole.marks_equally(marks, two) {
+      is_together(groups.values(), two)
+    }
+  } by {
+    things = whole.on(two.side)
+    prove things.has(two.a) == things.has(two.b)
+    prove every key, group in groups {
+      group.on(two.side) == picked(things, marks_on(marks, two.side), key, things.size)
+    }
+
+    prove every _, group in groups {
+      group.on(two.side).has(two.a) == group.on(two.side).has(two.b)
+    }
+  }
+}
+
 // What to do about a mark that only one side of a group has.
 pub type Unshared = ignore | give_up
 
@@ -165,53 +236,93 @@ pub fn narrow(
 ) -> List<Group> {
   claim refines(result, old groups)
 
-  narrow_unless(groups, unshared, marks_of, _ => false)
-}
-
-// The same, but a group stays whole if any of the parts that it would be split into `is_doubtful`.
-pub fn narrow_unless(
-  take groups: List<Group>,
-  unshared: Unshared,
-  marks_of: fn(Side, Size) -> List<Mark>,
-  is_doubtful: fn(Group) -> Bool,
-) -> List<Group> {
-  claim refines(result, old groups)
-
   var narrowed = List<Group>()
   for at, group in take groups {
     invariant refines(narrowed, (old groups)[..at])
 
-    var parts: List<Group> = [group]
-    if not (parts[0].is_pair() or parts[0].left.is_empty() or parts[0].right.is_empty()) {
-      split = parts[0].split(unshared, parts[0].marks(marks_of))
-      if split.size == 1 or not split.any(is_doubtful) { parts = split }
-    }
-
-    proof joined_refines(narrowed, (old groups)[..at], parts, [(old groups)[at]])
-    prove (old groups)[..at + 1] == (old groups)[..at] + [(old groups)[at]]
+    parts = if group.has_choice() { group.split(unshared, group.marks(marks_of)) } else { [group] }
+    proof next_refined(narrowed, parts, old groups, at)
     narrowed.append(parts)
   }
 
   narrowed
 }
 
-fn Group.split(self, unshared: Unshared, take marks: Marks) -> List<Group> {
+// Narrows one group. Two things are only parted by a mark that the other side has too.
+pub fn Group.split(self, unshared: Unshared, take marks: Marks) -> List<Group> {
   proved require @is_marked_by(marks)
   claim refines(result, [self])
+  claim every two: Two {
+    if is_together([self], two) and @marks_alike(old marks, two) { is_together(result, two) }
+  }
 
   telling = @telling(unshared, marks) else return [self]
-  for edit held in marks.left { held.retain(mark => telling.has(mark)) }
-  for edit held in marks.right { held.retain(mark => telling.has(mark)) }
-  parts = gather(@by_marks(marks).into_list())
+  kept = Both {
+    left: only_telling(take marks.left, telling),
+    right: only_telling(take marks.right, telling),
+  }
+
+  proof telling_marks_are_equal(self, old marks, telling, kept)
+  keyed = @by_marks(kept)
+  proof keyed_together(keyed, self, kept)
+  spec values = keyed.values()
+  entries = keyed.into_list()
+  prove entries.map(entry => entry.1) == values
+  parts = gather(entries)
   proof whole_is_refined(parts, self)
   parts
 }
 
+fn only_telling(take marks: List<List<Mark>>, telling: Set<Mark>) -> List<List<Mark>> {
+  claim are_filtered(result, old marks, telling)
+
+  for edit held in marks { held.retain(mark => telling.has(mark)) }
+  marks
+}
+
+spec fn are_filtered(kept: [List<Mark>], marks: [List<Mark>], telling: Set<Mark>) -> Bool {
+  kept.size == marks.size
+    and every at in 0..kept.size { kept[at] == marks[at].filter(mark => telling.has(mark)) }
+}
+
+spec fn are_held(telling: Set<Mark>, marks: [List<Mark>]) -> Bool {
+  every mark in telling {
+    any held in marks { held.has(mark) }
+  }
+}
+
+proof fn telling_marks_are_equal(group: Group, marks: Marks, telling: Set<Mark>, kept: Marks) {
+  require are_held(telling, marks.left) and are_held(telling, marks.right)
+  require are_filtered(kept.left, marks.left, telling)
+    and are_filtered(kept.right, marks.right, telling)
+
+  claim every two: Two {
+    if group.marks_alike(marks, two) { group.marks_equally(kept, two) }
+  } by {
+    (things, held, left_over) =
+      (group.on(two.side), marks_on(marks, two.side), marks_on(kept, two.side))
+    prove every i in 0..things.size {
+      every j in 0..things.size {
+        if things[i] == two.a and things[j] == two.b { left_over[i] == left_over[j] }
+      }
+    } by {
+      prove every mark in telling { held[i].count_of(mark) == held[j].count_of(mark) }
+      same_marks_kept(held[i], held[j], telling)
+    }
+  }
+}
+
 // The marks that can tell this group's things apart, or none if the clue gives up.
 fn Group.telling(self, unshared: Unshared, marks: Marks) -> Set<Mark>? {
+  claim if result is some(telling) {
+    are_held(telling, marks.left) and are_held(telling, marks.right)
+  }
+
   holders = Both { left: count_holders(marks.left), right: count_holders(marks.right) }
   var telling = Set<Mark>()
   for mark in holders.left.keys() + holders.right.keys() {
+    invariant every each in telling { holders.left.has(each) and holders.right.has(each) }
+
     (left, right) = (holders.left.get(mark) else 0, holders.right.get(mark) else 0)
 
     // If every thing needs a partner, a mark that a whole side has can't say which gets which.
@@ -228,11 +339,19 @@ fn gather(take keyed: List<(List<Mark>, Group)>) -> List<Group> {
 
   claim has_same_things(result, before)
   claim all_balanced(result) == (surplus(before) == 0)
+  claim every two: Two {
+    if is_together(before, two) { is_together(result, two) }
+  }
 
   var groups = List<Group>(), rest = Group {}
   for at, (shared, group) in take keyed {
     invariant has_same_things(groups + [rest], before[..at])
     invariant all_balanced(groups) and rest.left.size - rest.right.size == surplus(before[..at])
+    invariant every two: Two {
+      if is_together(before, two) {
+        is_together(groups, two) and rest.on(two.side).has(two.a) == rest.on(two.side).has(two.b)
+      }
+    }
 
     prove before[..at + 1] == before[..at] + [group]
     if group.is_balanced() and not shared.is_empty() {
@@ -252,6 +371,10 @@ fn gather(take keyed: List<(List<Mark>, Group)>) -> List<Group> {
 
 // How many things have each mark. Each thing's marks are sorted.
 fn count_holders(marks: [List<Mark>]) -> Map<Mark, Int> {
+  claim every mark, _ in result {
+    any held in marks { held.has(mark) }
+  }
+
   var holders = Map<Mark, Int>()
   for held in marks {
     for at, mark in held {

@@ -59,6 +59,60 @@ pub spec fn refines(after: [Group], before: [Group]) -> Bool {
     and all_balanced(after) == all_balanced(before)
 }
 
+// Two things on one side.
+pub data Two { side: Side, a: Size, b: Size }
+
+// Whether nothing has told them apart, so that any group which has one has the other.
+pub spec fn is_together(groups: [Group], two: Two) -> Bool {
+  every group in groups {
+    group.on(two.side).has(two.a) == group.on(two.side).has(two.b)
+  }
+}
+
+pub proof fn joined_together(first: [Group], last: [Group]) {
+  claim every two: Two {
+    if is_together(first, two) and is_together(last, two) { is_together(first + last, two) }
+  }
+}
+
+pub spec fn is_ascending(marks: [Mark]) -> Bool { marks.sorted((a, b) => a < b) }
+
+// Sorted marks that agree on the telling ones are the same once the others are left out.
+pub proof fn same_marks_kept(a: [Mark], b: [Mark], telling: Set<Mark>) {
+  require is_ascending(a)
+    and is_ascending(b)
+    and every mark in telling { a.count_of(mark) == b.count_of(mark) }
+
+  spec kept_a = a.filter(mark => telling.has(mark))
+  spec kept_b = b.filter(mark => telling.has(mark))
+
+  claim kept_a == kept_b
+
+  prove every mark in kept_a + kept_b { kept_a.count_of(mark) == kept_b.count_of(mark) } by {
+    counted_when_kept(a, telling, mark)
+    counted_when_kept(b, telling, mark)
+  }
+
+  kept_in_order(a, telling)
+  kept_in_order(b, telling)
+  permutation_sorted(kept_a, kept_b, (x, y) => x < y)
+}
+
+proof fn counted_when_kept(marks: [Mark], telling: Set<Mark>, mark: Mark) {
+  claim marks.filter(each => telling.has(each)).count_of(mark)
+    == if telling.has(mark) { marks.count_of(mark) } else { 0 }
+
+  if marks.size > 0 { counted_when_kept(marks[..marks.size - 1], telling, mark) }
+}
+
+proof fn kept_in_order(marks: [Mark], telling: Set<Mark>) {
+  require is_ascending(marks)
+
+  claim is_ascending(marks.filter(mark => telling.has(mark)))
+
+  if marks.size > 0 { kept_in_order(marks[..marks.size - 1], telling) }
+}
+
 // Those of the first `count` things whose marks are `key`.
 pub spec fn picked(things: [Size], marks: [List<Mark>], key: [Mark], count: Int) -> List<Size> {
   claim if 0 <= count <= things.size == marks.size {
@@ -76,14 +130,17 @@ pub spec fn picked(things: [Size], marks: [List<Mark>], key: [Mark], count: Int)
   if marks[count - 1] == key { earlier + [things[count - 1]] } else { earlier }
 }
 
-pub proof fn joined_refines(after: [Group], before: [Group], parts: [Group], wholes: [Group]) {
-  require refines(after, before) and refines(parts, wholes)
+// One more group has been replaced by its parts.
+pub proof fn next_refined(done: [Group], parts: [Group], groups: [Group], at: Int) {
+  require 0 <= at < groups.size and refines(done, groups[..at]) and refines(parts, [groups[at]])
 
-  claim refines(after + parts, before + wholes)
+  claim refines(done + parts, groups[..at + 1])
 
-  joined_splits(after, before, parts, wholes)
-  joined_balance(after, parts)
-  joined_balance(before, wholes)
+  prove groups[..at + 1] == groups[..at] + [groups[at]]
+
+  joined_splits(done, groups[..at], parts, [groups[at]])
+  joined_balance(done, parts)
+  joined_balance(groups[..at], [groups[at]])
 }
 
 proof fn joined_balance(first: [Group], last: [Group]) {

@@ -6,9 +6,9 @@ import ./case_hints { CaseHints }
 import ./clues { Clue }
 import ./expansion { Case, Expansion }
 import ./field_hints { Audit, FieldHints }
-import ./groups { Both, Group, Mark, Side, narrow, narrow_unless }
+import ./groups { Both, Group, Mark, Side, narrow }
 import ./groups_spec {
-  all_balanced, divides, has_each_row, has_same_things, is_apart, joined_refines, keeps_apart,
+  all_balanced, divides, has_each_row, has_same_things, is_apart, next_refined, keeps_apart,
   part_of_whole, refines, times_in,
 }
 import ./hint { BadHint, Hint, partition_by_hints }
@@ -148,7 +148,7 @@ fn Matcher.group_rows(self) -> List<Group> {
 
     // Field hints go before each name, since more of them apply as the groups get smaller.
     groups = @follow_field_hints(groups)
-    groups = @follow_row_clue(clue, groups)
+    groups = @follow_clue(clue, :rows, groups)
   }
 
   // That two rows have a hint's parts is the weakest clue. If it came before names, a hint that was
@@ -159,20 +159,6 @@ fn Matcher.group_rows(self) -> List<Group> {
   })
 
   @follow_field_hints(groups)
-}
-
-fn Matcher.follow_row_clue(self, clue: Clue, take groups: List<Group>) -> List<Group> {
-  claim refines(result, old groups)
-
-  narrow_unless(
-    groups,
-    clue.unshared,
-    (side, row) => clue.marks_of(side, @row(side, row)),
-    rows => {
-      clue.ignores_groups()
-        and @changes_groups(@variants(:left, rows.left), @variants(:right, rows.right))
-    },
-  )
 }
 
 // Puts together the rows that hold the same in the parts that field hints name.
@@ -187,8 +173,7 @@ fn Matcher.follow_field_hints(self, take groups: List<Group>) -> List<Group> {
     hints = @widened_hints.throughout(@sides, rows)
     parts =
       narrow([rows], :ignore, (side, row) => @widened_hints.contents(hints, side, @row(side, row)))
-    proof joined_refines(narrowed, groups[..at], parts, [rows])
-    prove groups[..at + 1] == groups[..at] + [rows]
+    proof next_refined(narrowed, parts, groups, at)
     narrowed.append(parts)
   }
 
@@ -232,7 +217,7 @@ fn Matcher.group_fields(self, rows: Group, edit audit: Audit) -> List<Group> fai
   for clue in @field_clues {
     invariant has_same_things(groups, by_type) and keeps_apart(groups, by_type)
 
-    groups = @follow_field_clue(clue, groups)
+    groups = @follow_clue(clue, :fields, groups)
   }
 
   groups
@@ -259,30 +244,57 @@ fn Matcher.follow_hints_within(self, rows: Group, groups: [Group], edit audit: A
   partition_by_hints(groups, (side, id) => copy hints.on(side).get(id) else [])
 }
 
-fn Matcher.follow_field_clue(self, clue: Clue, take groups: List<Group>) -> List<Group> {
+// What the things in a group are: row numbers, or the basic parts of a pair of rows.
+type Things = rows | fields
+
+fn Matcher.follow_clue(self, clue: Clue, things: Things, take groups: List<Group>) -> List<Group> {
   claim refines(result, old groups)
 
-  narrow_unless(
-    groups,
-    clue.unshared,
-    (side, id) => clue.marks_of(side, [id]),
-    fields => {
-      clue.ignores_groups() and @changes_groups(fields.left, fields.right)
-    },
-  )
+  var narrowed = List<Group>()
+  for at, group in take groups {
+    invariant refines(narrowed, (old groups)[..at])
+
+    parts = if group.has_choice() { @split(clue, things, group) } else { [group] }
+    proof next_refined(narrowed, parts, old groups, at)
+    narrowed.append(parts)
+  }
+
+  narrowed
 }
 
-fn Matcher.changes_groups(self, left: [PartId], right: [PartId]) -> Bool {
-  names.changes_groups(
-    names.memberships(@sides.left.outline, left, @shared_names),
-    names.memberships(@sides.right.outline, right, @shared_names),
-  )
+fn Matcher.split(self, clue: Clue, things: Things, group: Group) -> List<Group> {
+  claim refines(result, [group])
+
+  marks = group.marks((side, thing) => @marks_of(clue, things, side, thing))
+  parts = group.split(clue.unshared, marks)
+  is_contradicted = clue.ignores_groups() and parts.size > 1 and parts.any(part => {
+    names.changes_groups(
+      @memberships(things, :left, part.left),
+      @memberships(things, :right, part.right),
+    )
+  })
+
+  if is_contradicted { [group] } else { parts }
 }
 
-// The variants and optionals that these rows make a choice in.
-fn Matcher.variants(self, side: Side, rows: [Size]) -> List<PartId> {
-  parts = @sides.on(side).outline.parts
-  rows.flat_map(row => @row(side, row).filter(id => parts[id].kind is :variant | :optional))
+fn Matcher.marks_of(self, clue: Clue, things: Things, side: Side, thing: Size) -> List<Mark> {
+  match things {
+    :rows => clue.marks_of(side, @row(side, thing))
+    :fields => clue.marks_of(side, [thing])
+  }
+}
+
+// The groups that some fields are in, or that some rows make their choices in.
+fn Matcher.memberships(self, things: Things, side: Side, members: [Size]) -> Set<names.Membership> {
+  outline = @sides.on(side).outline
+  parts = match things {
+    :rows => members.flat_map(
+      row => @row(side, row).filter(id => outline.parts[id].kind is :variant | :optional)
+    )
+    :fields => copy members
+  }
+
+  names.memberships(outline, parts, @shared_names)
 }
 
 fn Matcher.row_pair(self, left: Size, right: Size, field_pairs: [Group]) -> RowPair {
