@@ -1,28 +1,119 @@
 // The facts about a type's parts that pairings are decided by.
-import ./groups { Both, Mark, Marker, Side, Unshared }
+import ./groups { Both, Mark, Marker, Side, agree_on, counted_by_fact, marks_on }
+import ./names { Basis }
+import ./names_spec { are_shared, facts_of, twin_facts }
 import ./outline { Outline, PartId }
+import ./twins { is_like }
 
 // One kind of fact, as the marks that it gives to each part of both types.
-pub data Clue { marks: Both<List<List<Mark>>>, unshared: Unshared }
+pub data Clue { basis: Basis, marks: Both<List<List<Mark>>> }
 
-// Only the clues that go by a field's own name alone have to account for every name.
-pub fn Clue.ignores_groups(self) -> Bool { @unshared is :give_up }
+// `shared` has the names that both types give to a field.
+pub fn Clue.new(basis: Basis, outlines: Both<Outline>, shared: Set<Text>) -> Clue {
+  proved require are_shared(shared, outlines.left) and are_shared(shared, outlines.right)
+  claim result.is_fair(outlines.left, outlines.right)
 
-// `facts_of` lists a part's facts, each as some words. The same words get the same mark.
-pub fn Clue.new(
-  outlines: Both<Outline>,
-  unshared: Unshared,
-  facts_of: fn(Side, PartId) -> List<List<Text>>,
-) -> Clue {
-  var marker = Marker(), left = List<List<Mark>>(), right = List<List<Mark>>()
-  for id in 0..outlines.left.parts.size { left.push(marker.mark_all(facts_of(:left, id))) }
-  for id in 0..outlines.right.parts.size { right.push(marker.mark_all(facts_of(:right, id))) }
-  Clue { marks: Both { left, right }, unshared }
+  var marker = Marker()
+  left = mark_parts(edit marker, basis, outlines.left, shared)
+  right = mark_parts(edit marker, basis, outlines.right, shared)
+  proof marks_are_fair(marker, basis, shared, outlines.left, left, outlines.right, right)
+  proof marks_are_fair(marker, basis, shared, outlines.right, right, outlines.left, left)
+  Clue { basis, marks: Both { left, right } }
+}
+
+fn mark_parts(
+  edit marker: Marker,
+  basis: Basis,
+  outline: Outline,
+  shared: Set<Text>,
+) -> List<List<Mark>> {
+  claim result.size == outline.parts.size and are_spelled(marker, result, basis, outline, shared)
+  claim marker.extends(old marker)
+
+  var marks = List<List<Mark>>()
+  for id in 0..outline.parts.size {
+    invariant marks.size == id and are_spelled(marker, marks, basis, outline, shared)
+    invariant marker.extends(old marker)
+
+    marks.push(marker.mark_all(names.facts(basis, outline, id, shared)))
+  }
+
+  marks
 }
 
 pub fn Clue.marks_of(self, side: Side, parts: [PartId]) -> List<Mark> {
+  claim result == marks_in(marks_on(@marks, side), parts)
+
   marks = @marks.on(side)
   var all = List<Mark>()
   for id in parts { all.extend(marks[id]) }
   all
+}
+
+pub spec fn marks_in(marks: [List<Mark>], parts: [PartId]) -> List<Mark> {
+  parts.flat_map(id => if id < marks.size { marks[id] } else { [] })
+}
+
+// Whether the clue treats like parts alike, as far as any part of the other type can tell.
+pub spec fn Clue.is_fair(self, left: Outline, right: Outline) -> Bool {
+  are_fair(left, @marks.left, right, @marks.right)
+    and are_fair(right, @marks.right, left, @marks.left)
+}
+
+pub spec fn are_fair(
+  own: Outline,
+  marks: [List<Mark>],
+  other: Outline,
+  others: [List<Mark>],
+) -> Bool {
+  marks.size == own.parts.size and every a in 0..marks.size {
+    every b in 0..marks.size {
+      if is_like(own, other, a, b) {
+        every known in others { agree_on(known, marks[a], marks[b]) }
+      }
+    }
+  }
+}
+
+spec fn are_spelled(
+  marker: Marker,
+  marks: [List<Mark>],
+  basis: Basis,
+  outline: Outline,
+  shared: Set<Text>,
+) -> Bool {
+  every id, held in marks { marker.spells(held, facts_of(basis, outline, id, shared)) }
+}
+
+proof fn marks_are_fair(
+  marker: Marker,
+  basis: Basis,
+  shared: Set<Text>,
+  own: Outline,
+  marks: [List<Mark>],
+  other: Outline,
+  others: [List<Mark>],
+) {
+  require marks.size == own.parts.size
+    and others.size == other.parts.size
+    and are_shared(shared, other)
+  require are_spelled(marker, marks, basis, own, shared)
+    and are_spelled(marker, others, basis, other, shared)
+
+  claim are_fair(own, marks, other, others)
+
+  prove every a in 0..marks.size {
+    every b in 0..marks.size {
+      every id in 0..others.size {
+        every at, mark in others[id] {
+          if is_like(own, other, a, b) { marks[a].count_of(mark) == marks[b].count_of(mark) }
+        }
+      }
+    }
+  } by {
+    fact = facts_of(basis, other, id, shared)[at]
+    counted_by_fact(marker, marks[a], facts_of(basis, own, a, shared), mark, fact)
+    counted_by_fact(marker, marks[b], facts_of(basis, own, b, shared), mark, fact)
+    twin_facts(basis, shared, own, a, b, other, id, at)
+  }
 }

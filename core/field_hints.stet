@@ -3,7 +3,7 @@
 // A field hint only speaks of a pair of rows that has both of its parts. It can't ask for more,
 // because a field that one type shares may be a different part in each case of the other.
 import ./expansion { Expansion }
-import ./groups { Both, Group, Mark, Marker, Side }
+import ./groups { Both, Fact, Group, Mark, Marker, Side }
 import ./hint { BadHint, Hint, find_part }
 import ./outline { Outline, PartId, row_has }
 
@@ -52,12 +52,12 @@ fn describe(outline: Outline, top: PartId, index: Size, edit marker: Marker) -> 
   var marks = List<List<Mark>>()
   for id in top..outline.parts[top].end {
     part = outline.parts[id]
-    var facts = List<List<Text>>()
-    if part.basic_type() is some(name) { facts.push(["type {index}", name]) }
+    var facts = List<Fact>()
+    if part.basic_type() is some(name) { facts.push(Fact { words: ["type {index}", name] }) }
     if part.is_choice() and id != top {
       var words: List<Text> = ["choice {index}"]
       words.extend(outline.place(id)[depth..])
-      facts.push(words)
+      facts.push(Fact { words })
     }
 
     marks.push(marker.mark_all(facts))

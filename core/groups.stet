@@ -40,13 +40,48 @@ pub fn Group.has_choice(self) -> Bool { not (@is_pair() or @left.is_empty() or @
 // Stands for a fact about a thing, such as a name that it has.
 pub type Mark = Int
 
-// Gives each different list of words a Mark of its own.
-pub type Marker { marks: Map<List<Text>, Mark> = Map() }
+// Some words that are true of a thing. If they're true of it again, that's another fact.
+pub data Fact { words: List<Text>, time: Int = 1 }
+
+// Gives each different Fact a Mark of its own.
+pub type Marker { marks: Map<Fact, Mark> = Map() }
+  claim every at in 0..@marks.size { @marks.value_at(at) == at }
 
 pub fn Marker.new() -> Marker { Marker {} }
 
-pub fn Marker.mark_all(edit self, facts: [List<Text>]) -> List<Mark> {
-  facts.map(words => @marks.get_or_insert(words, @marks.size))
+// Whether these marks stand for these facts.
+pub spec fn Marker.spells(self, marks: [Mark], facts: [Fact]) -> Bool {
+  marks.size == facts.size and every at, fact in facts { @marks.get(fact) == marks[at] }
+}
+
+pub spec fn Marker.extends(self, earlier: Marker) -> Bool {
+  every fact, mark in earlier.marks { @marks.get(fact) == mark }
+}
+
+pub fn Marker.mark_all(edit self, facts: [Fact]) -> List<Mark> {
+  claim @spells(result, facts) and @extends(old self)
+
+  var marks = List<Mark>()
+  for at, fact in facts {
+    invariant @spells(marks, facts[..at]) and @extends(old self)
+
+    marks.push(@marks.get_or_insert(fact, @marks.size))
+  }
+
+  marks
+}
+
+// A mark is as common in one list as its fact is in the other.
+pub proof fn counted_by_fact(marker: Marker, marks: [Mark], facts: [Fact], mark: Mark, fact: Fact) {
+  require marker.spells(marks, facts) and marker.spells([mark], [fact])
+
+  claim marks.count_of(mark) == facts.count_of(fact)
+
+  if marks.size > 0 {
+    last = marks.size - 1
+    counted_by_fact(marker, marks[..last], facts[..last], mark, fact)
+    prove marker.marks.position(fact) == mark and marker.marks.position(facts[last]) == marks[last]
+  }
 }
 
 // The marks of each thing in a group.

@@ -43,9 +43,9 @@ fn Matcher.new(take sides: Both<Expansion>, hints: [Hint]) -> Matcher fails BadH
   Matcher {
     basic_types: BasicTypes(sides),
     sides,
-    row_clues: names.row_clues(outlines, shared_names),
+    row_clues: names.for_rows.map(basis => Clue(basis, outlines, shared_names)),
+    field_clues: names.for_fields.map(basis => Clue(basis, outlines, shared_names)),
     shared_names,
-    field_clues: names.field_clues(outlines),
     case_hints: CaseHints(outlines, hints),
     field_hints: FieldHints(outlines, hints, :exact),
     widened_hints: FieldHints(outlines, hints, :whole_optionals),
@@ -266,8 +266,8 @@ fn Matcher.split(self, clue: Clue, things: Things, group: Group) -> List<Group> 
   claim refines(result, [group])
 
   marks = group.marks((side, thing) => @marks_of(clue, things, side, thing))
-  parts = group.split(clue.unshared, marks)
-  is_contradicted = clue.ignores_groups() and parts.size > 1 and parts.any(part => {
+  parts = group.split(clue.basis.unshared, marks)
+  is_contradicted = clue.basis.ignores_groups() and parts.size > 1 and parts.any(part => {
     names.changes_groups(
       @memberships(things, :left, part.left),
       @memberships(things, :right, part.right),

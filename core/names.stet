@@ -1,38 +1,63 @@
-// The clues that names give, each list with the strongest first. A clue only works on the ties that
-// those before it have left.
-import ./clues { Clue }
-import ./groups { Both, Unshared }
+// The facts that names give about the parts of a type.
+import ./groups { Both, Fact, Unshared }
+import ./names_spec { are_shared, facts_of, given_in, known_in, numbered }
 import ./outline { Outline, PartId }
 
-// Clues to which basic value is which, within a pair of rows.
-pub fn field_clues(outlines: Both<Outline>) -> List<Clue> {
-  [
-    Clue(outlines, :ignore, (side, id) => [outlines.on(side).place(id)]),
-    Clue(outlines, :ignore, (side, id) => each_name(outlines.on(side), id)),
-    // Here a field's own name overrules the names of its groups. If some own names have no match,
-    // it's as likely that the groups were kept and the fields renamed, so that's left as a tie.
-    // So is a pairing that `changes_groups`.
-    Clue(outlines, :give_up, (side, id) => [own_name(outlines.on(side), id)]),
-  ]
+// What a clue goes by. Where a field's own name overrules the names of its groups, it has to
+// account for every name. If some have no match, it's as likely that the groups were kept and the
+// fields renamed, so that's left as a tie. So is a pairing that `changes_groups`.
+pub table Basis           | unshared: Unshared {
+  place                   | :ignore
+  each_name               | :ignore
+  own_name                | :give_up
+  choice_and_place        | :ignore
+  choice_and_shared_names | :ignore
+  choice_and_own_name     | :give_up
+  choice_alone            | :ignore
+  held_names              | :ignore
 }
 
-// Clues to which row is which. The first four are about the rows' choices. A choice's name always
-// stays joined to its field's, or `a.yes, b.no` would look like `a.no, b.yes`.
-pub fn row_clues(outlines: Both<Outline>, shared: Set<Text>) -> List<Clue> {
-  [
-    choice_clue(outlines, :ignore, (outline, variant) => outline.place(variant)),
-    choice_clue(outlines, :ignore, (outline, variant) => field_names(outline, variant, shared)),
-    choice_clue(outlines, :give_up, (outline, variant) => own_name(outline, variant)),
-    choice_clue(outlines, :ignore, (_, _) => []),
-    Clue(outlines, :ignore, (side, id) => {
-      outline = outlines.on(side)
-      if outline.parts[id].kind is :basic(_) { each_name(outline, id) } else { [] }
-    }),
-  ]
+pub fn Basis.ignores_groups(self) -> Bool { self is :own_name | :choice_and_own_name }
+
+// Each list has the strongest first. A clue only works on the ties that those before it have left.
+pub const for_fields: List<Basis> = [:place, :each_name, :own_name]
+
+// A choice's name stays joined to its field's, or `a.yes, b.no` would look like `a.no, b.yes`.
+pub const for_rows: List<Basis> = [
+  :choice_and_place,
+  :choice_and_shared_names,
+  :choice_and_own_name,
+  :choice_alone,
+  :held_names,
+]
+
+pub fn facts(basis: Basis, outline: Outline, id: PartId, shared: Set<Text>) -> List<Fact> {
+  claim result == facts_of(basis, outline, id, shared)
+
+  part = outline.parts[id]
+  match basis {
+    :place => [Fact { words: outline.place(id) }]
+    :each_name => each_name(given_names(outline, id))
+    :own_name => [Fact { words: own_name(outline, id) }]
+    :held_names => if part.kind is :basic(_) { each_name(given_names(outline, id)) } else { [] }
+    _ if not part.is_choice() => []
+    :choice_and_place => choice(outline.place(part.parent), part.name)
+    :choice_and_shared_names => choice(field_names(outline, part.parent, shared), part.name)
+    :choice_and_own_name => choice(own_name(outline, part.parent), part.name)
+    :choice_alone => choice([], part.name)
+  }
+}
+
+// A choice's name, after some words about the variant that it's from.
+fn choice(take words: List<Text>, name: Text) -> List<Fact> {
+  words.push(name)
+  [Fact { words }]
 }
 
 // The names that both types give to a field.
 pub fn shared_names(outlines: Both<Outline>) -> Set<Text> {
+  claim are_shared(result, outlines.left) and are_shared(result, outlines.right)
+
   all_field_names(outlines.left).intersection(all_field_names(outlines.right))
 }
 
@@ -60,24 +85,10 @@ pub fn changes_groups(left: Set<Membership>, right: Set<Membership>) -> Bool {
   right.difference(left).any(each => leavers.has(each.name))
 }
 
-// Marks each choice with its name, and with what `describe` says of the variant that it's from.
-fn choice_clue(
-  outlines: Both<Outline>,
-  unshared: Unshared,
-  describe: fn(Outline, PartId) -> List<Text>,
-) -> Clue {
-  Clue(outlines, unshared, (side, id) => {
-    outline = outlines.on(side)
-    part = outline.parts[id]
-    if not part.is_choice() { return [] }
-    var words = describe(outline, part.parent)
-    words.push(part.name)
-    [words]
-  })
-}
-
 // A part's place, without the "some" of an optional, which isn't a name that anyone chose.
 fn given_names(outline: Outline, id: PartId) -> List<Text> {
+  claim result == given_in(outline, id)
+
   steps =
     outline.route(id).filter(step => outline.parts[outline.parts[step].parent].kind != :optional)
   steps.map(step => copy outline.parts[step].name)
@@ -88,11 +99,16 @@ fn own_name(outline: Outline, id: PartId) -> List<Text> {
 }
 
 // A name that's repeated is a new fact each time, which tells `next.x` from `next.next.x`.
-fn each_name(outline: Outline, id: PartId) -> List<List<Text>> {
-  var seen = Map<Text, Int>(), facts = List<List<Text>>()
-  for name in given_names(outline, id) {
+fn each_name(names: [Text]) -> List<Fact> {
+  claim result == numbered(names)
+
+  var seen = Map<Text, Int>(), facts = List<Fact>()
+  for at, name in names {
+    invariant facts == numbered(names[..at])
+    invariant every each: Text { (seen.get(each) else 0) == names[..at].count_of(each) }
+
     seen.increment(name)
-    facts.push([name, "{seen[name]}"])
+    facts.push(Fact { words: [name], time: seen[name] })
   }
 
   facts
@@ -100,10 +116,22 @@ fn each_name(outline: Outline, id: PartId) -> List<List<Text>> {
 
 // The names of the fields on the way to a part that are among `known`, in alphabetical order.
 fn field_names(outline: Outline, id: PartId, known: Set<Text>) -> List<Text> {
-  fields = outline.route(id).filter(step => outline.parts[step].role is :field)
-  fields.map(step => copy outline.parts[step].name).filter(name => known.has(name)).sorted()
+  claim result == known_in(outline, id, known).sorted()
+
+  fields = outline.route(id)
+    .filter(step => outline.parts[step].role is :field and known.has(outline.parts[step].name))
+  names = fields.map(step => copy outline.parts[step].name)
+  prove names == known_in(outline, id, known)
+  names.sorted()
 }
 
 fn all_field_names(outline: Outline) -> Set<Text> {
-  Set.of(outline.parts.filter_map(part => if part.role is :field { copy part.name } else { none }))
+  claim are_shared(result, outline)
+
+  var all = Set<Text>()
+  for part in outline.parts {
+    if part.role is :field { all.add(part.name) }
+  }
+
+  all
 }

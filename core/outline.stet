@@ -50,8 +50,10 @@ pub fn Outline.new(shape: Shape) -> Outline {
 // Adds a part and all that's inside it.
 // allow(may-not-terminate): it goes only as deep as the type does.
 fn add(edit parts: List<Part>, shape: Shape, name: Str, role: Role, parent: PartId) -> PartId {
+  proved require parts.size == 0 or parent < parts.size
   claim result == old parts.size and result < parts.size and parts[result].end == parts.size
   claim identical(parts[result].shape, shape) and parts[result].role == role
+  claim parts[result].name == name and parts[result].parent == parent
   claim every i in 0..result { identical(parts[i], (old parts)[i]) }
   claim are_sound(parts, result)
 
@@ -67,6 +69,8 @@ fn add(edit parts: List<Part>, shape: Shape, name: Str, role: Role, parent: Part
       invariant every i in 0..id { identical(parts[i], (old parts)[i]) }
       invariant identical(parts[id].shape, shape)
         and parts[id].role == role
+        and parts[id].name == name
+        and parts[id].parent == parent
         and parts[id].kind == kind_of(shape)
       invariant are_sound(parts, id + 1) and are_members(parts, id, children, parts.size)
 
@@ -109,7 +113,7 @@ fn add_member(
   role: Role,
 ) {
   proved require id < parts.size and not children.has(name)
-  proved require is_member(parts[id].shape, children.size, shape, role)
+  proved require is_member(parts[id].shape, children.size, name, shape, role)
   proved require are_sound(parts, id + 1) and are_members(parts, id, children, parts.size)
   claim parts.size > old parts.size
     and every i in 0..old parts.size { identical(parts[i], (old parts)[i]) }
@@ -132,14 +136,30 @@ fn kind_of(shape: Shape) -> Kind {
 
 // The parts that lead down to this one, including it but not the top.
 pub fn Outline.route(self, id: PartId) -> List<PartId> {
+  claim result == @steps(id)
+
   var route = List<PartId>(), at = id
   while at != 0 {
+    invariant @steps(at) + route.reversed() == @steps(id)
+
+    prove at >= @parts.size or is_sound(@parts, at)
     route.push(at)
     at = @parts[at].parent
   }
 
   route.reverse()
   route
+}
+
+pub spec fn Outline.steps(self, id: Int) -> List<PartId> {
+  claim result.size <= max(id, 0) and every step in result { step < @parts.size }
+  decreases max(id, 0)
+
+  if 0 < id < @parts.size and @parts[id].parent < id {
+    @steps(@parts[id].parent) + [PartId(id)]
+  } else {
+    []
+  }
 }
 
 pub fn Outline.place(self, id: PartId) -> Place { @route(id).map(step => copy @parts[step].name) }

@@ -10,6 +10,7 @@ spec fn is_sound(parts: [Part], id: Int) -> Bool {
   opaque
 
   parts.get(id) is some(part)
+    and (id == 0 or part.parent < id)
     and id < part.end <= parts.size
     and is_kind_of(part.kind, part.shape)
     and part.has_values == has_cases(part.shape)
@@ -36,21 +37,26 @@ spec fn member_count(shape: Shape) -> Int {
   }
 }
 
-// Whether a type's field or case at this position is `member`, and has this role.
-spec fn is_member(shape: Shape, at: Int, member: Shape, role: Role) -> Bool {
+// Whether a type's field or case at this position is `member`, and has this name and role.
+spec fn is_member(shape: Shape, at: Int, name: Text, member: Shape, role: Role) -> Bool {
   match shape {
     :basic(_) => false
-    :record(fields) =>
-      0 <= at < fields.size and identical(member, fields.value_at(at)) and role is :field
-    :variant(cases) => 0 <= at < cases.size
-      and identical(member, cases.value_at(at))
-      and role is :case(n)
-      and n == at
+    :record(fields) => is_entry(fields, at, name, member) and role is :field
+    :variant(cases) => is_entry(cases, at, name, member) and role is :case(n) and n == at
     :optional(inner) => role is :case(n)
       and n == at
-      and ((at == 0 and member is :record(fields) and fields.size == 0)
-        or (at == 1 and identical(member, inner)))
+      and if at == 0 {
+        name == "none" and member is :record(fields) and fields.size == 0
+      } else {
+        at == 1 and name == "some" and identical(member, inner)
+      }
   }
+}
+
+spec fn is_entry(members: Map<Text, Shape>, at: Int, name: Text, member: Shape) -> Bool {
+  0 <= at < members.size
+    and members.position(name) == at
+    and identical(member, members.value_at(at))
 }
 
 // Whether these are a part's first members, which follow it one after another, and stop at `end`.
@@ -62,7 +68,8 @@ spec fn are_members(parts: [Part], id: Int, children: Map<Text, PartId>, end: In
       id < child < end
         and child == member_start(parts, id, children, at)
         and parts[child].end <= end
-        and is_member(parts[id].shape, at, parts[child].shape, parts[child].role)
+        and parts[child].parent == id
+        and is_member(parts[id].shape, at, parts[child].name, parts[child].shape, parts[child].role)
     }
 }
 
@@ -106,6 +113,7 @@ proof fn finished(before: [Part], after: [Part], id: Int) {
   require every i in id + 1..before.size { identical(after[i], before[i]) }
   require identical(after[id].shape, before[id].shape)
     and is_kind_of(after[id].kind, after[id].shape)
+  require id == 0 or after[id].parent < id
   require after[id].end == after.size and after[id].children.size == member_count(after[id].shape)
   require are_members(before, id, after[id].children, before.size)
   require after[id].has_values
@@ -174,7 +182,7 @@ proof fn member_is_sound(parts: [Part], id: Int, at: Int) {
 
   claim id < child < parts.size and child < parts[child].end <= parts[id].end
   claim child == member_start(parts, id, parts[id].children, at)
-  claim is_member(parts[id].shape, at, parts[child].shape, parts[child].role)
+  claim is_member(parts[id].shape, at, parts[child].name, parts[child].shape, parts[child].role)
   claim parts[child].has_values == has_cases(parts[child].shape)
   claim if parts[id].kind is :record and parts[id].has_values { parts[child].has_values }
 
