@@ -84,6 +84,12 @@ pub fn compare(
   // Within the limit, types are called different exactly when they are, whatever the hints say.
   claim if succeeds and not is_over { (result is :different(_)) == not hold_the_same(left, right) }
 
+  // Without hints, there are no plans if two fields of a case, or two cases, only differ in names
+  // that the other type doesn't use. Any pairing of those would be arbitrary.
+  claim if hints.is_empty() and succeeds and result is :same(plans) {
+    not plans.forward.has_twins() and not plans.backward.has_twins()
+  }
+
   // The plans are between these two types. core/plan.stet has the claims about converting.
   claim if succeeds and result is :same(plans) {
     plans.forward.goes(left, right) and plans.backward.goes(right, left)

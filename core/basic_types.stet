@@ -1,8 +1,8 @@
 // Marks for basic types. Unlike a name, these aren't a matter of preference: only things with the
 // same basic types can be paired.
 import ./expansion { Expansion }
-import ./groups { Both, Group, Mark, Marks, Side }
-import ./groups_spec { all_balanced, divides, has_each_row, is_apart }
+import ./groups { Both, Group, Mark, Marks, Side, marks_on }
+import ./groups_spec { Two, is_together, all_balanced, divides, has_each_row, is_apart }
 import ./outline { Outline, PartId }
 import ./terms { Term, count_like, hold_the_same, terms_of }
 
@@ -58,6 +58,14 @@ pub fn BasicTypes.group_rows(self, sides: Both<Expansion>) -> List<Group> {
   proved require @is_for(sides)
   claim every side in [Side.left, :right] { has_each_row(result, side, sides.on(side).rows.size) }
   claim all_balanced(result) == hold_the_same(sides.left.shape, sides.right.shape)
+  claim every two: Two {
+    own = sides.on(two.side)
+    if two.a < own.rows.size
+        and two.b < own.rows.size
+        and own.term(two.a).types == own.term(two.b).types {
+      is_together(result, two)
+    }
+  }
 
   all = Group { left: numbers(sides.left.rows.size), right: numbers(sides.right.rows.size) }
   keys = Both {
@@ -66,11 +74,24 @@ pub fn BasicTypes.group_rows(self, sides: Both<Expansion>) -> List<Group> {
   }
 
   proof keys_decide(@names, keys, terms_of(sides.left.shape), terms_of(sides.right.shape))
+  prove every two: Two {
+    own = sides.on(two.side)
+    if two.a < own.rows.size
+        and two.b < own.rows.size
+        and own.term(two.a).types == own.term(two.b).types {
+      is_together([all], two) and all.marks_equally(keys, two)
+    }
+  } by {
+    (held, types) = (marks_on(keys, two.side), sides.on(two.side).term(two.a).types)
+    keys_agree(@names, held[two.a], types, held[two.b], types)
+    prove all.on(two.side)[two.a] == two.a and all.on(two.side)[two.b] == two.b
+  }
+
   all.partition(keys)
 }
 
 fn numbers(count: Size) -> List<Size> {
-  claim result.size == count
+  claim result.size == count and every at, number in result { number == at }
   claim every number: Size { result.count_of(number) == Int(number < count) }
 
   var all = List<Size>()
@@ -114,6 +135,13 @@ pub fn BasicTypes.group_fields(self, sides: Both<Expansion>, all: Group) -> List
   proved require every id in all.left { sides.left.outline.type_at(id).size == 1 }
   proved require every id in all.right { sides.right.outline.type_at(id).size == 1 }
   claim divides(result, all)
+  claim every two: Two {
+    own = sides.on(two.side).outline
+    if is_together([all], two) and own.type_at(two.a) == own.type_at(two.b) {
+      is_together(result, two)
+    }
+  }
+
   claim every left: PartId {
     every right: PartId {
       is_apart(result, left, right)

@@ -3,7 +3,7 @@ import ./groups { Both, Mark, Marker, Side, agree_on, counted_by_fact, marks_on 
 import ./names { Basis }
 import ./names_spec { are_shared, facts_of, twin_facts }
 import ./outline { Outline, PartId }
-import ./twins { is_like }
+import ./twins { are_like, is_like }
 
 // One kind of fact, as the marks that it gives to each part of both types.
 pub data Clue { basis: Basis, marks: Both<List<List<Mark>>> }
@@ -72,6 +72,55 @@ pub spec fn are_fair(
         every known in others { agree_on(known, marks[a], marks[b]) }
       }
     }
+  }
+}
+
+// Lists of like parts only differ in marks that no part of the other type has.
+pub proof fn like_parts_agree(
+  own: Outline,
+  marks: [List<Mark>],
+  other: Outline,
+  others: [List<Mark>],
+  a: [PartId],
+  b: [PartId],
+  known: [PartId],
+) {
+  require are_fair(own, marks, other, others) and are_like(own, other, a, b)
+
+  claim agree_on(marks_in(others, known), marks_in(marks, a), marks_in(marks, b))
+
+  if known.size > 0 {
+    last = known.size - 1
+    like_parts_agree(own, marks, other, others, a, b, known[..last])
+    prove known == known[..last] + [known[last]]
+    if known[last] < others.size {
+      prove marks_in(others, known) == marks_in(others, known[..last]) + others[known[last]]
+      agree_on_one(own, marks, other, others, a, b, known[last])
+    }
+  }
+}
+
+proof fn agree_on_one(
+  own: Outline,
+  marks: [List<Mark>],
+  other: Outline,
+  others: [List<Mark>],
+  a: [PartId],
+  b: [PartId],
+  id: PartId,
+) {
+  require are_fair(own, marks, other, others) and are_like(own, other, a, b) and id < others.size
+
+  claim agree_on(others[id], marks_in(marks, a), marks_in(marks, b))
+
+  if a.size > 0 {
+    last = a.size - 1
+    agree_on_one(own, marks, other, others, a[..last], b[..last], id)
+    prove is_like(own, other, a[last], b[last])
+    prove a == a[..last] + [a[last]] and b == b[..last] + [b[last]]
+    prove marks_in(marks, a) == marks_in(marks, a[..last]) + marks[a[last]]
+    prove marks_in(marks, b) == marks_in(marks, b[..last]) + marks[b[last]]
+    prove agree_on(others[id], marks[a[last]], marks[b[last]])
   }
 }
 

@@ -8,6 +8,7 @@ pub type Expansion {
   pub readonly outline: Outline,
   pub readonly rows: List<Row>,
 }
+  claim identical(@outline.shape(), @shape)
   // The rows are the type's standard list of cases.
   claim @outline.terms(@rows) == terms_of(@shape) and are_in_order(@rows, @outline.parts.size)
 

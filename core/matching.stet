@@ -1,21 +1,24 @@
 // Pairs the rows of two expanded types, and then the basic values of each pair of rows.
-part matching_proof
+part matching_proof, twins_proof
 
 import ./basic_types { BasicTypes }
 import ./case_hints { CaseHints }
-import ./clues { Clue }
+import ./clues { Clue, like_parts_agree, marks_in }
 import ./expansion { Case, Expansion }
 import ./field_hints { Audit, FieldHints }
-import ./groups { Both, Group, Mark, Side, narrow }
+import ./groups { Both, Group, Mark, Marks, Side, agree_on, is_sorted_copy, marks_on, narrow }
 import ./groups_spec {
-  all_balanced, divides, has_each_row, has_same_things, is_apart, next_refined, keeps_apart,
-  part_of_whole, refines, times_in,
+  Two, is_together, joined_together, all_balanced, divides, has_each_row, has_same_things, is_apart,
+  next_refined, keeps_apart, part_of_whole, refines, times_in,
 }
 import ./hint { BadHint, Hint, partition_by_hints }
 import ./names
-import ./outline { PartId, is_in_order }
+import ./outline { Outline, PartId, is_in_order }
 import ./plan { RowPair, is_pairing, is_shuffle, keeps_types, plans_for }
 import ./terms { hold_the_same }
+import ./twins {
+  are_like, are_like_rows, has_twin_fields, has_twins, is_like, like_parts_have_one_type,
+}
 import ./verdict { Mismatch, Tie, Verdict }
 
 type Matcher {
@@ -29,6 +32,8 @@ type Matcher {
   widened_hints: FieldHints,
 }
   claim @basic_types.is_for(@sides)
+  claim every clue in @row_clues { clue.is_fair(@sides.left.outline, @sides.right.outline) }
+  claim every clue in @field_clues { clue.is_fair(@sides.left.outline, @sides.right.outline) }
 
 spec fn Matcher.has_no_hints(self) -> Bool {
   @case_hints.is_empty() and @field_hints.is_empty() and @widened_hints.is_empty()
@@ -63,6 +68,9 @@ pub fn match_up(take sides: Both<Expansion>, hints: [Hint]) -> Verdict fails Bad
   }
 
   claim if succeeds and result is :same(plans) { plans.forward.goes(left_shape, right_shape) }
+  claim if hints.is_empty() and succeeds and result is :same(plans) {
+    not plans.forward.has_twins() and not plans.backward.has_twins()
+  }
 
   matcher = Matcher(sides, hints)
   row_groups = matcher.group_rows()
@@ -77,6 +85,14 @@ pub fn match_up(take sides: Both<Expansion>, hints: [Hint]) -> Verdict fails Bad
   pairing = matcher.pair_up(row_groups)
   if not pairing.ties.is_empty() { return :ambiguous(pairing.ties) }
   proof all_rows_are_paired(matcher.sides, row_groups, pairing.pairs)
+  proof if hints.is_empty() {
+    no_twins_are_paired(matcher, row_groups, pairing.pairs, :left)
+  }
+
+  proof if hints.is_empty() {
+    no_twins_are_paired(matcher, row_groups, pairing.pairs, :right)
+  }
+
   :same(plans_for(take matcher.sides.left, take matcher.sides.right, pairing.pairs))
 }
 
@@ -87,11 +103,12 @@ fn Matcher.pair_up(self, row_groups: [Group]) -> Pairing fails BadHint {
   proved require has_each_row(row_groups, :left, @sides.left.rows.size)
   proved require has_each_row(row_groups, :right, @sides.right.rows.size)
   claim if @has_no_hints() { succeeds }
+  claim if @has_no_hints() and succeeds { lack_twins(@sides, result.pairs) }
   claim if succeeds and result.ties.is_empty() { are_paired(@sides, row_groups, result.pairs) }
 
   var ties = List<Tie>(), field_ties = Set<Group>(), pairs = List<RowPair>(), audit = Audit()
   for at, rows in row_groups {
-    invariant if @has_no_hints() { not audit.has_refusal() }
+    invariant if @has_no_hints() { not audit.has_refusal() and lack_twins(@sides, pairs) }
     invariant ties.size > 0
       or field_ties.size > 0
       or audit.has_refusal()
@@ -110,6 +127,10 @@ fn Matcher.pair_up(self, row_groups: [Group]) -> Pairing fails BadHint {
     }
 
     if field_groups.all(group => group.is_pair()) {
+      proof if @has_no_hints() {
+        twin_fields_tie(self, field_groups, rows.left[0], rows.right[0])
+      }
+
       pairs.push(@row_pair(rows.left[0], rows.right[0], field_groups))
     } else {
       // A shared field has the same tie in many rows, which is reported once.
@@ -131,6 +152,7 @@ fn Matcher.field_tie(self, fields: Group) -> Tie {
 // Returns groups of row numbers.
 fn Matcher.group_rows(self) -> List<Group> {
   claim if @has_no_hints() { succeeds }
+  claim if @has_no_hints() and succeeds { @keeps_twin_rows(result) }
   claim if succeeds {
     has_each_row(result, :left, @sides.left.rows.size)
       and has_each_row(result, :right, @sides.right.rows.size)
@@ -142,9 +164,11 @@ fn Matcher.group_rows(self) -> List<Group> {
 
   var groups = @basic_types.group_rows(@sides)
   spec by_type = groups
+  proof twin_rows_have_one_type(self)
   groups = @follow_case_hints(groups)
   for clue in @row_clues {
     invariant refines(groups, by_type)
+    invariant if @has_no_hints() { @keeps_twin_rows(groups) }
 
     // Field hints go before each name, since more of them apply as the groups get smaller.
     groups = @follow_field_hints(groups)
@@ -164,6 +188,7 @@ fn Matcher.group_rows(self) -> List<Group> {
 // Puts together the rows that hold the same in the parts that field hints name.
 fn Matcher.follow_field_hints(self, take groups: List<Group>) -> List<Group> {
   claim refines(result, old groups)
+  claim if @has_no_hints() { identical(result, old groups) }
 
   if @widened_hints.is_empty() { return groups }
   var narrowed = List<Group>()
@@ -182,6 +207,7 @@ fn Matcher.follow_field_hints(self, take groups: List<Group>) -> List<Group> {
 
 fn Matcher.follow_case_hints(self, take groups: List<Group>) -> List<Group> fails BadHint {
   claim if succeeds { refines(result, old groups) }
+  claim if @has_no_hints() { succeeds and identical(result, old groups) }
 
   if @case_hints.is_empty() { return groups }
   if groups.all(group => group.is_balanced()) {
@@ -201,6 +227,7 @@ fn Matcher.group_fields(self, rows: Group, edit audit: Audit) -> List<Group> fai
   proved require rows.is_pair()
     and rows.left[0] < @sides.left.rows.size
     and rows.right[0] < @sides.right.rows.size
+  claim if @has_no_hints() and succeeds { @keeps_twin_fields(result, rows.left[0], rows.right[0]) }
   claim if (old audit).has_refusal() { audit.has_refusal() }
   claim if @has_no_hints() {
     succeeds and audit.has_refusal() == (old audit).has_refusal()
@@ -216,6 +243,7 @@ fn Matcher.group_fields(self, rows: Group, edit audit: Audit) -> List<Group> fai
   if not @field_hints.is_empty() { groups = @follow_hints_within(rows, groups, edit audit) }
   for clue in @field_clues {
     invariant has_same_things(groups, by_type) and keeps_apart(groups, by_type)
+    invariant if @has_no_hints() { @keeps_twin_fields(groups, rows.left[0], rows.right[0]) }
 
     groups = @follow_clue(clue, :fields, groups)
   }
@@ -248,14 +276,16 @@ fn Matcher.follow_hints_within(self, rows: Group, groups: [Group], edit audit: A
 type Things = rows | fields
 
 fn Matcher.follow_clue(self, clue: Clue, things: Things, take groups: List<Group>) -> List<Group> {
-  claim refines(result, old groups)
+  proved require clue.is_fair(@sides.left.outline, @sides.right.outline)
+  claim refines(result, old groups) and @keeps_twins(things, result, old groups)
 
   var narrowed = List<Group>()
   for at, group in take groups {
-    invariant refines(narrowed, (old groups)[..at])
+    invariant refines(narrowed, (old groups)[..at]) and @keeps_twins(things, narrowed, old groups)
 
     parts = if group.has_choice() { @split(clue, things, group) } else { [group] }
     proof next_refined(narrowed, parts, old groups, at)
+    proof joined_together(narrowed, parts)
     narrowed.append(parts)
   }
 
@@ -263,9 +293,11 @@ fn Matcher.follow_clue(self, clue: Clue, things: Things, take groups: List<Group
 }
 
 fn Matcher.split(self, clue: Clue, things: Things, group: Group) -> List<Group> {
-  claim refines(result, [group])
+  proved require clue.is_fair(@sides.left.outline, @sides.right.outline)
+  claim refines(result, [group]) and @keeps_twins(things, result, [group])
 
   marks = group.marks((side, thing) => @marks_of(clue, things, side, thing))
+  proof twins_look_alike(self, clue, things, group, marks)
   parts = group.split(clue.basis.unshared, marks)
   is_contradicted = clue.basis.ignores_groups() and parts.size > 1 and parts.any(part => {
     names.changes_groups(
@@ -278,6 +310,8 @@ fn Matcher.split(self, clue: Clue, things: Things, group: Group) -> List<Group> 
 }
 
 fn Matcher.marks_of(self, clue: Clue, things: Things, side: Side, thing: Size) -> List<Mark> {
+  claim result == @clue_marks(clue, things, side, thing)
+
   match things {
     :rows => clue.marks_of(side, @row(side, thing))
     :fields => clue.marks_of(side, [thing])

@@ -8,6 +8,7 @@ import ./flat_spec { Pieces, fits, is_same, no_pieces, pieces, pieces_decide }
 import ./groups { Side }
 import ./shape { Place, Shape, place_text }
 import ./terms { terms_of }
+import ./twins { has_twins }
 import ./value { Value }
 
 // A left row and the right row that it's paired with. `sources` has an item for each basic value on
@@ -89,12 +90,17 @@ pub spec fn Plan.goes(self, from: Shape, to: Shape) -> Bool {
   identical(@source.shape, from) and identical(@target.shape, to)
 }
 
+// Whether names leave a choice between two fields or two cases of the type that it converts from.
+pub spec fn Plan.has_twins(self) -> Bool { has_twins(@source, @target.outline) }
+
 // Whether a value is of the type that the plan converts from.
 pub spec fn Plan.accepts(self, value: Value) -> Bool { fits(@source.shape, value) }
 
 pub fn plans_for(take left: Expansion, take right: Expansion, pairs: [RowPair]) -> Plans {
   proved require is_pairing(left, right, pairs)
   claim result.forward.goes(old left.shape, old right.shape)
+  claim result.forward.has_twins() == has_twins(old left, old right.outline)
+  claim result.backward.has_twins() == has_twins(old right, old left.outline)
   claim never panics
 
   reversed = pairs.map(pair => pair.reversed())

@@ -28,3 +28,42 @@ pub spec fn is_like(own: Outline, other: Outline, a: Int, b: Int) -> Bool {
     and say_the_same(other, first.name, second.name)
     and is_like(own, other, first.parent, second.parent)
 }
+
+// Whether two cases have like parts, one for one.
+pub spec fn are_like_rows(own: Expansion, other: Outline, a: Int, b: Int) -> Bool {
+  0 <= a < own.rows.size
+    and 0 <= b < own.rows.size
+    and are_like(own.outline, other, own.rows[a], own.rows[b])
+}
+
+pub spec fn are_like(own: Outline, other: Outline, a: [PartId], b: [PartId]) -> Bool {
+  a.size == b.size and every at in 0..a.size { is_like(own, other, a[at], b[at]) }
+}
+
+// Whether one case has two like fields.
+pub spec fn has_twin_fields(own: Expansion, other: Outline, row: Int) -> Bool {
+  any a in own.fields(row) {
+    any b in own.fields(row) { a != b and is_like(own.outline, other, a, b) }
+  }
+}
+
+// Whether names leave a choice between two of a type's cases, or two fields of one case.
+pub spec fn has_twins(own: Expansion, other: Outline) -> Bool {
+  any row in 0..own.rows.size {
+    has_twin_fields(own, other, row)
+      or any earlier in 0..row { are_like_rows(own, other, earlier, row) }
+  }
+}
+
+pub proof fn like_parts_have_one_type(own: Outline, other: Outline, a: [PartId], b: [PartId]) {
+  require are_like(own, other, a, b)
+
+  claim own.term(a).types == own.term(b).types
+
+  if a.size > 0 {
+    last = a.size - 1
+    like_parts_have_one_type(own, other, a[..last], b[..last])
+    prove is_like(own, other, a[last], b[last]) and own.type_at(a[last]) == own.type_at(b[last])
+    prove a == a[..last] + [a[last]] and b == b[..last] + [b[last]]
+  }
+}
