@@ -1,6 +1,6 @@
 // Why a type's list of cases has one term for each way to make its choices, and no others. None of
 // this is compiled.
-import ./flat_spec { Pieces, field_pieces, fields_fit, fits, pieces }
+import ./flat_spec { Pieces, field_pieces, fields_fit, fits, pieces, types_in, field_types_in }
 import ./shape { Shape }
 import ./terms { Term, continued, empty_term, entered, terms_of, through_cases, through_fields }
 import ./value { Value }
@@ -80,7 +80,7 @@ spec fn leads_to(term: Term, choices: [Size]) -> Bool { has_at(choices, 0, term.
 pub proof fn value_is_followed(shape: Shape, value: Value, choices: [Size], at: Int) {
   require fits(shape, value) and has_at(choices, at, pieces(shape, value).choices)
 
-  claim is_reading_of(follow(shape, choices, at), at, pieces(shape, value))
+  claim is_reading_of(follow(shape, choices, at), at, pieces(shape, value), types_in(shape, value))
 
   match (shape, value) {
     (:record(fields), :record(members)) =>
@@ -100,10 +100,11 @@ pub proof fn value_is_followed(shape: Shape, value: Value, choices: [Size], at: 
   }
 }
 
-pub spec fn is_reading_of(found: Reading?, at: Int, parts: Pieces) -> Bool {
+pub spec fn is_reading_of(found: Reading?, at: Int, parts: Pieces, types: [Text]) -> Bool {
   found is some(reading)
     and reading.end == at + parts.choices.size
-    and reading.types.size == parts.basics.size
+    and reading.types == types
+    and types.size == parts.basics.size
 }
 
 proof fn fields_are_followed(
@@ -120,6 +121,7 @@ proof fn fields_are_followed(
     follow_fields(fields, count, choices, at),
     at,
     field_pieces(fields, members, count),
+    field_types_in(fields, members, count),
   )
 
   if count > 0 and members.get(fields.key_at(count - 1)) is some(member) {
@@ -343,6 +345,8 @@ pub proof fn value_has_term(shape: Shape, value: Value) {
 
   spec parts = pieces(shape, value)
 
+  claim is_case(shape, parts.choices, types_in(shape, value))
+    and types_in(shape, value).size == parts.basics.size
   claim any term in terms_of(shape) {
     term.choices == parts.choices and term.types.size == parts.basics.size
   }

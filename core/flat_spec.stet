@@ -86,6 +86,44 @@ pub spec fn field_pieces(
   joined(field_pieces(fields, members, count - 1), pieces(fields.value_at(count - 1), member))
 }
 
+// The basic type of the field that each of a value's basic values is in, in the order of its
+// pieces.
+pub spec fn types_in(shape: Shape, value: Value) -> List<Text> {
+  match (shape, value) {
+    (:basic(name), _) => [name]
+    (:record(fields), :record(members)) => field_types_in(fields, members, fields.size)
+    (:variant(cases), :case(name, content)) => {
+      at = cases.position(name) else return []
+      types_in(cases.value_at(at), content)
+    }
+    (:optional(inner), :optional(some(content))) => types_in(inner, content)
+    else => []
+  }
+}
+
+pub spec fn field_types_in(
+  fields: Map<Text, Shape>,
+  members: Map<Text, Value>,
+  count: Int,
+) -> List<Text> {
+  if not (0 < count <= fields.size) { return [] }
+  member = members.get(fields.key_at(count - 1)) else return []
+  field_types_in(fields, members, count - 1) + types_in(fields.value_at(count - 1), member)
+}
+
+// Whether each basic value in `after` was in a field of the same basic type in `before`.
+pub spec fn has_same_types(from: Shape, before: Value, to: Shape, after: Value) -> Bool {
+  (old_texts, old_types) = (pieces(from, before).basics, types_in(from, before))
+  (new_texts, new_types) = (pieces(to, after).basics, types_in(to, after))
+  old_types.size == old_texts.size
+    and new_types.size == new_texts.size
+    and every at, text in new_texts {
+      any source in 0..old_texts.size {
+        old_texts[source] == text and old_types[source] == new_types[at]
+      }
+    }
+}
+
 // Two values of a type that come apart into the same pieces are the same. For the induction, each
 // may be followed by more pieces, which are then the same too.
 pub proof fn pieces_decide(shape: Shape, a: Value, b: Value, after_a: Pieces, after_b: Pieces) {

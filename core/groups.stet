@@ -18,6 +18,8 @@ pub spec fn Side.other(self) -> Side {
 pub data Both<T: Owned> { left: T, right: T }
 
 pub fn Both.on(self, side: Side) -> read T {
+  claim identical(result, if side is :left { @left } else { @right })
+
   match side {
     :left => @left
     :right => @right

@@ -4,7 +4,9 @@ part plan_proof
 import ./choices_spec { is_case, term_is_case, terms_differ, value_has_term }
 import ./expansion { Case, Expansion }
 import ./flat { Flat, Misfit, put_together, take_apart }
-import ./flat_spec { Pieces, fits, is_same, no_pieces, pieces, pieces_decide }
+import ./flat_spec {
+  Pieces, has_same_types, types_in, fits, is_same, no_pieces, pieces, pieces_decide,
+}
 import ./groups { Side }
 import ./shape { Place, Shape, place_text }
 import ./terms { terms_of }
@@ -168,6 +170,7 @@ fn undoes(back: Map<List<Size>, Route>, there: Map<List<Size>, Route>) -> Bool {
 pub fn Plan.convert(self, value: Value) -> Value fails Misfit {
   claim succeeds == @accepts(value)
   claim if succeeds { fits(@target.shape, result) }
+  claim if succeeds { has_same_types(@source.shape, value, @target.shape, result) }
   claim if succeeds {
     is_rerouted(@routes, pieces(@source.shape, value), pieces(@target.shape, result))
   }
@@ -177,7 +180,9 @@ pub fn Plan.convert(self, value: Value) -> Value fails Misfit {
 
   flat = take_apart(@source.shape, value)
   proof value_has_route(self, value)
-  put_together(@target.shape, reroute(@routes, flat))
+  converted = put_together(@target.shape, reroute(@routes, flat))
+  proof types_are_kept(self, value, converted)
+  converted
 }
 
 fn reroute(routes: Map<List<Size>, Route>, flat: Flat) -> Flat {

@@ -142,3 +142,24 @@ proof fn value_has_route(plan: Plan, value: Value) {
     }
   }
 }
+
+proof fn types_are_kept(plan: Plan, before: Value, after: Value) {
+  spec from = plan.source.shape
+  spec to = plan.target.shape
+
+  require fits(from, before) and fits(to, after)
+  require is_rerouted(plan.routes, pieces(from, before), pieces(to, after))
+
+  claim has_same_types(from, before, to, after)
+
+  value_has_term(from, before)
+  value_has_term(to, after)
+  if plan.routes.get(pieces(from, before).choices) is some(route) {
+    term_is_case(from, route.from_row)
+    term_is_case(to, route.to_row)
+    prove keeps_types(route.sources, types_in(from, before), types_in(to, after))
+    prove every at, source in route.sources {
+      pieces(from, before).basics[source] == pieces(to, after).basics[at]
+    }
+  }
+}
