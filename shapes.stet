@@ -5,6 +5,7 @@ pub module
 
 import scan
 import ./core/expansion { Expansion }
+import ./core/field_hints
 import ./core/flat
 import ./core/groups { Both }
 import ./core/hint
@@ -80,6 +81,16 @@ pub fn compare(
 
   // Only a hint can make it fail.
   claim if hints.is_empty() { succeeds }
+
+  // That the helpers for hints in this list never panic is only tested.
+  claim never panics except [
+    "deep recursion",
+    hint.first_to_unbalance,
+    field_hints.describe,
+    field_hints.FieldHints.contents,
+    field_hints.FieldHints.throughout,
+    field_hints.FieldHints.stretch,
+  ]
 
   // Within the limit, types are called different exactly when they are, whatever the hints say.
   claim if succeeds and not is_over { (result is :different(_)) == not hold_the_same(left, right) }

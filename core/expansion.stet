@@ -15,6 +15,7 @@ pub type Expansion {
 pub fn Expansion.new(shape: Shape) -> Expansion {
   claim identical(result.shape, shape)
   claim result.size() == list_size(shape)
+  claim never panics except ["deep recursion"]
 
   outline = Outline(shape)
   Expansion { shape, rows: outline.expand(), outline }
@@ -49,6 +50,8 @@ pub Case is Shown {
 }
 
 pub fn Expansion.case(self, row: Size) -> Case {
+  require row < @rows.size
+
   var case = Case { choices: [], fields: [] }
   for id in @rows[row] {
     part = @outline.parts[id]

@@ -30,6 +30,31 @@ pub spec fn has_each_row(groups: [Group], side: Side, count: Int) -> Bool {
   every row: Size { times_in(groups, side, row) == Int(row < count) }
 }
 
+// Whether every thing's number is below the count for its side.
+pub spec fn are_below(groups: [Group], left: Int, right: Int) -> Bool {
+  every thing: Size {
+    (thing < left or times_in(groups, :left, thing) == 0)
+      and (thing < right or times_in(groups, :right, thing) == 0)
+  }
+}
+
+pub spec fn is_below(group: Group, left: Int, right: Int) -> Bool {
+  (every thing in group.left { thing < left }) and every thing in group.right { thing < right }
+}
+
+pub proof fn each_is_below(groups: [Group], left: Int, right: Int) {
+  claim are_below(groups, left, right) == every group in groups { is_below(group, left, right) }
+
+  prove every thing: Size {
+    (times_in(groups, :left, thing) == 0) == (every group in groups { not group.left.has(thing) })
+      and (times_in(groups, :right, thing) == 0)
+        == (every group in groups { not group.right.has(thing) })
+  } by {
+    part_of_whole(groups, :left, thing)
+    part_of_whole(groups, :right, thing)
+  }
+}
+
 pub spec fn all_balanced(groups: [Group]) -> Bool {
   every group in groups { group.left.size == group.right.size }
 }

@@ -1,5 +1,5 @@
 // What a caller can say about how two types correspond.
-import ./groups { Both, Group, Mark, Side }
+import ./groups { Both, Group, Mark, Marks, Side }
 import ./groups_spec { all_balanced, has_same_things, joined_splits, keeps_apart, whole_is_refined }
 import ./outline { Outline, PartId }
 import ./shape { Place, place_text }
@@ -46,11 +46,13 @@ pub fn partition_by_hints(groups: [Group], hints_of: fn(Side, Size) -> List<Mark
     has_same_things(result, groups) and keeps_apart(result, groups) and all_balanced(result)
   }
 
-  var parted = List<Group>()
+  var parted = List<Group>(), marks = List<Marks>()
   for at, group in groups {
     invariant has_same_things(parted, groups[..at]) and keeps_apart(parted, groups[..at])
+    invariant marks.size == at and every i in 0..at { groups[i].is_marked_by(marks[i]) }
 
-    parts = group.partition(group.marks(hints_of))
+    marks.push(group.marks(hints_of))
+    parts = group.partition(marks[at])
     proof whole_is_refined(parts, group)
     proof joined_splits(parted, groups[..at], parts, [group])
     prove groups[..at + 1] == groups[..at] + [group]
@@ -58,22 +60,26 @@ pub fn partition_by_hints(groups: [Group], hints_of: fn(Side, Size) -> List<Mark
   }
 
   if parted.all(group => group.is_balanced()) { return parted }
+  fail BadHint { index: first_to_unbalance(marks), problem: :impossible }
+}
 
+// The earliest hint that, with those before it, leaves something without a partner.
+pub fn first_to_unbalance(marks: [Marks]) -> Size {
   var involved = Set<Mark>()
-  for group in groups {
-    for thing in group.left { involved.extend(hints_of(:left, thing)) }
-    for thing in group.right { involved.extend(hints_of(:right, thing)) }
+  for group in marks {
+    for hints in group.left { involved.extend(hints) }
+    for hints in group.right { involved.extend(hints) }
   }
 
   suspects = involved.keys().sorted()
-  first_bad = suspects.partition_point(last => {
-    groups.all(group => {
-      so_far = group.partition(
-        group.marks((side, thing) => hints_of(side, thing).filter(hint => hint <= last))
-      )
-      so_far.all(part => part.is_balanced())
-    })
-  })
+  suspects[
+    suspects.partition_point(
+      last => marks.all(group => up_to(group.left, last) == up_to(group.right, last))
+    )
+  ]
+}
 
-  fail BadHint { index: suspects[first_bad], problem: :impossible }
+// The hints that some things come under, as far as `last`, whatever order the things are in.
+fn up_to(things: [List<Mark>], last: Mark) -> List<List<Mark>> {
+  things.map(hints => hints.filter(hint => hint <= last)).sorted()
 }

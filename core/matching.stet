@@ -8,8 +8,9 @@ import ./expansion { Case, Expansion }
 import ./field_hints { Audit, FieldHints }
 import ./groups { Both, Group, Mark, Marks, Side, agree_on, is_sorted_copy, marks_on, narrow }
 import ./groups_spec {
-  Two, is_together, joined_together, all_balanced, divides, has_each_row, has_same_things, is_apart,
-  next_refined, keeps_apart, part_of_whole, refines, times_in,
+  are_below, is_below, each_is_below, Two, is_together, joined_together, all_balanced, divides,
+  has_each_row, has_same_things, is_apart, next_refined, keeps_apart, part_of_whole, refines,
+  times_in,
 }
 import ./hint { BadHint, Hint, partition_by_hints }
 import ./names
@@ -75,6 +76,8 @@ pub fn match_up(take sides: Both<Expansion>, hints: [Hint]) -> Verdict fails Bad
   matcher = Matcher(sides, hints)
   row_groups = matcher.group_rows()
 
+  proof each_is_below(row_groups, matcher.count(:rows, :left), matcher.count(:rows, :right))
+
   // Only basic types can leave a group unbalanced, since a clue splits off only balanced ones.
   mismatches = row_groups.filter(group => not group.is_balanced()).map(group => {
     Mismatch { left: matcher.cases(:left, group.left), right: matcher.cases(:right, group.right) }
@@ -106,9 +109,11 @@ fn Matcher.pair_up(self, row_groups: [Group]) -> Pairing fails BadHint {
   claim if @has_no_hints() and succeeds { lack_twins(@sides, result.pairs) }
   claim if succeeds and result.ties.is_empty() { are_paired(@sides, row_groups, result.pairs) }
 
+  proof each_is_below(row_groups, @count(:rows, :left), @count(:rows, :right))
   var ties = List<Tie>(), field_ties = Set<Group>(), pairs = List<RowPair>(), audit = Audit()
   for at, rows in row_groups {
     invariant if @has_no_hints() { not audit.has_refusal() and lack_twins(@sides, pairs) }
+    invariant every fields in field_ties { @has_group(:fields, fields) }
     invariant ties.size > 0
       or field_ties.size > 0
       or audit.has_refusal()
@@ -119,8 +124,6 @@ fn Matcher.pair_up(self, row_groups: [Group]) -> Pairing fails BadHint {
       continue
     }
 
-    proof part_of_whole(row_groups, :left, rows.left[0])
-    proof part_of_whole(row_groups, :right, rows.right[0])
     field_groups = @group_fields(rows, edit audit) catch bad {
       audit.refuse(bad)
       continue
@@ -133,6 +136,8 @@ fn Matcher.pair_up(self, row_groups: [Group]) -> Pairing fails BadHint {
 
       pairs.push(@row_pair(rows.left[0], rows.right[0], field_groups))
     } else {
+      proof each_is_below(field_groups, @count(:fields, :left), @count(:fields, :right))
+
       // A shared field has the same tie in many rows, which is reported once.
       field_ties.extend(field_groups.filter(group => not group.is_pair()))
     }
@@ -145,6 +150,8 @@ fn Matcher.pair_up(self, row_groups: [Group]) -> Pairing fails BadHint {
 }
 
 fn Matcher.field_tie(self, fields: Group) -> Tie {
+  proved require @has_group(:fields, fields)
+
   left = fields.left.map(id => @sides.left.outline.place(id))
   :fields(left, fields.right.map(id => @sides.right.outline.place(id)))
 }
@@ -178,7 +185,9 @@ fn Matcher.group_rows(self) -> List<Group> {
   // That two rows have a hint's parts is the weakest clue. If it came before names, a hint that was
   // meant for one pair of cases would change which of the others are paired.
   if @field_hints.is_empty() { return groups }
-  groups = narrow(@follow_field_hints(groups), :ignore, (side, row) => {
+  groups = @follow_field_hints(groups)
+  proof each_is_below(groups, @count(:rows, :left), @count(:rows, :right))
+  groups = narrow(groups, :ignore, (side, row) => {
     @field_hints.present_in(side, @row(side, row)).map(index => Mark(index))
   })
 
@@ -187,10 +196,12 @@ fn Matcher.group_rows(self) -> List<Group> {
 
 // Puts together the rows that hold the same in the parts that field hints name.
 fn Matcher.follow_field_hints(self, take groups: List<Group>) -> List<Group> {
+  proved require @has_groups(:rows, groups)
   claim refines(result, old groups)
   claim if @has_no_hints() { identical(result, old groups) }
 
   if @widened_hints.is_empty() { return groups }
+  proof each_is_below(groups, @count(:rows, :left), @count(:rows, :right))
   var narrowed = List<Group>()
   for at, rows in groups {
     invariant refines(narrowed, groups[..at])
@@ -206,10 +217,12 @@ fn Matcher.follow_field_hints(self, take groups: List<Group>) -> List<Group> {
 }
 
 fn Matcher.follow_case_hints(self, take groups: List<Group>) -> List<Group> fails BadHint {
+  proved require @has_groups(:rows, groups)
   claim if succeeds { refines(result, old groups) }
   claim if @has_no_hints() { succeeds and identical(result, old groups) }
 
   if @case_hints.is_empty() { return groups }
+  proof each_is_below(groups, @count(:rows, :left), @count(:rows, :right))
   if groups.all(group => group.is_balanced()) {
     return partition_by_hints(groups, (side, row) => @case_hints_of(side, row))
   }
@@ -227,6 +240,7 @@ fn Matcher.group_fields(self, rows: Group, edit audit: Audit) -> List<Group> fai
   proved require rows.is_pair()
     and rows.left[0] < @sides.left.rows.size
     and rows.right[0] < @sides.right.rows.size
+  claim if succeeds { @has_groups(:fields, result) }
   claim if @has_no_hints() and succeeds { @keeps_twin_fields(result, rows.left[0], rows.right[0]) }
   claim if (old audit).has_refusal() { audit.has_refusal() }
   claim if @has_no_hints() {
@@ -240,6 +254,7 @@ fn Matcher.group_fields(self, rows: Group, edit audit: Audit) -> List<Group> fai
   all = Group { left: @sides.left.basics(rows.left[0]), right: @sides.right.basics(rows.right[0]) }
   var groups = @basic_types.group_fields(@sides, all)
   spec by_type = groups
+  prove @has_groups(:fields, by_type)
   if not @field_hints.is_empty() { groups = @follow_hints_within(rows, groups, edit audit) }
   for clue in @field_clues {
     invariant has_same_things(groups, by_type) and keeps_apart(groups, by_type)
@@ -254,6 +269,7 @@ fn Matcher.group_fields(self, rows: Group, edit audit: Audit) -> List<Group> fai
 // Parts the basic parts of a pair of rows by the field hints that they come under.
 fn Matcher.follow_hints_within(self, rows: Group, groups: [Group], edit audit: Audit) -> List<Group>
     fails BadHint {
+  proved require rows.is_pair() and @has_group(:rows, rows)
   claim if (old audit).has_refusal() { audit.has_refusal() }
   claim if succeeds {
     has_same_things(result, groups) and keeps_apart(result, groups)
@@ -277,8 +293,10 @@ type Things = rows | fields
 
 fn Matcher.follow_clue(self, clue: Clue, things: Things, take groups: List<Group>) -> List<Group> {
   proved require clue.is_fair(@sides.left.outline, @sides.right.outline)
+  proved require @has_groups(things, groups)
   claim refines(result, old groups) and @keeps_twins(things, result, old groups)
 
+  proof each_is_below(groups, @count(things, :left), @count(things, :right))
   var narrowed = List<Group>()
   for at, group in take groups {
     invariant refines(narrowed, (old groups)[..at]) and @keeps_twins(things, narrowed, old groups)
@@ -294,11 +312,15 @@ fn Matcher.follow_clue(self, clue: Clue, things: Things, take groups: List<Group
 
 fn Matcher.split(self, clue: Clue, things: Things, group: Group) -> List<Group> {
   proved require clue.is_fair(@sides.left.outline, @sides.right.outline)
+  proved require @has_group(things, group)
   claim refines(result, [group]) and @keeps_twins(things, result, [group])
+  claim never panics
 
   marks = group.marks((side, thing) => @marks_of(clue, things, side, thing))
   proof twins_look_alike(self, clue, things, group, marks)
   parts = group.split(clue.basis.unshared, marks)
+  proof each_is_below([group], @count(things, :left), @count(things, :right))
+  proof each_is_below(parts, @count(things, :left), @count(things, :right))
   is_contradicted = clue.basis.ignores_groups() and parts.size > 1 and parts.any(part => {
     names.changes_groups(
       @memberships(things, :left, part.left),
@@ -320,6 +342,8 @@ fn Matcher.marks_of(self, clue: Clue, things: Things, side: Side, thing: Size) -
 
 // The groups that some fields are in, or that some rows make their choices in.
 fn Matcher.memberships(self, things: Things, side: Side, members: [Size]) -> Set<names.Membership> {
+  proved require every thing in members { thing < @count(things, side) }
+
   outline = @sides.on(side).outline
   parts = match things {
     :rows => members.flat_map(
@@ -355,5 +379,7 @@ fn position(ids: [PartId], wanted: PartId) -> Size {
 fn Matcher.row(self, side: Side, row: Size) -> [PartId] { @sides.on(side).rows[row] }
 
 fn Matcher.cases(self, side: Side, rows: [Size]) -> List<Case> {
+  proved require every row in rows { row < @count(:rows, side) }
+
   rows.map(row => @sides.on(side).case(row))
 }

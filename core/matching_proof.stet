@@ -1,6 +1,19 @@
 // Why groups that are all pairs use every row and every field once. None of this is compiled.
 part of matching
 
+// How many things of this kind a side has.
+spec fn Matcher.count(self, things: Things, side: Side) -> Int {
+  if things is :rows { @sides.on(side).rows.size } else { @sides.on(side).outline.parts.size }
+}
+
+spec fn Matcher.has_groups(self, things: Things, groups: [Group]) -> Bool {
+  are_below(groups, @count(things, :left), @count(things, :right))
+}
+
+spec fn Matcher.has_group(self, things: Things, group: Group) -> Bool {
+  is_below(group, @count(things, :left), @count(things, :right))
+}
+
 spec fn are_pairs(groups: [Group]) -> Bool {
   every group in groups { group.left.size == 1 and group.right.size == 1 }
 }

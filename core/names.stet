@@ -32,7 +32,9 @@ pub const for_rows: List<Basis> = [
 ]
 
 pub fn facts(basis: Basis, outline: Outline, id: PartId, shared: Set<Text>) -> List<Fact> {
+  require id < outline.parts.size
   claim result == facts_of(basis, outline, id, shared)
+  claim never panics
 
   part = outline.parts[id]
   match basis {
@@ -66,6 +68,8 @@ pub data Membership { name: List<Text>, group: Text }
 
 // Which of the groups that both types name these parts are in.
 pub fn memberships(outline: Outline, parts: [PartId], shared: Set<Text>) -> Set<Membership> {
+  proved require every id in parts { id < outline.parts.size }
+
   var all = Set<Membership>()
   for id in parts {
     name = own_name(outline, id)
@@ -87,6 +91,7 @@ pub fn changes_groups(left: Set<Membership>, right: Set<Membership>) -> Bool {
 
 // A part's place, without the "some" of an optional, which isn't a name that anyone chose.
 fn given_names(outline: Outline, id: PartId) -> List<Text> {
+  require id < outline.parts.size
   claim result == given_in(outline, id)
 
   steps =
@@ -116,6 +121,7 @@ fn each_name(names: [Text]) -> List<Fact> {
 
 // The names of the fields on the way to a part that are among `known`, in alphabetical order.
 fn field_names(outline: Outline, id: PartId, known: Set<Text>) -> List<Text> {
+  require id < outline.parts.size
   claim result == known_in(outline, id, known).sorted()
 
   fields = outline.route(id)

@@ -35,6 +35,7 @@ pub fn Part.basic_type(self) -> Str? {
 
 pub type Outline { pub readonly parts: List<Part> }
   claim @parts.size > 0 and @parts[0].role is :top and are_sound(@parts, 0)
+  claim every part in @parts { part.parent < @parts.size and part.end <= @parts.size }
 
 // The type that this is an outline of.
 pub spec fn Outline.shape(self) -> Shape { @parts[0].shape }
@@ -44,6 +45,12 @@ pub fn Outline.new(shape: Shape) -> Outline {
 
   var parts = List<Part>()
   _ = add(edit parts, shape, "", :top, 0)
+  prove every id in 0..parts.size {
+    parts[id].parent < parts.size and parts[id].end <= parts.size
+  } by {
+    prove is_sound(parts, id)
+  }
+
   Outline { parts }
 }
 
@@ -136,11 +143,12 @@ fn kind_of(shape: Shape) -> Kind {
 
 // The parts that lead down to this one, including it but not the top.
 pub fn Outline.route(self, id: PartId) -> List<PartId> {
+  require id < @parts.size
   claim result == @steps(id)
 
   var route = List<PartId>(), at = id
   while at != 0 {
-    invariant @steps(at) + route.reversed() == @steps(id)
+    invariant at < @parts.size and @steps(at) + route.reversed() == @steps(id)
 
     prove at >= @parts.size or is_sound(@parts, at)
     route.push(at)
@@ -162,7 +170,12 @@ pub spec fn Outline.steps(self, id: Int) -> List<PartId> {
   }
 }
 
-pub fn Outline.place(self, id: PartId) -> Place { @route(id).map(step => copy @parts[step].name) }
+pub fn Outline.place(self, id: PartId) -> Place {
+  require id < @parts.size
+  claim never panics
+
+  @route(id).map(step => copy @parts[step].name)
+}
 
 // Whether a part is the content of an optional.
 pub fn Outline.is_some(self, id: PartId) -> Bool {
@@ -170,8 +183,16 @@ pub fn Outline.is_some(self, id: PartId) -> Bool {
 }
 
 pub fn Outline.find(self, place: [Text]) -> PartId? {
+  claim if result is some(found) { found < @parts.size }
+
   var id: PartId = 0
-  for name in place { id = try @parts[id].children.get(name) }
+  for name in place {
+    invariant id < @parts.size
+
+    prove is_sound(@parts, id)
+    id = try @parts[id].children.get(name)
+  }
+
   id
 }
 
@@ -294,6 +315,7 @@ fn Outline.extend_by_cases(self, take rows: List<Row>, id: PartId) -> List<Row> 
 
   prove is_sound(@parts, id)
   cases = @parts[id].children.values()
+  proof some_case_has_values(@parts, id)
   last = cases.find_last_where(child => @parts[child].has_values)
     else panic("a variant with no values was entered")
 

@@ -191,6 +191,32 @@ proof fn member_is_sound(parts: [Part], id: Int, at: Int) {
   if parts[id].shape is :record(fields) { record_has_cases(fields, fields.size) }
 }
 
+proof fn some_case_has_values(parts: [Part], id: Int) {
+  require 0 <= id < parts.size and are_sound(parts, 0)
+  require parts[id].has_values and parts[id].kind is :variant | :optional
+
+  spec cases = parts[id].children
+
+  claim every at in 0..cases.size { cases.value_at(at) < parts.size }
+  claim any at in 0..cases.size { parts[cases.value_at(at)].has_values }
+
+  prove is_sound(parts, id)
+  prove every at in 0..cases.size {
+    parts[cases.value_at(at)].has_values == has_cases(parts[cases.value_at(at)].shape)
+  } by {
+    member_is_sound(parts, id, at)
+  }
+
+  if parts[id].shape is :variant(members) {
+    variant_has_cases(members, members.size)
+    prove every at in 0..members.size {
+      parts[cases.value_at(at)].has_values == has_cases(members.value_at(at))
+    }
+  } else {
+    prove parts[cases.value_at(0)].has_values
+  }
+}
+
 // Terms that have entered a part, continued through its first `count` fields or cases.
 spec fn through_members(terms: [Term], shape: Shape, count: Int) -> List<Term> {
   match shape {
