@@ -1,5 +1,6 @@
-import shapes { Hint, Shape, compare, parse, same_case, same_field }
-import ./helpers { has_rule, outcome }
+import random
+import shapes { Hint, Shape, Value, compare, parse, same_case, same_field }
+import ./helpers { has_rule, outcome, wide }
 
 const impossible = "can't be followed: it contradicts the basic types or an earlier hint"
 const disagree = "can't be followed: the cases aren't paired to suit it, which a case hint may mend"
@@ -110,4 +111,16 @@ test "a name with a dot in it can be given as a place" {
   left = Shape.record(Map.of_pairs([("a.b", Shape.basic("T")), ("c", :basic("T"))]))
   hint = Hint.field(["a.b"], ["y"])
   expect compare(left, parse(`{ x: T, y: T }`), [hint]) is :same(_)
+}
+
+test "hints that put a record's fields in any order are accepted" (seed: u64) {
+  var rng = random.new(seed), targets = List.filled_by(6, n => n)
+  rng.shuffle(edit targets)
+  hints = List.filled_by(6, n => same_field("f{n}", "f{targets[n]}"))
+  :same(plans) =
+    compare(parse(wide(6, "T")), parse(wide(6, "T")), hints) else panic("no tie is left")
+  before = Value.of_fields(List.filled_by(6, n => ("f{n}", Value.basic("{n}"))))
+  after = Value.of_fields(List.filled_by(6, n => ("f{targets[n]}", Value.basic("{n}"))))
+  expect plans.forward.convert(before) == after
+  expect plans.backward.convert(after) == before
 }

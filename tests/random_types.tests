@@ -1,6 +1,6 @@
 import shapes { Case, Hint, Plan, Shape, Tie, Value, compare }
 import ./model { Maker, choices, contents, is_of, part_at, polynomial, renamed, samples }
-import ./trials { answers, any_of, is_small, random_hint, related_pair }
+import ./trials { answers, any_of, is_small, random_hint, random_hints, related_pair }
 
 fn expect_round_trip(there: Plan, back: Plan, from: Shape, to: Shape) {
   for value in samples(from) {
@@ -145,6 +145,42 @@ test "a random hint is followed or refused" (seed: u64) {
 
   expect verdict is :same(_) | :ambiguous(_)
   if verdict is :same(plans) { expect_followed(hint, plans.forward, left) }
+}
+
+test "several hints are all followed, unless one is refused or there's still a tie" (seed: u64) {
+  var maker = Maker(seed)
+  (left, right) = related_pair(edit maker)
+  if not is_small(left) { return }
+  for _ in 0..5 {
+    hints = random_hints(edit maker, left, right)
+    verdict = compare(left, right, hints) catch bad {
+      expect bad.index < hints.size and bad.problem is :impossible | :cases_disagree
+      continue
+    }
+
+    :same(plans) = verdict else continue
+    for hint in hints { expect_followed(hint, plans.forward, left) }
+  }
+}
+
+// A package that refused every hint would pass the tests above.
+test "hints that pair the cases in any way that basic types allow are accepted" (seed: u64) {
+  var maker = Maker(seed), hints = List<Hint>()
+  left = maker.shape(3)
+  if not is_small(left) { return }
+  :same(unchanged) = compare(left, left) else panic("it should be the same")
+  var unused = unchanged.forward.rules().map(rule => copy rule.to)
+  for rule in unchanged.forward.rules() {
+    partner = any_of(edit maker, unused.filter(case => types_of(case) == types_of(rule.from)))
+    unused.retain(case => case != partner)
+    hints.push(:case(rule.from.choices, partner.choices))
+  }
+
+  match compare(left, maker.shuffled(left), hints) {
+    :same(plans) => for hint in hints { expect_followed(hint, plans.forward, left) }
+    :ambiguous(ties) => expect ties.all(tie => tie is :fields(_, _))
+    else => panic("hints changed whether the types are the same")
+  }
 }
 
 fn expect_followed(hint: Hint, plan: Plan, left: Shape) {

@@ -64,3 +64,9 @@ test "types over the limit are undecided, whether or not they differ" {
 
   expect compare(parse(wide(500, "T?")), parse("T"), size_limit: 1 << 56) is :too_large(_)
 }
+
+test "types that are the same are undecided one part below their size" {
+  (beside, inside) = (parse(`{ id: T, k: <a | b> }`), parse(`<a: { id: T } | b: { id: T }>`))
+  expect compare(beside, inside, size_limit: 7) is :too_large(Sizes { limit: 7, left: 8, right: 6 })
+  expect "{compare(beside, inside, size_limit: 8)}" == "the same"
+}
