@@ -2,7 +2,7 @@
 // same basic types can be paired.
 import ./expansion { Expansion }
 import ./groups { Both, Group, Mark, Marks, Side, marks_on }
-import ./groups_spec { Two, is_together, all_balanced, divides, has_each_row, is_apart }
+import ./groups_spec { Two, all_balanced, divides, has_each_row, is_apart, is_together }
 import ./outline { Outline, PartId }
 import ./terms { Term, count_like, hold_the_same, terms_of }
 
@@ -84,7 +84,6 @@ pub fn BasicTypes.group_rows(self, sides: Both<Expansion>) -> List<Group> {
   } by {
     (held, types) = (marks_on(keys, two.side), sides.on(two.side).term(two.a).types)
     keys_agree(@names, held[two.a], types, held[two.b], types)
-    prove all.on(two.side)[two.a] == two.a and all.on(two.side)[two.b] == two.b
   }
 
   all.partition(keys)
@@ -104,11 +103,7 @@ fn BasicTypes.row_keys(self, marks: [Mark?], side: Expansion) -> List<List<Mark>
   claim are_keys(@names, result, terms_of(side.shape))
 
   var keys = List<List<Mark>>()
-  for at, row in side.rows {
-    invariant are_keys(@names, keys, terms_of(side.shape)[..at])
-
-    keys.push(@key(marks, side.outline, row))
-  }
+  for row in side.rows { keys.push(@key(marks, side.outline, row)) }
 
   keys
 }
@@ -122,7 +117,6 @@ fn BasicTypes.key(self, marks: [Mark?], outline: Outline, row: [PartId]) -> List
     invariant key == positions(@names, outline.term(row[..at]).types)
     invariant every name in outline.term(row[..at]).types { @names.has(name) }
 
-    prove outline.term(row[..at + 1]).types == outline.term(row[..at]).types + outline.type_at(id)
     if marks[id] is some(mark) { key.push(mark) }
   }
 
@@ -180,19 +174,12 @@ proof fn keys_agree(names: Map<Text, ()>, a: [Mark], a_types: [Text], b: [Mark],
 
   claim (a == b) == is_permutation(a_types, b_types)
 
-  (a_marks, b_marks) = (positions(names, a_types), positions(names, b_types))
   if a == b {
-    permutation_transitive(a_marks, a, b_marks)
     prove every name in a_types + b_types { a_types.count_of(name) == b_types.count_of(name) } by {
       counted_by_mark(names, a_types, name)
-      counted_by_mark(names, b_types, name)
-      permutation_count_of(a_marks, b_marks, names.position(name) else 0)
     }
   } else if is_permutation(a_types, b_types) {
     permutation_map(a_types, b_types, name => names.position(name) else 0)
-    permutation_transitive(a, a_marks, b_marks)
-    permutation_transitive(a, b_marks, b)
-    permutation_sorted(a, b, (x, y) => x < y)
   }
 }
 
@@ -230,12 +217,10 @@ proof fn keys_decide(names: Map<Text, ()>, keys: Marks, left: [Term], right: [Te
   }
 
   (all_keys, terms) = (keys.left + keys.right, left + right)
-  prove are_keys(names, all_keys, terms)
   prove every at in 0..terms.size {
     keys.left.count_of(all_keys[at]) == count_like(left, terms[at].types)
       and keys.right.count_of(all_keys[at]) == count_like(right, terms[at].types)
   } by {
     counted_by_key(names, keys.left, left, all_keys[at], terms[at].types)
-    counted_by_key(names, keys.right, right, all_keys[at], terms[at].types)
   }
 }

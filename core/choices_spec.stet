@@ -1,6 +1,6 @@
 // Why a type's list of cases has one term for each way to make its choices, and no others. None of
 // this is compiled.
-import ./flat_spec { Pieces, field_pieces, fields_fit, fits, pieces, types_in, field_types_in }
+import ./flat_spec { Pieces, field_pieces, field_types_in, fields_fit, fits, pieces, types_in }
 import ./shape { Shape }
 import ./terms { Term, continued, empty_term, entered, terms_of, through_cases, through_fields }
 import ./value { Value }
@@ -91,8 +91,6 @@ pub proof fn value_is_followed(shape: Shape, value: Value, choices: [Size], at: 
       value_is_followed(cases.value_at(n), content, choices, at + 1)
     }
     (:optional(inner), :optional(some(content))) => {
-      split_at(choices, at, [1], pieces(inner, content).choices)
-      prove choices[at] == 1
       value_is_followed(inner, content, choices, at + 1)
     }
     (:optional(_), _) => prove choices[at] == pieces(shape, value).choices[0]
@@ -126,7 +124,6 @@ proof fn fields_are_followed(
 
   if count > 0 and members.get(fields.key_at(count - 1)) is some(member) {
     first = field_pieces(fields, members, count - 1).choices
-    split_at(choices, at, first, pieces(fields.value_at(count - 1), member).choices)
     fields_are_followed(fields, members, count - 1, choices, at)
     value_is_followed(fields.value_at(count - 1), member, choices, at + first.size)
   }
@@ -135,9 +132,6 @@ proof fn fields_are_followed(
 proof fn split_at(choices: [Size], at: Int, first: [Size], last: [Size]) {
   claim has_at(choices, at, first + last)
     == (has_at(choices, at, first) and has_at(choices, at + first.size, last))
-
-  prove every i in 0..first.size { (first + last)[i] == first[i] }
-  prove every i in 0..last.size { (first + last)[first.size + i] == last[i] }
 }
 
 // The terms that these choices could be continuing.
@@ -186,15 +180,8 @@ proof fn entered_along(
     (rest, last) = (terms[..terms.size - 1], terms[terms.size - 1])
     entered_along(rest, choice, added, choices, at, types)
     split_at(choices, 0, last.choices, choice)
-    prove terms == rest + [last]
     prove after == entered(rest, choice, added) + entered([last], choice, added)
-    joined_along(rest, [last], choices)
-    joined_along(entered(rest, choice, added), entered([last], choice, added), choices)
   }
-}
-
-proof fn joined_along(first: [Term], last: [Term], choices: [Size]) {
-  claim along(first + last, choices) == along(first, choices) + along(last, choices)
 }
 
 proof fn continued_along(
@@ -225,15 +212,8 @@ proof fn continued_along(
     :optional(inner) => {
       entered_along(inside, [0], [], choices, next, types)
       continued_along(inside, [1], inner, choices, next, types)
-      joined_along(entered(inside, [0], []), continued(inside, [1], inner), choices)
-      one_at(choices, next, 0)
-      one_at(choices, next, 1)
     }
   }
-}
-
-proof fn one_at(choices: [Size], at: Int, choice: Size) {
-  claim has_at(choices, at, [choice]) == (0 <= at < choices.size and choices[at] == choice)
 }
 
 proof fn fields_along(
@@ -292,19 +272,11 @@ proof fn cases_along(
     last = Size(count - 1)
     cases_along(terms, cases, last, choices, at, types)
     continued_along(terms, [last], cases.value_at(last), choices, at, types)
-    joined_along(
-      through_cases(terms, cases, last),
-      continued(terms, [last], cases.value_at(last)),
-      choices,
-    )
-    one_at(choices, at, last)
   }
 }
 
 proof fn list_along(shape: Shape, choices: [Size]) {
   claim agrees(terms_of(shape), choices, [], follow(shape, choices, 0))
-
-  prove has_one([empty_term()], choices, 0, [])
 
   continued_along([empty_term()], [], shape, choices, 0, [])
 }
@@ -318,8 +290,6 @@ pub proof fn term_is_case(shape: Shape, at: Int) {
   claim is_case(shape, term.choices, term.types)
 
   list_along(shape, term.choices)
-  prove leads_to(term, term.choices)
-  prove along(terms_of(shape), term.choices).has(term)
 }
 
 // No two terms make the same choices.
@@ -332,11 +302,6 @@ pub proof fn terms_differ(shape: Shape, first: Int, last: Int) {
 
   choices = terms[first].choices
   list_along(shape, choices)
-  prove terms == terms[..last] + terms[last..]
-  joined_along(terms[..last], terms[last..], choices)
-  prove leads_to(terms[..last][first], choices)
-  prove along(terms[..last], choices).size > 0
-  prove not leads_to(terms[last..][0], choices)
 }
 
 // Each value of a type is in one of the list's cases.
@@ -353,7 +318,4 @@ pub proof fn value_has_term(shape: Shape, value: Value) {
 
   value_is_followed(shape, value, parts.choices, 0)
   list_along(shape, parts.choices)
-  term = along(terms_of(shape), parts.choices)[0]
-  prove terms_of(shape).has(term) and leads_to(term, parts.choices)
-  prove term.choices == parts.choices
 }

@@ -33,7 +33,6 @@ fn mark_parts(
   var marks = List<List<Mark>>()
   for id in 0..outline.parts.size {
     invariant marks.size == id and are_spelled(marker, marks, basis, outline, shared)
-    invariant marker.extends(old marker)
 
     marks.push(marker.mark_all(names.facts(basis, outline, id, shared)))
   }
@@ -92,11 +91,7 @@ pub proof fn like_parts_agree(
   if known.size > 0 {
     last = known.size - 1
     like_parts_agree(own, marks, other, others, a, b, known[..last])
-    prove known == known[..last] + [known[last]]
-    if known[last] < others.size {
-      prove marks_in(others, known) == marks_in(others, known[..last]) + others[known[last]]
-      agree_on_one(own, marks, other, others, a, b, known[last])
-    }
+    if known[last] < others.size { agree_on_one(own, marks, other, others, a, b, known[last]) }
   }
 }
 
@@ -116,10 +111,6 @@ proof fn agree_on_one(
   if a.size > 0 {
     last = a.size - 1
     agree_on_one(own, marks, other, others, a[..last], b[..last], id)
-    prove is_like(own, other, a[last], b[last])
-    prove a == a[..last] + [a[last]] and b == b[..last] + [b[last]]
-    prove marks_in(marks, a) == marks_in(marks, a[..last]) + marks[a[last]]
-    prove marks_in(marks, b) == marks_in(marks, b[..last]) + marks[b[last]]
     prove agree_on(others[id], marks[a[last]], marks[b[last]])
   }
 }
@@ -162,7 +153,6 @@ proof fn marks_are_fair(
   } by {
     fact = facts_of(basis, other, id, shared)[at]
     counted_by_fact(marker, marks[a], facts_of(basis, own, a, shared), mark, fact)
-    counted_by_fact(marker, marks[b], facts_of(basis, own, b, shared), mark, fact)
     twin_facts(basis, shared, own, a, b, other, id, at)
   }
 }

@@ -4,9 +4,11 @@
 // Nothing here goes by a thing's number or position. Two things on one side are only ever parted
 // because their marks differ, which is why no pairing is arbitrary.
 
+part groups_proof
+
 import ./groups_spec {
-  Two, is_together, is_ascending, same_marks_kept, all_balanced, divides, has_same_things, is_apart,
-  next_refined, picked, refines, part_of_whole, surplus, whole_is_refined,
+  Two, all_balanced, divides, has_same_things, is_ascending, is_together, next_refined, picked,
+  refines, same_marks_kept, surplus, whole_is_refined,
 }
 
 pub type Side = left | right
@@ -64,26 +66,9 @@ pub fn Marker.mark_all(edit self, facts: [Fact]) -> List<Mark> {
   claim @spells(result, facts) and @extends(old self)
 
   var marks = List<Mark>()
-  for at, fact in facts {
-    invariant @spells(marks, facts[..at]) and @extends(old self)
-
-    marks.push(@marks.get_or_insert(fact, @marks.size))
-  }
+  for fact in facts { marks.push(@marks.get_or_insert(fact, @marks.size)) }
 
   marks
-}
-
-// A mark is as common in one list as its fact is in the other.
-pub proof fn counted_by_fact(marker: Marker, marks: [Mark], facts: [Fact], mark: Mark, fact: Fact) {
-  require marker.spells(marks, facts) and marker.spells([mark], [fact])
-
-  claim marks.count_of(mark) == facts.count_of(fact)
-
-  if marks.size > 0 {
-    last = marks.size - 1
-    counted_by_fact(marker, marks[..last], facts[..last], mark, fact)
-    prove marker.marks.position(fact) == mark and marker.marks.position(facts[last]) == marks[last]
-  }
 }
 
 // The marks of each thing in a group.
@@ -109,6 +94,10 @@ pub spec fn is_sorted_copy(sorted: [Mark], marks: [Mark]) -> Bool {
   is_ascending(sorted) and every mark: Mark { sorted.count_of(mark) == marks.count_of(mark) }
 }
 
+pub spec fn marks_on(marks: Marks, side: Side) -> List<List<Mark>> {
+  if side is :left { marks.left } else { marks.right }
+}
+
 // Whether two things have the same marks, wherever they are in this group.
 pub spec fn Group.marks_equally(self, marks: Marks, two: Two) -> Bool {
   (things, held) = (@on(two.side), marks_on(marks, two.side))
@@ -117,10 +106,6 @@ pub spec fn Group.marks_equally(self, marks: Marks, two: Two) -> Bool {
       if things[i] == two.a and things[j] == two.b { held[i] == held[j] }
     }
   }
-}
-
-pub spec fn marks_on(marks: Marks, side: Side) -> List<List<Mark>> {
-  if side is :left { marks.left } else { marks.right }
 }
 
 // The same, but only counting the marks that something on the other side has.
@@ -197,70 +182,6 @@ fn Group.by_marks(self, marks: Marks) -> Map<List<Mark>, Group> {
   groups
 }
 
-// Whether each key's group has just the things with those marks, out of the first few on each side.
-spec fn is_keyed(
-  groups: Map<List<Mark>, Group>,
-  whole: Group,
-  marks: Marks,
-  lefts: Int,
-  rights: Int,
-) -> Bool {
-  every key: List<Mark> {
-    (left, right) =
-      (picked(whole.left, marks.left, key, lefts), picked(whole.right, marks.right, key, rights))
-    if groups.get(key) is some(group) {
-      group.left == left and group.right == right
-    } else {
-      left.size == 0 and right.size == 0
-    }
-  }
-}
-
-proof fn keyed_balance(groups: Map<List<Mark>, Group>, whole: Group, marks: Marks) {
-  require whole.is_marked_by(marks)
-    and is_keyed(groups, whole, marks, whole.left.size, whole.right.size)
-
-  claim (every _, group in groups { group.left.size == group.right.size })
-    == is_permutation(marks.left, marks.right)
-  claim every _, group in groups { group.has_one_key(whole, marks) }
-
-  prove every key, group in groups {
-    group.left == picked(whole.left, marks.left, key, whole.left.size)
-      and group.right == picked(whole.right, marks.right, key, whole.right.size)
-  }
-
-  prove every key, group in groups {
-    group.left.size == marks.left.count_of(key) and group.right.size == marks.right.count_of(key)
-  }
-
-  if is_permutation(marks.left, marks.right) {
-    prove every key, group in groups { group.left.size == group.right.size } by {
-      permutation_count_of(marks.left, marks.right, key)
-    }
-  }
-}
-
-proof fn keyed_together(groups: Map<List<Mark>, Group>, whole: Group, marks: Marks) {
-  require whole.is_marked_by(marks)
-    and is_keyed(groups, whole, marks, whole.left.size, whole.right.size)
-
-  claim every two: Two {
-    if is_together([whole], two) and whole.marks_equally(marks, two) {
-      is_together(groups.values(), two)
-    }
-  } by {
-    things = whole.on(two.side)
-    prove things.has(two.a) == things.has(two.b)
-    prove every key, group in groups {
-      group.on(two.side) == picked(things, marks_on(marks, two.side), key, things.size)
-    }
-
-    prove every _, group in groups {
-      group.on(two.side).has(two.a) == group.on(two.side).has(two.b)
-    }
-  }
-}
-
 // What to do about a mark that only one side of a group has.
 pub type Unshared = ignore | give_up
 
@@ -302,9 +223,7 @@ pub fn Group.split(self, unshared: Unshared, take marks: Marks) -> List<Group> {
   proof telling_marks_are_equal(self, old marks, telling, kept)
   keyed = @by_marks(kept)
   proof keyed_together(keyed, self, kept)
-  spec values = keyed.values()
   entries = keyed.into_list()
-  prove entries.map(entry => entry.1) == values
   parts = gather(entries)
   proof whole_is_refined(parts, self)
   parts
@@ -317,38 +236,6 @@ fn only_telling(take marks: List<List<Mark>>, telling: Set<Mark>) -> List<List<M
   marks
 }
 
-spec fn are_filtered(kept: [List<Mark>], marks: [List<Mark>], telling: Set<Mark>) -> Bool {
-  kept.size == marks.size
-    and every at in 0..kept.size { kept[at] == marks[at].filter(mark => telling.has(mark)) }
-}
-
-spec fn are_held(telling: Set<Mark>, marks: [List<Mark>]) -> Bool {
-  every mark in telling {
-    any held in marks { held.has(mark) }
-  }
-}
-
-proof fn telling_marks_are_equal(group: Group, marks: Marks, telling: Set<Mark>, kept: Marks) {
-  require are_held(telling, marks.left) and are_held(telling, marks.right)
-  require are_filtered(kept.left, marks.left, telling)
-    and are_filtered(kept.right, marks.right, telling)
-
-  claim every two: Two {
-    if group.marks_alike(marks, two) { group.marks_equally(kept, two) }
-  } by {
-    (things, held, left_over) =
-      (group.on(two.side), marks_on(marks, two.side), marks_on(kept, two.side))
-    prove every i in 0..things.size {
-      every j in 0..things.size {
-        if things[i] == two.a and things[j] == two.b { left_over[i] == left_over[j] }
-      }
-    } by {
-      prove every mark in telling { held[i].count_of(mark) == held[j].count_of(mark) }
-      same_marks_kept(held[i], held[j], telling)
-    }
-  }
-}
-
 // The marks that can tell this group's things apart, or none if the clue gives up.
 fn Group.telling(self, unshared: Unshared, marks: Marks) -> Set<Mark>? {
   claim if result is some(telling) {
@@ -358,8 +245,6 @@ fn Group.telling(self, unshared: Unshared, marks: Marks) -> Set<Mark>? {
   holders = Both { left: count_holders(marks.left), right: count_holders(marks.right) }
   var telling = Set<Mark>()
   for mark in holders.left.keys() + holders.right.keys() {
-    invariant every each in telling { holders.left.has(each) and holders.right.has(each) }
-
     (left, right) = (holders.left.get(mark) else 0, holders.right.get(mark) else 0)
 
     // If every thing needs a partner, a mark that a whole side has can't say which gets which.

@@ -44,15 +44,6 @@ pub spec fn is_below(group: Group, left: Int, right: Int) -> Bool {
 
 pub proof fn each_is_below(groups: [Group], left: Int, right: Int) {
   claim are_below(groups, left, right) == every group in groups { is_below(group, left, right) }
-
-  prove every thing: Size {
-    (times_in(groups, :left, thing) == 0) == (every group in groups { not group.left.has(thing) })
-      and (times_in(groups, :right, thing) == 0)
-        == (every group in groups { not group.right.has(thing) })
-  } by {
-    part_of_whole(groups, :left, thing)
-    part_of_whole(groups, :right, thing)
-  }
 }
 
 pub spec fn all_balanced(groups: [Group]) -> Bool {
@@ -94,12 +85,6 @@ pub spec fn is_together(groups: [Group], two: Two) -> Bool {
   }
 }
 
-pub proof fn joined_together(first: [Group], last: [Group]) {
-  claim every two: Two {
-    if is_together(first, two) and is_together(last, two) { is_together(first + last, two) }
-  }
-}
-
 pub spec fn is_ascending(marks: [Mark]) -> Bool { marks.sorted((a, b) => a < b) }
 
 // Sorted marks that agree on the telling ones are the same once the others are left out.
@@ -113,21 +98,10 @@ pub proof fn same_marks_kept(a: [Mark], b: [Mark], telling: Set<Mark>) {
 
   claim kept_a == kept_b
 
-  prove every mark in kept_a + kept_b { kept_a.count_of(mark) == kept_b.count_of(mark) } by {
-    counted_when_kept(a, telling, mark)
-    counted_when_kept(b, telling, mark)
-  }
+  prove every mark in kept_a + kept_b { kept_a.count_of(mark) == kept_b.count_of(mark) }
 
   kept_in_order(a, telling)
   kept_in_order(b, telling)
-  permutation_sorted(kept_a, kept_b, (x, y) => x < y)
-}
-
-proof fn counted_when_kept(marks: [Mark], telling: Set<Mark>, mark: Mark) {
-  claim marks.filter(each => telling.has(each)).count_of(mark)
-    == if telling.has(mark) { marks.count_of(mark) } else { 0 }
-
-  if marks.size > 0 { counted_when_kept(marks[..marks.size - 1], telling, mark) }
 }
 
 proof fn kept_in_order(marks: [Mark], telling: Set<Mark>) {
@@ -160,19 +134,6 @@ pub proof fn next_refined(done: [Group], parts: [Group], groups: [Group], at: In
   require 0 <= at < groups.size and refines(done, groups[..at]) and refines(parts, [groups[at]])
 
   claim refines(done + parts, groups[..at + 1])
-
-  prove groups[..at + 1] == groups[..at] + [groups[at]]
-
-  joined_splits(done, groups[..at], parts, [groups[at]])
-  joined_balance(done, parts)
-  joined_balance(groups[..at], [groups[at]])
-}
-
-proof fn joined_balance(first: [Group], last: [Group]) {
-  claim all_balanced(first + last) == (all_balanced(first) and all_balanced(last))
-
-  prove every i in 0..first.size { (first + last)[i] == first[i] }
-  prove every i in 0..last.size { (first + last)[first.size + i] == last[i] }
 }
 
 pub proof fn joined_splits(after: [Group], before: [Group], parts: [Group], wholes: [Group]) {
@@ -181,23 +142,6 @@ pub proof fn joined_splits(after: [Group], before: [Group], parts: [Group], whol
 
   claim has_same_things(after + parts, before + wholes)
     and keeps_apart(after + parts, before + wholes)
-
-  prove every left: Size {
-    every right: Size {
-      if is_apart(before + wholes, left, right) { is_apart(after + parts, left, right) }
-    }
-  } by {
-    joined_apart(after, parts, left, right)
-    joined_apart(before, wholes, left, right)
-  }
-}
-
-proof fn joined_apart(first: [Group], last: [Group], left: Size, right: Size) {
-  claim is_apart(first + last, left, right)
-    == (is_apart(first, left, right) and is_apart(last, left, right))
-
-  prove every i in 0..first.size { (first + last)[i] == first[i] }
-  prove every i in 0..last.size { (first + last)[first.size + i] == last[i] }
 }
 
 // A thing is in some groups if and only if it's in one of them.
@@ -212,13 +156,4 @@ pub proof fn whole_is_refined(parts: [Group], whole: Group) {
   require divides(parts, whole)
 
   claim has_same_things(parts, [whole]) and keeps_apart(parts, [whole])
-
-  prove every left: Size {
-    every right: Size {
-      if is_apart([whole], left, right) { is_apart(parts, left, right) }
-    }
-  } by {
-    part_of_whole(parts, :left, left)
-    part_of_whole(parts, :right, right)
-  }
 }

@@ -8,18 +8,15 @@ import ./expansion { Case, Expansion }
 import ./field_hints { Audit, FieldHints }
 import ./groups { Both, Group, Mark, Marks, Side, agree_on, is_sorted_copy, marks_on, narrow }
 import ./groups_spec {
-  are_below, is_below, each_is_below, Two, is_together, joined_together, all_balanced, divides,
-  has_each_row, has_same_things, is_apart, next_refined, keeps_apart, part_of_whole, refines,
-  times_in,
+  Two, all_balanced, are_below, each_is_below, has_each_row, has_same_things, is_apart, is_below,
+  is_together, keeps_apart, next_refined, part_of_whole, refines, times_in,
 }
 import ./hint { BadHint, Hint, partition_by_hints }
 import ./names
-import ./outline { Outline, PartId, is_in_order }
+import ./outline { PartId, is_in_order }
 import ./plan { RowPair, is_pairing, is_shuffle, keeps_types, plans_for }
 import ./terms { hold_the_same }
-import ./twins {
-  are_like, are_like_rows, has_twin_fields, has_twins, is_like, like_parts_have_one_type,
-}
+import ./twins { are_like_rows, has_twin_fields, has_twins, is_like, like_parts_have_one_type }
 import ./verdict { Mismatch, Tie, Verdict }
 
 type Matcher {
@@ -303,7 +300,6 @@ fn Matcher.follow_clue(self, clue: Clue, things: Things, take groups: List<Group
 
     parts = if group.has_choice() { @split(clue, things, group) } else { [group] }
     proof next_refined(narrowed, parts, old groups, at)
-    proof joined_together(narrowed, parts)
     narrowed.append(parts)
   }
 

@@ -67,18 +67,6 @@ proof fn shuffle_by_counts(numbers: [Size], count: Size) {
 
   claim is_shuffle(numbers, count)
 
-  prove every number in numbers { numbers.count_of(number) > 0 }
-  prove every j in 0..numbers.size {
-    every i in 0..j { numbers[i] != numbers[j] }
-  } by {
-    prove numbers == numbers[..j] + numbers[j..]
-    prove numbers[..j].count_of(numbers[i]) > 0 and numbers[j..].count_of(numbers[j]) > 0
-  }
-
-  prove every number in 0..count {
-    numbers.count_of(Size(number)) > 0 and numbers.has(Size(number))
-  }
-
   size_by_counts(numbers, count)
 }
 
@@ -87,15 +75,7 @@ proof fn size_by_counts(numbers: [Size], count: Size) {
 
   claim numbers.count(number => number < count) == count
 
-  if count > 0 {
-    size_by_counts(numbers, count - 1)
-    one_more_counted(numbers, count - 1)
-  }
-}
-
-proof fn one_more_counted(numbers: [Size], last: Size) {
-  claim numbers.count(number => number < last + 1)
-    == numbers.count(number => number < last) + numbers.count_of(last)
+  if count > 0 { size_by_counts(numbers, count - 1) }
 }
 
 proof fn all_rows_are_paired(sides: Both<Expansion>, groups: [Group], pairs: [RowPair]) {
@@ -105,8 +85,6 @@ proof fn all_rows_are_paired(sides: Both<Expansion>, groups: [Group], pairs: [Ro
 
   claim is_pairing(sides.left, sides.right, pairs)
 
-  prove are_pairs(groups)
-
   (lefts, rights) = (pairs.map(pair => pair.left), pairs.map(pair => pair.right))
   prove lefts == firsts(groups, :left) and rights == firsts(groups, :right)
   prove every row: Size {
@@ -114,11 +92,9 @@ proof fn all_rows_are_paired(sides: Both<Expansion>, groups: [Group], pairs: [Ro
       and rights.count_of(row) == times_in(groups, :right, row)
   } by {
     counted_in_pairs(groups, :left, row)
-    counted_in_pairs(groups, :right, row)
   }
 
   shuffle_by_counts(lefts, sides.left.rows.size)
-  shuffle_by_counts(rights, sides.right.rows.size)
 }
 
 proof fn sorted_pairs(
@@ -133,15 +109,6 @@ proof fn sorted_pairs(
     and is_permutation(in_order, pairs)
 
   claim are_field_groups(sides, in_order, left, right) and are_pairs(in_order)
-
-  permutation_has_same_items(in_order, pairs)
-  prove every id: PartId {
-    times_in(in_order, :left, id) == times_in(pairs, :left, id)
-      and times_in(in_order, :right, id) == times_in(pairs, :right, id)
-  } by {
-    permutation_sum(in_order, pairs, group => group.left.count_of(id))
-    permutation_sum(in_order, pairs, group => group.right.count_of(id))
-  }
 }
 
 proof fn sources_are_sound(
@@ -170,7 +137,6 @@ proof fn sources_are_sound(
     lefts.count_of(id) == from.count_of(id) and rights.count_of(id) == to.count_of(id)
   } by {
     counted_in_pairs(pairs, :left, id)
-    counted_in_pairs(pairs, :right, id)
   }
 
   prove is_permutation(lefts, from) and is_permutation(rights, to)
@@ -184,8 +150,6 @@ proof fn sources_are_sound(
 
   prove every number in 0..from.size {
     any each in sources { each == number }
-  } by {
-    prove lefts.has(from[number])
   }
 
   prove every at in 0..pairs.size {

@@ -109,7 +109,6 @@ fn each_name(names: [Text]) -> List<Fact> {
 
   var seen = Map<Text, Int>(), facts = List<Fact>()
   for at, name in names {
-    invariant facts == numbered(names[..at])
     invariant every each: Text { (seen.get(each) else 0) == names[..at].count_of(each) }
 
     seen.increment(name)

@@ -121,7 +121,6 @@ proof fn names_are_alike(own: Outline, other: Outline, a: PartId, b: PartId, sha
     names_are_alike(own, other, own.parts[a].parent, own.parts[b].parent, shared)
     one_step(own, a, shared)
     one_step(own, b, shared)
-    prove is_given(own, a) == is_given(own, b)
   }
 }
 

@@ -45,11 +45,6 @@ pub fn Outline.new(shape: Shape) -> Outline {
 
   var parts = List<Part>()
   _ = add(edit parts, shape, "", :top, 0)
-  prove every id in 0..parts.size {
-    parts[id].parent < parts.size and parts[id].end <= parts.size
-  } by {
-    prove is_sound(parts, id)
-  }
 
   Outline { parts }
 }
@@ -129,7 +124,6 @@ fn add_member(
   claim are_sound(parts, id + 1) and are_members(parts, id, children, parts.size)
 
   children[name] = add(edit parts, shape, name, role, id)
-  proof still_sound(old parts, parts, id + 1)
 }
 
 fn kind_of(shape: Shape) -> Kind {
@@ -150,7 +144,6 @@ pub fn Outline.route(self, id: PartId) -> List<PartId> {
   while at != 0 {
     invariant at < @parts.size and @steps(at) + route.reversed() == @steps(id)
 
-    prove at >= @parts.size or is_sound(@parts, at)
     route.push(at)
     at = @parts[at].parent
   }
@@ -186,12 +179,7 @@ pub fn Outline.find(self, place: [Text]) -> PartId? {
   claim if result is some(found) { found < @parts.size }
 
   var id: PartId = 0
-  for name in place {
-    invariant id < @parts.size
-
-    prove is_sound(@parts, id)
-    id = try @parts[id].children.get(name)
-  }
+  for name in place { id = try @parts[id].children.get(name) }
 
   id
 }
@@ -248,10 +236,7 @@ pub fn Outline.expand(self) -> List<Row> {
   claim @terms(result) == terms_of(@shape()) and are_in_order(result, @parts.size)
 
   proof continued_size([empty_term()], [], @shape())
-  prove is_sound(@parts, 0)
-  start: List<Row> = [[]]
-  prove @terms(start) == [empty_term()]
-  if @parts[0].has_values { @extend(start, 0) } else { [] }
+  if @parts[0].has_values { @extend([[]], 0) } else { [] }
 }
 
 // Continues each row in every way that this part allows. Parts with no values are never entered,
@@ -279,8 +264,6 @@ fn Outline.enter(self, take rows: List<Row>, id: PartId) -> List<Row> {
   claim are_in_order(result, id + 1)
 
   for edit row in rows { row.push(id) }
-  prove rows.size == old rows.size and every i in 0..rows.size { rows[i] == (old rows)[i] + [id] }
-  proof pushed(self, old rows, rows, id)
   rows
 }
 
@@ -356,9 +339,6 @@ pub proof fn fields_of_row(outline: Outline, row: [PartId], end: Int) {
   if row.size > 0 {
     (rest, last) = (row[..row.size - 1], row[row.size - 1])
     fields_of_row(outline, rest, last)
-    prove row == rest + [last]
-    prove outline.term(row).types == outline.term(rest).types + outline.type_at(last)
-    prove outline.fields(row) == outline.fields(rest) + outline.fields([last])
   }
 }
 

@@ -86,8 +86,6 @@ proof fn key_is_new(members: Map<Text, Shape>, children: Map<Text, PartId>) {
   require every i in 0..children.size { children.key_at(i) == members.key_at(i) }
 
   claim not children.has(members.key_at(children.size))
-
-  prove members.position(members.key_at(children.size)) == children.size
 }
 
 // A part's soundness only depends on itself and the parts after it.
@@ -95,16 +93,7 @@ proof fn still_sound(before: [Part], after: [Part], from: Int) {
   require 0 <= from and before.size <= after.size and are_sound(before, from)
   require every id in from..before.size { identical(after[id], before[id]) }
 
-  claim every id in from..before.size { is_sound(after, id) } by {
-    one_still_sound(before, after, id)
-  }
-}
-
-proof fn one_still_sound(before: [Part], after: [Part], id: Int) {
-  require 0 <= id < before.size <= after.size and is_sound(before, id)
-  require every i in id..before.size { identical(after[i], before[i]) }
-
-  claim is_sound(after, id)
+  claim every id in from..before.size { is_sound(after, id) }
 }
 
 // A part is sound once its last fields are filled in.
@@ -142,19 +131,10 @@ proof fn finished(before: [Part], after: [Part], id: Int) {
 
       record_has_cases(fields, fields.size)
     }
-    :variant(cases) => {
-      prove every at in 0..cases.size {
-        before[children.value_at(at)].has_values == has_cases(cases.value_at(at))
-      }
-
-      variant_has_cases(cases, cases.size)
-    }
+    :variant(cases) => { variant_has_cases(cases, cases.size) }
     :optional(_) => prove before[children.value_at(0)].has_values
     :basic(_) => {}
   }
-
-  prove after[id].has_values == has_cases(after[id].shape)
-  prove is_sound(after, id)
 }
 
 proof fn record_has_cases(fields: Map<Text, Shape>, count: Int) {
@@ -187,7 +167,6 @@ proof fn member_is_sound(parts: [Part], id: Int, at: Int) {
   claim if parts[id].kind is :record and parts[id].has_values { parts[child].has_values }
 
   prove is_sound(parts, id)
-  prove is_sound(parts, child)
   if parts[id].shape is :record(fields) { record_has_cases(fields, fields.size) }
 }
 
@@ -200,21 +179,11 @@ proof fn some_case_has_values(parts: [Part], id: Int) {
   claim every at in 0..cases.size { cases.value_at(at) < parts.size }
   claim any at in 0..cases.size { parts[cases.value_at(at)].has_values }
 
-  prove is_sound(parts, id)
   prove every at in 0..cases.size {
     parts[cases.value_at(at)].has_values == has_cases(parts[cases.value_at(at)].shape)
-  } by {
-    member_is_sound(parts, id, at)
   }
 
-  if parts[id].shape is :variant(members) {
-    variant_has_cases(members, members.size)
-    prove every at in 0..members.size {
-      parts[cases.value_at(at)].has_values == has_cases(members.value_at(at))
-    }
-  } else {
-    prove parts[cases.value_at(0)].has_values
-  }
+  if parts[id].shape is :variant(members) { variant_has_cases(members, members.size) }
 }
 
 // Terms that have entered a part, continued through its first `count` fields or cases.
@@ -231,19 +200,6 @@ spec fn through_members(terms: [Term], shape: Shape, count: Int) -> List<Term> {
         entered(terms, [0], []) + continued(terms, [1], inner)
       }
     }
-  }
-}
-
-proof fn pushed(outline: Outline, before: [Row], after: [Row], id: PartId) {
-  require id < outline.parts.size and before.size == after.size
-  require every i in 0..after.size { after[i] == before[i] + [id] }
-
-  spec (choice, types) = (choice_of(outline.parts[id].role), type_of(outline.parts[id].kind))
-
-  claim outline.terms(after) == entered(outline.terms(before), choice, types)
-
-  prove every i in 0..after.size {
-    outline.terms(after)[i] == entered(outline.terms(before), choice, types)[i]
   }
 }
 

@@ -5,7 +5,7 @@ import ./choices_spec { is_case, term_is_case, terms_differ, value_has_term }
 import ./expansion { Case, Expansion }
 import ./flat { Flat, Misfit, put_together, take_apart }
 import ./flat_spec {
-  Pieces, has_same_types, types_in, fits, is_same, no_pieces, pieces, pieces_decide,
+  Pieces, fits, has_same_types, is_same, no_pieces, pieces, pieces_decide, types_in,
 }
 import ./groups { Side }
 import ./shape { Place, Shape, place_text }
@@ -110,6 +110,8 @@ pub fn plans_for(take left: Expansion, take right: Expansion, pairs: [RowPair]) 
   (there, back) = (routes_for(left, right, pairs), routes_for(right, left, reversed))
   proof routes_undo(left, right, pairs, reversed, there, back)
   proof routes_undo(right, left, reversed, pairs, back, there)
+
+  // These checks are proved to pass, and cost little.
   if there.size != left.rows.size or back.size != right.rows.size { panic("a case has no rule") }
   if not undoes(back, there) or not undoes(there, back) { panic("the plans aren't inverses") }
 
@@ -127,6 +129,7 @@ fn routes_for(source: Expansion, target: Expansion, pairs: [RowPair]) -> Map<Lis
 
   var routes = Map<List<Size>, Route>()
   for at, pair in pairs {
+    // No route replaces an earlier one, since no two rows make the same choices.
     invariant has_routes(routes, source, target, pairs, at)
 
     proof route_is_new(routes, source, target, pairs, at)
@@ -147,11 +150,7 @@ fn RowPair.reversed(self) -> RowPair {
   claim result.reverses(self) and @reverses(result)
 
   var sources = List.filled(@sources.size, Size(0))
-  for to, from in @sources {
-    invariant sources.size == @sources.size and every i in 0..to { sources[@sources[i]] == i }
-
-    sources[from] = to
-  }
+  for to, from in @sources { sources[from] = to }
 
   RowPair { left: @right, right: @left, sources }
 }

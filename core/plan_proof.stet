@@ -22,17 +22,7 @@ proof fn reversed_pairing(left: Expansion, right: Expansion, there: [RowPair], b
 
   prove back.map(pair => pair.left) == there.map(pair => pair.right)
   prove back.map(pair => pair.right) == there.map(pair => pair.left)
-  prove every at in 0..back.size { back[at].is_sound(right, left) } by {
-    reversed_is_sound(left, right, there[at], back[at])
-  }
-}
-
-proof fn reversed_is_sound(left: Expansion, right: Expansion, there: RowPair, back: RowPair) {
-  require there.is_sound(left, right) and back.reverses(there) and there.reverses(back)
-
-  claim back.is_sound(right, left)
-
-  prove every number in 0..back.sources.size { back.sources[there.sources[number]] == number }
+  prove every at in 0..back.size { back[at].is_sound(right, left) }
 }
 
 // Whether the table has a route for each of the first `count` pairs, in order, and no others.
@@ -67,9 +57,7 @@ proof fn route_is_new(
   claim not routes.has(source.term(pairs[at].left).choices)
 
   lefts = pairs.map(pair => pair.left)
-  prove pairs.map(pair => pair.right)[at] < target.rows.size
   prove every i in 0..at { routes.key_at(i) != source.term(pairs[at].left).choices } by {
-    prove lefts[i] != lefts[at]
     terms_differ(source.shape, min(lefts[i], lefts[at]), max(lefts[i], lefts[at]))
   }
 }
@@ -91,12 +79,6 @@ proof fn routes_are_complete(
       and rights[at] < target.rows.size
       and pairs[at].is_sound(source, target)
   }
-
-  prove every row in 0..source.rows.size { routes.has(source.term(row).choices) } by {
-    if lefts.find_where(each => each == row) is some(at) {
-      prove routes.key_at(at) == source.term(row).choices
-    }
-  }
 }
 
 proof fn routes_undo(
@@ -113,9 +95,7 @@ proof fn routes_undo(
 
   claim undoes(back, there)
 
-  prove every at in 0..pairs.size { back.position(there.value_at(at).choices) == at } by {
-    prove back.key_at(at) == there.value_at(at).choices
-  }
+  prove every at in 0..pairs.size { back.position(there.value_at(at).choices) == at }
 }
 
 proof fn value_has_route(plan: Plan, value: Value) {
@@ -158,8 +138,5 @@ proof fn types_are_kept(plan: Plan, before: Value, after: Value) {
     term_is_case(from, route.from_row)
     term_is_case(to, route.to_row)
     prove keeps_types(route.sources, types_in(from, before), types_in(to, after))
-    prove every at, source in route.sources {
-      pieces(from, before).basics[source] == pieces(to, after).basics[at]
-    }
   }
 }

@@ -63,7 +63,5 @@ pub proof fn like_parts_have_one_type(own: Outline, other: Outline, a: [PartId],
   if a.size > 0 {
     last = a.size - 1
     like_parts_have_one_type(own, other, a[..last], b[..last])
-    prove is_like(own, other, a[last], b[last]) and own.type_at(a[last]) == own.type_at(b[last])
-    prove a == a[..last] + [a[last]] and b == b[..last] + [b[last]]
   }
 }

@@ -93,9 +93,6 @@ proof fn twins_look_alike(
     (side, other) = (two.side, two.side.other())
     (a, b) =
       (matcher.clue_marks(clue, things, side, two.a), matcher.clue_marks(clue, things, side, two.b))
-    prove every at, thing in group.on(side) {
-      is_sorted_copy(marks_on(marks, side)[at], matcher.clue_marks(clue, things, side, thing))
-    }
 
     prove every at, thing in group.on(other) { agree_on(marks_on(marks, other)[at], a, b) } by {
       known = matcher.clue_marks(clue, things, other, thing)
@@ -137,8 +134,6 @@ proof fn together_is_no_pair(groups: [Group], two: Two) {
   require are_pairs(groups) and times_in(groups, two.side, two.a) > 0 and two.a != two.b
 
   claim not is_together(groups, two)
-
-  part_of_whole(groups, two.side, two.a)
 }
 
 proof fn twin_fields_tie(matcher: Matcher, groups: [Group], left: Size, right: Size) {
@@ -177,12 +172,8 @@ proof fn no_twins_are_paired(matcher: Matcher, groups: [Group], pairs: [RowPair]
 
   claim not has_twins(own, other)
 
-  prove are_pairs(groups)
   prove every row in 0..own.rows.size { not has_twin_fields(own, other, row) } by {
     part_of_whole(groups, side, Size(row))
-    if groups.find_where(group => group.on(side).has(Size(row))) is some(at) {
-      prove row == if side is :left { pairs[at].left } else { pairs[at].right }
-    }
   }
 
   prove every row in 0..own.rows.size {

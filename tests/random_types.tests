@@ -176,11 +176,11 @@ test "hints that pair the cases in any way that basic types allow are accepted" 
     hints.push(:case(rule.from.choices, partner.choices))
   }
 
-  match compare(left, maker.shuffled(left), hints) {
-    :same(plans) => for hint in hints { expect_followed(hint, plans.forward, left) }
-    :ambiguous(ties) => expect ties.all(tie => tie is :fields(_, _))
-    else => panic("hints changed whether the types are the same")
-  }
+  verdict = compare(left, maker.shuffled(left), hints)
+  expect verdict is :same(_)
+    or (verdict is :ambiguous(ties) and ties.all(tie => tie is :fields(_, _)))
+  :same(plans) = verdict else return
+  for hint in hints { expect_followed(hint, plans.forward, left) }
 }
 
 fn expect_followed(hint: Hint, plan: Plan, left: Shape) {
