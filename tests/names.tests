@@ -113,3 +113,39 @@ test "a variant can be factored out of another, either way round" {
 test "names single out the case that has no counterpart" {
   expect outcome("<red | green>", "<green | blue | red>") == "different: only on the right: [blue]"
 }
+
+test "a choice goes first by its whole place" {
+  both = `{ a: { b: { k: <y | n> } }, b: { a: { k: <y | n> } } }`
+  expect has_rule(both, both, "[a.b.k.y, b.a.k.n] => [a.b.k.y, b.a.k.n]")
+}
+
+test "for a choice, the names in its place that both types use come before its field's own name" {
+  left = `{ a: { b: <y | n> }, w: { a: <y | n> } }`
+  right = `{ b: { a: <y | n> }, v: { b: <y | n> } }`
+  expect has_rule(left, right, "[a.b.y, w.a.n] => [b.a.y, v.b.n]")
+}
+
+test "a name that every candidate on one side has says nothing" {
+  expect outcome(`{ a: { b: T }, w: { a: T } }`, `{ b: { a: T }, v: { b: T } }`)
+    == "[] => [], w.a -> b.a, a.b -> v.b"
+}
+
+test "own names settle nothing if some have no namesake" {
+  field_type = each("T", "<y | n>")
+  left = `{ g: { x: X }, y: X }`.replace("X", field_type)
+  right = `{ x: X, g: { z: X } }`.replace("X", field_type)
+  expect compare(parse(left), parse(right)) is :ambiguous(_)
+}
+
+test "a choice's name alone comes before the names of the fields beside it" {
+  expect has_rule(
+    `<p: { k: <a>, x: T, j: {} } | q: { k: <b>, y: T }>`,
+    `<r: { j: <b>, x: T, k: {} } | s: { j: <a>, y: T }>`,
+    "[p, p.k.a] => [s, s.j.a], p.x -> s.y",
+  )
+}
+
+test "a field's own name isn't one of its groups" {
+  expect outcome(`{ g: <x: T>, z: T, x: U }`, `{ x: T, g: { z: T }, u: U }`)
+    == "[g.x] => [], g.x -> x, z -> g.z, x -> u"
+}
