@@ -5,8 +5,9 @@
   the order that README.md gives, and a weaker clue never undoes a stronger one. So a case's name
   wins over the names of its fields, and a field's own name can move it into a group or out of one.
   Where it would do both, as from `home.phone` to `work.phone`, the names contradict each other, and
-  the package asks for a hint. One pairing is made without a name: if just one candidate is left on
-  each side, there's no choice to make.
+  the package asks for a hint, unless basic types or the names of that field's own cases settle it.
+  One pairing is made without a name: if just one candidate is left on each side, there's no choice
+  to make.
 - **What does the size limit count?** The parts of all of a type's cases, since that is what takes
   time and memory. A limit on the number of cases alone would let a wide record use any amount.
 
@@ -17,8 +18,11 @@
 3. Reaching the size limit is never reported as proof that the types differ.
 4. Types are called different only if they really are, so never after mere regrouping, reordering
    or factoring.
-5. A plan accepts exactly the values of its source type, and gives a value of its target type.
+5. A plan accepts exactly the values of its source type, and gives a value of its target type, with
+   each basic value in a field of its own basic type.
 6. A hint is followed or refused. It's never ignored.
+7. The order of fields and cases has no effect on a verdict, or on which hint is refused and why.
+8. `rules()` says what `convert` does.
 
 ## Other rules
 - Over the size limit, the hints aren't looked at, and even types that plainly differ are undecided.

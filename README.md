@@ -59,15 +59,16 @@ record of 999,000 fields, takes 5 s and 2 GB. Time and memory grow with depth as
 ## How ties are settled
 
 Only cases and fields with the same basic types can be paired. Among those, hints come first, and
-then names. If one candidate is left on each side, they're paired. Order never counts.
+then names. If one candidate is left on each side, they're paired. A name that all the candidates on
+one side have says nothing, and the order of fields and cases never counts.
 
 - **Fields** go by their whole place, such as `billing.city`, then by the names in it that both
   sides use, and then by their own name alone, if every field that's left has a namesake.
 - **Cases** go by the names of their choices and of the fields that those are made in, and then by
   the names of the fields that they hold.
 - **A field's own name** can move it into a group or out of one. But if it would do both, and both
-  types name both groups, the names contradict each other and it's a tie. So `home.phone` doesn't go
-  to `work.phone` when it could go to `home.fax`.
+  types name both groups, the names contradict each other, and settle nothing. So `home.phone`
+  doesn't go to `work.phone` when it could as well go to `home.fax`.
 
 A hint names places, with the left type's first. An optional's cases are `none` and `some`.
 
@@ -82,26 +83,40 @@ names no part or can't be followed, `compare` fails with a `BadHint` that says w
 
 ## What's proved
 
-These hold for every call that returns or fails.
+The claims are on `compare` in shapes.stet, and on `Plan.convert` and `there_and_back` in
+core/plan.stet. They suppose that memory doesn't run out, and that a Shape built by hand isn't too
+deep for the stack.
 
-- Converting there and back returns the original value, in either direction. That the two plans'
-  tables are each other's inverse is checked whenever they're built, and the rest is proved from it.
-- A plan refuses exactly the values that aren't of its source type, and gives a value of its target
-  type. Those are the two types that were compared.
-- The verdict is `:too_large` exactly when a type's size is over the limit, so reaching the limit is
-  never reported as a difference. That this size is the size of the expanded list is only tested.
+- **Converting there and back returns the original value,** in either direction.
+- **A plan converts every value of its source type, and refuses all others.** It never panics. The
+  result is of the target type, and each basic value is in a field of its own basic type. Those are
+  the two types that were compared.
+- **The verdict is `:too_large` exactly when a type is over the limit,** so reaching the limit is
+  never reported as a difference. The size that's held against the limit is the size of the list of
+  cases that's then made.
+- **Within the limit, the verdict is `:different` exactly when the types differ,** unless a hint is
+  refused. They differ if, for some basic types, one has more cases than the other that hold just
+  those. What the mismatches list is only tested.
+- **Without hints, twins are never paired.** Twins are two fields of one case that have the same
+  basic type, or two cases with the same parts in the same order, whose places differ only in names
+  that the other type doesn't use. Other ties, and ties that hints leave, are only tested.
+- **Without hints, `compare` never fails.** With or without them, it never panics, apart from five
+  helpers for hints that its claim lists, which are only tested.
 
 ## What's only tested
 
 With examples, and with random types against a plain model:
 
-- Types are called different exactly when they are, and the mismatches account for the difference.
-- No pairing is arbitrary: the order of fields and cases has no effect, and twin fields with new
-  names are always a tie.
-- Each value lands in a field of its own basic type, and in the one that names and hints point to.
-- Every hint is followed or refused.
-- Nothing panics, apart from `Value.of_fields` when it's given a name twice, and a Shape built by
-  hand that's too deep for the stack.
+- No other pairing is arbitrary. With hints or without, it makes no difference to the verdict, or to
+  which hint is refused and why, if fields and cases are reordered, or if every name is respelled in
+  step on both sides.
+- Names settle what they should. Fields of random records are paired just as the rules above say,
+  and reshaping a type with unique names needs no hints. The order of the clues for cases has
+  examples.
+- Every hint is followed or refused. Hints that pair cases, or a record's fields, in any way that
+  the basic types allow are accepted.
+- The mismatches account for the whole difference, and answering ties ends in plans.
+- Each value meets exactly one of `rules()`, and following that rule gives what `convert` does.
+- `rules()` and `parse` don't panic. `Value.of_fields` does if it's given a name twice.
 
-`rules()`, `parse` and the messages are tested with examples, and test/large.stet runs the largest
-types.
+`parse` and the messages are tested with examples, and test/large.stet runs the largest types.
