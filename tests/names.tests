@@ -149,3 +149,26 @@ test "a field's own name isn't one of its groups" {
   expect outcome(`{ g: <x: T>, z: T, x: U }`, `{ x: T, g: { z: T }, u: U }`)
     == "[g.x] => [], g.x -> x, z -> g.z, x -> u"
 }
+
+test "an optional that moves past a group keeps its value when the other is absent" {
+  expect has_rule(
+    `{ contact: { email: T }?, phone: T? }`,
+    `{ email: T?, details: { phone: T }? }`,
+    "[contact.some, phone.none] => [email.some, details.none], contact.some.email -> email.some",
+  )
+
+  expect has_rule(
+    `{ a: { b: T }?, b: { a: T }? }`,
+    `{ a: { b: T? }, b: { a: T? } }`,
+    "[a.some, b.none] => [a.b.some, b.a.none], a.some.b -> a.b.some",
+  )
+}
+
+test "being optional doesn't overrule a field's name, or a hint" {
+  (left, right) = (`{ a: T?, b: <x: T | y> }`, `{ a: <p: T | q>, b: T? }`)
+  rule = "[a.some, b.y] => [a.p, b.none], a.some -> a.p"
+  expect has_rule(left, right, rule)
+
+  (other, hint) = (left.replace("a", "c").replace("b", "d"), same_field("c.some", "a.p"))
+  expect has_rule(other, right, "[c.some, d.y] => [a.p, b.none], c.some -> a.p", [hint])
+}
