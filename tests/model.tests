@@ -112,7 +112,7 @@ pub fn Maker.new(seed: u64, has_unique_names: Bool = false) -> Maker {
 
 pub fn Maker.below(edit self, n: Int) -> Int { @rng.below(n) }
 
-fn Maker.fresh_name(edit self) -> Text {
+pub fn Maker.fresh_name(edit self) -> Text {
   @names_made += 1
   "n{@names_made}"
 }

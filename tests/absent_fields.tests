@@ -1,0 +1,83 @@
+// Two teams give the same names to some fields that may be absent, but each says so in its own way,
+// and at its own depth. Every value has to go to the field of its own name, in every case.
+import shapes { Place, Shape, compare }
+import ./model { Maker, contents, samples }
+import ./trials { any_of }
+
+type Spelling = optional | same_cases | optional_or_new_cases
+
+fn maybe(edit maker: Maker, spelling: Spelling, take content: Shape) -> Shape {
+  (present, absent) = match spelling {
+    :same_cases => (Text("just"), Text("nothing"))
+    :optional_or_new_cases if maker.below(2) == 0 => (maker.fresh_name(), maker.fresh_name())
+    else => return :optional(content)
+  }
+
+  :variant(Map.of_pairs([(present, content), (absent, Shape.unit())]))
+}
+
+// A record with a T at each place, which may be absent from some level on.
+fn record_of(edit maker: Maker, spelling: Spelling, places: [Place]) -> Shape {
+  var fields = Map<Text, Shape>()
+  for place in places {
+    level = maker.below(place.size)
+    var shape = Shape.basic("T")
+    for at, name in reverse place {
+      if at == level { shape = maybe(edit maker, spelling, shape) }
+      if at > 0 { shape = :record(Map.of_pairs([(copy name, shape)])) }
+    }
+
+    fields[place[0]] = shape
+  }
+
+  :record(fields)
+}
+
+// The same places, with some of them in a group that the other team doesn't have.
+fn regrouped(edit maker: Maker, places: [Place]) -> List<Place> {
+  places.map(place => {
+    var longer = copy place
+    if maker.below(2) == 0 { longer.insert(maker.below(place.size), maker.fresh_name()) }
+    longer
+  })
+}
+
+// Only the names that both teams use are single letters.
+fn agreed_names(place: Str) -> List<Str> { place.split('.').filter(name => name.size == 1) }
+
+fn expect_names_kept(left: Shape, right: Shape) {
+  :same(plans) = compare(left, right) else panic("the names leave no choice")
+  for value in samples(left) {
+    for (text, place) in contents(plans.forward.convert(value)) {
+      expect agreed_names(place) == agreed_names(text)
+    }
+  }
+}
+
+test "a value keeps its names however absence is spelled, and wherever groups are added" (
+  seed: u64,
+) {
+  var maker = Maker(seed)
+  all: List<Place> = [["a", "x"], ["b", "y"], ["c", "z"]]
+  for spelling in Spelling.all {
+    for _ in 0..5 {
+      places = all[..2 + maker.below(2)].map(place => copy place[maker.below(2)..])
+      (from, to) = (regrouped(edit maker, places), regrouped(edit maker, places))
+      left = record_of(edit maker, spelling, from)
+      expect_names_kept(left, record_of(edit maker, spelling, to))
+    }
+  }
+}
+
+test "a value keeps its place when optionals move, even if groups and fields share names" (
+  seed: u64,
+) {
+  var maker = Maker(seed)
+  names: List<Text> = ["a", "b", "c"]
+  for _ in 0..10 {
+    places: List<Place> =
+      names[..2 + maker.below(2)].map(group => [copy group, any_of(edit maker, names)])
+    left = record_of(edit maker, :optional, places)
+    expect_names_kept(left, record_of(edit maker, :optional, places))
+  }
+}
