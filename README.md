@@ -64,8 +64,11 @@ one side have says nothing, and the order of fields and cases never counts.
 
 - **Fields** go by their whole place, such as `billing.city`, then by the names in it that both
   sides use, and then by their own name alone, if every field that's left has a namesake.
-- **Cases** go by the names of their choices and of the fields that those are made in, and then by
-  the names of the fields that they hold.
+- **Cases** go by the whole places of their choices, and then of their fields. Next come the names
+  of their choices and of the fields that those are made in, and then the names of the fields that
+  they hold.
+- **Being optional isn't a name,** and nor is being in a field that the other type doesn't name.
+  Those only pair the cases that all names and hints have left.
 - **A field's own name** can move it into a group or out of one. But if it would do both, and both
   types name both groups, the names contradict each other, and settle nothing. So `home.phone`
   doesn't go to `work.phone` when it could as well go to `home.fax`.

@@ -24,6 +24,7 @@ type Matcher {
   basic_types: BasicTypes,
   shared_names: Set<Text>,
   row_clues: List<Clue>,
+  last_row_clues: List<Clue>,
   field_clues: List<Clue>,
   case_hints: CaseHints,
   field_hints: FieldHints,
@@ -31,6 +32,7 @@ type Matcher {
 }
   claim @basic_types.is_for(@sides)
   claim every clue in @row_clues { clue.is_fair(@sides.left.outline, @sides.right.outline) }
+  claim every clue in @last_row_clues { clue.is_fair(@sides.left.outline, @sides.right.outline) }
   claim every clue in @field_clues { clue.is_fair(@sides.left.outline, @sides.right.outline) }
 
 spec fn Matcher.has_no_hints(self) -> Bool {
@@ -47,6 +49,7 @@ fn Matcher.new(take sides: Both<Expansion>, hints: [Hint]) -> Matcher fails BadH
     basic_types: BasicTypes(sides),
     sides,
     row_clues: names.for_rows.map(basis => Clue(basis, outlines, shared_names)),
+    last_row_clues: names.last_for_rows.map(basis => Clue(basis, outlines, shared_names)),
     field_clues: names.for_fields.map(basis => Clue(basis, outlines, shared_names)),
     shared_names,
     case_hints: CaseHints(outlines, hints),
@@ -167,28 +170,45 @@ fn Matcher.group_rows(self) -> List<Group> {
   }
 
   var groups = @basic_types.group_rows(@sides)
-  spec by_type = groups
   proof twin_rows_have_one_type(self)
   groups = @follow_case_hints(groups)
-  for clue in @row_clues {
-    invariant refines(groups, by_type)
-    invariant if @has_no_hints() { @keeps_twin_rows(groups) }
+  groups = @follow_row_clues(@row_clues, groups)
+  groups = @follow_hinted_parts(groups)
+  groups = @follow_row_clues(@last_row_clues, groups)
+  groups
+}
 
-    // Field hints go before each name, since more of them apply as the groups get smaller.
+// Field hints go before each clue and after the last, since more of them apply as the groups get
+// smaller.
+fn Matcher.follow_row_clues(self, clues: [Clue], take groups: List<Group>) -> List<Group> {
+  proved require @has_groups(:rows, groups)
+  proved require every clue in clues { clue.is_fair(@sides.left.outline, @sides.right.outline) }
+  claim refines(result, old groups)
+  claim if @has_no_hints() { @keeps_twins(:rows, result, old groups) }
+
+  for clue in clues {
+    invariant refines(groups, old groups)
+    invariant if @has_no_hints() { @keeps_twins(:rows, groups, old groups) }
+
     groups = @follow_field_hints(groups)
     groups = @follow_clue(clue, :rows, groups)
   }
 
-  // That two rows have a hint's parts is the weakest clue. If it came before names, a hint that was
-  // meant for one pair of cases would change which of the others are paired.
+  @follow_field_hints(groups)
+}
+
+// Puts together the rows that have the two parts of a field hint. If that came before names, a hint
+// that was meant for one pair of cases would change which of the others are paired.
+fn Matcher.follow_hinted_parts(self, take groups: List<Group>) -> List<Group> {
+  proved require @has_groups(:rows, groups)
+  claim refines(result, old groups)
+  claim if @has_no_hints() { identical(result, old groups) }
+
   if @field_hints.is_empty() { return groups }
-  groups = @follow_field_hints(groups)
   proof each_is_below(groups, @count(:rows, :left), @count(:rows, :right))
-  groups = narrow(groups, :ignore, (side, row) => {
+  narrow(groups, :ignore, (side, row) => {
     @field_hints.present_in(side, @row(side, row)).map(index => Mark(index))
   })
-
-  @follow_field_hints(groups)
 }
 
 // Puts together the rows that hold the same in the parts that field hints name.

@@ -1,6 +1,8 @@
 // The facts that names give about the parts of a type.
 import ./groups { Both, Fact, Unshared }
-import ./names_spec { are_shared, facts_of, given_in, known_in, numbered }
+import ./names_spec {
+  applies_to, are_shared, facts_of, given_in, in_shared_field, known_in, numbered,
+}
 import ./outline { Outline, PartId }
 
 // What a clue goes by. Where a field's own name overrules the names of its groups, it has to
@@ -11,10 +13,13 @@ pub table Basis           | unshared: Unshared {
   each_name               | :ignore
   own_name                | :give_up
   choice_and_place        | :ignore
+  held_places             | :ignore
   choice_and_shared_names | :ignore
   choice_and_own_name     | :give_up
   choice_alone            | :ignore
   held_names              | :ignore
+  choice_and_groups       | :ignore
+  presence_alone          | :ignore
 }
 
 pub fn Basis.ignores_groups(self) -> Bool { self is :own_name | :choice_and_own_name }
@@ -25,29 +30,73 @@ pub const for_fields: List<Basis> = [:place, :each_name, :own_name]
 // A choice's name stays joined to its field's, or `a.yes, b.no` would look like `a.no, b.yes`.
 pub const for_rows: List<Basis> = [
   :choice_and_place,
+  :held_places,
   :choice_and_shared_names,
   :choice_and_own_name,
   :choice_alone,
   :held_names,
 ]
 
+// These can pair two choices just because neither's field has a namesake, or because both are
+// `some`. That's no reason to overrule a name or a hint, so they come after all of those.
+pub const last_for_rows: List<Basis> = [:choice_and_groups, :presence_alone]
+
 pub fn facts(basis: Basis, outline: Outline, id: PartId, shared: Set<Text>) -> List<Fact> {
   require id < outline.parts.size
   claim result == facts_of(basis, outline, id, shared)
   claim never panics
 
+  if not applies(basis, outline, id, shared) { return [] }
   part = outline.parts[id]
   match basis {
     :place => [Fact { words: outline.place(id) }]
-    :each_name => each_name(given_names(outline, id))
+    :held_places => [Fact { words: given_names(outline, id) }]
+    :each_name | :held_names => each_name(given_names(outline, id))
     :own_name => [Fact { words: own_name(outline, id) }]
-    :held_names => if part.kind is :basic(_) { each_name(given_names(outline, id)) } else { [] }
-    _ if not part.is_choice() => []
     :choice_and_place => choice(outline.place(part.parent), part.name)
-    :choice_and_shared_names => choice(field_names(outline, part.parent, shared), part.name)
+    :choice_and_shared_names | :choice_and_groups => {
+      choice(field_names(outline, part.parent, shared), part.name)
+    }
     :choice_and_own_name => choice(own_name(outline, part.parent), part.name)
-    :choice_alone => choice([], part.name)
+    :choice_alone | :presence_alone => choice([], part.name)
   }
+}
+
+// Whether a clue has anything to say about a part.
+fn applies(basis: Basis, outline: Outline, id: PartId, shared: Set<Text>) -> Bool {
+  require id < outline.parts.size
+  claim result == applies_to(basis, outline, id, shared)
+
+  part = outline.parts[id]
+  match basis {
+    :place | :each_name | :own_name | :held_places | :held_names => part.kind is :basic(_)
+    _ if not part.is_choice() => false
+    :choice_and_place | :choice_and_own_name => true
+    :choice_and_shared_names => is_in_shared_field(outline, id, shared)
+    :choice_and_groups => not is_in_shared_field(outline, id, shared)
+    :choice_alone => not is_presence(part.name)
+    :presence_alone => is_presence(part.name)
+  }
+}
+
+// Whether a choice only says that something is there or not.
+pub fn is_presence(name: Str) -> Bool { name == "none" or name == "some" }
+
+// Whether both types have the name of the nearest field that a part is in.
+fn is_in_shared_field(outline: Outline, id: PartId, shared: Set<Text>) -> Bool {
+  require id < outline.parts.size
+  claim result == in_shared_field(outline, id, shared)
+
+  var at = id
+  while at != 0 {
+    invariant at < outline.parts.size
+    invariant in_shared_field(outline, at, shared) == in_shared_field(outline, id, shared)
+
+    if outline.parts[at].role is :field { return shared.has(outline.parts[at].name) }
+    at = outline.parts[at].parent
+  }
+
+  false
 }
 
 // A choice's name, after some words about the variant that it's from.

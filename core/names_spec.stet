@@ -1,6 +1,6 @@
 // Why the facts that names give can't tell like parts apart. None of this is compiled.
 import ./groups { Fact }
-import ./names { Basis }
+import ./names { Basis, is_presence }
 import ./outline { Outline, PartId }
 import ./twins { is_like, say_the_same, uses }
 
@@ -47,17 +47,33 @@ pub spec fn numbered(names: [Text]) -> List<Fact> {
   numbered(names[..names.size - 1]) + [Fact { words: [last], time: names.count_of(last) }]
 }
 
-pub spec fn facts_of(basis: Basis, outline: Outline, id: Int, shared: Set<Text>) -> List<Fact> {
-  part = outline.parts.get(id) else return []
+pub spec fn in_shared_field(outline: Outline, id: Int, shared: Set<Text>) -> Bool {
+  decreases max(id, 0)
+
+  if not (0 < id < outline.parts.size) { return false }
+  part = outline.parts[id]
+  if part.role is :field { return shared.has(part.name) }
+  part.parent < id and in_shared_field(outline, part.parent, shared)
+}
+
+pub spec fn applies_to(basis: Basis, outline: Outline, id: Int, shared: Set<Text>) -> Bool {
+  part = outline.parts.get(id) else return false
   match basis {
-    :each_name => numbered(given_in(outline, id))
-    :held_names => if part.kind is :basic(_) { numbered(given_in(outline, id)) } else { [] }
-    :place | :own_name => [Fact { words: words_of(basis, outline, id, shared) }]
-    else => if part.role is :case(_) {
-      [Fact { words: words_of(basis, outline, id, shared) }]
-    } else {
-      []
-    }
+    :place | :each_name | :own_name | :held_places | :held_names => part.kind is :basic(_)
+    _ if part.role is not :case(_) => false
+    :choice_and_place | :choice_and_own_name => true
+    :choice_and_shared_names => in_shared_field(outline, id, shared)
+    :choice_and_groups => not in_shared_field(outline, id, shared)
+    :choice_alone => not is_presence(part.name)
+    :presence_alone => is_presence(part.name)
+  }
+}
+
+pub spec fn facts_of(basis: Basis, outline: Outline, id: Int, shared: Set<Text>) -> List<Fact> {
+  if not applies_to(basis, outline, id, shared) { return [] }
+  match basis {
+    :each_name | :held_names => numbered(given_in(outline, id))
+    else => [Fact { words: words_of(basis, outline, id, shared) }]
   }
 }
 
@@ -66,11 +82,14 @@ spec fn words_of(basis: Basis, outline: Outline, id: Int, shared: Set<Text>) -> 
   part = outline.parts.get(id) else return []
   match basis {
     :place => place_in(outline, id)
+    :held_places => given_in(outline, id)
     :own_name => own_in(outline, id)
     :choice_and_place => place_in(outline, part.parent) + [part.name]
-    :choice_and_shared_names => known_in(outline, part.parent, shared).sorted() + [part.name]
+    :choice_and_shared_names | :choice_and_groups => {
+      known_in(outline, part.parent, shared).sorted() + [part.name]
+    }
     :choice_and_own_name => own_in(outline, part.parent) + [part.name]
-    :choice_alone | :each_name | :held_names => [part.name]
+    :choice_alone | :presence_alone | :each_name | :held_names => [part.name]
   }
 }
 
@@ -115,6 +134,7 @@ proof fn names_are_alike(own: Outline, other: Outline, a: PartId, b: PartId, sha
   claim are_alike(other, place_in(own, a), place_in(own, b))
     and are_alike(other, given_in(own, a), given_in(own, b))
   claim known_in(own, a, shared) == known_in(own, b, shared)
+  claim in_shared_field(own, a, shared) == in_shared_field(own, b, shared)
   decreases a
 
   if a != b {
@@ -184,9 +204,9 @@ pub proof fn twin_facts(
   claim facts_of(basis, own, a, shared).count_of(fact)
     == facts_of(basis, own, b, shared).count_of(fact)
 
+  names_are_alike(own, other, a, b, shared)
   if basis is :each_name | :held_names {
     names_are_used(other, id, shared)
-    names_are_alike(own, other, a, b, shared)
     numbered_alike(other, given_in(own, a), given_in(own, b), fact)
   } else {
     words_are_used(basis, other, id, shared)
