@@ -172,3 +172,18 @@ test "being optional doesn't overrule a field's name, or a hint" {
   (other, hint) = (left.replace("a", "c").replace("b", "d"), same_field("c.some", "a.p"))
   expect has_rule(other, right, "[c.some, d.y] => [a.p, b.none], c.some -> a.p", [hint])
 }
+
+test "a field's own name doesn't take it to another group when it could be a renamed field" {
+  field_type = each("T", "T?", "<yes | no>")
+  left = `{ home: { phone: X, pager: X }, work: { id: U } }`.replace("X", field_type)
+  right = `{ home: { fax: X }, work: { phone: X, id: U } }`.replace("X", field_type)
+  expect compare(parse(left), parse(right)) is :ambiguous(_)
+  hint = same_field("home.phone", each("home.fax", "work.phone"))
+  expect compare(parse(left), parse(right), [hint]) is :same(_)
+}
+
+test "nor does it pair two cases by going to another group" {
+  left = `<p: { home: { phone: T } } | q: { home: { pager: T }, work: {} }>`
+  right = `<r: { home: { fax: T } } | s: { work: { phone: T } }>`
+  expect compare(parse(left), parse(right)) is :ambiguous(_)
+}
