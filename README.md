@@ -70,8 +70,9 @@ one side have says nothing, and the order of fields and cases never counts.
 - **Being optional isn't a name,** and nor is being in a field that the other type doesn't name.
   Those only pair the cases that all names and hints have left.
 - **A field's own name** can move it into a group or out of one. But if it would do both, and both
-  types name both groups, the names contradict each other, and settle nothing. So `home.phone`
-  doesn't go to `work.phone` when it could as well go to `home.fax`.
+  types name both groups, the names contradict each other. They then settle neither that field nor
+  any that seems renamed. So `home.phone` doesn't go to `work.phone` when it could as well go to
+  `home.fax`.
 
 A hint names places, with the left type's first. An optional's cases are `none` and `some`.
 

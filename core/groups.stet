@@ -207,7 +207,13 @@ pub fn narrow(
 }
 
 // Narrows one group. Two things are only parted by a mark that the other side has too.
-pub fn Group.split(self, unshared: Unshared, take marks: Marks) -> List<Group> {
+// `in_doubt` has things on the left that stay with the rest, along with all that they agree with.
+pub fn Group.split(
+  self,
+  unshared: Unshared,
+  take marks: Marks,
+  in_doubt: Set<Size> = Set(),
+) -> List<Group> {
   proved require @is_marked_by(marks)
   claim refines(result, [self])
   claim every two: Two {
@@ -224,7 +230,7 @@ pub fn Group.split(self, unshared: Unshared, take marks: Marks) -> List<Group> {
   keyed = @by_marks(kept)
   proof keyed_together(keyed, self, kept)
   entries = keyed.into_list()
-  parts = gather(entries)
+  parts = gather(entries, in_doubt)
   proof whole_is_refined(parts, self)
   parts
 }
@@ -255,8 +261,9 @@ fn Group.telling(self, unshared: Unshared, marks: Marks) -> Set<Mark>? {
   telling
 }
 
-// Keeps the groups that are balanced and have marks in common, and joins all the others.
-fn gather(take keyed: List<(List<Mark>, Group)>) -> List<Group> {
+// Keeps the groups that are balanced, have marks in common and aren't in doubt, and joins all the
+// others.
+fn gather(take keyed: List<(List<Mark>, Group)>, in_doubt: Set<Size>) -> List<Group> {
   spec before = (old keyed).map(entry => entry.1)
 
   claim has_same_things(result, before)
@@ -276,7 +283,8 @@ fn gather(take keyed: List<(List<Mark>, Group)>) -> List<Group> {
     }
 
     prove before[..at + 1] == before[..at] + [group]
-    if group.is_balanced() and not shared.is_empty() {
+    is_sure = not shared.is_empty() and not group.left.any(thing => in_doubt.has(thing))
+    if group.is_balanced() and is_sure {
       groups.push(group)
     } else {
       rest.left.extend(group.left)

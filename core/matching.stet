@@ -1,5 +1,5 @@
 // Pairs the rows of two expanded types, and then the basic values of each pair of rows.
-part matching_proof, twins_proof
+part contradictions, matching_proof, twins_proof
 
 import ./basic_types { BasicTypes }
 import ./case_hints { CaseHints }
@@ -12,7 +12,7 @@ import ./groups_spec {
   is_together, keeps_apart, next_refined, part_of_whole, refines, times_in,
 }
 import ./hint { BadHint, Hint, partition_by_hints }
-import ./names
+import ./names { Basis, Membership }
 import ./outline { PartId, is_in_order }
 import ./plan { RowPair, is_pairing, is_shuffle, keeps_types, plans_for }
 import ./terms { hold_the_same }
@@ -326,7 +326,28 @@ fn Matcher.follow_clue(self, clue: Clue, things: Things, take groups: List<Group
   narrowed
 }
 
+// Narrows one group by a clue, except where names contradict each other.
 fn Matcher.split(self, clue: Clue, things: Things, group: Group) -> List<Group> {
+  proved require clue.is_fair(@sides.left.outline, @sides.right.outline)
+  proved require @has_group(things, group)
+  claim refines(result, [group]) and @keeps_twins(things, result, [group])
+  claim never panics
+
+  parts = @split_by_marks(clue, things, group, Set())
+  if parts.size == 1 { return parts }
+  proof each_is_below([group], @count(things, :left), @count(things, :right))
+  proof each_is_below(parts, @count(things, :left), @count(things, :right))
+  in_doubt = @in_doubt(clue.basis, things, group, parts)
+  if in_doubt.is_empty() { parts } else { @split_by_marks(clue, things, group, in_doubt) }
+}
+
+fn Matcher.split_by_marks(
+  self,
+  clue: Clue,
+  things: Things,
+  group: Group,
+  in_doubt: Set<Size>,
+) -> List<Group> {
   proved require clue.is_fair(@sides.left.outline, @sides.right.outline)
   proved require @has_group(things, group)
   claim refines(result, [group]) and @keeps_twins(things, result, [group])
@@ -334,17 +355,7 @@ fn Matcher.split(self, clue: Clue, things: Things, group: Group) -> List<Group> 
 
   marks = group.marks((side, thing) => @marks_of(clue, things, side, thing))
   proof twins_look_alike(self, clue, things, group, marks)
-  parts = group.split(clue.basis.unshared, marks)
-  proof each_is_below([group], @count(things, :left), @count(things, :right))
-  proof each_is_below(parts, @count(things, :left), @count(things, :right))
-  is_contradicted = clue.basis.ignores_groups() and parts.size > 1 and parts.any(part => {
-    names.changes_groups(
-      @memberships(things, :left, part.left),
-      @memberships(things, :right, part.right),
-    )
-  })
-
-  if is_contradicted { [group] } else { parts }
+  group.split(clue.basis.unshared, marks, in_doubt)
 }
 
 fn Matcher.marks_of(self, clue: Clue, things: Things, side: Side, thing: Size) -> List<Mark> {
@@ -354,21 +365,6 @@ fn Matcher.marks_of(self, clue: Clue, things: Things, side: Side, thing: Size) -
     :rows => clue.marks_of(side, @row(side, thing))
     :fields => clue.marks_of(side, [thing])
   }
-}
-
-// The groups that some fields are in, or that some rows make their choices in.
-fn Matcher.memberships(self, things: Things, side: Side, members: [Size]) -> Set<names.Membership> {
-  proved require every thing in members { thing < @count(things, side) }
-
-  outline = @sides.on(side).outline
-  parts = match things {
-    :rows => members.flat_map(
-      row => @row(side, row).filter(id => outline.parts[id].kind is :variant | :optional)
-    )
-    :fields => copy members
-  }
-
-  names.memberships(outline, parts, @shared_names)
 }
 
 fn Matcher.row_pair(self, left: Size, right: Size, field_pairs: [Group]) -> RowPair {

@@ -22,8 +22,6 @@ pub table Basis           | unshared: Unshared {
   presence_alone          | :ignore
 }
 
-pub fn Basis.ignores_groups(self) -> Bool { self is :own_name | :choice_and_own_name }
-
 // Each list has the strongest first. A clue only works on the ties that those before it have left.
 pub const for_fields: List<Basis> = [:place, :each_name, :own_name]
 
@@ -146,6 +144,12 @@ fn given_names(outline: Outline, id: PartId) -> List<Text> {
   steps =
     outline.route(id).filter(step => outline.parts[outline.parts[step].parent].kind != :optional)
   steps.map(step => copy outline.parts[step].name)
+}
+
+pub fn own_names(outline: Outline, parts: [PartId]) -> Set<List<Text>> {
+  proved require every id in parts { id < outline.parts.size }
+
+  Set.of(parts.map(id => own_name(outline, id)))
 }
 
 fn own_name(outline: Outline, id: PartId) -> List<Text> {

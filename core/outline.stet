@@ -170,6 +170,14 @@ pub fn Outline.place(self, id: PartId) -> Place {
   @route(id).map(step => copy @parts[step].name)
 }
 
+// The innermost field that a part is, or is in. If there's none, it's the top.
+pub fn Outline.nearest_field(self, id: PartId) -> PartId {
+  require id < @parts.size
+  claim result < @parts.size
+
+  @route(id).last_where(step => @parts[step].role is :field) else 0
+}
+
 // Whether a part is the content of an optional.
 pub fn Outline.is_some(self, id: PartId) -> Bool {
   @parts[id].role is :case(1) and @parts[@parts[id].parent].kind is :optional

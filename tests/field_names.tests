@@ -39,20 +39,38 @@ fn kin(clue: Clue, pool: Pool, place: Place) -> Pool {
 
 fn settle(clue: Clue, pool: Pool, shared: [Text]) -> List<Pool> {
   if clue is :own_name and not all_have_namesakes(pool) { return [pool] }
-  var pools = List<Pool>(), rest = copy pool
+  var found = List<Pool>()
   for place in pool.left {
-    found = kin(clue, pool, place)
-    if telling_facts(clue, pool, place).is_empty() or found.left.size != found.right.size {
-      continue
+    agreed = kin(clue, pool, place)
+    if not telling_facts(clue, pool, place).is_empty() and agreed.left.size == agreed.right.size {
+      found.push_unique(agreed)
     }
-
-    rest.left.retain(each => not found.left.has(each))
-    rest.right.retain(each => not found.right.has(each))
-    pools.push_unique(found)
   }
 
-  if not rest.left.is_empty() { pools.push(rest) }
-  if clue is :own_name and pools.any(each => changes_groups(each, shared)) { [pool] } else { pools }
+  pools = with_rest(found, pool)
+  if clue is :whole_place or not pools.any(each => changes_groups(each, pool, shared)) {
+    return pools
+  }
+
+  if clue is :own_name { return [pool] }
+  with_rest(
+    found.filter(each => not (changes_groups(each, pool, shared) or is_renamed(each))),
+    pool,
+  )
+}
+
+fn with_rest(found: [Pool], whole: Pool) -> List<Pool> {
+  rest = Pool {
+    left: whole.left.filter(place => not found.any(each => each.left.has(place))),
+    right: whole.right.filter(place => not found.any(each => each.right.has(place))),
+  }
+
+  if rest.left.is_empty() { copy found } else { found + [rest] }
+}
+
+fn is_renamed(pool: Pool) -> Bool {
+  pool.left.any(place => namesakes(pool.right, place).is_empty())
+    or pool.right.any(place => namesakes(pool.left, place).is_empty())
 }
 
 // A name that a whole side has tells nothing, so it needs no namesake.
@@ -67,12 +85,21 @@ fn namesakes(places: [Place], place: Place) -> List<Place> {
   places.filter(each => each.last() == place.last())
 }
 
-fn changes_groups(pool: Pool, shared: [Text]) -> Bool {
+fn changes_groups(pool: Pool, whole: Pool, shared: [Text]) -> Bool {
   pool.left.any(place => {
-    groups = shared.filter(name => name != place.last())
-    before = groups.filter(name => namesakes(pool.left, place).any(each => each.has(name)))
-    after = groups.filter(name => namesakes(pool.right, place).any(each => each.has(name)))
+    before = groups_of(place, pool.left, whole.left, shared)
+    after = groups_of(place, pool.right, whole.right, shared)
     before.any(name => not after.has(name)) and after.any(name => not before.has(name))
+  })
+}
+
+// The shared groups that a field's namesakes are in. One that's true of every candidate says
+// nothing.
+fn groups_of(place: Place, places: [Place], candidates: [Place], shared: [Text]) -> List<Text> {
+  shared.filter(name => {
+    name != place.last()
+      and namesakes(places, place).any(each => each.has(name))
+      and not candidates.all(each => each.last() == place.last() and each.has(name))
   })
 }
 

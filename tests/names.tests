@@ -187,3 +187,15 @@ test "nor does it pair two cases by going to another group" {
   right = `<r: { home: { fax: T } } | s: { work: { phone: T } }>`
   expect compare(parse(left), parse(right)) is :ambiguous(_)
 }
+
+test "a case's name in several fields doesn't look like a field that changes groups" {
+  left = `{ a: { x: <just: T | no> }, b: <just: { y: T } | no>, z: <just: T | no> }`
+  right = `{ a: <just: { x: T } | no>, b: { y: <just: T | no> }, w: <just: { z: T } | no> }`
+  expect compare(parse(left), parse(right)) is :same(_)
+}
+
+test "a field that changes groups in every case doesn't stop names from pairing the cases" {
+  left = `{ home: { id: U }, work: {}, k: <p: { x: T } | q: { y: T }> }`
+  right = `{ home: {}, work: { id: U }, k: <r: { y: T } | s: { x: T }> }`
+  expect has_rule(left, right, "[k.p] => [k.s], home.id -> work.id, k.p.x -> k.s.x")
+}
