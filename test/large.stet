@@ -52,6 +52,18 @@ fn main() {
   case_hints = List.filled_by(50_000, n => same_case("c{n}", "d{n}"))
   expect_same("50,000 case hints", variant(50_000, "c#"), variant(50_000, "d#"), case_hints)
 
+  // A shared field takes a hint for each case that repeats it.
+  beside = "\{ a: T, b: T, kind: {variant(30_000, "c#")} }"
+  shared_hints = List.filled_by(30_000, n => same_field("a", "c{n}.x"))
+  start = Clock.monotonic()
+  expect_same(
+    "30,000 hints on one field",
+    beside,
+    variant(30_000, `c#: { x: T, y: T }`),
+    shared_hints,
+  )
+  if Clock.monotonic() - start > 30s { panic("hints on one field should take about a second") }
+
   // Every pair of cases has a hint that's refused, and each is looked at before one is blamed.
   bad_hints = List.filled_by(50_000, n => same_field("c{n}.a", "c{n}.b"))
   unequal = parse(variant(50_000, `c#: { a: T, b: U }`))
