@@ -1,0 +1,94 @@
+// Hints should cost about what the types themselves do, however many of them name the same part.
+// Each way of giving a hint for every case is timed against the same comparison with no hints.
+import shapes { Hint, Shape, compare, parse, same_case, same_field }
+
+const count = 30_000
+
+// In each pattern, # stands for the number of a case.
+data Style { left: Str, right_case: Str, hints: List<(Str, Str)>, is_about_fields: Bool }
+
+fn styles() -> List<Style> {
+  [
+    Style {
+      left: "a: T, b: T, k: K",
+      right_case: `{ x: T, y: T }`,
+      hints: [("a", "C#.x")],
+      is_about_fields: true,
+    },
+    Style {
+      left: "a: T?, k: K",
+      right_case: `{ x: T? }`,
+      hints: [("a", "C#.x")],
+      is_about_fields: true,
+    },
+    Style {
+      left: "a: T?, k: K",
+      right_case: `{ x: T? }`,
+      hints: [("a.some", "C#.x.some")],
+      is_about_fields: true,
+    },
+    Style { left: "k: K", right_case: `{}`, hints: [("k.c#", "C#")], is_about_fields: false },
+    Style {
+      left: "k: K, z: <y | n>",
+      right_case: "<u | v>",
+      hints: [("k.c# z.y", "C#.u"), ("k.c# z.n", "C#.v")],
+      is_about_fields: false,
+    },
+    Style {
+      left: "z: <y | n>, k: K",
+      right_case: "<u | v>",
+      hints: [("k.c# z.y", "C#.u"), ("k.c# z.n", "C#.v")],
+      is_about_fields: false,
+    },
+  ]
+}
+
+fn variant(case: Str) -> Text {
+  "<{List.filled_by(count, n => case.replace("#", "{n}")).join("|")}>"
+}
+
+fn hints_for(style: Style, prefix: Str) -> List<Hint> {
+  var hints = List<Hint>()
+  for n in 0..count {
+    for (left, right) in style.hints {
+      (from, to) = (left.replace("#", "{n}"), right.replace("C#", "{prefix}{n}"))
+      hints.push(if style.is_about_fields { same_field(from, to) } else { same_case(from, to) })
+    }
+  }
+
+  hints
+}
+
+fn swapped(hint: Hint) -> Hint {
+  match hint {
+    :field(left, right) => :field(right, left)
+    :case(left, right) => :case(right, left)
+  }
+}
+
+fn time_of(left: Shape, right: Shape, hints: [Hint]) -> Duration {
+  start = Clock.monotonic()
+  verdict = compare(left, right, hints) catch bad { panic("{bad}") }
+  if verdict is :different(_) | :too_large(_) { panic("they hold the same, within the limit") }
+  Clock.monotonic() - start
+}
+
+fn expect_cheap(title: Str, left: Shape, right: Shape, hints: [Hint]) {
+  (plain, hinted) = (time_of(left, right, []), time_of(left, right, hints))
+  Console.print("{title}: {plain.ms()} ms, and {hinted.ms()} ms with hints")
+  if hinted > plain * 10 + 3s { panic("{title}: the hints cost too much") }
+}
+
+fn main() {
+  for at, style in styles() {
+    left = parse("\{ {style.left.replace("K", variant("c#"))} }")
+
+    // The cases either keep their names, or are a tie.
+    for prefix in ["c", "d"] {
+      right = parse(variant("{prefix}#: {style.right_case}"))
+      hints = hints_for(style, prefix)
+      expect_cheap("style {at}, {prefix}", left, right, hints)
+      expect_cheap("style {at}, {prefix}, swapped", right, left, hints.map(hint => swapped(hint)))
+    }
+  }
+}
