@@ -88,7 +88,7 @@ pub fn compare(
     hint.first_to_unbalance,
     field_hints.describe,
     field_hints.FieldHints.contents,
-    field_hints.FieldHints.throughout,
+    field_hints.FieldHints.reaching,
     field_hints.FieldHints.stretch,
   ]
 

@@ -4,8 +4,9 @@
 // because a field that one type shares may be a different part in each case of the other.
 import ./expansion { Expansion }
 import ./groups { Both, Fact, Group, Mark, Marker, Side }
+import ./groups_spec { is_below }
 import ./hint { BadHint, Hint, find_part }
-import ./outline { Outline, PartId, row_has }
+import ./outline { Outline, PartId }
 
 // A part that a hint names. `marks` has an item for it and for each part inside it, which say what
 // those are without mentioning where the hinted part is.
@@ -13,6 +14,9 @@ data Hinted { id: PartId, marks: List<List<Mark>> }
 
 pub type FieldHints {
   hinted: Map<Size, Both<Hinted>>,  // The key is the hint's index.
+  // Every hinted part is a key, but each hint is filed under just the one of its parts that has
+  // fewer hints. A shared field may have a hint for every case, and no row should have to try them
+  // all.
   by_part: Both<Map<PartId, List<Size>>>,
 }
 
@@ -24,8 +28,7 @@ pub fn FieldHints.new(outlines: Both<Outline>, hints: [Hint], reading: Reading) 
     fails BadHint {
   claim if hints.is_empty() { succeeds and result.is_empty() }
 
-  var all = FieldHints { hinted: Map(), by_part: Both { left: Map(), right: Map() } }
-  var marker = Marker()
+  var hinted = Map<Size, Both<Hinted>>(), marker = Marker()
   for index, hint in hints {
     :field(left_place, right_place) = hint else continue
     var left = find_part(outlines, index, :left, left_place)
@@ -36,15 +39,31 @@ pub fn FieldHints.new(outlines: Both<Outline>, hints: [Hint], reading: Reading) 
       (left, right) = (outlines.left.parts[left].parent, outlines.right.parts[right].parent)
     }
 
-    all.by_part.left.get_or_insert(left, []).push(index)
-    all.by_part.right.get_or_insert(right, []).push(index)
-    all.hinted[index] = Both {
+    hinted[index] = Both {
       left: describe(outlines.left, left, index, edit marker),
       right: describe(outlines.right, right, index, edit marker),
     }
   }
 
-  all
+  FieldHints { by_part: file_by_part(hinted), hinted }
+}
+
+fn file_by_part(hinted: Map<Size, Both<Hinted>>) -> Both<Map<PartId, List<Size>>> {
+  var uses = Map<(Side, PartId), Int>()
+  for _, parts in hinted {
+    uses.increment((:left, parts.left.id))
+    uses.increment((:right, parts.right.id))
+  }
+
+  var by_part = Both { left: Map<PartId, List<Size>>(), right: Map<PartId, List<Size>>() }
+  for index, parts in hinted {
+    edit left = by_part.left.get_or_insert(parts.left.id, [])
+    edit right = by_part.right.get_or_insert(parts.right.id, [])
+    is_left_rarer = uses[(:left, parts.left.id)] <= uses[(:right, parts.right.id)]
+    if is_left_rarer { left.push(index) } else { right.push(index) }
+  }
+
+  by_part
 }
 
 fn describe(outline: Outline, top: PartId, index: Size, edit marker: Marker) -> Hinted {
@@ -68,24 +87,75 @@ fn describe(outline: Outline, top: PartId, index: Size, edit marker: Marker) -> 
 
 pub fn FieldHints.is_empty(self) -> Bool { @hinted.is_empty() }
 
-// The indexes of the hints whose part on this side is in the row.
-pub fn FieldHints.present_in(self, side: Side, row: [PartId]) -> List<Size> {
-  var present = List<Size>()
-  for id in row {
-    if @by_part.on(side).get(id) is some(indexes) { present.extend(indexes) }
+// How many of a group's rows have each of a hint's parts.
+data Reach { index: Size, parts: Both<PartId>, rows: Both<Int> }
+
+fn Reach.is_throughout(self, group: Group) -> Bool {
+  @rows.left == group.left.size and @rows.right == group.right.size
+}
+
+// The hints that a pair of these rows could come under.
+fn FieldHints.reaching(self, sides: Both<Expansion>, rows: Group) -> List<Reach> {
+  proved require is_below(rows, sides.left.rows.size, sides.right.rows.size)
+
+  holders = Both {
+    left: @count_holders(:left, sides.left, rows.left),
+    right: @count_holders(:right, sides.right, rows.right),
   }
 
-  present
+  var found = List<Reach>()
+  for side in [Side.left, :right] {
+    for id, _ in holders.on(side) {
+      for index in @by_part.on(side)[id] {
+        parts = Both { left: @hinted[index].left.id, right: @hinted[index].right.id }
+        left = holders.left.get(parts.left) else continue
+        right = holders.right.get(parts.right) else continue
+        found.push(Reach { index, parts, rows: Both { left, right } })
+      }
+    }
+  }
+
+  found
+}
+
+// How many of these rows have each hinted part.
+fn FieldHints.count_holders(self, side: Side, own: Expansion, rows: [Size]) -> Map<PartId, Int> {
+  proved require every row in rows { row < own.rows.size }
+
+  var holders = Map<PartId, Int>()
+  for row in rows {
+    for id in own.rows[row] {
+      if @by_part.on(side).has(id) { holders.increment(id) }
+    }
+  }
+
+  holders
 }
 
 // The indexes of the hints whose parts are in every one of these rows.
 pub fn FieldHints.throughout(self, sides: Both<Expansion>, rows: Group) -> List<Size> {
-  first = rows.left.first() else return []
-  @present_in(:left, sides.left.rows[first]).filter(index => {
-    parts = @hinted[index]
-    rows.left.all(row => row_has(sides.left.rows[row], parts.left.id))
-      and rows.right.all(row => row_has(sides.right.rows[row], parts.right.id))
-  })
+  proved require is_below(rows, sides.left.rows.size, sides.right.rows.size)
+
+  @reaching(sides, rows).filter(reach => reach.is_throughout(rows)).map(reach => reach.index)
+}
+
+// For each part, the hints about it that could say which of these rows go together. If every row
+// needs a partner, a part that a whole side has can't.
+pub fn FieldHints.telling(
+  self,
+  sides: Both<Expansion>,
+  rows: Group,
+) -> Both<Map<PartId, List<Mark>>> {
+  proved require is_below(rows, sides.left.rows.size, sides.right.rows.size)
+
+  var hints = Both { left: Map<PartId, List<Mark>>(), right: Map<PartId, List<Mark>>() }
+  for reach in @reaching(sides, rows) {
+    if rows.is_balanced() and max(reach.rows.left, reach.rows.right) == rows.left.size { continue }
+    hints.left.get_or_insert(reach.parts.left, []).push(reach.index)
+    hints.right.get_or_insert(reach.parts.right, []).push(reach.index)
+  }
+
+  hints
 }
 
 // The stretch of a row that is a hint's part and all that's inside it.

@@ -206,9 +206,20 @@ fn Matcher.follow_hinted_parts(self, take groups: List<Group>) -> List<Group> {
 
   if @field_hints.is_empty() { return groups }
   proof each_is_below(groups, @count(:rows, :left), @count(:rows, :right))
-  narrow(groups, :ignore, (side, row) => {
-    @field_hints.present_in(side, @row(side, row)).map(index => Mark(index))
-  })
+  var narrowed = List<Group>()
+  for at, rows in groups {
+    invariant refines(narrowed, groups[..at])
+
+    hints = @field_hints.telling(@sides, rows)
+    parts = narrow([rows], :ignore, (side, row) => {
+      @row(side, row).flat_map(id => copy hints.on(side).get(id) else [])
+    })
+
+    proof next_refined(narrowed, parts, groups, at)
+    narrowed.append(parts)
+  }
+
+  narrowed
 }
 
 // Puts together the rows that hold the same in the parts that field hints name.
