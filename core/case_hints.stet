@@ -1,48 +1,56 @@
 // Finds which case hints a row comes under.
 import ./groups { Both, Mark, Side }
 import ./hint { BadHint, Hint, find_part }
-import ./outline { Outline, PartId, row_has }
-import ./shape { Place }
+import ./outline { Outline, PartId }
 
-// One side of a hint.
-data Condition { hint: Size, parts: List<PartId> }
+// One side of each hint, as a tree. A node stands for the parts on the way to it, in order, so a
+// row only tries the conditions whose first parts it has. Node 0 stands for no parts.
+type Conditions {
+  edges: Map<(Size, PartId), Size> = Map(),
+  inner_nodes: Set<Size> = Set(),
+  hints: Map<Size, List<Mark>> = Map(),  // The key is the node that has all of a hint's parts.
+}
 
-// Each condition is filed under its last part, so that a row only tries those that it may meet.
-pub type CaseHints { conditions: Both<Map<PartId, List<Condition>>> }
+fn Conditions.add(edit self, hint: Size, parts: [PartId]) {
+  var node: Size = 0
+  for part in Set.of(parts).keys().sorted() {
+    @inner_nodes.add(node)
+    node = @edges.get_or_insert((node, part), @edges.size + 1)
+  }
+
+  @hints.get_or_insert(node, []).push(hint)
+}
+
+fn Conditions.met_by(self, row: [PartId]) -> List<Mark> {
+  var met = copy @hints.get(0) else [], open: List<Size> = [0]
+  for id in row {
+    for node in open.filter_map(from => copy @edges.get((from, id))) {
+      if @hints.get(node) is some(hints) { met.extend(hints) }
+      if @inner_nodes.has(node) { open.push(node) }
+    }
+  }
+
+  met
+}
+
+pub type CaseHints { conditions: Both<Conditions> }
 
 pub fn CaseHints.new(outlines: Both<Outline>, hints: [Hint]) -> CaseHints fails BadHint {
   claim if hints.is_empty() { succeeds and result.is_empty() }
 
-  var left = Map<PartId, List<Condition>>(), right = Map<PartId, List<Condition>>()
+  var left = Conditions {}, right = Conditions {}
   for index, hint in hints {
     :case(left_places, right_places) = hint else continue
-    file(edit left, condition(outlines, index, :left, left_places))
-    file(edit right, condition(outlines, index, :right, right_places))
+    left.add(index, left_places.map(place => find_part(outlines, index, :left, place)))
+    right.add(index, right_places.map(place => find_part(outlines, index, :right, place)))
   }
 
   CaseHints { conditions: Both { left, right } }
 }
 
-pub fn CaseHints.is_empty(self) -> Bool { @conditions.left.is_empty() }
-
-fn condition(outlines: Both<Outline>, hint: Size, side: Side, places: [Place]) -> Condition {
-  Condition { hint, parts: places.map(place => find_part(outlines, hint, side, place)) }
-}
-
-fn file(edit conditions: Map<PartId, List<Condition>>, take condition: Condition) {
-  last = condition.parts.max() else 0  // Every row has part 0, and meets an empty condition.
-  conditions.get_or_insert(last, []).push(condition)
-}
+pub fn CaseHints.is_empty(self) -> Bool { @conditions.left.hints.is_empty() }
 
 // Returns the indexes of the hints whose condition on this side the row meets.
 pub fn CaseHints.met_by(self, side: Side, row: [PartId]) -> List<Mark> {
-  var met = List<Mark>()
-  for id in row {
-    conditions = @conditions.on(side).get(id) else continue
-    for each in conditions {
-      if each.parts.all(part => row_has(row, part)) { met.push(each.hint) }
-    }
-  }
-
-  met
+  @conditions.on(side).met_by(row)
 }

@@ -195,10 +195,6 @@ pub fn Outline.find(self, place: [Text]) -> PartId? {
 // One case of the expanded type: the parts that a value has once every choice is made, in order.
 pub type Row = List<PartId>
 
-pub fn row_has(row: [PartId], id: PartId) -> Bool {
-  row.get(row.partition_point(each => each < id)) == id
-}
-
 // The case of the type that a row stands for.
 pub spec fn Outline.term(self, row: [PartId]) -> Term {
   claim result.parts == row.size
