@@ -46,6 +46,15 @@ test "a shared field takes a hint for each case that repeats it" {
   expect has_rule(left_flags, right_flags, "[a.t, b.f, k.q] => [q, q.x.f, q.y.t]", hints)
 }
 
+test "a hint about a shared optional overrules its name in each case that repeats it" {
+  left = `{ a: T?, b: T?, k: <p | q> }`
+  right = `<p: { a: T?, b: T? } | q: { a: T?, b: T? }>`
+  inside = each("", ".some")
+  hints = ["p", "q"].map(case => same_field("a{inside}", "{case}.b{inside}"))
+  rule = "[a.some, b.none, k.p] => [p, p.a.none, p.b.some], a.some -> p.b.some"
+  expect has_rule(left, right, rule, hints)
+}
+
 test "a field hint pairs the cases that nothing else does" {
   expect outcome(`<a: { x: T } | b: { y: T }>`, `<c: { u: T } | d: { v: T }>`, [
     same_field("a.x", "d.v"),
