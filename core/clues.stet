@@ -40,6 +40,30 @@ fn mark_parts(
   marks
 }
 
+// The same clue, without any mark that one of these parts has.
+pub fn Clue.ignoring(self, parts: Both<Set<PartId>>) -> Clue {
+  // Both sides lose the same marks, so it's still fair.
+  claim every left: Outline {
+    every right: Outline {
+      if @is_fair(left, right) { result.is_fair(left, right) }
+    }
+  }
+
+  var ignored = Set<Mark>()
+  for side in [Side.left, :right] {
+    for id, marks in @marks.on(side) {
+      if parts.on(side).has(id) { ignored.extend(marks) }
+    }
+  }
+
+  marks = Both { left: without(@marks.left, ignored), right: without(@marks.right, ignored) }
+  Clue { basis: @basis, marks }
+}
+
+fn without(marks: [List<Mark>], ignored: Set<Mark>) -> List<List<Mark>> {
+  marks.map(held => held.filter(mark => not ignored.has(mark)))
+}
+
 pub fn Clue.marks_of(self, side: Side, parts: [PartId]) -> List<Mark> {
   claim result == marks_in(marks_on(@marks, side), parts)
 

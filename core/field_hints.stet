@@ -10,7 +10,7 @@ import ./outline { Outline, PartId }
 
 // A part that a hint names. `marks` has an item for it and for each part inside it, which say what
 // those are without mentioning where the hinted part is.
-data Hinted { id: PartId, marks: List<List<Mark>> }
+data Hinted { id: PartId, end: PartId, marks: List<List<Mark>>, has_choices: Bool }
 
 pub type FieldHints {
   hinted: Map<Size, Both<Hinted>>,  // The key is the hint's index.
@@ -68,7 +68,7 @@ fn file_by_part(hinted: Map<Size, Both<Hinted>>) -> Both<Map<PartId, List<Size>>
 
 fn describe(outline: Outline, top: PartId, index: Size, edit marker: Marker) -> Hinted {
   depth = outline.route(top).size
-  var marks = List<List<Mark>>()
+  var marks = List<List<Mark>>(), has_choices = false
   for id in top..outline.parts[top].end {
     part = outline.parts[id]
     var facts = List<Fact>()
@@ -77,18 +77,19 @@ fn describe(outline: Outline, top: PartId, index: Size, edit marker: Marker) -> 
       var words: List<Text> = ["choice {index}"]
       words.extend(outline.place(id)[depth..])
       facts.push(Fact { words })
+      has_choices = true
     }
 
     marks.push(marker.mark_all(facts))
   }
 
-  Hinted { id: top, marks }
+  Hinted { id: top, end: outline.parts[top].end, marks, has_choices }
 }
 
 pub fn FieldHints.is_empty(self) -> Bool { @hinted.is_empty() }
 
 // How many of a group's rows have each of a hint's parts.
-data Reach { index: Size, parts: Both<PartId>, rows: Both<Int> }
+data Reach { index: Size, parts: Both<PartId>, rows: Both<Int>, moves_choices: Bool }
 
 fn Reach.is_throughout(self, group: Group) -> Bool {
   @rows.left == group.left.size and @rows.right == group.right.size
@@ -110,7 +111,8 @@ fn FieldHints.reaching(self, sides: Both<Expansion>, rows: Group) -> List<Reach>
         parts = Both { left: @hinted[index].left.id, right: @hinted[index].right.id }
         left = holders.left.get(parts.left) else continue
         right = holders.right.get(parts.right) else continue
-        found.push(Reach { index, parts, rows: Both { left, right } })
+        moves = moves_choices(@hinted[index])
+        found.push(Reach { index, parts, rows: Both { left, right }, moves_choices: moves })
       }
     }
   }
@@ -158,11 +160,34 @@ pub fn FieldHints.telling(
   hints
 }
 
+// Whether a hint says where some choices go, as one about a variant or an optional does.
+fn moves_choices(parts: Both<Hinted>) -> Bool { parts.left.has_choices or parts.right.has_choices }
+
+// All that's inside the parts of the hints that move choices.
+pub fn FieldHints.moved_parts(self, side: Side) -> Set<PartId> {
+  var tops = Set<PartId>(), inside = Set<PartId>()
+  for _, parts in @hinted {
+    part = parts.on(side)
+    if not moves_choices(parts) or tops.has(part.id) { continue }
+    tops.add(part.id)
+    for id in part.id + 1..part.end { inside.add(id) }
+  }
+
+  inside
+}
+
+// Whether a hint that moves choices may apply to some of these rows, once it's known which.
+pub fn FieldHints.is_waiting(self, sides: Both<Expansion>, rows: Group) -> Bool {
+  proved require is_below(rows, sides.left.rows.size, sides.right.rows.size)
+
+  @reaching(sides, rows).any(reach => reach.moves_choices and not reach.is_throughout(rows))
+}
+
 // The stretch of a row that is a hint's part and all that's inside it.
 pub fn FieldHints.stretch(self, index: Size, side: Side, row: [PartId]) -> List<PartId> {
   part = @hinted[index].on(side)
   start = row.partition_point(id => id < part.id)
-  copy row[start..row.partition_point(id => id < part.id + part.marks.size)]
+  copy row[start..row.partition_point(id => id < part.end)]
 }
 
 // What a row holds in the parts that these hints name.

@@ -1,5 +1,5 @@
 // Pairs the rows of two expanded types, and then the basic values of each pair of rows.
-part contradictions, matching_proof, twins_proof
+part contradictions, hinted_cases, matching_proof, twins_proof
 
 import ./basic_types { BasicTypes }
 import ./case_hints { CaseHints }
@@ -172,6 +172,7 @@ fn Matcher.group_rows(self) -> List<Group> {
   var groups = @basic_types.group_rows(@sides)
   proof twin_rows_have_one_type(self)
   groups = @follow_case_hints(groups)
+  groups = @find_hinted_cases(groups)
   groups = @follow_row_clues(@row_clues, groups)
   groups = @follow_hinted_parts(groups)
   groups = @follow_row_clues(@last_row_clues, groups)

@@ -1,0 +1,45 @@
+// A field hint can't apply until the cases that its parts are in have been paired. Until then the
+// names inside its parts have to wait, or they'd overrule it.
+part of matching
+
+// Narrows the rows that a hint is waiting on by all the other names.
+fn Matcher.find_hinted_cases(self, take groups: List<Group>) -> List<Group> {
+  proved require @has_groups(:rows, groups)
+  claim refines(result, old groups)
+  claim if @has_no_hints() { identical(result, old groups) }
+
+  if @widened_hints.is_empty() { return groups }
+  moved = Both {
+    left: @widened_hints.moved_parts(:left),
+    right: @widened_hints.moved_parts(:right),
+  }
+
+  if moved.left.is_empty() and moved.right.is_empty() { return groups }
+  for clue in @row_clues {
+    invariant refines(groups, old groups)
+
+    groups = @follow_field_hints(groups)
+    groups = @follow_clue_for_hints(clue.ignoring(moved), groups)
+  }
+
+  groups
+}
+
+fn Matcher.follow_clue_for_hints(self, clue: Clue, groups: [Group]) -> List<Group> {
+  proved require clue.is_fair(@sides.left.outline, @sides.right.outline)
+  proved require @has_groups(:rows, groups)
+  claim refines(result, groups)
+
+  proof each_is_below(groups, @count(:rows, :left), @count(:rows, :right))
+  var narrowed = List<Group>()
+  for at, rows in groups {
+    invariant refines(narrowed, groups[..at])
+
+    is_waiting = rows.has_choice() and @widened_hints.is_waiting(@sides, rows)
+    parts = if is_waiting { @split(clue, :rows, rows) } else { [rows] }
+    proof next_refined(narrowed, parts, groups, at)
+    narrowed.append(parts)
+  }
+
+  narrowed
+}
