@@ -199,3 +199,9 @@ test "a field that changes groups in every case doesn't stop names from pairing 
   right = `{ home: {}, work: { id: U }, k: <r: { y: T } | s: { x: T }> }`
   expect has_rule(left, right, "[k.p] => [k.s], home.id -> work.id, k.p.x -> k.s.x")
 }
+
+test "an outer case isn't taken for an inner one of the same name when its variant is factored out" {
+  left = `{ id: T, r: <ok: <ok | err> | err> }`
+  right = `<ok: { id: T, r: <ok | err> } | err: { id: T }>`
+  expect has_rule(left, right, "[r.err] => [err], id -> err.id")
+}
