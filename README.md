@@ -66,7 +66,7 @@ one side have says nothing, and the order of fields and cases never counts.
   sides use, and then by their own name alone, if every field that's left has a namesake.
 - **Cases** go by the whole places of their choices, and then of their fields. Next come the names
   of their choices and of the fields that those are made in, and then the names of the fields that
-  they hold.
+  they hold. If a field has an outer and an inner case of one name, its own name doesn't say which.
 - **Being optional isn't a name,** and nor is being in a field that the other type doesn't name.
   Those only pair the cases that all names and hints have left.
 - **A field's own name** can move it into a group or out of one. But if it would do both, and both

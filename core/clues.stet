@@ -18,7 +18,14 @@ pub fn Clue.new(basis: Basis, outlines: Both<Outline>, shared: Set<Text>) -> Clu
   right = mark_parts(edit marker, basis, outlines.right, shared)
   proof marks_are_fair(marker, basis, shared, outlines.left, left, outlines.right, right)
   proof marks_are_fair(marker, basis, shared, outlines.right, right, outlines.left, left)
-  Clue { basis, marks: Both { left, right } }
+  clue = Clue { basis, marks: Both { left, right } }
+  if basis is not :choice_and_shared_names { return clue }
+
+  // If a field has two cases of one name, the names of the field and the case could mean either.
+  clue.ignoring(Both {
+    left: names.repeated_cases(outlines.left),
+    right: names.repeated_cases(outlines.right),
+  })
 }
 
 fn mark_parts(

@@ -110,6 +110,22 @@ pub fn shared_names(outlines: Both<Outline>) -> Set<Text> {
   all_field_names(outlines.left).intersection(all_field_names(outlines.right))
 }
 
+// The cases that have the name of a case further out in the same field, as the inner `err` does in
+// `r: <ok: <ok | err> | err>`.
+pub fn repeated_cases(outline: Outline) -> Set<PartId> {
+  var repeated = Set<PartId>()
+  for id, part in outline.parts {
+    if not part.is_choice() or is_presence(part.name) { continue }
+    var outer = part.parent
+    while outline.parts[outer].is_choice() {
+      outer = outline.parts[outer].parent
+      if outline.parts[outer].children.has(part.name) { repeated.add(id) }
+    }
+  }
+
+  repeated
+}
+
 // A part's own name, with the name of one group that it's in.
 pub data Membership { name: List<Text>, group: Text }
 
