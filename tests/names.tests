@@ -205,3 +205,13 @@ test "an outer case isn't taken for an inner one of the same name when its varia
   right = `<ok: { id: T, r: <ok | err> } | err: { id: T }>`
   expect has_rule(left, right, "[r.err] => [err], id -> err.id")
 }
+
+test "a case's name doesn't send one field to another when both types have choices in both" {
+  left = `{ home: T?, work: <known: T | unknown> }`
+  right = `{ home: <known: T | unknown>, work: T? }`
+  rule = "[home.some, work.unknown] => [home.known, work.none], home.some -> home.known"
+  expect has_rule(left, right, rule, [same_field("home.some", "home.known")])
+
+  expect compare(parse(`{ a: <y | n>, b: <on | off> }`), parse(`{ a: <on | off>, b: <y | n> }`))
+    is :ambiguous(_)
+}
