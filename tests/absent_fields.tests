@@ -1,6 +1,6 @@
 // Two teams give the same names to some fields that may be absent, but each says so in its own way,
 // and at its own depth. Every value has to go to the field of its own name, in every case.
-import shapes { Place, Shape, compare }
+import shapes { Case, Hint, Place, Shape, Tie, compare, parse }
 import ./model { Maker, contents, samples }
 import ./trials { any_of }
 
@@ -45,8 +45,8 @@ fn regrouped(edit maker: Maker, places: [Place]) -> List<Place> {
 // Only the names that both teams use are single letters.
 fn agreed_names(place: Str) -> List<Str> { place.split('.').filter(name => name.size == 1) }
 
-fn expect_names_kept(left: Shape, right: Shape) {
-  :same(plans) = compare(left, right) else panic("the names leave no choice")
+fn expect_names_kept(left: Shape, right: Shape, hints: [Hint] = []) {
+  :same(plans) = compare(left, right, hints) else panic("the names leave no choice")
   for value in samples(left) {
     for (text, place) in contents(plans.forward.convert(value)) {
       expect agreed_names(place) == agreed_names(text)
@@ -80,4 +80,43 @@ test "a value keeps its place when optionals move, even if groups and fields sha
     left = record_of(edit maker, :optional, places)
     expect_names_kept(left, record_of(edit maker, :optional, places))
   }
+}
+
+const maybes: List<Text> = ["T?", "<known: T | unknown>", "<given: T | missing>"]
+
+fn random_maybes(edit maker: Maker, names: [Text]) -> Shape {
+  parse("\{ {names.map(name => "{name}: {any_of(edit maker, maybes)}").join(", ")} }")
+}
+
+fn held_names(case: Case) -> List<Text> { case.fields.map(field => copy field.place[0]).sorted() }
+
+// What a user would answer who wants each field to keep its name, in the tie's own words.
+fn answer(tie: Tie) -> Hint {
+  match tie {
+    :fields(left, right) => {
+      to = right.first_where(place => place[0] == left[0][0]) else panic("its namesake is taken")
+      :field(left[0], to)
+    }
+    :cases(left, right) => {
+      to = right.first_where(case => held_names(case) == held_names(left[0]))
+        else panic("its counterpart is taken")
+
+      :case(left[0].choices, to.choices)
+    }
+  }
+}
+
+test "a value keeps its name if each tie is answered that way, whatever its cases are called" (
+  seed: u64,
+) {
+  var maker = Maker(seed), hints = List<Hint>()
+  all: List<Text> = ["a", "b", "c"]
+  names = all[..2 + maker.below(2)]
+  (left, right) = (random_maybes(edit maker, names), random_maybes(edit maker, names))
+  for _ in 0..20 {
+    :ambiguous(ties) = compare(left, right, hints) else break
+    hints.push(answer(any_of(edit maker, ties)))
+  }
+
+  expect_names_kept(left, right, hints)
 }
