@@ -67,6 +67,8 @@ one side have says nothing, and the order of fields and cases never counts.
 - **Cases** go by the whole places of their choices, and then of their fields. Next come the names
   of their choices and of the fields that those are made in, and then the names of the fields that
   they hold. If a field has an outer and an inner case of one name, its own name doesn't say which.
+- **A case's name** doesn't take it from one field to another if both types have both fields, as
+  variants or optionals. That's a tie.
 - **Being optional isn't a name,** and nor is being in a field that the other type doesn't name.
   Those only pair the cases that all names and hints have left.
 - **A field's own name** can move it into a group or out of one. But if it would do both, and both

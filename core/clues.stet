@@ -19,13 +19,15 @@ pub fn Clue.new(basis: Basis, outlines: Both<Outline>, shared: Set<Text>) -> Clu
   proof marks_are_fair(marker, basis, shared, outlines.left, left, outlines.right, right)
   proof marks_are_fair(marker, basis, shared, outlines.right, right, outlines.left, left)
   clue = Clue { basis, marks: Both { left, right } }
-  if basis is not :choice_and_shared_names { return clue }
-
-  // If a field has two cases of one name, the names of the field and the case could mean either.
-  clue.ignoring(Both {
-    left: names.repeated_cases(outlines.left),
-    right: names.repeated_cases(outlines.right),
-  })
+  match basis {
+    // If a field has two cases of one name, the names of the field and the case could mean either.
+    :choice_and_shared_names => clue.ignoring(Both {
+      left: names.repeated_cases(outlines.left),
+      right: names.repeated_cases(outlines.right),
+    })
+    :choice_alone | :presence_alone => clue.ignoring(names.strayed_cases(outlines))
+    else => clue
+  }
 }
 
 fn mark_parts(

@@ -1,4 +1,6 @@
 // The facts that names give about the parts of a type.
+part misleading_cases
+
 import ./groups { Both, Fact, Unshared }
 import ./names_spec {
   applies_to, are_shared, facts_of, given_in, in_shared_field, known_in, numbered,
@@ -108,22 +110,6 @@ pub fn shared_names(outlines: Both<Outline>) -> Set<Text> {
   claim are_shared(result, outlines.left) and are_shared(result, outlines.right)
 
   all_field_names(outlines.left).intersection(all_field_names(outlines.right))
-}
-
-// The cases that have the name of a case further out in the same field, as the inner `err` does in
-// `r: <ok: <ok | err> | err>`.
-pub fn repeated_cases(outline: Outline) -> Set<PartId> {
-  var repeated = Set<PartId>()
-  for id, part in outline.parts {
-    if not part.is_choice() or is_presence(part.name) { continue }
-    var outer = part.parent
-    while outline.parts[outer].is_choice() {
-      outer = outline.parts[outer].parent
-      if outline.parts[outer].children.has(part.name) { repeated.add(id) }
-    }
-  }
-
-  repeated
 }
 
 // A part's own name, with the name of one group that it's in.
