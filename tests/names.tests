@@ -215,3 +215,21 @@ test "a case's name doesn't send one field to another when both types have choic
   expect compare(parse(`{ a: <y | n>, b: <on | off> }`), parse(`{ a: <on | off>, b: <y | n> }`))
     is :ambiguous(_)
 }
+
+test "renamed choices that hold nothing go by their groups, and last by being optional" {
+  (left, right) = (`{ g: { a: {}? }, h: { b: {}? } }`, `{ h: { d: {}? }, g: { c: {}? } }`)
+  expect has_rule(left, right, "[g.a.some, h.b.none] => [h.d.none, g.c.some]")
+  expect has_rule(`{ g: { a: {}? } }`, `{ b: {}?, g: {} }`, "[g.a.some] => [b.some]")
+}
+
+test "one flag can be factored out of several" {
+  flags = "a: <y | n>, b: <y | n>"
+  right = "<y: \{ {flags} } | n: \{ {flags} }>"
+  expect has_rule("\{ {flags}, k: <y | n> }", right, "[a.y, b.n, k.n] => [n, n.a.y, n.b.n]")
+}
+
+test "a field that changes groups keeps its cases, if their names settle it" {
+  left = `{ home: { phone: <y | n> }, work: { fax: <on | off> } }`
+  right = `{ home: { fax: <on | off> }, work: { phone: <y | n> } }`
+  expect has_rule(left, right, "[home.phone.y, work.fax.off] => [home.fax.off, work.phone.y]")
+}
