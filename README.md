@@ -53,8 +53,10 @@ variants. `{}` has one value and `<>` has none.
 
 A type's size is the number of parts in all its expanded cases, where a part is the type itself, a
 field or a chosen case. It's worked out before anything is expanded. The default limit is 1,000,000,
-which allows a record of 14 optional fields. That takes 0.1 s, and the slowest that was measured, a
-record of 999,000 fields, takes 5 s and 2 GB. Time and memory grow with depth as well as size.
+which allows a record of 14 optional fields. That takes 0.1 s, and a record of 999,000 fields takes
+5 s and 2.3 GB. Time and memory also grow with depth and with the length of names, which the limit
+doesn't count: an optional that's nested 999 deep can take 6.6 GB. So the limit isn't enough to make
+it safe to compare types from an untrusted source.
 
 ## How ties are settled
 
@@ -66,9 +68,10 @@ one side have says nothing, and the order of fields and cases never counts.
   sides use, and then by their own name alone, if every field that's left has a namesake.
 - **Cases** go by the whole places of their choices, and then of their fields. Next come the names
   of their choices and of the fields that those are made in, and then the names of the fields that
-  they hold. If a field has an outer and an inner case of one name, its own name doesn't say which.
+  they hold. If a field has an outer and an inner case of one name, the field's name is no clue to
+  either.
 - **A case's name** doesn't take it from one field to another if both types have both fields, as
-  variants or optionals. That's a tie.
+  variants or optionals. Other names or a hint have to settle it.
 - **Being optional isn't a name,** and nor is being in a field that the other type doesn't name.
   Those only pair the cases that all names and hints have left.
 - **A field's own name** can move it into a group or out of one. But if it would do both, and both
@@ -80,7 +83,9 @@ A hint names places, with the left type's first. An optional's cases are `none` 
 
 - `same_field("billing", "payer")` says that wherever two paired cases have both parts, all that's
   in one goes to the other. A part may be a basic field, a group, a variant or an optional. A shared
-  field takes a hint for each case that repeats it, as in the demo.
+  field takes a hint for each case that repeats it, as in the demo. If a tie is between what two
+  variants hold, such as `home.known` and `work.known`, name the variants, so that the hint holds in
+  all their cases.
 - `same_case("paid.card", "credit")` says that a value makes the first choice exactly when its
   counterpart makes the second. `same_case("a.yes b.no", "north")` names a combination.
 
@@ -102,7 +107,8 @@ deep for the stack.
   cases that's then made.
 - **Within the limit, the verdict is `:different` exactly when the types differ,** unless a hint is
   refused. They differ if, for some basic types, one has more cases than the other that hold just
-  those. What the mismatches list is only tested.
+  those. What the mismatches list is only tested, and so is when types that are the same get plans
+  and not a tie.
 - **Without hints, twins are never paired.** Twins are two fields of one case that have the same
   basic type, or two cases with the same parts in the same order, whose places differ only in names
   that the other type doesn't use. Other ties, and ties that hints leave, are only tested.
@@ -117,12 +123,14 @@ With examples, and with random types against a plain model:
   which hint is refused and why, if fields and cases are reordered, or if every name is respelled in
   step on both sides.
 - Names settle what they should. Fields of random records are paired just as the rules above say,
-  and reshaping a type with unique names needs no hints. The order of the clues for cases has
-  examples.
+  and reshaping a type with unique names needs no hints. A value keeps its field's name whichever
+  other fields are absent, and factoring doesn't exchange outer and inner cases of one name. The
+  order of the clues for cases has examples.
 - Every hint is followed or refused. Hints that pair cases, or a record's fields, in any way that
-  the basic types allow are accepted.
+  the basic types allow are accepted, and so are those that reorder shared fields in each case.
 - The mismatches account for the whole difference, and answering ties ends in plans.
 - Each value meets exactly one of `rules()`, and following that rule gives what `convert` does.
 - `rules()` and `parse` don't panic. `Value.of_fields` does if it's given a name twice.
 
-`parse` and the messages are tested with examples, and test/large.stet runs the largest types.
+`parse` and the messages are tested with examples. test/large.stet runs the largest types, and
+test/many_hints.stet times a hint for each of 30,000 cases.
