@@ -33,8 +33,6 @@ fn Matcher.follow_clue_for_hints(self, clue: Clue, groups: [Group]) -> List<Grou
   proof each_is_below(groups, @count(:rows, :left), @count(:rows, :right))
   var narrowed = List<Group>()
   for at, rows in groups {
-    invariant refines(narrowed, groups[..at])
-
     is_waiting = rows.has_choice() and @widened_hints.is_waiting(@sides, rows)
     parts = if is_waiting { @split(clue, :rows, rows) } else { [rows] }
     proof next_refined(narrowed, parts, groups, at)

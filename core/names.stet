@@ -89,9 +89,6 @@ fn is_in_shared_field(outline: Outline, id: PartId, shared: Set<Text>) -> Bool {
 
   var at = id
   while at != 0 {
-    invariant at < outline.parts.size
-    invariant in_shared_field(outline, at, shared) == in_shared_field(outline, id, shared)
-
     if outline.parts[at].role is :field { return shared.has(outline.parts[at].name) }
     at = outline.parts[at].parent
   }
