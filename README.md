@@ -42,12 +42,12 @@ Write a type as text for `parse`, or build a `Shape` yourself, which allows any 
 Basic types match only by name, so write a Boolean as `<true | false>` if it should match other
 variants. `{}` has one value and `<>` has none.
 
-## What `compare(left, right, hints, size_limit)` returns
+## What `compare(left, right, hints, size_limit, allow_wandering)` returns
 
 | Verdict | Meaning |
 |-|-|
 | `:same(plans)` | `plans.forward` and `plans.backward` each have `convert(value)`, which fails with a `Misfit` if the value is of another type, and `rules()`, which is the plan as data. |
-| `:ambiguous(ties)` | The types hold the same information, but names and hints leave a choice among these cases or fields. Settling a tie between cases may bring up ties between their fields. |
+| `:ambiguous(ties)` | The types hold the same information, but names and hints leave a choice among these cases or fields. Settling a tie between cases may bring up ties between their fields. Once those are settled, a field that would wander is a tie too. |
 | `:different(mismatches)` | These cases have no counterpart. If names can't say which of several is the extra one, they're all listed. |
 | `:too_large(sizes)` | Nothing was decided. `sizes` has the limit that each type needs. |
 
@@ -92,6 +92,29 @@ A hint names places, with the left type's first. An optional's cases are `none` 
 `Hint.field` and `Hint.case` take places as lists of names, which is how a tie gives them. If a hint
 names no part or can't be followed, `compare` fails with a `BadHint` that says which.
 
+## Fields that wander
+
+Take `{ nickname: Text?, name: Text }` and `{ nickname: Text, name: Text? }`. Going by names, a
+customer's name would be stored as the name if there's a nickname, and as the nickname if there's
+none. Such plans look right on a full sample, and then scramble real data.
+
+A basic field *wanders* if it goes to some place in one pair of cases, but goes elsewhere in another
+pair that has both that field and that place. So a shared field that's repeated in each case of a
+variant doesn't wander. Whether names or hints led there, the verdict is `:ambiguous`, with a
+`:wandering(field, places)` tie for each such field of the left type:
+
+```text
+field name would go to nickname and to name.some, so its place would depend on the value, which
+other hints or allow_wandering may settle
+```
+
+Here `same_field("name", "nickname")` settles it, by sending the required field to the required one
+in every case.
+
+Some types can't be converted any other way. `{ home: T?, work: T? }` is the same as
+`{ first: T, kind: <home | work | both: T> }?`, where a work number goes to `first` only if there's
+no home number. To get such plans, call `compare(left, right, hints, allow_wandering: true)`.
+
 ## What's proved
 
 The claims are on `compare` in shapes.stet, and on `Plan.convert` and `there_and_back` in
@@ -128,7 +151,10 @@ With examples, and with random types against a plain model:
   order of the clues for cases has examples.
 - Every hint is followed or refused. Hints that pair cases, or a record's fields, in any way that
   the basic types allow are accepted, and so are those that reorder shared fields in each case.
-- The mismatches account for the whole difference, and answering ties ends in plans.
+- The mismatches account for the whole difference. With wandering allowed, answering ties ends in
+  plans.
+- Unless it's allowed, no plan has a field that wanders. The ties list just the fields that would,
+  with all their places, and `allow_wandering` changes no other answer.
 - Each value meets exactly one of `rules()`, and following that rule gives what `convert` does.
 - `rules()` and `parse` don't panic. `Value.of_fields` does if it's given a name twice.
 

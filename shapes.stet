@@ -61,12 +61,14 @@ pub fn same_case(left: Str, right: Str) -> Hint {
 fn dotted(place: Str) -> Place { place.split('.').map(name => copy name) }
 
 // Compares two types. `size_limit` is the most parts that all of one type's cases may have
-// together, where a part is the type itself, a field or a chosen case.
+// together, where a part is the type itself, a field or a chosen case. Plans in which a field's
+// place depends on the value are a tie, unless `allow_wandering` is set.
 pub fn compare(
   left: Shape,
   right: Shape,
   hints: [Hint] = [],
   size_limit: Size = default_size_limit,
+  allow_wandering: Bool = false,
 ) -> Verdict fails BadHint {
   // Over the limit, the verdict is always that nothing was decided. Within it, it never is.
   spec is_over = list_size(left) > size_limit or list_size(right) > size_limit
@@ -108,5 +110,5 @@ pub fn compare(
 
   sizes = Sizes { limit: size_limit, left: expanded_size(left), right: expanded_size(right) }
   if sizes.left > size_limit or sizes.right > size_limit { return :too_large(sizes) }
-  matching.match_up(Both { left: Expansion(left), right: Expansion(right) }, hints)
+  matching.match_up(Both { left: Expansion(left), right: Expansion(right) }, hints, allow_wandering)
 }

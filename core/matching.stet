@@ -18,6 +18,7 @@ import ./plan { RowPair, is_pairing, is_shuffle, keeps_types, plans_for }
 import ./terms { hold_the_same }
 import ./twins { are_like_rows, has_twin_fields, has_twins, is_like, like_parts_have_one_type }
 import ./verdict { Mismatch, Tie, Verdict }
+import ./wandering { find_wanderers }
 
 type Matcher {
   sides: Both<Expansion>,
@@ -58,7 +59,8 @@ fn Matcher.new(take sides: Both<Expansion>, hints: [Hint]) -> Matcher fails BadH
   }
 }
 
-pub fn match_up(take sides: Both<Expansion>, hints: [Hint]) -> Verdict fails BadHint {
+pub fn match_up(take sides: Both<Expansion>, hints: [Hint], allow_wandering: Bool) -> Verdict
+    fails BadHint {
   spec left_shape = old sides.left.shape
   spec right_shape = old sides.right.shape
 
@@ -88,6 +90,11 @@ pub fn match_up(take sides: Both<Expansion>, hints: [Hint]) -> Verdict fails Bad
   pairing = matcher.pair_up(row_groups)
   if not pairing.ties.is_empty() { return :ambiguous(pairing.ties) }
   proof all_rows_are_paired(matcher.sides, row_groups, pairing.pairs)
+  if not allow_wandering {
+    ties = matcher.wandering_ties(pairing.pairs)
+    if not ties.is_empty() { return :ambiguous(ties) }
+  }
+
   proof if hints.is_empty() {
     no_twins_are_paired(matcher, row_groups, pairing.pairs, :left)
   }
@@ -154,6 +161,14 @@ fn Matcher.field_tie(self, fields: Group) -> Tie {
 
   left = fields.left.map(id => @sides.left.outline.place(id))
   :fields(left, fields.right.map(id => @sides.right.outline.place(id)))
+}
+
+fn Matcher.wandering_ties(self, pairs: [RowPair]) -> List<Tie> {
+  (left, right) = (@sides.left.outline, @sides.right.outline)
+  links = pairs.map(pair => pair.links(@sides.left, @sides.right))
+  find_wanderers(links, Both { left: left.parts.size, right: right.parts.size }).map(each => {
+    Tie.wandering(left.place(each.field), each.places.map(id => right.place(id)))
+  })
 }
 
 // Returns groups of row numbers.

@@ -12,10 +12,17 @@ import ./shape { Place, Shape, place_text }
 import ./terms { terms_of }
 import ./twins { has_twins }
 import ./value { Value }
+import ./wandering { Link }
 
 // A left row and the right row that it's paired with. `sources` has an item for each basic value on
 // the right, which is the position of its counterpart among those on the left.
 pub data RowPair { left: Size, right: Size, sources: List<Size> }
+
+// Which basic part of the left row goes to which of the right.
+pub fn RowPair.links(self, left: Expansion, right: Expansion) -> List<Link> {
+  (from, to) = (left.basics(@left), right.basics(@right))
+  List.filled_by(to.size, at => Link { left: from[@sources[at]], right: to[at] })
+}
 
 // What becomes of the values in one row of the source type.
 data Route { from_row: Size, to_row: Size, choices: List<Size>, sources: List<Size> }

@@ -11,8 +11,12 @@ pub type Verdict =
   // Nothing was decided. The types may be the same or not.
   | too_large(Sizes)
 
-// Each thing on the left could be paired with any of those on the right.
-pub type Tie = cases(List<Case>, List<Case>) | fields(List<Place>, List<Place>)
+pub type Tie =
+  // Each thing on the left could be paired with any of those on the right.
+  | cases(List<Case>, List<Case>)
+  | fields(List<Place>, List<Place>)
+  // A field on the left, and all the places that it would go to, depending on the value.
+  | wandering(Place, List<Place>)
 
 // Cases that all hold the same basic types, of which one side has more than the other. If neither
 // list is empty, names didn't say which of the longer one's cases are the extra ones.
@@ -40,6 +44,11 @@ pub Tie is Shown {
     match self {
       :cases(left, right) => "cases {cases_text(left)} could each be any of {cases_text(right)}"
       :fields(left, right) => "fields {places_text(left)} could each be any of {places_text(right)}"
+      :wandering(field, places) => {
+        targets = places.map(place => place_text(place)).join(" and to ")
+        "field {place_text(field)} would go to {targets}, so its place would depend on the value, "
+          + "which other hints or allow_wandering may settle"
+      }
     }
   }
 }

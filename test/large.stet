@@ -64,6 +64,10 @@ fn main() {
   )
   if Clock.monotonic() - start > 30s { panic("hints on one field should take about a second") }
 
+  // Each field has a place for every case of the other type, and each place as many fields.
+  outer = variant(440, "p#: \{ x: T, k: {variant(440, "q#")} }")
+  expect_same("440 by 440 cases", outer, variant(440, "q#: \{ x: T, k: {variant(440, "p#")} }"))
+
   // Every pair of cases has a hint that's refused, and each is looked at before one is blamed.
   bad_hints = List.filled_by(50_000, n => same_field("c{n}.a", "c{n}.b"))
   unequal = parse(variant(50_000, `c#: { a: T, b: U }`))
@@ -75,6 +79,13 @@ fn main() {
 
   tied = timed("a tie of 16,384 cases", parse(flags), parse(record(14, "g#: <on | off>")))
   if tied is not :ambiguous(_) { panic("it should be a tie") }
+  twelve = record(12, "f#: T?").trim_suffix("}")
+  wandering = timed(
+    "a field that wanders among 8,192 cases",
+    parse("{twelve}, a: U?, b: U }"),
+    parse("{twelve}, a: U, b: U? }"),
+  )
+  if not "{wandering}".contains("field b would go to a and to b.some") { panic("b should wander") }
   unlike = timed("16,383 mismatches", parse(optionals), parse(record(14, "f#: U?")))
   if unlike is not :different(_) { panic("they should differ") }
 }

@@ -103,6 +103,7 @@ fn answer(tie: Tie) -> Hint {
 
       :case(left[0].choices, to.choices)
     }
+    :wandering(_, _) => panic("a field that keeps its name has just one place")
   }
 }
 

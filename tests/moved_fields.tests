@@ -51,7 +51,7 @@ test "no field changes groups by its name while another in those groups is renam
       to = random_places(edit maker, right_groups, count)
       left = grouped(left_groups, from, _ => copy kind.shape, fields => Shape.record(fields))
       right = grouped(right_groups, to, _ => copy kind.shape, fields => Shape.record(fields))
-      :same(plans) = compare(left, right) else continue
+      :same(plans) = compare(left, right, allow_wandering: true) else continue
 
       // Turning on one field at a time shows where each goes.
       var moves = List<(Place, Place)>()

@@ -36,7 +36,7 @@ test "factoring out a variant never exchanges outer and inner cases" (seed: u64)
       Shape.variant(Map.of_pairs(cases.map((name, content) => (copy name, beside_id(content)))))
 
     // Names may well leave a tie between `ok.err` and `err.ok`.
-    :same(plans) = compare(left, maker.shuffled(right)) else continue
+    :same(plans) = compare(left, maker.shuffled(right), allow_wandering: true) else continue
     decided += 1
     for value in samples(left) { expect plans.forward.convert(value) == factored(value) }
   }

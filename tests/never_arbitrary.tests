@@ -12,14 +12,20 @@ fn random_pair(edit maker: Maker) -> (Shape, Shape) {
 
 // All that a comparison says, in a form that doesn't depend on the order of anything. Respelled
 // names are given as they were.
-fn meaning(left: Shape, right: Shape, hints: [Hint]) -> List<Text> {
-  verdict = compare(left, right, hints) catch bad { return ["{bad}"] }
+fn meaning(left: Shape, right: Shape, hints: [Hint], allow_wandering: Bool = false) -> List<Text> {
+  verdict = compare(left, right, hints, allow_wandering: allow_wandering) catch bad {
+    return ["{bad}"]
+  }
+
   lines: List<Text> = match verdict {
     :same(plans) => samples(left).map(value => {
       converted = plans.forward.convert(value) catch misfit { panic("{misfit}") }
       moves = contents(converted).map(((text, place)) => "{text} -> {place}")
       "{as_set(choices(value))} => {as_set(choices(converted))} {as_set(moves)}"
     })
+    :ambiguous(ties) if not allow_wandering and ties[0] is :wandering(_, _) => {
+      ties.map(tie => tie_text(tie)) + meaning(left, right, hints, allow_wandering: true)
+    }
     :ambiguous(ties) => ties.map(tie => tie_text(tie))
     :different(mismatches) =>
       mismatches.map(each => "different: {cases_text(each.left)} {cases_text(each.right)}")
@@ -33,6 +39,7 @@ fn tie_text(tie: Tie) -> Text {
   match tie {
     :cases(left, right) => "tied cases: {cases_text(left)} {cases_text(right)}"
     :fields(left, right) => "tied fields: {places_text(left)} {places_text(right)}"
+    :wandering(field, places) => "wandering: {places_text([field])} {places_text(places)}"
   }
 }
 
@@ -169,7 +176,7 @@ test "twin fields or cases at any depth are a tie, if the other type lacks their
     maker.reshaped(renamed(left, name => if name == "v" or name == "w" { "{name}_" } else { name }))
 
   if samples(left).any(value => is_changed_by_exchange(value)) {
-    expect compare(left, right) is :ambiguous(_)
-    expect compare(right, left) is :ambiguous(_)
+    expect compare(left, right, allow_wandering: true) is :ambiguous(_)
+    expect compare(right, left, allow_wandering: true) is :ambiguous(_)
   }
 }

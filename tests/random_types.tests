@@ -38,7 +38,7 @@ test "a reshaped type is never different, and its plans convert there and back" 
   var maker = Maker(seed)
   (left, right) = related_pair(edit maker)
   if not is_small(left) { return }
-  verdict = compare(left, right)
+  verdict = compare(left, right, allow_wandering: true)
   expect verdict is :same(_) | :ambiguous(_)
   :same(plans) = verdict else return
   expect_round_trip(plans.forward, plans.backward, left, right)
@@ -74,8 +74,9 @@ test "swapping the two types swaps the plans" (seed: u64) {
   var maker = Maker(seed)
   (left, right) = related_pair(edit maker)
   if not is_small(left) { return }
-  swapped = compare(right, left)
-  :same(plans) = compare(left, right) else {
+  allow_wandering = each(false, true)
+  swapped = compare(right, left, allow_wandering: allow_wandering)
+  :same(plans) = compare(left, right, allow_wandering: allow_wandering) else {
     expect swapped is :ambiguous(_)
     return
   }
@@ -91,7 +92,8 @@ test "twin fields with new names are a tie, unless they hold nothing" (seed: u64
   right = Shape.record(Map.of_pairs([("x", twin), ("y", twin), ("a", other)]))
   if not is_small(left) { return }
   holds_nothing = polynomial(left).is_empty() or polynomial(twin) == [[]]
-  expect (compare(left, maker.reshaped(right)) is :ambiguous(_)) == not holds_nothing
+  expect (compare(left, maker.reshaped(right), allow_wandering: true) is :ambiguous(_))
+    == not holds_nothing
 }
 
 // Adds a random answer, out of those that agree with the hints so far.
@@ -119,7 +121,7 @@ test "answering ties ends in plans that follow the answers" (seed: u64) {
   right = renamed(related, name => if name.size == 1 and name != "a" { "{name}_" } else { name })
   if compare(left, right, size_limit: 200) is :too_large(_) { return }
   for _ in 0..1_000 {
-    match compare(left, right, hints) {
+    match compare(left, right, hints, allow_wandering: true) {
       :ambiguous(ties) => add_answer(edit maker, left, right, any_of(edit maker, ties), edit hints)
       :same(plans) => {
         expect_round_trip(plans.forward, plans.backward, left, right)
@@ -138,7 +140,7 @@ test "a random hint is followed or refused" (seed: u64) {
   (left, right) = related_pair(edit maker)
   if not is_small(left) { return }
   hint = random_hint(edit maker, left, right)
-  verdict = compare(left, right, [hint]) catch bad {
+  verdict = compare(left, right, [hint], allow_wandering: true) catch bad {
     expect bad.problem is :impossible | :cases_disagree
     return
   }
@@ -153,7 +155,7 @@ test "several hints are all followed, unless one is refused or there's still a t
   if not is_small(left) { return }
   for _ in 0..5 {
     hints = random_hints(edit maker, left, right)
-    verdict = compare(left, right, hints) catch bad {
+    verdict = compare(left, right, hints, allow_wandering: true) catch bad {
       expect bad.index < hints.size and bad.problem is :impossible | :cases_disagree
       continue
     }
@@ -176,7 +178,7 @@ test "hints that pair the cases in any way that basic types allow are accepted" 
     hints.push(:case(rule.from.choices, partner.choices))
   }
 
-  verdict = compare(left, maker.shuffled(left), hints)
+  verdict = compare(left, maker.shuffled(left), hints, allow_wandering: true)
   expect verdict is :same(_)
     or (verdict is :ambiguous(ties) and ties.all(tie => tie is :fields(_, _)))
   :same(plans) = verdict else return
@@ -214,7 +216,7 @@ test "no names or hints make it panic, or spoil the round trip" (
 ) {
   if not is_small(left) or not is_small(right) { return }
   for other in [left, right] {
-    verdict = compare(left, other, hints) catch _ { compare(left, other) }
+    verdict = compare(left, other, hints, allow_wandering: true) catch _ { compare(left, other) }
     :same(plans) = verdict else continue
     for value in samples(left) {
       expect plans.backward.convert(plans.forward.convert(value)) == value

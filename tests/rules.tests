@@ -67,7 +67,7 @@ test "each value meets one rule, and following that rule gives what convert does
   // Hints give plans that names alone never would, such as ones that rotate three fields.
   hints = random_hints(edit maker, left, right)
   for count in 0..=hints.size {
-    verdict = compare(left, right, hints[..count]) catch _ { return }
+    verdict = compare(left, right, hints[..count], allow_wandering: true) catch _ { return }
     :same(plans) = verdict else continue
     expect_rules_say_it(plans.forward, left, right)
     expect_rules_say_it(plans.backward, right, left)

@@ -28,6 +28,7 @@ pub fn answers(tie: Tie) -> List<Hint> {
   match tie {
     :fields(left, right) => left.flat_map(from => right.map(to => Hint.field(from, to)))
     :cases(left, right) => right.map(to => Hint.case(left[0].choices, to.choices))
+    :wandering(field, places) => places.map(to => Hint.field(field, to))
   }
 }
 

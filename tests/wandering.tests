@@ -1,0 +1,163 @@
+// A field wanders if it goes to some place in one pair of cases, but goes elsewhere in another pair
+// that has both that field and that place.
+import shapes { Hint, Place, Plan, Plans, Shape, Tie, Value, compare, parse, same_case, same_field }
+import ./helpers { outcome, summary }
+import ./model { Maker, contents, samples }
+import ./trials { any_of, is_small, random_hints, related_pair }
+
+const has_name = `{ nickname: Text?, name: Text }`
+const has_nickname = `{ nickname: Text, name: Text? }`
+const two_phones = `{ home: T?, work: T? }`
+
+fn ties_of(left: Str, right: Str, hints: [Hint] = []) -> List<Tie> {
+  :ambiguous(ties) = compare(parse(left), parse(right), hints) else panic("it should be a tie")
+  ties
+}
+
+fn plans_of(left: Str, right: Str, hints: [Hint], allow_wandering: Bool = false) -> Plans {
+  :same(plans) = compare(parse(left), parse(right), hints, allow_wandering: allow_wandering)
+    else panic("they should be the same")
+
+  plans
+}
+
+fn present(text: Str) -> Value { :optional(Value.basic(text)) }
+
+fn absent() -> Value { :optional(none) }
+
+test "a field whose place would depend on the value is a tie, whether names or hints led there" {
+  tie = Tie.wandering(["name"], [["nickname"], ["name", "some"]])
+  expect ties_of(has_name, has_nickname) == [tie]
+  expect ties_of(has_name, has_nickname, [same_field("name", "name.some")]) == [tie]
+  expect "{tie}"
+    == "field name would go to nickname and to name.some, so its place would depend "
+      + "on the value, which other hints or allow_wandering may settle"
+}
+
+test "a hint that keeps the field in one place settles it" {
+  plan = plans_of(has_name, has_nickname, [same_field("name", "nickname")]).forward
+  unnamed = Value.of_fields([("nickname", absent()), ("name", :basic("Ann"))])
+  expect "{plan.convert(unnamed)}" == `{ nickname: "Ann", name: none }`
+  named = Value.of_fields([("nickname", present("Nan")), ("name", :basic("Ann"))])
+  expect "{plan.convert(named)}" == `{ nickname: "Ann", name: some("Nan") }`
+}
+
+test "each wandering field has a tie of its own" {
+  both = `{ a: <x: T | y>, b: <x: T | y> }`
+  expect ties_of(both, both, [same_field("a.x", "b.x")]) == [
+    :wandering(["a", "x"], [["a", "x"], ["b", "x"]]),
+    :wandering(["b", "x"], [["a", "x"], ["b", "x"]]),
+  ]
+
+  expect outcome(both, both, [same_field("a", "b")])
+    == "[a.x, b.x] => [a.x, b.x], b.x -> a.x, a.x -> b.x; [a.x, b.y] => [a.y, b.x], a.x -> b.x; "
+      + "[a.y, b.x] => [a.x, b.y], b.x -> a.x; [a.y, b.y] => [a.y, b.y]"
+}
+
+test "types that can't be converted any other way get plans once wandering is allowed" {
+  packed = `{ first: T, kind: <home | work | both: T> }?`
+  hints = [
+    same_case("home.some work.none", "some.kind.home"),
+    same_field("home.some", "some.first"),
+  ]
+  expect ties_of(two_phones, packed, hints)
+    == [:wandering(["work", "some"], [["some", "first"], ["some", "kind", "both"]])]
+
+  plan = plans_of(two_phones, packed, hints, allow_wandering: true).forward
+  only_work = Value.of_fields([("home", absent()), ("work", present("7"))])
+  expect "{plan.convert(only_work)}" == `some({ first: "7", kind: work })`
+  both = Value.of_fields([("home", present("5")), ("work", present("7"))])
+  expect "{plan.convert(both)}" == `some({ first: "5", kind: both("7") })`
+}
+
+test "a place may be filled from two fields, if never while the other is present" {
+  counted = `<neither | one: { kind: <home | work>, number: T } | both: { home: T, work: T }>`
+  (phones, by_count) = (parse(two_phones), parse(counted))
+  expect compare(phones, by_count, [same_case("home.some work.none", "one.kind.home")]) is :same(_)
+  expect compare(by_count, phones, [same_case("one.kind.home", "home.some work.none")]) is :same(_)
+}
+
+test "other ties and refusals come before wandering" {
+  (left, right) = ("\{ c: {has_name}, a: U, b: U }", "\{ c: {has_nickname}, x: U, y: U }")
+  expect outcome(left, right) == "ambiguous: fields a, b could each be any of x, y"
+  expect outcome(left, right, [same_field("a", "x")]).starts_with("ambiguous: field c.name would")
+  expect outcome(left, right, [same_field("a", "x"), same_field("b", "x")])
+    .starts_with("hints[1] can't be followed")
+}
+
+// That definition, tried on a value of every case. Each line is a field and all its places.
+fn wanderers(plan: Plan, from: Shape) -> List<Text> {
+  pairs = samples(from).map(value => Map.of_pairs(contents(plan.convert(value))))
+  var lines = Set<Text>()
+  for one in pairs {
+    for field, place in one {
+      if pairs.any(
+        other => other.has(field) and other.values().has(place) and other[field] != place
+      ) {
+        places = Set.of(pairs.filter_map(other => copy other.get(field)))
+        lines.add("{field.cut('@').1 else ""}: {places.keys().sorted()}")
+      }
+    }
+  }
+
+  lines.keys().sorted()
+}
+
+fn tie_line(tie: Tie) -> Text {
+  :wandering(field, places) = tie else panic("no other tie was left")
+  "{dotted(field)}: {places.map(place => dotted(place)).sorted()}"
+}
+
+fn dotted(place: Place) -> Text { place.map(name => ".{name}").join("") }
+
+fn expect_only_wandering_is_stopped(left: Shape, right: Shape, hints: [Hint]) {
+  allowed = compare(left, right, hints, allow_wandering: true) catch bad {
+    refusal = "{compare(left, right, hints)}" catch also_bad { "{also_bad}" }
+    expect refusal == "{bad}"
+    return
+  }
+
+  verdict = compare(left, right, hints)
+  if allowed is :same(plans) and verdict is :ambiguous(ties) {
+    expect not ties.is_empty()
+    expect ties.map(tie => tie_line(tie)).sorted() == wanderers(plans.forward, left)
+  } else {
+    expect summary(verdict) == summary(allowed)
+  }
+
+  if verdict is :same(plans) {
+    expect wanderers(plans.forward, left).is_empty() and wanderers(plans.backward, right).is_empty()
+  }
+}
+
+test "the option only matters if a field wanders, and the ties then list just those that do" (
+  seed: u64,
+) {
+  var maker = Maker(seed)
+  (left, right) = related_pair(edit maker)
+  if not is_small(left) { return }
+  hints = random_hints(edit maker, left, right)
+  for count in 0..=hints.size {
+    expect_only_wandering_is_stopped(left, right, hints[..count])
+  }
+}
+
+// Names seldom make a field wander, but exchanging two cases often does.
+test "that holds too when case hints exchange two cases" (seed: u64) {
+  var maker = Maker(seed)
+  left = maker.shape(3)
+  if not is_small(left) { return }
+  right = maker.reshaped(left)
+  :same(plans) = compare(left, right, allow_wandering: true) else return
+  rules = plans.forward.rules()
+  if rules.is_empty() { return }
+  for _ in 0..5 {
+    one = any_of(edit maker, rules)
+    other = any_of(edit maker, rules.filter(rule => rule.moves.size == one.moves.size))
+    hints: List<Hint> = [
+      :case(one.from.choices, other.to.choices),
+      :case(other.from.choices, one.to.choices),
+    ]
+    expect_only_wandering_is_stopped(left, right, hints)
+  }
+}
