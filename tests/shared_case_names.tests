@@ -1,0 +1,28 @@
+// The cases that a hint's parts are in may have the same names as the cases inside those parts.
+import shapes { Value, compare, parse, same_case, same_field }
+import ./helpers { has_rule, outcome }
+
+const disagree = "can't be followed: the cases aren't paired to suit it, which a case hint may mend"
+
+fn with_results(pattern: Str) -> Text { pattern.replace("R", "<ok: T | err>") }
+
+test "hints exchange two fields whose cases are named like the cases around them" {
+  left = parse(with_results(`{ status: <ok | err>, a: R, b: R }`))
+  right = parse(with_results(`<ok: { a: R, b: R } | err: { a: R, b: R }>`))
+  :same(plans) = compare(left, right, [same_field("a", "ok.b"), same_field("a", "err.b")])
+    else panic("the hints leave no choice")
+
+  (ok, err) = (Value.case("ok", :basic("1")), Value.case("err", Value.unit()))
+  before = Value.of_fields([("status", err), ("a", ok), ("b", err)])
+  expect plans.forward.convert(before) == :case("err", Value.of_fields([("a", err), ("b", ok)]))
+}
+
+test "where shared names still keep a hint from being followed, a case hint is asked for" {
+  left = with_results(`{ status: <ok | err>, a: R, b: R }`)
+  right = with_results(`<ok: { x: R, b: R } | err: { x: R, b: R }>`)
+  hints = [same_field("a", "ok.b"), same_field("a", "err.b")]
+  expect outcome(left, right, hints) == "hints[0] {disagree}"
+
+  rule = "[status.err, a.ok, b.err] => [err, err.x.err, err.b.ok], a.ok -> err.b.ok"
+  expect has_rule(left, right, rule, hints + [same_case("status.ok", "ok")])
+}
