@@ -24,11 +24,11 @@ fn random_targets(edit maker: Maker, names: [Text]) -> Map<Text, Text> {
   Map.of(names, name => (copy name, unused.swap_remove(maker.below(unused.size))))
 }
 
-test "hints that reorder shared fields, differently in each case, are followed" (seed: u64) {
+fn expect_reordering_followed(seed: u64, all_cases: [Text], types: [Text]) {
   var maker = Maker(seed)
-  (all_names, all_cases): (List<Text>, List<Text>) = (["a", "b", "c"], ["p", "q", "r"])
+  all_names: List<Text> = ["a", "b", "c"]
   (names, cases) = (all_names[..2 + maker.below(2)], all_cases[..2 + maker.below(2)])
-  field_type = any_of(edit maker, field_types)
+  field_type = any_of(edit maker, types)
   field = parse(field_type)
   var shared = record_of(names, field)
   shared["k"] = :variant(record_of(cases, Shape.unit()))
@@ -58,4 +58,13 @@ test "hints that reorder shared fields, differently in each case, are followed" 
     expect plans.forward.convert(value) == expected
     expect swapped.backward.convert(value) == expected
   }
+}
+
+test "hints that reorder shared fields, differently in each case, are followed" (seed: u64) {
+  expect_reordering_followed(seed, ["p", "q", "r"], field_types)
+}
+
+test "they're followed too if the cases are named like those inside the fields" (seed: u64) {
+  results: List<Text> = ["<ok | err>", "<ok: T | err>", "<ok: T | err: T>", "<ok: T? | late>"]
+  expect_reordering_followed(seed, ["ok", "err", "late"], results)
 }
