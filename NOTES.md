@@ -30,14 +30,17 @@
 - A field hint holds in every pair of cases that has both its parts, and can't be limited to one
   pair. So hints that answer different ties may contradict each other, and the later one is refused.
 - If several hints are wrong, one that names no part is blamed first, then a case hint, and then the
-  earliest field hint. One that's impossible in any pair of cases is given that reason.
+  earliest field hint. But if that one could be followed alone, and fails on basic types, a later one
+  that's impossible is blamed in its place.
+- A field hint is only called impossible if basic types and case hints leave no pairing of the cases
+  that follows it, or if it and an earlier hint put one basic value in two places. Otherwise the
+  refusal says that a case hint may mend it.
 - A field hint has to apply in at least one pair of cases. It doesn't overrule the names of the
   cases that its parts are in, which takes a case hint.
 - The two parts of a field hint have to hold the same information, in the pairs of cases that have
   both. To pair two cases when shared fields move into one of them, use a case hint.
 - If the cases that a field hint's parts are in have the same names as the cases inside those parts,
-  a hint that overrules a name may be refused, even as impossible, until a case hint pairs the outer
-  ones.
+  a hint that overrules a name may be refused until a case hint pairs the outer ones.
 - Names are compared exactly, with their capitals. A weaker clue never undoes a stronger one, so
   where variants share case names and some of those are renamed too, the names that are left can
   mislead.

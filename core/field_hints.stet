@@ -2,9 +2,11 @@
 //
 // A field hint only speaks of a pair of rows that has both of its parts. It can't ask for more,
 // because a field that one type shares may be a different part in each case of the other.
+part possible_hints
+
 import ./expansion { Expansion }
 import ./groups { Both, Fact, Group, Mark, Marker, Side }
-import ./groups_spec { is_below }
+import ./groups_spec { are_below, is_below }
 import ./hint { BadHint, Hint, find_part }
 import ./outline { Outline, PartId }
 
@@ -186,8 +188,11 @@ pub fn FieldHints.is_waiting(self, sides: Both<Expansion>, rows: Group) -> Bool 
 // The stretch of a row that is a hint's part and all that's inside it.
 pub fn FieldHints.stretch(self, index: Size, side: Side, row: [PartId]) -> List<PartId> {
   part = @hinted[index].on(side)
-  start = row.partition_point(id => id < part.id)
-  copy row[start..row.partition_point(id => id < part.end)]
+  between(row, part.id, part.end)
+}
+
+fn between(row: [PartId], first: PartId, end: PartId) -> List<PartId> {
+  copy row[row.partition_point(id => id < first)..row.partition_point(id => id < end)]
 }
 
 // What a row holds in the parts that these hints name.
@@ -208,6 +213,7 @@ pub type Audit {
   partners: Map<(Size, Side, List<PartId>), List<PartId>> = Map(),
   applied: Set<Size> = Set(),
   refusals: Set<BadHint> = Set(),
+  unlike: Set<Size> = Set(),
 }
 
 pub fn Audit.new() -> Audit { Audit {} }
@@ -215,6 +221,13 @@ pub fn Audit.new() -> Audit { Audit {} }
 pub spec fn Audit.has_refusal(self) -> Bool { @refusals.size > 0 }
 
 pub fn Audit.refuse(edit self, take bad: BadHint) { @refusals.add(bad) }
+
+// Refuses a hint whose two parts hold different basic types in some pair of rows. That may only be
+// because of how the rows were paired.
+pub fn Audit.refuse_unlike(edit self, index: Size) {
+  @unlike.add(index)
+  @refuse(BadHint { index, problem: :cases_disagree })
+}
 
 // Notes a pair of rows that has both of a hint's parts. The hint is refused if the same case of
 // either part has had another partner, since then the choice in one part doesn't go to the other.
@@ -237,10 +250,18 @@ pub fn Audit.refuse_unapplied(edit self, hints: FieldHints) {
   }
 }
 
-// Blames the earliest hint that was refused, and calls it impossible if it was anywhere.
-pub fn Audit.check(self) fails BadHint {
+// Blames the earliest hint that was refused. Parts that were unlike only make a hint impossible if
+// it isn't among the `possible` ones.
+pub fn Audit.check(self, possible: fn() -> Set<Size> fails BadHint) fails BadHint {
   claim fails == @has_refusal()
 
   refusals = @refusals.keys()
-  if refusals.min_by(bad => (bad.index, bad.problem is :cases_disagree)) is some(bad) { fail bad }
+  first = refusals.min_by(bad => (bad.index, bad.problem is :cases_disagree)) else return
+  if not @unlike.has(first.index) { fail first }
+
+  // A later hint that's impossible may be what kept this one from being followed.
+  var impossible = @unlike.difference(possible())
+  impossible.extend(refusals.filter(bad => bad.problem is :impossible).map(bad => bad.index))
+  index = impossible.keys().min() else fail first
+  fail BadHint { index, problem: :impossible }
 }

@@ -132,7 +132,12 @@ fn Matcher.pair_up(self, row_groups: [Group]) -> Pairing fails BadHint {
     }
 
     field_groups = @group_fields(rows, edit audit) catch bad {
-      audit.refuse(bad)
+      if @field_hints.holds_alike(bad.index, @sides, rows) {
+        audit.refuse(bad)
+      } else {
+        audit.refuse_unlike(bad.index)
+      }
+
       continue
     }
 
@@ -151,9 +156,14 @@ fn Matcher.pair_up(self, row_groups: [Group]) -> Pairing fails BadHint {
   }
 
   if row_groups.all(rows => rows.is_pair()) { audit.refuse_unapplied(@field_hints) }
-  audit.check()
+  audit.check(() => @possible_hints())
   ties.append(field_ties.keys().map(fields => @field_tie(fields)))
   Pairing { pairs, ties }
+}
+
+// The field hints that basic types and case hints leave room for, whatever the names say.
+fn Matcher.possible_hints(self) -> Set<Size> fails BadHint {
+  @field_hints.possible(@sides, @follow_case_hints(@basic_types.group_rows(@sides)))
 }
 
 fn Matcher.field_tie(self, fields: Group) -> Tie {

@@ -133,3 +133,21 @@ test "hints that put a record's fields in any order are accepted" (seed: u64) {
   expect plans.forward.convert(before) == after
   expect plans.backward.convert(after) == before
 }
+
+test "a hint about a variant or an optional is still impossible if no case hint could mend it" {
+  left = `{ a: T?, b: X, k: <p | q> }`
+  right = `<p: { a: T?, b: X } | q: { a: T?, b: X }>`
+  other = each("U?", "<x: T | y | z>", "<x: T | y: T>")
+  expect outcome(left.replace("X", other), right.replace("X", other), [same_field("a", "p.b")])
+    == "hints[0] {impossible}"
+
+  pair = `{ a: T?, b: T? }`
+  earlier = each(same_case("a.some", "a.some"), same_field("b", "b"))
+  expect outcome(pair, pair, [earlier, same_field("a", "b")]) == "hints[1] {impossible}"
+}
+
+test "a good hint isn't blamed when it only fails because a later one is impossible" {
+  both = `{ a: T?, b: T?, c: U?, d: V? }`
+  later = each(same_field("a", "a"), same_field("c", "d"))
+  expect outcome(both, both, [same_field("a", "b"), later]) == "hints[1] {impossible}"
+}
