@@ -39,8 +39,9 @@
   cases that its parts are in, which takes a case hint.
 - The two parts of a field hint have to hold the same information, in the pairs of cases that have
   both. To pair two cases when shared fields move into one of them, use a case hint.
-- If the cases that a field hint's parts are in have the same names as the cases inside those parts,
-  a hint that overrules a name may be refused until a case hint pairs the outer ones.
+- If the cases that a field hint's parts are in have the same names as other cases, and the hint would
+  be refused, the cases of fields with no namesake are paired by name first. If that leaves a tie
+  between cases, or any hint is still refused, the first refusal stands, and takes a case hint.
 - Names are compared exactly, with their capitals. A weaker clue never undoes a stronger one, so
   where variants share case names and some of those are renamed too, the names that are left can
   mislead.

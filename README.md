@@ -150,7 +150,8 @@ With examples, and with random types against a plain model:
   other fields are absent, and factoring doesn't exchange outer and inner cases of one name. The
   order of the clues for cases has examples.
 - Every hint is followed or refused. Hints that pair cases, or a record's fields, in any way that
-  the basic types allow are accepted, and so are those that reorder shared fields in each case.
+  the basic types allow are accepted, and so are those that reorder shared fields in each case,
+  even if the cases are named like those inside the fields.
 - A field hint that some pairing of the cases would follow is never called impossible, when it's the
   only hint.
 - The mismatches account for the whole difference. With wandering allowed, answering ties ends in

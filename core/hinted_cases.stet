@@ -3,7 +3,7 @@
 part of matching
 
 // Narrows the rows that a hint is waiting on by all the other names.
-fn Matcher.find_hinted_cases(self, take groups: List<Group>) -> List<Group> {
+fn Matcher.find_hinted_cases(self, clues: [Clue], take groups: List<Group>) -> List<Group> {
   proved require @has_groups(:rows, groups)
   claim refines(result, old groups)
   claim if @has_no_hints() { identical(result, old groups) }
@@ -15,7 +15,7 @@ fn Matcher.find_hinted_cases(self, take groups: List<Group>) -> List<Group> {
   }
 
   if moved.left.is_empty() and moved.right.is_empty() { return groups }
-  for clue in @row_clues {
+  for clue in clues {
     invariant refines(groups, old groups)
 
     groups = @follow_field_hints(groups)
@@ -40,4 +40,17 @@ fn Matcher.follow_clue_for_hints(self, clue: Clue, groups: [Group]) -> List<Grou
   }
 
   narrowed
+}
+
+// If the cases that a hint is waiting on are named like cases further in, the usual clues can't
+// pair them, and the names inside overrule the hint. So this tries again, and goes early by the
+// weak clue that sees only the choices in fields with no namesake. That clue could spoil a pairing
+// that works, which is why it takes a refusal to try it. The refusal stands unless every case is
+// then paired.
+fn Matcher.pair_outer_cases_first(self, take refusal: BadHint) -> Pairing fails BadHint {
+  if refusal.problem is :impossible { fail refusal }
+  weak = @last_row_clues.filter(clue => clue.basis is :choice_and_groups)
+  row_groups = @group_rows(@row_clues + weak)
+  if not row_groups.all(rows => rows.is_pair()) { fail refusal }
+  @pair_up(row_groups) catch _ { fail refusal }
 }

@@ -76,7 +76,7 @@ pub fn match_up(take sides: Both<Expansion>, hints: [Hint], allow_wandering: Boo
   }
 
   matcher = Matcher(sides, hints)
-  row_groups = matcher.group_rows()
+  row_groups = matcher.group_rows(matcher.row_clues)
 
   proof each_is_below(row_groups, matcher.count(:rows, :left), matcher.count(:rows, :right))
 
@@ -87,7 +87,7 @@ pub fn match_up(take sides: Both<Expansion>, hints: [Hint], allow_wandering: Boo
 
   if not mismatches.is_empty() { return :different(mismatches) }
 
-  pairing = matcher.pair_up(row_groups)
+  pairing = matcher.pair_up(row_groups) catch bad { matcher.pair_outer_cases_first(bad) }
   if not pairing.ties.is_empty() { return :ambiguous(pairing.ties) }
   proof all_rows_are_paired(matcher.sides, row_groups, pairing.pairs)
   if not allow_wandering {
@@ -181,8 +181,8 @@ fn Matcher.wandering_ties(self, pairs: [RowPair]) -> List<Tie> {
   })
 }
 
-// Returns groups of row numbers.
-fn Matcher.group_rows(self) -> List<Group> {
+// Returns groups of row numbers. `early_clues` pair the cases that field hints are waiting on.
+fn Matcher.group_rows(self, early_clues: [Clue]) -> List<Group> {
   claim if @has_no_hints() { succeeds }
   claim if @has_no_hints() and succeeds { @keeps_twin_rows(result) }
   claim if succeeds {
@@ -197,7 +197,7 @@ fn Matcher.group_rows(self) -> List<Group> {
   var groups = @basic_types.group_rows(@sides)
   proof twin_rows_have_one_type(self)
   groups = @follow_case_hints(groups)
-  groups = @find_hinted_cases(groups)
+  groups = @find_hinted_cases(early_clues, groups)
   groups = @follow_row_clues(@row_clues, groups)
   groups = @follow_hinted_parts(groups)
   groups = @follow_row_clues(@last_row_clues, groups)

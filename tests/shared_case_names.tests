@@ -26,3 +26,20 @@ test "where shared names still keep a hint from being followed, a case hint is a
   rule = "[status.err, a.ok, b.err] => [err, err.x.err, err.b.ok], a.ok -> err.b.ok"
   expect has_rule(left, right, rule, hints + [same_case("status.ok", "ok")])
 }
+
+test "one such hint exchanges the fields in its own case, and leaves the other alone" {
+  left = with_results(`{ status: <ok | err>, a: R, b: R }`)
+  right = with_results(`<ok: { a: R, b: R } | err: { a: R, b: R }>`)
+  rule = each(
+    "[status.ok, a.ok, b.err] => [ok, ok.a.err, ok.b.ok], a.ok -> ok.b.ok",
+    "[status.err, a.ok, b.err] => [err, err.a.ok, err.b.err], a.ok -> err.a.ok",
+  )
+
+  expect has_rule(left, right, rule, [same_field("a", "ok.b")])
+}
+
+test "such a hint still doesn't overrule the names of the cases that its parts are in" {
+  right = with_results(`<ok: { a: R, b: R } | err: { a: R, b: R }>`)
+  expect outcome("\{ status: {right} }", right, [same_field("status.ok.a", "err.b")])
+    == "hints[0] {disagree}"
+}
