@@ -79,7 +79,21 @@ fn expect_cheap(title: Str, left: Shape, right: Shape, hints: [Hint]) {
   if hinted > plain * 10 + 3s { panic("{title}: the hints cost too much") }
 }
 
+// The right type has one case more, and names don't say which.
+fn expect_quick_difference() {
+  left = parse("\{ id: T, o: T, k: {variant("c#")} }")
+  right = parse(variant(`d#: { p: T, q: T }`).replace(">", `| last: { p: T, q: T }>`))
+  hints = List.filled_by(count, n => same_field("id", "d{n}.p"))
+  start = Clock.monotonic()
+  verdict = compare(left, right, hints)
+  time = Clock.monotonic() - start
+  Console.print("one case more: {time.ms()} ms")
+  if verdict is not :different(_) { panic("they should differ") }
+  if time > 5s { panic("the difference should be found in about a second") }
+}
+
 fn main() {
+  expect_quick_difference()
   for at, style in styles() {
     left = parse("\{ {style.left.replace("K", variant("c#"))} }")
 
