@@ -51,13 +51,23 @@ fn hints_for(style: Style, prefix: Str) -> List<Hint> {
   var hints = List<Hint>()
   for n in 0..count {
     for (left, right) in style.hints {
-      (from, to) = (left.replace("#", "{n}"), right.replace("C#", "{prefix}{n}"))
+      from = left.words().map(place => "hinted.{place.replace("#", "{n}")}").join(" ")
+      to = right.replace("C#", "{prefix}{n}")
       hints.push(if style.is_about_fields { same_field(from, to) } else { same_case(from, to) })
     }
   }
 
   hints
 }
+
+// Which types have a further case that no hint is about. On the left, it lacks the shared fields.
+table Extra | on_left: Bool | on_right: Bool {
+  neither   | false         | false
+  right     | false         | true
+  both      | true          | true
+}
+
+fn with_case(variant_text: Str, case: Str) -> Text { "{variant_text.trim_suffix(">")} | {case}>" }
 
 fn swapped(hint: Hint) -> Hint {
   match hint {
@@ -66,17 +76,35 @@ fn swapped(hint: Hint) -> Hint {
   }
 }
 
-fn time_of(left: Shape, right: Shape, hints: [Hint]) -> Duration {
+fn time_of(left: Shape, right: Shape, hints: [Hint], do_differ: Bool) -> Duration {
   start = Clock.monotonic()
   verdict = compare(left, right, hints) catch bad { panic("{bad}") }
-  if verdict is :different(_) | :too_large(_) { panic("they hold the same, within the limit") }
+  if verdict is :too_large(_) { panic("they're within the limit") }
+  if (verdict is :different(_)) != do_differ { panic("only an extra case makes them differ") }
   Clock.monotonic() - start
 }
 
-fn expect_cheap(title: Str, left: Shape, right: Shape, hints: [Hint]) {
-  (plain, hinted) = (time_of(left, right, []), time_of(left, right, hints))
+fn expect_cheap(title: Str, left: Shape, right: Shape, hints: [Hint], do_differ: Bool) {
+  (plain, hinted) = (time_of(left, right, [], do_differ), time_of(left, right, hints, do_differ))
   Console.print("{title}: {plain.ms()} ms, and {hinted.ms()} ms with hints")
   if hinted > plain * 10 + 3s { panic("{title}: the hints cost too much") }
+}
+
+fn expect_style_cheap(title: Str, style: Style, prefix: Str, extra: Extra) {
+  var left_text = "<hinted: \{ {style.left.replace("K", variant("c#"))} }>"
+  var right_text = variant("{prefix}#: {style.right_case}")
+  if extra.on_left {
+    left_text = with_case(left_text, "other: {style.right_case}")
+  }
+
+  if extra.on_right {
+    right_text = with_case(right_text, "last: {style.right_case}")
+  }
+
+  (left, right, hints) = (parse(left_text), parse(right_text), hints_for(style, prefix))
+  do_differ = extra.on_left != extra.on_right
+  expect_cheap(title, left, right, hints, do_differ)
+  expect_cheap("{title}, swapped", right, left, hints.map(hint => swapped(hint)), do_differ)
 }
 
 // The right type has one case more, and names don't say which.
@@ -93,16 +121,13 @@ fn expect_quick_difference() {
 }
 
 fn main() {
-  expect_quick_difference()
   for at, style in styles() {
-    left = parse("\{ {style.left.replace("K", variant("c#"))} }")
-
     // The cases either keep their names, or are a tie.
-    for prefix in ["c", "d"] {
-      right = parse(variant("{prefix}#: {style.right_case}"))
-      hints = hints_for(style, prefix)
-      expect_cheap("style {at}, {prefix}", left, right, hints)
-      expect_cheap("style {at}, {prefix}, swapped", right, left, hints.map(hint => swapped(hint)))
+    expect_style_cheap("style {at}, named", style, "c", :neither)
+    for extra in Extra.all {
+      expect_style_cheap("style {at}, tied, {extra}", style, "d", extra)
     }
   }
+
+  expect_quick_difference()
 }
