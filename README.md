@@ -162,4 +162,5 @@ With examples, and with random types against a plain model:
 - `rules()` and `parse` don't panic. `Value.of_fields` does if it's given a name twice.
 
 `parse` and the messages are tested with examples. test/large.stet runs the largest types, and
-test/many_hints.stet times a hint for each of 30,000 cases.
+test/many_hints.stet times a hint for each of 30,000 cases, with types that are the same and types
+that differ.

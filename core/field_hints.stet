@@ -143,23 +143,16 @@ pub fn FieldHints.throughout(self, sides: Both<Expansion>, rows: Group) -> List<
   @reaching(sides, rows).filter(reach => reach.is_throughout(rows)).map(reach => reach.index)
 }
 
-// For each part, the hints about it that could say which of these rows go together. If every row
-// needs a partner, a part that a whole side has can't.
-pub fn FieldHints.telling(
-  self,
-  sides: Both<Expansion>,
-  rows: Group,
-) -> Both<Map<PartId, List<Mark>>> {
+// The parts of the hints that could say which of these rows go together. If every row needs a
+// partner, a part that a whole side has can't.
+pub fn FieldHints.telling(self, sides: Both<Expansion>, rows: Group) -> List<Both<PartId>> {
   proved require is_below(rows, sides.left.rows.size, sides.right.rows.size)
 
-  var hints = Both { left: Map<PartId, List<Mark>>(), right: Map<PartId, List<Mark>>() }
-  for reach in @reaching(sides, rows) {
-    if rows.is_balanced() and max(reach.rows.left, reach.rows.right) == rows.left.size { continue }
-    hints.left.get_or_insert(reach.parts.left, []).push(reach.index)
-    hints.right.get_or_insert(reach.parts.right, []).push(reach.index)
-  }
-
-  hints
+  @reaching(sides, rows)
+    .filter(
+      reach => not rows.is_balanced() or max(reach.rows.left, reach.rows.right) != rows.left.size
+    )
+    .map(reach => reach.parts)
 }
 
 // Whether a hint says where some choices go, as one about a variant or an optional does.

@@ -4,6 +4,7 @@ part contradictions, hinted_cases, matching_proof, twins_proof
 import ./basic_types { BasicTypes }
 import ./case_hints { CaseHints }
 import ./clues { Clue, like_parts_agree, marks_in }
+import ./clusters { Clusters }
 import ./expansion { Case, Expansion }
 import ./field_hints { Audit, FieldHints }
 import ./groups { Both, Group, Mark, Marks, Side, agree_on, is_sorted_copy, marks_on, narrow }
@@ -236,9 +237,9 @@ fn Matcher.follow_hinted_parts(self, take groups: List<Group>) -> List<Group> {
   for at, rows in groups {
     invariant refines(narrowed, groups[..at])
 
-    hints = @field_hints.telling(@sides, rows)
+    var clusters = Clusters(@field_hints.telling(@sides, rows))
     parts = narrow([rows], :ignore, (side, row) => {
-      @row(side, row).flat_map(id => copy hints.on(side).get(id) else [])
+      if clusters.mark(side, @row(side, row)) is some(mark) { [mark] } else { [] }
     })
 
     proof next_refined(narrowed, parts, groups, at)
