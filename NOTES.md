@@ -45,6 +45,7 @@
 - Names are compared exactly, with their capitals. A weaker clue never undoes a stronger one, so
   where variants share case names and some of those are renamed too, the names that are left can
   mislead.
+- The refusal of a hint or of a value shows an empty name as `""`.
 - A value with a field that its type lacks is refused, since converting would lose that field.
 - In text, a name is ASCII letters, digits and underscores, `//` starts a comment, a last `,` or `|`
   is allowed, and a name that's used twice in one record or variant is refused.

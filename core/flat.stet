@@ -3,7 +3,7 @@ import ./choices_spec { Reading, fewer_fields_followed, follow, follow_fields }
 import ./flat_spec {
   Pieces, fewer_fields_fit, field_pieces, fields_fit, fits, joined, others_are_ignored, pieces,
 }
-import ./shape { Place, Shape, place_text }
+import ./shape { Place, Shape, refused_place_text }
 import ./value { Value }
 
 // Both lists are in the order that the type's description is written. A choice is a case's position
@@ -26,7 +26,7 @@ pub table Problem | description: Str {
 }
 
 pub Misfit is Shown {
-  fn text(self) -> Text { "{place_text(@place)} {@problem.description}" }
+  fn text(self) -> Text { "{refused_place_text(@place)} {@problem.description}" }
 }
 
 fn Misfit.inside(self, name: Text) -> Misfit {

@@ -2,7 +2,7 @@
 import ./groups { Both, Group, Mark, Marks, Side }
 import ./groups_spec { all_balanced, has_same_things, joined_splits, keeps_apart, whole_is_refined }
 import ./outline { Outline, PartId }
-import ./shape { Place, place_text }
+import ./shape { Place, refused_place_text }
 
 // Each hint names parts of the left type, and then parts of the right.
 pub type Hint =
@@ -24,7 +24,7 @@ pub type HintProblem =
 pub BadHint is Shown {
   fn text(self) -> Text {
     reason = match @problem {
-      :no_such_part(side, place) => "the {side} type has no {place_text(place)}"
+      :no_such_part(side, place) => "the {side} type has no {refused_place_text(place)}"
       :impossible => "it contradicts the basic types or an earlier hint"
       :cases_disagree => "the cases aren't paired to suit it, which a case hint may mend"
     }

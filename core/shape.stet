@@ -17,3 +17,8 @@ pub type Place = List<Text>
 pub fn place_text(place: [Text]) -> Text {
   if place.is_empty() { "(top)" } else { place.join(".") }
 }
+
+// A place as a refusal shows it, where an empty name mustn't vanish.
+pub fn refused_place_text(place: [Text]) -> Text {
+  place_text(place.map(name => if name.is_empty() { Text(`""`) } else { copy name }))
+}
