@@ -90,7 +90,9 @@ A hint names places, with the left type's first. An optional's cases are `none` 
   counterpart makes the second. `same_case("a.yes b.no", "north")` names a combination.
 
 `Hint.field` and `Hint.case` take places as lists of names, which is how a tie gives them. If a hint
-names no part or can't be followed, `compare` fails with a `BadHint` that says which.
+names no part or can't be followed, `compare` fails with a `BadHint` that says which. If a field
+hint only fails because of how names paired the cases, as it may when outer and inner cases share
+names, the refusal says that a case hint may mend it.
 
 ## Fields that wander
 
@@ -130,8 +132,10 @@ deep for the stack.
   cases that's then made.
 - **Within the limit, the verdict is `:different` exactly when the types differ,** unless a hint is
   refused. They differ if, for some basic types, one has more cases than the other that hold just
-  those. What the mismatches list is only tested, and so is when types that are the same get plans
-  and not a tie.
+  those. Neither wandering nor the option that allows it has any say in that. What the mismatches
+  list is only tested, and so is when types that are the same get plans and not a tie.
+- **Unless it's allowed, no plan has a field that wanders,** in either direction, with hints or
+  without. That other plans aren't stopped too is only tested.
 - **Without hints, twins are never paired.** Twins are two fields of one case that have the same
   basic type, or two cases with the same parts in the same order, whose places differ only in names
   that the other type doesn't use. Other ties, and ties that hints leave, are only tested.
@@ -156,8 +160,8 @@ With examples, and with random types against a plain model:
   only hint.
 - The mismatches account for the whole difference. With wandering allowed, answering ties ends in
   plans.
-- Unless it's allowed, no plan has a field that wanders. The ties list just the fields that would,
-  with all their places, and `allow_wandering` changes no other answer.
+- The ties for wandering list just the fields that would wander, with all their places, and
+  `allow_wandering` changes no other answer.
 - Each value meets exactly one of `rules()`, and following that rule gives what `convert` does.
 - `rules()` and `parse` don't panic. `Value.of_fields` does if it's given a name twice.
 

@@ -94,13 +94,19 @@ pub fn compare(
     field_hints.FieldHints.stretch,
   ]
 
-  // Within the limit, types are called different exactly when they are, whatever the hints say.
+  // Within the limit, types are called different exactly when they are, whatever the hints say
+  // and whether or not wandering is allowed.
   claim if succeeds and not is_over { (result is :different(_)) == not hold_the_same(left, right) }
 
   // Without hints, there are no plans if two fields of a case, or two cases, only differ in names
   // that the other type doesn't use. Any pairing of those would be arbitrary.
   claim if hints.is_empty() and succeeds and result is :same(plans) {
     not plans.forward.has_twins() and not plans.backward.has_twins()
+  }
+
+  // Unless it's allowed, no field wanders in either direction.
+  claim if not allow_wandering and succeeds and result is :same(plans) {
+    not plans.forward.has_wanderer() and not plans.backward.has_wanderer()
   }
 
   // The plans are between these two types. core/plan.stet has the claims about converting.

@@ -28,10 +28,10 @@ pub fn Clusters.new(hints: [Both<PartId>]) -> Clusters {
   for cluster, first in partners.keys() {
     var open: List<End> = [first]
     while open.pop() is some(end) {
-      if cluster_of.has(end) { continue }
+      others = partners.swap_remove(end) else continue  // It's been reached already.
       cluster_of[end] = cluster
       sizes.increment((cluster, end.side))
-      open.extend(partners[end])
+      open.append(others)
     }
   }
 

@@ -100,6 +100,12 @@ fn Reach.is_throughout(self, group: Group) -> Bool {
 // The hints that a pair of these rows could come under.
 fn FieldHints.reaching(self, sides: Both<Expansion>, rows: Group) -> List<Reach> {
   proved require is_below(rows, sides.left.rows.size, sides.right.rows.size)
+  claim every reach in result {
+    reach.rows.left > 0
+      and reach.rows.right > 0
+      and @is_held(:left, sides.left, rows.left, reach.parts.left)
+      and @is_held(:right, sides.right, rows.right, reach.parts.right)
+  }
 
   holders = Both {
     left: @count_holders(:left, sides.left, rows.left),
@@ -122,9 +128,15 @@ fn FieldHints.reaching(self, sides: Both<Expansion>, rows: Group) -> List<Reach>
   found
 }
 
+// Whether a part is hinted, and one of these rows has it.
+spec fn FieldHints.is_held(self, side: Side, own: Expansion, rows: [Size], id: PartId) -> Bool {
+  @by_part.on(side).has(id) and any row in rows { row < own.rows.size and own.rows[row].has(id) }
+}
+
 // How many of these rows have each hinted part.
 fn FieldHints.count_holders(self, side: Side, own: Expansion, rows: [Size]) -> Map<PartId, Int> {
   proved require every row in rows { row < own.rows.size }
+  claim every id, count in result { count > 0 and @is_held(side, own, rows, id) }
 
   var holders = Map<PartId, Int>()
   for row in rows {
@@ -180,12 +192,17 @@ pub fn FieldHints.is_waiting(self, sides: Both<Expansion>, rows: Group) -> Bool 
 
 // The stretch of a row that is a hint's part and all that's inside it.
 pub fn FieldHints.stretch(self, index: Size, side: Side, row: [PartId]) -> List<PartId> {
+  claim every id in result { row.has(id) }
+
   part = @hinted[index].on(side)
   between(row, part.id, part.end)
 }
 
 fn between(row: [PartId], first: PartId, end: PartId) -> List<PartId> {
-  copy row[row.partition_point(id => id < first)..row.partition_point(id => id < end)]
+  claim every id in result { row.has(id) }
+
+  rest = row[row.partition_point(id => id < first)..]
+  copy rest[..rest.partition_point(id => id < end)]
 }
 
 // What a row holds in the parts that these hints name.

@@ -4,6 +4,7 @@ part of matching
 
 // Narrows the rows that a hint is waiting on by all the other names.
 fn Matcher.find_hinted_cases(self, clues: [Clue], take groups: List<Group>) -> List<Group> {
+  proved require every clue in clues { clue.is_fair(@sides.left.outline, @sides.right.outline) }
   proved require @has_groups(:rows, groups)
   claim refines(result, old groups)
   claim if @has_no_hints() { identical(result, old groups) }
@@ -48,6 +49,10 @@ fn Matcher.follow_clue_for_hints(self, clue: Clue, groups: [Group]) -> List<Grou
 // that works, which is why it takes a refusal to try it. The refusal stands unless every case is
 // then paired.
 fn Matcher.pair_outer_cases_first(self, take refusal: BadHint) -> Pairing fails BadHint {
+  claim if succeeds and result.ties.is_empty() {
+    is_pairing(@sides.left, @sides.right, result.pairs)
+  }
+
   if refusal.problem is :impossible { fail refusal }
   weak = @last_row_clues.filter(clue => clue.basis is :choice_and_groups)
   row_groups = @group_rows(@row_clues + weak)

@@ -15,11 +15,11 @@ import ./groups_spec {
 import ./hint { BadHint, Hint, partition_by_hints }
 import ./names { Basis, Membership }
 import ./outline { PartId, is_in_order }
-import ./plan { RowPair, is_pairing, is_shuffle, keeps_types, plans_for }
+import ./plan { RowPair, is_pairing, is_shuffle, keeps_types, links_of, plans_for }
 import ./terms { hold_the_same }
 import ./twins { are_like_rows, has_twin_fields, has_twins, is_like, like_parts_have_one_type }
 import ./verdict { Mismatch, Tie, Verdict }
-import ./wandering { find_wanderers }
+import ./wandering { are_steady, find_wanderers }
 
 type Matcher {
   sides: Both<Expansion>,
@@ -76,6 +76,10 @@ pub fn match_up(take sides: Both<Expansion>, hints: [Hint], allow_wandering: Boo
     not plans.forward.has_twins() and not plans.backward.has_twins()
   }
 
+  claim if not allow_wandering and succeeds and result is :same(plans) {
+    not plans.forward.has_wanderer() and not plans.backward.has_wanderer()
+  }
+
   matcher = Matcher(sides, hints)
   row_groups = matcher.group_rows(matcher.row_clues)
 
@@ -90,7 +94,6 @@ pub fn match_up(take sides: Both<Expansion>, hints: [Hint], allow_wandering: Boo
 
   pairing = matcher.pair_up(row_groups) catch bad { matcher.pair_outer_cases_first(bad) }
   if not pairing.ties.is_empty() { return :ambiguous(pairing.ties) }
-  proof all_rows_are_paired(matcher.sides, row_groups, pairing.pairs)
   if not allow_wandering {
     ties = matcher.wandering_ties(pairing.pairs)
     if not ties.is_empty() { return :ambiguous(ties) }
@@ -115,7 +118,10 @@ fn Matcher.pair_up(self, row_groups: [Group]) -> Pairing fails BadHint {
   proved require has_each_row(row_groups, :right, @sides.right.rows.size)
   claim if @has_no_hints() { succeeds }
   claim if @has_no_hints() and succeeds { lack_twins(@sides, result.pairs) }
-  claim if succeeds and result.ties.is_empty() { are_paired(@sides, row_groups, result.pairs) }
+  claim if succeeds and result.ties.is_empty() {
+    are_paired(@sides, row_groups, result.pairs)
+      and is_pairing(@sides.left, @sides.right, result.pairs)
+  }
 
   proof each_is_below(row_groups, @count(:rows, :left), @count(:rows, :right))
   var ties = List<Tie>(), field_ties = Set<Group>(), pairs = List<RowPair>(), audit = Audit()
@@ -159,12 +165,15 @@ fn Matcher.pair_up(self, row_groups: [Group]) -> Pairing fails BadHint {
   if row_groups.all(rows => rows.is_pair()) { audit.refuse_unapplied(@field_hints) }
   audit.check(() => @possible_hints())
   ties.append(field_ties.keys().map(fields => @field_tie(fields)))
+  proof if ties.is_empty() { all_rows_are_paired(@sides, row_groups, pairs) }
   Pairing { pairs, ties }
 }
 
 // The field hints that basic types and case hints leave room for, whatever the names say.
 fn Matcher.possible_hints(self) -> Set<Size> fails BadHint {
-  @field_hints.possible(@sides, @follow_case_hints(@basic_types.group_rows(@sides)))
+  groups = @follow_case_hints(@basic_types.group_rows(@sides))
+  proof each_is_below(groups, @count(:rows, :left), @count(:rows, :right))
+  @field_hints.possible(@sides, groups)
 }
 
 fn Matcher.field_tie(self, fields: Group) -> Tie {
@@ -175,8 +184,12 @@ fn Matcher.field_tie(self, fields: Group) -> Tie {
 }
 
 fn Matcher.wandering_ties(self, pairs: [RowPair]) -> List<Tie> {
+  proved require is_pairing(@sides.left, @sides.right, pairs)
+  claim if result.is_empty() { are_steady(links_of(@sides.left, @sides.right, pairs)) }
+
   (left, right) = (@sides.left.outline, @sides.right.outline)
   links = pairs.map(pair => pair.links(@sides.left, @sides.right))
+  prove links == links_of(@sides.left, @sides.right, pairs)
   find_wanderers(links, Both { left: left.parts.size, right: right.parts.size }).map(each => {
     Tie.wandering(left.place(each.field), each.places.map(id => right.place(id)))
   })
@@ -184,6 +197,10 @@ fn Matcher.wandering_ties(self, pairs: [RowPair]) -> List<Tie> {
 
 // Returns groups of row numbers. `early_clues` pair the cases that field hints are waiting on.
 fn Matcher.group_rows(self, early_clues: [Clue]) -> List<Group> {
+  proved require every clue in early_clues {
+    clue.is_fair(@sides.left.outline, @sides.right.outline)
+  }
+
   claim if @has_no_hints() { succeeds }
   claim if @has_no_hints() and succeeds { @keeps_twin_rows(result) }
   claim if succeeds {
@@ -237,16 +254,31 @@ fn Matcher.follow_hinted_parts(self, take groups: List<Group>) -> List<Group> {
   for at, rows in groups {
     invariant refines(narrowed, groups[..at])
 
-    var clusters = Clusters(@field_hints.telling(@sides, rows))
-    parts = narrow([rows], :ignore, (side, row) => {
-      if clusters.mark(side, @row(side, row)) is some(mark) { [mark] } else { [] }
-    })
+    marks = @hint_marks(rows)
+    parts = narrow([rows], :ignore, (side, row) => copy marks.get((side, row)) else [])
 
     proof next_refined(narrowed, parts, groups, at)
     narrowed.append(parts)
   }
 
   narrowed
+}
+
+// Rows have the same mark if they come under the same hints, out of those that tell these apart.
+fn Matcher.hint_marks(self, rows: Group) -> Map<(Side, Size), List<Mark>> {
+  proved require @has_group(:rows, rows)
+
+  var clusters = Clusters(@field_hints.telling(@sides, rows))
+  var marks = Map<(Side, Size), List<Mark>>()
+  for row in rows.left {
+    if clusters.mark(:left, @row(:left, row)) is some(mark) { marks[(:left, row)] = [mark] }
+  }
+
+  for row in rows.right {
+    if clusters.mark(:right, @row(:right, row)) is some(mark) { marks[(:right, row)] = [mark] }
+  }
+
+  marks
 }
 
 // Puts together the rows that hold the same in the parts that field hints name.

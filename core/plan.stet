@@ -8,11 +8,12 @@ import ./flat_spec {
   Pieces, fits, has_same_types, is_same, no_pieces, pieces, pieces_decide, types_in,
 }
 import ./groups { Side }
+import ./outline { PartId }
 import ./shape { Place, Shape, place_text }
 import ./terms { terms_of }
 import ./twins { has_twins }
 import ./value { Value }
-import ./wandering { Link }
+import ./wandering { Link, are_steady, flipped_is_steady, splits }
 
 // A left row and the right row that it's paired with. `sources` has an item for each basic value on
 // the right, which is the position of its counterpart among those on the left.
@@ -20,6 +21,12 @@ pub data RowPair { left: Size, right: Size, sources: List<Size> }
 
 // Which basic part of the left row goes to which of the right.
 pub fn RowPair.links(self, left: Expansion, right: Expansion) -> List<Link> {
+  proved require @left < left.rows.size and @right < right.rows.size and @is_sound(left, right)
+  claim result == links_between(left.fields(@left), right.fields(@right), @sources)
+  claim every link in result {
+    link.left < left.outline.parts.size and link.right < right.outline.parts.size
+  }
+
   (from, to) = (left.basics(@left), right.basics(@right))
   List.filled_by(to.size, at => Link { left: from[@sources[at]], right: to[at] })
 }
@@ -102,6 +109,22 @@ pub spec fn Plan.goes(self, from: Shape, to: Shape) -> Bool {
 // Whether names leave a choice between two fields or two cases of the type that it converts from.
 pub spec fn Plan.has_twins(self) -> Bool { has_twins(@source, @target.outline) }
 
+// Whether a basic field goes to some place by one route, but goes elsewhere by another that has
+// both that field and that place.
+pub spec fn Plan.has_wanderer(self) -> Bool { has_wanderer(@routes, @source, @target) }
+
+spec fn has_wanderer(routes: Map<List<Size>, Route>, source: Expansion, target: Expansion) -> Bool {
+  any _, one in routes {
+    any _, other in routes {
+      any link in one.links(source, target) {
+        target.fields(other.to_row).has(link.right) and any own in other.links(source, target) {
+          own.left == link.left and own.right != link.right
+        }
+      }
+    }
+  }
+}
+
 // Whether a value is of the type that the plan converts from.
 pub spec fn Plan.accepts(self, value: Value) -> Bool { fits(@source.shape, value) }
 
@@ -110,6 +133,10 @@ pub fn plans_for(take left: Expansion, take right: Expansion, pairs: [RowPair]) 
   claim result.forward.goes(old left.shape, old right.shape)
   claim result.forward.has_twins() == has_twins(old left, old right.outline)
   claim result.backward.has_twins() == has_twins(old right, old left.outline)
+  claim if are_steady(links_of(old left, old right, pairs)) {
+    not result.forward.has_wanderer() and not result.backward.has_wanderer()
+  }
+
   claim never panics
 
   reversed = pairs.map(pair => pair.reversed())
@@ -117,6 +144,11 @@ pub fn plans_for(take left: Expansion, take right: Expansion, pairs: [RowPair]) 
   (there, back) = (routes_for(left, right, pairs), routes_for(right, left, reversed))
   proof routes_undo(left, right, pairs, reversed, there, back)
   proof routes_undo(right, left, reversed, pairs, back, there)
+  proof if are_steady(links_of(left, right, pairs)) {
+    reversed_is_steady(left, right, pairs, reversed)
+    no_route_wanders(there, left, right, pairs)
+    no_route_wanders(back, right, left, reversed)
+  }
 
   // These checks are proved to pass, and cost little.
   if there.size != left.rows.size or back.size != right.rows.size { panic("a case has no rule") }

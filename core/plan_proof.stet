@@ -140,3 +140,82 @@ proof fn types_are_kept(plan: Plan, before: Value, after: Value) {
     prove keeps_types(route.sources, types_in(from, before), types_in(to, after))
   }
 }
+
+// The links of a pair of rows, given their basic parts.
+pub spec fn links_between(from: [PartId], to: [PartId], sources: [Size]) -> List<Link> {
+  range_list(0, sources.size)
+    .map(at => Link { left: from.get(sources[at]) else 0, right: to.get(at) else 0 })
+}
+
+spec fn Route.links(self, source: Expansion, target: Expansion) -> List<Link> {
+  links_between(source.fields(@from_row), target.fields(@to_row), @sources)
+}
+
+pub spec fn links_of(left: Expansion, right: Expansion, pairs: [RowPair]) -> List<List<Link>> {
+  pairs.map(pair => links_between(left.fields(pair.left), right.fields(pair.right), pair.sources))
+}
+
+proof fn reversed_is_steady(left: Expansion, right: Expansion, there: [RowPair], back: [RowPair]) {
+  spec forward = links_of(left, right, there)
+  spec backward = links_of(right, left, back)
+
+  require are_reversed(back, there) and are_steady(forward)
+
+  claim are_steady(backward)
+
+  prove every at in 0..back.size {
+    every i, link in backward[at] {
+      forward[at][back[at].sources[i]] == Link { left: link.right, right: link.left }
+    }
+  }
+
+  prove every at in 0..back.size {
+    every link in backward[at] { forward[at].has(Link { left: link.right, right: link.left }) }
+  }
+
+  flipped_is_steady(forward, backward)
+}
+
+proof fn no_route_wanders(
+  routes: Map<List<Size>, Route>,
+  source: Expansion,
+  target: Expansion,
+  pairs: [RowPair],
+) {
+  spec links = links_of(source, target, pairs)
+
+  require is_pairing(source, target, pairs) and are_steady(links)
+  require has_routes(routes, source, target, pairs, pairs.size)
+
+  claim not has_wanderer(routes, source, target)
+
+  prove every at in 0..pairs.size { routes.value_at(at).links(source, target) == links[at] }
+  prove every at in 0..pairs.size {
+    every link: Link {
+      if target.fields(pairs[at].right).has(link.right)
+          and any own in links[at] { own.left == link.left and own.right != link.right } {
+        splits(links[at], link)
+      }
+    }
+  } by {
+    straying_splits(source, target, pairs[at], link)
+  }
+}
+
+// A field has one link in a pair, so if it goes elsewhere, another field fills the place.
+proof fn straying_splits(source: Expansion, target: Expansion, pair: RowPair, link: Link) {
+  spec links = links_between(source.fields(pair.left), target.fields(pair.right), pair.sources)
+
+  require pair.is_sound(source, target)
+
+  claim if target.fields(pair.right).has(link.right)
+      and any own in links { own.left == link.left and own.right != link.right } {
+    splits(links, link)
+  }
+
+  prove every j in 0..links.size {
+    every i in 0..j { links[i].left != links[j].left }
+  }
+
+  prove every at, place in target.fields(pair.right) { links[at].right == place }
+}
