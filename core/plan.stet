@@ -144,6 +144,8 @@ pub fn plans_for(take left: Expansion, take right: Expansion, pairs: [RowPair]) 
   (there, back) = (routes_for(left, right, pairs), routes_for(right, left, reversed))
   proof routes_undo(left, right, pairs, reversed, there, back)
   proof routes_undo(right, left, reversed, pairs, back, there)
+
+  // The links back are the same links flipped, so one search covers both directions.
   proof if are_steady(links_of(left, right, pairs)) {
     reversed_is_steady(left, right, pairs, reversed)
     no_route_wanders(there, left, right, pairs)

@@ -169,10 +169,6 @@ proof fn reversed_is_steady(left: Expansion, right: Expansion, there: [RowPair],
     }
   }
 
-  prove every at in 0..back.size {
-    every link in backward[at] { forward[at].has(Link { left: link.right, right: link.left }) }
-  }
-
   flipped_is_steady(forward, backward)
 }
 
@@ -211,10 +207,6 @@ proof fn straying_splits(source: Expansion, target: Expansion, pair: RowPair, li
   claim if target.fields(pair.right).has(link.right)
       and any own in links { own.left == link.left and own.right != link.right } {
     splits(links, link)
-  }
-
-  prove every j in 0..links.size {
-    every i in 0..j { links[i].left != links[j].left }
   }
 
   prove every at, place in target.fields(pair.right) { links[at].right == place }

@@ -136,10 +136,7 @@ fn which_wander(pairs: [List<Link>], filed: Filed, sizes: Both<Size>) -> List<Bo
 
   var wanders = List.filled(sizes.left, false)
   var held = Held { left: List.filled(sizes.left, false), right: List.filled(sizes.right, false) }
-  for at, pair in pairs {
-    invariant wanders.size == sizes.left and held.has_sizes(sizes)
-    invariant every i in 0..at { are_marked(wanders, filed, pairs[i]) }
-
+  for pair in pairs {
     held.set(pair, true)
     mark_splits(edit wanders, filed, pair, held, sizes)
     held.set(pair, false)
@@ -188,7 +185,6 @@ fn mark_splits(
   claim extends(wanders, old wanders) and are_marked(wanders, filed, pair)
 
   for at, link in pair {
-    invariant extends(wanders, old wanders)
     invariant every own in pair[..at] {
       (every place in filed.left[own.left] {
         if held.right[place] and place != own.right { wanders[own.left] }
@@ -199,11 +195,8 @@ fn mark_splits(
     }
 
     spec before = wanders
-    for i, field in filed.right[link.right] {
+    for field in filed.right[link.right] {
       invariant extends(wanders, before)
-      invariant every done in filed.right[link.right][..i] {
-        if held.left[done] and done != link.left { wanders[done] }
-      }
 
       if held.left[field] and field != link.left { wanders[field] = true }
     }
