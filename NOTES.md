@@ -13,8 +13,8 @@
 7. The order of fields and cases has no effect on a verdict, or on which hint is refused and why.
 8. `rules()` says what `convert` does.
 9. Unless the caller allows it, no plan has a field that wanders, in either direction. A basic field
-   wanders if it goes to some place in one pair of cases, but goes elsewhere in another pair that has
-   both that field and that place.
+   wanders if it goes to some place in one pair of cases, but goes elsewhere in another pair that
+   has both that field and that place.
 10. Wandering never makes two types different, and allowing it never changes whether they hold the
     same information.
 
@@ -30,8 +30,8 @@
 - A field hint holds in every pair of cases that has both its parts, and can't be limited to one
   pair. So hints that answer different ties may contradict each other, and the later one is refused.
 - If several hints are wrong, one that names no part is blamed first, then a case hint, and then the
-  earliest field hint. But if that one could be followed alone, and fails on basic types, a later one
-  that's impossible is blamed in its place.
+  earliest field hint. But if that one could be followed alone, and fails on basic types, a later
+  one that's impossible is blamed in its place.
 - A field hint is only called impossible if basic types and case hints leave no pairing of the cases
   that follows it, or if it and an earlier hint put one basic value in two places. Otherwise the
   refusal says that a case hint may mend it.
@@ -39,9 +39,9 @@
   cases that its parts are in, which takes a case hint.
 - The two parts of a field hint have to hold the same information, in the pairs of cases that have
   both. To pair two cases when shared fields move into one of them, use a case hint.
-- If the cases that a field hint's parts are in have the same names as other cases, and the hint would
-  be refused, the cases of fields with no namesake are paired by name first. If that leaves a tie
-  between cases, or any hint is still refused, the first refusal stands, and takes a case hint.
+- If the cases that a field hint's parts are in have the same names as other cases, and the hint
+  would be refused, the cases of fields with no namesake are paired by name first. If that leaves a
+  tie between cases, or any hint is still refused, the first refusal stands, and takes a case hint.
 - Names are compared exactly, with their capitals. A weaker clue never undoes a stronger one, so
   where variants share case names and some of those are renamed too, the names that are left can
   mislead.

@@ -90,9 +90,9 @@ A hint names places, with the left type's first. An optional's cases are `none` 
   counterpart makes the second. `same_case("a.yes b.no", "north")` names a combination.
 
 `Hint.field` and `Hint.case` take places as lists of names, which is how a tie gives them. If a hint
-names no part or can't be followed, `compare` fails with a `BadHint` that says which. If a field
-hint only fails because of how names paired the cases, as it may when outer and inner cases share
-names, the refusal says that a case hint may mend it.
+names no part or can't be followed, `compare` fails with a `BadHint` that says which. If outer and
+inner cases share names, a good field hint may still be refused, and the refusal then says that a
+case hint may mend it.
 
 ## Fields that wander
 
@@ -154,8 +154,8 @@ With examples, and with random types against a plain model:
   other fields are absent, and factoring doesn't exchange outer and inner cases of one name. The
   order of the clues for cases has examples.
 - Every hint is followed or refused. Hints that pair cases, or a record's fields, in any way that
-  the basic types allow are accepted, and so are those that reorder shared fields in each case,
-  even if the cases are named like those inside the fields.
+  the basic types allow are accepted, and so are those that say where each shared field goes in each
+  case, even if the cases are named like those inside the fields.
 - A field hint that some pairing of the cases would follow is never called impossible, when it's the
   only hint.
 - The mismatches account for the whole difference. With wandering allowed, answering ties ends in
