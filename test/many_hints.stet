@@ -85,9 +85,11 @@ fn time_of(left: Shape, right: Shape, hints: [Hint], do_differ: Bool) -> Duratio
 }
 
 fn expect_cheap(title: Str, left: Shape, right: Shape, hints: [Hint], do_differ: Bool) {
-  (plain, hinted) = (time_of(left, right, [], do_differ), time_of(left, right, hints, do_differ))
-  Console.print("{title}: {plain.ms()} ms, and {hinted.ms()} ms with hints")
-  if hinted > plain * 10 + 3s { panic("{title}: the hints cost too much") }
+  plain = time_of(left, right, [], do_differ)
+  there = time_of(left, right, hints, do_differ)
+  back = time_of(right, left, hints.map(hint => swapped(hint)), do_differ)
+  Console.print("{title}: {plain.ms()} ms, {there.ms()} ms with hints, and {back.ms()} ms swapped")
+  if max(there, back) > plain * 10 + 3s { panic("{title}: the hints cost too much") }
 }
 
 fn expect_style_cheap(title: Str, style: Style, prefix: Str, extra: Extra) {
@@ -102,9 +104,7 @@ fn expect_style_cheap(title: Str, style: Style, prefix: Str, extra: Extra) {
   }
 
   (left, right, hints) = (parse(left_text), parse(right_text), hints_for(style, prefix))
-  do_differ = extra.on_left != extra.on_right
-  expect_cheap(title, left, right, hints, do_differ)
-  expect_cheap("{title}, swapped", right, left, hints.map(hint => swapped(hint)), do_differ)
+  expect_cheap(title, left, right, hints, extra.on_left != extra.on_right)
 }
 
 // The right type has one case more, and names don't say which.
