@@ -1,5 +1,10 @@
 # Notes
 
+## Open questions
+- With `keep_whole`, does a hint that names no part stop a field from being kept? Here a place that
+  doesn't exist counts for nothing, and nor does being paired with one. So a misspelled hint is
+  refused, and can't push the types over the limit.
+
 ## Rules that must always hold
 1. Converting there and back returns the original value, in either direction.
 2. Two fields of the same type are never paired arbitrarily when names and hints leave a choice.
@@ -17,9 +22,22 @@
    has both that field and that place.
 10. Wandering never makes two types different, and allowing it never changes whether they hold the
     same information.
+11. A kept field's value arrives unchanged, in a field of an alike type.
+12. `keep_whole` never changes whether two types hold the same information, and never leaves
+    undecided what's decided without it.
+13. Rules 1 to 10 also hold with `keep_whole`, where a kept field counts as a basic field.
+14. With `keep_whole`, a real difference that comes from one field or case being added, removed or
+    given another basic type is found, if the types fit the limit with fields kept.
 
 ## Other rules
-- Over the size limit, the hints aren't looked at, and even types that plainly differ are undecided.
+- Over the size limit, no hint is refused, and even types that plainly differ are undecided. With
+  `keep_whole`, that goes by the size with fields kept.
+- Which fields are kept is settled from the outside in. A name inside a kept field still counts as
+  the name of a field in that type when it's asked whether another looks renamed, but is no clue to
+  a pairing.
+- A kept field's type is given as text, with its fields and cases in alphabetical order, and with
+  quotes around a name that `parse` wouldn't read. If a real basic type has that text as its name,
+  the kept type is put in parentheses.
 - Hints never change whether two types are the same. If they differ, a hint is refused only for
   naming no part, and otherwise just helps to single out the extra cases.
 - While cases are still tied, a field hint that hasn't applied yet isn't refused. So rule 6 is about
