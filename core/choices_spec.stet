@@ -78,7 +78,7 @@ spec fn leads_to(term: Term, choices: [Size]) -> Bool { has_at(choices, 0, term.
 
 // A value's choices are those of a case, which has a type for each of its basic values.
 pub proof fn value_is_followed(shape: Shape, value: Value, choices: [Size], at: Int) {
-  require fits(shape, value) and has_at(choices, at, pieces(shape, value).choices)
+  require fits(shape, value, :anything) and has_at(choices, at, pieces(shape, value).choices)
 
   claim is_reading_of(follow(shape, choices, at), at, pieces(shape, value), types_in(shape, value))
 
@@ -112,7 +112,7 @@ proof fn fields_are_followed(
   choices: [Size],
   at: Int,
 ) {
-  require 0 <= count <= fields.size and fields_fit(fields, members, count)
+  require 0 <= count <= fields.size and fields_fit(fields, members, count, :anything)
   require has_at(choices, at, field_pieces(fields, members, count).choices)
 
   claim is_reading_of(
@@ -306,7 +306,7 @@ pub proof fn terms_differ(shape: Shape, first: Int, last: Int) {
 
 // Each value of a type is in one of the list's cases.
 pub proof fn value_has_term(shape: Shape, value: Value) {
-  require fits(shape, value)
+  require fits(shape, value, :anything)
 
   spec parts = pieces(shape, value)
 

@@ -7,8 +7,9 @@ import ./shape { Place, Shape, refused_place_text }
 import ./value { Value }
 
 // Both lists are in the order that the type's description is written. A choice is a case's position
-// in its variant, or for an optional, 0 for none and 1 for some.
-pub data Flat { choices: List<Size> = [], basics: List<Text> = [] }
+// in its variant, or for an optional, 0 for none and 1 for some. The basic values are borrowed, so
+// that a conversion copies each just once.
+pub data Flat { choices: List<Size> = [], basics: List<read Value> = [] }
 
 pub spec fn Flat.pieces(self) -> Pieces { Pieces { choices: @choices, basics: @basics } }
 
@@ -35,51 +36,69 @@ fn Misfit.inside(self, name: Text) -> Misfit {
   Misfit { place, problem: @problem }
 }
 
-pub fn take_apart(shape: Shape, value: Value) -> Flat fails Misfit {
-  claim succeeds == fits(shape, value)
-  claim if succeeds { result.pieces() == pieces(shape, value) }
+// What a value may have in the place of a basic type. Whatever is there is taken whole.
+pub type Leaves = basic | anything
+
+pub fn take_apart(shape: Shape, value: Value, leaves: Leaves) -> Flat fails Misfit {
+  claim succeeds == fits(shape, value, leaves)
+  claim if succeeds { identical(result.pieces(), pieces(shape, value)) }
 
   var flat = Flat {}
-  write(shape, value, edit flat)
+  write(shape, value, leaves, edit flat)
   flat
 }
 
-fn write(shape: Shape, value: Value, edit flat: Flat) fails Misfit {
-  claim succeeds == fits(shape, value)
+fn write(shape: Shape, value: Value, leaves: Leaves, edit flat: Flat) fails Misfit {
+  from value
+  claim succeeds == fits(shape, value, leaves)
   claim if succeeds {
-    flat.pieces() == joined((old flat).pieces(), pieces(shape, value))
+    identical(flat.pieces(), joined((old flat).pieces(), pieces(shape, value)))
   }
 
   match shape {
     :basic(_) => {
-      :basic(text) = value else fail Misfit { place: [], problem: :not_basic }
-      flat.basics.push(text)
+      if leaves is :basic and value is not :basic(_) {
+        fail Misfit { place: [], problem: :not_basic }
+      }
+
+      flat.basics.push(value)
     }
     :record(fields) => {
       :record(members) = value else fail Misfit { place: [], problem: :not_record }
-      write_fields(fields, members, edit flat)
+      write_fields(fields, members, leaves, edit flat)
     }
     :variant(cases) => {
       :case(name, content) = value else fail Misfit { place: [], problem: :not_case }
       choice = cases.position(name) else fail Misfit { place: [name], problem: :unknown_case }
       flat.choices.push(choice)
-      write(cases.value_at(choice), content, edit flat) catch misfit { fail misfit.inside(name) }
+      write(cases.value_at(choice), content, leaves, edit flat) catch misfit {
+        fail misfit.inside(name)
+      }
     }
     :optional(inner) => {
       :optional(maybe) = value else fail Misfit { place: [], problem: :not_optional }
       content = maybe else return flat.choices.push(0)
       flat.choices.push(1)
-      write(inner, content, edit flat) catch misfit { fail misfit.inside("some") }
+      write(inner, content, leaves, edit flat) catch misfit { fail misfit.inside("some") }
     }
   }
 }
 
-fn write_fields(fields: Map<Text, Shape>, members: Map<Text, Value>, edit flat: Flat) fails Misfit {
+fn write_fields(
+  fields: Map<Text, Shape>,
+  members: Map<Text, Value>,
+  leaves: Leaves,
+  edit flat: Flat,
+) fails Misfit {
+  from members
   claim succeeds
     == ((every name, _ in members { fields.has(name) })
-      and fields_fit(fields, members, fields.size))
+      and fields_fit(fields, members, fields.size, leaves))
   claim if succeeds {
-    flat.pieces() == joined((old flat).pieces(), field_pieces(fields, members, fields.size))
+    identical(
+      flat.pieces(),
+      joined((old flat).pieces(), field_pieces(fields, members, fields.size)),
+    )
   }
 
   // A field that was let through would be lost in the conversion.
@@ -88,12 +107,15 @@ fn write_fields(fields: Map<Text, Shape>, members: Map<Text, Value>, edit flat: 
   }
 
   for at in 0..fields.size {
-    invariant flat.pieces() == joined((old flat).pieces(), field_pieces(fields, members, at))
+    invariant identical(
+      flat.pieces(),
+      joined((old flat).pieces(), field_pieces(fields, members, at)),
+    )
 
-    proof fewer_fields_fit(fields, members, at + 1)
+    proof fewer_fields_fit(fields, members, at + 1, leaves)
     name = fields.key_at(at)
     member = members.get(name) else fail Misfit { place: [name], problem: :missing_field }
-    write(fields.value_at(at), member, edit flat) catch misfit { fail misfit.inside(name) }
+    write(fields.value_at(at), member, leaves, edit flat) catch misfit { fail misfit.inside(name) }
   }
 }
 
@@ -109,7 +131,7 @@ spec fn Progress.has_read(self, end: Progress, flat: Flat, passed: Pieces) -> Bo
   end.is_within(flat)
     and @is_within(flat)
     and flat.choices[..end.choices] == flat.choices[..@choices] + passed.choices
-    and flat.basics[..end.basics] == flat.basics[..@basics] + passed.basics
+    and identical(flat.basics[..end.basics], flat.basics[..@basics] + passed.basics)
 }
 
 // Whether a Flat has the choices and the basic values for this reading, after those that are done.
@@ -129,7 +151,7 @@ pub fn put_together(shape: Shape, flat: Flat) -> Value {
     and reading.end == flat.choices.size
     and reading.types.size == flat.basics.size
   claim never panics except ["deep recursion"]
-  claim fits(shape, result) and pieces(shape, result) == flat.pieces()
+  claim fits(shape, result, :anything) and identical(pieces(shape, result), flat.pieces())
 
   var done = Progress {}
   value = read_value(shape, flat, edit done)
@@ -145,13 +167,13 @@ fn read_value(shape: Shape, flat: Flat, edit done: Progress) -> Value {
 
   proved require done.can_read(flat, follow(shape, flat.choices, done.choices))
   claim done.is_after(old done, found)
-  claim fits(shape, result) and (old done).has_read(done, flat, pieces(shape, result))
+  claim fits(shape, result, :anything) and (old done).has_read(done, flat, pieces(shape, result))
 
   match shape {
     :basic(_) => {
-      text = flat.basics[done.basics]
+      value = flat.basics[done.basics]
       done.basics += 1
-      :basic(text)
+      value
     }
     :record(fields) => :record(read_fields(fields, flat, edit done))
     :variant(cases) => {
@@ -171,12 +193,12 @@ fn read_fields(fields: Map<Text, Shape>, flat: Flat, edit done: Progress) -> Map
   proved require done.can_read(flat, follow_fields(fields, fields.size, flat.choices, done.choices))
   claim done.is_after(old done, follow_fields(fields, fields.size, flat.choices, start))
   claim every name, _ in result { fields.has(name) }
-  claim fields_fit(fields, result, fields.size)
+  claim fields_fit(fields, result, fields.size, :anything)
   claim (old done).has_read(done, flat, field_pieces(fields, result, fields.size))
 
   var members = Map<Text, Value>()
   for at in 0..fields.size {
-    invariant fields_fit(fields, members, at)
+    invariant fields_fit(fields, members, at, :anything)
     invariant (old done).has_read(done, flat, field_pieces(fields, members, at))
     invariant done.is_after(old done, follow_fields(fields, at, flat.choices, start))
 

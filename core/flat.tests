@@ -7,17 +7,25 @@ fn order_with(take note: Value, take paid: Value) -> Value {
 }
 
 fn misfit_of(value: Value) -> Text {
-  _ = take_apart(parse(order), value) catch Misfit(misfit) { return "{misfit}" }
+  _ = take_apart(parse(order), value, :basic) catch Misfit(misfit) { return "{misfit}" }
   "fits"
 }
 
 test "a value comes apart in its type's order, and goes together again" {
   card = Value.case("card", Value.of_fields([("number", :basic("4242"))]))
   value = order_with(:optional(Value.basic("hi")), card)
-  flat = take_apart(parse(order), value)
-  expect flat == Flat { choices: [1, 1], basics: ["7", "hi", "4242"] }
+  flat = take_apart(parse(order), value, :basic)
+  expect flat.choices == [1, 1]
+  expect flat.basics.map(basic => copy basic) == [:basic("7"), :basic("hi"), :basic("4242")]
   expect put_together(parse(order), flat) == value
   expect "{value}" == `{ paid: card({ number: "4242" }), note: some("hi"), id: "7" }`
+}
+
+test "anything in the place of a basic type is taken whole, where that's allowed" {
+  (shape, note) = (parse(`{ note: Note }`), Value.optional(Value.basic("hi")))
+  value = Value.of_fields([("note", note)])
+  expect take_apart(shape, value, :anything) == Flat { basics: [note] }
+  expect put_together(shape, Flat { basics: [note] }) == value
 }
 
 test "a value that doesn't fit is refused, with the place" {

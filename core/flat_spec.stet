@@ -1,28 +1,34 @@
 // What the claims about values mean. None of this is compiled.
+import ./flat { Leaves }
 import ./shape { Shape }
 import ./value { Value }
 
 // Whether a value is of a type.
-pub spec fn fits(shape: Shape, value: Value) -> Bool {
+pub spec fn fits(shape: Shape, value: Value, leaves: Leaves) -> Bool {
   match shape {
-    :basic(_) => value is :basic(_)
+    :basic(_) => value is :basic(_) or leaves is :anything
     :record(fields) => value is :record(members)
       and (every name, _ in members { fields.has(name) })
-      and fields_fit(fields, members, fields.size)
+      and fields_fit(fields, members, fields.size, leaves)
     :variant(cases) => value is :case(name, content)
       and cases.position(name) is some(at)
-      and fits(cases.value_at(at), content)
+      and fits(cases.value_at(at), content, leaves)
     :optional(inner) => value is :optional(maybe)
-      and (if maybe is some(content) { fits(inner, content) } else { true })
+      and (if maybe is some(content) { fits(inner, content, leaves) } else { true })
   }
 }
 
 // Whether each of the first `count` fields has a member of its type.
-pub spec fn fields_fit(fields: Map<Text, Shape>, members: Map<Text, Value>, count: Int) -> Bool {
+pub spec fn fields_fit(
+  fields: Map<Text, Shape>,
+  members: Map<Text, Value>,
+  count: Int,
+  leaves: Leaves,
+) -> Bool {
   if not (0 < count <= fields.size) { return true }
-  fields_fit(fields, members, count - 1)
+  fields_fit(fields, members, count - 1, leaves)
     and members.get(fields.key_at(count - 1)) is some(member)
-    and fits(fields.value_at(count - 1), member)
+    and fits(fields.value_at(count - 1), member, leaves)
 }
 
 // Whether two values are equal, taking a record's fields in any order, as `==` does.
@@ -42,7 +48,7 @@ pub spec fn is_same(a: Value, b: Value) -> Bool {
 }
 
 // A Flat of any size.
-pub spec data Pieces { choices: List<Size>, basics: List<Text> }
+pub spec data Pieces { choices: List<Size>, basics: List<Value> }
 
 pub spec fn joined(a: Pieces, b: Pieces) -> Pieces {
   Pieces { choices: a.choices + b.choices, basics: a.basics + b.basics }
@@ -55,11 +61,7 @@ pub spec fn chosen(choice: Size) -> Pieces { Pieces { choices: [choice], basics:
 // What a value that fits is taken apart into.
 pub spec fn pieces(shape: Shape, value: Value) -> Pieces {
   match shape {
-    :basic(_) => if value is :basic(text) {
-      Pieces { choices: [], basics: [text] }
-    } else {
-      no_pieces()
-    }
+    :basic(_) => Pieces { choices: [], basics: [value] }
     :record(fields) => {
       :record(members) = value else return no_pieces()
       field_pieces(fields, members, fields.size)
@@ -113,13 +115,13 @@ pub spec fn field_types_in(
 
 // Whether each basic value in `after` was in a field of the same basic type in `before`.
 pub spec fn has_same_types(from: Shape, before: Value, to: Shape, after: Value) -> Bool {
-  (old_texts, old_types) = (pieces(from, before).basics, types_in(from, before))
-  (new_texts, new_types) = (pieces(to, after).basics, types_in(to, after))
-  old_types.size == old_texts.size
-    and new_types.size == new_texts.size
-    and every at, text in new_texts {
-      any source in 0..old_texts.size {
-        old_texts[source] == text and old_types[source] == new_types[at]
+  (old_values, old_types) = (pieces(from, before).basics, types_in(from, before))
+  (new_values, new_types) = (pieces(to, after).basics, types_in(to, after))
+  old_types.size == old_values.size
+    and new_types.size == new_values.size
+    and every at, value in new_values {
+      any source in 0..old_values.size {
+        identical(old_values[source], value) and old_types[source] == new_types[at]
       }
     }
 }
@@ -127,10 +129,10 @@ pub spec fn has_same_types(from: Shape, before: Value, to: Shape, after: Value) 
 // Two values of a type that come apart into the same pieces are the same. For the induction, each
 // may be followed by more pieces, which are then the same too.
 pub proof fn pieces_decide(shape: Shape, a: Value, b: Value, after_a: Pieces, after_b: Pieces) {
-  require fits(shape, a) and fits(shape, b)
-  require joined(pieces(shape, a), after_a) == joined(pieces(shape, b), after_b)
+  require fits(shape, a, :anything) and fits(shape, b, :anything)
+  require identical(joined(pieces(shape, a), after_a), joined(pieces(shape, b), after_b))
 
-  claim is_same(a, b) and after_a == after_b
+  claim is_same(a, b) and identical(after_a, after_b)
 
   match (shape, a, b) {
     (:record(fields), :record(x), :record(y)) => {
@@ -161,9 +163,12 @@ pub proof fn pieces_decide(shape: Shape, a: Value, b: Value, after_a: Pieces, af
 }
 
 proof fn strip_choice(choice: Size, a: Pieces, b: Pieces, after_a: Pieces, after_b: Pieces) {
-  require joined(joined(chosen(choice), a), after_a) == joined(joined(chosen(choice), b), after_b)
+  require identical(
+    joined(joined(chosen(choice), a), after_a),
+    joined(joined(chosen(choice), b), after_b),
+  )
 
-  claim joined(a, after_a) == joined(b, after_b)
+  claim identical(joined(a, after_a), joined(b, after_b))
 }
 
 proof fn field_pieces_decide(
@@ -175,12 +180,14 @@ proof fn field_pieces_decide(
   after_b: Pieces,
 ) {
   require 0 <= count <= fields.size
-    and fields_fit(fields, a, count)
-    and fields_fit(fields, b, count)
-  require joined(field_pieces(fields, a, count), after_a)
-    == joined(field_pieces(fields, b, count), after_b)
+    and fields_fit(fields, a, count, :anything)
+    and fields_fit(fields, b, count, :anything)
+  require identical(
+    joined(field_pieces(fields, a, count), after_a),
+    joined(field_pieces(fields, b, count), after_b),
+  )
 
-  claim after_a == after_b
+  claim identical(after_a, after_b)
   claim every at in 0..count {
     a.get(fields.key_at(at)) is some(x) and b.get(fields.key_at(at)) is some(y) and is_same(x, y)
   }
@@ -213,17 +220,25 @@ pub proof fn others_are_ignored(
     identical(a.get(fields.key_at(at)), b.get(fields.key_at(at)))
   }
 
-  claim fields_fit(fields, a, count) == fields_fit(fields, b, count)
-  claim field_pieces(fields, a, count) == field_pieces(fields, b, count)
+  claim fields_fit(fields, a, count, :anything) == fields_fit(fields, b, count, :anything)
+  claim identical(field_pieces(fields, a, count), field_pieces(fields, b, count))
 
   if count > 0 { others_are_ignored(fields, a, b, count - 1) }
 }
 
-pub proof fn fewer_fields_fit(fields: Map<Text, Shape>, members: Map<Text, Value>, count: Int) {
+pub proof fn fewer_fields_fit(
+  fields: Map<Text, Shape>,
+  members: Map<Text, Value>,
+  count: Int,
+  leaves: Leaves,
+) {
   require 0 <= count <= fields.size
 
-  claim if fields_fit(fields, members, fields.size) { fields_fit(fields, members, count) }
+  claim if fields_fit(fields, members, fields.size, leaves) {
+    fields_fit(fields, members, count, leaves)
+  }
+
   decreases fields.size - count
 
-  if count < fields.size { fewer_fields_fit(fields, members, count + 1) }
+  if count < fields.size { fewer_fields_fit(fields, members, count + 1, leaves) }
 }

@@ -126,7 +126,7 @@ spec fn has_wanderer(routes: Map<List<Size>, Route>, source: Expansion, target: 
 }
 
 // Whether a value is of the type that the plan converts from.
-pub spec fn Plan.accepts(self, value: Value) -> Bool { fits(@source.shape, value) }
+pub spec fn Plan.accepts(self, value: Value) -> Bool { fits(@source.shape, value, :basic) }
 
 pub fn plans_for(take left: Expansion, take right: Expansion, pairs: [RowPair]) -> Plans {
   proved require is_pairing(left, right, pairs)
@@ -209,7 +209,7 @@ fn undoes(back: Map<List<Size>, Route>, there: Map<List<Size>, Route>) -> Bool {
 // Converts a value, or fails if it isn't a value of the source type.
 pub fn Plan.convert(self, value: Value) -> Value fails Misfit {
   claim succeeds == @accepts(value)
-  claim if succeeds { fits(@target.shape, result) }
+  claim if succeeds { fits(@target.shape, result, :basic) }
   claim if succeeds { has_same_types(@source.shape, value, @target.shape, result) }
   claim if succeeds {
     is_rerouted(@routes, pieces(@source.shape, value), pieces(@target.shape, result))
@@ -218,7 +218,7 @@ pub fn Plan.convert(self, value: Value) -> Value fails Misfit {
   // So it finds a route for every value that fits.
   claim never panics except ["deep recursion"]
 
-  flat = take_apart(@source.shape, value)
+  flat = take_apart(@source.shape, value, :basic)
   proof value_has_route(self, value)
   converted = put_together(@target.shape, reroute(@routes, flat))
   proof types_are_kept(self, value, converted)
@@ -230,7 +230,7 @@ fn reroute(routes: Map<List<Size>, Route>, flat: Flat) -> Flat {
 
   route = routes.get(flat.choices) else panic("every case has a route")
   if route.sources.size != flat.basics.size { panic("a route moves every basic value") }
-  Flat { choices: route.choices, basics: route.sources.map(source => copy flat.basics[source]) }
+  Flat { choices: route.choices, basics: route.sources.map(source => flat.basics[source]) }
 }
 
 spec fn is_rerouted(routes: Map<List<Size>, Route>, before: Pieces, after: Pieces) -> Bool {
@@ -238,7 +238,9 @@ spec fn is_rerouted(routes: Map<List<Size>, Route>, before: Pieces, after: Piece
     and after.choices == route.choices
     and before.basics.size == route.sources.size
     and after.basics.size == route.sources.size
-    and every at, source in route.sources { before.basics.get(source) == after.basics[at] }
+    and every at, source in route.sources {
+      source < before.basics.size and identical(before.basics[source], after.basics[at])
+    }
 }
 
 // Converting there and back gives the original value, starting from either side. This function is
@@ -282,7 +284,7 @@ proof fn rerouted_back(
     and is_rerouted(there, first, middle)
     and is_rerouted(back, middle, last)
 
-  claim last == first
+  claim identical(last, first)
 }
 
 // A value in the case `from` becomes one in the case `to`, whose fields `moves` fills.

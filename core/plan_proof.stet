@@ -99,7 +99,7 @@ proof fn routes_undo(
 }
 
 proof fn value_has_route(plan: Plan, value: Value) {
-  require plan.accepts(value)
+  require fits(plan.source.shape, value, :anything)
 
   spec parts = pieces(plan.source.shape, value)
 
@@ -127,7 +127,7 @@ proof fn types_are_kept(plan: Plan, before: Value, after: Value) {
   spec from = plan.source.shape
   spec to = plan.target.shape
 
-  require fits(from, before) and fits(to, after)
+  require fits(from, before, :anything) and fits(to, after, :anything)
   require is_rerouted(plan.routes, pieces(from, before), pieces(to, after))
 
   claim has_same_types(from, before, to, after)
