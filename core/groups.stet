@@ -13,7 +13,7 @@ import ./groups_spec {
 
 pub type Side = left | right
 
-pub spec fn Side.other(self) -> Side {
+pub fn Side.other(self) -> Side {
   if self is :left { :right } else { :left }
 }
 

@@ -1,0 +1,124 @@
+// Chooses the fields that `keep_whole` treats as basic.
+import ./groups { Both, Side }
+import ./hint { Hint }
+import ./names { shared_names }
+import ./outline { Kind, Outline, PartId }
+import ./shape { Place }
+
+// Two parts have the same class if their types are alike. A part's class is larger than that of any
+// part inside it.
+type Class = Size
+
+// The places of the fields that are kept.
+pub fn kept_places(outlines: Both<Outline>, hints: [Hint]) -> Both<Set<Place>> {
+  var known = Map<(Kind, List<(Text, Class)>), Class>()
+  classes = Both {
+    left: classify(outlines.left, edit known),
+    right: classify(outlines.right, edit known),
+  }
+
+  hinted = Hinted(outlines, classes, hints)
+  shared = shared_names(outlines)
+  var places = Both { left: Set<Place>(), right: Set<Place>() }
+  var ruled_out = copy hinted.ruled_out
+
+  // Partners are of one class, so going from the outside in settles whether each is inside a kept
+  // field before that's asked.
+  for alike in candidates(outlines, classes) {
+    fields = alike.filter(field => not ruled_out.has(field))
+    for (side, id) in with_partners(outlines, fields, hinted.pairs, shared) {
+      outline = outlines.on(side)
+      edit own = if side is :left { places.left } else { places.right }
+      own.add(outline.place(id))
+      for inner in id + 1..outline.parts[id].end { ruled_out.add((side, inner)) }
+    }
+  }
+
+  places
+}
+
+fn classify(outline: Outline, edit known: Map<(Kind, List<(Text, Class)>), Class>) -> List<Class> {
+  var classes = List.filled(outline.parts.size, Class(0))
+  for id, part in reverse outline.parts {
+    members = part.children.map((name, child) => (copy name, classes[child]))
+    classes[id] = known.get_or_insert((copy part.kind, members.sorted()), known.size)
+  }
+
+  classes
+}
+
+type Sided = (Side, PartId)
+
+// What the hints say about keeping. A place that doesn't exist says nothing, since its hint will be
+// refused.
+data Hinted { ruled_out: Set<Sided>, pairs: Map<Sided, List<Sided>> }
+
+fn Hinted.new(outlines: Both<Outline>, classes: Both<List<Class>>, hints: [Hint]) -> Hinted {
+  var hinted = Hinted { ruled_out: Set(), pairs: Map() }
+  for hint in hints {
+    match hint {
+      :case(left, right) => {
+        for place in left { hinted.rule_out_around(outlines, :left, place) }
+        for place in right { hinted.rule_out_around(outlines, :right, place) }
+      }
+      :field(left_place, right_place) => {
+        hinted.rule_out_around(outlines, :left, left_place)
+        hinted.rule_out_around(outlines, :right, right_place)
+        left = outlines.left.find(left_place) else continue
+        right = outlines.right.find(right_place) else continue
+        if classes.left[left] == classes.right[right]
+            and outlines.left.parts[left].role is :field
+            and outlines.right.parts[right].role is :field {
+          hinted.pairs.get_or_insert((:left, left), []).push((:right, right))
+          hinted.pairs.get_or_insert((:right, right), []).push((:left, left))
+        } else {
+          hinted.ruled_out.extend([(:left, left), (:right, right)])
+        }
+      }
+    }
+  }
+
+  hinted
+}
+
+// Rules out all that a place is inside.
+fn Hinted.rule_out_around(edit self, outlines: Both<Outline>, side: Side, place: Place) {
+  outline = outlines.on(side)
+  id = outline.find(place) else return
+  for step in outline.route(id) { @ruled_out.add((side, outline.parts[step].parent)) }
+}
+
+// The optional and variant fields that have values, by class, with the largest class first.
+fn candidates(outlines: Both<Outline>, classes: Both<List<Class>>) -> List<List<Sided>> {
+  var by_class = Map<Class, List<Sided>>()
+  for side in [Side.left, :right] {
+    for id, part in outlines.on(side).parts {
+      if part.role is :field and part.kind is :optional | :variant and part.has_values {
+        by_class.get_or_insert(classes.on(side)[id], []).push((side, id))
+      }
+    }
+  }
+
+  by_class.into_list().sorted_by(((class, _)) => -class).map(((_, fields)) => fields)
+}
+
+// Those of some alike fields that have a partner among them.
+fn with_partners(
+  outlines: Both<Outline>,
+  fields: [Sided],
+  hinted: Map<Sided, List<Sided>>,
+  shared: Set<Text>,
+) -> List<Sided> {
+  present = Set.of(fields)
+  names = Set.of(fields.map(field => (field.0, shared_name(outlines, field, shared))))
+  fields.filter(field => {
+    names.has((field.0.other(), shared_name(outlines, field, shared)))
+      or (hinted.get(field) is some(others) and others.any(other => present.has(other)))
+  })
+}
+
+// A field's name, or none if it looks renamed, since no field of the other type has that name.
+fn shared_name(outlines: Both<Outline>, field: Sided, shared: Set<Text>) -> Text? {
+  name = outlines.on(field.0).parts[field.1].name
+  if shared.has(name) { name } else { none }
+}
