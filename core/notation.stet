@@ -1,4 +1,5 @@
-// Reads a description from text, such as `{ id: Id, note: Text?, paid: <card: Number | cash> }`.
+// Reads and writes descriptions such as `{ id: Id, note: Text?, paid: <card: Number | cash> }`.
+import json
 import scan
 import ./shape { Shape }
 
@@ -82,4 +83,52 @@ fn read_name(edit input: scan.Scanner, wanted: Str) -> Text fails scan.ParseErro
 
 fn too_deep(input: scan.Scanner) -> scan.ParseError {
   input.error("the type is nested more than {max_nesting} levels deep")
+}
+
+// Writes a type with its fields and cases in alphabetical order, so that alike types read the same.
+// A name that `parse` wouldn't read is quoted.
+pub fn type_text(shape: Shape) -> Text {
+  var text = ""
+  write_shape(shape, edit text)
+  text
+}
+
+fn write_shape(shape: Shape, edit text: Text) {
+  match shape {
+    :basic(name) => write_name(name, edit text)
+    :record(fields) if fields.is_empty() => text.add(`{}`)
+    :record(fields) => {
+      text.add(`{ `)
+      write_members(fields, :fields, edit text)
+      text.add(` }`)
+    }
+    :variant(cases) => {
+      text.add("<")
+      write_members(cases, :cases, edit text)
+      text.add(">")
+    }
+    :optional(inner) => {
+      write_shape(inner, edit text)
+      text.add("?")
+    }
+  }
+}
+
+fn write_members(members: Map<Text, Shape>, kind: Members, edit text: Text) {
+  for at, name in members.keys().sorted() {
+    if at > 0 {
+      text.add(if kind is :fields { ", " } else { " | " })
+    }
+
+    write_name(name, edit text)
+    member = members[name]
+    if kind is :cases and member is :record(fields) and fields.is_empty() { continue }
+    text.add(": ")
+    write_shape(member, edit text)
+  }
+}
+
+fn write_name(name: Str, edit text: Text) {
+  is_plain = not name.is_empty() and name.bytes.all(byte => name_characters.has(byte))
+  if is_plain { text.add(name) } else { text.add(json.quote(name)) }
 }

@@ -30,3 +30,13 @@ test "brackets and question marks both count toward the nesting" {
 test "no text makes it panic" (text: Text) {
   _ = parse(text) catch _ { return }
 }
+
+test "a type is written in alphabetical order, as parse reads it" {
+  shape = parse(`{ paid: <cash: {} | card: { n: N }>, b: {}?, a: <>, c: {} }`)
+  expect type_text(shape) == `{ a: <>, b: {}?, c: {}, paid: <card: { n: N } | cash> }`
+  expect parse(type_text(shape)) == shape
+}
+
+test "a name that parse wouldn't read is quoted" {
+  expect type_text(:variant(Map.of_pairs([("", Shape.basic("T?"))]))) == `<"": "T?">`
+}
