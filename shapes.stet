@@ -4,16 +4,16 @@
 pub module
 
 import scan
+import ./core/comparison
 import ./core/expansion { Expansion }
 import ./core/field_hints
 import ./core/flat
-import ./core/groups { Both }
+import ./core/groups
 import ./core/hint
-import ./core/matching
 import ./core/notation
 import ./core/plan
 import ./core/shape
-import ./core/size { capped, expanded_size }
+import ./core/size { capped }
 import ./core/terms { hold_the_same, list_size }
 import ./core/value
 import ./core/verdict
@@ -62,19 +62,26 @@ fn dotted(place: Str) -> Place { place.split('.').map(name => copy name) }
 
 // Compares two types. `size_limit` is the most parts that all of one type's cases may have
 // together, where a part is the type itself, a field or a chosen case. Plans in which a field's
-// place depends on the value are a tie, unless `allow_wandering` is set.
+// place depends on the value are a tie, unless `allow_wandering` is set. With `keep_whole`, an
+// optional or a variant that both types have as a field is moved as it is, and counts as one part.
 pub fn compare(
   left: Shape,
   right: Shape,
   hints: [Hint] = [],
   size_limit: Size = default_size_limit,
   allow_wandering: Bool = false,
+  keep_whole: Bool = false,
 ) -> Verdict fails BadHint {
-  // Over the limit, the verdict is always that nothing was decided. Within it, it never is.
   spec is_over = list_size(left) > size_limit or list_size(right) > size_limit
 
-  claim is_over == (succeeds and result is :too_large(_))
+  // Within the limit, the verdict is never that nothing was decided. Over it, it always is, unless
+  // fields are kept.
   claim if succeeds and result is :too_large(sizes) {
+    is_over and sizes.limit == size_limit and max(sizes.left, sizes.right) > size_limit
+  }
+
+  claim if is_over and not keep_whole { succeeds and result is :too_large(_) }
+  claim if not keep_whole and succeeds and result is :too_large(sizes) {
     sizes.left == capped(list_size(left)) and sizes.right == capped(list_size(right))
   }
 
@@ -94,9 +101,13 @@ pub fn compare(
     field_hints.FieldHints.stretch,
   ]
 
-  // Within the limit, types are called different exactly when they are, whatever the hints say
-  // and whether or not wandering is allowed.
-  claim if succeeds and not is_over { (result is :different(_)) == not hold_the_same(left, right) }
+  // Types are only called different if they are, whatever the hints and the options say.
+  claim if succeeds and result is :different(_) { not hold_the_same(left, right) }
+
+  // Within the limit, they then always are. With `keep_whole`, that's only tested.
+  claim if succeeds and not is_over and not keep_whole and not hold_the_same(left, right) {
+    result is :different(_)
+  }
 
   // Without hints, there are no plans if two fields of a case, or two cases, only differ in names
   // that the other type doesn't use. Any pairing of those would be arbitrary.
@@ -114,7 +125,9 @@ pub fn compare(
     plans.forward.goes(left, right) and plans.backward.goes(right, left)
   }
 
-  sizes = Sizes { limit: size_limit, left: expanded_size(left), right: expanded_size(right) }
-  if sizes.left > size_limit or sizes.right > size_limit { return :too_large(sizes) }
-  matching.match_up(Both { left: Expansion(left), right: Expansion(right) }, hints, allow_wandering)
+  if keep_whole {
+    comparison.with_fields_kept(left, right, hints, size_limit, allow_wandering)
+  } else {
+    comparison.in_full(left, right, hints, size_limit, allow_wandering)
+  }
 }

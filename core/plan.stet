@@ -10,6 +10,7 @@ import ./flat_spec {
 import ./groups { Side }
 import ./outline { PartId }
 import ./shape { Place, Shape, place_text }
+import ./stand_ins { Folded, Meanings }
 import ./terms { terms_of }
 import ./twins { has_twins }
 import ./value { Value }
@@ -39,9 +40,22 @@ pub type Plan {
   source: Frozen<Expansion>,
   target: Frozen<Expansion>,
   routes: Map<List<Size>, Route>,  // The key is the choices that the source value makes.
+  unfolded: Unfolded? = none,
 }
   // Every case has a route, which ends in a case and keeps each value's basic type.
   claim are_routes(@routes, @source, @target) and is_complete(@routes, @source)
+
+// The types as they were written, if a plan's own have stand-ins for kept fields.
+data Unfolded { source: Shape, target: ProofOnly<Shape>, meanings: ProofOnly<Meanings> }
+
+// The type that the plan converts from.
+spec fn Plan.from_type(self) -> Shape {
+  if @unfolded is some(types) { types.source } else { @source.shape }
+}
+
+spec fn Plan.to_type(self) -> Shape {
+  if @unfolded is some(types) { types.target } else { @target.shape }
+}
 
 spec fn are_routes(routes: Map<List<Size>, Route>, source: Expansion, target: Expansion) -> Bool {
   every choices, route in routes {
@@ -99,11 +113,12 @@ pub type Plans { pub readonly forward: Plan, pub readonly backward: Plan }
 spec fn Plan.reverses(self, other: Plan) -> Bool {
   identical(@source.shape, other.target.shape)
     and identical(@target.shape, other.source.shape)
+    and @goes(other.to_type(), other.from_type())
     and undoes(@routes, other.routes)
 }
 
 pub spec fn Plan.goes(self, from: Shape, to: Shape) -> Bool {
-  identical(@source.shape, from) and identical(@target.shape, to)
+  identical(@from_type(), from) and identical(@to_type(), to)
 }
 
 // Whether names leave a choice between two fields or two cases of the type that it converts from.
@@ -126,7 +141,7 @@ spec fn has_wanderer(routes: Map<List<Size>, Route>, source: Expansion, target: 
 }
 
 // Whether a value is of the type that the plan converts from.
-pub spec fn Plan.accepts(self, value: Value) -> Bool { fits(@source.shape, value, :basic) }
+pub spec fn Plan.accepts(self, value: Value) -> Bool { fits(@from_type(), value, :basic) }
 
 pub fn plans_for(take left: Expansion, take right: Expansion, pairs: [RowPair]) -> Plans {
   proved require is_pairing(left, right, pairs)
@@ -161,6 +176,19 @@ pub fn plans_for(take left: Expansion, take right: Expansion, pairs: [RowPair]) 
     forward: Plan { source, target, routes: there },
     backward: Plan { source: target, target: source, routes: back },
   }
+}
+
+// Turns plans between two folded types into plans between the types as they were written.
+pub fn unfold_plans(take plans: Plans, left: Shape, right: Shape, folded: Folded) -> Plans {
+  Plans {
+    forward: (take plans.forward).unfold(left, right, folded.meanings),
+    backward: (take plans.backward).unfold(right, left, folded.meanings),
+  }
+}
+
+fn Plan.unfold(take self, source: Shape, target: Shape, meanings: Meanings) -> Plan {
+  unfolded = Unfolded { source, target: proof_only(target), meanings: proof_only(meanings) }
+  Plan { ..self, unfolded }
 }
 
 fn routes_for(source: Expansion, target: Expansion, pairs: [RowPair]) -> Map<List<Size>, Route> {
@@ -209,7 +237,7 @@ fn undoes(back: Map<List<Size>, Route>, there: Map<List<Size>, Route>) -> Bool {
 // Converts a value, or fails if it isn't a value of the source type.
 pub fn Plan.convert(self, value: Value) -> Value fails Misfit {
   claim succeeds == @accepts(value)
-  claim if succeeds { fits(@target.shape, result, :basic) }
+  claim if succeeds { fits(@to_type(), result, :basic) }
   claim if succeeds { has_same_types(@source.shape, value, @target.shape, result) }
   claim if succeeds {
     is_rerouted(@routes, pieces(@source.shape, value), pieces(@target.shape, result))
@@ -218,7 +246,9 @@ pub fn Plan.convert(self, value: Value) -> Value fails Misfit {
   // So it finds a route for every value that fits.
   claim never panics except ["deep recursion"]
 
-  flat = take_apart(@source.shape, value, :basic)
+  // A stand-in takes anything, so what's in a kept field is checked against the written type.
+  if @unfolded is some(types) { _ = take_apart(types.source, value, :basic) }
+  flat = take_apart(@source.shape, value, if @unfolded is none { :basic } else { :anything })
   proof value_has_route(self, value)
   converted = put_together(@target.shape, reroute(@routes, flat))
   proof types_are_kept(self, value, converted)

@@ -1,4 +1,4 @@
-import shapes { Hint, Verdict, compare, parse }
+import shapes { Hint, Shape, Verdict, compare, parse }
 
 // A verdict on one line. For types that are the same, that's the rules of the forward plan.
 pub fn summary(verdict: Verdict) -> Text {
@@ -14,6 +14,11 @@ pub fn outcome(left: Str, right: Str, hints: [Hint] = []) -> Text {
 
 pub fn has_rule(left: Str, right: Str, rule: Str, hints: [Hint] = []) -> Bool {
   outcome(left, right, hints).split_text("; ").any(each => each == rule)
+}
+
+// Reads a type in which M stands for the forty fields f1: T? to f40: T?.
+pub fn parse_with_m(text: Str) -> Shape {
+  parse(text.replace("M", List.filled_by(40, n => "f{n + 1}: T?").join(", ")))
 }
 
 // A record of fields f0, f1 and so on, which all have one type.

@@ -1,0 +1,47 @@
+// Compares two types within a size limit, either in full or with fields kept whole.
+import ./expansion { Expansion }
+import ./groups { Both }
+import ./hint { BadHint, Hint }
+import ./matching { match_up }
+import ./plan { unfold_plans }
+import ./shape { Shape }
+import ./size { expanded_size }
+import ./stand_ins { fold_both }
+import ./verdict { Sizes, Verdict }
+
+pub fn in_full(
+  left: Shape,
+  right: Shape,
+  hints: [Hint],
+  limit: Size,
+  allow_wandering: Bool,
+) -> Verdict fails BadHint {
+  sizes = Sizes { limit, left: expanded_size(left), right: expanded_size(right) }
+  if sizes.left > limit or sizes.right > limit { return :too_large(sizes) }
+  match_up(Both { left: Expansion(left), right: Expansion(right) }, hints, allow_wandering)
+}
+
+// Compares the folded types, and falls back on the full ones where that doesn't work out.
+pub fn with_fields_kept(
+  left: Shape,
+  right: Shape,
+  hints: [Hint],
+  limit: Size,
+  allow_wandering: Bool,
+) -> Verdict fails BadHint {
+  folded =
+    fold_both(left, right, hints) else return in_full(left, right, hints, limit, allow_wandering)
+  fits_in_full = expanded_size(left) <= limit and expanded_size(right) <= limit
+  verdict = in_full(folded.left, folded.right, hints, limit, allow_wandering) catch bad {
+    if not fits_in_full { fail bad }
+    return in_full(left, right, hints, limit, allow_wandering)
+  }
+
+  match take verdict {
+    :same(plans) => :same(unfold_plans(plans, left, right, folded))
+    :ambiguous(ties) => :ambiguous(ties)
+    // One type may spell out as cases what the other keeps.
+    :different(_) => in_full(left, right, hints, limit, allow_wandering)
+    :too_large(sizes) => :too_large(sizes)
+  }
+}

@@ -1,0 +1,162 @@
+// Examples of `keep_whole`. In each type, M stands for forty optional fields.
+import shapes {
+  BadHint, Field, Hint, Misfit, Plans, Shape, Sizes, Value, Verdict, compare, default_size_limit,
+  parse, same_case, same_field,
+}
+import ./helpers { outcome, parse_with_m, summary }
+
+fn kept(left: Str, right: Str, hints: [Hint] = [], limit: Size = default_size_limit) -> Verdict {
+  compare(parse_with_m(left), parse_with_m(right), hints, limit, keep_whole: true)
+}
+
+fn plans_of(left: Str, right: Str, hints: [Hint] = []) -> Plans {
+  :same(plans) = kept(left, right, hints) else panic("they should be the same")
+  plans
+}
+
+// The verdict on one line, without the fields of M, or their moves to the same place.
+fn brief(left: Str, right: Str, hints: [Hint] = []) -> Text {
+  var text = summary(kept(left, right, hints))
+  for n in reverse 1..=40 {
+    text = text.replace(", f{n} -> f{n}", "").replace("f{n}: T?, ", "")
+  }
+
+  text
+}
+
+fn present(text: Str) -> Value { :optional(Value.basic(text)) }
+
+fn bare(name: Str) -> Value { :case(name, Value.unit()) }
+
+// A record of M's fields, which are absent unless they're among those given, and any others.
+fn record_of_m(given: [(Text, Value)]) -> Value {
+  var fields = Map<Text, Value>()
+  for n in 1..=40 { fields["f{n}"] = :optional(none) }
+  for (name, value) in given { fields[name] = value }
+  :record(fields)
+}
+
+const beside = `{ M, paid: <card: { number: N } | cash> }`
+const inside = `<card: { M, number: N } | cash: { M }>`
+
+test "forty optional fields move into each case of a variant" {
+  plans = plans_of(beside, inside)
+  expect plans.forward.rules().map(rule => rule.moves.size) == [41, 40]
+  expect plans.backward.rules().map(rule => rule.moves.size) == [41, 40]
+
+  before = record_of_m([("f1", present("a")), ("paid", bare("cash"))])
+  after = Value.case("cash", record_of_m([("f1", present("a"))]))
+  expect plans.forward.convert(before) == after
+  expect plans.backward.convert(after) == before
+  expect compare(parse_with_m(beside), parse_with_m(inside)) is :too_large(_)
+}
+
+test "a wrong value in a kept field is refused with its full place" {
+  plans = plans_of(beside, inside)
+  wrong = Value.optional(Value.unit())
+  expect plans.forward.convert(record_of_m([("f7", wrong), ("paid", bare("cash"))])) fails Misfit {
+    place: ["f7", "some"],
+    problem: :not_basic,
+  }
+
+  expect plans.backward.convert(:case("cash", record_of_m([("f7", :basic("a"))]))) fails Misfit {
+    place: ["cash", "f7"],
+    problem: :not_optional,
+  }
+
+  expect plans.backward.convert(:case("card", record_of_m([
+    ("number", present("a")),
+  ]))) fails Misfit { place: ["card", "number"], problem: :not_basic }
+}
+
+test "a kept field counts as one part" {
+  expect kept(beside, inside, limit: 87) is :same(_)
+  expect kept(beside, inside, limit: 86) is :too_large(Sizes { limit: 86, left: 87, right: 85 })
+}
+
+test "an optional with no partner is still expanded" {
+  left = `{ M, seen_at: Time?, deleted_at: Time? }`
+  right = `{ M, seen_at: Time?, state: <live | deleted: Time> }`
+  expect brief(left, right)
+    == "[deleted_at.none] => [state.live], seen_at -> seen_at; [deleted_at.some] => "
+      + "[state.deleted], seen_at -> seen_at, deleted_at.some -> state.deleted"
+
+  plans = plans_of(left, right)
+  expect plans.backward.rules().size == 2
+  expect plans.forward.convert(record_of_m([
+    ("seen_at", present("8")),
+    ("deleted_at", present("9")),
+  ])) == record_of_m([("seen_at", present("8")), ("state", :case("deleted", :basic("9")))])
+}
+
+test "renamed fields are kept, and tie as basic fields do" {
+  (left, right) =
+    (`{ M, created_at: Time?, updated_at: Time? }`, `{ M, made: Time?, changed: Time? }`)
+  expect brief(left, right)
+    == "ambiguous: fields created_at, updated_at could each be any of made, changed"
+  expect brief(left, right, [same_field("created_at", "made")])
+    == "[] => [], created_at -> made, updated_at -> changed"
+}
+
+test "fields whose names the other type uses for something else aren't kept" {
+  expect kept(`{ M, nickname: Text?, name: Text }`, `{ M, nickname: Text, name: Text? }`)
+    is :ambiguous([:wandering(["name"], [["nickname"], ["name", "some"]])])
+}
+
+test "a kept field mustn't wander unless that's allowed" {
+  (left, right) = (`{ a: T?, k: <x: { b: T? } | y> }`, `{ b: T?, k: <x: { a: T? } | y> }`)
+  expect kept(left, right) is :ambiguous([:wandering(["a"], [["b"], ["k", "x", "a"]])])
+  expect compare(parse(left), parse(right), allow_wandering: true, keep_whole: true) is :same(_)
+}
+
+test "types with no values are the same" {
+  expect kept(`{ a: <>, b: T }`, `{ a: <>, b: U }`) is :same(_)
+}
+
+test "where one type spells out a kept field, the answer is that without the option" {
+  (left, right) = (`{ a: T?, k: <x | y> }`, `{ v: <x: { a: T? } | y: <none | some: T>> }`)
+  expect plans_of(left, right).forward.rules().size == 4
+  expect summary(kept(left, right)) == outcome(left, right)
+
+  (wide_left, wide_right) = (`{ M,` + left[1..], `{ M,` + right[1..])
+  expect summary(kept(wide_left, wide_right))
+    == summary(compare(parse_with_m(wide_left), parse_with_m(wide_right)))
+  expect kept(wide_left, wide_right) is :too_large(_)
+  hint = same_case("a.some k.x", "v.x.a.some")
+  expect plans_of(wide_left, wide_right, [hint]).forward.rules().size == 4
+}
+
+test "a hint reaches inside a field that would be kept" {
+  flag = `{ M, on: <yes | no> }`
+  expect brief(flag, flag, [same_case("on.yes", "on.no")])
+    == "[on.no] => [on.yes]; [on.yes] => [on.no]"
+  expect kept(flag, flag, [same_field("f41", "f1")]) fails BadHint {
+    index: 0,
+    problem: :no_such_part(:left, ["f41"]),
+  }
+}
+
+test "a hint that's refused with fields kept is tried in full, if the types fit" {
+  left = `{ g: { a: T? }, h: { a: <none | some: T> } }`
+  hints = [same_field("g", "h")]
+  expect kept(left, left, hints) is :same(_)
+  expect summary(kept(left, left, hints)) == outcome(left, left, hints)
+  expect kept(left, left, hints, limit: 5) fails BadHint { index: 0, problem: :impossible }
+}
+
+test "rules and ties give a kept field's type" {
+  (left, right) =
+    (`{ a: <y: T? | n>, k: <p | q> }`, `<r: { a: <n | y: T?> } | s: { a: <n | y: T?> }>`)
+  expect brief(left, right)
+    == "ambiguous: cases [k.p, a: <n | y: T?>] [k.q, a: <n | y: T?>] could each be any of "
+      + "[r, r.a: <n | y: T?>] [s, s.a: <n | y: T?>]"
+
+  rule = plans_of(left, right, [same_case("k.p", "r")]).forward.rules()[0]
+  expect rule.from.fields == [Field { place: ["a"], basic_type: "<n | y: T?>" }]
+}
+
+test "a kept field is never paired with a basic type that's named like its type" {
+  left = Shape.record(Map.of_pairs([("a", parse("T?")), ("b", :basic("T?"))]))
+  right = Shape.record(Map.of_pairs([("x", Shape.basic("T?")), ("y", parse("T?"))]))
+  expect summary(compare(left, right, keep_whole: true)) == "[] => [], b -> x, a -> y"
+}
