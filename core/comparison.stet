@@ -7,6 +7,7 @@ import ./plan { unfold_plans }
 import ./shape { Shape }
 import ./size { expanded_size }
 import ./stand_ins { fold_both }
+import ./value_count { surely_differ }
 import ./verdict { Sizes, Verdict }
 
 pub fn in_full(
@@ -40,6 +41,7 @@ pub fn with_fields_kept(
   match take verdict {
     :same(plans) => :same(unfold_plans(plans, left, right, folded))
     :ambiguous(ties) => :ambiguous(ties)
+    :different(mismatches) if surely_differ(left, right) => :different(mismatches)
     // One type may spell out as cases what the other keeps.
     :different(_) => in_full(left, right, hints, limit, allow_wandering)
     :too_large(sizes) => :too_large(sizes)

@@ -3,7 +3,7 @@ import shapes {
   BadHint, Field, Hint, Misfit, Plans, Shape, Sizes, Value, Verdict, compare, default_size_limit,
   parse, same_case, same_field,
 }
-import ./helpers { outcome, parse_with_m, summary }
+import ./helpers { outcome, parse_with_m, summary, wide }
 
 fn kept(left: Str, right: Str, hints: [Hint] = [], limit: Size = default_size_limit) -> Verdict {
   compare(parse_with_m(left), parse_with_m(right), hints, limit, keep_whole: true)
@@ -107,6 +107,34 @@ test "a kept field mustn't wander unless that's allowed" {
   (left, right) = (`{ a: T?, k: <x: { b: T? } | y> }`, `{ b: T?, k: <x: { a: T? } | y> }`)
   expect kept(left, right) is :ambiguous([:wandering(["a"], [["b"], ["k", "x", "a"]])])
   expect compare(parse(left), parse(right), allow_wandering: true, keep_whole: true) is :same(_)
+}
+
+test "a field that's added or removed is a difference, however large the types are in full" {
+  expect brief(`{ M }`, `{ M, z: T? }`) == "different: only on the right: [z.some, z.some: T]"
+  expect brief(`{ M, a: { n: T? }, b: { n: T? } }`, `{ M, a: { n: T? } }`)
+    == "different: only on the left: [a.n: T?, b.n: T?] only on the right: [a.n: T?]"
+}
+
+test "a mismatch shows a kept field whole, even if the full types fit" {
+  expect brief(`{ a: T?, b: T }`, `{ a: T?, b: U }`)
+    == "different: only on the left: [a: T?, b: T] only on the right: [a: T?, b: U]"
+}
+
+test "a difference is found where a count that's capped or wrapped would miss it" {
+  // The factor has 2^64 values, or 2^61 - 1, which is a favorite modulus.
+  var factor = wide(64, "<y | n>")
+  if each(false, true) {
+    factor = "<{List.filled_by(61, n => "c{n}: {wide(n, "<y | n>")}").join(" | ")}>"
+  }
+
+  (before, after) = each(("<a | b>", "<a | b | c>"), ("T", "U"), (`{}`, `{ z: T }`))
+  expect kept("\{ M, k: {factor}, x: {before} }", "\{ M, k: {factor}, x: {after} }")
+    is :different(_)
+}
+
+test "a difference is found where the types have as many cases, and as many of each basic type" {
+  expect kept(`{ M, k: <a: T1 | b: T4> }`, `{ M, k: <a: T2 | b: T3> }`) is :different(_)
+  expect kept(`{ M, k: <a: { x: T, y: U } | b> }`, `{ M, k: <a: T | b: U> }`) is :different(_)
 }
 
 test "types with no values are the same" {
