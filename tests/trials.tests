@@ -15,6 +15,26 @@ pub fn related_pair(edit maker: Maker) -> (Shape, Shape) {
   (left, right)
 }
 
+// Two types that hold the same information, and mostly have optional or variant fields in common.
+// Some of those are renamed, and some are spelled out as cases.
+pub fn pair_with_alike_fields(edit maker: Maker) -> (Shape, Shape) {
+  common = [Shape.optional(maker.shape(1)), maker.shape(1 + maker.below(2))]
+  var left = Map<Text, Shape>(), right = Map<Text, Shape>()
+  for name in ["a", "b", "c"] {
+    field = if maker.below(3) == 0 { maker.shape() } else { any_of(edit maker, common) }
+    left[name] = field
+    other_name: Text = if maker.below(3) == 0 { "{name}_" } else { name }
+    right[other_name] = if maker.below(4) == 0 { maker.reshaped(field) } else { field }
+  }
+
+  if maker.below(3) == 0 and right.swap_remove("a") is some(moved) {
+    right["g"] = :record(Map.of_pairs([("b", moved)]))
+  }
+
+  other = Shape.record(right)
+  (:record(left), if maker.below(4) == 0 { maker.reshaped(other) } else { maker.shuffled(other) })
+}
+
 pub fn is_small(shape: Shape) -> Bool {
   compare(shape, shape, size_limit: 600) is not :too_large(_)
 }

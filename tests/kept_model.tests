@@ -1,0 +1,122 @@
+// A slow and obvious account of which fields `keep_whole` keeps, in the ticket's words. It calls
+// nothing of the package's.
+import shapes { Hint, Place, Shape }
+import ./model { samples }
+
+pub data Part { place: Place, shape: Shape, is_field: Bool }
+
+pub fn parts_of(shape: Shape, place: Place = [], is_field: Bool = false) -> List<Part> {
+  var parts: List<Part> = [Part { place, shape, is_field }]
+  match shape {
+    :basic(_) => {}
+    :record(members) | :variant(members) => for name, member in members {
+      parts.append(parts_of(member, place + [name], shape is :record(_)))
+    }
+    :optional(inner) => {
+      parts.append(parts_of(Shape.unit(), place + ["none"]))
+      parts.append(parts_of(inner, place + ["some"]))
+    }
+  }
+
+  parts
+}
+
+// One type's parts, the other's, and hints that name this one's first. Every hinted place exists.
+data View { own: List<Part>, other: List<Part>, hints: List<Hint> }
+
+fn View.flipped(self) -> View { View { own: @other, other: @own, hints: flipped(@hints) } }
+
+pub fn flipped(hints: [Hint]) -> List<Hint> {
+  hints.map(hint => match hint {
+    :field(left, right) => Hint.field(right, left)
+    :case(left, right) => Hint.case(right, left)
+  })
+}
+
+fn is_inside(inner: Place, outer: Place) -> Bool {
+  inner.size > outer.size and inner[..outer.size] == outer
+}
+
+fn name_of(field: Part) -> Text { field.place[field.place.size - 1] }
+
+fn has_field(parts: [Part], name: Text) -> Bool {
+  parts.any(part => part.is_field and name_of(part) == name)
+}
+
+fn View.is_kept(self, field: Part) -> Bool {
+  field.is_field
+    and field.shape is :optional(_) | :variant(_)
+    and not samples(field.shape).is_empty()
+    and not @is_ruled_out(field)
+    and @other.any(partner => @are_partners(field, partner))
+}
+
+fn View.are_partners(self, field: Part, partner: Part) -> Bool {
+  if not partner.is_field or partner.shape != field.shape { return false }
+  is_renamed = not has_field(@other, name_of(field)) and not has_field(@own, name_of(partner))
+  is_hinted = @hints.has(:field(field.place, partner.place))
+  (name_of(field) == name_of(partner) or is_hinted or is_renamed)
+    and not @flipped().is_ruled_out(partner)
+}
+
+fn View.is_ruled_out(self, field: Part) -> Bool {
+  @own.any(outer => is_inside(field.place, outer.place) and @is_kept(outer))
+    or @hints.any(hint => match hint {
+      :case(places, _) => places.any(place => is_inside(place, field.place))
+      :field(place, to) => is_inside(place, field.place)
+        or (place == field.place
+          and not @other.any(
+            part => part.place == to and part.is_field and part.shape == field.shape
+          ))
+    })
+}
+
+// The fields of `own` that are kept.
+pub fn kept_fields(own: Shape, other: Shape, hints: [Hint]) -> List<Part> {
+  view = View { own: parts_of(own), other: parts_of(other), hints }
+  view.own.filter(part => view.is_kept(part))
+}
+
+// The same type, with something else at one place.
+pub fn replaced(shape: Shape, place: [Text], part: Shape) -> Shape {
+  [name, ..] = place else return part
+  match shape {
+    :basic(_) => panic("a basic type has no parts")
+    :optional(inner) => :optional(replaced(inner, place[1..], part))
+    :record(fields) => :record(with_member(fields, name, replaced(fields[name], place[1..], part)))
+    :variant(cases) => :variant(with_member(cases, name, replaced(cases[name], place[1..], part)))
+  }
+}
+
+pub fn with_member(take members: Map<Text, Shape>, name: Str, member: Shape) -> Map<Text, Shape> {
+  members[name] = member
+  members
+}
+
+// The same type, with a basic one for each kept field, named as README.md says that it's shown.
+pub fn with_basic_fields(take shape: Shape, kept: [Part]) -> Shape {
+  for field in kept {
+    shape = replaced(shape, field.place, :basic(written(field.shape)))
+  }
+
+  shape
+}
+
+fn written(shape: Shape) -> Text {
+  match shape {
+    :basic(name) => name
+    :optional(inner) => "{written(inner)}?"
+    :record(fields) if fields.is_empty() => `{}`
+    :record(fields) => {
+      texts = fields.keys().sorted().map(name => "{name}: {written(fields[name])}")
+      "\{ {texts.join(", ")} }"
+    }
+    :variant(cases) => {
+      texts = cases.keys().sorted().map(name => {
+        if cases[name] == Shape.unit() { copy name } else { "{name}: {written(cases[name])}" }
+      })
+
+      "<{texts.join(" | ")}>"
+    }
+  }
+}
