@@ -2,7 +2,7 @@
 // fields are written in. So each test changes such a thing, and expects the same outcome.
 import shapes { Case, Hint, Place, Shape, Tie, Value, compare }
 import ./model { Maker, choices, contents, renamed, samples }
-import ./trials { any_of, is_small, random_hints, related_pair }
+import ./trials { any_of, is_small, pair_with_alike_fields, random_hints, related_pair }
 
 // Two types, which mostly hold the same information.
 fn random_pair(edit maker: Maker) -> (Shape, Shape) {
@@ -12,8 +12,20 @@ fn random_pair(edit maker: Maker) -> (Shape, Shape) {
 
 // All that a comparison says, in a form that doesn't depend on the order of anything. Respelled
 // names are given as they were.
-fn meaning(left: Shape, right: Shape, hints: [Hint], allow_wandering: Bool = false) -> List<Text> {
-  verdict = compare(left, right, hints, allow_wandering: allow_wandering) catch bad {
+fn meaning(
+  left: Shape,
+  right: Shape,
+  hints: [Hint],
+  allow_wandering: Bool = false,
+  keep_whole: Bool = false,
+) -> List<Text> {
+  verdict = compare(
+    left,
+    right,
+    hints,
+    allow_wandering: allow_wandering,
+    keep_whole: keep_whole,
+  ) catch bad {
     return ["{bad}"]
   }
 
@@ -24,7 +36,8 @@ fn meaning(left: Shape, right: Shape, hints: [Hint], allow_wandering: Bool = fal
       "{as_set(choices(value))} => {as_set(choices(converted))} {as_set(moves)}"
     })
     :ambiguous(ties) if not allow_wandering and ties[0] is :wandering(_, _) => {
-      ties.map(tie => tie_text(tie)) + meaning(left, right, hints, allow_wandering: true)
+      ties.map(tie => tie_text(tie))
+        + meaning(left, right, hints, allow_wandering: true, keep_whole: keep_whole)
     }
     :ambiguous(ties) => ties.map(tie => tie_text(tie))
     :different(mismatches) =>
@@ -111,6 +124,20 @@ test "respelling every name on both sides has no effect" (seed: u64) {
     hints = random_hints(edit maker, left, right)
     other_hints = hints.map(hint => respelled_hint(hint, seed))
     expect meaning(other_left, other_right, other_hints) == meaning(left, right, hints)
+  }
+}
+
+test "neither order nor spelling has any effect with fields kept" (seed: u64) {
+  var maker = Maker(seed)
+  (left, right) = pair_with_alike_fields(edit maker)
+  if not is_small(left) { return }
+  other_left = renamed(maker.shuffled(left), name => respelled(name, seed))
+  other_right = renamed(maker.shuffled(right), name => respelled(name, seed))
+  hints = random_hints(edit maker, left, right)
+  for count in 0..=hints.size {
+    other_hints = hints[..count].map(hint => respelled_hint(hint, seed))
+    expect meaning(other_left, other_right, other_hints, keep_whole: true)
+      == meaning(left, right, hints[..count], keep_whole: true)
   }
 }
 

@@ -1,6 +1,8 @@
-import shapes { Case, Hint, Plan, Shape, Tie, Value, compare }
+import shapes { BadHint, Case, Hint, Plan, Shape, Tie, Value, compare }
 import ./model { Maker, choices, contents, is_of, part_at, polynomial, renamed, samples }
-import ./trials { answers, any_of, is_small, random_hint, random_hints, related_pair }
+import ./trials {
+  answers, any_of, is_small, pair_with_alike_fields, random_hint, random_hints, related_pair,
+}
 
 fn expect_round_trip(there: Plan, back: Plan, from: Shape, to: Shape) {
   for value in samples(from) {
@@ -165,6 +167,22 @@ test "several hints are all followed, unless one is refused or there's still a t
   }
 }
 
+test "hints are followed with fields kept too" (seed: u64) {
+  var maker = Maker(seed)
+  (left, right) = pair_with_alike_fields(edit maker)
+  if not is_small(left) { return }
+  for _ in 0..5 {
+    hints = random_hints(edit maker, left, right)
+    verdict = compare(left, right, hints, allow_wandering: true, keep_whole: true) catch _ {
+      expect compare(left, right, hints, allow_wandering: true) fails BadHint { .. }
+      continue
+    }
+
+    :same(plans) = verdict else continue
+    for hint in hints { expect_followed(hint, plans.forward, left) }
+  }
+}
+
 // A package that refused every hint would pass the tests above.
 test "hints that pair the cases in any way that basic types allow are accepted" (seed: u64) {
   var maker = Maker(seed), hints = List<Hint>()
@@ -215,8 +233,12 @@ test "no names or hints make it panic, or spoil the round trip" (
   hints: List<Hint>,
 ) {
   if not is_small(left) or not is_small(right) { return }
+  keep_whole = each(false, true)
   for other in [left, right] {
-    verdict = compare(left, other, hints, allow_wandering: true) catch _ { compare(left, other) }
+    verdict = compare(left, other, hints, allow_wandering: true, keep_whole: keep_whole) catch _ {
+      compare(left, other, keep_whole: keep_whole)
+    }
+
     :same(plans) = verdict else continue
     for value in samples(left) {
       expect plans.backward.convert(plans.forward.convert(value)) == value

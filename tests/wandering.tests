@@ -3,7 +3,7 @@
 import shapes { Hint, Place, Plan, Plans, Shape, Tie, Value, compare, parse, same_case, same_field }
 import ./helpers { outcome, summary }
 import ./model { Maker, contents, samples }
-import ./trials { any_of, is_small, random_hints, related_pair }
+import ./trials { any_of, is_small, pair_with_alike_fields, random_hints, related_pair }
 
 const has_name = `{ nickname: Text?, name: Text }`
 const has_nickname = `{ nickname: Text, name: Text? }`
@@ -159,5 +159,17 @@ test "that holds too when case hints exchange two cases" (seed: u64) {
       :case(other.from.choices, one.to.choices),
     ]
     expect_only_wandering_is_stopped(left, right, hints)
+  }
+}
+
+test "with fields kept, no basic field wanders either, even inside a kept one" (seed: u64) {
+  var maker = Maker(seed)
+  (left, right) = pair_with_alike_fields(edit maker)
+  if not is_small(left) { return }
+  hints = random_hints(edit maker, left, right)
+  for count in 0..=hints.size {
+    verdict = compare(left, right, hints[..count], keep_whole: true) catch _ { return }
+    :same(plans) = verdict else continue
+    expect wanderers(plans.forward, left).is_empty() and wanderers(plans.backward, right).is_empty()
   }
 }
