@@ -46,7 +46,7 @@ pub type Plan {
   claim are_routes(@routes, @source, @target) and is_complete(@routes, @source)
 
 // The types as they were written, if a plan's own have stand-ins for kept fields.
-data Unfolded { source: Shape, target: ProofOnly<Shape>, meanings: ProofOnly<Meanings> }
+data Unfolded { source: Frozen<Shape>, target: ProofOnly<Shape>, meanings: ProofOnly<Meanings> }
 
 // The type that the plan converts from.
 spec fn Plan.from_type(self) -> Shape {
@@ -187,7 +187,12 @@ pub fn unfold_plans(take plans: Plans, left: Shape, right: Shape, folded: Folded
 }
 
 fn Plan.unfold(take self, source: Shape, target: Shape, meanings: Meanings) -> Plan {
-  unfolded = Unfolded { source, target: proof_only(target), meanings: proof_only(meanings) }
+  unfolded = Unfolded {
+    source: Frozen.of(source),
+    target: proof_only(target),
+    meanings: proof_only(meanings),
+  }
+
   Plan { ..self, unfolded }
 }
 
