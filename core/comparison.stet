@@ -42,8 +42,8 @@ pub fn with_fields_kept(
     :same(plans) => :same(unfold_plans(plans, left, right, folded))
     :ambiguous(ties) => :ambiguous(ties)
     :different(mismatches) if surely_differ(left, right) => :different(mismatches)
+    :too_large(sizes) if not fits_in_full => :too_large(sizes)
     // One type may spell out as cases what the other keeps.
-    :different(_) => in_full(left, right, hints, limit, allow_wandering)
-    :too_large(sizes) => :too_large(sizes)
+    else => in_full(left, right, hints, limit, allow_wandering)
   }
 }

@@ -135,6 +135,10 @@ pub proof fn pieces_decide(shape: Shape, a: Value, b: Value, after_a: Pieces, af
   claim is_same(a, b) and identical(after_a, after_b)
 
   match (shape, a, b) {
+    (:basic(_), _, _) => {
+      prove identical(joined(pieces(shape, a), after_a).basics[0], a)
+      same_as_itself(a)
+    }
     (:record(fields), :record(x), :record(y)) => {
       field_pieces_decide(fields, x, y, fields.size, after_a, after_b)
     }
@@ -158,6 +162,18 @@ pub proof fn pieces_decide(shape: Shape, a: Value, b: Value, after_a: Pieces, af
       prove joined(pieces(shape, a), after_a).choices[0] == pieces(shape, a).choices[0]
       prove joined(pieces(shape, b), after_b).choices[0] == pieces(shape, b).choices[0]
     }
+    else => {}
+  }
+}
+
+proof fn same_as_itself(value: Value) {
+  claim is_same(value, value)
+
+  match value {
+    :record(members) => {
+      prove every _, member in members { is_same(member, member) } by { same_as_itself(member) }
+    }
+    :case(_, content) | :optional(some(content)) => same_as_itself(content)
     else => {}
   }
 }

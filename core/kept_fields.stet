@@ -38,6 +38,8 @@ pub fn kept_places(outlines: Both<Outline>, hints: [Hint]) -> Both<Set<Place>> {
 }
 
 fn classify(outline: Outline, edit known: Map<(Kind, List<(Text, Class)>), Class>) -> List<Class> {
+  claim result.size == outline.parts.size
+
   var classes = List.filled(outline.parts.size, Class(0))
   for id, part in reverse outline.parts {
     members = part.children.map((name, child) => (copy name, classes[child]))
@@ -47,13 +49,24 @@ fn classify(outline: Outline, edit known: Map<(Kind, List<(Text, Class)>), Class
   classes
 }
 
+spec fn has_each_part(classes: Both<List<Class>>, outlines: Both<Outline>) -> Bool {
+  classes.left.size == outlines.left.parts.size and classes.right.size == outlines.right.parts.size
+}
+
+// A part of either type.
 type Sided = (Side, PartId)
+
+spec fn are_parts(fields: [Sided], outlines: Both<Outline>) -> Bool {
+  every field in fields { field.1 < outlines.on(field.0).parts.size }
+}
 
 // What the hints say about keeping. A place that doesn't exist says nothing, since its hint will be
 // refused.
 data Hinted { ruled_out: Set<Sided>, pairs: Map<Sided, List<Sided>> }
 
 fn Hinted.new(outlines: Both<Outline>, classes: Both<List<Class>>, hints: [Hint]) -> Hinted {
+  proved require has_each_part(classes, outlines)
+
   var hinted = Hinted { ruled_out: Set(), pairs: Map() }
   for hint in hints {
     match hint {
@@ -90,16 +103,23 @@ fn Hinted.rule_out_around(edit self, outlines: Both<Outline>, side: Side, place:
 
 // The optional and variant fields that have values, by class, with the largest class first.
 fn candidates(outlines: Both<Outline>, classes: Both<List<Class>>) -> List<List<Sided>> {
+  proved require has_each_part(classes, outlines)
+  claim every fields in result { are_parts(fields, outlines) }
+
   var by_class = Map<Class, List<Sided>>()
   for side in [Side.left, :right] {
+    invariant every _, fields in by_class { are_parts(fields, outlines) }
+
     for id, part in outlines.on(side).parts {
+      invariant every _, fields in by_class { are_parts(fields, outlines) }
+
       if part.role is :field and part.kind is :optional | :variant and part.has_values {
         by_class.get_or_insert(classes.on(side)[id], []).push((side, id))
       }
     }
   }
 
-  by_class.into_list().sorted_by(((class, _)) => -class).map(((_, fields)) => fields)
+  by_class.keys().sorted().reversed().map(class => copy by_class[class])
 }
 
 // Those of some alike fields that have a partner among them.
@@ -109,6 +129,9 @@ fn with_partners(
   hinted: Map<Sided, List<Sided>>,
   shared: Set<Text>,
 ) -> List<Sided> {
+  proved require are_parts(fields, outlines)
+  claim are_parts(result, outlines)
+
   present = Set.of(fields)
   names = Set.of(fields.map(field => (field.0, shared_name(outlines, field, shared))))
   fields.filter(field => {
@@ -119,6 +142,8 @@ fn with_partners(
 
 // A field's name, or none if it looks renamed, since no field of the other type has that name.
 fn shared_name(outlines: Both<Outline>, field: Sided, shared: Set<Text>) -> Text? {
+  proved require field.1 < outlines.on(field.0).parts.size
+
   name = outlines.on(field.0).parts[field.1].name
   if shared.has(name) { name } else { none }
 }

@@ -71,7 +71,10 @@ pub fn match_up(take sides: Both<Expansion>, hints: [Hint], allow_wandering: Boo
     (result is :different(_)) == not hold_the_same(left_shape, right_shape)
   }
 
-  claim if succeeds and result is :same(plans) { plans.forward.goes(left_shape, right_shape) }
+  claim if succeeds and result is :same(plans) {
+    plans.forward.goes(left_shape, right_shape) and plans.forward.is_plain()
+  }
+
   claim if hints.is_empty() and succeeds and result is :same(plans) {
     not plans.forward.has_twins() and not plans.backward.has_twins()
   }

@@ -11,6 +11,7 @@ import ./groups { Side }
 import ./outline { PartId }
 import ./shape { Place, Shape, place_text }
 import ./stand_ins { Folded, Meanings }
+import ./stand_ins_spec { are_meant, is_folded, plain_values, unfolded_values }
 import ./terms { terms_of }
 import ./twins { has_twins }
 import ./value { Value }
@@ -44,6 +45,11 @@ pub type Plan {
 }
   // Every case has a route, which ends in a case and keeps each value's basic type.
   claim are_routes(@routes, @source, @target) and is_complete(@routes, @source)
+  // Each of those types means the same on both sides, so a kept field goes to an alike one.
+  claim if @unfolded is some(types) {
+    is_folded(types.meanings, @source.shape, types.source)
+      and is_folded(types.meanings, @target.shape, types.target)
+  }
 
 // The types as they were written, if a plan's own have stand-ins for kept fields.
 data Unfolded { source: Frozen<Shape>, target: ProofOnly<Shape>, meanings: ProofOnly<Meanings> }
@@ -121,6 +127,8 @@ pub spec fn Plan.goes(self, from: Shape, to: Shape) -> Bool {
   identical(@from_type(), from) and identical(@to_type(), to)
 }
 
+pub spec fn Plan.is_plain(self) -> Bool { @unfolded is none }
+
 // Whether names leave a choice between two fields or two cases of the type that it converts from.
 pub spec fn Plan.has_twins(self) -> Bool { has_twins(@source, @target.outline) }
 
@@ -145,7 +153,7 @@ pub spec fn Plan.accepts(self, value: Value) -> Bool { fits(@from_type(), value,
 
 pub fn plans_for(take left: Expansion, take right: Expansion, pairs: [RowPair]) -> Plans {
   proved require is_pairing(left, right, pairs)
-  claim result.forward.goes(old left.shape, old right.shape)
+  claim result.forward.goes(old left.shape, old right.shape) and result.forward.is_plain()
   claim result.forward.has_twins() == has_twins(old left, old right.outline)
   claim result.backward.has_twins() == has_twins(old right, old left.outline)
   claim if are_steady(links_of(old left, old right, pairs)) {
@@ -180,6 +188,15 @@ pub fn plans_for(take left: Expansion, take right: Expansion, pairs: [RowPair]) 
 
 // Turns plans between two folded types into plans between the types as they were written.
 pub fn unfold_plans(take plans: Plans, left: Shape, right: Shape, folded: Folded) -> Plans {
+  proved require plans.forward.is_plain() and plans.forward.goes(folded.left, folded.right)
+  proved require is_folded(folded.meanings, folded.left, left)
+    and is_folded(folded.meanings, folded.right, right)
+  claim result.forward.goes(left, right)
+  claim result.forward.has_twins() == (old plans).forward.has_twins()
+    and result.backward.has_twins() == (old plans).backward.has_twins()
+  claim result.forward.has_wanderer() == (old plans).forward.has_wanderer()
+    and result.backward.has_wanderer() == (old plans).backward.has_wanderer()
+
   Plans {
     forward: (take plans.forward).unfold(left, right, folded.meanings),
     backward: (take plans.backward).unfold(right, left, folded.meanings),
@@ -187,6 +204,9 @@ pub fn unfold_plans(take plans: Plans, left: Shape, right: Shape, folded: Folded
 }
 
 fn Plan.unfold(take self, source: Shape, target: Shape, meanings: Meanings) -> Plan {
+  proved require is_folded(meanings, @source.shape, source)
+    and is_folded(meanings, @target.shape, target)
+
   unfolded = Unfolded {
     source: Frozen.of(source),
     target: proof_only(target),
@@ -251,12 +271,15 @@ pub fn Plan.convert(self, value: Value) -> Value fails Misfit {
   // So it finds a route for every value that fits.
   claim never panics except ["deep recursion"]
 
+  proof source_values(self, value)
+
   // A stand-in takes anything, so what's in a kept field is checked against the written type.
   if @unfolded is some(types) { _ = take_apart(types.source, value, :basic) }
   flat = take_apart(@source.shape, value, if @unfolded is none { :basic } else { :anything })
   proof value_has_route(self, value)
   converted = put_together(@target.shape, reroute(@routes, flat))
   proof types_are_kept(self, value, converted)
+  proof target_values(self, value, converted)
   converted
 }
 
@@ -296,6 +319,8 @@ pub fn there_and_back(plans: Plans, start: Side, value: Value) -> Value fails Mi
 
   converted = there.convert(value)
   restored = back.convert(converted)
+  proof source_values(there, value)
+  proof source_values(there, restored)
   spec shape = there.source.shape
   proof rerouted_back(
     there.routes,

@@ -123,6 +123,35 @@ proof fn value_has_route(plan: Plan, value: Value) {
   }
 }
 
+proof fn source_values(plan: Plan, value: Value) {
+  claim if plan.accepts(value) { fits(plan.source.shape, value, :anything) }
+
+  if plan.unfolded is some(types) {
+    unfolded_values(types.meanings, plan.source.shape, types.source, value)
+  } else {
+    plain_values(plan.source.shape, value)
+  }
+}
+
+// Each piece was of the type that its basic type means, and has kept that basic type.
+proof fn target_values(plan: Plan, before: Value, after: Value) {
+  spec from = plan.source.shape
+  spec to = plan.target.shape
+
+  require plan.accepts(before) and fits(to, after, :anything)
+  require has_same_types(from, before, to, after)
+
+  claim fits(plan.to_type(), after, :basic)
+
+  if plan.unfolded is some(types) {
+    unfolded_values(types.meanings, from, types.source, before)
+    unfolded_values(types.meanings, to, types.target, after)
+  } else {
+    plain_values(from, before)
+    plain_values(to, after)
+  }
+}
+
 proof fn types_are_kept(plan: Plan, before: Value, after: Value) {
   spec from = plan.source.shape
   spec to = plan.target.shape
