@@ -111,8 +111,6 @@ fn candidates(outlines: Both<Outline>, classes: Both<List<Class>>) -> List<List<
     invariant every _, fields in by_class { are_parts(fields, outlines) }
 
     for id, part in outlines.on(side).parts {
-      invariant every _, fields in by_class { are_parts(fields, outlines) }
-
       if part.role is :field and part.kind is :optional | :variant and part.has_values {
         by_class.get_or_insert(classes.on(side)[id], []).push((side, id))
       }

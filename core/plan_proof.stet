@@ -147,6 +147,7 @@ proof fn target_values(plan: Plan, before: Value, after: Value) {
     unfolded_values(types.meanings, from, types.source, before)
     unfolded_values(types.meanings, to, types.target, after)
   } else {
+    // The pieces were basic values, so they still are.
     plain_values(from, before)
     plain_values(to, after)
   }

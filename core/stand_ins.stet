@@ -73,13 +73,11 @@ fn fold_members(
   var folded = Map<Text, Shape>()
   for at in 0..members.size {
     invariant folded.size == at and are_folded(meanings, folded, members)
-    invariant extends(meanings, old meanings)
 
     place.push(members.key_at(at))
     spec before = meanings
     member = fold(members.value_at(at), kept, edit place, edit meanings)
     proof members_still_folded(before, meanings, folded, members)
-    prove not folded.has(members.key_at(at))
     folded[members.key_at(at)] = member
     _ = place.pop()
   }

@@ -136,28 +136,6 @@ pub spec fn are_meant(meanings: Meanings, types: [Text], values: [Value]) -> Boo
   }
 }
 
-proof fn joined_are_meant(
-  meanings: Meanings,
-  types: [Text],
-  values: [Value],
-  more_types: [Text],
-  more_values: [Value],
-) {
-  require types.size == values.size and more_types.size == more_values.size
-
-  claim are_meant(meanings, types + more_types, values + more_values)
-    == (are_meant(meanings, types, values) and are_meant(meanings, more_types, more_values))
-
-  prove every at in 0..types.size {
-    (types + more_types)[at] == types[at] and identical((values + more_values)[at], values[at])
-  }
-
-  prove every at in 0..more_types.size {
-    (types + more_types)[types.size + at] == more_types[at]
-      and identical((values + more_values)[types.size + at], more_values[at])
-  }
-}
-
 // A value is of the written type if it fits the folded one, with a value of the right type in the
 // place of each basic type.
 pub proof fn unfolded_values(meanings: Meanings, folded: Shape, written: Shape, value: Value) {
@@ -217,15 +195,6 @@ proof fn unfolded_fields(
     last = folded.value_at(count - 1)
     unfolded_fields(meanings, folded, written, members, count - 1)
     unfolded_values(meanings, last, written.value_at(count - 1), member)
-    if fields_fit(folded, members, count, :anything) {
-      joined_are_meant(
-        meanings,
-        field_types_in(folded, members, count - 1),
-        field_pieces(folded, members, count - 1).basics,
-        types_in(last, member),
-        pieces(last, member).basics,
-      )
-    }
   }
 }
 

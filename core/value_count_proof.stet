@@ -50,7 +50,6 @@ proof fn continued_total(terms: [Term], choice: [Size], shape: Shape) {
   claim total(continued(terms, choice, shape)) == total(terms) * values_of(shape)
 
   spec inside = entered(terms, choice, [])
-  entered_total(terms, choice, [])
   match shape {
     :basic(name) => entered_total(terms, choice, [name])
     :record(fields) => fields_total(inside, fields, fields.size)
@@ -69,18 +68,13 @@ proof fn entered_total(terms: [Term], choice: [Size], types: [Text]) {
     (rest, last) = (terms[..terms.size - 1], terms[terms.size - 1])
     entered_total(rest, choice, types)
     joined_product(last.types, types)
-    prove entered(terms, choice, types)
-      == entered(rest, choice, types) + entered([last], choice, types)
   }
 }
 
 proof fn joined_product(a: [Text], b: [Text]) {
   claim product(a + b) == product(a) * product(b)
 
-  if b.size > 0 {
-    joined_product(a, b[..b.size - 1])
-    prove (a + b)[..a.size + b.size - 1] == a + b[..b.size - 1]
-  }
+  if b.size > 0 { joined_product(a, b[..b.size - 1]) }
 }
 
 proof fn fields_total(terms: [Term], fields: Map<Text, Shape>, count: Int) {
@@ -114,14 +108,10 @@ proof fn reordered_product(a: [Text], b: [Text]) {
 
   if a.size > 0 {
     last = a[a.size - 1]
-    prove b.has(last)
     if b.find(last) is some(at) {
       (before, after) = (b[..at], b[at + 1..])
-      prove b == before + [last] + after
       reordered_product(a[..a.size - 1], before + after)
-      joined_product(before, after)
       joined_product(before + [last], after)
-      joined_product(before, [last])
     }
   }
 }
@@ -140,7 +130,6 @@ proof fn matched_total(a: [Term], b: [Term]) {
     if b.size > 0 { prove count_like(b, b[0].types) > 0 }
   } else {
     (rest, last) = (a[..a.size - 1], a[a.size - 1])
-    prove count_like(b, last.types) > 0
     if b.find_where(term => is_permutation(term.types, last.types)) is some(at) {
       prove every term in rest + b.without(at) {
         count_like(rest, term.types) == count_like(b.without(at), term.types)
@@ -151,7 +140,6 @@ proof fn matched_total(a: [Term], b: [Term]) {
 
       matched_total(rest, b.without(at))
       reordered_product(b[at].types, last.types)
-      sum_without(b, at, term => product(term.types))
     }
   }
 }
@@ -168,6 +156,8 @@ proof fn same_types_count_the_same(left: Shape, right: Shape) {
 
   if hold_the_same(left, right) {
     matched_total(terms_of(left), terms_of(right))
+
+    // On each side, the cases add up to the type.
     continued_total([empty_term()], [], left)
     continued_total([empty_term()], [], right)
   }
