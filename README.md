@@ -42,14 +42,14 @@ Write a type as text for `parse`, or build a `Shape` yourself, which allows any 
 Basic types match only by name, so write a Boolean as `<true | false>` if it should match other
 variants. `{}` has one value and `<>` has none.
 
-## What `compare(left, right, hints, size_limit, allow_wandering)` returns
+## What `compare(left, right, hints, size_limit, allow_wandering, keep_whole)` returns
 
 | Verdict | Meaning |
 |-|-|
 | `:same(plans)` | `plans.forward` and `plans.backward` each have `convert(value)`, which fails with a `Misfit` if the value is of another type, and `rules()`, which is the plan as data. |
 | `:ambiguous(ties)` | The types hold the same information, but names and hints leave a choice among these cases or fields. Settling a tie between cases may bring up ties between their fields. Once those are settled, a field that would wander is a tie too. |
 | `:different(mismatches)` | These cases have no counterpart. If names can't say which of several is the extra one, they're all listed. |
-| `:too_large(sizes)` | Nothing was decided. `sizes` has the limit that each type needs. |
+| `:too_large(sizes)` | Nothing was decided. `sizes` has the limit that each type needs. For records with many optional fields, try `keep_whole`. |
 
 A type's size is the number of parts in all its expanded cases, where a part is the type itself, a
 field or a chosen case. It's worked out before anything is expanded. The default limit is 1,000,000,
@@ -117,23 +117,100 @@ Some types can't be converted any other way. `{ home: T?, work: T? }` is the sam
 `{ first: T, kind: <home | work | both: T> }?`, where a work number goes to `first` only if there's
 no home number. To get such plans, call `compare(left, right, hints, allow_wandering: true)`.
 
+**Fields that hold only choices, such as Booleans, aren't checked for wandering,** unless they're
+kept whole. A plan may store such a choice in one field or another depending on the value, with no
+tie, so read its `rules()`.
+
+## Keeping fields whole
+
+Each optional field doubles a record's cases, so an ordinary order is undecided even against itself.
+Yet most such fields are the same on both sides, and only have to be moved. `keep_whole: true` does
+that:
+
+```stet
+import team/shapes { compare, parse }
+
+const details = `
+  id: Id, email: Email?, phone: Phone?, company: Text?, vat_number: Text?, coupon: Code?,
+  note: Text?, gift_message: Text?, referrer: Url?, tracking: Code?, paid_at: Time?,
+  shipped_at: Time?, canceled_at: Time?, is_gift: <true | false>, status: <open | shipped | closed>
+  `
+
+const shop_order = `{ DETAILS, paid: <card: { number: Text } | bank: { iban: Text } | cash> }`
+
+const ledger_entry = `
+  <card: { DETAILS, number: Text } | bank: { DETAILS, iban: Text } | cash: { DETAILS }>
+  `
+
+fn main() {
+  shop = parse(shop_order.replace("DETAILS", details))
+  ledger = parse(ledger_entry.replace("DETAILS", details))
+
+  Console.print("{compare(shop, ledger)}")  // undecided: size_limit is 1000000, and has to be …
+  Console.print("{compare(shop, ledger, keep_whole: true)}")  // the same
+}
+```
+
+Those plans have three rules, one for each way to pay.
+
+Two types are *alike* if they're written the same, apart from the order of fields and cases. A
+record's field is kept if it's an optional or a variant, has at least one value, and has a partner.
+That's a field of an alike type, anywhere in the other type, where one of these holds:
+
+- The two have the same name.
+- A field hint pairs them.
+- Neither one's name is the name of any field in the opposite type, so it looks renamed.
+
+A field is neither kept nor a partner if it's inside a kept field, if a hint names a place inside
+it, or if a field hint pairs it with anything but an alike field. Fields inside one that isn't kept
+may still be.
+
+A kept field is treated as a basic one, of a type that only alike fields have. So it counts as one
+part, hints and names pair it, it can be in a tie, it mustn't wander, and a rule moves it in one
+move. Its `basic_type` is the text of its type, such as `Time?` or `<false | true>`, which costs
+time and memory as a long name does. Plans take and give the same values as ever, and a wrong value
+inside a kept field is refused with its full place.
+
+**If the types don't match with fields kept,** one may just spell out as cases what the other keeps.
+So they're only called different once that's ruled out, by counting their values exactly, with a
+different number for each basic type. That needs no expanding, and it finds any real difference that
+comes from one field or case being added, removed or given another basic type. If the counts are
+equal, the answer is the one without the option, which may be undecided. A hint that's refused with
+fields kept also gives that answer if the full types fit the limit, and otherwise stays refused.
+
+**If the answer is still undecided,** `sizes` has the sizes that went over the limit, and a hint may
+help:
+
+- If a field is spelled out somewhere, name a place inside it, so that it's expanded while the
+  others are kept. With forty more optional fields on each side, `{ a: T?, k: <x | y> }` against
+  `{ v: <x: { a: T? } | y: <none | some: T>> }` is undecided, and
+  `same_case("a.some k.x", "v.x.a.some")` gives plans.
+- If a field was renamed, but isn't kept because the other type uses its name for something else,
+  pair it with `same_field`. Name the field, and not its `some`, which is a place inside it.
+
 ## What's proved
 
-The claims are on `compare` in shapes.stet, and on `Plan.convert` and `there_and_back` in
+The claims are on `compare` in shapes.stet, and on `Plan`, `Plan.convert` and `there_and_back` in
 core/plan.stet. They suppose that memory doesn't run out, and that a Shape built by hand isn't too
-deep for the stack.
+deep for the stack. They hold with `keep_whole` too, except where they say otherwise, and a kept
+field then counts as a basic one.
 
 - **Converting there and back returns the original value,** in either direction.
 - **A plan converts every value of its source type, and refuses all others.** It never panics. The
   result is of the target type, and each basic value is in a field of its own basic type. Those are
   the two types that were compared.
-- **The verdict is `:too_large` exactly when a type is over the limit,** so reaching the limit is
-  never reported as a difference. The size that's held against the limit is the size of the list of
-  cases that's then made.
-- **Within the limit, the verdict is `:different` exactly when the types differ,** unless a hint is
-  refused. They differ if, for some basic types, one has more cases than the other that hold just
-  those. Neither wandering nor the option that allows it has any say in that. What the mismatches
-  list is only tested, and so is when types that are the same get plans and not a tie.
+- **A kept field's value arrives unchanged, in a field of an alike type.** Which fields are kept is
+  only tested.
+- **The verdict is only `:too_large` if a type is over the limit in full,** so `keep_whole` never
+  leaves undecided what's decided without it. Without the option, a type that's over the limit
+  always gives `:too_large`, and the size that's held against the limit is the size of the list of
+  cases that's then made. With it or without, no list that's made is over the limit.
+- **The verdict is only `:different` if the types differ,** so reaching the limit is never reported
+  as a difference. They differ if, for some basic types, one has more cases than the other that hold
+  just those.
+- **Within the limit and without `keep_whole`, types that differ are always called so,** unless a
+  hint is refused. Neither wandering nor the option that allows it has any say in that. What the
+  mismatches list is only tested, and so is when types that are the same get plans and not a tie.
 - **Unless it's allowed, no plan has a field that wanders,** in either direction, with hints or
   without. That other plans aren't stopped too is only tested.
 - **Without hints, twins are never paired.** Twins are two fields of one case that have the same
@@ -162,9 +239,13 @@ With examples, and with random types against a plain model:
   plans.
 - The ties for wandering list just the fields that would wander, with all their places, and
   `allow_wandering` changes no other answer.
+- `keep_whole` keeps just the fields that are described above, and answers as if they were basic,
+  apart from the two ways of falling back. It gives no plans or ties for types that differ, and
+  finds one changed field or case in types that are far too large in full.
 - Each value meets exactly one of `rules()`, and following that rule gives what `convert` does.
 - `rules()` and `parse` don't panic. `Value.of_fields` does if it's given a name twice.
 
 `parse` and the messages are tested with examples. test/large.stet runs the largest types, and
 test/many_hints.stet times a hint for each of 30,000 cases, with types that are the same and types
-that differ.
+that differ. test/keep_whole.stet runs up to 999,000 kept fields, and checks that 10,000 are
+compared and converted within 2 s.

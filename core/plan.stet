@@ -263,6 +263,8 @@ fn undoes(back: Map<List<Size>, Route>, there: Map<List<Size>, Route>) -> Bool {
 pub fn Plan.convert(self, value: Value) -> Value fails Misfit {
   claim succeeds == @accepts(value)
   claim if succeeds { fits(@to_type(), result, :basic) }
+
+  // Each basic value or kept field arrives unchanged, in a field of its own type.
   claim if succeeds { has_same_types(@source.shape, value, @target.shape, result) }
   claim if succeeds {
     is_rerouted(@routes, pieces(@source.shape, value), pieces(@target.shape, result))

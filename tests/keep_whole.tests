@@ -188,3 +188,25 @@ test "a kept field is never paired with a basic type that's named like its type"
   right = Shape.record(Map.of_pairs([("x", Shape.basic("T?")), ("y", parse("T?"))]))
   expect summary(compare(left, right, keep_whole: true)) == "[] => [], b -> x, a -> y"
 }
+
+test "an ordinary order is undecided in full, and has a rule for each way to pay with fields kept" {
+  details = `
+    id: Id, email: Email?, phone: Phone?, company: Text?, vat_number: Text?, coupon: Code?,
+    note: Text?, gift_message: Text?, referrer: Url?, tracking: Code?, paid_at: Time?,
+    shipped_at: Time?, canceled_at: Time?, is_gift: <true | false>,
+    status: <open | shipped | closed>
+    `
+  shop = `{ D, paid: <card: { number: Text } | bank: { iban: Text } | cash> }`.replace("D", details)
+  ledger =
+    `<card: { D, number: Text } | bank: { D, iban: Text } | cash: { D }>`.replace("D", details)
+  expect compare(parse(shop), parse(each(shop[..], ledger[..]))) is :too_large(_)
+  expect plans_of(shop, ledger).forward.rules().size == 3
+  expect plans_of(shop, shop).forward.rules().size == 1
+}
+
+test "a field hint brings a renamed field within the limit, if it names the field itself" {
+  (left, right) = (`{ M, a: U?, b: V }`, `{ M, b: U?, a: V }`)
+  expect kept(left, right, limit: 43) is :too_large(_)
+  expect kept(left, right, [same_field("a.some", "b.some")], limit: 43) is :too_large(_)
+  expect kept(left, right, [same_field("a", "b")], limit: 43) is :same(_)
+}
