@@ -1,9 +1,12 @@
 # Notes
 
 ## Open questions
-- With `keep_whole`, does a hint that names no part stop a field from being kept? Here a place that
-  doesn't exist counts for nothing, and nor does being paired with one. So a misspelled hint is
-  refused, and can't push the types over the limit.
+- With `ignore_style`, what if one type has two spellings of a name side by side, as in
+  `{ user_id: Id, userId: Id }`? Here they're one name, and an exact spelling breaks no tie. So that
+  type needs a hint even against itself.
+- With `ignore_style` and `keep_whole`, are `<on_hold | done>` and `<ON_HOLD | DONE>` alike? Here
+  they aren't, since a kept value couldn't both arrive unchanged and be spelled as its target is.
+  Such fields are expanded, and count against the limit.
 
 ## Rules that must always hold
 1. Converting there and back returns the original value, in either direction.
@@ -28,10 +31,16 @@
 13. Rules 1 to 10 also hold with `keep_whole`, where a kept field counts as a basic field.
 14. With `keep_whole`, a real difference that comes from one field or case being added, removed or
     given another basic type is found, if the types fit the limit with fields kept.
+15. A plan takes only values that are spelled as its source type is, and gives values that are
+    spelled as its target type is.
+16. `ignore_style` never changes whether two types hold the same information.
+17. Rules 1 to 14 also hold with `ignore_style`.
 
 ## Other rules
 - Over the size limit, no hint is refused, and even types that plainly differ are undecided. With
   `keep_whole`, that goes by the size with fields kept.
+- With `keep_whole`, a hint that names no part doesn't stop any field from being kept. So a
+  misspelled hint is refused, and can't push the types over the limit.
 - Which fields are kept is settled from the outside in. A name inside a kept field still counts as
   the name of a field in that type when it's asked whether another looks renamed, but is no clue to
   a pairing.
@@ -60,9 +69,14 @@
 - If the cases that a field hint's parts are in have the same names as other cases, and the hint
   would be refused, the cases of fields with no namesake are paired by name first. If that leaves a
   tie between cases, or any hint is still refused, the first refusal stands, and takes a case hint.
-- Names are compared exactly, with their capitals. A weaker clue never undoes a stronger one, so
-  where variants share case names and some of those are renamed too, the names that are left can
-  mislead.
+- Names are compared exactly, with their capitals, unless `ignore_style` is set. Then two names of
+  fields or cases count as the same if they're equal once `_` and `-` are dropped and A to Z are
+  made small. So `_`, `--` and the empty name are one name. Basic types, hints, values and all
+  that's shown keep their own spelling.
+- `ignore_style` can change which fields are kept, and so whether the types fit the limit with
+  `keep_whole`.
+- A weaker clue never undoes a stronger one, so where variants share case names and some of those
+  are renamed too, the names that are left can mislead.
 - The refusal of a hint or of a value shows an empty name as `""`.
 - A value with a field that its type lacks is refused, since converting would lose that field.
 - In text, a name is ASCII letters, digits and underscores, `//` starts a comment, a last `,` or `|`
