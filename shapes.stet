@@ -10,6 +10,7 @@ import ./core/field_hints
 import ./core/flat
 import ./core/groups
 import ./core/hint
+import ./core/naming { Naming }
 import ./core/notation
 import ./core/plan
 import ./core/shape
@@ -64,6 +65,7 @@ fn dotted(place: Str) -> Place { place.split('.').map(name => copy name) }
 // together, where a part is the type itself, a field or a chosen case. Plans in which a field's
 // place depends on the value are a tie, unless `allow_wandering` is set. With `keep_whole`, an
 // optional or a variant that both types have as a field is moved as it is, and counts as one part.
+// With `ignore_style`, `created_at`, `createdAt` and `CREATED-AT` count as the same name.
 pub fn compare(
   left: Shape,
   right: Shape,
@@ -71,6 +73,7 @@ pub fn compare(
   size_limit: Size = default_size_limit,
   allow_wandering: Bool = false,
   keep_whole: Bool = false,
+  ignore_style: Bool = false,
 ) -> Verdict fails BadHint {
   spec is_over = list_size(left) > size_limit or list_size(right) > size_limit
 
@@ -86,7 +89,7 @@ pub fn compare(
   }
 
   // No list of cases that's made is over the limit.
-  claim every Expansion.new(_) returned expanded { expanded.size() <= size_limit }
+  claim every Expansion.new(_, _) returned expanded { expanded.size() <= size_limit }
 
   // Only a hint can make it fail.
   claim if hints.is_empty() { succeeds }
@@ -125,9 +128,10 @@ pub fn compare(
     plans.forward.goes(left, right) and plans.backward.goes(right, left)
   }
 
+  naming: Naming = if ignore_style { :any_style } else { :exact }
   if keep_whole {
-    comparison.with_fields_kept(left, right, hints, size_limit, allow_wandering)
+    comparison.with_fields_kept(left, right, hints, size_limit, allow_wandering, naming)
   } else {
-    comparison.in_full(left, right, hints, size_limit, allow_wandering)
+    comparison.in_full(left, right, hints, size_limit, allow_wandering, naming)
   }
 }

@@ -1,4 +1,5 @@
 // A type together with its list of cases, and how one of those is shown to a caller.
+import ./naming { Naming }
 import ./outline { Outline, PartId, Row, are_in_order, fields_of_row, is_in_order }
 import ./shape { Place, Shape, place_text }
 import ./terms { Term, empty_term, list_size, terms_of }
@@ -12,12 +13,12 @@ pub type Expansion {
   // The rows are the type's standard list of cases.
   claim @outline.terms(@rows) == terms_of(@shape) and are_in_order(@rows, @outline.parts.size)
 
-pub fn Expansion.new(shape: Shape) -> Expansion {
+pub fn Expansion.new(shape: Shape, naming: Naming) -> Expansion {
   claim identical(result.shape, shape)
   claim result.size() == list_size(shape)
   claim never panics except ["deep recursion"]
 
-  outline = Outline(shape)
+  outline = Outline(shape, naming)
   Expansion { shape, rows: outline.expand(), outline }
 }
 

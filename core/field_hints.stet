@@ -77,7 +77,7 @@ fn describe(outline: Outline, top: PartId, index: Size, edit marker: Marker) -> 
     if part.basic_type() is some(name) { facts.push(Fact { words: ["type {index}", name] }) }
     if part.is_choice() and id != top {
       var words: List<Text> = ["choice {index}"]
-      words.extend(outline.place(id)[depth..])
+      words.extend(outline.keys_to(id)[depth..])
       facts.push(Fact { words })
       has_choices = true
     }

@@ -3,7 +3,10 @@ import ./shape { place_text }
 
 // The kept fields of the left type, and then of the right.
 fn kept(left: Str, right: Str, hints: [Hint] = []) -> Text {
-  places = kept_places(Both { left: Outline(parse(left)), right: Outline(parse(right)) }, hints)
+  places = kept_places(
+    Both { left: Outline(parse(left), :exact), right: Outline(parse(right), :exact) },
+    hints,
+  )
   "{listed(places.left)} / {listed(places.right)}"
 }
 

@@ -4,17 +4,22 @@ part of names
 // The cases that have the name of a case further out in the same field, as the inner `err` does in
 // `r: <ok: <ok | err> | err>`.
 pub fn repeated_cases(outline: Outline) -> Set<PartId> {
-  var repeated = Set<PartId>()
+  var repeated = Set<PartId>(), case_names = Map<PartId, Set<Text>>()
   for id, part in outline.parts {
-    if not part.is_choice() or is_presence(part.name) { continue }
+    if not part.is_choice() or is_presence(part.key) { continue }
     var outer = part.parent
     while outline.parts[outer].is_choice() {
       outer = outline.parts[outer].parent
-      if outline.parts[outer].children.has(part.name) { repeated.add(id) }
+      names = case_names.get_or_insert_by(outer, () => member_names(outline, outer))
+      if names.has(part.key) { repeated.add(id) }
     }
   }
 
   repeated
+}
+
+fn member_names(outline: Outline, id: PartId) -> Set<Text> {
+  Set.of(outline.parts[id].children.map((_, child) => copy outline.parts[child].key))
 }
 
 // The cases whose name would take them from one field to another, although both types make a choice
@@ -43,7 +48,7 @@ fn choices_by_name(outline: Outline) -> Map<Text, List<PartId>> {
 
   var choices = Map<Text, List<PartId>>()
   for id, part in outline.parts {
-    if part.is_choice() { choices.get_or_insert(part.name, []).push(id) }
+    if part.is_choice() { choices.get_or_insert(part.key, []).push(id) }
   }
 
   choices
@@ -52,7 +57,7 @@ fn choices_by_name(outline: Outline) -> Map<Text, List<PartId>> {
 // The names of the fields that are variants or optionals.
 fn choice_fields(outline: Outline) -> Set<Text> {
   Set.of(outline.parts.filter_map(part => {
-    if part.role is :field and part.kind is :variant | :optional { copy part.name } else { none }
+    if part.role is :field and part.kind is :variant | :optional { copy part.key } else { none }
   }))
 }
 

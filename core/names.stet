@@ -1,4 +1,5 @@
-// The facts that names give about the parts of a type.
+// The facts that names give about the parts of a type. Each name here is a part's key, so its
+// spelling only counts as far as the caller wants it to.
 part misleading_cases
 
 import ./groups { Both, Fact, Unshared }
@@ -49,16 +50,16 @@ pub fn facts(basis: Basis, outline: Outline, id: PartId, shared: Set<Text>) -> L
   if not applies(basis, outline, id, shared) { return [] }
   part = outline.parts[id]
   match basis {
-    :place => [Fact { words: outline.place(id) }]
+    :place => [Fact { words: outline.keys_to(id) }]
     :held_places => [Fact { words: given_names(outline, id) }]
     :each_name | :held_names => each_name(given_names(outline, id))
     :own_name => [Fact { words: own_name(outline, id) }]
-    :choice_and_place => choice(outline.place(part.parent), part.name)
+    :choice_and_place => choice(outline.keys_to(part.parent), part.key)
     :choice_and_shared_names | :choice_and_groups => {
-      choice(field_names(outline, part.parent, shared), part.name)
+      choice(field_names(outline, part.parent, shared), part.key)
     }
-    :choice_and_own_name => choice(own_name(outline, part.parent), part.name)
-    :choice_alone | :presence_alone => choice([], part.name)
+    :choice_and_own_name => choice(own_name(outline, part.parent), part.key)
+    :choice_alone | :presence_alone => choice([], part.key)
   }
 }
 
@@ -74,8 +75,8 @@ fn applies(basis: Basis, outline: Outline, id: PartId, shared: Set<Text>) -> Boo
     :choice_and_place | :choice_and_own_name => true
     :choice_and_shared_names => is_in_shared_field(outline, id, shared)
     :choice_and_groups => not is_in_shared_field(outline, id, shared)
-    :choice_alone => not is_presence(part.name)
-    :presence_alone => is_presence(part.name)
+    :choice_alone => not is_presence(part.key)
+    :presence_alone => is_presence(part.key)
   }
 }
 
@@ -89,7 +90,7 @@ fn is_in_shared_field(outline: Outline, id: PartId, shared: Set<Text>) -> Bool {
 
   var at = id
   while at != 0 {
-    if outline.parts[at].role is :field { return shared.has(outline.parts[at].name) }
+    if outline.parts[at].role is :field { return shared.has(outline.parts[at].key) }
     at = outline.parts[at].parent
   }
 
@@ -142,7 +143,7 @@ fn given_names(outline: Outline, id: PartId) -> List<Text> {
 
   steps =
     outline.route(id).filter(step => outline.parts[outline.parts[step].parent].kind != :optional)
-  steps.map(step => copy outline.parts[step].name)
+  steps.map(step => copy outline.parts[step].key)
 }
 
 pub fn own_names(outline: Outline, parts: [PartId]) -> Set<List<Text>> {
@@ -176,8 +177,8 @@ fn field_names(outline: Outline, id: PartId, known: Set<Text>) -> List<Text> {
   claim result == known_in(outline, id, known).sorted()
 
   fields = outline.route(id)
-    .filter(step => outline.parts[step].role is :field and known.has(outline.parts[step].name))
-  names = fields.map(step => copy outline.parts[step].name)
+    .filter(step => outline.parts[step].role is :field and known.has(outline.parts[step].key))
+  names = fields.map(step => copy outline.parts[step].key)
   prove names == known_in(outline, id, known)
   names.sorted()
 }
@@ -187,7 +188,7 @@ fn all_field_names(outline: Outline) -> Set<Text> {
 
   var all = Set<Text>()
   for part in outline.parts {
-    if part.role is :field { all.add(part.name) }
+    if part.role is :field { all.add(part.key) }
   }
 
   all

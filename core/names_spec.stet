@@ -10,7 +10,7 @@ pub spec fn are_shared(names: Set<Text>, outline: Outline) -> Bool {
 }
 
 spec fn place_in(outline: Outline, id: Int) -> List<Text> {
-  outline.steps(id).map(step => outline.parts[step].name)
+  outline.steps(id).map(step => outline.parts[step].key)
 }
 
 spec fn is_given(outline: Outline, id: PartId) -> Bool {
@@ -22,7 +22,7 @@ spec fn is_given(outline: Outline, id: PartId) -> Bool {
 pub spec fn given_in(outline: Outline, id: Int) -> List<Text> {
   claim result.size <= max(id, 0)
 
-  outline.steps(id).filter(step => is_given(outline, step)).map(step => outline.parts[step].name)
+  outline.steps(id).filter(step => is_given(outline, step)).map(step => outline.parts[step].key)
 }
 
 spec fn own_in(outline: Outline, id: Int) -> List<Text> {
@@ -34,8 +34,8 @@ pub spec fn known_in(outline: Outline, id: Int, known: Set<Text>) -> List<Text> 
   claim result.size <= max(id, 0)
 
   fields = outline.steps(id)
-    .filter(step => outline.parts[step].role is :field and known.has(outline.parts[step].name))
-  fields.map(step => outline.parts[step].name)
+    .filter(step => outline.parts[step].role is :field and known.has(outline.parts[step].key))
+  fields.map(step => outline.parts[step].key)
 }
 
 pub spec fn numbered(names: [Text]) -> List<Fact> {
@@ -52,7 +52,7 @@ pub spec fn in_shared_field(outline: Outline, id: Int, shared: Set<Text>) -> Boo
 
   if not (0 < id < outline.parts.size) { return false }
   part = outline.parts[id]
-  if part.role is :field { return shared.has(part.name) }
+  if part.role is :field { return shared.has(part.key) }
   part.parent < id and in_shared_field(outline, part.parent, shared)
 }
 
@@ -64,8 +64,8 @@ pub spec fn applies_to(basis: Basis, outline: Outline, id: Int, shared: Set<Text
     :choice_and_place | :choice_and_own_name => true
     :choice_and_shared_names => in_shared_field(outline, id, shared)
     :choice_and_groups => not in_shared_field(outline, id, shared)
-    :choice_alone => not is_presence(part.name)
-    :presence_alone => is_presence(part.name)
+    :choice_alone => not is_presence(part.key)
+    :presence_alone => is_presence(part.key)
   }
 }
 
@@ -84,12 +84,12 @@ spec fn words_of(basis: Basis, outline: Outline, id: Int, shared: Set<Text>) -> 
     :place => place_in(outline, id)
     :held_places => given_in(outline, id)
     :own_name => own_in(outline, id)
-    :choice_and_place => place_in(outline, part.parent) + [part.name]
+    :choice_and_place => place_in(outline, part.parent) + [part.key]
     :choice_and_shared_names | :choice_and_groups => {
-      known_in(outline, part.parent, shared).sorted() + [part.name]
+      known_in(outline, part.parent, shared).sorted() + [part.key]
     }
-    :choice_and_own_name => own_in(outline, part.parent) + [part.name]
-    :choice_alone | :presence_alone | :each_name | :held_names => [part.name]
+    :choice_and_own_name => own_in(outline, part.parent) + [part.key]
+    :choice_alone | :presence_alone | :each_name | :held_names => [part.key]
   }
 }
 
@@ -107,12 +107,12 @@ proof fn one_step(outline: Outline, id: PartId, shared: Set<Text>) {
 
   spec part = outline.parts[id]
 
-  claim place_in(outline, id) == place_in(outline, part.parent) + [part.name]
+  claim place_in(outline, id) == place_in(outline, part.parent) + [part.key]
   claim given_in(outline, id)
-    == given_in(outline, part.parent) + if is_given(outline, id) { [part.name] } else { [] }
+    == given_in(outline, part.parent) + if is_given(outline, id) { [part.key] } else { [] }
   claim known_in(outline, id, shared)
     == known_in(outline, part.parent, shared)
-      + if part.role is :field and shared.has(part.name) { [part.name] } else { [] }
+      + if part.role is :field and shared.has(part.key) { [part.key] } else { [] }
 
   prove outline.steps(id) == outline.steps(part.parent) + [id]
 }

@@ -1,6 +1,7 @@
 // Numbers the parts of a type, and expands it into a standard list of cases.
 part outline_proof
 
+import ./naming { Naming }
 import ./shape { Place, Shape }
 import ./size { cases_extent, exact_extent, fields_extent }
 import ./terms {
@@ -17,7 +18,8 @@ pub type Kind = basic(Text) | record | variant | optional
 pub type Role = top | field | case(Size)
 
 pub data Part {
-  name: Text,
+  name: Text,  // As the type spells it, which is what hints say and what callers are shown.
+  key: Text,   // What's compared when names are used to pair parts.
   role: Role,
   parent: PartId,
   kind: Kind,
@@ -40,18 +42,25 @@ pub type Outline { pub readonly parts: List<Part> }
 // The type that this is an outline of.
 pub spec fn Outline.shape(self) -> Shape { @parts[0].shape }
 
-pub fn Outline.new(shape: Shape) -> Outline {
+pub fn Outline.new(shape: Shape, naming: Naming) -> Outline {
   claim identical(result.shape(), shape)
 
   var parts = List<Part>()
-  _ = add(edit parts, shape, "", :top, 0)
+  _ = add(edit parts, shape, "", :top, 0, naming)
 
   Outline { parts }
 }
 
 // Adds a part and all that's inside it.
 // allow(may-not-terminate): it goes only as deep as the type does.
-fn add(edit parts: List<Part>, shape: Shape, name: Str, role: Role, parent: PartId) -> PartId {
+fn add(
+  edit parts: List<Part>,
+  shape: Shape,
+  name: Str,
+  role: Role,
+  parent: PartId,
+  naming: Naming,
+) -> PartId {
   proved require parts.size == 0 or parent < parts.size
   claim result == old parts.size and result < parts.size and parts[result].end == parts.size
   claim identical(parts[result].shape, shape) and parts[result].role == role
@@ -60,7 +69,8 @@ fn add(edit parts: List<Part>, shape: Shape, name: Str, role: Role, parent: Part
   claim are_sound(parts, result)
 
   id = parts.size
-  parts.push(Part { name, role, parent, kind: kind_of(shape), shape: proof_only(shape) })
+  key = naming.key(name)
+  parts.push(Part { name, key, role, parent, kind: kind_of(shape), shape: proof_only(shape) })
 
   var children = Map<Text, PartId>()
   match shape {
@@ -85,11 +95,12 @@ fn add(edit parts: List<Part>, shape: Shape, name: Str, role: Role, parent: Part
         members.key_at(at),
         members.value_at(at),
         inner_role,
+        naming,
       )
     }
     :optional(content) => {
-      add_member(edit parts, id, edit children, "none", Shape.unit(), :case(0))
-      add_member(edit parts, id, edit children, "some", content, :case(1))
+      add_member(edit parts, id, edit children, "none", Shape.unit(), :case(0), naming)
+      add_member(edit parts, id, edit children, "some", content, :case(1), naming)
     }
   }
 
@@ -113,6 +124,7 @@ fn add_member(
   name: Text,
   shape: Shape,
   role: Role,
+  naming: Naming,
 ) {
   proved require id < parts.size and not children.has(name)
   proved require is_member(parts[id].shape, children.size, name, shape, role)
@@ -123,7 +135,7 @@ fn add_member(
   claim every i in 0..old children.size { children.key_at(i) == (old children).key_at(i) }
   claim are_sound(parts, id + 1) and are_members(parts, id, children, parts.size)
 
-  children[name] = add(edit parts, shape, name, role, id)
+  children[name] = add(edit parts, shape, name, role, id, naming)
 }
 
 fn kind_of(shape: Shape) -> Kind {
@@ -168,6 +180,14 @@ pub fn Outline.place(self, id: PartId) -> Place {
   claim never panics
 
   @route(id).map(step => copy @parts[step].name)
+}
+
+// A part's place, with each name's key. Two parts may have the same.
+pub fn Outline.keys_to(self, id: PartId) -> List<Text> {
+  require id < @parts.size
+  claim never panics
+
+  @route(id).map(step => copy @parts[step].key)
 }
 
 // The innermost field that a part is, or is in. If there's none, it's the top.

@@ -3,7 +3,7 @@ import ./shape { place_text }
 import ./size { expanded_size }
 
 fn rows_of(text: Str) -> List<Text> {
-  outline = Outline(parse(text))
+  outline = Outline(parse(text), :exact)
   outline.expand().map(row => row[1..].map(id => place_text(outline.place(id))).join(" "))
 }
 
@@ -26,7 +26,7 @@ test "a case that has no values is left out" {
 
 test "the measured size is the size of the list" {
   shape = parse(each("T", "<>", `{}`, "T??", `{ a: <x | y: T?>, b: { c: U?, d: <>? }, e: T }`))
-  expect expanded_size(shape) == Outline(shape).expand().sum(row => row.size)
+  expect expanded_size(shape) == Outline(shape, :exact).expand().sum(row => row.size)
 }
 
 test "a size that doesn't fit in an Int stops at the largest" {

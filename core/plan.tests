@@ -2,8 +2,8 @@ import ./notation { parse }
 
 // The three fields are rotated, so the permutation isn't its own inverse.
 fn sample_plans() -> Plans {
-  left = Expansion(parse(`{ a: T, b: T, c: T }?`))
-  right = Expansion(parse(`<full: { c: T, a: T, b: T } | empty>`))
+  left = Expansion(parse(`{ a: T, b: T, c: T }?`), :exact)
+  right = Expansion(parse(`<full: { c: T, a: T, b: T } | empty>`), :exact)
   plans_for(left, right, [
     RowPair { left: 0, right: 1, sources: [] },
     RowPair { left: 1, right: 0, sources: [2, 0, 1] },

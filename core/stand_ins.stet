@@ -22,7 +22,7 @@ pub fn fold_both(left: Shape, right: Shape, hints: [Hint]) -> Folded? {
       and is_folded(folded.meanings, folded.right, right)
   }
 
-  outlines = Both { left: Outline(left), right: Outline(right) }
+  outlines = Both { left: Outline(left, :exact), right: Outline(right, :exact) }
   kept = kept_places(outlines, hints)
   if kept.left.is_empty() { return none }
 

@@ -2,9 +2,9 @@
 import ./expansion { Expansion }
 import ./outline { Outline, PartId }
 
-// Whether any field or case of a type has this name.
+// Whether any field or case of a type has this name. As in the clues, a name is given by its key.
 pub spec fn uses(outline: Outline, name: Text) -> Bool {
-  any part in outline.parts { part.name == name }
+  any part in outline.parts { part.key == name }
 }
 
 // Two names say the same to another type if they're equal, or if it uses neither of them.
@@ -25,7 +25,7 @@ pub spec fn is_like(own: Outline, other: Outline, a: Int, b: Int) -> Bool {
     and first.kind == second.kind
     and (first.role is :field) == (second.role is :field)
     and (first.role is :case(_)) == (second.role is :case(_))
-    and say_the_same(other, first.name, second.name)
+    and say_the_same(other, first.key, second.key)
     and is_like(own, other, first.parent, second.parent)
 }
 

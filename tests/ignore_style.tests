@@ -1,0 +1,134 @@
+// Examples of `ignore_style`.
+import shapes { Hint, Misfit, Plans, Shape, Value, compare, parse, same_case, same_field }
+import ./helpers { outcome, summary }
+
+fn loosely(left: Str, right: Str, hints: [Hint] = []) -> Text {
+  (left_shape, right_shape) = (parse(left), parse(right))
+  verdict = compare(left_shape, right_shape, hints, ignore_style: true) catch bad { return "{bad}" }
+  summary(verdict)
+}
+
+fn plans_of(left: Shape, right: Shape) -> Plans {
+  :same(plans) = compare(left, right, ignore_style: true) else panic("they should be the same")
+  plans
+}
+
+fn record_of(fields: [(Text, Text)]) -> Value {
+  Value.of_fields(fields.map(((name, text)) => (copy name, Value.basic(text))))
+}
+
+fn with_case(field: Str, case: Str) -> Value {
+  Value.of_fields([(field, :case(case, Value.unit()))])
+}
+
+const snake = `{ user_id: Id, order_id: Id, created_at: Time, updated_at: Time }`
+const camel = `{ orderId: Id, userId: Id, UpdatedAt: Time, CreatedAt: Time }`
+
+test "records that differ only in style are the same" {
+  plans = plans_of(parse(snake), parse(camel))
+  expect plans.forward.rules().size == 1
+
+  before =
+    record_of([("user_id", "1"), ("order_id", "2"), ("created_at", "3"), ("updated_at", "4")])
+  after = record_of([("userId", "1"), ("orderId", "2"), ("CreatedAt", "3"), ("UpdatedAt", "4")])
+  expect plans.forward.convert(before) == after
+  expect plans.backward.convert(after) == before
+}
+
+test "without the option, those records have two ties" {
+  expect compare(parse(snake), parse(camel)) is :ambiguous(ties) and ties.size == 2
+}
+
+test "a plan refuses a value that's spelled in another style" {
+  plans = plans_of(parse(snake), parse(camel))
+  mixed = record_of([("userId", "1"), ("order_id", "2"), ("created_at", "3"), ("updated_at", "4")])
+  expect plans.forward.convert(mixed) fails Misfit { place: ["userId"], problem: :unknown_field }
+}
+
+test "cases are paired across styles" {
+  left = parse(`{ status: <in_progress | on_hold | done> }`)
+  plans = plans_of(left, parse(`{ Status: <DONE | ON_HOLD | IN_PROGRESS> }`))
+  expect plans.forward.rules().size == 3
+  expect plans.forward.convert(with_case("status", "on_hold")) == with_case("Status", "ON_HOLD")
+  expect plans.forward.convert(with_case("status", "ON_HOLD")) fails Misfit {
+    problem: :unknown_case,
+    ..,
+  }
+
+  cases = Map.of(["done", "on-hold", "in-progress"], name => (Text(name), Shape.unit()))
+  by_hand = plans_of(left, :record(Map.of_pairs([("Status", Shape.variant(cases))])))
+  expect by_hand.forward.convert(with_case("status", "on_hold")) == with_case("Status", "on-hold")
+}
+
+const addresses = `{ bill_to: { zip_code: Zip }, ship_to: { zip_code: Zip } }`
+
+test "the names of groups count across styles" {
+  expect loosely(addresses, `{ addresses: { shipTo: { zipCode: Zip }, billTo: { zipCode: Zip } } }`)
+    == "[] => [], ship_to.zip_code -> addresses.shipTo.zipCode, "
+      + "bill_to.zip_code -> addresses.billTo.zipCode"
+}
+
+test "a name isn't split into words" {
+  expect loosely(addresses, `{ bill_to_zip_code: Zip, ship_to_zip_code: Zip }`)
+    == "ambiguous: fields bill_to.zip_code, ship_to.zip_code could each be any of "
+      + "bill_to_zip_code, ship_to_zip_code"
+}
+
+test "fields that are really renamed are still a tie" {
+  left = `{ user_id: Id, order_id: Id, shop_id: Id }`
+  expect loosely(left, `{ userId: Id, purchaseRef: Id, storeRef: Id }`)
+    == "ambiguous: fields order_id, shop_id could each be any of purchaseRef, storeRef"
+}
+
+test "a hint comes before names, and is spelled as its own type is" {
+  (left, right) = (`{ user_id: Id, order_id: Id }`, `{ userId: Id, orderId: Id }`)
+  expect loosely(left, right, [same_field("user_id", "orderId")])
+    == "[] => [], order_id -> userId, user_id -> orderId"
+  expect loosely(left, right, [same_field("userId", "userId")])
+    == "hints[0] can't be followed: the left type has no userId"
+  expect loosely("<no_one | All>", "T?", [same_case("no_one", "NONE")])
+    == "hints[0] can't be followed: the right type has no NONE"
+}
+
+test "basic types are compared exactly" {
+  expect loosely(`{ user_id: Id }`, `{ userId: ID }`)
+    == "different: only on the left: [user_id: Id] only on the right: [userId: ID]"
+}
+
+test "names single out the extra case across styles" {
+  expect loosely("<on_hold | in_progress | sent_back>", "<InProgress | OnHold>")
+    == "different: only on the left: [sent_back]"
+}
+
+test "an optional's none and some count across styles" {
+  expect loosely(`{}?`, "<Some | NONE>") == "[none] => [NONE]; [some] => [Some]"
+}
+
+test "names inside the parts of a field hint count across styles" {
+  left = `{ a: <on_hold | done>, b: <on_hold | done> }`
+  right = `{ A: <DONE | OnHold>, B: <DONE | OnHold> }`
+  expect loosely(left, right, [same_field("a", "B")])
+    .contains("[a.on_hold, b.done] => [A.DONE, B.OnHold]")
+}
+
+test "names that contradict each other across styles settle nothing" {
+  left = `{ home: { phone: T }, work: { email: T } }`
+  expect loosely(left, `{ Home: { Fax: T }, Work: { Phone: T } }`)
+    == "ambiguous: fields home.phone, work.email could each be any of Home.Fax, Work.Phone"
+}
+
+test "two spellings of a name in one record or variant are a tie, which a hint settles" {
+  fields = `{ user_id: Id, userId: Id }`
+  expect loosely(fields, fields)
+    == "ambiguous: fields user_id, userId could each be any of user_id, userId"
+  expect loosely(fields, fields, [same_field("userId", "userId")]) == outcome(fields, fields)
+
+  cases = "<on_hold | OnHold | done>"
+  expect loosely(cases, cases)
+    == "ambiguous: cases [on_hold] [OnHold] could each be any of [on_hold] [OnHold]"
+  expect loosely(cases, cases, [same_case("OnHold", "OnHold")]) == outcome(cases, cases)
+}
+
+test "two spellings of a name are no tie if their basic types differ" {
+  expect loosely(`{ id: Id, ID: Text }`, `{ id: Text, ID: Id }`) == "[] => [], ID -> id, id -> ID"
+}
