@@ -34,7 +34,7 @@ pub fn with_fields_kept(
   allow_wandering: Bool,
   naming: Naming,
 ) -> Verdict fails BadHint {
-  folded = fold_both(left, right, hints)
+  folded = fold_both(left, right, hints, naming)
     else return in_full(left, right, hints, limit, allow_wandering, naming)
   fits_in_full = expanded_size(left) <= limit and expanded_size(right) <= limit
   verdict = in_full(folded.left, folded.right, hints, limit, allow_wandering, naming) catch bad {

@@ -6,7 +6,7 @@ import ./outline { Kind, Outline, PartId }
 import ./shape { Place }
 
 // Two parts have the same class if their types are alike. A part's class is larger than that of any
-// part inside it.
+// part inside it. This goes by names and never by keys, since a kept value isn't respelled.
 type Class = Size
 
 // The places of the fields that are kept.
@@ -138,10 +138,10 @@ fn with_partners(
   })
 }
 
-// A field's name, or none if it looks renamed, since no field of the other type has that name.
+// A field's key, or none if it looks renamed, since no field of the other type has that name.
 fn shared_name(outlines: Both<Outline>, field: Sided, shared: Set<Text>) -> Text? {
   proved require field.1 < outlines.on(field.0).parts.size
 
-  name = outlines.on(field.0).parts[field.1].name
-  if shared.has(name) { name } else { none }
+  key = outlines.on(field.0).parts[field.1].key
+  if shared.has(key) { key } else { none }
 }

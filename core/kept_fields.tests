@@ -1,10 +1,11 @@
 import shapes { parse, same_case, same_field }
+import ./naming { Naming }
 import ./shape { place_text }
 
 // The kept fields of the left type, and then of the right.
-fn kept(left: Str, right: Str, hints: [Hint] = []) -> Text {
+fn kept(left: Str, right: Str, hints: [Hint] = [], naming: Naming = :exact) -> Text {
   places = kept_places(
-    Both { left: Outline(parse(left), :exact), right: Outline(parse(right), :exact) },
+    Both { left: Outline(parse(left), naming), right: Outline(parse(right), naming) },
     hints,
   )
   "{listed(places.left)} / {listed(places.right)}"
@@ -53,4 +54,17 @@ test "a hint that names a place inside a field rules it out, but not the fields 
 test "a place that doesn't exist rules out nothing" {
   one = `{ a: T? }`
   expect kept(one, one, [same_field(each("z", "a.z"), "a")]) == "a / a"
+}
+
+test "with style ignored, a namesake in another style is a partner, and doesn't look renamed" {
+  (left, right) = (`{ nick_name: T?, a: T? }`, `{ nickName: T?, a: T? }`)
+  expect kept(left, right, naming: :any_style) == "a nick_name / a nickName"
+
+  expect kept(`{ nick_name: T? }`, `{ z: T?, nickName: U }`) == "nick_name / z"
+  expect kept(`{ nick_name: T? }`, `{ z: T?, nickName: U }`, naming: :any_style) == " / "
+}
+
+test "with style ignored, alike types still have to be spelled the same" {
+  expect kept(`{ a: <on_hold | done> }`, `{ a: <OnHold | done> }`, naming: :any_style) == " / "
+  expect kept(`{ a: { b: T? }? }`, `{ A: { B: T? }? }`, naming: :any_style) == "a.some.b / A.some.B"
 }

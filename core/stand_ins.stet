@@ -3,6 +3,7 @@
 import ./groups { Both }
 import ./hint { Hint }
 import ./kept_fields { kept_places }
+import ./naming { Naming }
 import ./notation { type_text }
 import ./outline { Outline }
 import ./shape { Place, Shape }
@@ -16,13 +17,13 @@ pub type Meanings = Map<Text, Shape>
 pub data Folded { left: Shape, right: Shape, meanings: Meanings }
 
 // Returns none if no field is kept.
-pub fn fold_both(left: Shape, right: Shape, hints: [Hint]) -> Folded? {
+pub fn fold_both(left: Shape, right: Shape, hints: [Hint], naming: Naming) -> Folded? {
   claim if result is some(folded) {
     is_folded(folded.meanings, folded.left, left)
       and is_folded(folded.meanings, folded.right, right)
   }
 
-  outlines = Both { left: Outline(left, :exact), right: Outline(right, :exact) }
+  outlines = Both { left: Outline(left, naming), right: Outline(right, naming) }
   kept = kept_places(outlines, hints)
   if kept.left.is_empty() { return none }
 

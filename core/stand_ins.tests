@@ -1,7 +1,7 @@
 import ./notation { parse }
 
 fn folded_texts(left: Shape, right: Shape) -> (Text, Text) {
-  folded = fold_both(left, right, []) else panic("a field should be kept")
+  folded = fold_both(left, right, [], :exact) else panic("a field should be kept")
   (type_text(folded.left), type_text(folded.right))
 }
 
@@ -16,4 +16,4 @@ test "a stand-in never has the name of a real basic type" {
   expect folded_texts(parse(`{ a: T? }`), real) == (`{ a: "(T?)" }`, `{ a: "(T?)", b: "T?" }`)
 }
 
-expect fold_both(parse(`{ a: T? }`), parse(`{ a: U? }`), []) is none
+expect fold_both(parse(`{ a: T? }`), parse(`{ a: U? }`), [], :exact) is none

@@ -1,5 +1,5 @@
 // Examples of `ignore_style`.
-import shapes { Hint, Misfit, Plans, Shape, Value, compare, parse, same_case, same_field }
+import shapes { Hint, Misfit, Plans, Shape, Value, Verdict, compare, parse, same_case, same_field }
 import ./helpers { outcome, summary }
 
 fn loosely(left: Str, right: Str, hints: [Hint] = []) -> Text {
@@ -131,4 +131,35 @@ test "two spellings of a name in one record or variant are a tie, which a hint s
 
 test "two spellings of a name are no tie if their basic types differ" {
   expect loosely(`{ id: Id, ID: Text }`, `{ id: Text, ID: Id }`) == "[] => [], ID -> id, id -> ID"
+}
+
+fn kept(left: Str, right: Str) -> Verdict {
+  compare(parse(left), parse(right), keep_whole: true, ignore_style: true)
+}
+
+fn forty(field: Str) -> Text {
+  "\{ {List.filled_by(40, n => field.replace("#", "{n + 1}")).join(", ")} }"
+}
+
+test "forty optional fields are kept whole across styles" {
+  :same(plans) =
+    kept(forty("field_#: T?"), forty("Field#: T?")) else panic("they should be the same")
+  [rule] = plans.forward.rules() else panic("there should be one rule")
+  expect rule.moves.map(move => "{move.from.join(".")} {move.to.join(".")}")
+    == List.filled_by(40, n => "field_{n + 1} Field{n + 1}")
+}
+
+test "a field whose namesake in another style isn't alike is not kept" {
+  expect summary(
+    kept(`{ nick_name: Text?, full_name: Text }`, `{ nickName: Text, fullName: Text? }`)
+  )
+    == "ambiguous: field full_name would go to nickName and to fullName.some, so its place would "
+      + "depend on the value, which other hints or allow_wandering may settle"
+}
+
+test "a field whose cases are in another style is expanded, so that its value is respelled" {
+  :same(plans) = kept(`{ status: <on_hold | done> }`, `{ Status: <DONE | ON_HOLD> }`)
+    else panic("they should be the same")
+
+  expect plans.forward.convert(with_case("status", "on_hold")) == with_case("Status", "ON_HOLD")
 }
