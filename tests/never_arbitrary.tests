@@ -2,6 +2,7 @@
 // fields are written in. So each test changes such a thing, and expects the same outcome.
 import shapes { Case, Hint, Place, Shape, Tie, Value, compare }
 import ./model { Maker, choices, contents, renamed, samples }
+import ./style_model { with_clashes }
 import ./trials { any_of, is_small, pair_with_alike_fields, random_hints, related_pair }
 
 // Two types, which mostly hold the same information.
@@ -18,6 +19,7 @@ fn meaning(
   hints: [Hint],
   allow_wandering: Bool = false,
   keep_whole: Bool = false,
+  ignore_style: Bool = false,
 ) -> List<Text> {
   verdict = compare(
     left,
@@ -25,6 +27,7 @@ fn meaning(
     hints,
     allow_wandering: allow_wandering,
     keep_whole: keep_whole,
+    ignore_style: ignore_style,
   ) catch bad {
     return ["{bad}"]
   }
@@ -36,8 +39,14 @@ fn meaning(
       "{as_set(choices(value))} => {as_set(choices(converted))} {as_set(moves)}"
     })
     :ambiguous(ties) if not allow_wandering and ties[0] is :wandering(_, _) => {
-      ties.map(tie => tie_text(tie))
-        + meaning(left, right, hints, allow_wandering: true, keep_whole: keep_whole)
+      ties.map(tie => tie_text(tie)) + meaning(
+        left,
+        right,
+        hints,
+        allow_wandering: true,
+        keep_whole: keep_whole,
+        ignore_style: ignore_style,
+      )
     }
     :ambiguous(ties) => ties.map(tie => tie_text(tie))
     :different(mismatches) =>
@@ -138,6 +147,20 @@ test "neither order nor spelling has any effect with fields kept" (seed: u64) {
     other_hints = hints[..count].map(hint => respelled_hint(hint, seed))
     expect meaning(other_left, other_right, other_hints, keep_whole: true)
       == meaning(left, right, hints[..count], keep_whole: true)
+  }
+}
+
+test "order has no effect where one type has several spellings of a name" (seed: u64) {
+  var maker = Maker(seed)
+  pair = random_pair(edit maker)
+  (left, right) = (with_clashes(pair.0), with_clashes(pair.1))
+  if not is_small(left) { return }
+  (other_left, other_right) = (maker.shuffled(left), maker.shuffled(right))
+  hints = random_hints(edit maker, left, right)
+  keep_whole = each(false, true)
+  for count in 0..=hints.size {
+    expect meaning(other_left, other_right, hints[..count], false, keep_whole, ignore_style: true)
+      == meaning(left, right, hints[..count], false, keep_whole, ignore_style: true)
   }
 }
 

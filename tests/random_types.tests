@@ -1,5 +1,6 @@
 import shapes { BadHint, Case, Hint, Plan, Shape, Tie, Value, compare }
 import ./model { Maker, choices, contents, is_of, part_at, polynomial, renamed, samples }
+import ./style_model { with_clashes }
 import ./trials {
   answers, any_of, is_small, pair_with_alike_fields, random_hint, random_hints, related_pair,
 }
@@ -183,6 +184,23 @@ test "hints are followed with fields kept too" (seed: u64) {
   }
 }
 
+test "hints are followed where one type has several spellings of a name" (seed: u64) {
+  var maker = Maker(seed)
+  pair = related_pair(edit maker)
+  (left, right) = (with_clashes(pair.0), with_clashes(pair.1))
+  if not is_small(left) { return }
+  for _ in 0..5 {
+    hints = random_hints(edit maker, left, right)
+    verdict = compare(left, right, hints, allow_wandering: true, ignore_style: true) catch bad {
+      expect bad.problem is :impossible | :cases_disagree
+      continue
+    }
+
+    :same(plans) = verdict else continue
+    for hint in hints { expect_followed(hint, plans.forward, left) }
+  }
+}
+
 // A package that refused every hint would pass the tests above.
 test "hints that pair the cases in any way that basic types allow are accepted" (seed: u64) {
   var maker = Maker(seed), hints = List<Hint>()
@@ -233,10 +251,17 @@ test "no names or hints make it panic, or spoil the round trip" (
   hints: List<Hint>,
 ) {
   if not is_small(left) or not is_small(right) { return }
-  keep_whole = each(false, true)
+  (keep_whole, ignore_style) = (each(false, true), each(false, true))
   for other in [left, right] {
-    verdict = compare(left, other, hints, allow_wandering: true, keep_whole: keep_whole) catch _ {
-      compare(left, other, keep_whole: keep_whole)
+    verdict = compare(
+      left,
+      other,
+      hints,
+      allow_wandering: true,
+      keep_whole: keep_whole,
+      ignore_style: ignore_style,
+    ) catch _ {
+      compare(left, other, keep_whole: keep_whole, ignore_style: ignore_style)
     }
 
     :same(plans) = verdict else continue

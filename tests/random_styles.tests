@@ -1,0 +1,91 @@
+// Tries `ignore_style` on random types, against the answers for types that are all in one style.
+import shapes { Case, Hint, Misfit, Place, Shape, Verdict, compare }
+import ./kept_model { parts_of }
+import ./model { Maker, is_of, polynomial, renamed, samples }
+import ./style_model { restyled, restyled_hint, unstyled, with_clashes }
+import ./trials { is_small, random_hints, related_pair }
+
+// Two types, which mostly hold the same information. Some use the names of an optional's cases.
+fn random_pair(edit maker: Maker) -> (Shape, Shape) {
+  (left, related) = related_pair(edit maker)
+  right = if maker.below(4) == 0 { maker.shape() } else { related }
+  if maker.below(2) == 0 { (left, right) } else { (with_presence(left), with_presence(right)) }
+}
+
+fn with_presence(shape: Shape) -> Shape {
+  renamed(shape, name => match name[..] {
+    "a" => "none"
+    "c" => "some"
+    else => name
+  })
+}
+
+// All that a comparison says, with the style taken out.
+fn answer(left: Shape, right: Shape, hints: [Hint], ignore_style: Bool) -> Text {
+  verdict = compare(left, right, hints, ignore_style: ignore_style) catch bad { return "{bad}" }
+  expect_own_spelling(verdict, left, right)
+  unstyled(if verdict is :same(plans) { "{plans.forward.rules()}" } else { "{verdict}" })
+}
+
+fn expect_own_spelling(verdict: Verdict, left: Shape, right: Shape) {
+  shown: List<(List<Place>, List<Place>)> = match verdict {
+    :same(plans) =>
+      plans.forward.rules().map(rule => (places_in([rule.from]), places_in([rule.to])))
+    :ambiguous(ties) => ties.map(tie => match tie {
+      :cases(from, to) => (places_in(from), places_in(to))
+      :fields(from, to) => (copy from, copy to)
+      :wandering(field, to) => ([field], copy to)
+    })
+    :different(mismatches) => mismatches.map(each => (places_in(each.left), places_in(each.right)))
+    :too_large(_) => []
+  }
+
+  (lefts, rights) = (places_of(left), places_of(right))
+  for (from, to) in shown {
+    expect lefts.has_all(Set.of(from)) and rights.has_all(Set.of(to))
+  }
+}
+
+fn places_in(cases: [Case]) -> List<Place> {
+  cases.flat_map(case => case.choices + case.fields.map(field => copy field.place))
+}
+
+fn places_of(shape: Shape) -> Set<Place> { Set.of(parts_of(shape).map(part => copy part.place)) }
+
+test "types in any mix of styles get the answer that they'd get in one style" (seed: u64) {
+  var maker = Maker(seed)
+  (left, right) = random_pair(edit maker)
+  if not is_small(left) { return }
+  (styled_left, styled_right) = (restyled(edit maker, left), restyled(edit maker, right))
+  hints = random_hints(edit maker, left, right)
+  styled_hints = hints.map(hint => restyled_hint(hint, styled_left, styled_right))
+  for count in 0..=hints.size {
+    expect answer(styled_left, styled_right, styled_hints[..count], true)
+      == answer(left, right, hints[..count], false)
+  }
+}
+
+test "the option never changes whether types are the same, and plans keep to their spelling" (
+  seed: u64,
+) {
+  var maker = Maker(seed)
+  (plain_left, plain_right) = random_pair(edit maker)
+  if not is_small(plain_left) { return }
+  left = with_clashes(restyled(edit maker, plain_left, one_in: 3))
+  right = restyled(edit maker, with_clashes(plain_right), one_in: 3)
+  verdict =
+    compare(left, right, allow_wandering: true, keep_whole: each(false, true), ignore_style: true)
+  expect verdict is not :too_large(_)
+  expect (verdict is :different(_)) == (polynomial(left) != polynomial(right))
+  expect_own_spelling(verdict, left, right)
+
+  :same(plans) = verdict else return
+  for value in samples(left) {
+    converted = plans.forward.convert(value)
+    expect is_of(right, converted) and plans.backward.convert(converted) == value
+  }
+
+  for value in samples(restyled(edit maker, left, one_in: 5)) {
+    if not is_of(left, value) { expect plans.forward.convert(value) fails Misfit { .. } }
+  }
+}
