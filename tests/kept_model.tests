@@ -2,6 +2,7 @@
 // nothing of the package's.
 import shapes { Hint, Place, Shape }
 import ./model { samples }
+import ./style_model { unstyled }
 
 pub data Part { place: Place, shape: Shape, is_field: Bool }
 
@@ -22,9 +23,11 @@ pub fn parts_of(shape: Shape, place: Place = [], is_field: Bool = false) -> List
 }
 
 // One type's parts, the other's, and hints that name this one's first. Every hinted place exists.
-data View { own: List<Part>, other: List<Part>, hints: List<Hint> }
+data View { own: List<Part>, other: List<Part>, hints: List<Hint>, ignore_style: Bool }
 
-fn View.flipped(self) -> View { View { own: @other, other: @own, hints: flipped(@hints) } }
+fn View.flipped(self) -> View {
+  View { ..self, own: @other, other: @own, hints: flipped(@hints) }
+}
 
 pub fn flipped(hints: [Hint]) -> List<Hint> {
   hints.map(hint => match hint {
@@ -37,10 +40,13 @@ fn is_inside(inner: Place, outer: Place) -> Bool {
   inner.size > outer.size and inner[..outer.size] == outer
 }
 
-fn name_of(field: Part) -> Text { field.place[field.place.size - 1] }
+fn View.have_one_name(self, field: Part, other: Part) -> Bool {
+  (name, other_name) = (field.place[field.place.size - 1], other.place[other.place.size - 1])
+  name == other_name or (@ignore_style and unstyled(name) == unstyled(other_name))
+}
 
-fn has_field(parts: [Part], name: Text) -> Bool {
-  parts.any(part => part.is_field and name_of(part) == name)
+fn View.has_namesake(self, parts: [Part], field: Part) -> Bool {
+  parts.any(part => part.is_field and @have_one_name(part, field))
 }
 
 fn View.is_kept(self, field: Part) -> Bool {
@@ -53,9 +59,9 @@ fn View.is_kept(self, field: Part) -> Bool {
 
 fn View.are_partners(self, field: Part, partner: Part) -> Bool {
   if not partner.is_field or partner.shape != field.shape { return false }
-  is_renamed = not has_field(@other, name_of(field)) and not has_field(@own, name_of(partner))
+  is_renamed = not @has_namesake(@other, field) and not @has_namesake(@own, partner)
   is_hinted = @hints.has(:field(field.place, partner.place))
-  (name_of(field) == name_of(partner) or is_hinted or is_renamed)
+  (@have_one_name(field, partner) or is_hinted or is_renamed)
     and not @flipped().is_ruled_out(partner)
 }
 
@@ -72,8 +78,8 @@ fn View.is_ruled_out(self, field: Part) -> Bool {
 }
 
 // The fields of `own` that are kept.
-pub fn kept_fields(own: Shape, other: Shape, hints: [Hint]) -> List<Part> {
-  view = View { own: parts_of(own), other: parts_of(other), hints }
+pub fn kept_fields(own: Shape, other: Shape, hints: [Hint], ignore_style: Bool) -> List<Part> {
+  view = View { own: parts_of(own), other: parts_of(other), hints, ignore_style }
   view.own.filter(part => view.is_kept(part))
 }
 

@@ -5,11 +5,29 @@ import ./kept_model {
   Part, flipped, kept_fields, parts_of, replaced, with_basic_fields, with_member,
 }
 import ./model { Maker, choices, contents, is_of, part_at, polynomial, samples }
+import ./style_model { restyled }
 import ./trials { any_of, is_small, pair_with_alike_fields, random_hints }
 
 // All that a comparison says. Each rule's moves are in the order of the right type.
-fn answer(left: Shape, right: Shape, hints: [Hint], limit: Size, keep_whole: Bool) -> Text {
-  verdict = compare(left, right, hints, limit, keep_whole: keep_whole) catch bad { return "{bad}" }
+fn answer(
+  left: Shape,
+  right: Shape,
+  hints: [Hint],
+  limit: Size,
+  keep_whole: Bool,
+  ignore_style: Bool,
+) -> Text {
+  verdict = compare(
+    left,
+    right,
+    hints,
+    limit,
+    keep_whole: keep_whole,
+    ignore_style: ignore_style,
+  ) catch bad {
+    return "{bad}"
+  }
+
   match verdict {
     :same(plans) =>
       "{summary(verdict)} {plans.backward.rules().map(rule => "{rule.from} {rule.to}")}"
@@ -18,11 +36,17 @@ fn answer(left: Shape, right: Shape, hints: [Hint], limit: Size, keep_whole: Boo
   }
 }
 
-fn expected_answer(left: Shape, right: Shape, hints: [Hint], limit: Size) -> Text {
-  basic_left = with_basic_fields(left, kept_fields(left, right, hints))
-  basic_right = with_basic_fields(right, kept_fields(right, left, flipped(hints)))
-  kept = answer(basic_left, basic_right, hints, limit, false)
-  full = answer(left, right, hints, limit, false)
+fn expected_answer(
+  left: Shape,
+  right: Shape,
+  hints: [Hint],
+  limit: Size,
+  ignore_style: Bool,
+) -> Text {
+  basic_left = with_basic_fields(left, kept_fields(left, right, hints, ignore_style))
+  basic_right = with_basic_fields(right, kept_fields(right, left, flipped(hints), ignore_style))
+  kept = answer(basic_left, basic_right, hints, limit, false, ignore_style)
+  full = answer(left, right, hints, limit, false, ignore_style)
   if kept.starts_with("different") and polynomial(left) == polynomial(right) { return full }
   if kept.starts_with("hints[") and not full.starts_with("undecided") { return full }
   kept
@@ -44,12 +68,24 @@ test "kept fields behave as basic ones, unless that doesn't work out" (seed: u64
   var maker = Maker(seed)
   (left, related) = pair_with_alike_fields(edit maker)
   right = if maker.below(4) == 0 { changed(edit maker, related) } else { related }
+  expect_as_if_basic(edit maker, left, right, ignore_style: false)
+}
+
+test "fields in mixed styles are kept as the model says, with style ignored or not" (seed: u64) {
+  var maker = Maker(seed)
+  (left, related) = pair_with_alike_fields(edit maker)
+  plain = if maker.below(4) == 0 { changed(edit maker, related) } else { related }
+  right = restyled(edit maker, plain, one_in: 3)
+  expect_as_if_basic(edit maker, left, right, ignore_style: each(false, true))
+}
+
+fn expect_as_if_basic(edit maker: Maker, left: Shape, right: Shape, ignore_style: Bool) {
   if not is_small(left) { return }
   hints = alike_hints(edit maker, left, right) + random_hints(edit maker, left, right)
   for count in 0..=hints.size {
     for limit in [default_size_limit, Size(maker.below(100))] {
-      expect answer(left, right, hints[..count], limit, true)
-        == expected_answer(left, right, hints[..count], limit)
+      expect answer(left, right, hints[..count], limit, true, ignore_style)
+        == expected_answer(left, right, hints[..count], limit, ignore_style)
     }
   }
 }
