@@ -1,5 +1,5 @@
 // Tries `ignore_style` on random types, against the answers for types that are all in one style.
-import shapes { Case, Hint, Misfit, Place, Shape, Verdict, compare }
+import shapes { Case, Hint, Misfit, Place, Shape, Verdict, compare, parse }
 import ./kept_model { parts_of }
 import ./model { Maker, is_of, polynomial, renamed, samples }
 import ./style_model { restyled, restyled_hint, unstyled, with_clashes }
@@ -63,6 +63,24 @@ test "types in any mix of styles get the answer that they'd get in one style" (s
     expect answer(styled_left, styled_right, styled_hints[..count], true)
       == answer(left, right, hints[..count], false)
   }
+}
+
+// Random types seldom turn on these rules.
+test "names that would mislead are set aside in any mix of styles" (seed: u64) {
+  var maker = Maker(seed)
+  (left_text, right_text) = each(
+    (`{ id: T, r: <ok: <ok | err> | err> }`, `<ok: { id: T, r: <ok | err> } | err: { id: T }>`),
+    (`{ a: <y | n>, b: <on | off> }`, `{ a: <on | off>, b: <y | n> }`),
+    (`{ home: { phone: T }, work: { email: T } }`, `{ home: { fax: T }, work: { phone: T } }`),
+    (
+      `{ a: <none | some: <none | some>>, b: <none | some: <none | some>> }`,
+      `{ g: { b: <none | some: <none | some>>, c: <none | some: <none | some>> } }`,
+    ),
+  )
+
+  (left, right) = (parse(left_text), parse(right_text))
+  expect answer(restyled(edit maker, left), restyled(edit maker, right), [], true)
+    == answer(left, right, [], false)
 }
 
 test "the option never changes whether types are the same, and plans keep to their spelling" (
