@@ -118,6 +118,11 @@ pub fn compare(
     not plans.forward.has_twins() and not plans.backward.has_twins()
   }
 
+  // For that, names are compared exactly, unless `ignore_style` is set.
+  claim if succeeds and result is :same(plans) {
+    plan.have_naming(plans, if ignore_style { :any_style } else { :exact })
+  }
+
   // Unless it's allowed, no field wanders in either direction.
   claim if not allow_wandering and succeeds and result is :same(plans) {
     not plans.forward.has_wanderer() and not plans.backward.has_wanderer()

@@ -14,7 +14,7 @@ pub type Expansion {
   claim @outline.terms(@rows) == terms_of(@shape) and are_in_order(@rows, @outline.parts.size)
 
 pub fn Expansion.new(shape: Shape, naming: Naming) -> Expansion {
-  claim identical(result.shape, shape)
+  claim identical(result.shape, shape) and result.outline.has_naming(naming)
   claim result.size() == list_size(shape)
   claim never panics except ["deep recursion"]
 

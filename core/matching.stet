@@ -14,8 +14,9 @@ import ./groups_spec {
 }
 import ./hint { BadHint, Hint, partition_by_hints }
 import ./names { Basis, Membership }
+import ./naming { Naming }
 import ./outline { PartId, is_in_order }
-import ./plan { RowPair, is_pairing, is_shuffle, keeps_types, links_of, plans_for }
+import ./plan { RowPair, have_naming, is_pairing, is_shuffle, keeps_types, links_of, plans_for }
 import ./terms { hold_the_same }
 import ./twins { are_like_rows, has_twin_fields, has_twins, is_like, like_parts_have_one_type }
 import ./verdict { Mismatch, Tie, Verdict }
@@ -77,6 +78,13 @@ pub fn match_up(take sides: Both<Expansion>, hints: [Hint], allow_wandering: Boo
 
   claim if hints.is_empty() and succeeds and result is :same(plans) {
     not plans.forward.has_twins() and not plans.backward.has_twins()
+  }
+
+  claim every naming: Naming {
+    if (old sides).left.outline.has_naming(naming)
+        and (old sides).right.outline.has_naming(naming) {
+      if succeeds and result is :same(plans) { have_naming(plans, naming) }
+    }
   }
 
   claim if not allow_wandering and succeeds and result is :same(plans) {

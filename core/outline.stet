@@ -39,11 +39,18 @@ pub type Outline { pub readonly parts: List<Part> }
   claim @parts.size > 0 and @parts[0].role is :top and are_sound(@parts, 0)
   claim every part in @parts { part.parent < @parts.size and part.end <= @parts.size }
 
+// Whether each part's key comes from its name in this way.
+pub spec fn Outline.has_naming(self, naming: Naming) -> Bool { have_keys(@parts, naming) }
+
+spec fn have_keys(parts: [Part], naming: Naming) -> Bool {
+  every part in parts { part.key == naming.key(part.name) }
+}
+
 // The type that this is an outline of.
 pub spec fn Outline.shape(self) -> Shape { @parts[0].shape }
 
 pub fn Outline.new(shape: Shape, naming: Naming) -> Outline {
-  claim identical(result.shape(), shape)
+  claim identical(result.shape(), shape) and result.has_naming(naming)
 
   var parts = List<Part>()
   _ = add(edit parts, shape, "", :top, 0, naming)
@@ -67,6 +74,7 @@ fn add(
   claim parts[result].name == name and parts[result].parent == parent
   claim every i in 0..result { identical(parts[i], (old parts)[i]) }
   claim are_sound(parts, result)
+  claim if have_keys(old parts, naming) { have_keys(parts, naming) }
 
   id = parts.size
   key = naming.key(name)
@@ -85,6 +93,7 @@ fn add(
         and parts[id].parent == parent
         and parts[id].kind == kind_of(shape)
       invariant are_sound(parts, id + 1) and are_members(parts, id, children, parts.size)
+      invariant if have_keys(old parts, naming) { have_keys(parts, naming) }
 
       proof key_is_new(members, children)
       inner_role: Role = if shape is :record(_) { :field } else { :case(at) }
@@ -134,6 +143,7 @@ fn add_member(
   claim children.size == old children.size + 1 and children.key_at(old children.size) == name
   claim every i in 0..old children.size { children.key_at(i) == (old children).key_at(i) }
   claim are_sound(parts, id + 1) and are_members(parts, id, children, parts.size)
+  claim if have_keys(old parts, naming) { have_keys(parts, naming) }
 
   children[name] = add(edit parts, shape, name, role, id, naming)
 }

@@ -8,6 +8,7 @@ import ./flat_spec {
   Pieces, fits, has_same_types, is_same, no_pieces, pieces, pieces_decide, types_in,
 }
 import ./groups { Side }
+import ./naming { Naming }
 import ./outline { PartId }
 import ./shape { Place, Shape, place_text }
 import ./stand_ins { Folded, Meanings }
@@ -116,6 +117,11 @@ pub spec fn is_pairing(left: Expansion, right: Expansion, pairs: [RowPair]) -> B
 pub type Plans { pub readonly forward: Plan, pub readonly backward: Plan }
   claim @backward.reverses(@forward) and @forward.reverses(@backward)
 
+// Whether that's how names were compared, which says what counts as a twin.
+pub spec fn have_naming(plans: Plans, naming: Naming) -> Bool {
+  plans.forward.has_naming(naming) and plans.backward.has_naming(naming)
+}
+
 spec fn Plan.reverses(self, other: Plan) -> Bool {
   identical(@source.shape, other.target.shape)
     and identical(@target.shape, other.source.shape)
@@ -128,6 +134,10 @@ pub spec fn Plan.goes(self, from: Shape, to: Shape) -> Bool {
 }
 
 pub spec fn Plan.is_plain(self) -> Bool { @unfolded is none }
+
+spec fn Plan.has_naming(self, naming: Naming) -> Bool {
+  @source.outline.has_naming(naming) and @target.outline.has_naming(naming)
+}
 
 // Whether names leave a choice between two fields or two cases of the type that it converts from.
 pub spec fn Plan.has_twins(self) -> Bool { has_twins(@source, @target.outline) }
@@ -154,6 +164,12 @@ pub spec fn Plan.accepts(self, value: Value) -> Bool { fits(@from_type(), value,
 pub fn plans_for(take left: Expansion, take right: Expansion, pairs: [RowPair]) -> Plans {
   proved require is_pairing(left, right, pairs)
   claim result.forward.goes(old left.shape, old right.shape) and result.forward.is_plain()
+  claim every naming: Naming {
+    if (old left).outline.has_naming(naming) and (old right).outline.has_naming(naming) {
+      have_naming(result, naming)
+    }
+  }
+
   claim result.forward.has_twins() == has_twins(old left, old right.outline)
   claim result.backward.has_twins() == has_twins(old right, old left.outline)
   claim if are_steady(links_of(old left, old right, pairs)) {
@@ -192,6 +208,10 @@ pub fn unfold_plans(take plans: Plans, left: Shape, right: Shape, folded: Folded
   proved require is_folded(folded.meanings, folded.left, left)
     and is_folded(folded.meanings, folded.right, right)
   claim result.forward.goes(left, right)
+  claim every naming: Naming {
+    have_naming(result, naming) == have_naming(old plans, naming)
+  }
+
   claim result.forward.has_twins() == (old plans).forward.has_twins()
     and result.backward.has_twins() == (old plans).backward.has_twins()
   claim result.forward.has_wanderer() == (old plans).forward.has_wanderer()
