@@ -10,13 +10,10 @@ pub fn Naming.key(self, name: Str) -> Text {
       == name.bytes.filter(byte => byte != '_' and byte != '-').map(byte => byte.lower_ascii())
   }
 
+  // Each replacement is a filter, and two filters make one.
   proof replacing_drops(name.bytes, '_')
   proof replacing_drops(name.replace("_", "").bytes, '-')
   proof dropping_both(name.bytes, '_', '-')
-  spec dropped = name.replace("_", "").replace("-", "")
-  prove name.replace("_", "").bytes == name.bytes.filter(byte => byte != '_')
-  prove dropped.bytes == name.bytes.filter(byte => byte != '_' and byte != '-')
-  prove dropped.lower_ascii().bytes == dropped.bytes.map(byte => byte.lower_ascii())
   match self {
     :exact => name
     :any_style => name.replace("_", "").replace("-", "").lower_ascii()
@@ -29,11 +26,7 @@ proof fn replacing_drops(bytes: [u8], unwanted: u8) {
 
   if bytes.find_bytes([unwanted]) is some(at) {
     replacing_drops(bytes[at + 1..], unwanted)
-    prove bytes == bytes[..at] + [unwanted] + bytes[at + 1..]
-    prove every i in 0..at { bytes[i] != unwanted }
     prove bytes[..at].filter(byte => byte != unwanted) == bytes[..at]
-  } else {
-    prove every i in 0..bytes.size { bytes[i] != unwanted }
   }
 }
 
