@@ -42,7 +42,7 @@ Write a type as text for `parse`, or build a `Shape` yourself, which allows any 
 Basic types match only by name, so write a Boolean as `<true | false>` if it should match other
 variants. `{}` has one value and `<>` has none.
 
-## What `compare(left, right, hints, size_limit, allow_wandering, keep_whole)` returns
+## What `compare(left, right, hints, size_limit, allow_wandering, keep_whole, ignore_style)` returns
 
 | Verdict | Meaning |
 |-|-|
@@ -93,6 +93,39 @@ A hint names places, with the left type's first. An optional's cases are `none` 
 names no part or can't be followed, `compare` fails with a `BadHint` that says which. If outer and
 inner cases share names, a good field hint may still be refused, and the refusal then says that a
 case hint may mend it.
+
+## Names in different styles
+
+Names are compared exactly, so two records that differ only in style come back as ties. With
+`ignore_style: true`, two names of fields or cases count as the same if they're equal once
+underscores and hyphens are dropped and the capitals A to Z are made small:
+
+```stet
+import team/shapes { Value, compare, parse }
+
+fn main() {
+  snake = parse(`{ user_id: Id, order_id: Id }`)
+  camel = parse(`{ orderId: Id, userId: Id }`)
+  Console.print("{compare(snake, camel)}")  // ambiguous: fields user_id, order_id could each be …
+
+  :same(plans) = compare(snake, camel, ignore_style: true) else return
+  order = Value.of_fields([("user_id", :basic("1")), ("order_id", :basic("2"))])
+  Console.print("{plans.forward.convert(order)}")  // { orderId: "2", userId: "1" }
+}
+```
+
+That holds wherever names pair fields and cases, or single out the extra cases in a mismatch. It
+covers the names of groups, and an optional's `none` and `some`.
+
+- Every other character still counts, and a name isn't split into words, so `billing_city` says
+  nothing about `billing.city`. The names of basic types are compared exactly.
+- Hints, values, rules, ties, mismatches and refusals all spell each name as its own type does. A
+  hint still comes before names.
+- If a type has both `user_id` and `userId` in one record, they're one name, and an exact spelling
+  breaks no tie between them. A hint does.
+- With `keep_whole`, style is also ignored in whether a field and its partner have the same name,
+  and in whether a field looks renamed. But alike types still have to be spelled the same. So
+  `<on_hold | done>` against `<ON_HOLD | DONE>` is expanded, and its values are respelled.
 
 ## Fields that wander
 
@@ -190,15 +223,16 @@ help:
 
 ## What's proved
 
-The claims are on `compare` in shapes.stet, and on `Plan`, `Plan.convert` and `there_and_back` in
-core/plan.stet. They suppose that memory doesn't run out, and that a Shape built by hand isn't too
-deep for the stack. They hold with `keep_whole` too, except where they say otherwise, and a kept
-field then counts as a basic one.
+The claims are on `compare` in shapes.stet, on `Plan`, `Plan.convert` and `there_and_back` in
+core/plan.stet, and on `Naming.key` in core/naming.stet. They suppose that memory doesn't run out,
+and that a Shape built by hand isn't too deep for the stack. They hold with `ignore_style` or
+without. They hold with `keep_whole` too, except where they say otherwise, and a kept field then
+counts as a basic one.
 
 - **Converting there and back returns the original value,** in either direction.
 - **A plan converts every value of its source type, and refuses all others.** It never panics. The
   result is of the target type, and each basic value is in a field of its own basic type. Those are
-  the two types that were compared.
+  the two types that were compared, with each name spelled just as it is there.
 - **A kept field's value arrives unchanged, in a field of an alike type.** Which fields are kept is
   only tested.
 - **The verdict is only `:too_large` if a type is over the limit in full,** so `keep_whole` never
@@ -209,13 +243,16 @@ field then counts as a basic one.
   as a difference. They differ if, for some basic types, one has more cases than the other that hold
   just those.
 - **Within the limit and without `keep_whole`, types that differ are always called so,** unless a
-  hint is refused. Neither wandering nor the option that allows it has any say in that. What the
-  mismatches list is only tested, and so is when types that are the same get plans and not a tie.
+  hint is refused. Wandering, the option that allows it and `ignore_style` have no say in that.
+  What the mismatches list is only tested, and so is when types that are the same get plans and not
+  a tie.
 - **Unless it's allowed, no plan has a field that wanders,** in either direction, with hints or
   without. That other plans aren't stopped too is only tested.
 - **Without hints, twins are never paired.** Twins are two fields of one case that have the same
   basic type, or two cases with the same parts in the same order, whose places differ only in names
-  that the other type doesn't use. Other ties, and ties that hints leave, are only tested.
+  that the other type doesn't use. With `ignore_style`, all the spellings of a name count as one
+  there, by just the rule above, so `user_id: Id` and `userId: Id` in one record are twins. Other
+  ties, and ties that hints leave, are only tested.
 - **Without hints, `compare` never fails.** With or without them, it never panics, apart from five
   helpers for hints that its claim lists, which are only tested.
 
@@ -242,10 +279,13 @@ With examples, and with random types against a plain model:
 - `keep_whole` keeps just the fields that are described above, and answers as if they were basic,
   apart from the two ways of falling back. It gives no plans or ties for types that differ, and
   finds one changed field or case in types that are far too large in full.
+- With `ignore_style`, types in any mix of styles get the answer that they'd get in one style, shown
+  in their own spelling. With `keep_whole` too, it keeps just the fields that are described above.
 - Each value meets exactly one of `rules()`, and following that rule gives what `convert` does.
 - `rules()` and `parse` don't panic. `Value.of_fields` does if it's given a name twice.
 
 `parse` and the messages are tested with examples. test/large.stet runs the largest types, and
 test/many_hints.stet times a hint for each of 30,000 cases, with types that are the same and types
 that differ. test/keep_whole.stet runs up to 999,000 kept fields, and checks that 10,000 are
-compared and converted within 2 s.
+compared and converted within 2 s. test/ignore_style.stet runs up to 999,000 fields in two styles,
+and checks that 10,000 kept ones are compared within 2 s.

@@ -45,6 +45,15 @@ test "a plan refuses a value that's spelled in another style" {
   expect plans.forward.convert(mixed) fails Misfit { place: ["userId"], problem: :unknown_field }
 }
 
+test "the README's example" {
+  (left, right) = (`{ user_id: Id, order_id: Id }`, `{ orderId: Id, userId: Id }`)
+  expect outcome(left, right).starts_with("ambiguous: fields user_id, order_id could each be ")
+
+  order = record_of([("user_id", "1"), ("order_id", "2")])
+  expect "{plans_of(parse(left), parse(right)).forward.convert(order)}"
+    == `{ orderId: "2", userId: "1" }`
+}
+
 test "cases are paired across styles" {
   left = parse(`{ status: <in_progress | on_hold | done> }`)
   plans = plans_of(left, parse(`{ Status: <DONE | ON_HOLD | IN_PROGRESS> }`))
