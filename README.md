@@ -223,38 +223,44 @@ help:
 
 ## What's proved
 
-The claims are on `compare` in shapes.stet, on `Plan`, `Plan.convert` and `there_and_back` in
-core/plan.stet, and on `Naming.key` in core/naming.stet. They suppose that memory doesn't run out,
-and that a Shape built by hand isn't too deep for the stack. They hold with `ignore_style` or
-without. They hold with `keep_whole` too, except where they say otherwise, and a kept field then
-counts as a basic one.
+The proofs show that a plan loses nothing, but not that it pairs the fields and cases that you
+meant. How names and hints pair them, which hints are refused, when there's a tie and what a
+mismatch lists are only tested, except as said below. So read a plan's `rules()` before you rely on
+it.
+
+These rules hold with `ignore_style` or without. Unless they say otherwise, they also hold with
+`keep_whole`, where a kept field counts as a basic one. They suppose that memory doesn't run out,
+and that a Shape built by hand isn't too deep for the stack.
 
 - **Converting there and back returns the original value,** in either direction.
 - **A plan converts every value of its source type, and refuses all others.** It never panics. The
-  result is of the target type, and each basic value is in a field of its own basic type. Those are
-  the two types that were compared, with each name spelled just as it is there.
+  result is of the target type, and each basic value is in a field of its own basic type. The source
+  and the target are the two types that were compared, with each name spelled just as it is there.
 - **A kept field's value arrives unchanged, in a field of an alike type.** Which fields are kept is
   only tested.
-- **The verdict is only `:too_large` if a type is over the limit in full,** so `keep_whole` never
-  leaves undecided what's decided without it. Without the option, a type that's over the limit
-  always gives `:too_large`, and the size that's held against the limit is the size of the list of
-  cases that's then made. With it or without, no list that's made is over the limit.
-- **The verdict is only `:different` if the types differ,** so reaching the limit is never reported
-  as a difference. They differ if, for some basic types, one has more cases than the other that hold
-  just those.
-- **Within the limit and without `keep_whole`, types that differ are always called so,** unless a
-  hint is refused. Wandering, the option that allows it and `ignore_style` have no say in that.
-  What the mismatches list is only tested, and so is when types that are the same get plans and not
-  a tie.
-- **Unless it's allowed, no plan has a field that wanders,** in either direction, with hints or
-  without. That other plans aren't stopped too is only tested.
-- **Without hints, twins are never paired.** Twins are two fields of one case that have the same
-  basic type, or two cases with the same parts in the same order, whose places differ only in names
-  that the other type doesn't use. With `ignore_style`, all the spellings of a name count as one
-  there, by just the rule above, so `user_id: Id` and `userId: Id` in one record are twins. Other
-  ties, and ties that hints leave, are only tested.
-- **Without hints, `compare` never fails.** With or without them, it never panics, apart from five
-  helpers for hints that its claim lists, which are only tested.
+- **Types are only called different if they are,** so reaching the limit is never reported as a
+  difference. Types differ if they have unequal numbers of cases that hold the same basic types, as
+  when one has two cases that hold just an `Email`, and the other has one.
+- **Within the limit, types that differ are always called different,** unless a hint is refused.
+  With `keep_whole`, that's only tested.
+- **Types that fit the limit when fully expanded are never `:too_large`.** Without `keep_whole`,
+  those that don't fit always are. So `keep_whole` never leaves undecided what's decided without it.
+  That it decides larger types too is only tested.
+- **No list of cases that's made is larger than the limit.**
+- **Unless you allow it, no basic field wanders,** in either direction, with hints or without. That
+  leaves out Booleans and other fields that hold only choices, unless they're kept whole.
+- **Without hints, a type that has twins gets no plans,** since pairing them would be arbitrary.
+  Twins are two fields of one case that have the same basic type and are nested in just the same
+  way, and whose places differ only in names that the other type doesn't use anywhere. So `a` and
+  `b` are twins in `{ a: T, b: T }` if the other type has neither name. Two cases are twins if
+  their parts, in order, differ only in such names. With `ignore_style`, all the spellings of a name
+  count as one, so `user_id: Id` and `userId: Id` in one record are twins. Other ties are only
+  tested, such as the one between the fields of `{ a: T, b: T? }` or of `{ a: T, g: { b: T } }`.
+- **Without hints, `compare` never fails.** It never panics either, with hints or without, though
+  that's only tested for five helpers for hints, which its claim lists.
+
+The claims are on `compare` in shapes.stet, on `Plan`, `Plan.convert` and `there_and_back` in
+core/plan.stet, and on `Naming.key` in core/naming.stet.
 
 ## What's only tested
 
