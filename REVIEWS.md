@@ -75,3 +75,91 @@ Each of these follows a ticket or a rule that's written down.
 - **With `keep_whole`, a mismatch can list only cases that have counterparts.**
   `<a: { n: T? } | b: { n: <none | some: T> }>` against `<a: { n: T? } | b: { n: T? } | c>` lists
   `b` on each side, and never `c`. Without the option it lists just `c`.
+
+## 2027-01-09, a second review, of 0fd188c
+
+The code is as it was for the review above, so its bugs still stand. I called the library from a
+program of my own, and looked where that review didn't:
+
+- Several hundred thousand random pairs with a known right pairing, including ones that use a
+  field's name again at another level, or that flatten, nest or spell out variants.
+- The same pair inside a field, an optional or a case, beside an unrelated field, and with
+  `keep_whole` or without. Hints that are true of the known pairing, alone and all together.
+- One added field or case, against what the mismatch lists.
+- Hints that name a large variant, large kept fields in types that differ, values that don't fit,
+  and values nested 999 deep.
+
+Nothing panicked, no true hint was called impossible, and no reshaped type was called different.
+The bugs below need no option.
+
+### Bugs, worst first
+
+**4. Putting a type in a group can exchange its cases, with no tie.** No hints.
+
+- Input: `{ paid: <card: { billing: Address? } | bank: Iban?> }` against
+  `{ billing: { paid: <card: { billing: Address? } | bank: Iban?> } }`. That's the same type inside
+  a group whose name is also used further in.
+- Right: a card stays a card, as it does if the group is called `invoice`. Both types have
+  `paid.card` and `paid.bank`. All of the right type is in `billing`, and README.md says that a name
+  that all the candidates on one side have says nothing.
+- Seen: the verdict is `:same`. `card({ billing: none })` becomes `bank(none)`, and `bank(none)`
+  becomes `card({ billing: none })`. Values with an address or an IBAN are converted rightly, so a
+  full sample doesn't show it.
+
+With `<yes | no>` for both `Address?` and `Iban?`, every card becomes a bank and every bank a card.
+
+**5. Factoring exchanges outer and inner cases of one name, if their fields share a name too.** No
+hints. Unlike bug 1, this needs no optional.
+
+- Input: `{ id: Id, status: <shipped: { status: <on_way | canceled> } | canceled> }` against
+  `<shipped: { id: Id, status: <on_way | canceled> } | canceled: { id: Id }>`.
+- Right: `{ id: "7", status: canceled }` becomes `canceled({ id: "7" })`, as it does if the inner
+  field is called `parcel`, or else there's a tie. README.md says that "factoring doesn't exchange
+  outer and inner cases of one name".
+- Seen: the verdict is `:same`. That value becomes `shipped({ id: "7", status: canceled })`, and an
+  order that was canceled after shipping becomes `canceled({ id: "7" })`.
+
+Renaming the outer field does the like. With `{ email: { email: Email? }? }` against
+`{ contact: { email: Email? }? }`, `{ email: none }` becomes `{ contact: some({ email: none }) }`,
+and not `{ contact: none }`.
+
+**6. A hint for each case takes time and memory that grow with the square of the number of cases,
+if the hints name the variant.**
+
+- Input: `{ id: T, event: <c0: { a: T } | c1: { a: T } | …> }` against
+  `<c0: { key: T, data: { b: T } } | c1: … >`, with N cases. The hints are
+  `same_field("event", "c0.data")` and so on, one for each case.
+- Right: time and memory grow about in step with N, as an earlier ticket asked of many hints. With
+  `"event.c0"` for `"event"` and so on, 4,000 cases take 0.05 s and 30 MB.
+- Seen: the verdict is `:same`, after 0.9 s and 330 MB for 1,000 cases, 4 s and 1.3 GB for 2,000,
+  and 18 s and 5.2 GB for 4,000. The last are just a fiftieth of the size limit, and neither
+  deep nor long-named.
+
+**Another input for bug 3, with no factoring.** Compare `{ k: <yes: T? | no: T>, b: T? }` with the
+same record plus `extra: <true | false>?`. Every case with `extra.some` is new, but the two that
+have `k.no`, `b.none` and `extra.some` aren't listed. The left's `[k.no, b.none]` is listed, though
+it's unchanged.
+
+### Known gaps that could hurt a user, for the owner to decide
+
+Each of these follows a ticket or a rule that's written down.
+
+- **With `keep_whole`, an unrelated field can make names and nicknames change places.**
+  `{ nickname: Text?, name: Text }` against `{ nickname: Text, name: Text? }` is a tie, as its
+  ticket asks. Add `pet: { nickname: Text?, name: Text? }` to both, and there are plans, which store
+  the customer's name as the nickname and the nickname as the name. The pet's fields count as
+  partners for the customer's. Should a partner serve for more than one field?
+- **`keep_whole` can exchange cases, as it can groups.** Take
+  `<buy: { coupon: { code: T }? } | sell: { coupon: T? }>` against
+  `<buy: { coupon: T? } | sell: { coupon: { code: T }? }>`. Without the option, each case keeps its
+  name. With it, every `buy` becomes a `sell`, with no tie.
+- **A shared field can change places with a case's own field of that name, with no tie.** Take
+  `{ id: Id, paid: <card: { id: Id } | cash> }` against
+  `{ paid: <card: { id: Id, card_id: Id } | cash: { id: Id }> }`. For cash, the order's id goes to
+  `id`. For a card, it goes to `card_id`, and the card's id goes to `id`. Whole places come first,
+  and this doesn't count as wandering.
+- **A case hint that says nothing is accepted, and has no effect.** For `{ k: <a | b | c> }` against
+  itself, `same_case("k.a k.b", "k.b k.c")` names combinations that no value has. For two Booleans
+  `x` and `y`, `same_case("x", "y")` names fields that every value has. Either is an easy slip, and
+  gets the plans that there'd be with no hint. A field hint that never applies is refused. Should
+  these be too, given that a hint is "never ignored"?
