@@ -1,12 +1,7 @@
 # Notes
 
 ## Open questions
-- With `ignore_style`, what if one type has two spellings of a name side by side, as in
-  `{ user_id: Id, userId: Id }`? Here they're one name, and an exact spelling breaks no tie. So that
-  type needs a hint even against itself.
-- With `ignore_style` and `keep_whole`, are `<on_hold | done>` and `<ON_HOLD | DONE>` alike? Here
-  they aren't, since a kept value couldn't both arrive unchanged and be spelled as its target is.
-  Such fields are expanded, and count against the limit.
+None.
 
 ## Rules that must always hold
 1. Converting there and back returns the original value, in either direction.

@@ -122,7 +122,7 @@ covers the names of groups, and an optional's `none` and `some`.
 - Hints, values, rules, ties, mismatches and refusals all spell each name as its own type does. A
   hint still comes before names.
 - If a type has both `user_id` and `userId` in one record, they're one name, and an exact spelling
-  breaks no tie between them. A hint does.
+  breaks no tie between them. A hint does, and that type needs one even against itself.
 - With `keep_whole`, style is also ignored in whether a field and its partner have the same name,
   and in whether a field looks renamed. But alike types still have to be spelled the same. So
   `<on_hold | done>` against `<ON_HOLD | DONE>` is expanded, and its values are respelled.
