@@ -1,6 +1,7 @@
 // Factoring out a variant changes no name, so each value has just one right counterpart, however
 // often the names of the cases are used again further in. A plan has to give that one.
-import shapes { Shape, Value, compare }
+import shapes { Hint, Shape, Value, compare, parse, same_case }
+import ./helpers { outcome, summary }
 import ./model { Maker, samples }
 
 fn nested_variant(edit maker: Maker, depth: Int) -> Map<Text, Shape> {
@@ -42,4 +43,67 @@ test "factoring out a variant never exchanges outer and inner cases" (seed: u64)
   }
 
   expect decided > 0
+}
+
+// Expects plans in which the first value becomes the second, as they're shown.
+fn expect_converted(left: Str, right: Str, before: Value, after: Str, hints: [Hint] = []) {
+  :same(plans) = compare(parse(left), parse(right), hints) else panic("they should be the same")
+  expect "{plans.forward.convert(before)}" == after
+}
+
+fn with_id(field: Str, take value: Value) -> Value {
+  Value.of_fields([("id", :basic("7")), (field, value)])
+}
+
+const update = `{ id: Id, opt_in: <true | false>?? }`
+const order = `{ id: Id, status: <shipped: { status: <on_way | canceled> } | canceled> }`
+const setting = `{ level: <none | low | high>? }`
+
+test "the outer none of a double optional stays the outer one when it's factored out" {
+  right = `<none: { id: Id } | some: { id: Id, opt_in: <true | false>? }>`
+  for hints in [List<Hint>(), [same_case("opt_in.none", "none")]] {
+    expect_converted(update, right, with_id("opt_in", :optional(none)), `none({ id: "7" })`, hints)
+  }
+}
+
+test "a canceled order isn't taken for one that was shipped and then canceled" {
+  right = `<shipped: { id: Id, status: <on_way | canceled> } | canceled: { id: Id }>`
+  canceled = with_id("status", :case("canceled", Value.unit()))
+  for hints in [List<Hint>(), [same_case("status.canceled", "canceled")]] {
+    expect_converted(order, right, canceled, `canceled({ id: "7" })`, hints)
+  }
+}
+
+test "an absent level and the level none are a tie if the other type has just one none" {
+  right = `{ level: <unset | none | low | high> }`
+  expect outcome(setting, right)
+    == "ambiguous: cases [level.none] [level.some, level.some.none] could each be any of "
+      + "[level.unset] [level.none]"
+
+  hint = same_case("level.none", "level.unset")
+  absent = Value.of_fields([("level", :optional(none))])
+  expect_converted(setting, right, absent, `{ level: unset }`, [hint])
+}
+
+test "so are they in capitals, if style is ignored" {
+  left = parse(`{ level: <NONE | LOW | HIGH>? }`)
+  right = parse(`{ level: <UNSET | NONE | LOW | HIGH> }`)
+  expect summary(compare(left, right, ignore_style: true))
+    == "ambiguous: cases [level.none] [level.some, level.some.NONE] could each be any of "
+      + "[level.UNSET] [level.NONE]"
+
+  hinted = compare(left, right, [same_case("level.none", "level.UNSET")], ignore_style: true)
+  expect summary(hinted).contains("[level.some, level.some.NONE] => [level.NONE]")
+}
+
+test "a type with outer and inner cases of one name is the same as itself" {
+  shape = parse(each(update, order, setting))
+  :same(plans) = compare(shape, shape) else panic("it should be the same")
+  for value in samples(shape) { expect plans.forward.convert(value) == value }
+}
+
+test "an absent value still goes to a case called none if there's no inner one" {
+  absent = Value.of_fields([("level", :optional(none))])
+  right = `{ level: <none | low | high> }`
+  expect_converted(`{ level: <low | high>? }`, right, absent, `{ level: none }`)
 }
