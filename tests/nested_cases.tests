@@ -1,6 +1,7 @@
 // Factoring out a variant changes no name, so each value has just one right counterpart, however
 // often the names of the cases are used again further in. A plan has to give that one.
 import shapes { Hint, Shape, Value, compare, parse, same_case }
+import ./counterparts { cases_of, expect_no_exchange }
 import ./helpers { outcome, summary }
 import ./model { Maker, samples }
 
@@ -106,4 +107,72 @@ test "an absent value still goes to a case called none if there's no inner one" 
   absent = Value.of_fields([("level", :optional(none))])
   right = `{ level: <none | low | high> }`
   expect_converted(`{ level: <low | high>? }`, right, absent, `{ level: none }`)
+}
+
+// An optional or a variant with others inside it, directly or in a further field called r.
+fn nest(edit maker: Maker, depth: Int) -> Shape {
+  if maker.below(3) == 0 { return :optional(nest_content(edit maker, depth)) }
+  names: List<Text> = ["none", "err", "ok"]
+  :variant(
+    Map.of(names[..2 + maker.below(2)], name => (copy name, nest_content(edit maker, depth)))
+  )
+}
+
+fn nest_content(edit maker: Maker, depth: Int) -> Shape {
+  match maker.below(if depth == 0 { 3 } else { 6 }) {
+    0 | 1 => Shape.unit()
+    2 => :basic("T")
+    3 => :record(Map.of_pairs([("r", nest(edit maker, depth - 1))]))
+    else => nest(edit maker, depth - 1)
+  }
+}
+
+// What a case holds, without the record around a further field called r.
+fn unwrapped(content: Shape) -> Shape {
+  if content is :record(fields) and fields.get("r") is some(inner) { inner } else { content }
+}
+
+// Puts the inner cases in the place of each outer one that has any. Of the cases that would then
+// share a name, a random one keeps it.
+fn flattened(edit maker: Maker, outer: Shape) -> Shape {
+  all = cases_of(outer).into_list().flat_map(((name, content)) => {
+    inner = cases_of(unwrapped(content)).into_list()
+    if inner.is_empty() { [(copy name, copy content)] } else { inner }
+  })
+
+  var cases = Map<Text, Shape>()
+  for at, (name, content) in all {
+    is_renamed =
+      cases.has(name) or (all[at + 1..].any(later => later.0 == name) and maker.below(2) == 0)
+    cases[if is_renamed { maker.fresh_name() } else { copy name }] = content
+  }
+
+  :variant(cases)
+}
+
+type Reshaping = factored | flattened | outer_cases_renamed
+
+fn reshaped(edit maker: Maker, outer: Shape, how: Reshaping) -> Shape {
+  cases = cases_of(outer)
+  match how {
+    :factored =>
+      :variant(Map.of_pairs(cases.map((name, inner) => (copy name, beside_id(unwrapped(inner))))))
+    :flattened => beside_id(flattened(edit maker, outer))
+    :outer_cases_renamed =>
+      beside_id(:variant(Map.of_pairs(cases.map((name, inner) => ("{name}_", copy inner)))))
+  }
+}
+
+test "however outer and inner cases are reshaped, they're paired rightly or tied" (seed: u64) {
+  var maker = Maker(seed), decided = 0
+  for how in Reshaping.all {
+    for _ in 0..10 {
+      outer = nest(edit maker, 1)
+      (left, right) = (beside_id(outer), reshaped(edit maker, outer, how))
+      decided += Int(expect_no_exchange(edit maker, left, right))
+      _ = expect_no_exchange(edit maker, right, left)
+    }
+  }
+
+  expect decided > 0
 }
