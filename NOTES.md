@@ -70,6 +70,10 @@ None.
   that's shown keep their own spelling.
 - `ignore_style` can change which fields are kept, and so whether the types fit the limit with
   `keep_whole`.
+- Where an outer case has an inner namesake, a clue that has the field's name or place finds both in
+  the other type if as many of its expanded cases make that choice, with as many levels of namesakes
+  inside. A case's name alone only has to be chosen as often. The names of the fields that the outer
+  case holds go the same way. None of this applies if one type has more cases than the other.
 - A weaker clue never undoes a stronger one, so where variants share case names and some of those
   are renamed too, the names that are left can mislead.
 - The refusal of a hint or of a value shows an empty name as `""`.

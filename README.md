@@ -68,8 +68,13 @@ one side have says nothing, and the order of fields and cases never counts.
   sides use, and then by their own name alone, if every field that's left has a namesake.
 - **Cases** go by the whole places of their choices, and then of their fields. Next come the names
   of their choices and of the fields that those are made in, and then the names of the fields that
-  they hold. If a field has an outer and an inner case of one name, the field's name is no clue to
-  either.
+  they hold.
+- **An outer and an inner case of one name,** in one field or in fields of one name, could be taken
+  for each other. So a clue only goes by the outer one if it finds both in the other type too.
+  `{ level: <none | low>? }` against `{ level: <unset | none | low> }` is a tie, since either `none`
+  could be the one that's left. The limit is that cases in fields of different names are told apart
+  by those names. So `{ a: <x | y: { b: <x | z> }> }` against `<x | y: { a: <x | z> }>`, where the
+  inner field has taken the outer one's name, exchanges the two cases called `x`.
 - **A case's name** doesn't take it from one field to another if both types have both fields, as
   variants or optionals. Other names or a hint have to settle it.
 - **Being optional isn't a name,** and nor is being in a field that the other type doesn't name.
@@ -271,8 +276,9 @@ With examples, and with random types against a plain model:
   step on both sides.
 - Names settle what they should. Fields of random records are paired just as the rules above say,
   and reshaping a type with unique names needs no hints. A value keeps its field's name whichever
-  other fields are absent, and factoring doesn't exchange outer and inner cases of one name. The
-  order of the clues for cases has examples.
+  other fields are absent, and an outer and an inner case of one name aren't exchanged when they're
+  factored or flattened, or the outer ones are renamed. The order of the clues for cases has
+  examples.
 - Every hint is followed or refused. Hints that pair cases, or a record's fields, in any way that
   the basic types allow are accepted, and so are those that say where each shared field goes in each
   case, even if the cases are named like those inside the fields.

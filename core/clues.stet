@@ -2,6 +2,7 @@
 import ./groups { Both, Mark, Marker, Side, agree_on, counted_by_fact, marks_on }
 import ./names { Basis }
 import ./names_spec { are_shared, facts_of, twin_facts }
+import ./nested_cases { Nesting, doubtful_marks }
 import ./outline { Outline, PartId }
 import ./twins { are_like, is_like }
 
@@ -19,14 +20,10 @@ pub fn Clue.new(basis: Basis, outlines: Both<Outline>, shared: Set<Text>) -> Clu
   proof marks_are_fair(marker, basis, shared, outlines.left, left, outlines.right, right)
   proof marks_are_fair(marker, basis, shared, outlines.right, right, outlines.left, left)
   clue = Clue { basis, marks: Both { left, right } }
-  match basis {
-    // If a field has two cases of one name, the names of the field and the case could mean either.
-    :choice_and_shared_names => clue.ignoring(Both {
-      left: names.repeated_cases(outlines.left),
-      right: names.repeated_cases(outlines.right),
-    })
-    :choice_alone | :presence_alone => clue.ignoring(names.strayed_cases(outlines))
-    else => clue
+  if basis is :choice_alone | :presence_alone {
+    clue.ignoring(names.strayed_cases(outlines))
+  } else {
+    clue
   }
 }
 
@@ -66,6 +63,24 @@ pub fn Clue.ignoring(self, parts: Both<Set<PartId>>) -> Clue {
   }
 
   marks = Both { left: without(@marks.left, ignored), right: without(@marks.right, ignored) }
+  Clue { basis: @basis, marks }
+}
+
+// The same clue, without the marks that could pair an outer case with an inner one of its name.
+pub fn Clue.keeping_levels(take self, nestings: Both<Nesting>?) -> Clue {
+  // All the parts on one side lose the same marks, so it's still fair.
+  claim every left: Outline {
+    every right: Outline {
+      if (old self).is_fair(left, right) { result.is_fair(left, right) }
+    }
+  }
+
+  some(both) = nestings else return self
+  marks = Both {
+    left: without(@marks.left, doubtful_marks(both, @basis, @marks, :left)),
+    right: without(@marks.right, doubtful_marks(both, @basis, @marks, :right)),
+  }
+
   Clue { basis: @basis, marks }
 }
 

@@ -15,6 +15,7 @@ import ./groups_spec {
 import ./hint { BadHint, Hint, partition_by_hints }
 import ./names { Basis, Membership }
 import ./naming { Naming }
+import ./nested_cases { find_nestings }
 import ./outline { PartId, is_in_order }
 import ./plan { RowPair, have_naming, is_pairing, is_shuffle, keeps_types, links_of, plans_for }
 import ./terms { hold_the_same }
@@ -48,11 +49,16 @@ fn Matcher.new(take sides: Both<Expansion>, hints: [Hint]) -> Matcher fails BadH
 
   outlines = Both { left: sides.left.outline, right: sides.right.outline }
   shared_names = names.shared_names(outlines)
+  nestings = find_nestings(sides)
   Matcher {
     basic_types: BasicTypes(sides),
     sides,
-    row_clues: names.for_rows.map(basis => Clue(basis, outlines, shared_names)),
-    last_row_clues: names.last_for_rows.map(basis => Clue(basis, outlines, shared_names)),
+    row_clues: names.for_rows.map(
+      basis => Clue(basis, outlines, shared_names).keeping_levels(nestings)
+    ),
+    last_row_clues: names.last_for_rows.map(
+      basis => Clue(basis, outlines, shared_names).keeping_levels(nestings)
+    ),
     field_clues: names.for_fields.map(basis => Clue(basis, outlines, shared_names)),
     shared_names,
     case_hints: CaseHints(outlines, hints),

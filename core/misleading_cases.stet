@@ -1,27 +1,6 @@
 // Finds the cases whose names a clue mustn't go by.
 part of names
 
-// The cases that have the name of a case further out in the same field, as the inner `err` does in
-// `r: <ok: <ok | err> | err>`.
-pub fn repeated_cases(outline: Outline) -> Set<PartId> {
-  var repeated = Set<PartId>(), case_names = Map<PartId, Set<Text>>()
-  for id, part in outline.parts {
-    if not part.is_choice() or is_presence(part.key) { continue }
-    var outer = part.parent
-    while outline.parts[outer].is_choice() {
-      outer = outline.parts[outer].parent
-      names = case_names.get_or_insert_by(outer, () => member_names(outline, outer))
-      if names.has(part.key) { repeated.add(id) }
-    }
-  }
-
-  repeated
-}
-
-fn member_names(outline: Outline, id: PartId) -> Set<Text> {
-  Set.of(outline.parts[id].children.map((_, child) => copy outline.parts[child].key))
-}
-
 // The cases whose name would take them from one field to another, although both types make a choice
 // in both. The names of the fields and of the cases then contradict each other.
 pub fn strayed_cases(outlines: Both<Outline>) -> Both<Set<PartId>> {

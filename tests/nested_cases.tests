@@ -1,8 +1,8 @@
-// Factoring out a variant changes no name, so each value has just one right counterpart, however
-// often the names of the cases are used again further in. A plan has to give that one.
+// A reshaped value has just one right counterpart, however often the names of the cases are used
+// again further in. A plan has to give that one.
 import shapes { Hint, Shape, Value, compare, parse, same_case }
 import ./counterparts { cases_of, expect_no_exchange }
-import ./helpers { outcome, summary }
+import ./helpers { has_rule, outcome, summary }
 import ./model { Maker, samples }
 
 fn nested_variant(edit maker: Maker, depth: Int) -> Map<Text, Shape> {
@@ -175,4 +175,15 @@ test "however outer and inner cases are reshaped, they're paired rightly or tied
   }
 
   expect decided > 0
+}
+
+test "a name that's chosen as often side by side as it is nested still pairs the cases" {
+  left = `{ status: <ok | err>, r: <ok: T | err> }`
+  right = "<ok: <ok: T | err> | err: <ok: T | err>>"
+  expect has_rule(left, right, "[status.ok, r.err] => [ok, ok.err]")
+}
+
+test "a variant that's factored out in just one case isn't exchanged there" {
+  right = `<p: { r: <ok: <ok | err> | err> } | q: <ok: { r: <ok | err> } | err>>`
+  expect has_rule(`{ k: <p | q>, r: <ok: <ok | err> | err> }`, right, "[k.q, r.err] => [q, q.err]")
 }

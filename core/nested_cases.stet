@@ -1,0 +1,131 @@
+// Finds the marks by which a clue could take an outer case for an inner one of the same name, as
+// with the two `err`s in `r: <ok: <ok | err> | err>`, or the two `none`s in `r: T??`.
+import ./expansion { Expansion }
+import ./groups { Both, Mark, Side }
+import ./names { Basis }
+import ./outline { Outline, PartId }
+
+// How a case's name is repeated inside its variant.
+data Repeats {
+  levels: Int = 0,         // How many levels of namesakes it has there, in any field.
+  is_outer: Bool = false,  // Whether one is in the same field, or in a field of the same name.
+}
+
+// How the cases of one type repeat each other's names.
+pub type Nesting {
+  cases: Map<PartId, Repeats>,
+  basics: Map<PartId, Repeats>,  // A basic part takes after the named cases that hold it.
+  row_counts: Map<PartId, Int>,  // How many rows have each part.
+}
+
+// Returns none if there's nothing to mistake. Nor is there if one type has more rows, since no
+// plans can come of it.
+pub fn find_nestings(sides: Both<Expansion>) -> Both<Nesting>? {
+  if sides.left.rows.size != sides.right.rows.size { return none }
+  (left, right) = (outer_cases(sides.left.outline), outer_cases(sides.right.outline))
+  if left.is_empty() and right.is_empty() { return none }
+  Both { left: Nesting(sides.left, left), right: Nesting(sides.right, right) }
+}
+
+fn outer_cases(outline: Outline) -> Set<PartId> {
+  Set.of(namesake_levels(outline, id => copy outline.parts[outline.nearest_field(id)].key).keys())
+}
+
+fn Nesting.new(own: Expansion, outer: Set<PartId>) -> Nesting {
+  outline = own.outline
+  cases = Map.of_pairs(namesake_levels(outline, _ => "")
+    .map((id, levels) => { (id, Repeats { levels, is_outer: outer.has(id) }) }))
+
+  var basics = Map<PartId, Repeats>(), row_counts = Map<PartId, Int>()
+  for id, part in outline.parts {
+    if part.kind is not :basic(_) { continue }
+    around = outline.route(id)
+      .filter(step => not outline.is_some(step))
+      .filter_map(step => copy cases.get(step))
+    levels = around.map(each => each.levels).max() else continue
+    basics[id] = Repeats { levels, is_outer: around.any(each => each.is_outer) }
+  }
+
+  for row in own.rows {
+    for id in row { row_counts.increment(id) }
+  }
+
+  Nesting { cases, basics, row_counts }
+}
+
+// For each case that has namesakes inside its variant, how many levels of them. Cases are only
+// namesakes if `field_of` says the same of their variants.
+fn namesake_levels(outline: Outline, field_of: fn(PartId) -> Text) -> Map<PartId, Int> {
+  // For each name, the later cases that aren't inside another of that name, with the nearest last.
+  var later = Map<(Text, Text), List<PartId>>(), levels = Map<PartId, Int>()
+  for id, variant in reverse outline.parts {
+    if variant.kind is not :variant | :optional { continue }
+    field = field_of(id)
+    for _, case in variant.children {
+      edit namesakes = later.get_or_insert((copy field, copy outline.parts[case].key), [])
+      while namesakes.last() is some(inner) and inner < variant.end {
+        // Another spelling of the name in this variant is no further in.
+        level = (levels.get(inner) else 0) + Int(outline.parts[inner].parent != id)
+        if level > (levels.get(case) else 0) { levels[case] = level }
+        _ = namesakes.pop()
+      }
+
+      namesakes.push(case)
+    }
+  }
+
+  levels
+}
+
+// The marks that one side mustn't go by. An outer case on the other side has each, and this side
+// has it less often as the mark of such a case, so here it could as well be about the inner one.
+pub fn doubtful_marks(
+  nestings: Both<Nesting>,
+  basis: Basis,
+  marks: Both<List<List<Mark>>>,
+  side: Side,
+) -> Set<Mark> {
+  other = nestings.on(side.other())
+  var wanted = Set<(Mark, Int)>()
+  for id, held in marks.on(side.other()) {
+    if other.repeats(basis, id).is_outer {
+      wanted.extend(held.map(mark => (mark, other.level(basis, id))))
+    }
+  }
+
+  if wanted.is_empty() { return Set() }
+  here = nestings.on(side).count(basis, marks.on(side), wanted)
+  there = other.count(basis, marks.on(side.other()), wanted)
+  Set.of(
+    wanted.filter(each => (here.get(each) else 0) < (there.get(each) else 0)).map(each => each.0)
+  )
+}
+
+fn Nesting.repeats(self, basis: Basis, id: PartId) -> Repeats {
+  known = if basis is :held_places | :held_names { @basics } else { @cases }
+  known.get(id) else Repeats {}
+}
+
+// A name that's taken alone is about every case that has it, at any level.
+fn Nesting.level(self, basis: Basis, id: PartId) -> Int {
+  if basis is :choice_alone | :presence_alone | :held_names { return 0 }
+  @repeats(basis, id).levels
+}
+
+// How often the rows have each of these marks at its level.
+fn Nesting.count(
+  self,
+  basis: Basis,
+  marks: [List<Mark>],
+  wanted: Set<(Mark, Int)>,
+) -> Map<(Mark, Int), i128> {
+  var counts = Map<(Mark, Int), i128>()
+  for id, held in marks {
+    for mark in held {
+      key = (mark, @level(basis, id))
+      if wanted.has(key) { counts.get_or_insert(key, 0) += @row_counts.get(id) else 0 }
+    }
+  }
+
+  counts
+}
