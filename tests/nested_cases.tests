@@ -150,7 +150,7 @@ fn flattened(edit maker: Maker, outer: Shape) -> Shape {
   :variant(cases)
 }
 
-type Reshaping = factored | flattened | outer_cases_renamed
+type Reshaping = factored | flattened | outer_cases_renamed | outer_field_renamed
 
 fn reshaped(edit maker: Maker, outer: Shape, how: Reshaping) -> Shape {
   cases = cases_of(outer)
@@ -160,6 +160,7 @@ fn reshaped(edit maker: Maker, outer: Shape, how: Reshaping) -> Shape {
     :flattened => beside_id(flattened(edit maker, outer))
     :outer_cases_renamed =>
       beside_id(:variant(Map.of_pairs(cases.map((name, inner) => ("{name}_", copy inner)))))
+    :outer_field_renamed => :record(Map.of_pairs([("id", Shape.basic("Id")), ("s", outer)]))
   }
 }
 
@@ -167,7 +168,7 @@ test "however outer and inner cases are reshaped, they're paired rightly or tied
   var maker = Maker(seed), decided = 0
   for how in Reshaping.all {
     for _ in 0..10 {
-      outer = nest(edit maker, 1)
+      outer = nest(edit maker, if how is :flattened { 1 } else { 1 + maker.below(2) })
       (left, right) = (beside_id(outer), reshaped(edit maker, outer, how))
       decided += Int(expect_no_exchange(edit maker, left, right))
       _ = expect_no_exchange(edit maker, right, left)
