@@ -1,7 +1,9 @@
 # Notes
 
 ## Open questions
-None.
+- Should a group's name be able to exchange basic fields? `{ g: { k: T }, k: T }` against that type
+  in a group called `g` sends `g.k` to `g.k`, and `k` to `g.g.k`, since whole places come first.
+  With `<yes | no>` for T, it's a tie.
 
 ## Rules that must always hold
 1. Converting there and back returns the original value, in either direction.

@@ -75,6 +75,10 @@ one side have says nothing, and the order of fields and cases never counts.
   could be the one that's left. The limit is that cases in fields of different names are told apart
   by those names. So `{ a: <x | y: { b: <x | z> }> }` against `<x | y: { a: <x | z> }>`, where the
   inner field has taken the outer one's name, exchanges the two cases called `x`.
+- **A field's name that one type repeats more often** on the way to a choice is no clue to cases,
+  except as the name of the field that they're in. So if P has a field called `billing`, each case
+  of P stays itself in `{ billing: P }`, or there's a tie. A whole place can still mislead if the
+  group is named like a case, and basic fields still go by their whole place.
 - **A case's name** doesn't take it from one field to another if both types have both fields, as
   variants or optionals. Other names or a hint have to settle it.
 - **Being optional isn't a name,** and nor is being in a field that the other type doesn't name.
@@ -277,8 +281,8 @@ With examples, and with random types against a plain model:
 - Names settle what they should. Fields of random records are paired just as the rules above say,
   and reshaping a type with unique names needs no hints. A value keeps its field's name whichever
   other fields are absent, and an outer and an inner case of one name aren't exchanged when they're
-  factored or flattened, or the outer ones are renamed. The order of the clues for cases has
-  examples.
+  factored or flattened, or the outer ones are renamed. Nor does a group that's named like a field
+  inside it exchange any cases. The order of the clues for cases has examples.
 - Every hint is followed or refused. Hints that pair cases, or a record's fields, in any way that
   the basic types allow are accepted, and so are those that say where each shared field goes in each
   case, even if the cases are named like those inside the fields.

@@ -1,8 +1,9 @@
 // The facts about a type's parts that pairings are decided by.
+import ./expansion { Expansion }
 import ./groups { Both, Mark, Marker, Side, agree_on, counted_by_fact, marks_on }
 import ./names { Basis }
 import ./names_spec { are_shared, facts_of, twin_facts }
-import ./nested_cases { Nesting, doubtful_marks }
+import ./nested_cases { Nesting, doubtful_marks, find_nestings }
 import ./outline { Outline, PartId }
 import ./twins { are_like, is_like }
 
@@ -25,6 +26,25 @@ pub fn Clue.new(basis: Basis, outlines: Both<Outline>, shared: Set<Text>) -> Clu
   } else {
     clue
   }
+}
+
+// The clues for rows that go by these bases, without the names that could exchange two cases.
+pub fn clues_for_rows(bases: [Basis], sides: Both<Expansion>, shared: Set<Text>) -> List<Clue> {
+  proved require are_shared(shared, sides.left.outline) and are_shared(shared, sides.right.outline)
+  claim result.size == bases.size
+  claim every clue in result { clue.is_fair(sides.left.outline, sides.right.outline) }
+
+  outlines = Both { left: sides.left.outline, right: sides.right.outline }
+  (nestings, uneven) = (find_nestings(sides), names.uneven_names(outlines, shared))
+  even = shared.difference(uneven)
+  bases.map(basis => {
+    clue = Clue(basis, outlines, even).keeping_levels(nestings)
+    if uneven.is_empty() or basis is not :choice_and_place | :held_places { return clue }
+    clue.ignoring(Both {
+      left: names.look_alikes(basis, outlines.left, uneven),
+      right: names.look_alikes(basis, outlines.right, uneven),
+    })
+  })
 }
 
 fn mark_parts(
@@ -67,7 +87,7 @@ pub fn Clue.ignoring(self, parts: Both<Set<PartId>>) -> Clue {
 }
 
 // The same clue, without the marks that could pair an outer case with an inner one of its name.
-pub fn Clue.keeping_levels(take self, nestings: Both<Nesting>?) -> Clue {
+fn Clue.keeping_levels(take self, nestings: Both<Nesting>?) -> Clue {
   // All the parts on one side lose the same marks, so it's still fair.
   claim every left: Outline {
     every right: Outline {

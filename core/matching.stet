@@ -3,7 +3,7 @@ part contradictions, hinted_cases, matching_proof, twins_proof
 
 import ./basic_types { BasicTypes }
 import ./case_hints { CaseHints }
-import ./clues { Clue, like_parts_agree, marks_in }
+import ./clues { Clue, clues_for_rows, like_parts_agree, marks_in }
 import ./clusters { Clusters }
 import ./expansion { Case, Expansion }
 import ./field_hints { Audit, FieldHints }
@@ -15,7 +15,6 @@ import ./groups_spec {
 import ./hint { BadHint, Hint, partition_by_hints }
 import ./names { Basis, Membership }
 import ./naming { Naming }
-import ./nested_cases { find_nestings }
 import ./outline { PartId, is_in_order }
 import ./plan { RowPair, have_naming, is_pairing, is_shuffle, keeps_types, links_of, plans_for }
 import ./terms { hold_the_same }
@@ -49,16 +48,13 @@ fn Matcher.new(take sides: Both<Expansion>, hints: [Hint]) -> Matcher fails BadH
 
   outlines = Both { left: sides.left.outline, right: sides.right.outline }
   shared_names = names.shared_names(outlines)
-  nestings = find_nestings(sides)
+  var row_clues = clues_for_rows(names.for_rows + names.last_for_rows, sides, shared_names)
+  last_row_clues = row_clues.split_off(names.for_rows.size)
   Matcher {
     basic_types: BasicTypes(sides),
     sides,
-    row_clues: names.for_rows.map(
-      basis => Clue(basis, outlines, shared_names).keeping_levels(nestings)
-    ),
-    last_row_clues: names.last_for_rows.map(
-      basis => Clue(basis, outlines, shared_names).keeping_levels(nestings)
-    ),
+    row_clues,
+    last_row_clues,
     field_clues: names.for_fields.map(basis => Clue(basis, outlines, shared_names)),
     shared_names,
     case_hints: CaseHints(outlines, hints),

@@ -66,3 +66,8 @@ test "a group that's named like a field inside it exchanges no cases" (seed: u64
 
   expect decided > 0
 }
+
+test "it's a tie if the group's name is all that tells two choices apart" {
+  left = `{ g: { k: <yes | no> }, k: <yes | no> }`
+  expect compare(parse(left), parse("\{ g: {left} }")) is :ambiguous([:cases(_, _)])
+}
