@@ -210,3 +210,35 @@ test "a field hint brings a renamed field within the limit, if it names the fiel
   expect kept(left, right, [same_field("a.some", "b.some")], limit: 43) is :too_large(_)
   expect kept(left, right, [same_field("a", "b")], limit: 43) is :same(_)
 }
+
+const order_closes = `{ M, order: { state: <open | closed> }, ticket: { state: <open | done> } }`
+const ticket_closes = `{ M, order: { state: <open | done> }, ticket: { state: <open | closed> } }`
+
+test "a field stays in its group, though an alike one of its name is in another" {
+  expect brief(order_closes, ticket_closes).split_text("; ").list() == [
+    "[order.state.closed, ticket.state.done] => [order.state.done, ticket.state.closed]",
+    "[order.state.closed, ticket.state.open] => [order.state.done, ticket.state.open]",
+    "[order.state.open, ticket.state.done] => [order.state.open, ticket.state.closed]",
+    "[order.state.open, ticket.state.open] => [order.state.open, ticket.state.open]",
+  ]
+}
+
+test "field hints still exchange those two, in one rule" {
+  hints = [same_field("order.state", "ticket.state"), same_field("ticket.state", "order.state")]
+  expect brief(order_closes, ticket_closes, hints)
+    == "[] => [], ticket.state -> order.state, order.state -> ticket.state"
+}
+
+test "a field stays in its group when an optional moves past the group" {
+  left = `{ M, billing: { zip: Z? }, shipping: { zip: Z }? }`
+  rules = plans_of(left, `{ M, billing: { zip: Z }?, shipping: { zip: Z? } }`).forward.rules()
+  expect rules.size == 4
+  expect rules.all(rule => rule.moves.all(move => move.from[0] == move.to[0]))
+}
+
+test "alike fields in an unrelated group don't exchange a name and a nickname" {
+  pet = `pet: { nickname: Text?, name: Text? }`
+  left = "\{ M, {pet}, nickname: Text?, name: Text }"
+  expect kept(left, "\{ M, {pet}, nickname: Text, name: Text? }")
+    is :ambiguous([:wandering(["name"], [["nickname"], ["name", "some"]])])
+}
