@@ -4,18 +4,24 @@ import shapes { Hint, Place, Shape }
 import ./model { samples }
 import ./style_model { unstyled }
 
-pub data Part { place: Place, shape: Shape, is_field: Bool }
+// `names` is the place without the `some` of any optional.
+pub data Part { place: Place, names: Place, shape: Shape, is_field: Bool }
 
-pub fn parts_of(shape: Shape, place: Place = [], is_field: Bool = false) -> List<Part> {
-  var parts: List<Part> = [Part { place, shape, is_field }]
+pub fn parts_of(
+  shape: Shape,
+  place: Place = [],
+  names: Place = [],
+  is_field: Bool = false,
+) -> List<Part> {
+  var parts: List<Part> = [Part { place, names, shape, is_field }]
   match shape {
     :basic(_) => {}
     :record(members) | :variant(members) => for name, member in members {
-      parts.append(parts_of(member, place + [name], shape is :record(_)))
+      parts.append(parts_of(member, place + [name], names + [name], shape is :record(_)))
     }
     :optional(inner) => {
-      parts.append(parts_of(Shape.unit(), place + ["none"]))
-      parts.append(parts_of(inner, place + ["some"]))
+      parts.append(parts_of(Shape.unit(), place + ["none"], names + ["none"]))
+      parts.append(parts_of(inner, place + ["some"], names))
     }
   }
 
@@ -65,8 +71,25 @@ fn View.are_partners(self, field: Part, partner: Part) -> Bool {
     and not @flipped().is_ruled_out(partner)
 }
 
+fn View.have_one_place(self, field: Part, other: Part) -> Bool {
+  field.names == other.names
+    or (@ignore_style and field.names.map(unstyled) == other.names.map(unstyled))
+}
+
+// The other type has a field in the same place, but no alike one there, and no hint overrules that.
+fn View.is_changed_in_place(self, field: Part) -> Bool {
+  fields = @other.filter(other => other.is_field)
+  there = fields.filter(other => @have_one_place(field, other))
+  not there.is_empty()
+    and not there.any(other => other.shape == field.shape)
+    and not fields.any(
+      other => other.shape == field.shape and @hints.has(:field(field.place, other.place))
+    )
+}
+
 fn View.is_ruled_out(self, field: Part) -> Bool {
   @own.any(outer => is_inside(field.place, outer.place) and @is_kept(outer))
+    or @is_changed_in_place(field)
     or @hints.any(hint => match hint {
       :case(places, _) => places.any(place => is_inside(place, field.place))
       :field(place, to) => is_inside(place, field.place)

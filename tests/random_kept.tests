@@ -1,5 +1,5 @@
 // Tries `keep_whole` on random types, against the model and against the answers without it.
-import shapes { Hint, Place, Plan, Shape, Value, compare, default_size_limit }
+import shapes { Hint, Place, Plan, Shape, Value, compare, default_size_limit, parse }
 import ./helpers { parse_with_m, summary }
 import ./kept_model {
   Part, flipped, kept_fields, parts_of, replaced, with_basic_fields, with_member,
@@ -215,4 +215,38 @@ test "a value of a slightly different type is refused just as it is without the 
   }
 
   for value in samples(left) { expect kept.forward.convert(value) == value }
+}
+
+// Two groups with the same fields, each of which may hold a T and says so in a random way.
+fn maybes_in_groups(edit maker: Maker, are_cases: Bool, fields: [Text]) -> Shape {
+  spellings: List<Text> = ["T?", "<none | some: T>"]
+  groups = Map.of(["g", "h"], group => {
+    inside = Map.of(fields, name => (copy name, parse(any_of(edit maker, spellings))))
+    is_moved = fields.size == 1 and maker.below(3) == 0
+    (Text(group), if is_moved { parse("\{ {fields[0]}: T }?") } else { Shape.record(inside) })
+  })
+
+  if are_cases { :variant(groups) } else { :record(groups) }
+}
+
+fn given_names(place: Str) -> List<Str> { place.split('.').filter(name => name.size == 1) }
+
+test "a field that both types have in one place stays there, however it's spelled" (seed: u64) {
+  var maker = Maker(seed)
+  names: List<Text> = ["a", "b"]
+  for _ in 0..10 {
+    (are_cases, fields) = (maker.below(2) == 0, names[..1 + maker.below(2)])
+    left = maybes_in_groups(edit maker, are_cases, fields)
+    right = maybes_in_groups(edit maker, are_cases, fields)
+    :same(plans) = compare(left, right, keep_whole: true) else {
+      expect compare(left, right) is :ambiguous(_)
+      continue
+    }
+
+    for value in samples(left) {
+      for (text, place) in contents(plans.forward.convert(value)) {
+        expect given_names(place) == given_names(text)
+      }
+    }
+  }
 }
