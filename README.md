@@ -133,8 +133,9 @@ covers the names of groups, and an optional's `none` and `some`.
 - If a type has both `user_id` and `userId` in one record, they're one name, and an exact spelling
   breaks no tie between them. A hint does, and that type needs one even against itself.
 - With `keep_whole`, style is also ignored in whether a field and its partner have the same name,
-  and in whether a field looks renamed. But alike types still have to be spelled the same. So
-  `<on_hold | done>` against `<ON_HOLD | DONE>` is expanded, and its values are respelled.
+  in whether two fields are in the same place, and in whether a field looks renamed. But alike types
+  still have to be spelled the same. So `<on_hold | done>` against `<ON_HOLD | DONE>` is expanded,
+  and its values are respelled.
 
 ## Fields that wander
 
@@ -204,8 +205,13 @@ That's a field of an alike type, anywhere in the other type, where one of these 
 - Neither one's name is the name of any field in the opposite type, so it looks renamed.
 
 A field is neither kept nor a partner if it's inside a kept field, if a hint names a place inside
-it, or if a field hint pairs it with anything but an alike field. Fields inside one that isn't kept
-may still be.
+it, or if a field hint pairs it with anything but an alike field. Nor is it if the other type has a
+field in the same place, but no alike one there, unless a field hint pairs it with an alike field.
+For that, places leave out every optional's `some`. Fields inside one that isn't kept may still be.
+
+So `order.state` isn't sent to an alike `ticket.state` while the other type has an `order.state` of
+its own. The limit is that fields which were also renamed or moved can still be paired by their
+types alone, so read the plan's `rules()`.
 
 A kept field is treated as a basic one, of a type that only alike fields have. So it counts as one
 part, hints and names pair it, it can be in a tie, it mustn't wander, and a rule moves it in one
@@ -293,8 +299,9 @@ With examples, and with random types against a plain model:
 - The ties for wandering list just the fields that would wander, with all their places, and
   `allow_wandering` changes no other answer.
 - `keep_whole` keeps just the fields that are described above, and answers as if they were basic,
-  apart from the two ways of falling back. It gives no plans or ties for types that differ, and
-  finds one changed field or case in types that are far too large in full.
+  apart from the two ways of falling back. A field that both types have in one place stays there. It
+  gives no plans or ties for types that differ, and finds one changed field or case in types that
+  are far too large in full.
 - With `ignore_style`, types in any mix of styles get the answer that they'd get in one style, shown
   in their own spelling. With `keep_whole` too, it keeps just the fields that are described above.
 - Each value meets exactly one of `rules()`, and following that rule gives what `convert` does.

@@ -21,6 +21,7 @@ pub fn kept_places(outlines: Both<Outline>, hints: [Hint]) -> Both<Set<Place>> {
   shared = shared_names(outlines)
   var places = Both { left: Set<Place>(), right: Set<Place>() }
   var ruled_out = copy hinted.ruled_out
+  ruled_out.extend(changed_in_place(outlines, classes).filter(field => not hinted.pairs.has(field)))
 
   // Partners are of one class, so going from the outside in settles whether each is inside a kept
   // field before that's asked.
@@ -99,6 +100,55 @@ fn Hinted.rule_out_around(edit self, outlines: Both<Outline>, side: Side, place:
   outline = outlines.on(side)
   id = outline.find(place) else return
   for step in outline.route(id) { @ruled_out.add((side, outline.parts[step].parent)) }
+}
+
+// The fields that the other type has in the same place, but with no alike one there. Keeping one
+// would send it to an alike field somewhere else, and not to the one that's most likely its own.
+fn changed_in_place(outlines: Both<Outline>, classes: Both<List<Class>>) -> List<Sided> {
+  proved require has_each_part(classes, outlines)
+
+  var known = Map<(Size, Text), Size>()
+  places = Both {
+    left: number_places(outlines.left, edit known),
+    right: number_places(outlines.right, edit known),
+  }
+
+  var changed = List<Sided>()
+  for side in [Side.left, :right] {
+    var filled = Set<Size>(), held = Set<(Size, Class)>()
+    for id, part in outlines.on(side.other()).parts {
+      if part.role is not :field { continue }
+      place = places.on(side.other())[id]
+      filled.add(place)
+      held.add((place, classes.on(side.other())[id]))
+    }
+
+    for id, part in outlines.on(side).parts {
+      place = places.on(side)[id]
+      if part.role is :field and filled.has(place) and not held.has((place, classes.on(side)[id])) {
+        changed.push((side, id))
+      }
+    }
+  }
+
+  changed
+}
+
+// Gives each part a number for its place, which goes by keys and leaves out an optional's `some`.
+fn number_places(outline: Outline, edit known: Map<(Size, Text), Size>) -> List<Size> {
+  claim result.size == outline.parts.size
+
+  var places = List.filled(outline.parts.size, Size(0))
+  for id in 1..outline.parts.size {
+    (outer, key) = (places[outline.parts[id].parent], outline.parts[id].key)
+    places[id] = if outline.is_some(id) {
+      outer
+    } else {
+      known.get_or_insert((outer, copy key), known.size + 1)
+    }
+  }
+
+  places
 }
 
 // The optional and variant fields that have values, by class, with the largest class first.

@@ -68,3 +68,23 @@ test "with style ignored, alike types still have to be spelled the same" {
   expect kept(`{ a: <on_hold | done> }`, `{ a: <OnHold | done> }`, naming: :any_style) == " / "
   expect kept(`{ a: { b: T? }? }`, `{ A: { B: T? }? }`, naming: :any_style) == "a.some.b / A.some.B"
 }
+
+test "a field isn't kept, or a partner, if the other type has just unlike fields in its place" {
+  expect kept(`{ a: T?, g: { a: U? } }`, `{ a: U?, g: { a: T? } }`) == " / "
+  expect kept(`{ a: T?, g: { a: T? } }`, `{ a: T?, g: { a: T } }`) == "a / a"
+  expect kept(`{ g: { a: T? } }`, `{ g: { a: T }, h: { a: T? } }`) == " / "
+  expect kept(`{ g: { a: T? } }`, `{ g: <a: T>, h: { a: T? } }`) == "g.a / h.a"
+}
+
+test "that place leaves out an optional's some, but not a case of that name" {
+  left = `{ g: { a: T? } }`
+  expect kept(left, `{ g: { a: T }?, a: T? }`) == " / "
+  expect kept(left, `{ g: <none | some: { a: T }>, a: T? }`) == "g.a / a"
+}
+
+test "that place ignores style if asked, and any alike field there will do" {
+  (left, right) = (`{ g: { a: T? } }`, `{ G: { a: T }, a: T? }`)
+  expect kept(left, right) == "g.a / a"
+  expect kept(left, right, naming: :any_style) == " / "
+  expect kept(`{ a: T? }`, `{ a: T, A: T? }`, naming: :any_style) == "a / A"
+}
