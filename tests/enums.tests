@@ -1,0 +1,59 @@
+// An enum is a variant with two or more cases, all bare. It goes to another if changing its choice
+// alone always changes just that one's. It wanders if it does so in one pair of cases, but not in
+// another pair that has both.
+import shapes { Hint, Value, Verdict, compare, parse, same_case, same_field }
+
+// In each type, B stands for a Boolean.
+fn verdict_of(
+  left: Str,
+  right: Str,
+  hints: [Hint] = [],
+  allow_wandering: Bool = false,
+  keep_whole: Bool = false,
+) -> Verdict {
+  (from, to) = (left.replace("B", "<true | false>"), right.replace("B", "<true | false>"))
+  compare(parse(from), parse(to), hints, allow_wandering: allow_wandering, keep_whole: keep_whole)
+}
+
+const maybe_admin = `{ admin: B?, active: B }`
+const maybe_active = `{ admin: B, active: B? }`
+
+// What becomes of an active user.
+fn converted(verdict: Verdict, take admin: Value?) -> Text {
+  :same(plans) = verdict else panic("they should be the same")
+  user = Value.of_fields([("admin", :optional(admin)), ("active", :case("true", Value.unit()))])
+  "{plans.forward.convert(user)}"
+}
+
+test "a Boolean whose place would depend on the value is a tie" {
+  expect verdict_of(maybe_admin, maybe_active, keep_whole: each(false, true))
+    is :ambiguous([:wandering(["active"], [["admin"], ["active", "some"]])])
+}
+
+test "it gets plans once wandering is allowed" {
+  verdict = verdict_of(maybe_admin, maybe_active, allow_wandering: true)
+  expect converted(verdict, none) == `{ admin: true, active: none }`
+  expect converted(verdict, Value.case("false", Value.unit()))
+    == `{ admin: false, active: some(true) }`
+}
+
+test "hints that keep each Boolean in one place settle it" {
+  hints = [same_field("active", "admin"), same_field("admin", "active")]
+  verdict = verdict_of(maybe_admin, maybe_active, hints, keep_whole: each(false, true))
+  expect converted(verdict, Value.case("false", Value.unit()))
+    == `{ admin: true, active: some(false) }`
+}
+
+test "an enum that's repeated in each case of a variant doesn't wander" {
+  expect verdict_of(`{ a: B, k: <x | y> }`, `<x: { a: B } | y: { a: B }>`) is :same(_)
+}
+
+test "nor do two that are combined into one" {
+  hints = [
+    same_case("a.true b.true", "n"),
+    same_case("a.true b.false", "e"),
+    same_case("a.false b.true", "s"),
+  ]
+
+  expect verdict_of(`{ a: B, b: B }`, "<n | e | s | w>", hints) is :same(_)
+}
