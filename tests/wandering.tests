@@ -1,6 +1,7 @@
 // A field wanders if it goes to some place in one pair of cases, but goes elsewhere in another pair
 // that has both that field and that place.
 import shapes { Hint, Place, Plan, Plans, Shape, Tie, Value, compare, parse, same_case, same_field }
+import ./enum_model { wandering_enums }
 import ./helpers { outcome, summary }
 import ./model { Maker, contents, samples }
 import ./trials { any_of, is_small, pair_with_alike_fields, random_hints, related_pair }
@@ -85,8 +86,9 @@ test "other ties and refusals come before wandering" {
     .starts_with("hints[1] can't be followed")
 }
 
-// That definition, tried on a value of every case. Each line is a field and all its places.
-fn wanderers(plan: Plan, from: Shape) -> List<Text> {
+// That definition, tried on a value of every case. Each line is a basic field or an enum, and all
+// its places.
+fn wanderers(plan: Plan, from: Shape, to: Shape) -> List<Text> {
   pairs = samples(from).map(value => Map.of_pairs(contents(plan.convert(value))))
   var lines = Set<Text>()
   for one in pairs {
@@ -100,7 +102,7 @@ fn wanderers(plan: Plan, from: Shape) -> List<Text> {
     }
   }
 
-  lines.keys().sorted()
+  (lines.keys() + wandering_enums(plan, from, to)).sorted()
 }
 
 fn tie_line(tie: Tie) -> Text {
@@ -109,6 +111,11 @@ fn tie_line(tie: Tie) -> Text {
 }
 
 fn dotted(place: Place) -> Text { place.map(name => ".{name}").join("") }
+
+fn expect_steady(plans: Plans, left: Shape, right: Shape) {
+  expect wanderers(plans.forward, left, right).is_empty()
+  expect wanderers(plans.backward, right, left).is_empty()
+}
 
 fn expect_only_wandering_is_stopped(left: Shape, right: Shape, hints: [Hint]) {
   allowed = compare(left, right, hints, allow_wandering: true) catch bad {
@@ -120,14 +127,12 @@ fn expect_only_wandering_is_stopped(left: Shape, right: Shape, hints: [Hint]) {
   verdict = compare(left, right, hints)
   if allowed is :same(plans) and verdict is :ambiguous(ties) {
     expect not ties.is_empty()
-    expect ties.map(tie => tie_line(tie)).sorted() == wanderers(plans.forward, left)
+    expect ties.map(tie => tie_line(tie)).sorted() == wanderers(plans.forward, left, right)
   } else {
     expect summary(verdict) == summary(allowed)
   }
 
-  if verdict is :same(plans) {
-    expect wanderers(plans.forward, left).is_empty() and wanderers(plans.backward, right).is_empty()
-  }
+  if verdict is :same(plans) { expect_steady(plans, left, right) }
 }
 
 test "the option only matters if a field wanders, and the ties then list just those that do" (
@@ -148,17 +153,50 @@ test "that holds too when case hints exchange two cases" (seed: u64) {
   left = maker.shape(3)
   if not is_small(left) { return }
   right = maker.reshaped(left)
-  :same(plans) = compare(left, right, allow_wandering: true) else return
+  for hints in exchanges(edit maker, left, right) {
+    expect_only_wandering_is_stopped(left, right, hints)
+  }
+}
+
+// Some pairs of case hints, each of which exchanges two cases of the plans that names give.
+fn exchanges(edit maker: Maker, left: Shape, right: Shape) -> List<List<Hint>> {
+  :same(plans) = compare(left, right, allow_wandering: true) else return []
   rules = plans.forward.rules()
-  if rules.is_empty() { return }
-  for _ in 0..5 {
+  if rules.is_empty() { return [] }
+  List.filled_by(5, _ => {
     one = any_of(edit maker, rules)
     other = any_of(edit maker, rules.filter(rule => rule.moves.size == one.moves.size))
-    hints: List<Hint> = [
-      :case(one.from.choices, other.to.choices),
-      :case(other.from.choices, one.to.choices),
-    ]
+    [Hint.case(one.from.choices, other.to.choices), :case(other.from.choices, one.to.choices)]
+  })
+}
+
+// The model's types have few enums.
+const with_enums: List<Text> = [
+  "<y | n>",
+  "<y | n>?",
+  "<r | g | b>",
+  "<r | g | b>?",
+  "<p: <y | n> | q: <y | n>>",
+  "<p: <y | n> | q: T | r>",
+  `{}?`,
+]
+
+fn record_of(names: [Text], types: [Text]) -> Shape {
+  parse("\{ {List.filled_by(types.size, at => "{names[at]}: {types[at]}").join(", ")} }")
+}
+
+test "no enum wanders unless that's allowed, and the ties list just those that would" (seed: u64) {
+  var maker = Maker(seed)
+  types = List.filled_by(2 + maker.below(2), _ => any_of(edit maker, with_enums))
+  left = record_of(["a", "b", "c"], types)
+  orders: List<List<Text>> = [["a", "b", "c"], ["b", "a", "c"], ["c", "a", "b"]]
+  moved = record_of(any_of(edit maker, orders), types)
+  right = if maker.below(3) == 0 { maker.reshaped(moved) } else { moved }
+  for hints in [List<Hint>(), random_hints(edit maker, left, right)]
+      + exchanges(edit maker, left, right) {
     expect_only_wandering_is_stopped(left, right, hints)
+    verdict = compare(left, right, hints, keep_whole: true) catch _ { continue }
+    if verdict is :same(plans) { expect_steady(plans, left, right) }
   }
 }
 
@@ -170,6 +208,6 @@ test "with fields kept, no basic field wanders either, even inside a kept one" (
   for count in 0..=hints.size {
     verdict = compare(left, right, hints[..count], keep_whole: true) catch _ { return }
     :same(plans) = verdict else continue
-    expect wanderers(plans.forward, left).is_empty() and wanderers(plans.backward, right).is_empty()
+    expect_steady(plans, left, right)
   }
 }
