@@ -17,9 +17,10 @@
 6. A hint is followed or refused. It's never ignored.
 7. The order of fields and cases has no effect on a verdict, or on which hint is refused and why.
 8. `rules()` says what `convert` does.
-9. Unless the caller allows it, no plan has a field that wanders, in either direction. A basic field
-   wanders if it goes to some place in one pair of cases, but goes elsewhere in another pair that
-   has both that field and that place.
+9. Unless the caller allows it, no plan has a field or an enum that wanders, in either direction. A
+   basic field wanders if it goes to some place in one pair of cases, but goes elsewhere in another
+   pair that has both that field and that place. An enum wanders if it goes to an enum in one pair,
+   but not in another pair that has both.
 10. Wandering never makes two types different, and allowing it never changes whether they hold the
     same information.
 11. A kept field's value arrives unchanged, in a field of an alike type.
@@ -49,8 +50,9 @@
 - While cases are still tied, a field hint that hasn't applied yet isn't refused. So rule 6 is about
   a result that has plans.
 - Wandering is only looked for once there would be plans, so other ties and refusals come first.
-  There's then a tie for each wandering field of the left type, with all the places that it would go
-  to. No other pairing is tried in its place.
+  There's then a tie for each wandering field or enum of the left type, with all the places that it
+  would go to. An enum's tie may have just one place, if it goes to no enum in the other pairs. No
+  other pairing is tried in its place.
 - A field hint holds in every pair of cases that has both its parts, and can't be limited to one
   pair. So hints that answer different ties may contradict each other, and the later one is refused.
 - If several hints are wrong, one that names no part is blamed first, then a case hint, and then the

@@ -160,9 +160,17 @@ Some types can't be converted any other way. `{ home: T?, work: T? }` is the sam
 `{ first: T, kind: <home | work | both: T> }?`, where a work number goes to `first` only if there's
 no home number. To get such plans, call `compare(left, right, hints, allow_wandering: true)`.
 
-**Fields that hold only choices, such as Booleans, aren't checked for wandering,** unless they're
-kept whole. A plan may store such a choice in one field or another depending on the value, with no
-tie, so read its `rules()`.
+Booleans and the like are checked too. An *enum* is a variant with two or more cases, all bare. In a
+pair of cases, it *goes to* an enum with as many cases if changing its choice alone always changes
+just that one's choice. It wanders if it goes to an enum in one pair, but not in another pair that
+has both, and it then gets the same kind of tie. So with B for `<true | false>`, `active` wanders
+between `{ admin: B?, active: B }` and `{ admin: B, active: B? }`.
+
+**Other choices aren't checked for wandering,** unless they're kept whole. Those are whether an
+optional is there, even in `{}?`, the choice in a variant where some case holds something, and an
+enum that never goes to another, as when two Booleans become one variant of four cases. A plan may
+store such a choice in one field or another depending on the value, with no tie, so read its
+`rules()`.
 
 ## Keeping fields whole
 
@@ -263,7 +271,7 @@ and that a Shape built by hand isn't too deep for the stack.
   That it decides larger types too is only tested.
 - **No list of cases that's made is larger than the limit.**
 - **Unless you allow it, no basic field wanders,** in either direction, with hints or without. That
-  leaves out Booleans and other fields that hold only choices, unless they're kept whole.
+  no enum does is only tested, unless it's kept whole.
 - **Without hints, a type that has twins gets no plans,** since pairing them would be arbitrary.
   Twins are two fields of one case that have the same basic type and are nested in just the same
   way, and whose places differ only in names that the other type doesn't use anywhere. So `a` and
@@ -296,8 +304,9 @@ With examples, and with random types against a plain model:
   only hint.
 - The mismatches account for the whole difference. With wandering allowed, answering ties ends in
   plans.
-- The ties for wandering list just the fields that would wander, with all their places, and
-  `allow_wandering` changes no other answer.
+- Unless you allow it, no enum wanders, in either direction. The ties for wandering list just the
+  basic fields and enums that would wander, with all their places, and `allow_wandering` changes no
+  other answer.
 - `keep_whole` keeps just the fields that are described above, and answers as if they were basic,
   apart from the two ways of falling back. A field that both types have in one place stays there. It
   gives no plans or ties for types that differ, and finds one changed field or case in types that

@@ -5,6 +5,7 @@ import ./basic_types { BasicTypes }
 import ./case_hints { CaseHints }
 import ./clues { Clue, clues_for_rows, like_parts_agree, marks_in }
 import ./clusters { Clusters }
+import ./enums { wandering_enums }
 import ./expansion { Case, Expansion }
 import ./field_hints { Audit, FieldHints }
 import ./groups { Both, Group, Mark, Marks, Side, agree_on, is_sorted_copy, marks_on, narrow }
@@ -203,7 +204,8 @@ fn Matcher.wandering_ties(self, pairs: [RowPair]) -> List<Tie> {
   (left, right) = (@sides.left.outline, @sides.right.outline)
   links = pairs.map(pair => pair.links(@sides.left, @sides.right))
   prove links == links_of(@sides.left, @sides.right, pairs)
-  find_wanderers(links, Both { left: left.parts.size, right: right.parts.size }).map(each => {
+  basics = find_wanderers(links, Both { left: left.parts.size, right: right.parts.size })
+  (basics + wandering_enums(@sides, pairs)).sorted_by(each => each.field).map(each => {
     Tie.wandering(left.place(each.field), each.places.map(id => right.place(id)))
   })
 }

@@ -15,7 +15,8 @@ pub type Tie =
   // Each thing on the left could be paired with any of those on the right.
   | cases(List<Case>, List<Case>)
   | fields(List<Place>, List<Place>)
-  // A field on the left, and all the places that it would go to, depending on the value.
+  // A field or an enum on the left, and all the places that it would go to, depending on the value.
+  // An enum may have just one, if for some values it goes to no single place.
   | wandering(Place, List<Place>)
 
 // Cases that all hold the same basic types, of which one side has more than the other. If neither
@@ -46,8 +47,9 @@ pub Tie is Shown {
       :fields(left, right) => "fields {places_text(left)} could each be any of {places_text(right)}"
       :wandering(field, places) => {
         targets = places.map(place => place_text(place)).join(" and to ")
-        "field {place_text(field)} would go to {targets}, so its place would depend on the value, "
-          + "which other hints or allow_wandering may settle"
+        how_often = if places.size == 1 { " only sometimes" } else { "" }
+        "field {place_text(field)} would go to {targets}{how_often}, so its place would depend on "
+          + "the value, which other hints or allow_wandering may settle"
       }
     }
   }

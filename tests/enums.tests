@@ -57,3 +57,25 @@ test "nor do two that are combined into one" {
 
   expect verdict_of(`{ a: B, b: B }`, "<n | e | s | w>", hints) is :same(_)
 }
+
+test "an enum wanders if it only sometimes goes to its one place" {
+  both = `{ a: B, k: <x | y | z> }`
+  hints = [same_case("a.true k.x", "a.true k.y"), same_case("a.true k.y", "a.true k.x")]
+  :ambiguous([tie]) = verdict_of(both, both, hints) else panic("there should be one tie")
+  expect tie == :wandering(["a"], [["a"]])
+  expect "{tie}".starts_with("field a would go to a only sometimes, so its place would depend on ")
+}
+
+test "an enum goes to another even if each of its cases is renamed" {
+  right = `{ admin: <on | off>, active: <on | off>? }`
+  hints = [
+    same_case("admin.none active.true", "admin.on active.none"),
+    same_case("admin.some.true active.true", "admin.on active.some.on"),
+    same_case("admin.some.true active.false", "admin.on active.some.off"),
+    same_case("admin.some.false active.true", "admin.off active.some.on"),
+    same_case("admin.none", "active.none"),
+  ]
+
+  expect verdict_of(maybe_admin, right, hints)
+    is :ambiguous([:wandering(["active"], [["admin"], ["active", "some"]])])
+}
