@@ -47,6 +47,9 @@
   the kept type is put in parentheses.
 - Hints never change whether two types are the same. If they differ, a hint is refused only for
   naming no part, and otherwise just helps to single out the extra cases.
+- A mismatch also lists cases that names had paired, if the two don't have the same names of
+  choices, and a listed case has the same shared ones as either. `none` isn't counted there, and
+  cases that come under different case hints never stand in for each other.
 - While cases are still tied, a field hint that hasn't applied yet isn't refused. So rule 6 is about
   a result that has plans.
 - Wandering is only looked for once there would be plans, so other ties and refusals come first.

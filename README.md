@@ -48,7 +48,7 @@ variants. `{}` has one value and `<>` has none.
 |-|-|
 | `:same(plans)` | `plans.forward` and `plans.backward` each have `convert(value)`, which fails with a `Misfit` if the value is of another type, and `rules()`, which is the plan as data. |
 | `:ambiguous(ties)` | The types hold the same information, but names and hints leave a choice among these cases or fields. Settling a tie between cases may bring up ties between their fields. Once those are settled, a field that would wander is a tie too. |
-| `:different(mismatches)` | These cases have no counterpart. If names can't say which of several is the extra one, they're all listed. |
+| `:different(mismatches)` | These cases have no counterpart. If names leave doubt about which of several are the extra ones, they're all listed. |
 | `:too_large(sizes)` | Nothing was decided. `sizes` has the limit that each type needs. For records with many optional fields, try `keep_whole`. |
 
 A type's size is the number of parts in all its expanded cases, where a part is the type itself, a
@@ -302,8 +302,10 @@ With examples, and with random types against a plain model:
   case, even if the cases are named like those inside the fields.
 - A field hint that some pairing of the cases would follow is never called impossible, when it's the
   only hint.
-- The mismatches account for the whole difference. With wandering allowed, answering ties ends in
-  plans.
+- The mismatches account for the whole difference, and list every case that comes from one added
+  case or optional field, even in a reshaped type. They may miss some if cases were also renamed, or
+  if the field is a `{}?` and another optional was factored out. With wandering allowed, answering
+  ties ends in plans.
 - Unless you allow it, no enum wanders, in either direction. The ties for wandering list just the
   basic fields and enums that would wander, with all their places, and `allow_wandering` changes no
   other answer.

@@ -1,5 +1,5 @@
 // Pairs the rows of two expanded types, and then the basic values of each pair of rows.
-part contradictions, hinted_cases, matching_proof, twins_proof
+part contradictions, hinted_cases, matching_proof, mismatches, twins_proof
 
 import ./basic_types { BasicTypes }
 import ./case_hints { CaseHints }
@@ -8,7 +8,9 @@ import ./clusters { Clusters }
 import ./enums { wandering_enums }
 import ./expansion { Case, Expansion }
 import ./field_hints { Audit, FieldHints }
-import ./groups { Both, Group, Mark, Marks, Side, agree_on, is_sorted_copy, marks_on, narrow }
+import ./groups {
+  Both, Fact, Group, Mark, Marker, Marks, Side, agree_on, is_sorted_copy, marks_on, narrow,
+}
 import ./groups_spec {
   Two, all_balanced, are_below, each_is_below, has_each_row, has_same_things, is_apart, is_below,
   is_together, keeps_apart, next_refined, part_of_whole, refines, times_in,
@@ -16,7 +18,7 @@ import ./groups_spec {
 import ./hint { BadHint, Hint, partition_by_hints }
 import ./names { Basis, Membership }
 import ./naming { Naming }
-import ./outline { PartId, is_in_order }
+import ./outline { Outline, PartId, is_in_order }
 import ./plan { RowPair, have_naming, is_pairing, is_shuffle, keeps_types, links_of, plans_for }
 import ./terms { hold_the_same }
 import ./twins { are_like_rows, has_twin_fields, has_twins, is_like, like_parts_have_one_type }
@@ -100,7 +102,7 @@ pub fn match_up(take sides: Both<Expansion>, hints: [Hint], allow_wandering: Boo
   proof each_is_below(row_groups, matcher.count(:rows, :left), matcher.count(:rows, :right))
 
   // Only basic types can leave a group unbalanced, since a clue splits off only balanced ones.
-  mismatches = row_groups.filter(group => not group.is_balanced()).map(group => {
+  mismatches = matcher.unmatched(row_groups).map(group => {
     Mismatch { left: matcher.cases(:left, group.left), right: matcher.cases(:right, group.right) }
   })
 

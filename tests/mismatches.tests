@@ -1,5 +1,6 @@
 // A mismatch has to list the cases that were added, even if it lists other candidates too.
-import shapes { Case, Place, Shape, compare, parse }
+import shapes { Case, Place, Shape, compare, parse, same_case, same_field }
+import ./helpers { outcome }
 import ./kept_model { parts_of, replaced, with_member }
 import ./model { Maker, choices, samples }
 import ./trials { any_of, is_small }
@@ -66,7 +67,9 @@ fn with_addition(edit maker: Maker, shape: Shape) -> Shape {
   })
 }
 
-fn is_added(choice: Str) -> Bool { choice.ends_with(".added") or choice.ends_with(".added.some") }
+fn is_added(choice: Str) -> Bool {
+  choice.ends_with(".added") or choice.ends_with(".added.some")
+}
 
 test "every added case is listed, however the type was reshaped" (seed: u64) {
   var maker = Maker(seed)
@@ -84,4 +87,15 @@ test "every added case is listed, however the type was reshaped" (seed: u64) {
     :different(swapped) = compare(right, left) else panic("they should differ")
     expect Set.of(swapped.flat_map(each => copy each.left)) == Set.of(shown)
   }
+}
+
+test "cases that names or hints do settle aren't listed" {
+  expect outcome(`{ k: <a | b>, f: <yes | no> }`, `{ k: <a | b | c>, f: <on | off> }`)
+    == "different: only on the right: [k.c, f.on] [k.c, f.off]"
+  expect outcome(`<p: { x: T } | q: { y: T }>`, `<r: { y: T } | s: { x: T } | t: { z: T }>`)
+    == "different: only on the right: [t, t.z: T]"
+  expect outcome("<a | b>", "<a | b | z>", [same_case("a", "z")])
+    == "different: only on the right: [a]"
+  expect outcome("<old: <a: T>>", "<x: T | y: T>", [same_field("old.a", "x")])
+    == "different: only on the right: [y, y: T]"
 }
