@@ -96,9 +96,11 @@ fn Clue.keeping_levels(take self, nestings: Both<Nesting>?) -> Clue {
   }
 
   some(both) = nestings else return self
+  doubtful = doubtful_marks(both, @basis, @marks)
+  if doubtful.left.is_empty() and doubtful.right.is_empty() { return self }
   marks = Both {
-    left: without(@marks.left, doubtful_marks(both, @basis, @marks, :left)),
-    right: without(@marks.right, doubtful_marks(both, @basis, @marks, :right)),
+    left: without(@marks.left, doubtful.left),
+    right: without(@marks.right, doubtful.right),
   }
 
   Clue { basis: @basis, marks }

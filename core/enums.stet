@@ -53,38 +53,49 @@ fn lines(own: Expansion, rows: [Size]) -> Map<Line, PartId> {
     id < own.outline.parts.size and every at in line { at < rows.size }
   }
 
-  enum_of = enums_by_case(own.outline)
-  if enum_of.is_empty() { return Map() }
-  var pair_of = List.filled(own.rows.size, Size(0))
-  for at, row in rows { pair_of[row] = at }
+  enums =
+    List.filled_by(own.outline.parts.size, id => PartId(id)).filter(id => is_enum(own.outline, id))
+  if enums.is_empty() { return Map() }
 
-  // Expanding continues the same rows, in the same order, with each case of an enum. So the first
-  // row with each of its cases is in one line, and the second with each in the next.
-  var seen = Map<PartId, Int>(), by_rank = Map<(PartId, Int), Line>()
+  // For each case of an enum, the pairs that have it, in the order of this side's rows.
+  var holders = Map<PartId, List<Size>>(), pair_of = List.filled(own.rows.size, Size(0))
+  for id in enums {
+    for _, case in own.outline.parts[id].children { holders[case] = [] }
+  }
+
+  for at, row in rows { pair_of[row] = at }
   for row, parts in own.rows {
-    for case in parts {
-      id = enum_of.get(case) else continue
-      seen.increment(case)
-      by_rank.get_or_insert((id, seen[case]), []).push(pair_of[row])
+    for id in parts {
+      if edit holders.get(id) is some(pairs) { pairs.push(pair_of[row]) }
     }
   }
 
-  Map.of_pairs(by_rank.map((key, line) => (line.sorted(), key.0)))
+  var found = Map<Line, PartId>()
+  for id in enums {
+    // Expanding continues the same rows, in the same order, with each case of an enum. So the first
+    // holders of its cases make one line, and their second holders the next.
+    by_case = own.outline.parts[id].children.map((_, case) => holders.swap_remove(case) else [])
+    for line in transposed(by_case) { found[line.sorted()] = id }
+  }
+
+  found
 }
 
-fn enums_by_case(outline: Outline) -> Map<PartId, PartId> {
-  claim every _, id in result { id < outline.parts.size }
-
-  var enum_of = Map<PartId, PartId>()
-  for id, part in outline.parts {
-    if part.kind is not :variant or part.children.size < 2 { continue }
-    cases = part.children.values()
-    if cases.all(
-      case => outline.parts[case].kind is :record and outline.parts[case].children.is_empty()
-    ) {
-      for case in cases { enum_of[case] = id }
-    }
+fn transposed(lists: [List<Size>]) -> List<List<Size>> {
+  var columns = List<List<Size>>()
+  for list in lists {
+    columns.grow_to(list.size, [])
+    for at, item in list { columns[at].push(item) }
   }
 
-  enum_of
+  columns
+}
+
+fn is_enum(outline: Outline, id: PartId) -> Bool {
+  part = outline.parts[id]
+  part.kind is :variant
+    and part.children.size >= 2
+    and part.children.all(
+      (_, case) => outline.parts[case].kind is :record and outline.parts[case].children.is_empty()
+    )
 }

@@ -1,7 +1,7 @@
 // Finds the marks by which a clue could take an outer case for an inner one of the same name, as
 // with the two `err`s in `r: <ok: <ok | err> | err>`, or the two `none`s in `r: T??`.
 import ./expansion { Expansion }
-import ./groups { Both, Mark, Side }
+import ./groups { Both, Mark }
 import ./names { Basis }
 import ./outline { Outline, PartId }
 
@@ -77,28 +77,42 @@ fn namesake_levels(outline: Outline, field_of: fn(PartId) -> Text) -> Map<PartId
   levels
 }
 
-// The marks that one side mustn't go by. An outer case on the other side has each, and this side
-// has it less often as the mark of such a case, so here it could as well be about the inner one.
+// A mark, with how many levels of namesakes its part has.
+type Leveled = (Mark, Int)
+
+// The marks that each side mustn't go by. An outer case on the other side has each, and this side
+// has it less often at that level, so here it could as well be about the inner case.
 pub fn doubtful_marks(
   nestings: Both<Nesting>,
   basis: Basis,
   marks: Both<List<List<Mark>>>,
-  side: Side,
-) -> Set<Mark> {
-  other = nestings.on(side.other())
-  var wanted = Set<(Mark, Int)>()
-  for id, held in marks.on(side.other()) {
-    if other.repeats(basis, id).is_outer {
-      wanted.extend(held.map(mark => (mark, other.level(basis, id))))
+) -> Both<Set<Mark>> {
+  outer = Both {
+    left: nestings.left.outer_marks(basis, marks.left),
+    right: nestings.right.outer_marks(basis, marks.right),
+  }
+
+  wanted = outer.left.union(outer.right)
+  left = nestings.left.count(basis, marks.left, wanted)
+  right = nestings.right.count(basis, marks.right, wanted)
+  Both { left: rarer(outer.right, left, right), right: rarer(outer.left, right, left) }
+}
+
+fn rarer(marks: Set<Leveled>, here: Map<Leveled, i128>, there: Map<Leveled, i128>) -> Set<Mark> {
+  Set.of(
+    marks.filter(each => (here.get(each) else 0) < (there.get(each) else 0)).map(each => each.0)
+  )
+}
+
+fn Nesting.outer_marks(self, basis: Basis, marks: [List<Mark>]) -> Set<Leveled> {
+  var outer = Set<Leveled>()
+  for id, held in marks {
+    for mark in held {
+      if @repeats(basis, id).is_outer { outer.add((mark, @level(basis, id))) }
     }
   }
 
-  if wanted.is_empty() { return Set() }
-  here = nestings.on(side).count(basis, marks.on(side), wanted)
-  there = other.count(basis, marks.on(side.other()), wanted)
-  Set.of(
-    wanted.filter(each => (here.get(each) else 0) < (there.get(each) else 0)).map(each => each.0)
-  )
+  outer
 }
 
 fn Nesting.repeats(self, basis: Basis, id: PartId) -> Repeats {
@@ -117,9 +131,9 @@ fn Nesting.count(
   self,
   basis: Basis,
   marks: [List<Mark>],
-  wanted: Set<(Mark, Int)>,
-) -> Map<(Mark, Int), i128> {
-  var counts = Map<(Mark, Int), i128>()
+  wanted: Set<Leveled>,
+) -> Map<Leveled, i128> {
+  var counts = Map<Leveled, i128>()
   for id, held in marks {
     for mark in held {
       key = (mark, @level(basis, id))
