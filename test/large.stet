@@ -86,6 +86,31 @@ fn main() {
     parse("{twelve}, a: U, b: U? }"),
   )
   if not "{wandering}".contains("field b would go to a and to b.some") { panic("b should wander") }
+  twelve_flags = record(12, "f#: <y | n>").trim_suffix("}")
+  wandering_flag = timed(
+    "a flag that wanders among 24,576 cases",
+    parse("{twelve_flags}, a: <on | off>?, b: <on | off> }"),
+    parse("{twelve_flags}, a: <on | off>, b: <on | off>? }"),
+  )
+  if not "{wandering_flag}".contains("field b would go to a and to b.some") {
+    panic("b should wander")
+  }
+
+  colors = variant(330_000, "c#")
+  expect_same("an enum of 330,000 cases", "\{ kind: {colors} }", colors)
+
+  // Each case of the outer variant has an inner namesake.
+  twice = "<inner: {variant(140_000, "c#")} | {numbered(140_000, "c#", "|")}>"
+  expect_same("140,000 cases and their namesakes", "\{ kind: {twice} }", twice)
+
+  // Every pair of cases is in doubt, since only one of the two is in `old`.
+  many = variant(100_000, "c#")
+  doubled = timed(
+    "100,000 added cases",
+    parse("\{ k: {many} }"),
+    parse("<old: \{ k: {many} } | new: {many}>"),
+  )
+  if not (doubled is :different([all]) and all.right.size == 200_000) { panic("each could be new") }
   unlike = timed("16,383 mismatches", parse(optionals), parse(record(14, "f#: U?")))
   if unlike is not :different(_) { panic("they should differ") }
 }
