@@ -4,7 +4,7 @@
 import ./expansion { Expansion }
 import ./groups { Both }
 import ./outline { Outline, PartId }
-import ./plan { RowPair }
+import ./plan { RowPair, is_pairing }
 import ./wandering { Link, Wanderer, find_wanderers }
 
 // The positions of all the pairs whose rows on one side differ only in the choice of one enum, in
@@ -13,10 +13,7 @@ type Line = List<Size>
 
 // The enums on the left that go to some enum in one pair, but not in another that has both.
 pub fn wandering_enums(sides: Both<Expansion>, pairs: [RowPair]) -> List<Wanderer> {
-  proved require every pair in pairs {
-    pair.left < sides.left.rows.size and pair.right < sides.right.rows.size
-  }
-
+  proved require is_pairing(sides.left, sides.right, pairs)
   claim every each in result {
     each.field < sides.left.outline.parts.size
       and every place in each.places { place < sides.right.outline.parts.size }
@@ -48,47 +45,74 @@ pub fn wandering_enums(sides: Both<Expansion>, pairs: [RowPair]) -> List<Wandere
 
 // Each line of one side, with its enum. `rows` has that side's row of each pair.
 fn lines(own: Expansion, rows: [Size]) -> Map<Line, PartId> {
-  proved require every row in rows { row < own.rows.size }
-  claim every line, id in result {
-    id < own.outline.parts.size and every at in line { at < rows.size }
-  }
+  proved require rows.size == own.rows.size and is_within(rows, rows.size)
+  claim every line, id in result { id < own.outline.parts.size and is_within(line, rows.size) }
 
   enums =
     List.filled_by(own.outline.parts.size, id => PartId(id)).filter(id => is_enum(own.outline, id))
   if enums.is_empty() { return Map() }
-
-  // For each case of an enum, the pairs that have it, in the order of this side's rows.
-  var holders = Map<PartId, List<Size>>(), pair_of = List.filled(own.rows.size, Size(0))
-  for id in enums {
-    for _, case in own.outline.parts[id].children { holders[case] = [] }
-  }
-
-  for at, row in rows { pair_of[row] = at }
-  for row, parts in own.rows {
-    for id in parts {
-      if edit holders.get(id) is some(pairs) { pairs.push(pair_of[row]) }
-    }
-  }
-
+  holders = holders_of_cases(own, enums, rows)
   var found = Map<Line, PartId>()
   for id in enums {
-    // Expanding continues the same rows, in the same order, with each case of an enum. So the first
-    // holders of its cases make one line, and their second holders the next.
-    by_case = own.outline.parts[id].children.map((_, case) => holders.swap_remove(case) else [])
-    for line in transposed(by_case) { found[line.sorted()] = id }
+    invariant every line, each in found {
+      each < own.outline.parts.size and is_within(line, rows.size)
+    }
+
+    for line in lines_of(own.outline.parts[id].children.values(), holders, proof_only(rows.size)) {
+      found[line] = id
+    }
   }
 
   found
 }
 
-fn transposed(lists: [List<Size>]) -> List<List<Size>> {
-  var columns = List<List<Size>>()
-  for list in lists {
-    columns.grow_to(list.size, [])
-    for at, item in list { columns[at].push(item) }
+spec fn is_within(positions: [Size], count: Int) -> Bool {
+  every at in positions { at < count }
+}
+
+// Expanding continues the same rows, in the same order, with each case of an enum. So the first
+// holders of its cases make one line, and their second holders the next.
+fn lines_of(
+  cases: [PartId],
+  holders: Map<PartId, List<Size>>,
+  count: ProofOnly<Int>,
+) -> List<Line> {
+  proved require every _, pairs in holders { is_within(pairs, count) }
+  claim every line in result { is_within(line, count) }
+
+  var by_rank = List<Line>()
+  for case in cases {
+    pairs = holders.get(case) else continue  // No row has the enum.
+    by_rank.grow_to(pairs.size, [])
+    for rank, at in pairs { by_rank[rank].push(at) }
   }
 
-  columns
+  by_rank.map(line => line.sorted())
+}
+
+// For each case of these enums, the positions of the pairs that have it, in the order of the rows.
+fn holders_of_cases(own: Expansion, enums: [PartId], rows: [Size]) -> Map<PartId, List<Size>> {
+  proved require rows.size == own.rows.size and is_within(rows, rows.size)
+  proved require every id in enums { id < own.outline.parts.size }
+  claim every _, pairs in result { is_within(pairs, rows.size) }
+
+  cases = Set.of(enums.flat_map(id => own.outline.parts[id].children.values()))
+  var holders = Map<PartId, List<Size>>(), pair_of = List.filled(rows.size, Size(0))
+  for at, row in rows {
+    invariant is_within(pair_of, rows.size)
+
+    pair_of[row] = at
+  }
+
+  for row, parts in own.rows {
+    invariant every _, pairs in holders { is_within(pairs, rows.size) }
+
+    for id in parts {
+      if cases.has(id) { holders.get_or_insert(id, []).push(pair_of[row]) }
+    }
+  }
+
+  holders
 }
 
 fn is_enum(outline: Outline, id: PartId) -> Bool {

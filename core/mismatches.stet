@@ -26,44 +26,85 @@ fn Matcher.unmatched(self, groups: [Group]) -> List<Group> {
   if rests.is_empty() or rests.size == groups.size { return rests }
 
   (rough, close) = (@signing(:rough), @signing(:close))
-  var open_to = Map<(Side, Signature), List<Size>>()
+  var unsure = Unsure {}
   for at, group in groups {
+    invariant @has_unsure(unsure)
+
     if not group.is_balanced() or @is_alike(close, group) { continue }
+    unsure.groups[at] = group
     for (side, signature) in @signatures(rough, group) {
-      open_to.get_or_insert((side.other(), signature), []).push(at)
+      unsure.by_stand_in.get_or_insert((side.other(), signature), []).push(at)
     }
   }
 
-  if open_to.is_empty() { return rests }
-  var joined = Set<Size>()
-  rests.map(rest => {
-    var listed = Group {}, unread: List<Group> = [rest]
-    while unread.pop() is some(group) {
-      listed.left.extend(group.left)
-      listed.right.extend(group.right)
-      for offered in @signatures(rough, group) {
-        for at in open_to.swap_remove(offered) else [] {
-          if not joined.has(at) { unread.push(groups[at]) }
-          joined.add(at)
-        }
+  if unsure.groups.is_empty() { return rests }
+  var widened = List<Group>()
+  for at, rest in rests {
+    invariant @has_unsure(unsure) and widened.size == at
+    invariant every group in widened { @has_group(:rows, group) }
+
+    widened.push(@with_doubts(rest, rough, edit unsure))
+  }
+
+  widened
+}
+
+// The balanced groups whose sides aren't closely alike, and that aren't listed yet.
+data Unsure {
+  groups: Map<Size, Group> = Map(),
+  // For a row's side and rough signature, the keys of the groups that it could stand in for.
+  by_stand_in: Map<(Side, Signature), List<Size>> = Map(),
+}
+
+spec fn Matcher.has_unsure(self, unsure: Unsure) -> Bool {
+  every _, group in unsure.groups { @has_group(:rows, group) }
+}
+
+// Once a group is listed, its own rows may put further ones in doubt.
+fn Matcher.with_doubts(self, rest: Group, rough: Signing, edit unsure: Unsure) -> Group {
+  proved require @has_group(:rows, rest) and @is_signing(rough) and @has_unsure(unsure)
+  claim @has_group(:rows, result) and @has_unsure(unsure)
+
+  var listed = Group {}, unread: List<Group> = [rest]
+  while unread.pop() is some(group) {
+    invariant @has_group(:rows, listed) and @has_unsure(unsure)
+    invariant every each in unread { @has_group(:rows, each) }
+
+    listed.left.extend(group.left)
+    listed.right.extend(group.right)
+    for stand_in in @signatures(rough, group) {
+      keys = unsure.by_stand_in.swap_remove(stand_in) else continue
+      for key in keys {
+        if unsure.groups.swap_remove(key) is some(doubted) { unread.push(doubted) }
       }
     }
+  }
 
-    Group { left: listed.left.sorted(), right: listed.right.sorted() }
-  })
+  Group { left: listed.left.sorted(), right: listed.right.sorted() }
+}
+
+spec fn Matcher.is_signing(self, signing: Signing) -> Bool {
+  signing.left.size == @count(:fields, :left) and signing.right.size == @count(:fields, :right)
 }
 
 fn Matcher.is_alike(self, signing: Signing, group: Group) -> Bool {
-  marks = group.marks((side, row) => @signature(signing, side, row).marks)
-  marks.left.sorted() == marks.right.sorted()
+  proved require @is_signing(signing) and @has_group(:rows, group)
+
+  left = group.left.map(row => @signature(signing, :left, row).marks)
+  left.sorted() == group.right.map(row => @signature(signing, :right, row).marks).sorted()
 }
 
 fn Matcher.signatures(self, signing: Signing, group: Group) -> List<(Side, Signature)> {
+  proved require @is_signing(signing) and @has_group(:rows, group)
+
   group.left.map(row => (Side.left, @signature(signing, :left, row)))
     + group.right.map(row => (Side.right, @signature(signing, :right, row)))
 }
 
 fn Matcher.signature(self, signing: Signing, side: Side, row: Size) -> Signature {
+  proved require @is_signing(signing) and row < @count(:rows, side)
+  claim never panics
+
   all = @row(side, row).flat_map(id => copy signing.on(side)[id])
   var marks = all.filter(mark => mark != other_case).sorted()
   if all.has(other_case) { marks.push(other_case) }
@@ -71,6 +112,8 @@ fn Matcher.signature(self, signing: Signing, side: Side, row: Size) -> Signature
 }
 
 fn Matcher.signing(self, detail: Detail) -> Signing {
+  claim @is_signing(result)
+
   cases = case_names(@sides.left.outline).intersection(case_names(@sides.right.outline))
   var marker = Marker()
   Both {

@@ -63,11 +63,17 @@ fn namesake_levels(outline: Outline, field_of: fn(PartId) -> Text) -> Map<PartId
     field = field_of(id)
     for _, case in variant.children {
       edit namesakes = later.get_or_insert((copy field, copy outline.parts[case].key), [])
-      while namesakes.last() is some(inner) and inner < variant.end {
-        // Another spelling of the name in this variant is no further in.
-        level = (levels.get(inner) else 0) + Int(outline.parts[inner].parent != id)
-        if level > (levels.get(case) else 0) { levels[case] = level }
-        _ = namesakes.pop()
+
+      // Another spelling of the name in this variant is no further in.
+      if namesakes.last() is some(other) and outline.parts[other].parent == id {
+        if levels.get(other) is some(level) { levels[case] = level }
+        continue
+      }
+
+      inside = namesakes.split_off(namesakes.partition_point(each => each >= variant.end))
+      if inside.map(inner => levels.get(inner) else 0).max() is some(deepest) {
+        levels[case] = deepest
+        levels.increment(case)
       }
 
       namesakes.push(case)
