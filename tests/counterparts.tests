@@ -1,11 +1,11 @@
 // For types that were reshaped without changing the order of their cases, so that each sample's
 // right counterpart is the other type's sample in the same position.
-import shapes { Shape, compare }
+import shapes { Hint, Shape, compare }
 import ./model { Maker, choices, samples }
 
 // Expects a tie, or plans that pair every case rightly. Returns true for plans.
-pub fn expect_no_exchange(edit maker: Maker, left: Shape, right: Shape) -> Bool {
-  verdict = compare(left, maker.shuffled(right), allow_wandering: true)
+pub fn expect_no_exchange(edit maker: Maker, left: Shape, right: Shape, hints: [Hint] = []) -> Bool {
+  verdict = compare(left, maker.shuffled(right), hints, allow_wandering: true)
   :same(plans) = verdict else {
     expect verdict is :ambiguous(_)
     return false

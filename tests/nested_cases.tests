@@ -1,6 +1,6 @@
 // A reshaped value has just one right counterpart, however often the names of the cases are used
 // again further in. A plan has to give that one.
-import shapes { Hint, Shape, Value, compare, parse, same_case }
+import shapes { Hint, Shape, Value, compare, parse, same_case, same_field }
 import ./counterparts { cases_of, expect_no_exchange }
 import ./helpers { has_rule, outcome, summary }
 import ./model { Maker, samples }
@@ -86,7 +86,13 @@ test "an absent level and the level none are a tie if the other type has just on
   expect_converted(setting, right, absent, `{ level: unset }`, [hint])
 }
 
-test "so are they in capitals, if style is ignored" {
+test "a hint that only pairs the two fields leaves that tie" {
+  expect outcome(setting, `{ rank: <unset | none | low | high> }`, [same_field("level", "rank")])
+    == "ambiguous: cases [level.none] [level.some, level.some.none] could each be any of "
+      + "[rank.unset] [rank.none]"
+}
+
+test "those are a tie in capitals too, if style is ignored" {
   left = parse(`{ level: <NONE | LOW | HIGH>? }`)
   right = parse(`{ level: <UNSET | NONE | LOW | HIGH> }`)
   expect summary(compare(left, right, ignore_style: true))
@@ -172,6 +178,9 @@ test "however outer and inner cases are reshaped, they're paired rightly or tied
       (left, right) = (beside_id(outer), reshaped(edit maker, outer, how))
       decided += Int(expect_no_exchange(edit maker, left, right))
       _ = expect_no_exchange(edit maker, right, left)
+      if how is :flattened | :outer_cases_renamed {
+        _ = expect_no_exchange(edit maker, left, right, [same_field("r", "r")])
+      }
     }
   }
 
