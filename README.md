@@ -72,9 +72,10 @@ one side have says nothing, and the order of fields and cases never counts.
 - **An outer and an inner case of one name,** in one field or in fields of one name, could be taken
   for each other. So a clue only goes by the outer one if it finds both in the other type too.
   `{ level: <none | low>? }` against `{ level: <unset | none | low> }` is a tie, since either `none`
-  could be the one that's left. The limit is that cases in fields of different names are told apart
-  by those names. So `{ a: <x | y: { b: <x | z> }> }` against `<x | y: { a: <x | z> }>`, where the
-  inner field has taken the outer one's name, exchanges the two cases called `x`.
+  could be the one that's left. It stays one if a field hint just pairs the two fields. The limit is
+  that cases in fields of different names are told apart by those names. So
+  `{ a: <x | y: { b: <x | z> }> }` against `<x | y: { a: <x | z> }>`, where the inner field has
+  taken the outer one's name, exchanges the two cases called `x`.
 - **A field's name that one type repeats more often** on the way to a choice is no clue to cases,
   except as the name of the field that they're in. So if P has a field called `billing`, each case
   of P stays itself in `{ billing: P }`, or there's a tie. A whole place can still mislead if the

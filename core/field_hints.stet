@@ -8,6 +8,7 @@ import ./expansion { Expansion }
 import ./groups { Both, Fact, Group, Mark, Marker, Side }
 import ./groups_spec { are_below, is_below }
 import ./hint { BadHint, Hint, find_part }
+import ./nested_cases { Repeats, repeated_cases }
 import ./outline { Outline, PartId }
 
 // A part that a hint names. `marks` has an item for it and for each part inside it, which say what
@@ -30,6 +31,13 @@ pub fn FieldHints.new(outlines: Both<Outline>, hints: [Hint], reading: Reading) 
     fails BadHint {
   claim if hints.is_empty() { succeeds and result.is_empty() }
 
+  no_repeats = Both { left: Map<PartId, Repeats>(), right: Map<PartId, Repeats>() }
+  repeats = if hints.any(hint => hint is :field(_, _)) {
+    Both { left: repeated_cases(outlines.left), right: repeated_cases(outlines.right) }
+  } else {
+    no_repeats
+  }
+
   var hinted = Map<Size, Both<Hinted>>(), marker = Marker()
   for index, hint in hints {
     :field(left_place, right_place) = hint else continue
@@ -41,9 +49,14 @@ pub fn FieldHints.new(outlines: Both<Outline>, hints: [Hint], reading: Reading) 
       (left, right) = (outlines.left.parts[left].parent, outlines.right.parts[right].parent)
     }
 
+    // An outer case's place could be that of its inner namesake in the other part. Then only cases
+    // with as many levels of namesakes are alike.
+    is_nested = has_outer_case(outlines.left, left, repeats.left)
+      or has_outer_case(outlines.right, right, repeats.right)
+    counted = if is_nested { repeats } else { no_repeats }
     hinted[index] = Both {
-      left: describe(outlines.left, left, index, edit marker),
-      right: describe(outlines.right, right, index, edit marker),
+      left: describe(outlines.left, left, index, counted.left, edit marker),
+      right: describe(outlines.right, right, index, counted.right, edit marker),
     }
   }
 
@@ -68,7 +81,23 @@ fn file_by_part(hinted: Map<Size, Both<Hinted>>) -> Both<Map<PartId, List<Size>>
   by_part
 }
 
-fn describe(outline: Outline, top: PartId, index: Size, edit marker: Marker) -> Hinted {
+fn has_outer_case(outline: Outline, top: PartId, repeats: Map<PartId, Repeats>) -> Bool {
+  proved require top < outline.parts.size
+
+  for id in top + 1..outline.parts[top].end {
+    if repeats.get(id) is some(case) and case.is_outer { return true }
+  }
+
+  false
+}
+
+fn describe(
+  outline: Outline,
+  top: PartId,
+  index: Size,
+  repeats: Map<PartId, Repeats>,
+  edit marker: Marker,
+) -> Hinted {
   depth = outline.route(top).size
   var marks = List<List<Mark>>(), has_choices = false
   for id in top..outline.parts[top].end {
@@ -78,7 +107,7 @@ fn describe(outline: Outline, top: PartId, index: Size, edit marker: Marker) -> 
     if part.is_choice() and id != top {
       var words: List<Text> = ["choice {index}"]
       words.extend(outline.keys_to(id)[depth..])
-      facts.push(Fact { words })
+      facts.push(Fact { words, time: repeats.get(id)?.levels else 0 })
       has_choices = true
     }
 

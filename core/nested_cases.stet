@@ -6,7 +6,7 @@ import ./names { Basis }
 import ./outline { Outline, PartId }
 
 // How a case's name is repeated inside its variant.
-data Repeats {
+pub data Repeats {
   levels: Int = 0,         // How many levels of namesakes it has there, in any field.
   is_outer: Bool = false,  // Whether one is in the same field, or in a field of the same name.
 }
@@ -22,20 +22,24 @@ pub type Nesting {
 // plans can come of it.
 pub fn find_nestings(sides: Both<Expansion>) -> Both<Nesting>? {
   if sides.left.rows.size != sides.right.rows.size { return none }
-  (left, right) = (outer_cases(sides.left.outline), outer_cases(sides.right.outline))
-  if left.is_empty() and right.is_empty() { return none }
+  (left, right) = (repeated_cases(sides.left.outline), repeated_cases(sides.right.outline))
+  if not (left.any((_, case) => case.is_outer) or right.any((_, case) => case.is_outer)) {
+    return none
+  }
+
   Both { left: Nesting(sides.left, left), right: Nesting(sides.right, right) }
 }
 
-fn outer_cases(outline: Outline) -> Set<PartId> {
-  Set.of(namesake_levels(outline, id => copy outline.parts[outline.nearest_field(id)].key).keys())
+// The cases that have namesakes inside their variants.
+pub fn repeated_cases(outline: Outline) -> Map<PartId, Repeats> {
+  all = namesake_levels(outline, _ => "")
+  if all.is_empty() { return Map() }
+  outer = namesake_levels(outline, id => copy outline.parts[outline.nearest_field(id)].key)
+  Map.of_pairs(all.map((id, levels) => (id, Repeats { levels, is_outer: outer.has(id) })))
 }
 
-fn Nesting.new(own: Expansion, outer: Set<PartId>) -> Nesting {
+fn Nesting.new(own: Expansion, take cases: Map<PartId, Repeats>) -> Nesting {
   outline = own.outline
-  cases = Map.of_pairs(namesake_levels(outline, _ => "")
-    .map((id, levels) => { (id, Repeats { levels, is_outer: outer.has(id) }) }))
-
   var basics = Map<PartId, Repeats>(), row_counts = Map<PartId, Int>()
   for id, part in outline.parts {
     if part.kind is not :basic(_) { continue }

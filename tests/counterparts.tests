@@ -4,7 +4,12 @@ import shapes { Hint, Shape, compare }
 import ./model { Maker, choices, samples }
 
 // Expects a tie, or plans that pair every case rightly. Returns true for plans.
-pub fn expect_no_exchange(edit maker: Maker, left: Shape, right: Shape, hints: [Hint] = []) -> Bool {
+pub fn expect_no_exchange(
+  edit maker: Maker,
+  left: Shape,
+  right: Shape,
+  hints: [Hint] = [],
+) -> Bool {
   verdict = compare(left, maker.shuffled(right), hints, allow_wandering: true)
   :same(plans) = verdict else {
     expect verdict is :ambiguous(_)

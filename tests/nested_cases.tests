@@ -197,3 +197,9 @@ test "a variant that's factored out in just one case isn't exchanged there" {
   right = `<p: { r: <ok: <ok | err> | err> } | q: <ok: { r: <ok | err> } | err>>`
   expect has_rule(`{ k: <p | q>, r: <ok: <ok | err> | err> }`, right, "[k.q, r.err] => [q, q.err]")
 }
+
+test "a field hint still takes outer cases along where both parts have inner ones" {
+  (left, right) = (`{ a: T??, b: T?? }`, `{ a: { x: T? }?, b: { x: T? }? }`)
+  rule = "[a.none, b.some, b.some.none] => [a.some, a.some.x.none, b.none]"
+  expect has_rule(left, right, rule, [same_field("a", "b"), same_field("b", "a")])
+}
