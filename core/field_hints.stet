@@ -35,7 +35,7 @@ pub fn FieldHints.new(outlines: Both<Outline>, hints: [Hint], reading: Reading) 
   repeats = if hints.any(hint => hint is :field(_, _)) {
     Both { left: repeated_cases(outlines.left), right: repeated_cases(outlines.right) }
   } else {
-    no_repeats
+    copy no_repeats
   }
 
   var hinted = Map<Size, Both<Hinted>>(), marker = Marker()

@@ -63,9 +63,17 @@ fn namesake_levels(outline: Outline, field_of: fn(PartId) -> Text) -> Map<PartId
   // For each name, the later cases that aren't inside another of that name, with the nearest last.
   var later = Map<(Text, Text), List<PartId>>(), levels = Map<PartId, Int>()
   for id, variant in reverse outline.parts {
+    invariant every _, cases in later {
+      every case in cases { case < outline.parts.size }
+    }
+
     if variant.kind is not :variant | :optional { continue }
     field = field_of(id)
     for _, case in variant.children {
+      invariant every _, cases in later {
+        every each in cases { each < outline.parts.size }
+      }
+
       edit namesakes = later.get_or_insert((copy field, copy outline.parts[case].key), [])
 
       // Another spelling of the name in this variant is no further in.
@@ -143,13 +151,15 @@ fn Nesting.count(
   marks: [List<Mark>],
   wanted: Set<Leveled>,
 ) -> Map<Leveled, i128> {
-  var counts = Map<Leveled, i128>()
+  var counts = Map<Leveled, List<Int>>()
   for id, held in marks {
     for mark in held {
       key = (mark, @level(basis, id))
-      if wanted.has(key) { counts.get_or_insert(key, 0) += @row_counts.get(id) else 0 }
+      if wanted.has(key) {
+        counts.get_or_insert(key, []).push(@row_counts.get(id) else 0)
+      }
     }
   }
 
-  counts
+  Map.of_pairs(counts.map((key, by_part) => (key, by_part.sum(count => i128(count)))))
 }
