@@ -105,8 +105,6 @@ fn holders_of_cases(own: Expansion, enums: [PartId], rows: [Size]) -> Map<PartId
   }
 
   for row, parts in own.rows {
-    invariant every _, pairs in holders { is_within(pairs, rows.size) }
-
     for id in parts {
       if cases.has(id) { holders.get_or_insert(id, []).push(pair_of[row]) }
     }

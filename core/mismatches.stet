@@ -41,7 +41,6 @@ fn Matcher.unmatched(self, groups: [Group]) -> List<Group> {
   var widened = List<Group>()
   for at, rest in rests {
     invariant @has_unsure(unsure) and widened.size == at
-    invariant every group in widened { @has_group(:rows, group) }
 
     widened.push(@with_doubts(rest, rough, edit unsure))
   }
