@@ -271,8 +271,8 @@ and that a Shape built by hand isn't too deep for the stack.
   those that don't fit always are. So `keep_whole` never leaves undecided what's decided without it.
   That it decides larger types too is only tested.
 - **No list of cases that's made is larger than the limit.**
-- **Unless you allow it, no basic field wanders,** in either direction, with hints or without. That
-  no enum does is only tested, unless it's kept whole.
+- **Unless you allow it, no basic field wanders,** in either direction, with hints or without. For
+  an enum that isn't kept whole, that's only tested.
 - **Without hints, a type that has twins gets no plans,** since pairing them would be arbitrary.
   Twins are two fields of one case that have the same basic type and are nested in just the same
   way, and whose places differ only in names that the other type doesn't use anywhere. So `a` and
@@ -311,9 +311,9 @@ With examples, and with random types against a plain model:
   basic fields and enums that would wander, with all their places, and `allow_wandering` changes no
   other answer.
 - `keep_whole` keeps just the fields that are described above, and answers as if they were basic,
-  apart from the two ways of falling back. A field that both types have in one place stays there. It
-  gives no plans or ties for types that differ, and finds one changed field or case in types that
-  are far too large in full.
+  apart from the two ways of falling back. A field that both types have in one place stays there,
+  however each says that it may be absent. It gives no plans or ties for types that differ, and
+  finds one changed field or case in types that are far too large in full.
 - With `ignore_style`, types in any mix of styles get the answer that they'd get in one style, shown
   in their own spelling. With `keep_whole` too, it keeps just the fields that are described above.
 - Each value meets exactly one of `rules()`, and following that rule gives what `convert` does.

@@ -123,7 +123,7 @@ pub fn compare(
     plan.have_naming(plans, if ignore_style { :any_style } else { :exact })
   }
 
-  // Unless it's allowed, no field wanders in either direction.
+  // Unless it's allowed, no basic field wanders in either direction. For enums, that's only tested.
   claim if not allow_wandering and succeeds and result is :same(plans) {
     not plans.forward.has_wanderer() and not plans.backward.has_wanderer()
   }
