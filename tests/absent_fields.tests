@@ -91,7 +91,7 @@ fn random_maybes(edit maker: Maker, names: [Text]) -> Shape {
 fn held_names(case: Case) -> List<Text> { case.fields.map(field => copy field.place[0]).sorted() }
 
 // What a user would answer who wants each field to keep its name, in the tie's own words.
-fn answer(tie: Tie) -> Hint {
+fn hint_for(tie: Tie) -> Hint {
   match tie {
     :fields(left, right) => {
       to = right.first_where(place => place[0] == left[0][0]) else panic("its namesake is taken")
@@ -116,7 +116,7 @@ test "a value keeps its name if each tie is answered that way, whatever its case
   (left, right) = (random_maybes(edit maker, names), random_maybes(edit maker, names))
   for _ in 0..20 {
     :ambiguous(ties) = compare(left, right, hints) else break
-    hints.push(answer(any_of(edit maker, ties)))
+    hints.push(hint_for(any_of(edit maker, ties)))
   }
 
   expect_names_kept(left, right, hints)

@@ -1,5 +1,5 @@
 import shapes { same_case }
-import ./helpers { outcome }
+import ./helpers/answers { outcome }
 
 test "a hint settles a tie between cases" {
   expect outcome("<yes | no>", "<on | off>", [same_case("yes", "on")])

@@ -1,6 +1,6 @@
 // A refusal has to show the place that it's about, even if a name in it is empty.
 import shapes { Hint, Place, Shape, Value, compare, parse, same_field }
-import ./helpers { outcome }
+import ./helpers/answers { outcome }
 
 test "an empty name is shown when a hint is refused" {
   expect outcome(`{ a: T }`, `{ a: T }`, [same_field("", "a")])

@@ -1,18 +1,22 @@
 // An enum is a variant with two or more cases, all bare. It goes to another if changing its choice
 // alone always changes just that one's. It wanders if it does so in one pair of cases, but not in
 // another pair that has both.
-import shapes { Hint, Value, Verdict, compare, parse, same_case, same_field }
+import shapes { Hint, Value, Verdict, same_case, same_field }
+import ./helpers/answers { Options, verdict_of }
 
 // In each type, B stands for a Boolean.
-fn verdict_of(
+fn with_booleans(
   left: Str,
   right: Str,
   hints: [Hint] = [],
-  allow_wandering: Bool = false,
-  keep_whole: Bool = false,
+  options: Options = Options {},
 ) -> Verdict {
-  (from, to) = (left.replace("B", "<true | false>"), right.replace("B", "<true | false>"))
-  compare(parse(from), parse(to), hints, allow_wandering: allow_wandering, keep_whole: keep_whole)
+  verdict_of(
+    left.replace("B", "<true | false>"),
+    right.replace("B", "<true | false>"),
+    hints,
+    options,
+  )
 }
 
 const maybe_admin = `{ admin: B?, active: B }`
@@ -26,12 +30,13 @@ fn converted(verdict: Verdict, take admin: Value?) -> Text {
 }
 
 test "a Boolean whose place would depend on the value is a tie" {
-  expect verdict_of(maybe_admin, maybe_active, keep_whole: each(false, true))
-    is :ambiguous([:wandering(["active"], [["admin"], ["active", "some"]])])
+  expect with_booleans(maybe_admin, maybe_active, options: Options {
+    keep_whole: each(false, true),
+  }) is :ambiguous([:wandering(["active"], [["admin"], ["active", "some"]])])
 }
 
 test "it gets plans once wandering is allowed" {
-  verdict = verdict_of(maybe_admin, maybe_active, allow_wandering: true)
+  verdict = with_booleans(maybe_admin, maybe_active, options: Options { allow_wandering: true })
   expect converted(verdict, none) == `{ admin: true, active: none }`
   expect converted(verdict, Value.case("false", Value.unit()))
     == `{ admin: false, active: some(true) }`
@@ -39,13 +44,14 @@ test "it gets plans once wandering is allowed" {
 
 test "hints that keep each Boolean in one place settle it" {
   hints = [same_field("active", "admin"), same_field("admin", "active")]
-  verdict = verdict_of(maybe_admin, maybe_active, hints, keep_whole: each(false, true))
+  verdict =
+    with_booleans(maybe_admin, maybe_active, hints, Options { keep_whole: each(false, true) })
   expect converted(verdict, Value.case("false", Value.unit()))
     == `{ admin: true, active: some(false) }`
 }
 
 test "an enum that's repeated in each case of a variant doesn't wander" {
-  expect verdict_of(`{ a: B, k: <x | y> }`, `<x: { a: B } | y: { a: B }>`) is :same(_)
+  expect with_booleans(`{ a: B, k: <x | y> }`, `<x: { a: B } | y: { a: B }>`) is :same(_)
 }
 
 test "nor do two that are combined into one" {
@@ -55,13 +61,13 @@ test "nor do two that are combined into one" {
     same_case("a.false b.true", "s"),
   ]
 
-  expect verdict_of(`{ a: B, b: B }`, "<n | e | s | w>", hints) is :same(_)
+  expect with_booleans(`{ a: B, b: B }`, "<n | e | s | w>", hints) is :same(_)
 }
 
 test "an enum wanders if it only sometimes goes to its one place" {
   both = `{ a: B, k: <x | y | z> }`
   hints = [same_case("a.true k.x", "a.true k.y"), same_case("a.true k.y", "a.true k.x")]
-  :ambiguous([tie]) = verdict_of(both, both, hints) else panic("there should be one tie")
+  :ambiguous([tie]) = with_booleans(both, both, hints) else panic("there should be one tie")
   expect tie == :wandering(["a"], [["a"]])
   expect "{tie}".starts_with("field a would go to a only sometimes, so its place would depend on ")
 }
@@ -76,6 +82,6 @@ test "an enum goes to another even if each of its cases is renamed" {
     same_case("admin.none", "active.none"),
   ]
 
-  expect verdict_of(maybe_admin, right, hints)
+  expect with_booleans(maybe_admin, right, hints)
     is :ambiguous([:wandering(["active"], [["admin"], ["active", "some"]])])
 }

@@ -1,9 +1,6 @@
 import random
 import shapes { Hint, Shape, Value, compare, parse, same_case, same_field }
-import ./helpers { has_rule, outcome, wide }
-
-const impossible = "can't be followed: it contradicts the basic types or an earlier hint"
-const disagree = "can't be followed: the cases aren't paired to suit it, which a case hint may mend"
+import ./helpers/answers { disagree, has_rule, impossible, outcome, wide }
 
 test "a hint settles a tie between fields, and overrules names" {
   expect outcome(`{ a: T, b: T }`, `{ x: T, y: T }`, [same_field("a", "y")])

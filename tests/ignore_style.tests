@@ -1,17 +1,8 @@
 // Examples of `ignore_style`.
-import shapes { Hint, Misfit, Plans, Shape, Value, Verdict, compare, parse, same_case, same_field }
-import ./helpers { outcome, summary }
+import shapes { Misfit, Shape, Value, Verdict, compare, parse, same_case, same_field }
+import ./helpers/answers { Options, outcome, plans_of, summary, verdict_of }
 
-fn loosely(left: Str, right: Str, hints: [Hint] = []) -> Text {
-  (left_shape, right_shape) = (parse(left), parse(right))
-  verdict = compare(left_shape, right_shape, hints, ignore_style: true) catch bad { return "{bad}" }
-  summary(verdict)
-}
-
-fn plans_of(left: Shape, right: Shape) -> Plans {
-  :same(plans) = compare(left, right, ignore_style: true) else panic("they should be the same")
-  plans
-}
+const any_style = Options { ignore_style: true }
 
 fn record_of(fields: [(Text, Text)]) -> Value {
   Value.of_fields(fields.map(((name, text)) => (copy name, Value.basic(text))))
@@ -25,7 +16,7 @@ const snake = `{ user_id: Id, order_id: Id, created_at: Time, updated_at: Time }
 const camel = `{ orderId: Id, userId: Id, UpdatedAt: Time, CreatedAt: Time }`
 
 test "records that differ only in style are the same" {
-  plans = plans_of(parse(snake), parse(camel))
+  plans = plans_of(verdict_of(snake, camel, options: any_style))
   expect plans.forward.rules().size == 1
 
   before =
@@ -40,7 +31,7 @@ test "without the option, those records have two ties" {
 }
 
 test "a plan refuses a value that's spelled in another style" {
-  plans = plans_of(parse(snake), parse(camel))
+  plans = plans_of(verdict_of(snake, camel, options: any_style))
   mixed = record_of([("userId", "1"), ("order_id", "2"), ("created_at", "3"), ("updated_at", "4")])
   expect plans.forward.convert(mixed) fails Misfit { place: ["userId"], problem: :unknown_field }
 }
@@ -50,13 +41,14 @@ test "the README's example" {
   expect outcome(left, right).starts_with("ambiguous: fields user_id, order_id could each be ")
 
   order = record_of([("user_id", "1"), ("order_id", "2")])
-  expect "{plans_of(parse(left), parse(right)).forward.convert(order)}"
-    == `{ orderId: "2", userId: "1" }`
+  plans = plans_of(verdict_of(left, right, options: any_style))
+  expect "{plans.forward.convert(order)}" == `{ orderId: "2", userId: "1" }`
 }
 
 test "cases are paired across styles" {
   left = parse(`{ status: <in_progress | on_hold | done> }`)
-  plans = plans_of(left, parse(`{ Status: <DONE | ON_HOLD | IN_PROGRESS> }`))
+  plans =
+    plans_of(compare(left, parse(`{ Status: <DONE | ON_HOLD | IN_PROGRESS> }`), ignore_style: true))
   expect plans.forward.rules().size == 3
   expect plans.forward.convert(with_case("status", "on_hold")) == with_case("Status", "ON_HOLD")
   expect plans.forward.convert(with_case("status", "ON_HOLD")) fails Misfit {
@@ -65,81 +57,89 @@ test "cases are paired across styles" {
   }
 
   cases = Map.of(["done", "on-hold", "in-progress"], name => (Text(name), Shape.unit()))
-  by_hand = plans_of(left, :record(Map.of_pairs([("Status", Shape.variant(cases))])))
+  by_hand = plans_of(
+    compare(left, :record(Map.of_pairs([("Status", Shape.variant(cases))])), ignore_style: true)
+  )
   expect by_hand.forward.convert(with_case("status", "on_hold")) == with_case("Status", "on-hold")
 }
 
 const addresses = `{ bill_to: { zip_code: Zip }, ship_to: { zip_code: Zip } }`
 
 test "the names of groups count across styles" {
-  expect loosely(addresses, `{ addresses: { shipTo: { zipCode: Zip }, billTo: { zipCode: Zip } } }`)
+  expect outcome(
+    addresses,
+    `{ addresses: { shipTo: { zipCode: Zip }, billTo: { zipCode: Zip } } }`,
+    options: any_style,
+  )
     == "[] => [], ship_to.zip_code -> addresses.shipTo.zipCode, "
       + "bill_to.zip_code -> addresses.billTo.zipCode"
 }
 
 test "a name isn't split into words" {
-  expect loosely(addresses, `{ bill_to_zip_code: Zip, ship_to_zip_code: Zip }`)
+  expect outcome(addresses, `{ bill_to_zip_code: Zip, ship_to_zip_code: Zip }`, options: any_style)
     == "ambiguous: fields bill_to.zip_code, ship_to.zip_code could each be any of "
       + "bill_to_zip_code, ship_to_zip_code"
 }
 
 test "fields that are really renamed are still a tie" {
   left = `{ user_id: Id, order_id: Id, shop_id: Id }`
-  expect loosely(left, `{ userId: Id, purchaseRef: Id, storeRef: Id }`)
+  expect outcome(left, `{ userId: Id, purchaseRef: Id, storeRef: Id }`, options: any_style)
     == "ambiguous: fields order_id, shop_id could each be any of purchaseRef, storeRef"
 }
 
 test "a hint comes before names, and is spelled as its own type is" {
   (left, right) = (`{ user_id: Id, order_id: Id }`, `{ userId: Id, orderId: Id }`)
-  expect loosely(left, right, [same_field("user_id", "orderId")])
+  expect outcome(left, right, [same_field("user_id", "orderId")], any_style)
     == "[] => [], order_id -> userId, user_id -> orderId"
-  expect loosely(left, right, [same_field("userId", "userId")])
+  expect outcome(left, right, [same_field("userId", "userId")], any_style)
     == "hints[0] can't be followed: the left type has no userId"
-  expect loosely("<no_one | All>", "T?", [same_case("no_one", "NONE")])
+  expect outcome("<no_one | All>", "T?", [same_case("no_one", "NONE")], any_style)
     == "hints[0] can't be followed: the right type has no NONE"
 }
 
 test "basic types are compared exactly" {
-  expect loosely(`{ user_id: Id }`, `{ userId: ID }`)
+  expect outcome(`{ user_id: Id }`, `{ userId: ID }`, options: any_style)
     == "different: only on the left: [user_id: Id] only on the right: [userId: ID]"
 }
 
 test "names single out the extra case across styles" {
-  expect loosely("<on_hold | in_progress | sent_back>", "<InProgress | OnHold>")
+  expect outcome("<on_hold | in_progress | sent_back>", "<InProgress | OnHold>", options: any_style)
     == "different: only on the left: [sent_back]"
 }
 
 test "an optional's none and some count across styles" {
-  expect loosely(`{}?`, "<Some | NONE>") == "[none] => [NONE]; [some] => [Some]"
+  expect outcome(`{}?`, "<Some | NONE>", options: any_style) == "[none] => [NONE]; [some] => [Some]"
 }
 
 test "names inside the parts of a field hint count across styles" {
   left = `{ a: <on_hold | done>, b: <on_hold | done> }`
   right = `{ A: <DONE | OnHold>, B: <DONE | OnHold> }`
-  expect loosely(left, right, [same_field("a", "B")])
+  expect outcome(left, right, [same_field("a", "B")], any_style)
     .contains("[a.on_hold, b.done] => [A.DONE, B.OnHold]")
 }
 
 test "names that contradict each other across styles settle nothing" {
   left = `{ home: { phone: T }, work: { email: T } }`
-  expect loosely(left, `{ Home: { Fax: T }, Work: { Phone: T } }`)
+  expect outcome(left, `{ Home: { Fax: T }, Work: { Phone: T } }`, options: any_style)
     == "ambiguous: fields home.phone, work.email could each be any of Home.Fax, Work.Phone"
 }
 
 test "two spellings of a name in one record or variant are a tie, which a hint settles" {
   fields = `{ user_id: Id, userId: Id }`
-  expect loosely(fields, fields)
+  expect outcome(fields, fields, options: any_style)
     == "ambiguous: fields user_id, userId could each be any of user_id, userId"
-  expect loosely(fields, fields, [same_field("userId", "userId")]) == outcome(fields, fields)
+  expect outcome(fields, fields, [same_field("userId", "userId")], any_style)
+    == outcome(fields, fields)
 
   cases = "<on_hold | OnHold | done>"
-  expect loosely(cases, cases)
+  expect outcome(cases, cases, options: any_style)
     == "ambiguous: cases [on_hold] [OnHold] could each be any of [on_hold] [OnHold]"
-  expect loosely(cases, cases, [same_case("OnHold", "OnHold")]) == outcome(cases, cases)
+  expect outcome(cases, cases, [same_case("OnHold", "OnHold")], any_style) == outcome(cases, cases)
 }
 
 test "two spellings of a name are no tie if their basic types differ" {
-  expect loosely(`{ id: Id, ID: Text }`, `{ id: Text, ID: Id }`) == "[] => [], ID -> id, id -> ID"
+  expect outcome(`{ id: Id, ID: Text }`, `{ id: Text, ID: Id }`, options: any_style)
+    == "[] => [], ID -> id, id -> ID"
 }
 
 fn kept(left: Str, right: Str) -> Verdict {

@@ -1,17 +1,12 @@
 // Examples of `keep_whole`. In each type, M stands for forty optional fields.
 import shapes {
-  BadHint, Field, Hint, Misfit, Plans, Shape, Sizes, Value, Verdict, compare, default_size_limit,
-  parse, same_case, same_field,
+  BadHint, Field, Hint, Misfit, Shape, Sizes, Value, Verdict, compare, default_size_limit, parse,
+  same_case, same_field,
 }
-import ./helpers { outcome, parse_with_m, summary, wide }
+import ./helpers/answers { outcome, parse_with_m, plans_of, summary, wide }
 
 fn kept(left: Str, right: Str, hints: [Hint] = [], limit: Size = default_size_limit) -> Verdict {
   compare(parse_with_m(left), parse_with_m(right), hints, limit, keep_whole: true)
-}
-
-fn plans_of(left: Str, right: Str, hints: [Hint] = []) -> Plans {
-  :same(plans) = kept(left, right, hints) else panic("they should be the same")
-  plans
 }
 
 // The verdict on one line, without the fields of M, or their moves to the same place.
@@ -40,7 +35,7 @@ const beside = `{ M, paid: <card: { number: N } | cash> }`
 const inside = `<card: { M, number: N } | cash: { M }>`
 
 test "forty optional fields move into each case of a variant" {
-  plans = plans_of(beside, inside)
+  plans = plans_of(kept(beside, inside))
   expect plans.forward.rules().map(rule => rule.moves.size) == [41, 40]
   expect plans.backward.rules().map(rule => rule.moves.size) == [41, 40]
 
@@ -52,7 +47,7 @@ test "forty optional fields move into each case of a variant" {
 }
 
 test "a wrong value in a kept field is refused with its full place" {
-  plans = plans_of(beside, inside)
+  plans = plans_of(kept(beside, inside))
   wrong = Value.optional(Value.unit())
   expect plans.forward.convert(record_of_m([("f7", wrong), ("paid", bare("cash"))])) fails Misfit {
     place: ["f7", "some"],
@@ -81,7 +76,7 @@ test "an optional with no partner is still expanded" {
     == "[deleted_at.none] => [state.live], seen_at -> seen_at; [deleted_at.some] => "
       + "[state.deleted], seen_at -> seen_at, deleted_at.some -> state.deleted"
 
-  plans = plans_of(left, right)
+  plans = plans_of(kept(left, right))
   expect plans.backward.rules().size == 2
   expect plans.forward.convert(record_of_m([
     ("seen_at", present("8")),
@@ -143,7 +138,7 @@ test "types with no values are the same" {
 
 test "where one type spells out a kept field, the answer is that without the option" {
   (left, right) = (`{ a: T?, k: <x | y> }`, `{ v: <x: { a: T? } | y: <none | some: T>> }`)
-  expect plans_of(left, right).forward.rules().size == 4
+  expect plans_of(kept(left, right)).forward.rules().size == 4
   expect summary(kept(left, right)) == outcome(left, right)
 
   (wide_left, wide_right) = (`{ M,` + left[1..], `{ M,` + right[1..])
@@ -151,7 +146,7 @@ test "where one type spells out a kept field, the answer is that without the opt
     == summary(compare(parse_with_m(wide_left), parse_with_m(wide_right)))
   expect kept(wide_left, wide_right) is :too_large(_)
   hint = same_case("a.some k.x", "v.x.a.some")
-  expect plans_of(wide_left, wide_right, [hint]).forward.rules().size == 4
+  expect plans_of(kept(wide_left, wide_right, [hint])).forward.rules().size == 4
 }
 
 test "a hint reaches inside a field that would be kept" {
@@ -179,7 +174,7 @@ test "rules and ties give a kept field's type" {
     == "ambiguous: cases [k.p, a: <n | y: T?>] [k.q, a: <n | y: T?>] could each be any of "
       + "[r, r.a: <n | y: T?>] [s, s.a: <n | y: T?>]"
 
-  rule = plans_of(left, right, [same_case("k.p", "r")]).forward.rules()[0]
+  rule = plans_of(kept(left, right, [same_case("k.p", "r")])).forward.rules()[0]
   expect rule.from.fields == [Field { place: ["a"], basic_type: "<n | y: T?>" }]
 }
 
@@ -200,8 +195,8 @@ test "an ordinary order is undecided in full, and has a rule for each way to pay
   ledger =
     `<card: { D, number: Text } | bank: { D, iban: Text } | cash: { D }>`.replace("D", details)
   expect compare(parse(shop), parse(each(shop[..], ledger[..]))) is :too_large(_)
-  expect plans_of(shop, ledger).forward.rules().size == 3
-  expect plans_of(shop, shop).forward.rules().size == 1
+  expect plans_of(kept(shop, ledger)).forward.rules().size == 3
+  expect plans_of(kept(shop, shop)).forward.rules().size == 1
 }
 
 test "a field hint brings a renamed field within the limit, if it names the field itself" {
@@ -231,7 +226,7 @@ test "field hints still exchange those two, in one rule" {
 
 test "a field stays in its group when an optional moves past the group" {
   left = `{ M, billing: { zip: Z? }, shipping: { zip: Z }? }`
-  rules = plans_of(left, `{ M, billing: { zip: Z }?, shipping: { zip: Z? } }`).forward.rules()
+  rules = plans_of(kept(left, `{ M, billing: { zip: Z }?, shipping: { zip: Z? } }`)).forward.rules()
   expect rules.size == 4
   expect rules.all(rule => rule.moves.all(move => move.from[0] == move.to[0]))
 }

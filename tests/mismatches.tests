@@ -1,6 +1,6 @@
 // A mismatch has to list the cases that were added, even if it lists other candidates too.
 import shapes { Case, Place, Shape, compare, parse, same_case, same_field }
-import ./helpers { outcome }
+import ./helpers/answers { outcome }
 import ./kept_model { parts_of, replaced, with_member }
 import ./model { Maker, choices, samples }
 import ./trials { any_of, is_small }

@@ -1,6 +1,6 @@
 // Whichever clue it comes from, a plan mustn't take a field from `home` to `work` by its name while
 // it treats another field in those groups as renamed. The first could as well be the renamed one.
-import shapes { Place, Plan, Shape, Value, compare, parse }
+import shapes { Place, Shape, Value, compare, parse }
 import ./model { Maker, part_at }
 import ./trials { any_of }
 

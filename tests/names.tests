@@ -1,5 +1,5 @@
 import shapes { compare, parse, same_field }
-import ./helpers { has_rule, outcome }
+import ./helpers/answers { has_rule, outcome }
 
 test "fields are paired by name, and not by position" {
   expect outcome(`{ a: T, b: T }`, `{ b: T, a: T }`) == "[] => [], b -> b, a -> a"

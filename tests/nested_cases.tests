@@ -2,7 +2,7 @@
 // again further in. A plan has to give that one.
 import shapes { Hint, Shape, Value, compare, parse, same_case, same_field }
 import ./counterparts { cases_of, expect_no_exchange }
-import ./helpers { has_rule, outcome, summary }
+import ./helpers/answers { has_rule, outcome, summary }
 import ./model { Maker, samples }
 
 fn nested_variant(edit maker: Maker, depth: Int) -> Map<Text, Shape> {

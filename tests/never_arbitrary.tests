@@ -1,6 +1,7 @@
 // A pairing is arbitrary if it depends on something that means nothing, such as the order that
 // fields are written in. So each test changes such a thing, and expects the same outcome.
 import shapes { Case, Hint, Place, Shape, Tie, Value, compare }
+import ./helpers/answers { Options, compare_with }
 import ./model { Maker, choices, contents, renamed, samples }
 import ./style_model { with_clashes }
 import ./trials { any_of, is_small, pair_with_alike_fields, random_hints, related_pair }
@@ -13,40 +14,17 @@ fn random_pair(edit maker: Maker) -> (Shape, Shape) {
 
 // All that a comparison says, in a form that doesn't depend on the order of anything. Respelled
 // names are given as they were.
-fn meaning(
-  left: Shape,
-  right: Shape,
-  hints: [Hint],
-  allow_wandering: Bool = false,
-  keep_whole: Bool = false,
-  ignore_style: Bool = false,
-) -> List<Text> {
-  verdict = compare(
-    left,
-    right,
-    hints,
-    allow_wandering: allow_wandering,
-    keep_whole: keep_whole,
-    ignore_style: ignore_style,
-  ) catch bad {
-    return ["{bad}"]
-  }
-
+fn meaning(left: Shape, right: Shape, hints: [Hint], options: Options = Options {}) -> List<Text> {
+  verdict = compare_with(left, right, hints, options) catch bad { return ["{bad}"] }
   lines: List<Text> = match verdict {
     :same(plans) => samples(left).map(value => {
       converted = plans.forward.convert(value) catch misfit { panic("{misfit}") }
       moves = contents(converted).map(((text, place)) => "{text} -> {place}")
       "{as_set(choices(value))} => {as_set(choices(converted))} {as_set(moves)}"
     })
-    :ambiguous(ties) if not allow_wandering and ties[0] is :wandering(_, _) => {
-      ties.map(tie => tie_text(tie)) + meaning(
-        left,
-        right,
-        hints,
-        allow_wandering: true,
-        keep_whole: keep_whole,
-        ignore_style: ignore_style,
-      )
+    :ambiguous(ties) if not options.allow_wandering and ties[0] is :wandering(_, _) => {
+      allowed = Options { ..options, allow_wandering: true }
+      ties.map(tie => tie_text(tie)) + meaning(left, right, hints, allowed)
     }
     :ambiguous(ties) => ties.map(tie => tie_text(tie))
     :different(mismatches) =>
@@ -145,8 +123,8 @@ test "neither order nor spelling has any effect with fields kept" (seed: u64) {
   hints = random_hints(edit maker, left, right)
   for count in 0..=hints.size {
     other_hints = hints[..count].map(hint => respelled_hint(hint, seed))
-    expect meaning(other_left, other_right, other_hints, keep_whole: true)
-      == meaning(left, right, hints[..count], keep_whole: true)
+    expect meaning(other_left, other_right, other_hints, Options { keep_whole: true })
+      == meaning(left, right, hints[..count], Options { keep_whole: true })
   }
 }
 
@@ -157,10 +135,10 @@ test "order has no effect where one type has several spellings of a name" (seed:
   if not is_small(left) { return }
   (other_left, other_right) = (maker.shuffled(left), maker.shuffled(right))
   hints = random_hints(edit maker, left, right)
-  keep_whole = each(false, true)
+  options = Options { keep_whole: each(false, true), ignore_style: true }
   for count in 0..=hints.size {
-    expect meaning(other_left, other_right, hints[..count], false, keep_whole, ignore_style: true)
-      == meaning(left, right, hints[..count], false, keep_whole, ignore_style: true)
+    expect meaning(other_left, other_right, hints[..count], options)
+      == meaning(left, right, hints[..count], options)
   }
 }
 

@@ -1,6 +1,6 @@
 // Tries `keep_whole` on random types, against the model and against the answers without it.
 import shapes { Hint, Place, Plan, Shape, Value, compare, default_size_limit, parse }
-import ./helpers { parse_with_m, summary }
+import ./helpers/answers { Options, answer, in_detail, parse_with_m }
 import ./kept_model {
   Part, flipped, kept_fields, parts_of, replaced, with_basic_fields, with_member,
 }
@@ -8,45 +8,13 @@ import ./model { Maker, choices, contents, is_of, part_at, polynomial, samples }
 import ./style_model { restyled }
 import ./trials { any_of, is_small, pair_with_alike_fields, random_hints }
 
-// All that a comparison says. Each rule's moves are in the order of the right type.
-fn answer(
-  left: Shape,
-  right: Shape,
-  hints: [Hint],
-  limit: Size,
-  keep_whole: Bool,
-  ignore_style: Bool,
-) -> Text {
-  verdict = compare(
-    left,
-    right,
-    hints,
-    limit,
-    keep_whole: keep_whole,
-    ignore_style: ignore_style,
-  ) catch bad {
-    return "{bad}"
-  }
-
-  match verdict {
-    :same(plans) =>
-      "{summary(verdict)} {plans.backward.rules().map(rule => "{rule.from} {rule.to}")}"
-    :too_large(sizes) => "undecided: {sizes}"
-    else => summary(verdict)
-  }
-}
-
-fn expected_answer(
-  left: Shape,
-  right: Shape,
-  hints: [Hint],
-  limit: Size,
-  ignore_style: Bool,
-) -> Text {
+// What the model says that `keep_whole` should answer, given the other options.
+fn expected_answer(left: Shape, right: Shape, hints: [Hint], options: Options) -> Text {
+  ignore_style = options.ignore_style
   basic_left = with_basic_fields(left, kept_fields(left, right, hints, ignore_style))
   basic_right = with_basic_fields(right, kept_fields(right, left, flipped(hints), ignore_style))
-  kept = answer(basic_left, basic_right, hints, limit, false, ignore_style)
-  full = answer(left, right, hints, limit, false, ignore_style)
+  kept = answer(basic_left, basic_right, hints, options, in_detail)
+  full = answer(left, right, hints, options, in_detail)
   if kept.starts_with("different") and polynomial(left) == polynomial(right) { return full }
   if kept.starts_with("hints[") and not full.starts_with("undecided") { return full }
   kept
@@ -83,9 +51,10 @@ fn expect_as_if_basic(edit maker: Maker, left: Shape, right: Shape, ignore_style
   if not is_small(left) { return }
   hints = alike_hints(edit maker, left, right) + random_hints(edit maker, left, right)
   for count in 0..=hints.size {
-    for limit in [default_size_limit, Size(maker.below(100))] {
-      expect answer(left, right, hints[..count], limit, true, ignore_style)
-        == expected_answer(left, right, hints[..count], limit, ignore_style)
+    for size_limit in [default_size_limit, Size(maker.below(100))] {
+      options = Options { size_limit, ignore_style }
+      expect answer(left, right, hints[..count], Options { ..options, keep_whole: true }, in_detail)
+        == expected_answer(left, right, hints[..count], options)
     }
   }
 }

@@ -1,5 +1,6 @@
 // Tries `ignore_style` on random types, against the answers for types that are all in one style.
 import shapes { Case, Hint, Misfit, Place, Shape, Verdict, compare, parse }
+import ./helpers/answers { Options, answer, in_detail }
 import ./kept_model { parts_of }
 import ./model { Maker, is_of, polynomial, renamed, samples }
 import ./style_model { restyled, restyled_hint, unstyled, with_clashes }
@@ -21,10 +22,11 @@ fn with_presence(shape: Shape) -> Shape {
 }
 
 // All that a comparison says, with the style taken out.
-fn answer(left: Shape, right: Shape, hints: [Hint], ignore_style: Bool) -> Text {
-  verdict = compare(left, right, hints, ignore_style: ignore_style) catch bad { return "{bad}" }
-  expect_own_spelling(verdict, left, right)
-  unstyled(if verdict is :same(plans) { "{plans.forward.rules()}" } else { "{verdict}" })
+fn without_style(left: Shape, right: Shape, hints: [Hint], ignore_style: Bool) -> Text {
+  answer(left, right, hints, Options { ignore_style }, verdict => {
+    expect_own_spelling(verdict, left, right)
+    unstyled(in_detail(verdict))
+  })
 }
 
 fn expect_own_spelling(verdict: Verdict, left: Shape, right: Shape) {
@@ -60,8 +62,8 @@ test "types in any mix of styles get the answer that they'd get in one style" (s
   hints = random_hints(edit maker, left, right)
   styled_hints = hints.map(hint => restyled_hint(hint, styled_left, styled_right))
   for count in 0..=hints.size {
-    expect answer(styled_left, styled_right, styled_hints[..count], true)
-      == answer(left, right, hints[..count], false)
+    expect without_style(styled_left, styled_right, styled_hints[..count], true)
+      == without_style(left, right, hints[..count], false)
   }
 }
 
@@ -79,8 +81,8 @@ test "names that would mislead are set aside in any mix of styles" (seed: u64) {
   )
 
   (left, right) = (parse(left_text), parse(right_text))
-  expect answer(restyled(edit maker, left), restyled(edit maker, right), [], true)
-    == answer(left, right, [], false)
+  expect without_style(restyled(edit maker, left), restyled(edit maker, right), [], true)
+    == without_style(left, right, [], false)
 }
 
 test "the option never changes whether types are the same, and plans keep to their spelling" (

@@ -1,8 +1,6 @@
 // The cases that a hint's parts are in may have the same names as the cases inside those parts.
 import shapes { Value, compare, parse, same_case, same_field }
-import ./helpers { has_rule, outcome }
-
-const disagree = "can't be followed: the cases aren't paired to suit it, which a case hint may mend"
+import ./helpers/answers { disagree, has_rule, outcome }
 
 fn with_results(pattern: Str) -> Text { pattern.replace("R", "<ok: T | err>") }
 

@@ -1,5 +1,5 @@
 import shapes { Sizes, Value, compare, parse }
-import ./helpers { outcome, wide }
+import ./helpers/answers { outcome, wide }
 
 test "a field beside a variant is the same as one inside each case" {
   beside = parse(`{ id: Id, paid: <card: { number: Text } | cash> }`)

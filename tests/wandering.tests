@@ -2,7 +2,7 @@
 // that has both that field and that place.
 import shapes { Hint, Place, Plan, Plans, Shape, Tie, Value, compare, parse, same_case, same_field }
 import ./enum_model { wandering_enums }
-import ./helpers { outcome, summary }
+import ./helpers/answers { Options, outcome, plans_of, summary, verdict_of }
 import ./model { Maker, contents, samples }
 import ./trials { any_of, is_small, pair_with_alike_fields, random_hints, related_pair }
 
@@ -11,15 +11,8 @@ const has_nickname = `{ nickname: Text, name: Text? }`
 const two_phones = `{ home: T?, work: T? }`
 
 fn ties_of(left: Str, right: Str, hints: [Hint] = []) -> List<Tie> {
-  :ambiguous(ties) = compare(parse(left), parse(right), hints) else panic("it should be a tie")
+  :ambiguous(ties) = verdict_of(left, right, hints) else panic("it should be a tie")
   ties
-}
-
-fn plans_of(left: Str, right: Str, hints: [Hint], allow_wandering: Bool = false) -> Plans {
-  :same(plans) = compare(parse(left), parse(right), hints, allow_wandering: allow_wandering)
-    else panic("they should be the same")
-
-  plans
 }
 
 fn present(text: Str) -> Value { :optional(Value.basic(text)) }
@@ -36,7 +29,7 @@ test "a field whose place would depend on the value is a tie, whether names or h
 }
 
 test "a hint that keeps the field in one place settles it" {
-  plan = plans_of(has_name, has_nickname, [same_field("name", "nickname")]).forward
+  plan = plans_of(verdict_of(has_name, has_nickname, [same_field("name", "nickname")])).forward
   unnamed = Value.of_fields([("nickname", absent()), ("name", :basic("Ann"))])
   expect "{plan.convert(unnamed)}" == `{ nickname: "Ann", name: none }`
   named = Value.of_fields([("nickname", present("Nan")), ("name", :basic("Ann"))])
@@ -64,7 +57,7 @@ test "types that can't be converted any other way get plans once wandering is al
   expect ties_of(two_phones, packed, hints)
     == [:wandering(["work", "some"], [["some", "first"], ["some", "kind", "both"]])]
 
-  plan = plans_of(two_phones, packed, hints, allow_wandering: true).forward
+  plan = plans_of(verdict_of(two_phones, packed, hints, Options { allow_wandering: true })).forward
   only_work = Value.of_fields([("home", absent()), ("work", present("7"))])
   expect "{plan.convert(only_work)}" == `some({ first: "7", kind: work })`
   both = Value.of_fields([("home", present("5")), ("work", present("7"))])

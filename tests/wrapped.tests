@@ -1,7 +1,7 @@
 // Putting fields in a group changes no case, even if the group's name is also used further in.
 import shapes { Shape, Value, compare, parse }
 import ./counterparts { expect_no_exchange }
-import ./helpers { outcome }
+import ./helpers/answers { outcome }
 import ./kept_model { parts_of }
 import ./model { Maker }
 import ./trials { any_of, is_small }

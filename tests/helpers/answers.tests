@@ -1,0 +1,83 @@
+// Runs comparisons, and turns their answers into text.
+import shapes { Hint, Plans, Shape, Verdict, compare, default_size_limit, parse }
+
+pub data Options {
+  size_limit: Size = default_size_limit,
+  allow_wandering: Bool = false,
+  keep_whole: Bool = false,
+  ignore_style: Bool = false,
+}
+
+pub fn compare_with(left: Shape, right: Shape, hints: [Hint], options: Options) -> Verdict {
+  Options { size_limit, allow_wandering, keep_whole, ignore_style } = options
+  compare(left, right, hints, size_limit, allow_wandering, keep_whole, ignore_style)
+}
+
+pub fn verdict_of(
+  left: Str,
+  right: Str,
+  hints: [Hint] = [],
+  options: Options = Options {},
+) -> Verdict {
+  compare_with(parse(left), parse(right), hints, options)
+}
+
+pub fn plans_of(take verdict: Verdict) -> Plans {
+  :same(plans) = take verdict else panic("they should be the same")
+  plans
+}
+
+// The refusal of a hint, or else the verdict as `show` gives it.
+pub fn answer(
+  left: Shape,
+  right: Shape,
+  hints: [Hint],
+  options: Options,
+  show: fn(Verdict) -> Text,
+) -> Text {
+  verdict = compare_with(left, right, hints, options) catch bad { return "{bad}" }
+  show(verdict)
+}
+
+// A verdict on one line. For types that are the same, that's the rules of the forward plan.
+pub fn summary(verdict: Verdict) -> Text {
+  :same(plans) = verdict else return "{verdict}".replace("\n  ", " ")
+  plans.forward.rules().map(rule => "{rule}".replace("\n  ", ", ")).sorted().join("; ")
+}
+
+// A verdict with its sizes, or with its plans' rules in the order that they're given.
+pub fn in_detail(verdict: Verdict) -> Text {
+  match verdict {
+    :same(plans) =>
+      "{plans.forward.rules()} {plans.backward.rules().map(rule => "{rule.from} {rule.to}")}"
+    :too_large(sizes) => "undecided: {sizes}"
+    else => "{verdict}"
+  }
+}
+
+// The answer on one line, for types that are written as text.
+pub fn outcome(left: Str, right: Str, hints: [Hint] = [], options: Options = Options {}) -> Text {
+  answer(parse(left), parse(right), hints, options, summary)
+}
+
+pub fn has_rule(left: Str, right: Str, rule: Str, hints: [Hint] = []) -> Bool {
+  outcome(left, right, hints).split_text("; ").any(each => each == rule)
+}
+
+// How `outcome` gives the reasons for refusing a hint.
+pub const impossible = "can't be followed: it contradicts the basic types or an earlier hint"
+
+pub const disagree =
+  "can't be followed: the cases aren't paired to suit it, which a case hint may mend"
+
+// Reads a type in which M stands for the forty fields f1: T? to f40: T?.
+pub fn parse_with_m(text: Str) -> Shape {
+  parse(text.replace("M", List.filled_by(40, n => "f{n + 1}: T?").join(", ")))
+}
+
+// A record of fields f0, f1 and so on, which all have one type.
+pub fn wide(count: Int, field_type: Str) -> Text {
+  var fields = ""
+  for n in 0..count { fields.add("f{n}: {field_type}, ") }
+  "\{ {fields}}"
+}
