@@ -9,7 +9,7 @@ test "every other character still counts" {
   expect Naming.any_style.key(name) == name
 }
 
-test "any name's key is as the ticket words it" (name: Text) {
+test "any name's key has no _ or -, and has A to Z made small" (name: Text) {
   kept = name.bytes.filter(byte => byte != '_' and byte != '-')
   expect Naming.any_style.key(name).bytes
     == kept.map(byte => if 'A' <= byte <= 'Z' { byte + 32 } else { byte })

@@ -1,8 +1,10 @@
 // Two teams give the same names to some fields that may be absent, but each says so in its own way,
 // and at its own depth. Every value has to go to the field of its own name, in every case.
 import shapes { Case, Hint, Place, Shape, Tie, compare, parse }
-import ./model { Maker, contents, samples }
-import ./trials { any_of }
+import ./helpers/builders { absent, record_of }
+import ./helpers/maker { Maker, any_of }
+import ./helpers/parts { contents }
+import ./models/values { samples }
 
 type Spelling = optional | same_cases | optional_or_new_cases
 
@@ -17,14 +19,14 @@ fn maybe(edit maker: Maker, spelling: Spelling, take content: Shape) -> Shape {
 }
 
 // A record with a T at each place, which may be absent from some level on.
-fn record_of(edit maker: Maker, spelling: Spelling, places: [Place]) -> Shape {
+fn maybes_at(edit maker: Maker, spelling: Spelling, places: [Place]) -> Shape {
   var fields = Map<Text, Shape>()
   for place in places {
     level = maker.below(place.size)
     var shape = Shape.basic("T")
     for at, name in reverse place {
       if at == level { shape = maybe(edit maker, spelling, shape) }
-      if at > 0 { shape = :record(Map.of_pairs([(copy name, shape)])) }
+      if at > 0 { shape = record_of([(copy name, shape)]) }
     }
 
     fields[place[0]] = shape
@@ -63,8 +65,8 @@ test "a value keeps its names however absence is spelled, and wherever groups ar
     for _ in 0..5 {
       places = all[..2 + maker.below(2)].map(place => copy place[maker.below(2)..])
       (from, to) = (regrouped(edit maker, places), regrouped(edit maker, places))
-      left = record_of(edit maker, spelling, from)
-      expect_names_kept(left, record_of(edit maker, spelling, to))
+      left = maybes_at(edit maker, spelling, from)
+      expect_names_kept(left, maybes_at(edit maker, spelling, to))
     }
   }
 }
@@ -77,8 +79,8 @@ test "a value keeps its place when optionals move, even if groups and fields sha
   for _ in 0..10 {
     places: List<Place> =
       names[..2 + maker.below(2)].map(group => [copy group, any_of(edit maker, names)])
-    left = record_of(edit maker, :optional, places)
-    expect_names_kept(left, record_of(edit maker, :optional, places))
+    left = maybes_at(edit maker, :optional, places)
+    expect_names_kept(left, maybes_at(edit maker, :optional, places))
   }
 }
 

@@ -1,6 +1,7 @@
 // A refusal has to show the place that it's about, even if a name in it is empty.
 import shapes { Hint, Place, Shape, Value, compare, parse, same_field }
 import ./helpers/answers { outcome }
+import ./helpers/builders { record_of }
 
 test "an empty name is shown when a hint is refused" {
   expect outcome(`{ a: T }`, `{ a: T }`, [same_field("", "a")])
@@ -36,7 +37,7 @@ test "a value's refusal shows every name of the place that doesn't fit" {
   (place, shown) = any_place()
   var shape = Shape.basic("T"), value = Value.unit()
   for name in reverse place {
-    shape = :record(Map.of_pairs([(copy name, shape)]))
+    shape = record_of([(copy name, shape)])
     value = Value.of_fields([(copy name, value)])
   }
 

@@ -3,6 +3,7 @@
 // another pair that has both.
 import shapes { Hint, Value, Verdict, same_case, same_field }
 import ./helpers/answers { Options, verdict_of }
+import ./helpers/builders { bare }
 
 // In each type, B stands for a Boolean.
 fn with_booleans(
@@ -25,7 +26,7 @@ const maybe_active = `{ admin: B, active: B? }`
 // What becomes of an active user.
 fn converted(verdict: Verdict, take admin: Value?) -> Text {
   :same(plans) = verdict else panic("they should be the same")
-  user = Value.of_fields([("admin", :optional(admin)), ("active", :case("true", Value.unit()))])
+  user = Value.of_fields([("admin", :optional(admin)), ("active", bare("true"))])
   "{plans.forward.convert(user)}"
 }
 
@@ -38,16 +39,14 @@ test "a Boolean whose place would depend on the value is a tie" {
 test "it gets plans once wandering is allowed" {
   verdict = with_booleans(maybe_admin, maybe_active, options: Options { allow_wandering: true })
   expect converted(verdict, none) == `{ admin: true, active: none }`
-  expect converted(verdict, Value.case("false", Value.unit()))
-    == `{ admin: false, active: some(true) }`
+  expect converted(verdict, bare("false")) == `{ admin: false, active: some(true) }`
 }
 
 test "hints that keep each Boolean in one place settle it" {
   hints = [same_field("active", "admin"), same_field("admin", "active")]
   verdict =
     with_booleans(maybe_admin, maybe_active, hints, Options { keep_whole: each(false, true) })
-  expect converted(verdict, Value.case("false", Value.unit()))
-    == `{ admin: true, active: some(false) }`
+  expect converted(verdict, bare("false")) == `{ admin: true, active: some(false) }`
 }
 
 test "an enum that's repeated in each case of a variant doesn't wander" {

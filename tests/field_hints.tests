@@ -1,6 +1,7 @@
 import random
 import shapes { Hint, Shape, Value, compare, parse, same_case, same_field }
-import ./helpers/answers { disagree, has_rule, impossible, outcome, wide }
+import ./helpers/answers { disagree, has_rule, impossible, outcome }
+import ./helpers/builders { record_of, wide }
 
 test "a hint settles a tie between fields, and overrules names" {
   expect outcome(`{ a: T, b: T }`, `{ x: T, y: T }`, [same_field("a", "y")])
@@ -114,7 +115,7 @@ test "a hint that's wrong in two ways gets the same reason, whatever the order o
 }
 
 test "a name with a dot in it can be given as a place" {
-  left = Shape.record(Map.of_pairs([("a.b", Shape.basic("T")), ("c", :basic("T"))]))
+  left = record_of([("a.b", Shape.basic("T")), ("c", :basic("T"))])
   hint = Hint.field(["a.b"], ["y"])
   expect compare(left, parse(`{ x: T, y: T }`), [hint]) is :same(_)
 }

@@ -1,7 +1,6 @@
 // README.md's rules for pairing fields by name, written out slowly, and tried on random records.
 import shapes { Place, Shape, compare }
-import ./model { Maker }
-import ./trials { any_of }
+import ./helpers/maker { Maker, any_of }
 
 // Fields that are still candidates for each other.
 data Pool { left: List<Place>, right: List<Place> }
@@ -117,7 +116,7 @@ fn expected(left: [Place], right: [Place]) -> List<Text> {
 fn pool_text(left: [Place], right: [Place]) -> Text { "{left.sorted()} {right.sorted()}" }
 
 fn actual(left: [Place], right: [Place]) -> List<Text> {
-  lines = match compare(record_of(left), record_of(right)) {
+  lines = match compare(fields_at(left), fields_at(right)) {
     :same(plans) => plans.forward.rules()[0].moves.map(move => pool_text([move.from], [move.to]))
     :ambiguous(ties) => ties.map(tie => {
       if tie is :fields(from, to) { pool_text(from, to) } else { "{tie}" }
@@ -129,12 +128,12 @@ fn actual(left: [Place], right: [Place]) -> List<Text> {
 }
 
 // A record with a field of type T at each of these places.
-fn record_of(places: [Place]) -> Shape {
+fn fields_at(places: [Place]) -> Shape {
   if places[0].is_empty() { return :basic("T") }
   var fields = Map<Text, Shape>()
   for place in places {
     inside = places.filter(each => each[0] == place[0]).map(each => copy each[1..])
-    fields[place[0]] = record_of(inside)
+    fields[place[0]] = fields_at(inside)
   }
 
   :record(fields)

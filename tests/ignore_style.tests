@@ -1,16 +1,15 @@
 // Examples of `ignore_style`.
-import shapes { Misfit, Shape, Value, Verdict, compare, parse, same_case, same_field }
+import shapes { Field, Misfit, Shape, Value, Verdict, compare, parse, same_case, same_field }
 import ./helpers/answers { Options, outcome, plans_of, summary, verdict_of }
+import ./helpers/builders { bare, record_of, with_field }
 
 const any_style = Options { ignore_style: true }
 
-fn record_of(fields: [(Text, Text)]) -> Value {
+fn basic_fields(fields: [(Text, Text)]) -> Value {
   Value.of_fields(fields.map(((name, text)) => (copy name, Value.basic(text))))
 }
 
-fn with_case(field: Str, case: Str) -> Value {
-  Value.of_fields([(field, :case(case, Value.unit()))])
-}
+fn with_case(field: Str, case: Str) -> Value { with_field(field, bare(case)) }
 
 const snake = `{ user_id: Id, order_id: Id, created_at: Time, updated_at: Time }`
 const camel = `{ orderId: Id, userId: Id, UpdatedAt: Time, CreatedAt: Time }`
@@ -20,8 +19,8 @@ test "records that differ only in style are the same" {
   expect plans.forward.rules().size == 1
 
   before =
-    record_of([("user_id", "1"), ("order_id", "2"), ("created_at", "3"), ("updated_at", "4")])
-  after = record_of([("userId", "1"), ("orderId", "2"), ("CreatedAt", "3"), ("UpdatedAt", "4")])
+    basic_fields([("user_id", "1"), ("order_id", "2"), ("created_at", "3"), ("updated_at", "4")])
+  after = basic_fields([("userId", "1"), ("orderId", "2"), ("CreatedAt", "3"), ("UpdatedAt", "4")])
   expect plans.forward.convert(before) == after
   expect plans.backward.convert(after) == before
 }
@@ -32,7 +31,8 @@ test "without the option, those records have two ties" {
 
 test "a plan refuses a value that's spelled in another style" {
   plans = plans_of(verdict_of(snake, camel, options: any_style))
-  mixed = record_of([("userId", "1"), ("order_id", "2"), ("created_at", "3"), ("updated_at", "4")])
+  mixed =
+    basic_fields([("userId", "1"), ("order_id", "2"), ("created_at", "3"), ("updated_at", "4")])
   expect plans.forward.convert(mixed) fails Misfit { place: ["userId"], problem: :unknown_field }
 }
 
@@ -40,7 +40,7 @@ test "the README's example" {
   (left, right) = (`{ user_id: Id, order_id: Id }`, `{ orderId: Id, userId: Id }`)
   expect outcome(left, right).starts_with("ambiguous: fields user_id, order_id could each be ")
 
-  order = record_of([("user_id", "1"), ("order_id", "2")])
+  order = basic_fields([("user_id", "1"), ("order_id", "2")])
   plans = plans_of(verdict_of(left, right, options: any_style))
   expect "{plans.forward.convert(order)}" == `{ orderId: "2", userId: "1" }`
 }
@@ -57,9 +57,8 @@ test "cases are paired across styles" {
   }
 
   cases = Map.of(["done", "on-hold", "in-progress"], name => (Text(name), Shape.unit()))
-  by_hand = plans_of(
-    compare(left, :record(Map.of_pairs([("Status", Shape.variant(cases))])), ignore_style: true)
-  )
+  by_hand =
+    plans_of(compare(left, record_of([("Status", Shape.variant(cases))]), ignore_style: true))
   expect by_hand.forward.convert(with_case("status", "on_hold")) == with_case("Status", "on-hold")
 }
 

@@ -1,8 +1,9 @@
 // A caller who's told that a hint is impossible gives it up. So that mustn't be said of a hint that
 // some pairing of the cases would follow, which is found here by trying them all.
 import shapes { Place, Shape, Value, compare }
-import ./model { Maker, choices, contents, part_at, renamed, samples }
-import ./trials { any_of }
+import ./helpers/maker { Maker, any_of }
+import ./helpers/parts { choices, contents, part_at, renamed }
+import ./models/values { samples }
 
 // A case's basic types, and what it has in the hinted part, if it has that part.
 data Sample { types: List<Text>, part: Content? }

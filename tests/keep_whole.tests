@@ -3,7 +3,8 @@ import shapes {
   BadHint, Field, Hint, Misfit, Shape, Sizes, Value, Verdict, compare, default_size_limit, parse,
   same_case, same_field,
 }
-import ./helpers/answers { outcome, parse_with_m, plans_of, summary, wide }
+import ./helpers/answers { outcome, plans_of, summary }
+import ./helpers/builders { bare, parse_with_m, present, record_of, wide }
 
 fn kept(left: Str, right: Str, hints: [Hint] = [], limit: Size = default_size_limit) -> Verdict {
   compare(parse_with_m(left), parse_with_m(right), hints, limit, keep_whole: true)
@@ -18,10 +19,6 @@ fn brief(left: Str, right: Str, hints: [Hint] = []) -> Text {
 
   text
 }
-
-fn present(text: Str) -> Value { :optional(Value.basic(text)) }
-
-fn bare(name: Str) -> Value { :case(name, Value.unit()) }
 
 // A record of M's fields, which are absent unless they're among those given, and any others.
 fn record_of_m(given: [(Text, Value)]) -> Value {
@@ -179,8 +176,8 @@ test "rules and ties give a kept field's type" {
 }
 
 test "a kept field is never paired with a basic type that's named like its type" {
-  left = Shape.record(Map.of_pairs([("a", parse("T?")), ("b", :basic("T?"))]))
-  right = Shape.record(Map.of_pairs([("x", Shape.basic("T?")), ("y", parse("T?"))]))
+  left = record_of([("a", parse("T?")), ("b", :basic("T?"))])
+  right = record_of([("x", Shape.basic("T?")), ("y", parse("T?"))])
   expect summary(compare(left, right, keep_whole: true)) == "[] => [], b -> x, a -> y"
 }
 

@@ -1,9 +1,10 @@
 // A mismatch has to list the cases that were added, even if it lists other candidates too.
 import shapes { Case, Place, Shape, compare, parse, same_case, same_field }
 import ./helpers/answers { outcome }
-import ./kept_model { parts_of, replaced, with_member }
-import ./model { Maker, choices, samples }
-import ./trials { any_of, is_small }
+import ./helpers/maker { Maker, any_of }
+import ./helpers/parts { choices, parts_of, replaced, with_member }
+import ./helpers/trials { is_small }
+import ./models/values { samples }
 
 // The cases on the right that the mismatches list.
 fn listed(left: Shape, right: Shape) -> List<Case> {

@@ -1,14 +1,15 @@
 // Whichever clue it comes from, a plan mustn't take a field from `home` to `work` by its name while
 // it treats another field in those groups as renamed. The first could as well be the renamed one.
 import shapes { Place, Shape, Value, compare, parse }
-import ./model { Maker, part_at }
-import ./trials { any_of }
+import ./helpers/builders { bare }
+import ./helpers/maker { Maker, any_of }
+import ./helpers/parts { part_at }
 
 // A type for the fields, with two of its values.
 data Kind { shape: Shape, on: Value, off: Value }
 
 fn kinds() -> List<Kind> {
-  (yes, no) = (Value.case("yes", Value.unit()), Value.case("no", Value.unit()))
+  (yes, no) = (bare("yes"), bare("no"))
   [
     Kind { shape: parse("T"), on: :basic("1"), off: :basic("0") },
     Kind { shape: parse("T?"), on: :optional(Value.basic("1")), off: :optional(none) },
@@ -30,11 +31,11 @@ fn grouped<T: Copy + Owned>(
   groups: [Text],
   places: [Place],
   field_at: fn(Place) -> T,
-  record_of: fn(Map<Text, T>) -> T,
+  make_record: fn(Map<Text, T>) -> T,
 ) -> T {
-  record_of(Map.of_pairs(groups.map(group => {
+  make_record(Map.of_pairs(groups.map(group => {
     inside = places.filter(place => place[0] == group)
-    (copy group, record_of(Map.of_pairs(inside.map(place => (copy place[1], field_at(place))))))
+    (copy group, make_record(Map.of_pairs(inside.map(place => (copy place[1], field_at(place))))))
   })))
 }
 

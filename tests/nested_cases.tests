@@ -1,9 +1,12 @@
 // A reshaped value has just one right counterpart, however often the names of the cases are used
 // again further in. A plan has to give that one.
 import shapes { Hint, Shape, Value, compare, parse, same_case, same_field }
-import ./counterparts { cases_of, expect_no_exchange }
 import ./helpers/answers { has_rule, outcome, summary }
-import ./model { Maker, samples }
+import ./helpers/builders { bare, record_of }
+import ./helpers/checks { expect_no_exchange }
+import ./helpers/maker { Maker }
+import ./helpers/parts { cases_of }
+import ./models/values { samples }
 
 fn nested_variant(edit maker: Maker, depth: Int) -> Map<Text, Shape> {
   names: List<Text> = ["ok", "err", "late"]
@@ -19,9 +22,7 @@ fn nested_variant(edit maker: Maker, depth: Int) -> Map<Text, Shape> {
   })
 }
 
-fn beside_id(take r: Shape) -> Shape {
-  :record(Map.of_pairs([("id", Shape.basic("Id")), ("r", r)]))
-}
+fn beside_id(take r: Shape) -> Shape { record_of([("id", Shape.basic("Id")), ("r", r)]) }
 
 fn factored(value: Value) -> Value {
   :record(fields) = value else panic("it's a record")
@@ -69,7 +70,7 @@ test "the outer none of a double optional stays the outer one when it's factored
 
 test "a canceled order isn't taken for one that was shipped and then canceled" {
   right = `<shipped: { id: Id, status: <on_way | canceled> } | canceled: { id: Id }>`
-  canceled = with_id("status", :case("canceled", Value.unit()))
+  canceled = with_id("status", bare("canceled"))
   for hints in [List<Hint>(), [same_case("status.canceled", "canceled")]] {
     expect_converted(order, right, canceled, `canceled({ id: "7" })`, hints)
   }
@@ -128,7 +129,7 @@ fn nest_content(edit maker: Maker, depth: Int) -> Shape {
   match maker.below(if depth == 0 { 3 } else { 6 }) {
     0 | 1 => Shape.unit()
     2 => :basic("T")
-    3 => :record(Map.of_pairs([("r", nest(edit maker, depth - 1))]))
+    3 => record_of([("r", nest(edit maker, depth - 1))])
     else => nest(edit maker, depth - 1)
   }
 }
@@ -166,7 +167,7 @@ fn reshaped(edit maker: Maker, outer: Shape, how: Reshaping) -> Shape {
     :flattened => beside_id(flattened(edit maker, outer))
     :outer_cases_renamed =>
       beside_id(:variant(Map.of_pairs(cases.map((name, inner) => ("{name}_", copy inner)))))
-    :outer_field_renamed => :record(Map.of_pairs([("id", Shape.basic("Id")), ("s", outer)]))
+    :outer_field_renamed => record_of([("id", Shape.basic("Id")), ("s", outer)])
   }
 }
 

@@ -2,15 +2,12 @@
 // fields are written in. So each test changes such a thing, and expects the same outcome.
 import shapes { Case, Hint, Place, Shape, Tie, Value, compare }
 import ./helpers/answers { Options, compare_with }
-import ./model { Maker, choices, contents, renamed, samples }
-import ./style_model { with_clashes }
-import ./trials { any_of, is_small, pair_with_alike_fields, random_hints, related_pair }
-
-// Two types, which mostly hold the same information.
-fn random_pair(edit maker: Maker) -> (Shape, Shape) {
-  (left, related) = related_pair(edit maker)
-  (left, if maker.below(4) == 0 { maker.shape() } else { related })
-}
+import ./helpers/builders { record_of }
+import ./helpers/maker { Maker, any_of }
+import ./helpers/parts { choices, contents, renamed }
+import ./helpers/restyling { with_clashes }
+import ./helpers/trials { is_small, pair_with_alike_fields, random_hints, random_pair }
+import ./models/values { samples }
 
 // All that a comparison says, in a form that doesn't depend on the order of anything. Respelled
 // names are given as they were.
@@ -165,7 +162,7 @@ fn with_twins(edit maker: Maker, shape: Shape, twin: Shape) -> Shape {
     :optional(inner) => :optional(with_twins(edit maker, inner, twin))
     :record(fields) => :record(with_twin_members(edit maker, fields, twin))
     :variant(cases) => :variant(with_twin_members(edit maker, cases, twin))
-    :basic(_) => with_twins(edit maker, :record(Map.of_pairs([("a", shape)])), twin)
+    :basic(_) => with_twins(edit maker, record_of([("a", shape)]), twin)
   }
 }
 

@@ -1,8 +1,9 @@
 // Hints come before names. So hints that send shared fields to other fields of their own type have
 // to be followed in every case, however the names point.
 import shapes { Hint, Shape, Value, compare, parse }
-import ./model { Maker, part_at, samples }
-import ./trials { any_of }
+import ./helpers/maker { Maker, any_of }
+import ./helpers/parts { part_at }
+import ./models/values { samples }
 
 const field_types: List<Text> = [
   "T",
@@ -14,7 +15,7 @@ const field_types: List<Text> = [
   `{ x: T?, y: U }`,
 ]
 
-fn record_of(names: [Text], field: Shape) -> Map<Text, Shape> {
+fn all_of_type(names: [Text], field: Shape) -> Map<Text, Shape> {
   Map.of(names, name => (copy name, copy field))
 }
 
@@ -30,10 +31,10 @@ fn expect_reordering_followed(seed: u64, all_cases: [Text], types: [Text]) {
   (names, cases) = (all_names[..2 + maker.below(2)], all_cases[..2 + maker.below(2)])
   field_type = any_of(edit maker, types)
   field = parse(field_type)
-  var shared = record_of(names, field)
-  shared["k"] = :variant(record_of(cases, Shape.unit()))
+  var shared = all_of_type(names, field)
+  shared["k"] = :variant(all_of_type(cases, Shape.unit()))
   beside = maker.shuffled(:record(shared))
-  inside = maker.shuffled(:variant(record_of(cases, :record(record_of(names, field)))))
+  inside = maker.shuffled(:variant(all_of_type(cases, :record(all_of_type(names, field)))))
 
   // A tie would list an optional by its content.
   content: List<Text> = if field_type == "T?" and maker.below(2) == 0 { ["some"] } else { [] }

@@ -1,12 +1,13 @@
 // Tries `keep_whole` on random types, against the model and against the answers without it.
 import shapes { Hint, Place, Plan, Shape, Value, compare, default_size_limit, parse }
-import ./helpers/answers { Options, answer, in_detail, parse_with_m }
-import ./kept_model {
-  Part, flipped, kept_fields, parts_of, replaced, with_basic_fields, with_member,
-}
-import ./model { Maker, choices, contents, is_of, part_at, polynomial, samples }
-import ./style_model { restyled }
-import ./trials { any_of, is_small, pair_with_alike_fields, random_hints }
+import ./helpers/answers { Options, answer, in_detail }
+import ./helpers/builders { parse_with_m }
+import ./helpers/maker { Maker, any_of }
+import ./helpers/parts { Part, choices, contents, part_at, parts_of, replaced, with_member }
+import ./helpers/restyling { restyled }
+import ./helpers/trials { is_small, pair_with_alike_fields, random_hints }
+import ./models/kept_fields { flipped, kept_fields, with_basic_fields }
+import ./models/values { is_of, polynomial, samples }
 
 // What the model says that `keep_whole` should answer, given the other options.
 fn expected_answer(left: Shape, right: Shape, hints: [Hint], options: Options) -> Text {

@@ -1,15 +1,16 @@
 // Tries `ignore_style` on random types, against the answers for types that are all in one style.
 import shapes { Case, Hint, Misfit, Place, Shape, Verdict, compare, parse }
 import ./helpers/answers { Options, answer, in_detail }
-import ./kept_model { parts_of }
-import ./model { Maker, is_of, polynomial, renamed, samples }
-import ./style_model { restyled, restyled_hint, unstyled, with_clashes }
-import ./trials { is_small, random_hints, related_pair }
+import ./helpers/maker { Maker }
+import ./helpers/parts { parts_of, renamed }
+import ./helpers/restyling { restyled, restyled_hint, with_clashes }
+import ./helpers/trials { is_small, random_hints, random_pair }
+import ./models/styles { unstyled }
+import ./models/values { is_of, polynomial, samples }
 
-// Two types, which mostly hold the same information. Some use the names of an optional's cases.
-fn random_pair(edit maker: Maker) -> (Shape, Shape) {
-  (left, related) = related_pair(edit maker)
-  right = if maker.below(4) == 0 { maker.shape() } else { related }
+// Some of these use the names of an optional's cases.
+fn pair_to_restyle(edit maker: Maker) -> (Shape, Shape) {
+  (left, right) = random_pair(edit maker)
   if maker.below(2) == 0 { (left, right) } else { (with_presence(left), with_presence(right)) }
 }
 
@@ -56,7 +57,7 @@ fn places_of(shape: Shape) -> Set<Place> { Set.of(parts_of(shape).map(part => co
 
 test "types in any mix of styles get the answer that they'd get in one style" (seed: u64) {
   var maker = Maker(seed)
-  (left, right) = random_pair(edit maker)
+  (left, right) = pair_to_restyle(edit maker)
   if not is_small(left) { return }
   (styled_left, styled_right) = (restyled(edit maker, left), restyled(edit maker, right))
   hints = random_hints(edit maker, left, right)
@@ -89,7 +90,7 @@ test "the option never changes whether types are the same, and plans keep to the
   seed: u64,
 ) {
   var maker = Maker(seed)
-  (plain_left, plain_right) = random_pair(edit maker)
+  (plain_left, plain_right) = pair_to_restyle(edit maker)
   if not is_small(plain_left) { return }
   left = with_clashes(restyled(edit maker, plain_left, one_in: 3))
   right = restyled(edit maker, with_clashes(plain_right), one_in: 3)

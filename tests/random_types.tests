@@ -1,9 +1,12 @@
 import shapes { BadHint, Case, Hint, Plan, Shape, Tie, Value, compare }
-import ./model { Maker, choices, contents, is_of, part_at, polynomial, renamed, samples }
-import ./style_model { with_clashes }
-import ./trials {
-  answers, any_of, is_small, pair_with_alike_fields, random_hint, random_hints, related_pair,
+import ./helpers/builders { record_of }
+import ./helpers/maker { Maker, any_of }
+import ./helpers/parts { choices, contents, part_at, renamed }
+import ./helpers/restyling { with_clashes }
+import ./helpers/trials {
+  answers, is_small, pair_with_alike_fields, random_hint, random_hints, related_pair,
 }
+import ./models/values { is_of, polynomial, samples }
 
 fn expect_round_trip(there: Plan, back: Plan, from: Shape, to: Shape) {
   for value in samples(from) {
@@ -91,8 +94,8 @@ test "swapping the two types swaps the plans" (seed: u64) {
 test "twin fields with new names are a tie, unless they hold nothing" (seed: u64) {
   var maker = Maker(seed)
   (twin, other) = (maker.shape(), maker.shape(1))
-  left = Shape.record(Map.of_pairs([("v", twin), ("w", twin), ("a", other)]))
-  right = Shape.record(Map.of_pairs([("x", twin), ("y", twin), ("a", other)]))
+  left = record_of([("v", twin), ("w", twin), ("a", other)])
+  right = record_of([("x", twin), ("y", twin), ("a", other)])
   if not is_small(left) { return }
   holds_nothing = polynomial(left).is_empty() or polynomial(twin) == [[]]
   expect (compare(left, maker.reshaped(right), allow_wandering: true) is :ambiguous(_))

@@ -1,7 +1,9 @@
 // People review `rules()` and generate code from it, so it has to say what `convert` does.
 import shapes { Case, Place, Plan, Rule, Shape, Value, compare }
-import ./model { Maker, choices, contents, samples }
-import ./trials { is_small, random_hints, related_pair }
+import ./helpers/maker { Maker }
+import ./helpers/parts { choices, contents, dotted }
+import ./helpers/trials { is_small, random_hints, related_pair }
+import ./models/values { samples }
 
 // What generated code would do: build the value that a rule describes, from the rule alone.
 fn built_by(rule: Rule, value: Value, shape: Shape, place: Place = []) -> Value {
@@ -31,8 +33,6 @@ fn chosen(rule: Rule, place: Place) -> Text {
 
   choice[choice.size - 1]
 }
-
-fn dotted(place: Place) -> Text { place.map(name => ".{name}").join("") }
 
 fn makes_choices(value: Value, case: Case) -> Bool {
   case.choices.map(place => dotted(place)).sorted() == choices(value).sorted()

@@ -1,6 +1,7 @@
 // The cases that a hint's parts are in may have the same names as the cases inside those parts.
 import shapes { Value, compare, parse, same_case, same_field }
 import ./helpers/answers { disagree, has_rule, outcome }
+import ./helpers/builders { bare }
 
 fn with_results(pattern: Str) -> Text { pattern.replace("R", "<ok: T | err>") }
 
@@ -10,7 +11,7 @@ test "hints exchange two fields whose cases are named like the cases around them
   :same(plans) = compare(left, right, [same_field("a", "ok.b"), same_field("a", "err.b")])
     else panic("the hints leave no choice")
 
-  (ok, err) = (Value.case("ok", :basic("1")), Value.case("err", Value.unit()))
+  (ok, err) = (Value.case("ok", :basic("1")), bare("err"))
   before = Value.of_fields([("status", err), ("a", ok), ("b", err)])
   expect plans.forward.convert(before) == :case("err", Value.of_fields([("a", err), ("b", ok)]))
 }

@@ -1,5 +1,6 @@
 import shapes { Sizes, Value, compare, parse }
-import ./helpers/answers { outcome, wide }
+import ./helpers/answers { impossible, outcome }
+import ./helpers/builders { wide }
 
 test "a field beside a variant is the same as one inside each case" {
   beside = parse(`{ id: Id, paid: <card: { number: Text } | cash> }`)

@@ -1,10 +1,12 @@
 // A field wanders if it goes to some place in one pair of cases, but goes elsewhere in another pair
 // that has both that field and that place.
-import shapes { Hint, Place, Plan, Plans, Shape, Tie, Value, compare, parse, same_case, same_field }
-import ./enum_model { wandering_enums }
+import shapes { Hint, Plans, Shape, Tie, Value, compare, parse, same_case, same_field }
 import ./helpers/answers { Options, outcome, plans_of, summary, verdict_of }
-import ./model { Maker, contents, samples }
-import ./trials { any_of, is_small, pair_with_alike_fields, random_hints, related_pair }
+import ./helpers/builders { absent, present, record_of }
+import ./helpers/maker { Maker, any_of }
+import ./helpers/parts { dotted }
+import ./helpers/trials { is_small, pair_with_alike_fields, random_hints, related_pair }
+import ./models/wandering { wanderers }
 
 const has_name = `{ nickname: Text?, name: Text }`
 const has_nickname = `{ nickname: Text, name: Text? }`
@@ -14,10 +16,6 @@ fn ties_of(left: Str, right: Str, hints: [Hint] = []) -> List<Tie> {
   :ambiguous(ties) = verdict_of(left, right, hints) else panic("it should be a tie")
   ties
 }
-
-fn present(text: Str) -> Value { :optional(Value.basic(text)) }
-
-fn absent() -> Value { :optional(none) }
 
 test "a field whose place would depend on the value is a tie, whether names or hints led there" {
   tie = Tie.wandering(["name"], [["nickname"], ["name", "some"]])
@@ -79,31 +77,10 @@ test "other ties and refusals come before wandering" {
     .starts_with("hints[1] can't be followed")
 }
 
-// That definition, tried on a value of every case. Each line is a basic field or an enum, and all
-// its places.
-fn wanderers(plan: Plan, from: Shape, to: Shape) -> List<Text> {
-  pairs = samples(from).map(value => Map.of_pairs(contents(plan.convert(value))))
-  var lines = Set<Text>()
-  for one in pairs {
-    for field, place in one {
-      if pairs.any(
-        other => other.has(field) and other.values().has(place) and other[field] != place
-      ) {
-        places = Set.of(pairs.filter_map(other => copy other.get(field)))
-        lines.add("{field.cut('@').1 else ""}: {places.keys().sorted()}")
-      }
-    }
-  }
-
-  (lines.keys() + wandering_enums(plan, from, to)).sorted()
-}
-
 fn tie_line(tie: Tie) -> Text {
   :wandering(field, places) = tie else panic("no other tie was left")
   "{dotted(field)}: {places.map(place => dotted(place)).sorted()}"
 }
-
-fn dotted(place: Place) -> Text { place.map(name => ".{name}").join("") }
 
 fn expect_steady(plans: Plans, left: Shape, right: Shape) {
   expect wanderers(plans.forward, left, right).is_empty()
@@ -174,16 +151,17 @@ const with_enums: List<Text> = [
   `{}?`,
 ]
 
-fn record_of(names: [Text], types: [Text]) -> Shape {
-  parse("\{ {List.filled_by(types.size, at => "{names[at]}: {types[at]}").join(", ")} }")
+// A record whose fields have these types, and the first of these names.
+fn typed_fields(names: [Text], types: [Text]) -> Shape {
+  record_of(List.filled_by(types.size, at => (copy names[at], parse(types[at]))))
 }
 
 test "no enum wanders unless that's allowed, and the ties list just those that would" (seed: u64) {
   var maker = Maker(seed)
   types = List.filled_by(2 + maker.below(2), _ => any_of(edit maker, with_enums))
-  left = record_of(["a", "b", "c"], types)
+  left = typed_fields(["a", "b", "c"], types)
   orders: List<List<Text>> = [["a", "b", "c"], ["b", "a", "c"], ["c", "a", "b"]]
-  moved = record_of(any_of(edit maker, orders), types)
+  moved = typed_fields(any_of(edit maker, orders), types)
   right = if maker.below(3) == 0 { maker.reshaped(moved) } else { moved }
   for hints in [List<Hint>(), random_hints(edit maker, left, right)]
       + exchanges(edit maker, left, right) {

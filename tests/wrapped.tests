@@ -1,22 +1,23 @@
 // Putting fields in a group changes no case, even if the group's name is also used further in.
 import shapes { Shape, Value, compare, parse }
-import ./counterparts { expect_no_exchange }
 import ./helpers/answers { outcome }
-import ./kept_model { parts_of }
-import ./model { Maker }
-import ./trials { any_of, is_small }
+import ./helpers/builders { record_of, with_field }
+import ./helpers/checks { expect_no_exchange }
+import ./helpers/maker { Maker, any_of }
+import ./helpers/parts { parts_of }
+import ./helpers/trials { is_small }
 
 const payment = `{ paid: <card: { billing: Address? } | bank: Iban?> }`
-
-fn field(name: Str, take value: Value) -> Value { Value.of_fields([(name, value)]) }
 
 test "a card with no address stays a card in a group called billing" {
   :same(plans) =
     compare(parse(payment), parse("\{ billing: {payment} }")) else panic("they should be the same")
 
   expect plans.forward.rules().size == 4
-  paid = each(Value.case("card", field("billing", :optional(none))), :case("bank", :optional(none)))
-  expect plans.forward.convert(field("paid", paid)) == field("billing", field("paid", paid))
+  paid =
+    each(Value.case("card", with_field("billing", :optional(none))), :case("bank", :optional(none)))
+  expect plans.forward.convert(with_field("paid", paid))
+    == with_field("billing", with_field("paid", paid))
 }
 
 test "so does a card whose billing is yes or no" {
@@ -40,8 +41,6 @@ fn crowded(edit maker: Maker, depth: Int) -> Shape {
     }
   }
 }
-
-fn record_of(fields: [(Text, Shape)]) -> Shape { :record(Map.of_pairs(copy fields)) }
 
 test "a group that's named like a field inside it exchanges no cases" (seed: u64) {
   var maker = Maker(seed), decided = 0

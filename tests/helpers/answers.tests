@@ -69,15 +69,3 @@ pub const impossible = "can't be followed: it contradicts the basic types or an 
 
 pub const disagree =
   "can't be followed: the cases aren't paired to suit it, which a case hint may mend"
-
-// Reads a type in which M stands for the forty fields f1: T? to f40: T?.
-pub fn parse_with_m(text: Str) -> Shape {
-  parse(text.replace("M", List.filled_by(40, n => "f{n + 1}: T?").join(", ")))
-}
-
-// A record of fields f0, f1 and so on, which all have one type.
-pub fn wide(count: Int, field_type: Str) -> Text {
-  var fields = ""
-  for n in 0..count { fields.add("f{n}: {field_type}, ") }
-  "\{ {fields}}"
-}

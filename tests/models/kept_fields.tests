@@ -1,32 +1,9 @@
-// A slow and obvious account of which fields `keep_whole` keeps, in the ticket's words. It calls
-// nothing of the package's.
+// A slow and obvious account of which fields `keep_whole` keeps, as README.md describes them.
+// It calls nothing of the package's.
 import shapes { Hint, Place, Shape }
-import ./model { samples }
-import ./style_model { unstyled }
-
-// `names` is the place without the `some` of any optional.
-pub data Part { place: Place, names: Place, shape: Shape, is_field: Bool }
-
-pub fn parts_of(
-  shape: Shape,
-  place: Place = [],
-  names: Place = [],
-  is_field: Bool = false,
-) -> List<Part> {
-  var parts: List<Part> = [Part { place, names, shape, is_field }]
-  match shape {
-    :basic(_) => {}
-    :record(members) | :variant(members) => for name, member in members {
-      parts.append(parts_of(member, place + [name], names + [name], shape is :record(_)))
-    }
-    :optional(inner) => {
-      parts.append(parts_of(Shape.unit(), place + ["none"], names + ["none"]))
-      parts.append(parts_of(inner, place + ["some"], names))
-    }
-  }
-
-  parts
-}
+import ../helpers/parts { Part, parts_of, replaced }
+import ./styles { unstyled }
+import ./values { samples }
 
 // One type's parts, the other's, and hints that name this one's first. Every hinted place exists.
 data View { own: List<Part>, other: List<Part>, hints: List<Hint>, ignore_style: Bool }
@@ -104,22 +81,6 @@ fn View.is_ruled_out(self, field: Part) -> Bool {
 pub fn kept_fields(own: Shape, other: Shape, hints: [Hint], ignore_style: Bool) -> List<Part> {
   view = View { own: parts_of(own), other: parts_of(other), hints, ignore_style }
   view.own.filter(part => view.is_kept(part))
-}
-
-// The same type, with something else at one place.
-pub fn replaced(shape: Shape, place: [Text], part: Shape) -> Shape {
-  [name, ..] = place else return part
-  match shape {
-    :basic(_) => panic("a basic type has no parts")
-    :optional(inner) => :optional(replaced(inner, place[1..], part))
-    :record(fields) => :record(with_member(fields, name, replaced(fields[name], place[1..], part)))
-    :variant(cases) => :variant(with_member(cases, name, replaced(cases[name], place[1..], part)))
-  }
-}
-
-pub fn with_member(take members: Map<Text, Shape>, name: Str, member: Shape) -> Map<Text, Shape> {
-  members[name] = member
-  members
 }
 
 // The same type, with a basic one for each kept field, named as README.md says that it's shown.

@@ -1,13 +1,8 @@
-// A slow and obvious account of naming styles, in the ticket's words, and random styles to try it
-// on. It calls nothing of the package's.
+// Puts the names of types and hints in random styles.
 import shapes { Hint, Place, Shape }
-import ./model { Maker, renamed }
-
-// Drops underscores and hyphens, and makes the capitals A to Z small.
-pub fn unstyled(text: Str) -> Text {
-  kept = text.bytes.filter(byte => byte != '_' and byte != '-')
-  kept.map(byte => if 'A' <= byte <= 'Z' { byte + 32 } else { byte }).utf8_lossy()
-}
+import ../models/styles { unstyled }
+import ./maker { Maker }
+import ./parts { renamed }
 
 fn in_random_style(edit maker: Maker, name: Str) -> Text {
   var styled = ""

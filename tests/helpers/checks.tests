@@ -1,7 +1,9 @@
 // For types that were reshaped without changing the order of their cases, so that each sample's
 // right counterpart is the other type's sample in the same position.
 import shapes { Hint, Shape, compare }
-import ./model { Maker, choices, samples }
+import ../models/values { samples }
+import ./maker { Maker }
+import ./parts { choices }
 
 // Expects a tie, or plans that pair every case rightly. Returns true for plans.
 pub fn expect_no_exchange(
@@ -22,13 +24,4 @@ pub fn expect_no_exchange(
   }
 
   true
-}
-
-// The cases of a variant or an optional. Any other type has none.
-pub fn cases_of(shape: Shape) -> Map<Text, Shape> {
-  match shape {
-    :variant(cases) => cases
-    :optional(inner) => Map.of_pairs([("none", Shape.unit()), ("some", inner)])
-    else => Map()
-  }
 }

@@ -1,7 +1,26 @@
-// A slow and obvious account of which enums wander, in the ticket's words. It only converts values.
+// A slow and obvious account of which basic fields and enums wander, as README.md describes them.
+// It only converts values.
 import shapes { Plan, Shape }
-import ./kept_model { parts_of }
-import ./model { choices, samples }
+import ../helpers/parts { choices, contents, dotted, parts_of }
+import ./values { samples }
+
+// Each line is a basic field or an enum that wanders, and all the places that it goes to.
+pub fn wanderers(plan: Plan, from: Shape, to: Shape) -> List<Text> {
+  pairs = samples(from).map(value => Map.of_pairs(contents(plan.convert(value))))
+  var lines = Set<Text>()
+  for one in pairs {
+    for field, place in one {
+      if pairs.any(
+        other => other.has(field) and other.values().has(place) and other[field] != place
+      ) {
+        places = Set.of(pairs.filter_map(other => copy other.get(field)))
+        lines.add("{field.cut('@').1 else ""}: {places.keys().sorted()}")
+      }
+    }
+  }
+
+  (lines.keys() + wandering_enums(plan, from, to)).sorted()
+}
 
 // An enum's place, and the places of its cases.
 data Enum { place: Text, cases: List<Text> }
@@ -13,7 +32,7 @@ fn enums_of(shape: Shape) -> List<Enum> {
   parts_of(shape).filter_map(part => {
     :variant(cases) = part.shape else return none
     if cases.size < 2 or cases.any((_, content) => content != Shape.unit()) { return none }
-    place = part.place.map(name => ".{name}").join("")
+    place = dotted(part.place)
     Enum { place, cases: cases.keys().map(name => "{place}.{name}") }
   })
 }
@@ -31,8 +50,7 @@ fn goes_to(pairs: [Pair], pair: Pair, own: Enum, other: Enum) -> Bool {
   })
 }
 
-// Each line is an enum that wanders, and all the places that it goes to.
-pub fn wandering_enums(plan: Plan, from: Shape, to: Shape) -> List<Text> {
+fn wandering_enums(plan: Plan, from: Shape, to: Shape) -> List<Text> {
   pairs = samples(from).map(value => {
     Pair { from: Set.of(choices(value)), to: Set.of(choices(plan.convert(value))) }
   })

@@ -1,6 +1,7 @@
 // Random comparisons, for the tests that try them.
 import shapes { Hint, Place, Shape, Tie, compare }
-import ./model { Maker, renamed }
+import ./maker { Maker, any_of }
+import ./parts { renamed }
 
 // Two types that hold the same information, whose names agree only by chance.
 pub fn related_pair(edit maker: Maker) -> (Shape, Shape) {
@@ -13,6 +14,12 @@ pub fn related_pair(edit maker: Maker) -> (Shape, Shape) {
   })
 
   (left, right)
+}
+
+// Two types, which mostly hold the same information.
+pub fn random_pair(edit maker: Maker) -> (Shape, Shape) {
+  (left, related) = related_pair(edit maker)
+  (left, if maker.below(4) == 0 { maker.shape() } else { related })
 }
 
 // Two types that hold the same information, and mostly have optional or variant fields in common.
@@ -37,10 +44,6 @@ pub fn pair_with_alike_fields(edit maker: Maker) -> (Shape, Shape) {
 
 pub fn is_small(shape: Shape) -> Bool {
   compare(shape, shape, size_limit: 600) is not :too_large(_)
-}
-
-pub fn any_of<T: Copy + Owned>(edit maker: Maker, items: [T]) -> T {
-  items[maker.below(items.size)]
 }
 
 // All the hints that would answer a tie.
