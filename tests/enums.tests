@@ -2,8 +2,8 @@
 // alone always changes just that one's. It wanders if it does so in one pair of cases, but not in
 // another pair that has both.
 import shapes { Hint, Value, Verdict, same_case, same_field }
-import ./helpers/answers { Options, verdict_of }
-import ./helpers/builders { bare }
+import ./helpers/answers { Options, converted_text, plans_of, verdict_of }
+import ./helpers/builders { absent, bare }
 
 // In each type, B stands for a Boolean.
 fn with_booleans(
@@ -23,11 +23,8 @@ fn with_booleans(
 const maybe_admin = `{ admin: B?, active: B }`
 const maybe_active = `{ admin: B, active: B? }`
 
-// What becomes of an active user.
-fn converted(verdict: Verdict, take admin: Value?) -> Text {
-  :same(plans) = verdict else panic("they should be the same")
-  user = Value.of_fields([("admin", :optional(admin)), ("active", bare("true"))])
-  "{plans.forward.convert(user)}"
+fn active_user(take admin: Value?) -> Value {
+  Value.of_fields([("admin", :optional(admin)), ("active", bare("true"))])
 }
 
 test "a Boolean whose place would depend on the value is a tie" {
@@ -38,15 +35,29 @@ test "a Boolean whose place would depend on the value is a tie" {
 
 test "it gets plans once wandering is allowed" {
   verdict = with_booleans(maybe_admin, maybe_active, options: Options { allow_wandering: true })
-  expect converted(verdict, none) == `{ admin: true, active: none }`
-  expect converted(verdict, bare("false")) == `{ admin: false, active: some(true) }`
+  expect converted_text(verdict, active_user(none)) == `{ admin: true, active: none }`
+  expect converted_text(verdict, active_user(bare("false")))
+    == `{ admin: false, active: some(true) }`
+}
+
+test "a Boolean wanders across styles too, with fields kept" {
+  (left, right) = (`{ is_admin: B?, is_active: B }`, `{ isAdmin: B, isActive: B? }`)
+  options = Options { keep_whole: true, ignore_style: true }
+  expect with_booleans(left, right, [], options)
+    is :ambiguous([:wandering(["is_active"], [["isAdmin"], ["isActive", "some"]])])
+
+  allowed = with_booleans(left, right, [], Options { ..options, allow_wandering: true })
+  expect plans_of(allowed).forward.rules().size == 6
+  user = Value.of_fields([("is_admin", absent()), ("is_active", bare("true"))])
+  expect converted_text(allowed, user) == `{ isAdmin: true, isActive: none }`
 }
 
 test "hints that keep each Boolean in one place settle it" {
   hints = [same_field("active", "admin"), same_field("admin", "active")]
   verdict =
     with_booleans(maybe_admin, maybe_active, hints, Options { keep_whole: each(false, true) })
-  expect converted(verdict, bare("false")) == `{ admin: true, active: some(false) }`
+  expect converted_text(verdict, active_user(bare("false")))
+    == `{ admin: true, active: some(false) }`
 }
 
 test "an enum that's repeated in each case of a variant doesn't wander" {

@@ -1,6 +1,6 @@
 // Examples of `ignore_style`.
 import shapes { Field, Misfit, Shape, Value, Verdict, compare, parse, same_case, same_field }
-import ./helpers/answers { Options, outcome, plans_of, summary, verdict_of }
+import ./helpers/answers { Options, converted_text, outcome, plans_of, summary, verdict_of }
 import ./helpers/builders { bare, record_of, with_field }
 
 const any_style = Options { ignore_style: true }
@@ -170,4 +170,18 @@ test "a field whose cases are in another style is expanded, so that its value is
     else panic("they should be the same")
 
   expect plans.forward.convert(with_case("status", "on_hold")) == with_case("Status", "ON_HOLD")
+}
+
+test "a field stays in its group, though one that's spelled like it is in another" {
+  verdict = kept(
+    `{ order: { status: <open | closed> }, ticket: { status: <OPEN | CLOSED> } }`,
+    `{ order: { status: <OPEN | CLOSED> }, ticket: { status: <open | closed> } }`,
+  )
+
+  expect plans_of(verdict).forward.rules().size == 4
+  value = Value.of_fields([
+    ("order", with_case("status", "closed")),
+    ("ticket", with_case("status", "OPEN")),
+  ])
+  expect converted_text(verdict, value) == `{ order: { status: CLOSED }, ticket: { status: open } }`
 }

@@ -234,3 +234,16 @@ test "alike fields in an unrelated group don't exchange a name and a nickname" {
   expect kept(left, "\{ M, {pet}, nickname: Text, name: Text? }")
     is :ambiguous([:wandering(["name"], [["nickname"], ["name", "some"]])])
 }
+
+test "a case keeps its name, though an alike field is in another case" {
+  left = `<buy: { coupon: { code: T }? } | sell: { coupon: T? }>`
+  right = `<buy: { coupon: T? } | sell: { coupon: { code: T }? }>`
+  rules = plans_of(kept(left, right)).forward.rules()
+  expect rules.size == 4
+  expect rules.all(rule => rule.from.choices[0] == rule.to.choices[0])
+}
+
+test "a mismatch lists just the added case, though another spells out an optional" {
+  expect brief(`<a: { n: T? } | b: { n: <none | some: T> }>`, `<a: { n: T? } | b: { n: T? } | c>`)
+    == "different: only on the right: [c]"
+}

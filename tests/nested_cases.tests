@@ -1,8 +1,8 @@
 // A reshaped value has just one right counterpart, however often the names of the cases are used
 // again further in. A plan has to give that one.
 import shapes { Hint, Shape, Value, compare, parse, same_case, same_field }
-import ./helpers/answers { has_rule, outcome, summary }
-import ./helpers/builders { bare, record_of }
+import ./helpers/answers { converted_text, has_rule, outcome, summary, verdict_of }
+import ./helpers/builders { absent, bare, record_of, with_field }
 import ./helpers/checks { expect_no_exchange }
 import ./helpers/maker { Maker }
 import ./helpers/parts { cases_of }
@@ -85,6 +85,15 @@ test "an absent level and the level none are a tie if the other type has just on
   hint = same_case("level.none", "level.unset")
   absent = Value.of_fields([("level", :optional(none))])
   expect_converted(setting, right, absent, `{ level: unset }`, [hint])
+}
+
+test "the two nones of a double optional are a tie if the other type has just one none" {
+  (left, right) = (`{ x: T?? }`, `{ x: <none | null | some: T> }`)
+  expect outcome(left, right)
+    == "ambiguous: cases [x.none] [x.some, x.some.none] could each be any of [x.none] [x.null]"
+
+  hinted = verdict_of(left, right, [same_case("x.none", "x.none")])
+  expect converted_text(hinted, with_field("x", :optional(absent()))) == `{ x: null }`
 }
 
 test "a hint that only pairs the two fields leaves that tie" {

@@ -1,5 +1,5 @@
 // Runs comparisons, and turns their answers into text.
-import shapes { Hint, Plans, Shape, Verdict, compare, default_size_limit, parse }
+import shapes { Hint, Plans, Shape, Value, Verdict, compare, default_size_limit, parse }
 
 pub data Options {
   size_limit: Size = default_size_limit,
@@ -62,6 +62,11 @@ pub fn outcome(left: Str, right: Str, hints: [Hint] = [], options: Options = Opt
 
 pub fn has_rule(left: Str, right: Str, rule: Str, hints: [Hint] = []) -> Bool {
   outcome(left, right, hints).split_text("; ").any(each => each == rule)
+}
+
+// What the forward plan makes of a value.
+pub fn converted_text(verdict: Verdict, value: Value) -> Text {
+  "{plans_of(verdict).forward.convert(value)}"
 }
 
 // How `outcome` gives the reasons for refusing a hint.
