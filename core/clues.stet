@@ -1,7 +1,8 @@
 // The facts about a type's parts that pairings are decided by.
+import ./basis { Basis }
 import ./expansion { Expansion }
 import ./groups { Both, Mark, Marker, Side, agree_on, counted_by_fact, marks_on }
-import ./names { Basis }
+import ./names
 import ./names_spec { are_shared, facts_of, twin_facts }
 import ./nested_cases { Nesting, doubtful_marks, find_nestings }
 import ./outline { Outline, PartId }

@@ -107,15 +107,11 @@ fn Matcher.named_parts(
   own = @sides.on(side)
   parts: List<PartId> = match things {
     :fields => copy members
-    :rows if basis is :held_names => members.flat_map(row => own.basics(row))
+    :rows if basis.reads is :basics => members.flat_map(row => own.basics(row))
     :rows => members.flat_map(row => {
       own.rows[row].filter(id => own.outline.parts[id].kind is :variant | :optional)
     })
   }
 
-  if basis is :each_name | :held_names {
-    parts.map(id => own.outline.nearest_field(id))
-  } else {
-    parts
-  }
+  if basis.words is :each_name { parts.map(id => own.outline.nearest_field(id)) } else { parts }
 }

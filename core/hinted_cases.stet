@@ -54,7 +54,7 @@ fn Matcher.pair_outer_cases_first(self, take refusal: BadHint) -> Pairing fails 
   }
 
   if refusal.problem is :impossible { fail refusal }
-  weak = @last_row_clues.filter(clue => clue.basis is :choice_and_groups)
+  weak = @last_row_clues.filter(clue => for_outer_cases.has(clue.basis))
   row_groups = @group_rows(@row_clues + weak)
   if not row_groups.all(rows => rows.is_pair()) { fail refusal }
   @pair_up(row_groups) catch _ { fail refusal }

@@ -2,6 +2,7 @@
 part contradictions, hinted_cases, matching_proof, mismatches, twins_proof
 
 import ./basic_types { BasicTypes }
+import ./basis { Basis, for_fields, for_outer_cases, for_rows, last_for_rows }
 import ./case_hints { CaseHints }
 import ./clues { Clue, clues_for_rows, like_parts_agree, marks_in }
 import ./clusters { Clusters }
@@ -16,7 +17,7 @@ import ./groups_spec {
   is_together, keeps_apart, next_refined, part_of_whole, refines, times_in,
 }
 import ./hint { BadHint, Hint, partition_by_hints }
-import ./names { Basis, Membership }
+import ./names { Membership }
 import ./naming { Naming }
 import ./outline { Outline, PartId, is_in_order }
 import ./plan { RowPair, have_naming, is_pairing, is_shuffle, keeps_types, links_of, plans_for }
@@ -51,14 +52,14 @@ fn Matcher.new(take sides: Both<Expansion>, hints: [Hint]) -> Matcher fails BadH
 
   outlines = Both { left: sides.left.outline, right: sides.right.outline }
   shared_names = names.shared_names(outlines)
-  var row_clues = clues_for_rows(names.for_rows + names.last_for_rows, sides, shared_names)
-  last_row_clues = row_clues.split_off(names.for_rows.size)
+  var row_clues = clues_for_rows(for_rows + last_for_rows, sides, shared_names)
+  last_row_clues = row_clues.split_off(for_rows.size)
   Matcher {
     basic_types: BasicTypes(sides),
     sides,
     row_clues,
     last_row_clues,
-    field_clues: names.for_fields.map(basis => Clue(basis, outlines, shared_names)),
+    field_clues: for_fields.map(basis => Clue(basis, outlines, shared_names)),
     shared_names,
     case_hints: CaseHints(outlines, hints),
     field_hints: FieldHints(outlines, hints, :exact),

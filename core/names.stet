@@ -2,45 +2,12 @@
 // spelling only counts as far as the caller wants it to.
 part misleading_cases
 
-import ./groups { Both, Fact, Unshared }
+import ./basis { Basis }
+import ./groups { Both, Fact }
 import ./names_spec {
   applies_to, are_shared, facts_of, given_in, in_shared_field, known_in, numbered,
 }
 import ./outline { Outline, PartId }
-
-// What a clue goes by. Where a field's own name overrules the names of its groups, it has to
-// account for every name. If some have no match, it's as likely that the groups were kept and the
-// fields renamed, so that's left as a tie. So is a pairing that `changes_groups`.
-pub table Basis           | unshared: Unshared {
-  place                   | :ignore
-  each_name               | :ignore
-  own_name                | :give_up
-  choice_and_place        | :ignore
-  held_places             | :ignore
-  choice_and_shared_names | :ignore
-  choice_and_own_name     | :give_up
-  choice_alone            | :ignore
-  held_names              | :ignore
-  choice_and_groups       | :ignore
-  presence_alone          | :ignore
-}
-
-// Each list has the strongest first. A clue only works on the ties that those before it have left.
-pub const for_fields: List<Basis> = [:place, :each_name, :own_name]
-
-// A choice's name stays joined to its field's, or `a.yes, b.no` would look like `a.no, b.yes`.
-pub const for_rows: List<Basis> = [
-  :choice_and_place,
-  :held_places,
-  :choice_and_shared_names,
-  :choice_and_own_name,
-  :choice_alone,
-  :held_names,
-]
-
-// These can pair two choices just because neither's field has a namesake, or because both are
-// `some`. That's no reason to overrule a name or a hint, so they come after all of those.
-pub const last_for_rows: List<Basis> = [:choice_and_groups, :presence_alone]
 
 pub fn facts(basis: Basis, outline: Outline, id: PartId, shared: Set<Text>) -> List<Fact> {
   require id < outline.parts.size
@@ -49,18 +16,19 @@ pub fn facts(basis: Basis, outline: Outline, id: PartId, shared: Set<Text>) -> L
 
   if not applies(basis, outline, id, shared) { return [] }
   part = outline.parts[id]
-  match basis {
-    :place => [Fact { words: outline.keys_to(id) }]
-    :held_places => [Fact { words: given_names(outline, id) }]
-    :each_name | :held_names => each_name(given_names(outline, id))
-    :own_name => [Fact { words: own_name(outline, id) }]
-    :choice_and_place => choice(outline.keys_to(part.parent), part.key)
-    :choice_and_shared_names | :choice_and_groups => {
-      choice(field_names(outline, part.parent, shared), part.key)
-    }
-    :choice_and_own_name => choice(own_name(outline, part.parent), part.key)
-    :choice_alone | :presence_alone => choice([], part.key)
+  is_basic = basis.reads is :basics
+  subject = if is_basic { id } else { part.parent }
+  var words: List<Text> = match basis.words {
+    :place => outline.keys_to(subject)
+    :given_place => given_names(outline, subject)
+    :each_name => return each_name(given_names(outline, subject))
+    :own_name => own_name(outline, subject)
+    :shared_names => field_names(outline, subject, shared)
+    :nothing => []
   }
+
+  if not is_basic { words.push(part.key) }
+  [Fact { words }]
 }
 
 // Whether a clue has anything to say about a part.
@@ -69,14 +37,14 @@ fn applies(basis: Basis, outline: Outline, id: PartId, shared: Set<Text>) -> Boo
   claim result == applies_to(basis, outline, id, shared)
 
   part = outline.parts[id]
-  match basis {
-    :place | :each_name | :own_name | :held_places | :held_names => part.kind is :basic(_)
+  match basis.reads {
+    :basics => part.kind is :basic(_)
     _ if not part.is_choice() => false
-    :choice_and_place | :choice_and_own_name => true
-    :choice_and_shared_names => is_in_shared_field(outline, id, shared)
-    :choice_and_groups => not is_in_shared_field(outline, id, shared)
-    :choice_alone => not is_presence(part.key)
-    :presence_alone => is_presence(part.key)
+    :choices => true
+    :shared_choices => is_in_shared_field(outline, id, shared)
+    :other_choices => not is_in_shared_field(outline, id, shared)
+    :presences => is_presence(part.key)
+    :named_choices => not is_presence(part.key)
   }
 }
 
@@ -95,12 +63,6 @@ fn is_in_shared_field(outline: Outline, id: PartId, shared: Set<Text>) -> Bool {
   }
 
   false
-}
-
-// A choice's name, after some words about the variant that it's from.
-fn choice(take words: List<Text>, name: Text) -> List<Fact> {
-  words.push(name)
-  [Fact { words }]
 }
 
 // The names that both types give to a field.

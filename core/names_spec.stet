@@ -1,6 +1,7 @@
 // Why the facts that names give can't tell like parts apart. None of this is compiled.
+import ./basis { Basis }
 import ./groups { Fact }
-import ./names { Basis, is_presence }
+import ./names { is_presence }
 import ./outline { Outline, PartId }
 import ./twins { is_like, say_the_same, uses }
 

@@ -1,8 +1,8 @@
 // Finds the marks by which a clue could take an outer case for an inner one of the same name, as
 // with the two `err`s in `r: <ok: <ok | err> | err>`, or the two `none`s in `r: T??`.
+import ./basis { Basis }
 import ./expansion { Expansion }
 import ./groups { Both, Mark }
-import ./names { Basis }
 import ./outline { Outline, PartId }
 
 // How a case's name is repeated inside its variant.
@@ -134,13 +134,13 @@ fn Nesting.outer_marks(self, basis: Basis, marks: [List<Mark>]) -> Set<Leveled> 
 }
 
 fn Nesting.repeats(self, basis: Basis, id: PartId) -> Repeats {
-  known = if basis is :held_places | :held_names { @basics } else { @cases }
+  known = if basis.reads is :basics { @basics } else { @cases }
   known.get(id) else Repeats {}
 }
 
 // A name that's taken alone is about every case that has it, at any level.
 fn Nesting.level(self, basis: Basis, id: PartId) -> Int {
-  if basis is :choice_alone | :presence_alone | :held_names { return 0 }
+  if basis.words.is_lone_name() { return 0 }
   @repeats(basis, id).levels
 }
 
