@@ -1,10 +1,8 @@
 // The facts about a type's parts that pairings are decided by.
 import ./basis { Basis }
-import ./expansion { Expansion }
 import ./groups { Both, Mark, Marker, Side, agree_on, counted_by_fact, marks_on }
 import ./names
 import ./names_spec { are_shared, facts_of, twin_facts }
-import ./nested_cases { Nesting, doubtful_marks, find_nestings }
 import ./outline { Outline, PartId }
 import ./twins { are_like, is_like }
 
@@ -21,31 +19,7 @@ pub fn Clue.new(basis: Basis, outlines: Both<Outline>, shared: Set<Text>) -> Clu
   right = mark_parts(edit marker, basis, outlines.right, shared)
   proof marks_are_fair(marker, basis, shared, outlines.left, left, outlines.right, right)
   proof marks_are_fair(marker, basis, shared, outlines.right, right, outlines.left, left)
-  clue = Clue { basis, marks: Both { left, right } }
-  if basis is :choice_alone | :presence_alone {
-    clue.ignoring(names.strayed_cases(outlines))
-  } else {
-    clue
-  }
-}
-
-// The clues for rows that go by these bases, without the names that could exchange two cases.
-pub fn clues_for_rows(bases: [Basis], sides: Both<Expansion>, shared: Set<Text>) -> List<Clue> {
-  proved require are_shared(shared, sides.left.outline) and are_shared(shared, sides.right.outline)
-  claim result.size == bases.size
-  claim every clue in result { clue.is_fair(sides.left.outline, sides.right.outline) }
-
-  outlines = Both { left: sides.left.outline, right: sides.right.outline }
-  (nestings, uneven) = (find_nestings(sides), names.uneven_names(outlines, shared))
-  even = shared.difference(uneven)
-  bases.map(basis => {
-    clue = Clue(basis, outlines, even).keeping_levels(nestings)
-    if uneven.is_empty() or basis is not :choice_and_place | :held_places { return clue }
-    clue.ignoring(Both {
-      left: names.look_alikes(basis, outlines.left, uneven),
-      right: names.look_alikes(basis, outlines.right, uneven),
-    })
-  })
+  Clue { basis, marks: Both { left, right } }
 }
 
 fn mark_parts(
@@ -67,28 +41,19 @@ fn mark_parts(
   marks
 }
 
-// The same clue, without any mark that one of these parts has.
-pub fn Clue.ignoring(self, parts: Both<Set<PartId>>) -> Clue {
-  // Both sides lose the same marks, so it's still fair.
-  claim every left: Outline {
-    every right: Outline {
-      if @is_fair(left, right) { result.is_fair(left, right) }
-    }
-  }
-
-  var ignored = Set<Mark>()
-  for side in [Side.left, :right] {
+// Every mark that one of these parts has, as marks to take away from both sides.
+pub fn Clue.marks_held_by(self, parts: Both<Set<PartId>>) -> Both<Set<Mark>> {
+  var all = Set<Mark>()
+  for side in Side.all {
     for id, marks in @marks.on(side) {
-      if parts.on(side).has(id) { ignored.extend(marks) }
+      if parts.on(side).has(id) { all.extend(marks) }
     }
   }
 
-  marks = Both { left: without(@marks.left, ignored), right: without(@marks.right, ignored) }
-  Clue { basis: @basis, marks }
+  Both { left: copy all, right: all }
 }
 
-// The same clue, without the marks that could pair an outer case with an inner one of its name.
-fn Clue.keeping_levels(take self, nestings: Both<Nesting>?) -> Clue {
+pub fn Clue.without(take self, dropped: Both<Set<Mark>>) -> Clue {
   // All the parts on one side lose the same marks, so it's still fair.
   claim every left: Outline {
     every right: Outline {
@@ -96,19 +61,17 @@ fn Clue.keeping_levels(take self, nestings: Both<Nesting>?) -> Clue {
     }
   }
 
-  some(both) = nestings else return self
-  doubtful = doubtful_marks(both, @basis, @marks)
-  if doubtful.left.is_empty() and doubtful.right.is_empty() { return self }
+  if dropped.left.is_empty() and dropped.right.is_empty() { return self }
   marks = Both {
-    left: without(@marks.left, doubtful.left),
-    right: without(@marks.right, doubtful.right),
+    left: all_but(@marks.left, dropped.left),
+    right: all_but(@marks.right, dropped.right),
   }
 
   Clue { basis: @basis, marks }
 }
 
-fn without(marks: [List<Mark>], ignored: Set<Mark>) -> List<List<Mark>> {
-  marks.map(held => held.filter(mark => not ignored.has(mark)))
+fn all_but(marks: [List<Mark>], dropped: Set<Mark>) -> List<List<Mark>> {
+  marks.map(held => held.filter(mark => not dropped.has(mark)))
 }
 
 pub fn Clue.marks_of(self, side: Side, parts: [PartId]) -> List<Mark> {

@@ -1,4 +1,5 @@
 // A type together with its list of cases, and how one of those is shown to a caller.
+import ./groups { Things }
 import ./naming { Naming }
 import ./outline { Outline, PartId, Row, are_in_order, fields_of_row, is_in_order }
 import ./shape { Place, Shape, place_text }
@@ -23,6 +24,11 @@ pub fn Expansion.new(shape: Shape, naming: Naming) -> Expansion {
 }
 
 pub spec fn Expansion.size(self) -> Int { @rows.sum(row => row.size) }
+
+// How many things of this kind there are.
+pub spec fn Expansion.count(self, things: Things) -> Int {
+  if things is :rows { @rows.size } else { @outline.parts.size }
+}
 
 // The case that a row stands for.
 pub spec fn Expansion.term(self, row: Int) -> Term {

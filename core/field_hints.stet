@@ -8,7 +8,7 @@ import ./expansion { Expansion }
 import ./groups { Both, Fact, Group, Mark, Marker, Side }
 import ./groups_spec { are_below, is_below }
 import ./hint { BadHint, Hint, find_part }
-import ./nested_cases { Repeats, repeated_cases }
+import ./pitfalls/nested_cases { Repeats, repeated_cases }
 import ./outline { Outline, PartId }
 
 // A part that a hint names. `marks` has an item for it and for each part inside it, which say what

@@ -28,6 +28,9 @@ pub fn Both.on(self, side: Side) -> read T {
   }
 }
 
+// What the things in a group are: row numbers, or the basic parts of a pair of rows.
+pub type Things = rows | fields
+
 // Things that nothing has told apart so far. Each one's counterpart is on the group's other side.
 pub data Group { left: List<Size> = [], right: List<Size> = [] }
 
@@ -207,12 +210,12 @@ pub fn narrow(
 }
 
 // Narrows one group. Two things are only parted by a mark that the other side has too.
-// `in_doubt` has things on the left that stay with the rest, along with all that they agree with.
+// `held_back` has things on the left that stay with the rest, along with all that they agree with.
 pub fn Group.split(
   self,
   unshared: Unshared,
   take marks: Marks,
-  in_doubt: Set<Size> = Set(),
+  held_back: Set<Size> = Set(),
 ) -> List<Group> {
   proved require @is_marked_by(marks)
   claim refines(result, [self])
@@ -230,7 +233,7 @@ pub fn Group.split(
   keyed = @by_marks(kept)
   proof keyed_together(keyed, self, kept)
   entries = keyed.into_list()
-  parts = gather(entries, in_doubt)
+  parts = gather(entries, held_back)
   proof whole_is_refined(parts, self)
   parts
 }
@@ -261,9 +264,9 @@ fn Group.telling(self, unshared: Unshared, marks: Marks) -> Set<Mark>? {
   telling
 }
 
-// Keeps the groups that are balanced, have marks in common and aren't in doubt, and joins all the
+// Keeps the groups that are balanced, have marks in common and aren't held back, and joins all the
 // others.
-fn gather(take keyed: List<(List<Mark>, Group)>, in_doubt: Set<Size>) -> List<Group> {
+fn gather(take keyed: List<(List<Mark>, Group)>, held_back: Set<Size>) -> List<Group> {
   spec before = (old keyed).map(entry => entry.1)
 
   claim has_same_things(result, before)
@@ -283,7 +286,7 @@ fn gather(take keyed: List<(List<Mark>, Group)>, in_doubt: Set<Size>) -> List<Gr
     }
 
     prove before[..at + 1] == before[..at] + [group]
-    is_sure = not shared.is_empty() and not group.left.any(thing => in_doubt.has(thing))
+    is_sure = not shared.is_empty() and not group.left.any(thing => held_back.has(thing))
     if group.is_balanced() and is_sure {
       groups.push(group)
     } else {

@@ -20,7 +20,7 @@ fn Matcher.find_hinted_cases(self, clues: [Clue], take groups: List<Group>) -> L
     invariant refines(groups, old groups)
 
     groups = @follow_field_hints(groups)
-    groups = @follow_clue_for_hints(clue.ignoring(moved), groups)
+    groups = @follow_clue_for_hints(clue.without(clue.marks_held_by(moved)), groups)
   }
 
   groups

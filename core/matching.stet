@@ -1,25 +1,27 @@
 // Pairs the rows of two expanded types, and then the basic values of each pair of rows.
-part contradictions, hinted_cases, matching_proof, mismatches, twins_proof
+part hinted_cases, matching_proof, mismatches, twins_proof
 
 import ./basic_types { BasicTypes }
-import ./basis { Basis, for_fields, for_outer_cases, for_rows, last_for_rows }
+import ./basis { for_fields, for_outer_cases, for_rows, last_for_rows }
 import ./case_hints { CaseHints }
-import ./clues { Clue, clues_for_rows, like_parts_agree, marks_in }
+import ./clues { Clue, like_parts_agree, marks_in }
 import ./clusters { Clusters }
 import ./enums { wandering_enums }
 import ./expansion { Case, Expansion }
 import ./field_hints { Audit, FieldHints }
 import ./groups {
-  Both, Fact, Group, Mark, Marker, Marks, Side, agree_on, is_sorted_copy, marks_on, narrow,
+  Both, Fact, Group, Mark, Marker, Marks, Side, Things, agree_on, is_sorted_copy, marks_on, narrow,
 }
 import ./groups_spec {
   Two, all_balanced, are_below, each_is_below, has_each_row, has_same_things, is_apart, is_below,
   is_together, keeps_apart, next_refined, part_of_whole, refines, times_in,
 }
 import ./hint { BadHint, Hint, partition_by_hints }
-import ./names { Membership }
+import ./names
 import ./naming { Naming }
 import ./outline { Outline, PartId, is_in_order }
+import ./pitfalls { ClueMaker, held_back, on_unshared }
+import ./pitfalls/moved_fields { Trial }
 import ./plan { RowPair, have_naming, is_pairing, is_shuffle, keeps_types, links_of, plans_for }
 import ./terms { hold_the_same }
 import ./twins { are_like_rows, has_twin_fields, has_twins, is_like, like_parts_have_one_type }
@@ -52,14 +54,13 @@ fn Matcher.new(take sides: Both<Expansion>, hints: [Hint]) -> Matcher fails BadH
 
   outlines = Both { left: sides.left.outline, right: sides.right.outline }
   shared_names = names.shared_names(outlines)
-  var row_clues = clues_for_rows(for_rows + last_for_rows, sides, shared_names)
-  last_row_clues = row_clues.split_off(for_rows.size)
+  maker = ClueMaker(sides, outlines, shared_names)
   Matcher {
+    row_clues: maker.clues(for_rows),
+    last_row_clues: maker.clues(last_for_rows),
+    field_clues: maker.clues(for_fields),
     basic_types: BasicTypes(sides),
     sides,
-    row_clues,
-    last_row_clues,
-    field_clues: for_fields.map(basis => Clue(basis, outlines, shared_names)),
     shared_names,
     case_hints: CaseHints(outlines, hints),
     field_hints: FieldHints(outlines, hints, :exact),
@@ -393,9 +394,6 @@ fn Matcher.follow_hints_within(self, rows: Group, groups: [Group], edit audit: A
   partition_by_hints(groups, (side, id) => copy hints.on(side).get(id) else [])
 }
 
-// What the things in a group are: row numbers, or the basic parts of a pair of rows.
-type Things = rows | fields
-
 fn Matcher.follow_clue(self, clue: Clue, things: Things, take groups: List<Group>) -> List<Group> {
   proved require clue.is_fair(@sides.left.outline, @sides.right.outline)
   proved require @has_groups(things, groups)
@@ -414,7 +412,7 @@ fn Matcher.follow_clue(self, clue: Clue, things: Things, take groups: List<Group
   narrowed
 }
 
-// Narrows one group by a clue, except where names contradict each other.
+// Narrows one group by a clue, except where one of its pitfalls holds things back.
 fn Matcher.split(self, clue: Clue, things: Things, group: Group) -> List<Group> {
   proved require clue.is_fair(@sides.left.outline, @sides.right.outline)
   proved require @has_group(things, group)
@@ -425,8 +423,9 @@ fn Matcher.split(self, clue: Clue, things: Things, group: Group) -> List<Group> 
   if parts.size == 1 { return parts }
   proof each_is_below([group], @count(things, :left), @count(things, :right))
   proof each_is_below(parts, @count(things, :left), @count(things, :right))
-  in_doubt = @in_doubt(clue.basis, things, group, parts)
-  if in_doubt.is_empty() { parts } else { @split_by_marks(clue, things, group, in_doubt) }
+  trial = Trial { basis: clue.basis, things, sides: @sides, shared_names: @shared_names }
+  held = held_back(trial, group, parts)
+  if held.is_empty() { parts } else { @split_by_marks(clue, things, group, held) }
 }
 
 fn Matcher.split_by_marks(
@@ -434,7 +433,7 @@ fn Matcher.split_by_marks(
   clue: Clue,
   things: Things,
   group: Group,
-  in_doubt: Set<Size>,
+  held: Set<Size>,
 ) -> List<Group> {
   proved require clue.is_fair(@sides.left.outline, @sides.right.outline)
   proved require @has_group(things, group)
@@ -443,7 +442,7 @@ fn Matcher.split_by_marks(
 
   marks = group.marks((side, thing) => @marks_of(clue, things, side, thing))
   proof twins_look_alike(self, clue, things, group, marks)
-  group.split(clue.basis.unshared, marks, in_doubt)
+  group.split(on_unshared(clue.basis), marks, held)
 }
 
 fn Matcher.marks_of(self, clue: Clue, things: Things, side: Side, thing: Size) -> List<Mark> {

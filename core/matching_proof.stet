@@ -2,9 +2,7 @@
 part of matching
 
 // How many things of this kind a side has.
-spec fn Matcher.count(self, things: Things, side: Side) -> Int {
-  if things is :rows { @sides.on(side).rows.size } else { @sides.on(side).outline.parts.size }
-}
+spec fn Matcher.count(self, things: Things, side: Side) -> Int { @sides.on(side).count(things) }
 
 spec fn Matcher.has_groups(self, things: Things, groups: [Group]) -> Bool {
   are_below(groups, @count(things, :left), @count(things, :right))

@@ -1,7 +1,5 @@
 // The facts that names give about the parts of a type. Each name here is a part's key, so its
 // spelling only counts as far as the caller wants it to.
-part misleading_cases
-
 import ./basis { Basis }
 import ./groups { Both, Fact }
 import ./names_spec {
@@ -72,32 +70,6 @@ pub fn shared_names(outlines: Both<Outline>) -> Set<Text> {
   all_field_names(outlines.left).intersection(all_field_names(outlines.right))
 }
 
-// A part's own name, with the name of one group that it's in.
-pub data Membership { name: List<Text>, group: Text }
-
-// Which of the groups that both types name these parts are in.
-pub fn memberships(outline: Outline, parts: [PartId], shared: Set<Text>) -> Set<Membership> {
-  proved require every id in parts { id < outline.parts.size }
-
-  var all = Set<Membership>()
-  for id in parts {
-    name = own_name(outline, id)
-    for group in field_names(outline, id, shared) {
-      if not name.has(group) { all.add(Membership { name: copy name, group }) }
-    }
-  }
-
-  all
-}
-
-// Whether pairing some parts by their own names would take one out of a group and put it in
-// another, as from `home.phone` to `work.phone`. Its name and its group's then contradict each
-// other.
-pub fn changes_groups(left: Set<Membership>, right: Set<Membership>) -> Bool {
-  leavers = Set.of(left.difference(right).map(each => copy each.name))
-  right.difference(left).any(each => leavers.has(each.name))
-}
-
 // A part's place, without the "some" of an optional, which isn't a name that anyone chose.
 fn given_names(outline: Outline, id: PartId) -> List<Text> {
   require id < outline.parts.size
@@ -108,18 +80,12 @@ fn given_names(outline: Outline, id: PartId) -> List<Text> {
   steps.map(step => copy outline.parts[step].key)
 }
 
-pub fn own_names(outline: Outline, parts: [PartId]) -> Set<List<Text>> {
-  proved require every id in parts { id < outline.parts.size }
-
-  Set.of(parts.map(id => own_name(outline, id)))
-}
-
-fn own_name(outline: Outline, id: PartId) -> List<Text> {
+pub fn own_name(outline: Outline, id: PartId) -> List<Text> {
   copy given_names(outline, id).last_items(1)
 }
 
 // A name that's repeated is a new fact each time, which tells `next.x` from `next.next.x`.
-fn each_name(names: [Text]) -> List<Fact> {
+pub fn each_name(names: [Text]) -> List<Fact> {
   claim result == numbered(names)
 
   var seen = Map<Text, Int>(), facts = List<Fact>()
@@ -134,7 +100,7 @@ fn each_name(names: [Text]) -> List<Fact> {
 }
 
 // The names of the fields on the way to a part that are among `known`, in alphabetical order.
-fn field_names(outline: Outline, id: PartId, known: Set<Text>) -> List<Text> {
+pub fn field_names(outline: Outline, id: PartId, known: Set<Text>) -> List<Text> {
   require id < outline.parts.size
   claim result == known_in(outline, id, known).sorted()
 

@@ -1,9 +1,9 @@
 // Finds the marks by which a clue could take an outer case for an inner one of the same name, as
 // with the two `err`s in `r: <ok: <ok | err> | err>`, or the two `none`s in `r: T??`.
-import ./basis { Basis }
-import ./expansion { Expansion }
-import ./groups { Both, Mark }
-import ./outline { Outline, PartId }
+import ../basis { Basis }
+import ../expansion { Expansion }
+import ../groups { Both, Mark }
+import ../outline { Outline, PartId }
 
 // How a case's name is repeated inside its variant.
 pub data Repeats {
@@ -100,7 +100,7 @@ type Leveled = (Mark, Int)
 
 // The marks that each side mustn't go by. An outer case on the other side has each, and this side
 // has it less often at that level, so here it could as well be about the inner case.
-pub fn doubtful_marks(
+pub fn mistakable_marks(
   nestings: Both<Nesting>,
   basis: Basis,
   marks: Both<List<List<Mark>>>,
