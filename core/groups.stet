@@ -7,8 +7,8 @@
 part groups_proof
 
 import ./groups_spec {
-  Two, all_balanced, divides, has_same_things, is_ascending, is_together, next_refined, picked,
-  refines, same_marks_kept, surplus, whole_is_refined,
+  Two, all_balanced, divides, has_same_things, is_ascending, is_together, picked, refines,
+  same_marks_kept, surplus, whole_is_refined,
 }
 
 pub type Side = left | right
@@ -188,28 +188,8 @@ fn Group.by_marks(self, marks: Marks) -> Map<List<Mark>, Group> {
 // What to do about a mark that only one side of a group has.
 pub type Unshared = ignore | give_up
 
-// Splits off from each group the things that agree on all the marks that both sides know, if there
-// are as many of them on each side. The rest of the group stays together.
-pub fn narrow(
-  take groups: List<Group>,
-  unshared: Unshared,
-  marks_of: fn(Side, Size) -> List<Mark>,
-) -> List<Group> {
-  claim refines(result, old groups)
-
-  var narrowed = List<Group>()
-  for at, group in take groups {
-    invariant refines(narrowed, (old groups)[..at])
-
-    parts = if group.has_choice() { group.split(unshared, group.marks(marks_of)) } else { [group] }
-    proof next_refined(narrowed, parts, old groups, at)
-    narrowed.append(parts)
-  }
-
-  narrowed
-}
-
-// Narrows one group. Two things are only parted by a mark that the other side has too.
+// Splits off the things that agree on all the marks that both sides know, if there are as many of
+// them on each side. The rest of the group stays together.
 // `held_back` has things on the left that stay with the rest, along with all that they agree with.
 pub fn Group.split(
   self,

@@ -10,8 +10,8 @@ fn narrowed(left: Str, right: Str, unshared: Unshared = :ignore) -> Text {
     right: List.filled_by(words.right.size, at => Size(at)),
   }
 
-  groups = narrow([all], unshared, (side, at) => words.on(side)[at].bytes.map(byte => Int(byte)))
-  shown = groups.map(group => {
+  marks = all.marks((side, at) => words.on(side)[at].bytes.map(byte => Int(byte)))
+  shown = all.split(unshared, marks).map(group => {
     lefts = group.left.map(at => copy words.left[at])
     rights = group.right.map(at => copy words.right[at])
     "{lefts.join("+")}={rights.join("+")}"

@@ -1,5 +1,5 @@
 // Pairs the rows of two expanded types, and then the basic values of each pair of rows.
-part hinted_cases, matching_proof, mismatches, twins_proof
+part matching_proof, mismatches, narrowing, row_groups, twins_proof
 
 import ./basic_types { BasicTypes }
 import ./basis { for_fields, for_outer_cases, for_rows, last_for_rows }
@@ -10,7 +10,7 @@ import ./enums { wandering_enums }
 import ./expansion { Case, Expansion }
 import ./field_hints { Audit, FieldHints }
 import ./groups {
-  Both, Fact, Group, Mark, Marker, Marks, Side, Things, agree_on, is_sorted_copy, marks_on, narrow,
+  Both, Fact, Group, Mark, Marker, Marks, Side, Things, agree_on, is_sorted_copy, marks_on,
 }
 import ./groups_spec {
   Two, all_balanced, are_below, each_is_below, has_each_row, has_same_things, is_apart, is_below,
@@ -214,133 +214,6 @@ fn Matcher.wandering_ties(self, pairs: [RowPair]) -> List<Tie> {
   })
 }
 
-// Returns groups of row numbers. `early_clues` pair the cases that field hints are waiting on.
-fn Matcher.group_rows(self, early_clues: [Clue]) -> List<Group> {
-  proved require every clue in early_clues {
-    clue.is_fair(@sides.left.outline, @sides.right.outline)
-  }
-
-  claim if @has_no_hints() { succeeds }
-  claim if @has_no_hints() and succeeds { @keeps_twin_rows(result) }
-  claim if succeeds {
-    has_each_row(result, :left, @sides.left.rows.size)
-      and has_each_row(result, :right, @sides.right.rows.size)
-  }
-
-  claim if succeeds {
-    all_balanced(result) == hold_the_same(@sides.left.shape, @sides.right.shape)
-  }
-
-  var groups = @basic_types.group_rows(@sides)
-  proof twin_rows_have_one_type(self)
-  groups = @follow_case_hints(groups)
-  groups = @find_hinted_cases(early_clues, groups)
-  groups = @follow_row_clues(@row_clues, groups)
-  groups = @follow_hinted_parts(groups)
-  groups = @follow_row_clues(@last_row_clues, groups)
-  groups
-}
-
-// Field hints go before each clue and after the last, since more of them apply as the groups get
-// smaller.
-fn Matcher.follow_row_clues(self, clues: [Clue], take groups: List<Group>) -> List<Group> {
-  proved require @has_groups(:rows, groups)
-  proved require every clue in clues { clue.is_fair(@sides.left.outline, @sides.right.outline) }
-  claim refines(result, old groups)
-  claim if @has_no_hints() { @keeps_twins(:rows, result, old groups) }
-
-  for clue in clues {
-    invariant refines(groups, old groups)
-    invariant if @has_no_hints() { @keeps_twins(:rows, groups, old groups) }
-
-    groups = @follow_field_hints(groups)
-    groups = @follow_clue(clue, :rows, groups)
-  }
-
-  @follow_field_hints(groups)
-}
-
-// Puts together the rows that have the two parts of a field hint. If that came before names, a hint
-// that was meant for one pair of cases would change which of the others are paired.
-fn Matcher.follow_hinted_parts(self, take groups: List<Group>) -> List<Group> {
-  proved require @has_groups(:rows, groups)
-  claim refines(result, old groups)
-  claim if @has_no_hints() { identical(result, old groups) }
-
-  if @field_hints.is_empty() { return groups }
-  proof each_is_below(groups, @count(:rows, :left), @count(:rows, :right))
-  var narrowed = List<Group>()
-  for at, rows in groups {
-    invariant refines(narrowed, groups[..at])
-
-    marks = @hint_marks(rows)
-    parts = narrow([rows], :ignore, (side, row) => copy marks.get((side, row)) else [])
-
-    proof next_refined(narrowed, parts, groups, at)
-    narrowed.append(parts)
-  }
-
-  narrowed
-}
-
-// Rows have the same mark if they come under the same hints, out of those that tell these apart.
-fn Matcher.hint_marks(self, rows: Group) -> Map<(Side, Size), List<Mark>> {
-  proved require @has_group(:rows, rows)
-
-  var clusters = Clusters(@field_hints.telling(@sides, rows))
-  var marks = Map<(Side, Size), List<Mark>>()
-  for row in rows.left {
-    if clusters.mark(:left, @row(:left, row)) is some(mark) { marks[(:left, row)] = [mark] }
-  }
-
-  for row in rows.right {
-    if clusters.mark(:right, @row(:right, row)) is some(mark) { marks[(:right, row)] = [mark] }
-  }
-
-  marks
-}
-
-// Puts together the rows that hold the same in the parts that field hints name.
-fn Matcher.follow_field_hints(self, take groups: List<Group>) -> List<Group> {
-  proved require @has_groups(:rows, groups)
-  claim refines(result, old groups)
-  claim if @has_no_hints() { identical(result, old groups) }
-
-  if @widened_hints.is_empty() { return groups }
-  proof each_is_below(groups, @count(:rows, :left), @count(:rows, :right))
-  var narrowed = List<Group>()
-  for at, rows in groups {
-    invariant refines(narrowed, groups[..at])
-
-    hints = @widened_hints.throughout(@sides, rows)
-    parts =
-      narrow([rows], :ignore, (side, row) => @widened_hints.contents(hints, side, @row(side, row)))
-    proof next_refined(narrowed, parts, groups, at)
-    narrowed.append(parts)
-  }
-
-  narrowed
-}
-
-fn Matcher.follow_case_hints(self, take groups: List<Group>) -> List<Group> fails BadHint {
-  proved require @has_groups(:rows, groups)
-  claim if succeeds { refines(result, old groups) }
-  claim if @has_no_hints() { succeeds and identical(result, old groups) }
-
-  if @case_hints.is_empty() { return groups }
-  proof each_is_below(groups, @count(:rows, :left), @count(:rows, :right))
-  if groups.all(group => group.is_balanced()) {
-    return partition_by_hints(groups, (side, row) => @case_hints_of(side, row))
-  }
-
-  // The types differ whatever the hints say, so they only help to find the cases that are extra.
-  narrow(groups, :ignore, (side, row) => @case_hints_of(side, row))
-}
-
-fn Matcher.case_hints_of(self, side: Side, row: Size) -> List<Mark> {
-  @case_hints.met_by(side, @row(side, row))
-}
-
 // Returns groups of the basic parts of a pair of rows.
 fn Matcher.group_fields(self, rows: Group, edit audit: Audit) -> List<Group> fails BadHint {
   proved require rows.is_pair()
@@ -361,20 +234,24 @@ fn Matcher.group_fields(self, rows: Group, edit audit: Audit) -> List<Group> fai
   var groups = @basic_types.group_fields(@sides, all)
   spec by_type = groups
   prove @has_groups(:fields, by_type)
-  if not @field_hints.is_empty() { groups = @follow_hints_within(rows, groups, edit audit) }
+  if not @field_hints.is_empty() { groups = @part_fields_by_hints(rows, groups, edit audit) }
   for clue in @field_clues {
     invariant has_same_things(groups, by_type) and keeps_apart(groups, by_type)
     invariant if @has_no_hints() { @keeps_twin_fields(groups, rows.left[0], rows.right[0]) }
 
-    groups = @follow_clue(clue, :fields, groups)
+    groups = @narrow(:field_clue(clue), groups)
   }
 
   groups
 }
 
 // Parts the basic parts of a pair of rows by the field hints that they come under.
-fn Matcher.follow_hints_within(self, rows: Group, groups: [Group], edit audit: Audit) -> List<Group>
-    fails BadHint {
+fn Matcher.part_fields_by_hints(
+  self,
+  rows: Group,
+  groups: [Group],
+  edit audit: Audit,
+) -> List<Group> fails BadHint {
   proved require rows.is_pair() and @has_group(:rows, rows)
   claim if (old audit).has_refusal() { audit.has_refusal() }
   claim if succeeds {
@@ -392,66 +269,6 @@ fn Matcher.follow_hints_within(self, rows: Group, groups: [Group], edit audit: A
 
   hints = Both { left: left_hints, right: right_hints }
   partition_by_hints(groups, (side, id) => copy hints.on(side).get(id) else [])
-}
-
-fn Matcher.follow_clue(self, clue: Clue, things: Things, take groups: List<Group>) -> List<Group> {
-  proved require clue.is_fair(@sides.left.outline, @sides.right.outline)
-  proved require @has_groups(things, groups)
-  claim refines(result, old groups) and @keeps_twins(things, result, old groups)
-
-  proof each_is_below(groups, @count(things, :left), @count(things, :right))
-  var narrowed = List<Group>()
-  for at, group in take groups {
-    invariant refines(narrowed, (old groups)[..at]) and @keeps_twins(things, narrowed, old groups)
-
-    parts = if group.has_choice() { @split(clue, things, group) } else { [group] }
-    proof next_refined(narrowed, parts, old groups, at)
-    narrowed.append(parts)
-  }
-
-  narrowed
-}
-
-// Narrows one group by a clue, except where one of its pitfalls holds things back.
-fn Matcher.split(self, clue: Clue, things: Things, group: Group) -> List<Group> {
-  proved require clue.is_fair(@sides.left.outline, @sides.right.outline)
-  proved require @has_group(things, group)
-  claim refines(result, [group]) and @keeps_twins(things, result, [group])
-  claim never panics
-
-  parts = @split_by_marks(clue, things, group, Set())
-  if parts.size == 1 { return parts }
-  proof each_is_below([group], @count(things, :left), @count(things, :right))
-  proof each_is_below(parts, @count(things, :left), @count(things, :right))
-  trial = Trial { basis: clue.basis, things, sides: @sides, shared_names: @shared_names }
-  held = held_back(trial, group, parts)
-  if held.is_empty() { parts } else { @split_by_marks(clue, things, group, held) }
-}
-
-fn Matcher.split_by_marks(
-  self,
-  clue: Clue,
-  things: Things,
-  group: Group,
-  held: Set<Size>,
-) -> List<Group> {
-  proved require clue.is_fair(@sides.left.outline, @sides.right.outline)
-  proved require @has_group(things, group)
-  claim refines(result, [group]) and @keeps_twins(things, result, [group])
-  claim never panics
-
-  marks = group.marks((side, thing) => @marks_of(clue, things, side, thing))
-  proof twins_look_alike(self, clue, things, group, marks)
-  group.split(on_unshared(clue.basis), marks, held)
-}
-
-fn Matcher.marks_of(self, clue: Clue, things: Things, side: Side, thing: Size) -> List<Mark> {
-  claim result == @clue_marks(clue, things, side, thing)
-
-  match things {
-    :rows => clue.marks_of(side, @row(side, thing))
-    :fields => clue.marks_of(side, [thing])
-  }
 }
 
 fn Matcher.row_pair(self, left: Size, right: Size, field_pairs: [Group]) -> RowPair {
