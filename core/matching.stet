@@ -1,5 +1,6 @@
-// Pairs the rows of two expanded types, and then the basic values of each pair of rows.
-part matching_proof, mismatches, narrowing, row_groups, twins_proof
+// Pairs the rows of two expanded types, and then the basic values of each pair of rows. `match_up`
+// has the stages in order, and each stage has a file of its own.
+part field_groups, matching_proof, mismatches, narrowing, refusals, row_groups, ties, twins_proof
 
 import ./basic_types { BasicTypes }
 import ./basis { for_fields, for_outer_cases, for_rows, last_for_rows }
@@ -142,154 +143,13 @@ fn Matcher.pair_up(self, row_groups: [Group]) -> Pairing fails BadHint {
   }
 
   proof each_is_below(row_groups, @count(:rows, :left), @count(:rows, :right))
-  var ties = List<Tie>(), field_ties = Set<Group>(), pairs = List<RowPair>(), audit = Audit()
-  for at, rows in row_groups {
-    invariant if @has_no_hints() { not audit.has_refusal() and lack_twins(@sides, pairs) }
-    invariant every fields in field_ties { @has_group(:fields, fields) }
-    invariant ties.size > 0
-      or field_ties.size > 0
-      or audit.has_refusal()
-      or are_paired(@sides, row_groups[..at], pairs)
-
-    if not rows.is_pair() {
-      ties.push(:cases(@cases(:left, rows.left), @cases(:right, rows.right)))
-      continue
-    }
-
-    field_groups = @group_fields(rows, edit audit) catch bad {
-      if @field_hints.holds_alike(bad.index, @sides, rows) {
-        audit.refuse(bad)
-      } else {
-        audit.refuse_unlike(bad.index)
-      }
-
-      continue
-    }
-
-    if field_groups.all(group => group.is_pair()) {
-      proof if @has_no_hints() {
-        twin_fields_tie(self, field_groups, rows.left[0], rows.right[0])
-      }
-
-      pairs.push(@row_pair(rows.left[0], rows.right[0], field_groups))
-    } else {
-      proof each_is_below(field_groups, @count(:fields, :left), @count(:fields, :right))
-
-      // A shared field has the same tie in many rows, which is reported once.
-      field_ties.extend(field_groups.filter(group => not group.is_pair()))
-    }
-  }
-
-  if row_groups.all(rows => rows.is_pair()) { audit.refuse_unapplied(@field_hints) }
-  audit.check(() => @possible_hints())
-  ties.append(field_ties.keys().map(fields => @field_tie(fields)))
+  var audit = Audit()
+  (pairs, tied_fields) = @pair_fields(row_groups, edit audit)
+  @check_field_hints(row_groups, audit)
+  var ties = @case_ties(row_groups)
+  ties.append(@field_ties(tied_fields))
   proof if ties.is_empty() { all_rows_are_paired(@sides, row_groups, pairs) }
   Pairing { pairs, ties }
-}
-
-// The field hints that basic types and case hints leave room for, whatever the names say.
-fn Matcher.possible_hints(self) -> Set<Size> fails BadHint {
-  groups = @follow_case_hints(@basic_types.group_rows(@sides))
-  proof each_is_below(groups, @count(:rows, :left), @count(:rows, :right))
-  @field_hints.possible(@sides, groups)
-}
-
-fn Matcher.field_tie(self, fields: Group) -> Tie {
-  proved require @has_group(:fields, fields)
-
-  left = fields.left.map(id => @sides.left.outline.place(id))
-  :fields(left, fields.right.map(id => @sides.right.outline.place(id)))
-}
-
-fn Matcher.wandering_ties(self, pairs: [RowPair]) -> List<Tie> {
-  proved require is_pairing(@sides.left, @sides.right, pairs)
-  claim if result.is_empty() { are_steady(links_of(@sides.left, @sides.right, pairs)) }
-
-  (left, right) = (@sides.left.outline, @sides.right.outline)
-  links = pairs.map(pair => pair.links(@sides.left, @sides.right))
-  prove links == links_of(@sides.left, @sides.right, pairs)
-  basics = find_wanderers(links, Both { left: left.parts.size, right: right.parts.size })
-  (basics + wandering_enums(@sides, pairs)).sorted_by(each => each.field).map(each => {
-    Tie.wandering(left.place(each.field), each.places.map(id => right.place(id)))
-  })
-}
-
-// Returns groups of the basic parts of a pair of rows.
-fn Matcher.group_fields(self, rows: Group, edit audit: Audit) -> List<Group> fails BadHint {
-  proved require rows.is_pair()
-    and rows.left[0] < @sides.left.rows.size
-    and rows.right[0] < @sides.right.rows.size
-  claim if succeeds { @has_groups(:fields, result) }
-  claim if @has_no_hints() and succeeds { @keeps_twin_fields(result, rows.left[0], rows.right[0]) }
-  claim if (old audit).has_refusal() { audit.has_refusal() }
-  claim if @has_no_hints() {
-    succeeds and audit.has_refusal() == (old audit).has_refusal()
-  }
-
-  claim if succeeds {
-    are_field_groups(@sides, result, rows.left[0], rows.right[0])
-  }
-
-  all = Group { left: @sides.left.basics(rows.left[0]), right: @sides.right.basics(rows.right[0]) }
-  var groups = @basic_types.group_fields(@sides, all)
-  spec by_type = groups
-  prove @has_groups(:fields, by_type)
-  if not @field_hints.is_empty() { groups = @part_fields_by_hints(rows, groups, edit audit) }
-  for clue in @field_clues {
-    invariant has_same_things(groups, by_type) and keeps_apart(groups, by_type)
-    invariant if @has_no_hints() { @keeps_twin_fields(groups, rows.left[0], rows.right[0]) }
-
-    groups = @narrow(:field_clue(clue), groups)
-  }
-
-  groups
-}
-
-// Parts the basic parts of a pair of rows by the field hints that they come under.
-fn Matcher.part_fields_by_hints(
-  self,
-  rows: Group,
-  groups: [Group],
-  edit audit: Audit,
-) -> List<Group> fails BadHint {
-  proved require rows.is_pair() and @has_group(:rows, rows)
-  claim if (old audit).has_refusal() { audit.has_refusal() }
-  claim if succeeds {
-    has_same_things(result, groups) and keeps_apart(result, groups)
-  }
-
-  var left_hints = Map<PartId, List<Mark>>(), right_hints = Map<PartId, List<Mark>>()
-  for hint in @field_hints.throughout(@sides, rows) {
-    left = @field_hints.stretch(hint, :left, @row(:left, rows.left[0]))
-    right = @field_hints.stretch(hint, :right, @row(:right, rows.right[0]))
-    for id in left { left_hints.get_or_insert(id, []).push(hint) }
-    for id in right { right_hints.get_or_insert(id, []).push(hint) }
-    audit.note(hint, Both { left, right })
-  }
-
-  hints = Both { left: left_hints, right: right_hints }
-  partition_by_hints(groups, (side, id) => copy hints.on(side).get(id) else [])
-}
-
-fn Matcher.row_pair(self, left: Size, right: Size, field_pairs: [Group]) -> RowPair {
-  proved require left < @sides.left.rows.size and right < @sides.right.rows.size
-  proved require are_field_groups(@sides, field_pairs, left, right) and are_pairs(field_pairs)
-  claim result.left == left and result.right == right and result.is_sound(@sides.left, @sides.right)
-
-  left_basics = @sides.left.basics(left)
-  in_order = field_pairs.sorted_by(pair => pair.right[0])
-  sources = in_order.map(pair => position(left_basics, pair.left[0]))
-  proof sorted_pairs(@sides, field_pairs, in_order, left, right)
-  proof sources_are_sound(@sides, in_order, left, right, sources)
-  RowPair { left, right, sources }
-}
-
-fn position(ids: [PartId], wanted: PartId) -> Size {
-  claim every at, id in ids {
-    if id == wanted and is_in_order(ids, Int.max_value()) { result == at }
-  }
-
-  ids.partition_point(id => id < wanted)
 }
 
 fn Matcher.row(self, side: Side, row: Size) -> [PartId] { @sides.on(side).rows[row] }
