@@ -3,30 +3,28 @@
 //
 // Hints that name the same part are in one cluster. A left row and a right row come under the same
 // hints exactly when they have the same clusters, and each has all its side's parts in those.
-import ./groups { Both, Mark, Side }
+import ./groups { Mark, Side }
+import ./links { Link, SidedPart, end_of }
 import ./outline { PartId }
 
-// A part that a hint names.
-data End { side: Side, id: PartId }
-
 pub type Clusters {
-  cluster_of: Map<End, Size>,
+  cluster_of: Map<SidedPart, Size>,
   sizes: Map<(Size, Side), Int>,  // How many parts each cluster has on each side.
   marks: Map<List<Size>, Mark> = Map(),
 }
 
 // `hints` has the two parts of each hint.
-pub fn Clusters.new(hints: [Both<PartId>]) -> Clusters {
-  var partners = Map<End, List<End>>()
-  for parts in hints {
-    (left, right) = (End { side: :left, id: parts.left }, End { side: :right, id: parts.right })
+pub fn Clusters.new(hints: [Link]) -> Clusters {
+  var partners = Map<SidedPart, List<SidedPart>>()
+  for link in hints {
+    (left, right) = (end_of(link, :left), end_of(link, :right))
     partners.get_or_insert(left, []).push(right)
     partners.get_or_insert(right, []).push(left)
   }
 
-  var cluster_of = Map<End, Size>(), sizes = Map<(Size, Side), Int>()
+  var cluster_of = Map<SidedPart, Size>(), sizes = Map<(Size, Side), Int>()
   for cluster, first in partners.keys() {
-    var open: List<End> = [first]
+    var open: List<SidedPart> = [first]
     while open.pop() is some(end) {
       others = partners.swap_remove(end) else continue  // It's been reached already.
       cluster_of[end] = cluster
@@ -43,7 +41,7 @@ pub fn Clusters.new(hints: [Both<PartId>]) -> Clusters {
 pub fn Clusters.mark(edit self, side: Side, row: [PartId]) -> Mark? {
   var held = Map<Size, Int>()
   for id in row {
-    if @cluster_of.get(End { side, id }) is some(cluster) { held.increment(cluster) }
+    if @cluster_of.get(SidedPart { side, id }) is some(cluster) { held.increment(cluster) }
   }
 
   if held.is_empty() or held.any((cluster, count) => @sizes.get((cluster, side)) != count) {

@@ -1,7 +1,7 @@
 type Few = Size where it < 4
 
 // The plain way, which lists every hint that names one of a row's parts.
-fn hints_under(hints: [Both<PartId>], side: Side, row: [PartId]) -> List<Bool> {
+fn hints_under(hints: [Link], side: Side, row: [PartId]) -> List<Bool> {
   hints.map(parts => row.has(parts.on(side)))
 }
 
@@ -12,7 +12,7 @@ fn row_of(bits: Int) -> List<PartId> {
 test "two rows share a mark just if they come under the same hints, and there are some" (
   ends: List<(Few, Few)>,
 ) {
-  hints = ends.map(((left, right)) => Both<PartId> { left, right })
+  hints = ends.map(((left, right)) => Link { left, right })
   var clusters = Clusters(hints)
   for left in List.filled_by(16, row_of) {
     for right in List.filled_by(16, row_of) {

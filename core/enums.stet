@@ -3,9 +3,10 @@
 // changes just that one's choice.
 import ./expansion { Expansion }
 import ./groups { Both }
+import ./links { Link }
 import ./outline { Outline, PartId }
 import ./plan { RowPair, is_pairing }
-import ./wandering { Link, Wanderer, find_wanderers }
+import ./wandering { Wanderer, find_wanderers }
 
 // The positions of all the pairs whose rows on one side differ only in the choice of one enum, in
 // order. An enum goes to the one that has the same line on the other side.

@@ -8,8 +8,9 @@ import ./expansion { Expansion }
 import ./groups { Both, Fact, Group, Mark, Marker, Side }
 import ./groups_spec { are_below, is_below }
 import ./hint { BadHint, Hint, find_part }
-import ./pitfalls/nested_cases { Repeats, repeated_cases }
+import ./links { Link, rarer_ends }
 import ./outline { Outline, PartId }
+import ./pitfalls/nested_cases { Repeats, repeated_cases }
 
 // A part that a hint names. `marks` has an item for it and for each part inside it, which say what
 // those are without mentioning where the hinted part is.
@@ -17,9 +18,7 @@ data Hinted { id: PartId, end: PartId, marks: List<List<Mark>>, has_choices: Boo
 
 pub type FieldHints {
   hinted: Map<Size, Both<Hinted>>,  // The key is the hint's index.
-  // Every hinted part is a key, but each hint is filed under just the one of its parts that has
-  // fewer hints. A shared field may have a hint for every case, and no row should have to try them
-  // all.
+  // Every hinted part is a key, but each hint's index is filed under just one of its two parts.
   by_part: Both<Map<PartId, List<Size>>>,
 }
 
@@ -60,22 +59,18 @@ pub fn FieldHints.new(outlines: Both<Outline>, hints: [Hint], reading: Reading) 
     }
   }
 
-  FieldHints { by_part: file_by_part(hinted), hinted }
+  FieldHints { by_part: index_by_part(hinted), hinted }
 }
 
-fn file_by_part(hinted: Map<Size, Both<Hinted>>) -> Both<Map<PartId, List<Size>>> {
-  var uses = Map<(Side, PartId), Int>()
-  for _, parts in hinted {
-    uses.increment((:left, parts.left.id))
-    uses.increment((:right, parts.right.id))
-  }
+fn link_of(parts: Both<Hinted>) -> Link { Link { left: parts.left.id, right: parts.right.id } }
 
+fn index_by_part(hinted: Map<Size, Both<Hinted>>) -> Both<Map<PartId, List<Size>>> {
+  links = hinted.map((_, parts) => link_of(parts))
   var by_part = Both { left: Map<PartId, List<Size>>(), right: Map<PartId, List<Size>>() }
-  for index, parts in hinted {
-    edit left = by_part.left.get_or_insert(parts.left.id, [])
-    edit right = by_part.right.get_or_insert(parts.right.id, [])
-    is_left_rarer = uses[(:left, parts.left.id)] <= uses[(:right, parts.right.id)]
-    if is_left_rarer { left.push(index) } else { right.push(index) }
+  for at, side in rarer_ends(links) {
+    edit left = by_part.left.get_or_insert(links[at].left, [])
+    edit right = by_part.right.get_or_insert(links[at].right, [])
+    if side is :left { left.push(hinted.key_at(at)) } else { right.push(hinted.key_at(at)) }
   }
 
   by_part
@@ -120,7 +115,7 @@ fn describe(
 pub fn FieldHints.is_empty(self) -> Bool { @hinted.is_empty() }
 
 // How many of a group's rows have each of a hint's parts.
-data Reach { index: Size, parts: Both<PartId>, rows: Both<Int>, moves_choices: Bool }
+data Reach { index: Size, parts: Link, rows: Both<Int>, moves_choices: Bool }
 
 fn Reach.is_throughout(self, group: Group) -> Bool {
   @rows.left == group.left.size and @rows.right == group.right.size
@@ -145,7 +140,7 @@ fn FieldHints.reaching(self, sides: Both<Expansion>, rows: Group) -> List<Reach>
   for side in [Side.left, :right] {
     for id, _ in holders.on(side) {
       for index in @by_part.on(side)[id] {
-        parts = Both { left: @hinted[index].left.id, right: @hinted[index].right.id }
+        parts = link_of(@hinted[index])
         left = holders.left.get(parts.left) else continue
         right = holders.right.get(parts.right) else continue
         moves = moves_choices(@hinted[index])
@@ -186,7 +181,7 @@ pub fn FieldHints.throughout(self, sides: Both<Expansion>, rows: Group) -> List<
 
 // The parts of the hints that could say which of these rows go together. If every row needs a
 // partner, a part that a whole side has can't.
-pub fn FieldHints.telling(self, sides: Both<Expansion>, rows: Group) -> List<Both<PartId>> {
+pub fn FieldHints.telling(self, sides: Both<Expansion>, rows: Group) -> List<Link> {
   proved require is_below(rows, sides.left.rows.size, sides.right.rows.size)
 
   @reaching(sides, rows)

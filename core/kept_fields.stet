@@ -1,8 +1,9 @@
 // Chooses the fields that `keep_whole` treats as basic.
 import ./groups { Both, Side }
 import ./hint { Hint }
+import ./links { SidedPart }
 import ./names { shared_names }
-import ./outline { Kind, Outline, PartId }
+import ./outline { Kind, Outline }
 import ./shape { Place }
 
 // Two parts have the same class if their types are alike. A part's class is larger than that of any
@@ -27,11 +28,11 @@ pub fn kept_places(outlines: Both<Outline>, hints: [Hint]) -> Both<Set<Place>> {
   // field before that's asked.
   for alike in candidates(outlines, classes) {
     fields = alike.filter(field => not ruled_out.has(field))
-    for (side, id) in with_partners(outlines, fields, hinted.pairs, shared) {
+    for SidedPart { side, id } in with_partners(outlines, fields, hinted.pairs, shared) {
       outline = outlines.on(side)
       edit own = if side is :left { places.left } else { places.right }
       own.add(outline.place(id))
-      for inner in id + 1..outline.parts[id].end { ruled_out.add((side, inner)) }
+      for inner in id + 1..outline.parts[id].end { ruled_out.add(SidedPart { side, id: inner }) }
     }
   }
 
@@ -54,16 +55,13 @@ spec fn has_each_part(classes: Both<List<Class>>, outlines: Both<Outline>) -> Bo
   classes.left.size == outlines.left.parts.size and classes.right.size == outlines.right.parts.size
 }
 
-// A part of either type.
-type Sided = (Side, PartId)
-
-spec fn are_parts(fields: [Sided], outlines: Both<Outline>) -> Bool {
-  every field in fields { field.1 < outlines.on(field.0).parts.size }
+spec fn are_parts(fields: [SidedPart], outlines: Both<Outline>) -> Bool {
+  every field in fields { field.id < outlines.on(field.side).parts.size }
 }
 
 // What the hints say about keeping. A place that doesn't exist says nothing, since its hint will be
 // refused.
-data Hinted { ruled_out: Set<Sided>, pairs: Map<Sided, List<Sided>> }
+data Hinted { ruled_out: Set<SidedPart>, pairs: Map<SidedPart, List<SidedPart>> }
 
 fn Hinted.new(outlines: Both<Outline>, classes: Both<List<Class>>, hints: [Hint]) -> Hinted {
   proved require has_each_part(classes, outlines)
@@ -80,13 +78,14 @@ fn Hinted.new(outlines: Both<Outline>, classes: Both<List<Class>>, hints: [Hint]
         hinted.rule_out_around(outlines, :right, right_place)
         left = outlines.left.find(left_place) else continue
         right = outlines.right.find(right_place) else continue
+        (from, to) = (SidedPart { side: :left, id: left }, SidedPart { side: :right, id: right })
         if classes.left[left] == classes.right[right]
             and outlines.left.parts[left].role is :field
             and outlines.right.parts[right].role is :field {
-          hinted.pairs.get_or_insert((:left, left), []).push((:right, right))
-          hinted.pairs.get_or_insert((:right, right), []).push((:left, left))
+          hinted.pairs.get_or_insert(from, []).push(to)
+          hinted.pairs.get_or_insert(to, []).push(from)
         } else {
-          hinted.ruled_out.extend([(:left, left), (:right, right)])
+          hinted.ruled_out.extend([from, to])
         }
       }
     }
@@ -99,12 +98,14 @@ fn Hinted.new(outlines: Both<Outline>, classes: Both<List<Class>>, hints: [Hint]
 fn Hinted.rule_out_around(edit self, outlines: Both<Outline>, side: Side, place: Place) {
   outline = outlines.on(side)
   id = outline.find(place) else return
-  for step in outline.route(id) { @ruled_out.add((side, outline.parts[step].parent)) }
+  for step in outline.route(id) {
+    @ruled_out.add(SidedPart { side, id: outline.parts[step].parent })
+  }
 }
 
 // The fields that the other type has in the same place, but with no alike one there. Keeping one
 // would send it to an alike field somewhere else, and not to the one that's most likely its own.
-fn changed_in_place(outlines: Both<Outline>, classes: Both<List<Class>>) -> List<Sided> {
+fn changed_in_place(outlines: Both<Outline>, classes: Both<List<Class>>) -> List<SidedPart> {
   proved require has_each_part(classes, outlines)
 
   var known = Map<(Size, Text), Size>()
@@ -113,7 +114,7 @@ fn changed_in_place(outlines: Both<Outline>, classes: Both<List<Class>>) -> List
     right: number_places(outlines.right, edit known),
   }
 
-  var changed = List<Sided>()
+  var changed = List<SidedPart>()
   for side in [Side.left, :right] {
     var filled = Set<Size>(), held = Set<(Size, Class)>()
     for id, part in outlines.on(side.other()).parts {
@@ -126,7 +127,7 @@ fn changed_in_place(outlines: Both<Outline>, classes: Both<List<Class>>) -> List
     for id, part in outlines.on(side).parts {
       place = places.on(side)[id]
       if part.role is :field and filled.has(place) and not held.has((place, classes.on(side)[id])) {
-        changed.push((side, id))
+        changed.push(SidedPart { side, id })
       }
     }
   }
@@ -152,17 +153,17 @@ fn number_places(outline: Outline, edit known: Map<(Size, Text), Size>) -> List<
 }
 
 // The optional and variant fields that have values, by class, with the largest class first.
-fn candidates(outlines: Both<Outline>, classes: Both<List<Class>>) -> List<List<Sided>> {
+fn candidates(outlines: Both<Outline>, classes: Both<List<Class>>) -> List<List<SidedPart>> {
   proved require has_each_part(classes, outlines)
   claim every fields in result { are_parts(fields, outlines) }
 
-  var by_class = Map<Class, List<Sided>>()
+  var by_class = Map<Class, List<SidedPart>>()
   for side in [Side.left, :right] {
     invariant every _, fields in by_class { are_parts(fields, outlines) }
 
     for id, part in outlines.on(side).parts {
       if part.role is :field and part.kind is :optional | :variant and part.has_values {
-        by_class.get_or_insert(classes.on(side)[id], []).push((side, id))
+        by_class.get_or_insert(classes.on(side)[id], []).push(SidedPart { side, id })
       }
     }
   }
@@ -173,25 +174,25 @@ fn candidates(outlines: Both<Outline>, classes: Both<List<Class>>) -> List<List<
 // Those of some alike fields that have a partner among them.
 fn with_partners(
   outlines: Both<Outline>,
-  fields: [Sided],
-  hinted: Map<Sided, List<Sided>>,
+  fields: [SidedPart],
+  hinted: Map<SidedPart, List<SidedPart>>,
   shared: Set<Text>,
-) -> List<Sided> {
+) -> List<SidedPart> {
   proved require are_parts(fields, outlines)
   claim are_parts(result, outlines)
 
   present = Set.of(fields)
-  names = Set.of(fields.map(field => (field.0, shared_name(outlines, field, shared))))
+  names = Set.of(fields.map(field => (field.side, shared_name(outlines, field, shared))))
   fields.filter(field => {
-    names.has((field.0.other(), shared_name(outlines, field, shared)))
+    names.has((field.side.other(), shared_name(outlines, field, shared)))
       or (hinted.get(field) is some(others) and others.any(other => present.has(other)))
   })
 }
 
 // A field's key, or none if it looks renamed, since no field of the other type has that name.
-fn shared_name(outlines: Both<Outline>, field: Sided, shared: Set<Text>) -> Text? {
-  proved require field.1 < outlines.on(field.0).parts.size
+fn shared_name(outlines: Both<Outline>, field: SidedPart, shared: Set<Text>) -> Text? {
+  proved require field.id < outlines.on(field.side).parts.size
 
-  key = outlines.on(field.0).parts[field.1].key
+  key = outlines.on(field.side).parts[field.id].key
   if shared.has(key) { key } else { none }
 }

@@ -8,15 +8,16 @@ import ./flat_spec {
   Pieces, fits, has_same_types, is_same, no_pieces, pieces, pieces_decide, types_in,
 }
 import ./groups { Side }
+import ./links { Link }
 import ./naming { Naming }
 import ./outline { PartId }
 import ./shape { Place, Shape, place_text }
 import ./stand_ins { Folded, Meanings }
-import ./stand_ins_spec { are_meant, is_folded, plain_values, unfolded_values }
+import ./stand_ins_spec { is_folded, plain_values, unfolded_values }
 import ./terms { terms_of }
 import ./twins { has_twins }
 import ./value { Value }
-import ./wandering { Link, are_steady, flipped_is_steady, splits }
+import ./wandering { are_steady, flipped_is_steady, splits }
 
 // A left row and the right row that it's paired with. `sources` has an item for each basic value on
 // the right, which is the position of its counterpart among those on the left.

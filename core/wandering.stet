@@ -1,10 +1,8 @@
 // Finds the basic fields whose place would depend on the value. A field wanders if it goes to some
 // place in one pair of rows, but goes elsewhere in another pair that has both it and that place.
 import ./groups { Both }
+import ./links { Link, rarer_ends }
 import ./outline { PartId }
-
-// A basic part on the left, and the one on the right that it goes to.
-pub data Link { left: PartId, right: PartId }
 
 // A wandering field on the left, and all the places that it goes to.
 pub data Wanderer { field: PartId, places: List<PartId> }
@@ -34,13 +32,13 @@ pub proof fn flipped_is_steady(forward: [List<Link>], backward: [List<Link>]) {
   claim are_steady(backward)
 }
 
-spec fn Link.is_within(self, sizes: Both<Size>) -> Bool {
-  @left < sizes.left and @right < sizes.right
+spec fn is_within(link: Link, sizes: Both<Size>) -> Bool {
+  link.left < sizes.left and link.right < sizes.right
 }
 
 spec fn are_within(pairs: [List<Link>], sizes: Both<Size>) -> Bool {
   every pair in pairs {
-    every link in pair { link.is_within(sizes) }
+    every link in pair { is_within(link, sizes) }
   }
 }
 
@@ -53,7 +51,7 @@ pub fn find_wanderers(pairs: [List<Link>], sizes: Both<Size>) -> List<Wanderer> 
   }
 
   links = all_links(pairs, sizes)
-  wanders = which_wander(pairs, file_by_part(links, sizes), sizes)
+  wanders = which_wander(pairs, Filed(links.keys(), sizes), sizes)
   var places = Map<PartId, List<PartId>>()
   for link in links {
     invariant every field, to in places {
@@ -72,7 +70,7 @@ pub fn find_wanderers(pairs: [List<Link>], sizes: Both<Size>) -> List<Wanderer> 
 
 fn all_links(pairs: [List<Link>], sizes: Both<Size>) -> Set<Link> {
   proved require are_within(pairs, sizes)
-  claim every link in result { link.is_within(sizes) }
+  claim every link in result { is_within(link, sizes) }
   claim every pair in pairs {
     every link in pair { result.has(link) }
   }
@@ -82,7 +80,7 @@ fn all_links(pairs: [List<Link>], sizes: Both<Size>) -> Set<Link> {
   links
 }
 
-// For each part, the other ends of the links that are filed under it.
+// For each part, the other ends of the links that are filed under it. Each is filed once.
 data Filed { left: List<List<PartId>>, right: List<List<PartId>> }
 
 spec fn Filed.has(self, link: Link) -> Bool {
@@ -101,28 +99,20 @@ spec fn Filed.is_within(self, sizes: Both<Size>) -> Bool {
     }
 }
 
-// Files each link under just the one of its ends that has fewer links. A shared field may have a
-// link for every case, and no pair should have to try them all.
-fn file_by_part(links: Set<Link>, sizes: Both<Size>) -> Filed {
-  proved require every link in links { link.is_within(sizes) }
+fn Filed.new(links: [Link], sizes: Both<Size>) -> Filed {
+  proved require every link in links { is_within(link, sizes) }
   claim result.is_within(sizes) and every link in links { result.has(link) }
-
-  var left_uses = Map<PartId, Int>(), right_uses = Map<PartId, Int>()
-  for link in links {
-    left_uses.increment(link.left)
-    right_uses.increment(link.right)
-  }
 
   var filed = Filed {
     left: List.filled(sizes.left, List<PartId>()),
     right: List.filled(sizes.right, List<PartId>()),
   }
 
-  for link in links {
-    if left_uses[link.left] <= right_uses[link.right] {
-      filed.left[link.left].push(link.right)
-    } else {
-      filed.right[link.right].push(link.left)
+  ends = rarer_ends(links)
+  for at, link in links {
+    match ends[at] {
+      :left => filed.left[link.left].push(link.right)
+      :right => filed.right[link.right].push(link.left)
     }
   }
 
@@ -179,7 +169,7 @@ fn mark_splits(
 ) {
   proved require filed.is_within(sizes) and held.has_sizes(sizes) and wanders.size == sizes.left
   proved require every link in pair {
-    link.is_within(sizes) and held.left[link.left] and held.right[link.right]
+    is_within(link, sizes) and held.left[link.left] and held.right[link.right]
   }
 
   claim extends(wanders, old wanders) and are_marked(wanders, filed, pair)
