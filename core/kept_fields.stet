@@ -1,4 +1,5 @@
 // Chooses the fields that `keep_whole` treats as basic.
+import ./given_places { number_places }
 import ./groups { Both, Side }
 import ./hint { Hint }
 import ./links { SidedPart }
@@ -133,23 +134,6 @@ fn changed_in_place(outlines: Both<Outline>, classes: Both<List<Class>>) -> List
   }
 
   changed
-}
-
-// Gives each part a number for its place, which goes by keys and leaves out an optional's `some`.
-fn number_places(outline: Outline, edit known: Map<(Size, Text), Size>) -> List<Size> {
-  claim result.size == outline.parts.size
-
-  var places = List.filled(outline.parts.size, Size(0))
-  for id in 1..outline.parts.size {
-    (outer, key) = (places[outline.parts[id].parent], outline.parts[id].key)
-    places[id] = if outline.is_some(id) {
-      outer
-    } else {
-      known.get_or_insert((outer, copy key), known.size + 1)
-    }
-  }
-
-  places
 }
 
 // The optional and variant fields that have values, by class, with the largest class first.

@@ -1,10 +1,9 @@
 // The facts that names give about the parts of a type. Each name here is a part's key, so its
 // spelling only counts as far as the caller wants it to.
 import ./basis { Basis }
+import ./given_places { given_names }
 import ./groups { Both, Fact }
-import ./names_spec {
-  applies_to, are_shared, facts_of, given_in, in_shared_field, known_in, numbered,
-}
+import ./names_spec { applies_to, are_shared, facts_of, in_shared_field, known_in, numbered }
 import ./outline { Outline, PartId }
 
 pub fn facts(basis: Basis, outline: Outline, id: PartId, shared: Set<Text>) -> List<Fact> {
@@ -68,16 +67,6 @@ pub fn shared_names(outlines: Both<Outline>) -> Set<Text> {
   claim are_shared(result, outlines.left) and are_shared(result, outlines.right)
 
   all_field_names(outlines.left).intersection(all_field_names(outlines.right))
-}
-
-// A part's place, without the "some" of an optional, which isn't a name that anyone chose.
-fn given_names(outline: Outline, id: PartId) -> List<Text> {
-  require id < outline.parts.size
-  claim result == given_in(outline, id)
-
-  steps =
-    outline.route(id).filter(step => outline.parts[outline.parts[step].parent].kind != :optional)
-  steps.map(step => copy outline.parts[step].key)
 }
 
 pub fn own_name(outline: Outline, id: PartId) -> List<Text> {

@@ -2,6 +2,7 @@
 // with the two `err`s in `r: <ok: <ok | err> | err>`, or the two `none`s in `r: T??`.
 import ../basis { Basis }
 import ../expansion { Expansion }
+import ../given_places { given_route }
 import ../groups { Both, Mark }
 import ../outline { Outline, PartId }
 
@@ -43,9 +44,7 @@ fn Nesting.new(own: Expansion, take cases: Map<PartId, Repeats>) -> Nesting {
   var basics = Map<PartId, Repeats>(), row_counts = Map<PartId, Int>()
   for id, part in outline.parts {
     if part.kind is not :basic(_) { continue }
-    around = outline.route(id)
-      .filter(step => not outline.is_some(step))
-      .filter_map(step => copy cases.get(step))
+    around = given_route(outline, id).filter_map(step => copy cases.get(step))
     levels = around.map(each => each.levels).max() else continue
     basics[id] = Repeats { levels, is_outer: around.any(each => each.is_outer) }
   }
