@@ -132,8 +132,8 @@ fn FieldHints.reaching(self, sides: Both<Expansion>, rows: Group) -> List<Reach>
   }
 
   holders = Both {
-    left: @count_holders(:left, sides.left, rows.left),
-    right: @count_holders(:right, sides.right, rows.right),
+    left: @holders(:left, sides.left, rows.left),
+    right: @holders(:right, sides.right, rows.right),
   }
 
   var found = List<Reach>()
@@ -143,8 +143,12 @@ fn FieldHints.reaching(self, sides: Both<Expansion>, rows: Group) -> List<Reach>
         parts = link_of(@hinted[index])
         left = holders.left.get(parts.left) else continue
         right = holders.right.get(parts.right) else continue
-        moves = moves_choices(@hinted[index])
-        found.push(Reach { index, parts, rows: Both { left, right }, moves_choices: moves })
+        found.push(Reach {
+          index,
+          parts,
+          rows: Both { left: left.size, right: right.size },
+          moves_choices: moves_choices(@hinted[index]),
+        })
       }
     }
   }
@@ -157,15 +161,23 @@ spec fn FieldHints.is_held(self, side: Side, own: Expansion, rows: [Size], id: P
   @by_part.on(side).has(id) and any row in rows { row < own.rows.size and own.rows[row].has(id) }
 }
 
-// How many of these rows have each hinted part.
-fn FieldHints.count_holders(self, side: Side, own: Expansion, rows: [Size]) -> Map<PartId, Int> {
+// Which of these rows have each hinted part.
+fn FieldHints.holders(self, side: Side, own: Expansion, rows: [Size]) -> Map<PartId, List<Size>> {
   proved require every row in rows { row < own.rows.size }
-  claim every id, count in result { count > 0 and @is_held(side, own, rows, id) }
+  claim every id, holding in result {
+    holding.size > 0
+      and @is_held(side, own, rows, id)
+      and every row in holding { row < own.rows.size }
+  }
 
-  var holders = Map<PartId, Int>()
+  claim every id: PartId {
+    if @is_held(side, own, rows, id) { result.has(id) }
+  }
+
+  var holders = Map<PartId, List<Size>>()
   for row in rows {
     for id in own.rows[row] {
-      if @by_part.on(side).has(id) { holders.increment(id) }
+      if @by_part.on(side).has(id) { holders.get_or_insert(id, []).push(row) }
     }
   }
 

@@ -56,15 +56,8 @@ fn FieldHints.rows_by_case(
     if @is_held(side, own, rows, id) { result.has(id) }
   }
 
-  var holders = Map<PartId, List<Size>>()
-  for row in rows {
-    for id in own.rows[row] {
-      if @by_part.on(side).has(id) { holders.get_or_insert(id, []).push(row) }
-    }
-  }
-
   var all = Map<PartId, RowsByCase>()
-  for id, holding in holders { all[id] = by_case(own, id, holding) }
+  for id, holding in @holders(side, own, rows) { all[id] = by_case(own, id, holding) }
   all
 }
 
