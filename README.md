@@ -281,7 +281,7 @@ and that a Shape built by hand isn't too deep for the stack.
   count as one, so `user_id: Id` and `userId: Id` in one record are twins. Other ties are only
   tested, such as the one between the fields of `{ a: T, b: T? }` or of `{ a: T, g: { b: T } }`.
 - **Without hints, `compare` never fails.** It never panics either, with hints or without, though
-  that's only tested for five helpers for hints, which its claim lists.
+  that's only tested for four helpers for hints, which its claim lists.
 
 The claims are on `compare` in shapes.stet, on `Plan`, `Plan.convert` and `there_and_back` in
 core/plan.stet, and on `Naming.key` in core/naming.stet.

@@ -98,7 +98,6 @@ pub fn compare(
   claim never panics except [
     "deep recursion",
     hint.first_to_unbalance,
-    field_hints.describe,
     field_hints.FieldHints.contents,
     field_hints.FieldHints.reaching,
     field_hints.FieldHints.stretch,

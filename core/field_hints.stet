@@ -5,111 +5,55 @@
 part possible_hints
 
 import ./expansion { Expansion }
-import ./groups { Both, Fact, Group, Mark, Marker, Side }
+import ./groups { Both, Group, Mark, Side }
 import ./groups_spec { are_below, is_below }
 import ./hint { BadHint, Hint, find_part }
+import ./hinted_parts { HintedPart, are_parts_of, describe_all }
 import ./links { Link, rarer_ends }
 import ./outline { Outline, PartId }
-import ./pitfalls/nested_cases { Repeats, repeated_cases }
-
-// A part that a hint names. `marks` has an item for it and for each part inside it, which say what
-// those are without mentioning where the hinted part is.
-data Hinted { id: PartId, end: PartId, marks: List<List<Mark>>, has_choices: Bool }
 
 pub type FieldHints {
-  hinted: Map<Size, Both<Hinted>>,  // The key is the hint's index.
+  hinted: Map<Size, Both<HintedPart>>,  // The key is the hint's index.
   // Every hinted part is a key, but each hint's index is filed under just one of its two parts.
   by_part: Both<Map<PartId, List<Size>>>,
 }
 
-// A tie lists an optional field as `note.some`, and a hint that copies that is likely to be about
-// the whole field. That's a good clue to which rows go together, but isn't what the hint requires.
-pub type Reading = exact | whole_optionals
+// Which parts a hint is taken to name. A tie lists an optional field as `note.some`, and a hint
+// that copies that is likely to be about the whole field. That's a good clue to which rows go
+// together, but isn't what the hint requires.
+pub type HintScope = exact | whole_optionals
 
-pub fn FieldHints.new(outlines: Both<Outline>, hints: [Hint], reading: Reading) -> FieldHints
+pub fn FieldHints.new(outlines: Both<Outline>, hints: [Hint], scope: HintScope) -> FieldHints
     fails BadHint {
   claim if hints.is_empty() { succeeds and result.is_empty() }
 
-  no_repeats = Both { left: Map<PartId, Repeats>(), right: Map<PartId, Repeats>() }
-  repeats = if hints.any(hint => hint is :field(_, _)) {
-    Both { left: repeated_cases(outlines.left), right: repeated_cases(outlines.right) }
-  } else {
-    copy no_repeats
-  }
-
-  var hinted = Map<Size, Both<Hinted>>(), marker = Marker()
+  var links = Map<Size, Link>()
   for index, hint in hints {
+    invariant are_parts_of(links, outlines) and links.size <= index
+
     :field(left_place, right_place) = hint else continue
     var left = find_part(outlines, index, :left, left_place)
     var right = find_part(outlines, index, :right, right_place)
-    if reading is :whole_optionals
-        and outlines.left.is_some(left)
-        and outlines.right.is_some(right) {
+    if scope is :whole_optionals and outlines.left.is_some(left) and outlines.right.is_some(right) {
       (left, right) = (outlines.left.parts[left].parent, outlines.right.parts[right].parent)
     }
 
-    // An outer case's place could be that of its inner namesake in the other part. Then only cases
-    // with as many levels of namesakes are alike.
-    is_nested = has_outer_case(outlines.left, left, repeats.left)
-      or has_outer_case(outlines.right, right, repeats.right)
-    counted = if is_nested { repeats } else { no_repeats }
-    hinted[index] = Both {
-      left: describe(outlines.left, left, index, counted.left, edit marker),
-      right: describe(outlines.right, right, index, counted.right, edit marker),
-    }
+    links[index] = Link { left, right }
   }
 
-  FieldHints { by_part: index_by_part(hinted), hinted }
+  FieldHints { hinted: describe_all(outlines, links), by_part: index_by_part(links) }
 }
 
-fn link_of(parts: Both<Hinted>) -> Link { Link { left: parts.left.id, right: parts.right.id } }
-
-fn index_by_part(hinted: Map<Size, Both<Hinted>>) -> Both<Map<PartId, List<Size>>> {
-  links = hinted.map((_, parts) => link_of(parts))
+fn index_by_part(links: Map<Size, Link>) -> Both<Map<PartId, List<Size>>> {
   var by_part = Both { left: Map<PartId, List<Size>>(), right: Map<PartId, List<Size>>() }
-  for at, side in rarer_ends(links) {
-    edit left = by_part.left.get_or_insert(links[at].left, [])
-    edit right = by_part.right.get_or_insert(links[at].right, [])
-    if side is :left { left.push(hinted.key_at(at)) } else { right.push(hinted.key_at(at)) }
+  for at, side in rarer_ends(links.values()) {
+    (index, link) = (links.key_at(at), links.value_at(at))
+    edit left = by_part.left.get_or_insert(link.left, [])
+    edit right = by_part.right.get_or_insert(link.right, [])
+    if side is :left { left.push(index) } else { right.push(index) }
   }
 
   by_part
-}
-
-fn has_outer_case(outline: Outline, top: PartId, repeats: Map<PartId, Repeats>) -> Bool {
-  proved require top < outline.parts.size
-
-  for id in top + 1..outline.parts[top].end {
-    if repeats.get(id) is some(case) and case.is_outer { return true }
-  }
-
-  false
-}
-
-fn describe(
-  outline: Outline,
-  top: PartId,
-  index: Size,
-  repeats: Map<PartId, Repeats>,
-  edit marker: Marker,
-) -> Hinted {
-  depth = outline.route(top).size
-  var marks = List<List<Mark>>(), has_choices = false
-  for id in top..outline.parts[top].end {
-    part = outline.parts[id]
-    var facts = List<Fact>()
-    if part.basic_type() is some(name) { facts.push(Fact { words: ["type {index}", name] }) }
-    if part.is_choice() and id != top {
-      var words: List<Text> = ["choice {index}"]
-      words.extend(outline.keys_to(id)[depth..])
-      facts.push(Fact { words, time: repeats.get(id)?.levels else 0 })
-      has_choices = true
-    }
-
-    marks.push(marker.mark_all(facts))
-  }
-
-  Hinted { id: top, end: outline.parts[top].end, marks, has_choices }
 }
 
 pub fn FieldHints.is_empty(self) -> Bool { @hinted.is_empty() }
@@ -140,7 +84,7 @@ fn FieldHints.reaching(self, sides: Both<Expansion>, rows: Group) -> List<Reach>
   for side in [Side.left, :right] {
     for id, _ in holders.on(side) {
       for index in @by_part.on(side)[id] {
-        parts = link_of(@hinted[index])
+        parts = Link { left: @hinted[index].left.id, right: @hinted[index].right.id }
         left = holders.left.get(parts.left) else continue
         right = holders.right.get(parts.right) else continue
         found.push(Reach {
@@ -204,7 +148,9 @@ pub fn FieldHints.telling(self, sides: Both<Expansion>, rows: Group) -> List<Lin
 }
 
 // Whether a hint says where some choices go, as one about a variant or an optional does.
-fn moves_choices(parts: Both<Hinted>) -> Bool { parts.left.has_choices or parts.right.has_choices }
+fn moves_choices(parts: Both<HintedPart>) -> Bool {
+  parts.left.has_choices or parts.right.has_choices
+}
 
 // All that's inside the parts of the hints that move choices.
 pub fn FieldHints.moved_parts(self, side: Side) -> Set<PartId> {

@@ -143,22 +143,27 @@ fn Nesting.level(self, basis: Basis, id: PartId) -> Int {
   @repeats(basis, id).levels
 }
 
-// How often the rows have each of these marks at its level.
+// How often the rows have each of the wanted marks at its level.
 fn Nesting.count(
   self,
   basis: Basis,
   marks: [List<Mark>],
   wanted: Set<Leveled>,
 ) -> Map<Leveled, i128> {
-  var counts = Map<Leveled, List<Int>>()
+  var parts = Map<Leveled, List<PartId>>()
   for id, held in marks {
     for mark in held {
-      key = (mark, @level(basis, id))
-      if wanted.has(key) {
-        counts.get_or_insert(key, []).push(@row_counts.get(id) else 0)
-      }
+      leveled = (mark, @level(basis, id))
+      if wanted.has(leveled) { parts.get_or_insert(leveled, []).push(id) }
     }
   }
 
-  Map.of_pairs(counts.map((key, by_part) => (key, by_part.sum(count => i128(count)))))
+  Map.of_pairs(parts.map((leveled, ids) => (leveled, @times_in_rows(ids))))
+}
+
+// The total is at most the type's size, but the proof that `compare` never panics doesn't know
+// that. It does know that one list of Ints can't overflow an i128, which a running total wouldn't
+// tell it.
+fn Nesting.times_in_rows(self, parts: [PartId]) -> i128 {
+  parts.sum(id => i128(@row_counts.get(id) else 0))
 }
