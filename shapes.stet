@@ -133,9 +133,10 @@ pub fn compare(
   }
 
   naming: Naming = if ignore_style { :any_style } else { :exact }
+  settings = comparison.Settings { hints, limit: size_limit, allow_wandering, naming }
   if keep_whole {
-    comparison.with_fields_kept(left, right, hints, size_limit, allow_wandering, naming)
+    comparison.with_fields_kept(left, right, settings)
   } else {
-    comparison.in_full(left, right, hints, size_limit, allow_wandering, naming)
+    comparison.in_full(left, right, settings)
   }
 }

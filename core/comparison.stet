@@ -11,43 +11,38 @@ import ./stand_ins { fold_both }
 import ./value_count { surely_differ }
 import ./verdict { Sizes, Verdict }
 
-pub fn in_full(
-  left: Shape,
-  right: Shape,
-  hints: [Hint],
-  limit: Size,
-  allow_wandering: Bool,
-  naming: Naming,
-) -> Verdict fails BadHint {
-  sizes = Sizes { limit, left: expanded_size(left), right: expanded_size(right) }
-  if sizes.left > limit or sizes.right > limit { return :too_large(sizes) }
-  sides = Both { left: Expansion(left, naming), right: Expansion(right, naming) }
-  match_up(sides, hints, allow_wandering)
+// What the caller has said about how to compare.
+pub data Settings { hints: [Hint], limit: Size, allow_wandering: Bool, naming: Naming }
+
+pub fn in_full(left: Shape, right: Shape, settings: Settings) -> Verdict fails BadHint {
+  sizes = Sizes { limit: settings.limit, left: expanded_size(left), right: expanded_size(right) }
+  if sizes.left > sizes.limit or sizes.right > sizes.limit { return :too_large(sizes) }
+  sides = Both { left: Expansion(left, settings.naming), right: Expansion(right, settings.naming) }
+  match_up(sides, settings.hints, settings.allow_wandering)
 }
 
-// Compares the folded types, and falls back on the full ones where that doesn't work out.
-pub fn with_fields_kept(
-  left: Shape,
-  right: Shape,
-  hints: [Hint],
-  limit: Size,
-  allow_wandering: Bool,
-  naming: Naming,
-) -> Verdict fails BadHint {
-  folded = fold_both(left, right, hints, naming)
-    else return in_full(left, right, hints, limit, allow_wandering, naming)
-  fits_in_full = expanded_size(left) <= limit and expanded_size(right) <= limit
-  verdict = in_full(folded.left, folded.right, hints, limit, allow_wandering, naming) catch bad {
-    if not fits_in_full { fail bad }
-    return in_full(left, right, hints, limit, allow_wandering, naming)
+pub fn with_fields_kept(left: Shape, right: Shape, settings: Settings) -> Verdict fails BadHint {
+  when_folded(left, right, settings) else in_full(left, right, settings)
+}
+
+// Compares the folded types. Returns none if the full ones have to be compared instead.
+fn when_folded(left: Shape, right: Shape, settings: Settings) -> Verdict? fails BadHint {
+  // Nothing is kept.
+  folded = fold_both(left, right, settings.hints, settings.naming) else return none
+  fits_in_full = expanded_size(left) <= settings.limit and expanded_size(right) <= settings.limit
+  verdict = in_full(folded.left, folded.right, settings) catch bad {
+    // The hint may only have been refused because a field was kept.
+    if fits_in_full { return none }
+    fail bad
   }
 
   match take verdict {
-    :same(plans) => :same(unfold_plans(plans, left, right, folded))
-    :ambiguous(ties) => :ambiguous(ties)
-    :different(mismatches) if surely_differ(left, right) => :different(mismatches)
-    :too_large(sizes) if not fits_in_full => :too_large(sizes)
-    // One type may spell out as cases what the other keeps.
-    else => in_full(left, right, hints, limit, allow_wandering, naming)
+    :same(plans) => Verdict.same(unfold_plans(plans, left, right, folded))
+    :ambiguous(ties) => Verdict.ambiguous(ties)
+    // One type may just spell out as cases what the other keeps.
+    :different(_) if not surely_differ(left, right) => none
+    :different(mismatches) => Verdict.different(mismatches)
+    :too_large(_) if fits_in_full => none
+    :too_large(sizes) => Verdict.too_large(sizes)
   }
 }
