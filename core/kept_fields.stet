@@ -19,17 +19,19 @@ pub fn kept_places(outlines: Both<Outline>, hints: [Hint]) -> Both<Set<Place>> {
     right: classify(outlines.right, edit known),
   }
 
-  hinted = Hinted(outlines, classes, hints)
+  effects = HintEffects(outlines, classes, hints)
   shared = shared_names(outlines)
   var places = Both { left: Set<Place>(), right: Set<Place>() }
-  var ruled_out = copy hinted.ruled_out
-  ruled_out.extend(changed_in_place(outlines, classes).filter(field => not hinted.pairs.has(field)))
+  var ruled_out = copy effects.ruled_out
+  ruled_out.extend(
+    changed_in_place(outlines, classes).filter(field => not effects.pairs.has(field))
+  )
 
   // Partners are of one class, so going from the outside in settles whether each is inside a kept
   // field before that's asked.
   for alike in candidates(outlines, classes) {
     fields = alike.filter(field => not ruled_out.has(field))
-    for SidedPart { side, id } in with_partners(outlines, fields, hinted.pairs, shared) {
+    for SidedPart { side, id } in with_partners(outlines, fields, effects.pairs, shared) {
       outline = outlines.on(side)
       edit own = if side is :left { places.left } else { places.right }
       own.add(outline.place(id))
@@ -62,41 +64,45 @@ spec fn are_parts(fields: [SidedPart], outlines: Both<Outline>) -> Bool {
 
 // What the hints say about keeping. A place that doesn't exist says nothing, since its hint will be
 // refused.
-data Hinted { ruled_out: Set<SidedPart>, pairs: Map<SidedPart, List<SidedPart>> }
+data HintEffects { ruled_out: Set<SidedPart>, pairs: Map<SidedPart, List<SidedPart>> }
 
-fn Hinted.new(outlines: Both<Outline>, classes: Both<List<Class>>, hints: [Hint]) -> Hinted {
+fn HintEffects.new(
+  outlines: Both<Outline>,
+  classes: Both<List<Class>>,
+  hints: [Hint],
+) -> HintEffects {
   proved require has_each_part(classes, outlines)
 
-  var hinted = Hinted { ruled_out: Set(), pairs: Map() }
+  var effects = HintEffects { ruled_out: Set(), pairs: Map() }
   for hint in hints {
     match hint {
       :case(left, right) => {
-        for place in left { hinted.rule_out_around(outlines, :left, place) }
-        for place in right { hinted.rule_out_around(outlines, :right, place) }
+        for place in left { effects.rule_out_around(outlines, :left, place) }
+        for place in right { effects.rule_out_around(outlines, :right, place) }
       }
       :field(left_place, right_place) => {
-        hinted.rule_out_around(outlines, :left, left_place)
-        hinted.rule_out_around(outlines, :right, right_place)
+        effects.rule_out_around(outlines, :left, left_place)
+        effects.rule_out_around(outlines, :right, right_place)
         left = outlines.left.find(left_place) else continue
         right = outlines.right.find(right_place) else continue
         (from, to) = (SidedPart { side: :left, id: left }, SidedPart { side: :right, id: right })
         if classes.left[left] == classes.right[right]
             and outlines.left.parts[left].role is :field
             and outlines.right.parts[right].role is :field {
-          hinted.pairs.get_or_insert(from, []).push(to)
-          hinted.pairs.get_or_insert(to, []).push(from)
+          effects.pairs.get_or_insert(from, []).push(to)
+          effects.pairs.get_or_insert(to, []).push(from)
         } else {
-          hinted.ruled_out.extend([from, to])
+          effects.ruled_out.extend([from, to])
         }
       }
     }
   }
 
-  hinted
+  effects
 }
 
 // Rules out all that a place is inside.
-fn Hinted.rule_out_around(edit self, outlines: Both<Outline>, side: Side, place: Place) {
+fn HintEffects.rule_out_around(edit self, outlines: Both<Outline>, side: Side, place: Place) {
   outline = outlines.on(side)
   id = outline.find(place) else return
   for step in outline.route(id) {

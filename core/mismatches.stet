@@ -15,8 +15,9 @@ const other_case: Mark = -1  // A Marker never gives this.
 // The marks that each part adds to one kind of signature.
 type Signing = Both<List<List<Mark>>>
 
-// Each unbalanced group, joined with the balanced ones that it puts in doubt. A group is in doubt
-// if its two sides aren't closely alike, and a listed row is roughly like one on the opposite side.
+// Each unbalanced group, joined with the balanced ones in which its rows could replace others. That
+// takes a loose group, whose two sides aren't closely alike, and a listed row that's roughly like
+// one on the opposite side there.
 fn Matcher.unmatched(self, groups: [Group]) -> List<Group> {
   proved require every group in groups { @has_group(:rows, group) }
   claim result.is_empty() == all_balanced(groups)
@@ -26,55 +27,55 @@ fn Matcher.unmatched(self, groups: [Group]) -> List<Group> {
   if rests.is_empty() or rests.size == groups.size { return rests }
 
   (rough, close) = (@signing(:rough), @signing(:close))
-  var unsure = Unsure {}
+  var loose = LooseGroups {}
   for at, group in groups {
-    invariant @has_unsure(unsure)
+    invariant @has_loose(loose)
 
     if not group.is_balanced() or @is_alike(close, group) { continue }
-    unsure.groups[at] = group
+    loose.groups[at] = group
     for (side, signature) in @signatures(rough, group) {
-      unsure.by_stand_in.get_or_insert((side.other(), signature), []).push(at)
+      loose.by_replacement.get_or_insert((side.other(), signature), []).push(at)
     }
   }
 
-  if unsure.groups.is_empty() { return rests }
+  if loose.groups.is_empty() { return rests }
   var widened = List<Group>()
   for at, rest in rests {
-    invariant @has_unsure(unsure) and widened.size == at
+    invariant @has_loose(loose) and widened.size == at
 
-    widened.push(@with_doubts(rest, rough, edit unsure))
+    widened.push(@with_replaceable(rest, rough, edit loose))
   }
 
   widened
 }
 
 // The balanced groups whose sides aren't closely alike, and that aren't listed yet.
-data Unsure {
+data LooseGroups {
   groups: Map<Size, Group> = Map(),
-  // For a row's side and rough signature, the keys of the groups that it could stand in for.
-  by_stand_in: Map<(Side, Signature), List<Size>> = Map(),
+  // For a row's side and rough signature, the keys of the groups where it could replace a row.
+  by_replacement: Map<(Side, Signature), List<Size>> = Map(),
 }
 
-spec fn Matcher.has_unsure(self, unsure: Unsure) -> Bool {
-  every _, group in unsure.groups { @has_group(:rows, group) }
+spec fn Matcher.has_loose(self, loose: LooseGroups) -> Bool {
+  every _, group in loose.groups { @has_group(:rows, group) }
 }
 
-// Once a group is listed, its own rows may put further ones in doubt.
-fn Matcher.with_doubts(self, rest: Group, rough: Signing, edit unsure: Unsure) -> Group {
-  proved require @has_group(:rows, rest) and @is_signing(rough) and @has_unsure(unsure)
-  claim @has_group(:rows, result) and @has_unsure(unsure)
+// Once a group is listed, its own rows may replace rows in further ones.
+fn Matcher.with_replaceable(self, rest: Group, rough: Signing, edit loose: LooseGroups) -> Group {
+  proved require @has_group(:rows, rest) and @is_signing(rough) and @has_loose(loose)
+  claim @has_group(:rows, result) and @has_loose(loose)
 
   var listed = Group {}, unread: List<Group> = [rest]
   while unread.pop() is some(group) {
-    invariant @has_group(:rows, listed) and @has_unsure(unsure)
+    invariant @has_group(:rows, listed) and @has_loose(loose)
     invariant every each in unread { @has_group(:rows, each) }
 
     listed.left.extend(group.left)
     listed.right.extend(group.right)
-    for stand_in in @signatures(rough, group) {
-      keys = unsure.by_stand_in.swap_remove(stand_in) else continue
+    for replacement in @signatures(rough, group) {
+      keys = loose.by_replacement.swap_remove(replacement) else continue
       for key in keys {
-        if unsure.groups.swap_remove(key) is some(doubted) { unread.push(doubted) }
+        if loose.groups.swap_remove(key) is some(found) { unread.push(found) }
       }
     }
   }
