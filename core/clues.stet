@@ -63,15 +63,20 @@ pub fn Clue.without(take self, dropped: Both<Set<Mark>>) -> Clue {
 
   if dropped.left.is_empty() and dropped.right.is_empty() { return self }
   marks = Both {
-    left: all_but(@marks.left, dropped.left),
-    right: all_but(@marks.right, dropped.right),
+    left: all_but(take @marks.left, dropped.left),
+    right: all_but(take @marks.right, dropped.right),
   }
 
   Clue { basis: @basis, marks }
 }
 
-fn all_but(marks: [List<Mark>], dropped: Set<Mark>) -> List<List<Mark>> {
-  marks.map(held => held.filter(mark => not dropped.has(mark)))
+fn all_but(take marks: List<List<Mark>>, dropped: Set<Mark>) -> List<List<Mark>> {
+  claim result.size == (old marks).size and every at, held in result {
+    held == (old marks)[at].filter(mark => not dropped.has(mark))
+  }
+
+  for edit held in marks { held.retain(mark => not dropped.has(mark)) }
+  marks
 }
 
 pub fn Clue.marks_of(self, side: Side, parts: [PartId]) -> List<Mark> {

@@ -119,8 +119,18 @@ fn FieldHints.holders(self, side: Side, own: Expansion, rows: [Size]) -> Map<Par
   }
 
   var holders = Map<PartId, List<Size>>()
-  for row in rows {
-    for id in own.rows[row] {
+  for at, row in rows {
+    invariant every id: PartId {
+      if @is_held(side, own, rows[..at], id) { holders.has(id) }
+    }
+
+    spec before = holders
+    for done, id in own.rows[row] {
+      invariant every each, _ in before { holders.has(each) }
+      invariant every each in own.rows[row][..done] {
+        if @by_part.on(side).has(each) { holders.has(each) }
+      }
+
       if @by_part.on(side).has(id) { holders.get_or_insert(id, []).push(row) }
     }
   }

@@ -59,7 +59,8 @@ fn describe(
   by_level: Bool,
   edit marker: Marker,
 ) -> HintedPart {
-  depth = outline.route(top).size
+  proved require top < outline.parts.size
+
   var marks = List<List<Mark>>(), has_choices = false
   for id in top..outline.parts[top].end {
     part = outline.parts[id]
@@ -68,7 +69,10 @@ fn describe(
     if part.is_choice() and id != top {
       levels = if by_level and repeats.get(id) is some(case) { case.levels } else { 0 }
       var words: List<Text> = ["choice {index} over {levels}"]
-      words.extend(outline.keys_to(id)[depth..])
+      for step in outline.route(id) {
+        if step > top { words.push(outline.parts[step].key) }
+      }
+
       facts.push(Fact { words })
       has_choices = true
     }

@@ -17,7 +17,9 @@ pub fn rarer_ends(links: [Link]) -> List<Side> {
   claim result.size == links.size
 
   var left = Map<PartId, Int>(), right = Map<PartId, Int>()
-  for link in links {
+  for at, link in links {
+    invariant every done in links[..at] { left.has(done.left) and right.has(done.right) }
+
     left.increment(link.left)
     right.increment(link.right)
   }

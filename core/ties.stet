@@ -35,7 +35,12 @@ fn Matcher.wandering_ties(self, pairs: [RowPair]) -> List<Tie> {
   links = pairs.map(pair => pair.links(@sides.left, @sides.right))
   prove links == links_of(@sides.left, @sides.right, pairs)
   basics = find_wanderers(links, Both { left: left.parts.size, right: right.parts.size })
-  (basics + wandering_enums(@sides, pairs)).sorted_by(each => each.field).map(each => {
+  all = (basics + wandering_enums(@sides, pairs)).sorted_by(each => each.field)
+  prove every each in all {
+    each.field < left.parts.size and every place in each.places { place < right.parts.size }
+  }
+
+  all.map(each => {
     Tie.wandering(left.place(each.field), each.places.map(id => right.place(id)))
   })
 }
