@@ -1,14 +1,6 @@
 // Runs types near the default size limit through the package, in each way that they can be large.
-import shapes { Hint, Shape, Value, Verdict, compare, parse, same_case, same_field }
-
-// Joins copies of a pattern, with a different number for each #.
-fn numbered(count: Int, pattern: Str, separator: Str) -> Text {
-  List.filled_by(count, n => pattern.replace("#", "{n}")).join(separator)
-}
-
-fn record(count: Int, field: Str) -> Text { "\{ {numbered(count, field, ",")} }" }
-
-fn variant(count: Int, case: Str) -> Text { "<{numbered(count, case, "|")}>" }
+import shapes { Hint, Shape, Value, compare, parse, same_case, same_field }
+import ./helpers { numbered, record, timed, variant }
 
 // A value that takes the last case of every variant.
 fn sample(shape: Shape, name: Str = "") -> Value {
@@ -20,17 +12,9 @@ fn sample(shape: Shape, name: Str = "") -> Value {
   }
 }
 
-fn timed(title: Str, left: Shape, right: Shape, hints: [Hint] = []) -> Verdict {
-  start = Clock.monotonic()
-  verdict = compare(left, right, hints) catch bad { panic("{title}: {bad}") }
-  Console.print("{title}: {(Clock.monotonic() - start).ms()} ms")
-  verdict
-}
-
-fn expect_same(title: Str, left_text: Str, right_text: Str, hints: [Hint] = []) {
-  left = parse(left_text)
-  :same(plans) = timed(title, left, parse(right_text), hints) else panic("{title}: not the same")
-  value = sample(left)
+fn expect_same(title: Str, left: Str, right: Str, hints: [Hint] = []) {
+  :same(plans) = timed(title, left, right, hints) else panic("{title}: not the same")
+  value = sample(parse(left))
   if plans.backward.convert(plans.forward.convert(value)) != value { panic("{title}: changed") }
   if plans.forward.rules().is_empty() { panic("{title}: no rules") }
 }
@@ -77,20 +61,20 @@ fn main() {
   deep = "\{ x: T, next: ".repeat(990) + "T" + "}".repeat(990)
   expect_same("990 levels", deep, "\{ group: {deep} }")
 
-  tied = timed("a tie of 16,384 cases", parse(flags), parse(record(14, "g#: <on | off>")))
+  tied = timed("a tie of 16,384 cases", flags, record(14, "g#: <on | off>"))
   if tied is not :ambiguous(_) { panic("it should be a tie") }
   twelve = record(12, "f#: T?").trim_suffix("}")
   wandering = timed(
     "a field that wanders among 8,192 cases",
-    parse("{twelve}, a: U?, b: U }"),
-    parse("{twelve}, a: U, b: U? }"),
+    "{twelve}, a: U?, b: U }",
+    "{twelve}, a: U, b: U? }",
   )
   if not "{wandering}".contains("field b would go to a and to b.some") { panic("b should wander") }
   twelve_flags = record(12, "f#: <y | n>").trim_suffix("}")
   wandering_flag = timed(
     "a flag that wanders among 24,576 cases",
-    parse("{twelve_flags}, a: <on | off>?, b: <on | off> }"),
-    parse("{twelve_flags}, a: <on | off>, b: <on | off>? }"),
+    "{twelve_flags}, a: <on | off>?, b: <on | off> }",
+    "{twelve_flags}, a: <on | off>, b: <on | off>? }",
   )
   if not "{wandering_flag}".contains("field b would go to a and to b.some") {
     panic("b should wander")
@@ -100,17 +84,13 @@ fn main() {
   expect_same("an enum of 330,000 cases", "\{ kind: {colors} }", colors)
 
   // Each case of the outer variant has an inner namesake.
-  twice = "<inner: {variant(140_000, "c#")} | {numbered(140_000, "c#", "|")}>"
+  twice = "<inner: {variant(140_000, "c#")} | {numbered(140_000, "c#").join("|")}>"
   expect_same("140,000 cases and their namesakes", "\{ kind: {twice} }", twice)
 
   // Every pair of cases is in doubt, since only one of the two is in `old`.
   many = variant(100_000, "c#")
-  doubled = timed(
-    "100,000 added cases",
-    parse("\{ k: {many} }"),
-    parse("<old: \{ k: {many} } | new: {many}>"),
-  )
+  doubled = timed("100,000 added cases", "\{ k: {many} }", "<old: \{ k: {many} } | new: {many}>")
   if not (doubled is :different([all]) and all.right.size == 200_000) { panic("each could be new") }
-  unlike = timed("16,383 mismatches", parse(optionals), parse(record(14, "f#: U?")))
+  unlike = timed("16,383 mismatches", optionals, record(14, "f#: U?"))
   if unlike is not :different(_) { panic("they should differ") }
 }

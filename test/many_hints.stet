@@ -1,6 +1,7 @@
 // Hints should cost about what the types themselves do, however many of them name the same part.
 // Each way of giving a hint for every case is timed against the same comparison with no hints.
-import shapes { Hint, Shape, compare, parse, same_case, same_field }
+import shapes { Hint, Shape, parse, same_case, same_field }
+import ./helpers { measure, variant }
 
 const count = 30_000
 
@@ -43,10 +44,6 @@ fn styles() -> List<Style> {
   ]
 }
 
-fn variant(case: Str) -> Text {
-  "<{List.filled_by(count, n => case.replace("#", "{n}")).join("|")}>"
-}
-
 fn hints_for(style: Style, prefix: Str) -> List<Hint> {
   var hints = List<Hint>()
   for n in 0..count {
@@ -77,11 +74,10 @@ fn swapped(hint: Hint) -> Hint {
 }
 
 fn time_of(left: Shape, right: Shape, hints: [Hint], do_differ: Bool) -> Duration {
-  start = Clock.monotonic()
-  verdict = compare(left, right, hints) catch bad { panic("{bad}") }
+  (verdict, time) = measure(left, right, hints)
   if verdict is :too_large(_) { panic("they're within the limit") }
   if (verdict is :different(_)) != do_differ { panic("only an extra case makes them differ") }
-  Clock.monotonic() - start
+  time
 }
 
 fn expect_cheap(title: Str, left: Shape, right: Shape, hints: [Hint], do_differ: Bool) {
@@ -93,8 +89,8 @@ fn expect_cheap(title: Str, left: Shape, right: Shape, hints: [Hint], do_differ:
 }
 
 fn expect_style_cheap(title: Str, style: Style, prefix: Str, extra: Extra) {
-  var left_text = "<hinted: \{ {style.left.replace("K", variant("c#"))} }>"
-  var right_text = variant("{prefix}#: {style.right_case}")
+  var left_text = "<hinted: \{ {style.left.replace("K", variant(count, "c#"))} }>"
+  var right_text = variant(count, "{prefix}#: {style.right_case}")
   if extra.on_left {
     left_text = with_case(left_text, "other: {style.right_case}")
   }
@@ -109,12 +105,10 @@ fn expect_style_cheap(title: Str, style: Style, prefix: Str, extra: Extra) {
 
 // The right type has one case more, and names don't say which.
 fn expect_quick_difference() {
-  left = parse("\{ id: T, o: T, k: {variant("c#")} }")
-  right = parse(variant(`d#: { p: T, q: T }`).replace(">", `| last: { p: T, q: T }>`))
+  left = parse("\{ id: T, o: T, k: {variant(count, "c#")} }")
+  right = parse(variant(count, `d#: { p: T, q: T }`).replace(">", `| last: { p: T, q: T }>`))
   hints = List.filled_by(count, n => same_field("id", "d{n}.p"))
-  start = Clock.monotonic()
-  verdict = compare(left, right, hints)
-  time = Clock.monotonic() - start
+  (verdict, time) = measure(left, right, hints)
   Console.print("one case more: {time.ms()} ms")
   if verdict is not :different(_) { panic("they should differ") }
   if time > 5s { panic("the difference should be found in about a second") }
