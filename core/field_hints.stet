@@ -76,8 +76,8 @@ fn FieldHints.reaching(self, sides: Both<Expansion>, rows: Group) -> List<Reach>
   }
 
   holders = Both {
-    left: @holders(:left, sides.left, rows.left),
-    right: @holders(:right, sides.right, rows.right),
+    left: @count_holders(:left, sides.left, rows.left),
+    right: @count_holders(:right, sides.right, rows.right),
   }
 
   var found = List<Reach>()
@@ -87,12 +87,8 @@ fn FieldHints.reaching(self, sides: Both<Expansion>, rows: Group) -> List<Reach>
         parts = Link { left: @hinted[index].left.id, right: @hinted[index].right.id }
         left = holders.left.get(parts.left) else continue
         right = holders.right.get(parts.right) else continue
-        found.push(Reach {
-          index,
-          parts,
-          rows: Both { left: left.size, right: right.size },
-          moves_choices: moves_choices(@hinted[index]),
-        })
+        moves = moves_choices(@hinted[index])
+        found.push(Reach { index, parts, rows: Both { left, right }, moves_choices: moves })
       }
     }
   }
@@ -105,36 +101,28 @@ spec fn FieldHints.is_held(self, side: Side, own: Expansion, rows: [Size], id: P
   @by_part.on(side).has(id) and any row in rows { row < own.rows.size and own.rows[row].has(id) }
 }
 
-// Which of these rows have each hinted part.
-fn FieldHints.holders(self, side: Side, own: Expansion, rows: [Size]) -> Map<PartId, List<Size>> {
+// Calls `visit` with each hinted part that one of these rows has, and with that row.
+inline fn FieldHints.visit_held(
+  self,
+  side: Side,
+  own: Expansion,
+  rows: [Size],
+  visit: fn(PartId, Size),
+) {
+  for row in rows {
+    for id in own.rows[row] {
+      if @by_part.on(side).has(id) { visit(id, row) }
+    }
+  }
+}
+
+// How many of these rows have each hinted part.
+fn FieldHints.count_holders(self, side: Side, own: Expansion, rows: [Size]) -> Map<PartId, Int> {
   proved require every row in rows { row < own.rows.size }
-  claim every id, holding in result {
-    holding.size > 0
-      and @is_held(side, own, rows, id)
-      and every row in holding { row < own.rows.size }
-  }
+  claim every id, count in result { count > 0 and @is_held(side, own, rows, id) }
 
-  claim every id: PartId {
-    if @is_held(side, own, rows, id) { result.has(id) }
-  }
-
-  var holders = Map<PartId, List<Size>>()
-  for at, row in rows {
-    invariant every id: PartId {
-      if @is_held(side, own, rows[..at], id) { holders.has(id) }
-    }
-
-    spec before = holders
-    for done, id in own.rows[row] {
-      invariant every each, _ in before { holders.has(each) }
-      invariant every each in own.rows[row][..done] {
-        if @by_part.on(side).has(each) { holders.has(each) }
-      }
-
-      if @by_part.on(side).has(id) { holders.get_or_insert(id, []).push(row) }
-    }
-  }
-
+  var holders = Map<PartId, Int>()
+  @visit_held(side, own, rows, (id, _) => holders.increment(id))
   holders
 }
 

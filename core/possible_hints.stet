@@ -56,8 +56,11 @@ fn FieldHints.rows_by_case(
     if @is_held(side, own, rows, id) { result.has(id) }
   }
 
+  var holders = Map<PartId, List<Size>>()
+  @visit_held(side, own, rows, (id, row) => holders.get_or_insert(id, []).push(row))
+
   var all = Map<PartId, RowsByCase>()
-  for id, holding in @holders(side, own, rows) { all[id] = by_case(own, id, holding) }
+  for id, holding in holders { all[id] = by_case(own, id, holding) }
   all
 }
 
