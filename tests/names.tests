@@ -1,5 +1,10 @@
+// How names pair fields and cases. pitfalls/ has the tests of names that would mislead.
 import shapes { compare, parse, same_field }
 import ./helpers/answers { has_rule, outcome }
+import ./helpers/maker { Maker }
+import ./helpers/parts { choices, contents }
+import ./helpers/trials { is_small }
+import ./models/values { samples }
 
 test "fields are paired by name, and not by position" {
   expect outcome(`{ a: T, b: T }`, `{ b: T, a: T }`) == "[] => [], b -> b, a -> a"
@@ -27,32 +32,6 @@ test "groups tell apart fields of the same name" {
 test "how often a group's name is repeated tells fields apart" {
   chain = `{ up: { x: T, up: { x: T } } }`
   expect outcome(chain, "\{ g: {chain} }") == "[] => [], up.x -> g.up.x, up.up.x -> g.up.up.x"
-}
-
-test "names that contradict each other are a tie" {
-  field_type = each("T", "T?", "<yes | no>")
-  left = `{ home: { phone: X }, work: { number: X } }`.replace("X", field_type)
-  right = `{ home: { number: X }, work: { tel: X } }`.replace("X", field_type)
-  expect compare(parse(left), parse(right)) is :ambiguous(_)
-}
-
-test "a field's own name doesn't take it out of one group and into another" {
-  field_type = each("T", "T?", `{}?`, "<yes | no>")
-  left = `{ home: { phone: X }, work: { fax: X } }`.replace("X", field_type)
-  right = `{ home: { fax: X }, work: { phone: X } }`.replace("X", field_type)
-  expect compare(parse(left), parse(right)) is :ambiguous(_)
-  hint = same_field("home.phone", each("home.fax", "work.phone"))
-  expect compare(parse(left), parse(right), [hint]) is :same(_)
-}
-
-test "that contradiction leaves a tie among just the fields that it's about" {
-  left = `{ id: T, home: { phone: T }, work: { fax: T } }`
-  right = `{ id: T, home: { fax: T }, work: { phone: T } }`
-  expect outcome(left, right)
-    == "ambiguous: fields home.phone, work.fax could each be any of home.fax, work.phone"
-
-  expect outcome(left, right, [same_field("home.phone", "home.fax")])
-    == "[] => [], id -> id, home.phone -> home.fax, work.fax -> work.phone"
 }
 
 test "a field keeps its name when its group gets a new one" {
@@ -145,11 +124,6 @@ test "a choice's name alone comes before the names of the fields beside it" {
   )
 }
 
-test "a field's own name isn't one of its groups" {
-  expect outcome(`{ g: <x: T>, z: T, x: U }`, `{ x: T, g: { z: T }, u: U }`)
-    == "[g.x] => [], g.x -> x, z -> g.z, x -> u"
-}
-
 test "an optional that moves past a group keeps its value when the other is absent" {
   expect has_rule(
     `{ contact: { email: T }?, phone: T? }`,
@@ -173,49 +147,6 @@ test "being optional doesn't overrule a field's name, or a hint" {
   expect has_rule(other, right, "[c.some, d.y] => [a.p, b.none], c.some -> a.p", [hint])
 }
 
-test "a field's own name doesn't take it to another group when it could be a renamed field" {
-  field_type = each("T", "T?", "<yes | no>")
-  left = `{ home: { phone: X, pager: X }, work: { id: U } }`.replace("X", field_type)
-  right = `{ home: { fax: X }, work: { phone: X, id: U } }`.replace("X", field_type)
-  expect compare(parse(left), parse(right)) is :ambiguous(_)
-  hint = same_field("home.phone", each("home.fax", "work.phone"))
-  expect compare(parse(left), parse(right), [hint]) is :same(_)
-}
-
-test "nor does it pair two cases by going to another group" {
-  left = `<p: { home: { phone: T } } | q: { home: { pager: T }, work: {} }>`
-  right = `<r: { home: { fax: T } } | s: { work: { phone: T } }>`
-  expect compare(parse(left), parse(right)) is :ambiguous(_)
-}
-
-test "a case's name in several fields doesn't look like a field that changes groups" {
-  left = `{ a: { x: <just: T | no> }, b: <just: { y: T } | no>, z: <just: T | no> }`
-  right = `{ a: <just: { x: T } | no>, b: { y: <just: T | no> }, w: <just: { z: T } | no> }`
-  expect compare(parse(left), parse(right)) is :same(_)
-}
-
-test "a field that changes groups in every case doesn't stop names from pairing the cases" {
-  left = `{ home: { id: U }, work: {}, k: <p: { x: T } | q: { y: T }> }`
-  right = `{ home: {}, work: { id: U }, k: <r: { y: T } | s: { x: T }> }`
-  expect has_rule(left, right, "[k.p] => [k.s], home.id -> work.id, k.p.x -> k.s.x")
-}
-
-test "an outer case isn't taken for an inner one of the same name when its variant is factored out" {
-  left = `{ id: T, r: <ok: <ok | err> | err> }`
-  right = `<ok: { id: T, r: <ok | err> } | err: { id: T }>`
-  expect has_rule(left, right, "[r.err] => [err], id -> err.id")
-}
-
-test "a case's name doesn't send one field to another when both types have choices in both" {
-  left = `{ home: T?, work: <known: T | unknown> }`
-  right = `{ home: <known: T | unknown>, work: T? }`
-  rule = "[home.some, work.unknown] => [home.known, work.none], home.some -> home.known"
-  expect has_rule(left, right, rule, [same_field("home.some", "home.known")])
-
-  expect compare(parse(`{ a: <y | n>, b: <on | off> }`), parse(`{ a: <on | off>, b: <y | n> }`))
-    is :ambiguous(_)
-}
-
 test "renamed choices that hold nothing go by their groups, and last by being optional" {
   (left, right) = (`{ g: { a: {}? }, h: { b: {}? } }`, `{ h: { d: {}? }, g: { c: {}? } }`)
   expect has_rule(left, right, "[g.a.some, h.b.none] => [h.d.none, g.c.some]")
@@ -228,8 +159,19 @@ test "one flag can be factored out of several" {
   expect has_rule("\{ {flags}, k: <y | n> }", right, "[a.y, b.n, k.n] => [n, n.a.y, n.b.n]")
 }
 
-test "a field that changes groups keeps its cases, if their names settle it" {
-  left = `{ home: { phone: <y | n> }, work: { fax: <on | off> } }`
-  right = `{ home: { fax: <on | off> }, work: { phone: <y | n> } }`
-  expect has_rule(left, right, "[home.phone.y, work.fax.off] => [home.fax.off, work.phone.y]")
+test "with unique names, reshaping needs no hints, and each value keeps its names" (seed: u64) {
+  var maker = Maker(seed, has_unique_names: true)
+  left = maker.shape(3)
+  if not is_small(left) { return }
+  :same(plans) = compare(left, maker.reshaped(left)) else panic("it should be the same")
+  for value in samples(left) {
+    converted = plans.forward.convert(value)
+    for (text, place) in contents(converted) {
+      expect Set.of(place.split('.').list())
+        .has_all(Set.of(text.cut('@').1?.split('.').list() else []))
+    }
+
+    chosen = choices(converted).map(place => copy place.cut_last('.').1 else "")
+    expect choices(value).all(place => chosen.has(place.cut_last('.').1 else ""))
+  }
 }

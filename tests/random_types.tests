@@ -59,23 +59,6 @@ test "a type is the same as itself in any order, and converting changes nothing"
   for value in samples(shape) { expect plans.forward.convert(value) == value }
 }
 
-test "with unique names, reshaping needs no hints, and each value keeps its names" (seed: u64) {
-  var maker = Maker(seed, has_unique_names: true)
-  left = maker.shape(3)
-  if not is_small(left) { return }
-  :same(plans) = compare(left, maker.reshaped(left)) else panic("it should be the same")
-  for value in samples(left) {
-    converted = plans.forward.convert(value)
-    for (text, place) in contents(converted) {
-      expect Set.of(place.split('.').list())
-        .has_all(Set.of(text.cut('@').1?.split('.').list() else []))
-    }
-
-    chosen = choices(converted).map(place => copy place.cut_last('.').1 else "")
-    expect choices(value).all(place => chosen.has(place.cut_last('.').1 else ""))
-  }
-}
-
 test "swapping the two types swaps the plans" (seed: u64) {
   var maker = Maker(seed)
   (left, right) = related_pair(edit maker)

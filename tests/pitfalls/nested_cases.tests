@@ -1,12 +1,12 @@
 // A reshaped value has just one right counterpart, however often the names of the cases are used
 // again further in. A plan has to give that one.
 import shapes { Hint, Shape, Value, compare, parse, same_case, same_field }
-import ./helpers/answers { converted_text, has_rule, outcome, summary, verdict_of }
-import ./helpers/builders { absent, bare, record_of, with_field }
-import ./helpers/checks { expect_no_exchange }
-import ./helpers/maker { Maker }
-import ./helpers/parts { cases_of }
-import ./models/values { samples }
+import ../helpers/answers { converted_text, has_rule, outcome, summary, verdict_of }
+import ../helpers/builders { absent, bare, record_of, with_field }
+import ../helpers/checks { expect_no_exchange }
+import ../helpers/maker { Maker }
+import ../helpers/parts { cases_of }
+import ../models/values { samples }
 
 fn nested_variant(edit maker: Maker, depth: Int) -> Map<Text, Shape> {
   names: List<Text> = ["ok", "err", "late"]
@@ -45,6 +45,12 @@ test "factoring out a variant never exchanges outer and inner cases" (seed: u64)
   }
 
   expect decided > 0
+}
+
+test "an outer case isn't taken for an inner one of the same name when its variant is factored out" {
+  left = `{ id: T, r: <ok: <ok | err> | err> }`
+  right = `<ok: { id: T, r: <ok | err> } | err: { id: T }>`
+  expect has_rule(left, right, "[r.err] => [err], id -> err.id")
 }
 
 // Expects plans in which the first value becomes the second, as they're shown.

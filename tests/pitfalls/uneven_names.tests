@@ -1,11 +1,11 @@
 // Putting fields in a group changes no case, even if the group's name is also used further in.
 import shapes { Shape, Value, compare, parse }
-import ./helpers/answers { outcome }
-import ./helpers/builders { record_of, with_field }
-import ./helpers/checks { expect_no_exchange }
-import ./helpers/maker { Maker, any_of }
-import ./helpers/parts { parts_of }
-import ./helpers/trials { is_small }
+import ../helpers/answers { outcome }
+import ../helpers/builders { record_of, with_field }
+import ../helpers/checks { expect_no_exchange }
+import ../helpers/maker { Maker, any_of }
+import ../helpers/parts { parts_of }
+import ../helpers/trials { is_small }
 
 const payment = `{ paid: <card: { billing: Address? } | bank: Iban?> }`
 
