@@ -1,10 +1,10 @@
 // Two teams give the same names to some fields that may be absent, but each says so in its own way,
 // and at its own depth. Every value has to go to the field of its own name, in every case.
 import shapes { Case, Hint, Place, Shape, Tie, compare, parse }
+import ./helpers/answers { plans_of }
 import ./helpers/builders { absent, record_of }
+import ./helpers/checks { expect_names_kept }
 import ./helpers/maker { Maker, any_of }
-import ./helpers/parts { contents }
-import ./models/values { samples }
 
 type Spelling = optional | same_cases | optional_or_new_cases
 
@@ -44,18 +44,6 @@ fn regrouped(edit maker: Maker, places: [Place]) -> List<Place> {
   })
 }
 
-// Only the names that both teams use are single letters.
-fn agreed_names(place: Str) -> List<Str> { place.split('.').filter(name => name.size == 1) }
-
-fn expect_names_kept(left: Shape, right: Shape, hints: [Hint] = []) {
-  :same(plans) = compare(left, right, hints) else panic("the names leave no choice")
-  for value in samples(left) {
-    for (text, place) in contents(plans.forward.convert(value)) {
-      expect agreed_names(place) == agreed_names(text)
-    }
-  }
-}
-
 test "a value keeps its names however absence is spelled, and wherever groups are added" (
   seed: u64,
 ) {
@@ -66,7 +54,8 @@ test "a value keeps its names however absence is spelled, and wherever groups ar
       places = all[..2 + maker.below(2)].map(place => copy place[maker.below(2)..])
       (from, to) = (regrouped(edit maker, places), regrouped(edit maker, places))
       left = maybes_at(edit maker, spelling, from)
-      expect_names_kept(left, maybes_at(edit maker, spelling, to))
+      right = maybes_at(edit maker, spelling, to)
+      expect_names_kept(plans_of(compare(left, right)).forward, left)
     }
   }
 }
@@ -80,7 +69,8 @@ test "a value keeps its place when optionals move, even if groups and fields sha
     places: List<Place> =
       names[..2 + maker.below(2)].map(group => [copy group, any_of(edit maker, names)])
     left = maybes_at(edit maker, :optional, places)
-    expect_names_kept(left, maybes_at(edit maker, :optional, places))
+    right = maybes_at(edit maker, :optional, places)
+    expect_names_kept(plans_of(compare(left, right)).forward, left)
   }
 }
 
@@ -121,5 +111,5 @@ test "a value keeps its name if each tie is answered that way, whatever its case
     hints.push(hint_for(any_of(edit maker, ties)))
   }
 
-  expect_names_kept(left, right, hints)
+  expect_names_kept(plans_of(compare(left, right, hints)).forward, left)
 }

@@ -1,3 +1,4 @@
+// A case hint pairs cases, and comes before names. refusals.tests has the wrong ones.
 import shapes { same_case }
 import ./helpers/answers { outcome }
 
@@ -24,18 +25,6 @@ test "a hint can name a combination of choices" {
 
   expect outcome(flags, "<p | q | r | s>", hints[..2])
     == "ambiguous: cases [a.n, b.y] [a.n, b.n] could each be any of [r] [s]"
-}
-
-test "a hint that names no part is refused" {
-  expect outcome("<a | b>", "<x | y>", [same_case("a", "x"), same_case("b", "y.z")])
-    == "hints[1] can't be followed: the right type has no y.z"
-}
-
-test "the first hint that can't hold is the one that's blamed" {
-  refusal = "hints[1] can't be followed: it contradicts the basic types or an earlier hint"
-  second = each(same_case("a", "y"), same_case("b", "z"), same_case("b", ""))
-  hints = [same_case("a", "x"), second, same_case("c", "z")]
-  expect outcome("<a | b | c: T>", "<x | y | z: T>", hints) == refusal
 }
 
 test "hints single out the case that has no counterpart" {

@@ -1,7 +1,11 @@
+// A field hint pairs its two parts, and comes before names. refusals.tests has the wrong ones.
 import random
 import shapes { Hint, Shape, Value, compare, parse, same_case, same_field }
-import ./helpers/answers { disagree, has_rule, impossible, outcome }
-import ./helpers/builders { record_of, wide }
+import ./helpers/answers { disagree, has_rule, outcome }
+import ./helpers/builders { bare, record_of, wide }
+import ./helpers/maker { Maker, any_of }
+import ./helpers/parts { part_at }
+import ./models/values { samples }
 
 test "a hint settles a tie between fields, and overrules names" {
   expect outcome(`{ a: T, b: T }`, `{ x: T, y: T }`, [same_field("a", "y")])
@@ -67,53 +71,6 @@ test "hints for some pairs of cases don't change how the others are paired" {
     .starts_with("ambiguous")
 }
 
-test "a hint that the basic types or other hints rule out is refused" {
-  (left, right) = (`{ a: T, b: T, c: U }`, `{ g: { x: T, y: T }, z: U }`)
-  expect outcome(left, right, [same_field("a", "z")]) == "hints[0] {impossible}"
-  expect outcome(left, right, [same_field("a", "g")]) == "hints[0] {impossible}"
-  expect outcome(left, right, [
-    same_field("a", "g.x"),
-    same_field("b", "g.x"),
-    same_field("c", "z"),
-  ]) == "hints[1] {impossible}"
-
-  expect outcome(left, right, [same_field("d", "z")])
-    == "hints[0] can't be followed: the left type has no d"
-}
-
-test "a hint whose parts never meet is refused, until a case hint brings them together" {
-  both = `<a: { x: T } | b: { x: T }>`
-  expect outcome(both, both, [same_field("a.x", "b.x")]) == "hints[0] {disagree}"
-  expect outcome(both, both, [same_field("a.x", "b.x"), same_case("a", "b")])
-    == "[a] => [b], a.x -> b.x; [b] => [a], b.x -> a.x"
-}
-
-test "a hint about two optionals' contents is refused if those never meet" {
-  expect outcome("<>?", "<>?", [same_field("some", "some")]) == "hints[0] {disagree}"
-  expect outcome(`{}?`, `{}?`, [same_field("some", "some"), same_case("some", "none")])
-    == "hints[0] {disagree}"
-}
-
-test "a hint is refused if the choice in one part doesn't go to the other" {
-  both = `{ two: <y | n>, three: <r | g | b> }`
-  expect outcome(both, both, [same_field("two", "three")]) == "hints[0] {disagree}"
-}
-
-test "the first hint that can't be followed is blamed, whatever the order of the cases" {
-  left = `{ a: T, k: X }`.replace("X", each("<p | q>", "<q | p>"))
-  right = each(`<p: { x: T } | q: { x: T }>`, `<q: { x: T } | p: { x: T }>`)
-  expect outcome(left, right, [same_field("k.p", "p"), same_field("k.q", "q")])
-    == "hints[0] {impossible}"
-
-  expect outcome(left, right, [same_field("k.p", "q"), same_field("k.q", "q")])
-    == "hints[0] {disagree}"
-}
-
-test "a hint that's wrong in two ways gets the same reason, whatever the order of the cases" {
-  both = `{ one: X, k: <y | n> }`.replace("X", each("<a | b | c: T>", "<c: T | a | b>"))
-  expect outcome(both, both, [same_field("one", "k")]) == "hints[0] {impossible}"
-}
-
 test "a name with a dot in it can be given as a place" {
   left = record_of([("a.b", Shape.basic("T")), ("c", :basic("T"))])
   hint = Hint.field(["a.b"], ["y"])
@@ -132,20 +89,110 @@ test "hints that put a record's fields in any order are accepted" (seed: u64) {
   expect plans.backward.convert(after) == before
 }
 
-test "a hint about a variant or an optional is still impossible if no case hint could mend it" {
-  left = `{ a: T?, b: X, k: <p | q> }`
-  right = `<p: { a: T?, b: X } | q: { a: T?, b: X }>`
-  other = each("U?", "<x: T | y | z>", "<x: T | y: T>")
-  expect outcome(left.replace("X", other), right.replace("X", other), [same_field("a", "p.b")])
-    == "hints[0] {impossible}"
+// The cases that a hint's parts are in may have the same names as the cases inside those parts.
+fn with_results(pattern: Str) -> Text { pattern.replace("R", "<ok: T | err>") }
 
-  pair = `{ a: T?, b: T? }`
-  earlier = each(same_case("a.some", "a.some"), same_field("b", "b"))
-  expect outcome(pair, pair, [earlier, same_field("a", "b")]) == "hints[1] {impossible}"
+test "hints exchange two fields whose cases are named like the cases around them" {
+  left = parse(with_results(`{ status: <ok | err>, a: R, b: R }`))
+  right = parse(with_results(`<ok: { a: R, b: R } | err: { a: R, b: R }>`))
+  :same(plans) = compare(left, right, [same_field("a", "ok.b"), same_field("a", "err.b")])
+    else panic("the hints leave no choice")
+
+  (ok, err) = (Value.case("ok", :basic("1")), bare("err"))
+  before = Value.of_fields([("status", err), ("a", ok), ("b", err)])
+  expect plans.forward.convert(before) == :case("err", Value.of_fields([("a", err), ("b", ok)]))
 }
 
-test "a good hint isn't blamed when it only fails because a later one is impossible" {
-  both = `{ a: T?, b: T?, c: U?, d: V? }`
-  later = each(same_field("a", "a"), same_field("c", "d"))
-  expect outcome(both, both, [same_field("a", "b"), later]) == "hints[1] {impossible}"
+test "where shared names still keep a hint from being followed, a case hint is asked for" {
+  left = with_results(`{ status: <ok | err>, a: R, b: R }`)
+  right = with_results(`<ok: { x: R, b: R } | err: { x: R, b: R }>`)
+  hints = [same_field("a", "ok.b"), same_field("a", "err.b")]
+  expect outcome(left, right, hints) == "hints[0] {disagree}"
+
+  rule = "[status.err, a.ok, b.err] => [err, err.x.err, err.b.ok], a.ok -> err.b.ok"
+  expect has_rule(left, right, rule, hints + [same_case("status.ok", "ok")])
+}
+
+test "one such hint exchanges the fields in its own case, and leaves the other alone" {
+  left = with_results(`{ status: <ok | err>, a: R, b: R }`)
+  right = with_results(`<ok: { a: R, b: R } | err: { a: R, b: R }>`)
+  rule = each(
+    "[status.ok, a.ok, b.err] => [ok, ok.a.err, ok.b.ok], a.ok -> ok.b.ok",
+    "[status.err, a.ok, b.err] => [err, err.a.ok, err.b.err], a.ok -> err.a.ok",
+  )
+
+  expect has_rule(left, right, rule, [same_field("a", "ok.b")])
+}
+
+test "such a hint still doesn't overrule the names of the cases that its parts are in" {
+  right = with_results(`<ok: { a: R, b: R } | err: { a: R, b: R }>`)
+  expect outcome("\{ status: {right} }", right, [same_field("status.ok.a", "err.b")])
+    == "hints[0] {disagree}"
+}
+
+const field_types: List<Text> = [
+  "T",
+  "T?",
+  `{}?`,
+  "T??",
+  "<yes | no>",
+  "<just: T | nothing>",
+  `{ x: T?, y: U }`,
+]
+
+fn all_of_type(names: [Text], field: Shape) -> Map<Text, Shape> {
+  Map.of(names, name => (copy name, copy field))
+}
+
+// The field that each one goes to.
+fn random_targets(edit maker: Maker, names: [Text]) -> Map<Text, Text> {
+  var unused = copy names
+  Map.of(names, name => (copy name, unused.swap_remove(maker.below(unused.size))))
+}
+
+// Hints that send shared fields to other fields of their own type have to be followed in every
+// case, however the names point.
+fn expect_reordering_followed(seed: u64, all_cases: [Text], types: [Text]) {
+  var maker = Maker(seed)
+  all_names: List<Text> = ["a", "b", "c"]
+  (names, cases) = (all_names[..2 + maker.below(2)], all_cases[..2 + maker.below(2)])
+  field_type = any_of(edit maker, types)
+  field = parse(field_type)
+  var shared = all_of_type(names, field)
+  shared["k"] = :variant(all_of_type(cases, Shape.unit()))
+  beside = maker.shuffled(:record(shared))
+  inside = maker.shuffled(:variant(all_of_type(cases, :record(all_of_type(names, field)))))
+
+  // A tie would list an optional by its content.
+  content: List<Text> = if field_type == "T?" and maker.below(2) == 0 { ["some"] } else { [] }
+  targets = Map.of(cases, case => (copy case, random_targets(edit maker, names)))
+  var there = List<Hint>(), back = List<Hint>()
+  for case, target_of in targets {
+    for name, target in target_of {
+      (from, to): (List<Text>, List<Text>) = ([name] + content, [case, target] + content)
+      there.push(:field(from, to))
+      back.push(:field(to, from))
+    }
+  }
+
+  :same(plans) = compare(beside, inside, there) else panic("the hints leave no choice")
+  :same(swapped) = compare(inside, beside, back) else panic("the hints leave no choice")
+  for value in samples(beside) {
+    some(:case(case, _)) = part_at(value, ["k"]) else panic("k is a variant")
+    expected = Value.case(case, Value.of_fields(targets[case].map((name, target) => {
+      (copy target, part_at(value, [name]) else panic("it's a field"))
+    })))
+
+    expect plans.forward.convert(value) == expected
+    expect swapped.backward.convert(value) == expected
+  }
+}
+
+test "hints that reorder shared fields, differently in each case, are followed" (seed: u64) {
+  expect_reordering_followed(seed, ["p", "q", "r"], field_types)
+}
+
+test "they're followed too if the cases are named like those inside the fields" (seed: u64) {
+  results: List<Text> = ["<ok | err>", "<ok: T | err>", "<ok: T | err: T>", "<ok: T? | late>"]
+  expect_reordering_followed(seed, ["ok", "err", "late"], results)
 }

@@ -7,7 +7,7 @@ import ./helpers/maker { Maker, any_of }
 import ./helpers/parts { choices, contents, renamed }
 import ./helpers/restyling { with_clashes }
 import ./helpers/trials { is_small, pair_with_alike_fields, random_hints, random_pair }
-import ./models/values { samples }
+import ./models/values { polynomial, samples }
 
 // All that a comparison says, in a form that doesn't depend on the order of anything. Respelled
 // names are given as they were.
@@ -204,4 +204,15 @@ test "twin fields or cases at any depth are a tie, if the other type lacks their
     expect compare(left, right, allow_wandering: true) is :ambiguous(_)
     expect compare(right, left, allow_wandering: true) is :ambiguous(_)
   }
+}
+
+test "twin fields with new names are a tie, unless they hold nothing" (seed: u64) {
+  var maker = Maker(seed)
+  (twin, other) = (maker.shape(), maker.shape(1))
+  left = record_of([("v", twin), ("w", twin), ("a", other)])
+  right = record_of([("x", twin), ("y", twin), ("a", other)])
+  if not is_small(left) { return }
+  holds_nothing = polynomial(left).is_empty() or polynomial(twin) == [[]]
+  expect (compare(left, maker.reshaped(right), allow_wandering: true) is :ambiguous(_))
+    == not holds_nothing
 }

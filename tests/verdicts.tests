@@ -1,6 +1,10 @@
+// When types are the same, tied, different or over the size limit.
 import shapes { Sizes, Value, compare, parse }
 import ./helpers/answers { impossible, outcome }
 import ./helpers/builders { wide }
+import ./helpers/maker { Maker }
+import ./helpers/trials { types_of }
+import ./models/values { polynomial }
 
 test "a field beside a variant is the same as one inside each case" {
   beside = parse(`{ id: Id, paid: <card: { number: Text } | cash> }`)
@@ -70,4 +74,26 @@ test "types that are the same are undecided one part below their size" {
   (beside, inside) = (parse(`{ id: T, k: <a | b> }`), parse(`<a: { id: T } | b: { id: T }>`))
   expect compare(beside, inside, size_limit: 7) is :too_large(Sizes { limit: 7, left: 8, right: 6 })
   expect "{compare(beside, inside, size_limit: 8)}" == "the same"
+}
+
+test "types are called different exactly when the model says so" (seed: u64) {
+  var maker = Maker(seed)
+  for _ in 0..10 {
+    (left, right) = (maker.shape(1 + maker.below(2)), maker.shape(1 + maker.below(2)))
+    (left_terms, right_terms) = (polynomial(left), polynomial(right))
+    verdict = compare(left, right)
+    expect (verdict is :different(_)) == (left_terms != right_terms)
+
+    // Each mismatch has the whole surplus of one kind of case, and none is left out.
+    :different(mismatches) = verdict else continue
+    var surplus = Map<List<Text>, Int>()
+    for term in left_terms { surplus.get_or_insert(term, 0) += 1 }
+    for term in right_terms { surplus.get_or_insert(term, 0) -= 1 }
+    for mismatch in mismatches {
+      for case in mismatch.left { surplus[types_of(case)] -= 1 }
+      for case in mismatch.right { surplus[types_of(case)] += 1 }
+    }
+
+    expect surplus.all((_, count) => count == 0)
+  }
 }

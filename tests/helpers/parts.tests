@@ -1,5 +1,5 @@
 // Looks inside types and values, and changes their parts. It calls nothing of the package's.
-import shapes { Place, Shape, Value }
+import shapes { Hint, Place, Shape, Value }
 
 // `names` is the place without the `some` of any optional.
 pub data Part { place: Place, names: Place, shape: Shape, is_field: Bool }
@@ -103,3 +103,11 @@ pub fn part_at(value: Value, place: [Text]) -> Value? {
 
 // A place as `contents` and `choices` give it.
 pub fn dotted(place: Place) -> Text { place.map(name => ".{name}").join("") }
+
+// The same hints, for the two types the other way round.
+pub fn flipped(hints: [Hint]) -> List<Hint> {
+  hints.map(hint => match hint {
+    :field(left, right) => Hint.field(right, left)
+    :case(left, right) => Hint.case(right, left)
+  })
+}

@@ -1,5 +1,5 @@
 // Random comparisons, for the tests that try them.
-import shapes { Hint, Place, Shape, Tie, compare }
+import shapes { Case, Hint, Place, Shape, Tie, compare }
 import ./maker { Maker, any_of }
 import ./parts { renamed }
 
@@ -44,6 +44,11 @@ pub fn pair_with_alike_fields(edit maker: Maker) -> (Shape, Shape) {
 
 pub fn is_small(shape: Shape) -> Bool {
   compare(shape, shape, size_limit: 600) is not :too_large(_)
+}
+
+// The basic types that a case holds.
+pub fn types_of(case: Case) -> List<Text> {
+  case.fields.map(field => copy field.basic_type).sorted()
 }
 
 // All the hints that would answer a tie.

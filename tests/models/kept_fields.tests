@@ -1,7 +1,7 @@
 // A slow and obvious account of which fields `keep_whole` keeps, as README.md describes them.
 // It calls nothing of the package's.
 import shapes { Hint, Place, Shape }
-import ../helpers/parts { Part, parts_of, replaced }
+import ../helpers/parts { Part, flipped, parts_of, replaced }
 import ./styles { unstyled }
 import ./values { samples }
 
@@ -10,13 +10,6 @@ data View { own: List<Part>, other: List<Part>, hints: List<Hint>, ignore_style:
 
 fn View.flipped(self) -> View {
   View { ..self, own: @other, other: @own, hints: flipped(@hints) }
-}
-
-pub fn flipped(hints: [Hint]) -> List<Hint> {
-  hints.map(hint => match hint {
-    :field(left, right) => Hint.field(right, left)
-    :case(left, right) => Hint.case(right, left)
-  })
 }
 
 fn is_inside(inner: Place, outer: Place) -> Bool {

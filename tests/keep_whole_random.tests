@@ -2,11 +2,14 @@
 import shapes { Hint, Place, Plan, Shape, Value, compare, default_size_limit, parse }
 import ./helpers/answers { Options, answer, in_detail }
 import ./helpers/builders { parse_with_m }
+import ./helpers/checks { expect_names_kept }
 import ./helpers/maker { Maker, any_of }
-import ./helpers/parts { Part, choices, contents, part_at, parts_of, replaced, with_member }
+import ./helpers/parts {
+  Part, choices, contents, flipped, part_at, parts_of, replaced, with_member,
+}
 import ./helpers/restyling { restyled }
 import ./helpers/trials { is_small, pair_with_alike_fields, random_hints }
-import ./models/kept_fields { flipped, kept_fields, with_basic_fields }
+import ./models/kept_fields { kept_fields, with_basic_fields }
 import ./models/values { is_of, polynomial, samples }
 
 // What the model says that `keep_whole` should answer, given the other options.
@@ -199,8 +202,6 @@ fn maybes_in_groups(edit maker: Maker, are_cases: Bool, fields: [Text]) -> Shape
   if are_cases { :variant(groups) } else { :record(groups) }
 }
 
-fn given_names(place: Str) -> List<Str> { place.split('.').filter(name => name.size == 1) }
-
 test "a field that both types have in one place stays there, however it's spelled" (seed: u64) {
   var maker = Maker(seed)
   names: List<Text> = ["a", "b"]
@@ -213,10 +214,6 @@ test "a field that both types have in one place stays there, however it's spelle
       continue
     }
 
-    for value in samples(left) {
-      for (text, place) in contents(plans.forward.convert(value)) {
-        expect given_names(place) == given_names(text)
-      }
-    }
+    expect_names_kept(plans.forward, left)
   }
 }

@@ -1,89 +1,13 @@
-import shapes { BadHint, Case, Hint, Plan, Shape, Tie, Value, compare }
-import ./helpers/builders { record_of }
+// Tries random hints on random types. Each has to be followed or refused.
+import shapes { BadHint, Hint, Plan, Shape, Tie, Value, compare }
+import ./helpers/checks { expect_round_trip }
 import ./helpers/maker { Maker, any_of }
 import ./helpers/parts { choices, contents, part_at, renamed }
 import ./helpers/restyling { with_clashes }
 import ./helpers/trials {
-  answers, is_small, pair_with_alike_fields, random_hint, random_hints, related_pair,
+  answers, is_small, pair_with_alike_fields, random_hint, random_hints, related_pair, types_of,
 }
-import ./models/values { is_of, polynomial, samples }
-
-fn expect_round_trip(there: Plan, back: Plan, from: Shape, to: Shape) {
-  for value in samples(from) {
-    converted = there.convert(value)
-    expect is_of(to, converted)
-    expect back.convert(converted) == value
-  }
-}
-
-test "types are called different exactly when the model says so" (seed: u64) {
-  var maker = Maker(seed)
-  for _ in 0..10 {
-    (left, right) = (maker.shape(1 + maker.below(2)), maker.shape(1 + maker.below(2)))
-    (left_terms, right_terms) = (polynomial(left), polynomial(right))
-    verdict = compare(left, right)
-    expect (verdict is :different(_)) == (left_terms != right_terms)
-
-    // Each mismatch has the whole surplus of one kind of case, and none is left out.
-    :different(mismatches) = verdict else continue
-    var surplus = Map<List<Text>, Int>()
-    for term in left_terms { surplus.get_or_insert(term, 0) += 1 }
-    for term in right_terms { surplus.get_or_insert(term, 0) -= 1 }
-    for mismatch in mismatches {
-      for case in mismatch.left { surplus[types_of(case)] -= 1 }
-      for case in mismatch.right { surplus[types_of(case)] += 1 }
-    }
-
-    expect surplus.all((_, count) => count == 0)
-  }
-}
-
-fn types_of(case: Case) -> List<Text> { case.fields.map(field => copy field.basic_type).sorted() }
-
-test "a reshaped type is never different, and its plans convert there and back" (seed: u64) {
-  var maker = Maker(seed)
-  (left, right) = related_pair(edit maker)
-  if not is_small(left) { return }
-  verdict = compare(left, right, allow_wandering: true)
-  expect verdict is :same(_) | :ambiguous(_)
-  :same(plans) = verdict else return
-  expect_round_trip(plans.forward, plans.backward, left, right)
-  expect_round_trip(plans.backward, plans.forward, right, left)
-}
-
-test "a type is the same as itself in any order, and converting changes nothing" (seed: u64) {
-  var maker = Maker(seed)
-  shape = maker.shape(3)
-  if not is_small(shape) { return }
-  :same(plans) = compare(shape, maker.shuffled(shape)) else panic("it should be the same")
-  for value in samples(shape) { expect plans.forward.convert(value) == value }
-}
-
-test "swapping the two types swaps the plans" (seed: u64) {
-  var maker = Maker(seed)
-  (left, right) = related_pair(edit maker)
-  if not is_small(left) { return }
-  allow_wandering = each(false, true)
-  swapped = compare(right, left, allow_wandering: allow_wandering)
-  :same(plans) = compare(left, right, allow_wandering: allow_wandering) else {
-    expect swapped is :ambiguous(_)
-    return
-  }
-
-  :same(others) = swapped else panic("it should be the same")
-  expect_round_trip(plans.forward, others.forward, left, right)
-}
-
-test "twin fields with new names are a tie, unless they hold nothing" (seed: u64) {
-  var maker = Maker(seed)
-  (twin, other) = (maker.shape(), maker.shape(1))
-  left = record_of([("v", twin), ("w", twin), ("a", other)])
-  right = record_of([("x", twin), ("y", twin), ("a", other)])
-  if not is_small(left) { return }
-  holds_nothing = polynomial(left).is_empty() or polynomial(twin) == [[]]
-  expect (compare(left, maker.reshaped(right), allow_wandering: true) is :ambiguous(_))
-    == not holds_nothing
-}
+import ./models/values { samples }
 
 // Adds a random answer, out of those that agree with the hints so far.
 fn add_answer(edit maker: Maker, left: Shape, right: Shape, tie: Tie, edit hints: List<Hint>) {
@@ -229,30 +153,3 @@ fn expect_followed(hint: Hint, plan: Plan, left: Shape) {
 }
 
 fn texts_in(value: Value) -> List<Text> { contents(value).map(((text, _)) => copy text).sorted() }
-
-// These are Stet's own generated values, so the names are any text, and the hints mostly nonsense.
-test "no names or hints make it panic, or spoil the round trip" (
-  left: Shape,
-  right: Shape,
-  hints: List<Hint>,
-) {
-  if not is_small(left) or not is_small(right) { return }
-  (keep_whole, ignore_style) = (each(false, true), each(false, true))
-  for other in [left, right] {
-    verdict = compare(
-      left,
-      other,
-      hints,
-      allow_wandering: true,
-      keep_whole: keep_whole,
-      ignore_style: ignore_style,
-    ) catch _ {
-      compare(left, other, keep_whole: keep_whole, ignore_style: ignore_style)
-    }
-
-    :same(plans) = verdict else continue
-    for value in samples(left) {
-      expect plans.backward.convert(plans.forward.convert(value)) == value
-    }
-  }
-}
