@@ -141,7 +141,7 @@ test "two spellings of a name are no tie if their basic types differ" {
     == "[] => [], ID -> id, id -> ID"
 }
 
-fn kept(left: Str, right: Str) -> Verdict {
+fn kept_in_any_style(left: Str, right: Str) -> Verdict {
   compare(parse(left), parse(right), keep_whole: true, ignore_style: true)
 }
 
@@ -150,8 +150,8 @@ fn forty(field: Str) -> Text {
 }
 
 test "forty optional fields are kept whole across styles" {
-  :same(plans) =
-    kept(forty("field_#: T?"), forty("Field#: T?")) else panic("they should be the same")
+  :same(plans) = kept_in_any_style(forty("field_#: T?"), forty("Field#: T?"))
+    else panic("they should be the same")
   [rule] = plans.forward.rules() else panic("there should be one rule")
   expect rule.moves.map(move => "{move.from.join(".")} {move.to.join(".")}")
     == List.filled_by(40, n => "field_{n + 1} Field{n + 1}")
@@ -159,21 +159,24 @@ test "forty optional fields are kept whole across styles" {
 
 test "a field whose namesake in another style isn't alike is not kept" {
   expect summary(
-    kept(`{ nick_name: Text?, full_name: Text }`, `{ nickName: Text, fullName: Text? }`)
+    kept_in_any_style(
+      `{ nick_name: Text?, full_name: Text }`,
+      `{ nickName: Text, fullName: Text? }`,
+    )
   )
     == "ambiguous: field full_name would go to nickName and to fullName.some, so its place would "
       + "depend on the value, which other hints or allow_wandering may settle"
 }
 
 test "a field whose cases are in another style is expanded, so that its value is respelled" {
-  :same(plans) = kept(`{ status: <on_hold | done> }`, `{ Status: <DONE | ON_HOLD> }`)
+  :same(plans) = kept_in_any_style(`{ status: <on_hold | done> }`, `{ Status: <DONE | ON_HOLD> }`)
     else panic("they should be the same")
 
   expect plans.forward.convert(with_case("status", "on_hold")) == with_case("Status", "ON_HOLD")
 }
 
 test "a field stays in its group, though one that's spelled like it is in another" {
-  verdict = kept(
+  verdict = kept_in_any_style(
     `{ order: { status: <open | closed> }, ticket: { status: <OPEN | CLOSED> } }`,
     `{ order: { status: <OPEN | CLOSED> }, ticket: { status: <open | closed> } }`,
   )

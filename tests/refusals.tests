@@ -84,7 +84,7 @@ test "a good hint isn't blamed when it only fails because a later one is impossi
   expect outcome(both, both, [same_field("a", "b"), later]) == "hints[1] {impossible}"
 }
 
-fn places_in(shape: Shape) -> List<Place> {
+fn hintable_places(shape: Shape) -> List<Place> {
   members: List<(Text, Shape)> = match shape {
     :basic(_) => []
     :optional(inner) => [("some", inner)]
@@ -93,7 +93,7 @@ fn places_in(shape: Shape) -> List<Place> {
 
   members.flat_map(((name, inner)) => {
     var places: List<Place> = [[]]
-    places.append(places_in(inner))
+    places.append(hintable_places(inner))
     places.map(place => [copy name] + place)
   })
 }
@@ -104,7 +104,7 @@ test "a field hint that some pairing of the cases follows is never called imposs
   for _ in 0..10 {
     left = maker.shape()
     right = renamed(maker.reshaped(left), name => if name == "a" { "z" } else { name })
-    (left_places, right_places) = (places_in(left), places_in(right))
+    (left_places, right_places) = (hintable_places(left), hintable_places(right))
     if samples(left).size > 8 or left_places.is_empty() or right_places.is_empty() { continue }
     for _ in 0..10 {
       (from, to) = (any_of(edit maker, left_places), any_of(edit maker, right_places))

@@ -83,7 +83,7 @@ fn kinds() -> List<Kind> {
 }
 
 // Both types have `home` and `work`, and each has one group of its own.
-fn random_places(edit maker: Maker, groups: [Text], count: Int) -> List<Place> {
+fn places_in_groups(edit maker: Maker, groups: [Text], count: Int) -> List<Place> {
   var places = List<Place>()
   while places.size < count {
     places.push_unique([any_of(edit maker, groups), any_of(edit maker, ["a", "b", "c", "d", "e"])])
@@ -113,8 +113,8 @@ test "no field changes groups by its name while another in those groups is renam
   for kind in kinds() {
     for _ in 0..20 {
       count = 2 + maker.below(3)
-      from = random_places(edit maker, left_groups, count)
-      to = random_places(edit maker, right_groups, count)
+      from = places_in_groups(edit maker, left_groups, count)
+      to = places_in_groups(edit maker, right_groups, count)
       left = grouped(left_groups, from, _ => copy kind.shape, fields => Shape.record(fields))
       right = grouped(right_groups, to, _ => copy kind.shape, fields => Shape.record(fields))
       :same(plans) = compare(left, right, allow_wandering: true) else continue

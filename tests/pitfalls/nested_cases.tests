@@ -150,7 +150,7 @@ fn nest_content(edit maker: Maker, depth: Int) -> Shape {
 }
 
 // What a case holds, without the record around a further field called r.
-fn unwrapped(content: Shape) -> Shape {
+fn without_r(content: Shape) -> Shape {
   if content is :record(fields) and fields.get("r") is some(inner) { inner } else { content }
 }
 
@@ -158,7 +158,7 @@ fn unwrapped(content: Shape) -> Shape {
 // share a name, a random one keeps it.
 fn flattened(edit maker: Maker, outer: Shape) -> Shape {
   all = cases_of(outer).into_list().flat_map(((name, content)) => {
-    inner = cases_of(unwrapped(content)).into_list()
+    inner = cases_of(without_r(content)).into_list()
     if inner.is_empty() { [(copy name, copy content)] } else { inner }
   })
 
@@ -178,7 +178,7 @@ fn reshaped(edit maker: Maker, outer: Shape, how: Reshaping) -> Shape {
   cases = cases_of(outer)
   match how {
     :factored =>
-      :variant(Map.of_pairs(cases.map((name, inner) => (copy name, beside_id(unwrapped(inner))))))
+      :variant(Map.of_pairs(cases.map((name, inner) => (copy name, beside_id(without_r(inner))))))
     :flattened => beside_id(flattened(edit maker, outer))
     :outer_cases_renamed =>
       beside_id(:variant(Map.of_pairs(cases.map((name, inner) => ("{name}_", copy inner)))))
