@@ -31,8 +31,6 @@ These hold under every option. With `keep_whole`, a kept field counts as a basic
   `keep_whole`.
 
 ### Names
-- A weaker clue never undoes a stronger one, so where variants share case names and some of those
-  are renamed too, the names that are left can mislead.
 - Where an outer case has an inner namesake, a clue that has the field's name or place finds both in
   the other type if as many of its expanded cases make that choice, with as many levels of namesakes
   inside. A case's name alone only has to be chosen as often. The names of the fields that the outer

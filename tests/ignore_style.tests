@@ -36,7 +36,7 @@ test "a plan refuses a value that's spelled in another style" {
   expect plans.forward.convert(mixed) fails Misfit { place: ["userId"], problem: :unknown_field }
 }
 
-test "the README's example" {
+test "two fields in another style are a tie, until style is ignored" {
   (left, right) = (`{ user_id: Id, order_id: Id }`, `{ orderId: Id, userId: Id }`)
   expect outcome(left, right).starts_with("ambiguous: fields user_id, order_id could each be ")
 
