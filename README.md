@@ -180,7 +180,8 @@ None of these is reported as a tie, so look for them in `rules()`.
 - **A good field hint may be refused if outer and inner cases share names.** The refusal then says
   that a case hint may mend it, so add one that pairs the outer cases.
 - **A mismatch may leave out some added cases,** if cases were also renamed, or if the added field
-  is a `{}?` and another optional was factored out. Give case hints for the cases that do correspond.
+  is a `{}?` and another optional was factored out. Give case hints for the cases that do
+  correspond.
 
 ### Time, memory and size
 
@@ -236,8 +237,8 @@ Each of those is a *clue*, and core/basis.stet lists them. A clue is set aside i
 - A case's name doesn't take it from one field to another if both types have both fields, as
   variants or optionals.
 - If an outer and an inner case have one name, in one field or in fields of one name, a clue only
-  goes by the outer one if it finds both in the other type too. So `{ level: <none | low>? }` against
-  `{ level: <unset | none | low> }` is a tie, even if a field hint pairs the two fields.
+  goes by the outer one if it finds both in the other type too. So `{ level: <none | low>? }`
+  against `{ level: <unset | none | low> }` is a tie, even if a field hint pairs the two fields.
 - A field's name that one type repeats more often on the way to a choice is no clue to cases, except
   as the name of the field that they're in. So if P has a field called `billing`, each case of P
   stays itself in `{ billing: P }`, or there's a tie.
