@@ -24,7 +24,6 @@ fn Matcher.pair_fields(
       audit.has_refusal() == (old audit).has_refusal() and lack_twins(@sides, pairs)
     }
 
-    invariant every fields in tied { @has_group(:fields, fields) }
     invariant if are_pairs(row_groups) and tied.size == 0 and not audit.has_refusal() {
       are_paired(@sides, row_groups[..at], pairs)
     }

@@ -45,6 +45,7 @@ fn Matcher.narrow(self, step: Step, take groups: List<Group>) -> List<Group> {
   proof each_is_below(groups, @count(things, :left), @count(things, :right))
   var narrowed = List<Group>()
   for at, group in take groups {
+    // Each split only refines its group, and one that goes by names never parts twins.
     invariant refines(narrowed, (old groups)[..at])
     invariant if step.is_by_names() { @keeps_twins(things, narrowed, old groups) }
 

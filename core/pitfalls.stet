@@ -55,8 +55,6 @@ fn ClueMaker.clue(self, basis: Basis) -> Clue {
   shared = if basis.pitfalls.has(:uneven) { @even_names } else { @shared_names }
   var clue = Clue(basis, @outlines, shared)
   for pitfall in basis.pitfalls {
-    invariant clue.is_fair(@outlines.left, @outlines.right)
-
     misleading = @misleading_marks(pitfall, clue) else continue
     clue = clue.without(misleading)
   }

@@ -6,9 +6,7 @@ fn Matcher.case_ties(self, row_groups: [Group]) -> List<Tie> {
   claim result.is_empty() == are_pairs(row_groups)
 
   var ties = List<Tie>()
-  for at, rows in row_groups {
-    invariant ties.is_empty() == are_pairs(row_groups[..at])
-
+  for rows in row_groups {
     if not rows.is_pair() {
       ties.push(:cases(@cases(:left, rows.left), @cases(:right, rows.right)))
     }

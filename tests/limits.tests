@@ -20,7 +20,7 @@ test "a shared field can change places with a case's own, unless a field hint pa
     == "[paid.card] => [paid.card], id -> paid.card.id, paid.card.id -> paid.card.card_id; {cash}"
 }
 
-test "an inner field that takes the outer one's name exchanges cases, unless a case hint pairs one" {
+test "an inner field with the outer one's name exchanges cases, unless a case hint pairs one" {
   (left, right) = (`{ a: <x | y: { b: <x | z> }> }`, `<x | y: { a: <x | z> }>`)
   outer = with_field("a", bare("x"))
   expect converted_text(verdict_of(left, right), outer) == `y({ a: x })`
